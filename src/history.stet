@@ -1,0 +1,69 @@
+// A history is the record of a run: who called what, when, and what came back.
+
+// A place in a history's sequence of events, which is the number of a line in its file. No two
+// events have the same time.
+pub type Time = Int
+
+// The end of a call that never returned. It's later than every event.
+pub const end_of_time: Time = Int.max_value()
+
+pub type Kind = queue | set | register
+
+pub type Request =
+  | enqueue(Int)
+  | dequeue
+  | add(Int)
+  | remove(Int)
+  | contains(Int)
+  | read
+  | write(Int)
+  | cas(expected: Int, new: Int)
+
+pub type Answer = ok | empty | value(Int) | flag(Bool)
+
+pub data Reply { time: Time, answer: Answer }
+
+// `thread` and `object` are positions in a History's lists of names. A call with no reply is
+// *pending*: it never returned, so it may have happened or not.
+pub data Call { thread: u32, object: u32, request: Request, start: Time, reply: Reply? = none }
+
+// The calls are in the order that they started.
+pub data History { threads: List<Text> = [], objects: List<Text> = [], calls: List<Call> = [] }
+
+pub fn Call.end(self) -> Time { @reply?.time else end_of_time }
+
+pub fn Call.is_pending(self) -> Bool { @reply is none }
+
+pub fn Request.kind(self) -> Kind {
+  match self {
+    :enqueue(_) | :dequeue => :queue
+    :add(_) | :remove(_) | :contains(_) => :set
+    :read | :write(_) | :cas(_, _) => :register
+  }
+}
+
+Request is Shown {
+  fn text(self) -> Text {
+    match self {
+      :enqueue(value) => "enqueue {value}"
+      :dequeue => "dequeue"
+      :add(element) => "add {element}"
+      :remove(element) => "remove {element}"
+      :contains(element) => "contains {element}"
+      :read => "read"
+      :write(value) => "write {value}"
+      :cas(expected, new) => "cas {expected} {new}"
+    }
+  }
+}
+
+Answer is Shown {
+  fn text(self) -> Text {
+    match self {
+      :ok => "ok"
+      :empty => "empty"
+      :value(value) => "{value}"
+      :flag(flag) => "{flag}"
+    }
+  }
+}

@@ -1,0 +1,68 @@
+import ./samples { history_of }
+
+test "an event's time is its line, counting comments and blank lines" {
+  text = """
+    # two threads
+    ann call jobs enqueue -7
+
+    bo\tcall  flag cas 1 2  # this never returns
+    ann return ok
+    """
+  expect history_of(text) == History {
+    threads: ["ann", "bo"],
+    objects: ["jobs", "flag"],
+    calls: [
+      Call {
+        thread: 0,
+        object: 0,
+        request: :enqueue(-7),
+        start: 2,
+        reply: Reply { time: 5, answer: :ok },
+      },
+      Call { thread: 1, object: 1, request: :cas(1, 2), start: 4 },
+    ],
+  }
+}
+
+test "every request reads back as it's printed" (request: Request) {
+  expect history_of("a call x {request}").calls[0].request == request
+}
+
+fn answer_to(request: Str, result: Str) -> Answer? {
+  history_of("a call x {request}; a return {result}").calls[0].reply?.answer
+}
+
+test answer_to {
+  "write 1", "ok"                => :ok
+  "dequeue", "empty"             => :empty
+  "dequeue", "4"                 => :value(4)
+  "read", "-9223372036854775808" => :value(Int.min_value())
+  "add 1", "true"                => :flag(true)
+  "cas 1 2", "false"             => :flag(false)
+}
+
+fn refusal(events: Str) -> (Time, Problem)? {
+  _ = history_of(events) catch bad { return (bad.line, bad.problem) }
+  none
+}
+
+test refusal {
+  ""                                      => none
+  "a calls q dequeue"                     => (1, :not_an_event)
+  "a call r cas 1 2 3"                    => (1, :not_an_event)
+  "a call q dequeue; a return"            => (2, :not_an_event)
+  "\u{1b}[2J call q dequeue"              => (1, :bad_name)
+  "a call é dequeue"                      => (1, :bad_name)
+  "a call q"                              => (1, :bad_request)
+  "a call q push 1"                       => (1, :bad_request)
+  "a call q dequeue 1"                    => (1, :bad_request)
+  "a call r write 9223372036854775808"    => (1, :bad_number)
+  "a call r read; a return empty"         => (2, :bad_number)
+  "a call x read; b call x dequeue"       => (2, :mixed_kinds)
+  "a call r read; a call r read"          => (2, :still_running)
+  "a return ok"                           => (1, :not_running)
+  "a call r read; a return 0; a return 0" => (3, :not_running)
+  "a call r write 1; a return 1"          => (2, :expected_ok)
+  "a call s add 1; a return ok"           => (2, :expected_flag)
+  "a call q dequeue; a return false"      => (2, :expected_dequeued)
+}
