@@ -1,0 +1,34 @@
+import ./samples { history_of }
+
+fn accepts(events: Str, order: [Size]) -> Bool { is_valid(history_of(events).calls, order) }
+
+const two_reads = "a call r read; a return 0; b call r read; b return 0"
+
+test "a completed call is listed exactly once" {
+  expect accepts(two_reads, [0, 1]) and accepts("", [])
+  expect not accepts(two_reads, [0])
+  expect not accepts(two_reads, [0, 1, 1])
+  expect not accepts(two_reads, [0, 1, 2])
+}
+
+test "only calls that overlap may be reversed" {
+  expect accepts("a call r read; b call r read; a return 0; b return 0", [1, 0])
+  expect not accepts(two_reads, [1, 0])
+}
+
+test "the order has to explain the answers" {
+  race = "a call r write 1; b call r read; a return ok; b return 1"
+  expect accepts(race, [0, 1]) and not accepts(race, [1, 0])
+}
+
+test "objects don't affect each other" {
+  expect accepts("a call r write 1; a return ok; a call other read; a return 0", [0, 1])
+  expect accepts("a call s add 1; a return true; a call other add 1; a return true", [0, 1])
+  expect accepts("a call q enqueue 1; a return ok; a call other dequeue; a return empty", [0, 1])
+}
+
+test "a pending call may be listed or left out, but can't happen before it starts" {
+  expect accepts("a call r write 1; b call r read; b return 0", [1])
+  expect accepts("a call r write 1; b call r read; b return 1", [0, 1])
+  expect not accepts("b call r read; b return 1; a call r write 1", [1, 0])
+}
