@@ -29,6 +29,14 @@ pub trait Puzzle {
 // `reached` is the latest deadline that any attempt got to.
 pub type Outcome<T> = found(List<T>) | impossible(reached: Time) | out_of_budget
 
+pub fn Outcome.map<T, U: Owned>(take self, convert: fn([T]) -> List<U>) -> Outcome<U> {
+  match self {
+    :found(items) => :found(convert(items))
+    :impossible(reached) => :impossible(reached)
+    :out_of_budget => :out_of_budget
+  }
+}
+
 // `choice` is the move's position among those that were listed.
 data Frame<M> { move: M, choice: u32, is_last: Bool }
 

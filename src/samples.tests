@@ -1,10 +1,95 @@
 // Histories for the other tests.
-import ./history { History }
+import random { Rng }
+import ./history { Answer, Call, History, Kind, Reply, Request }
 import ./parser { Parser }
+import ./plain { World }
 
 // Reads a history whose events are separated by semicolons or line breaks.
 pub fn history_of(events: Str) -> History {
   var reader = Parser.new()
   for line in events.replace(";", "\n").lines() { reader.add_line(line) }
   reader.finish()
+}
+
+// `kinds` has an entry for each object, and values are drawn from `0..values`. If that's none, no
+// two calls store the same value.
+pub data Shape {
+  kinds: List<Kind>,
+  calls: Size,
+  threads: Size,
+  values: Size?,
+  crash_chance: F64 = 0.0,
+  lie_chance: F64 = 0.0,
+}
+
+// A history that's short enough for the plain search. About a third are not linearizable.
+pub fn small_history(edit rng: Rng, kinds: [Kind], max_values: Size = 4) -> List<Call> {
+  shape = Shape {
+    kinds,
+    calls: 1 + rng.below(10),
+    threads: 1 + rng.below(5),
+    values: if max_values > 1 and rng.chance(0.3) { none } else { 1 + rng.below(max_values) },
+    crash_chance: 0.15 * F64(rng.below(3)),
+    lie_chance: 0.25,
+  }
+
+  simulated_history(edit rng, shape)
+}
+
+type Phase = idle | started(Size) | took_effect(Size, Answer)
+
+// Steps threads at random through starting a call, making it on a correct object, and returning.
+// The history is linearizable unless a thread lies about its answer.
+pub fn simulated_history(edit rng: Rng, shape: Shape) -> List<Call> {
+  var calls = List<Call>(), world = World {}, phases = List.filled(shape.threads, Phase.idle)
+  var time = 0, threads = List.filled_by(shape.threads, at => u32(at))
+  while calls.size < shape.calls or phases.any(phase => phase is not :idle) {
+    at = rng.below(shape.threads)
+    values = shape.values else calls.size + 1
+    match phases[at] {
+      :idle => if calls.size < shape.calls {
+        object = rng.below(shape.kinds.size)
+        stored = if shape.values is none { values } else { rng.below(values) }
+        request = random_request(edit rng, shape.kinds[object], stored, recent(edit rng, values))
+        time += 1
+        phases[at] = :started(calls.size)
+        calls.push(Call { thread: threads[at], object: u32(object), request, start: time })
+      }
+      _ if rng.chance(shape.crash_chance / 2.0) => {
+        phases[at] = :idle
+        threads[at] += u32(shape.threads)
+      }
+      :started(id) => phases[at] = :took_effect(id, world.run(calls[id].object, calls[id].request))
+      :took_effect(id, truth) => {
+        is_lie = rng.chance(shape.lie_chance)
+        answer = if is_lie { random_answer(edit rng, calls[id].request, values) } else { truth }
+        time += 1
+        calls[id].reply = Reply { time, answer }
+        phases[at] = :idle
+      }
+    }
+  }
+
+  calls
+}
+
+fn recent(edit rng: Rng, values: Size) -> Int { values - 1 - rng.below(min(values, 5)) }
+
+fn random_request(edit rng: Rng, kind: Kind, stored: Int, other: Int) -> Request {
+  choices: List<Request> = match kind {
+    :queue => [:enqueue(stored), :dequeue]
+    :set => [:add(other), :remove(other), :contains(other)]
+    :register => [:write(stored), :read, :cas(other, stored)]
+  }
+
+  choices[rng.below(choices.size)]
+}
+
+fn random_answer(edit rng: Rng, request: Request, values: Size) -> Answer {
+  match request {
+    :enqueue(_) | :write(_) => :ok
+    :dequeue if rng.chance(0.3) => :empty
+    :dequeue | :read => :value(recent(edit rng, values))
+    :add(_) | :remove(_) | :contains(_) | :cas(_, _) => :flag(rng.chance(0.5))
+  }
 }

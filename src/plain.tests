@@ -1,0 +1,43 @@
+// Linearizability straight from its definition, to compare the searches with. It tries every order,
+// and calls nothing of the program's.
+import ./history { Answer, Call, Request }
+
+// Each object is a list: a queue's values, a set's elements, or all that a register has been given.
+pub data World { objects: Map<u32, List<Int>> = Map() }
+
+pub fn World.run(edit self, object: u32, request: Request) -> Answer {
+  edit items = @objects.get_or_insert(object, [])
+  before = copy items
+  match request {
+    :enqueue(value) | :write(value) => items.push(value)
+    :dequeue => if not items.is_empty() { items.remove(0) }
+    :add(element) => items.push(element)
+    :remove(element) => items.retain(item => item != element)
+    :cas(expected, new) => if (items.last() else 0) == expected { items.push(new) }
+    :contains(_) | :read => {}
+  }
+
+  match request {
+    :enqueue(_) | :write(_) => :ok
+    :dequeue => if before.is_empty() { :empty } else { :value(before[0]) }
+    :add(element) => :flag(not before.has(element))
+    :remove(element) | :contains(element) => :flag(before.has(element))
+    :read => :value(before.last() else 0)
+    :cas(expected, _) => :flag((before.last() else 0) == expected)
+  }
+}
+
+pub fn is_linearizable(calls: [Call]) -> Bool { can_finish(World {}, calls) }
+
+fn can_finish(world: World, left: [Call]) -> Bool {
+  if left.all(call => call.reply is none) { return true }
+  for at, call in left {
+    if left.any(other => other.reply is some(reply) and reply.time < call.start) { continue }
+    var next = copy world
+    answer = next.run(call.object, call.request)
+    if call.reply is some(reply) and reply.answer != answer { continue }
+    if can_finish(next, left[..at] + left[at + 1..]) { return true }
+  }
+
+  false
+}
