@@ -39,9 +39,7 @@ pub fn search(calls: [Call], edit budget: Int) -> Outcome<Size> {
     effects.push(effect)
   }
 
-  window =
-    Window.new(positions.size, at => (calls[positions[at]].start, calls[positions[at]].end()))
-  var cell = Cell.new(window, effects)
+  var cell = Cell.new(Window.of(calls, positions), effects)
   backtrack.solve(edit cell, edit budget).map(moves => moves.map(move => positions[move.id]))
 }
 

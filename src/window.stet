@@ -1,5 +1,5 @@
 // Keeps track of the calls that a search hasn't placed yet, and finds the ones that may go next.
-import ./history { Time, end_of_time }
+import ./history { Call, Time, end_of_time }
 
 // A call's position in a Window.
 pub type Id = u32
@@ -20,8 +20,12 @@ pub type Window {
   pub readonly open: List<Id> = [],
 }
 
-// Takes each call's start and end, in the order that they started.
-pub fn Window.new(count: Size, span: fn(Int) -> (Time, Time)) -> Window {
+// Makes a window over the calls at these positions, which are in the order that they started.
+pub fn Window.of(calls: [Call], positions: [Size]) -> Window {
+  Window.new(positions.size, at => (calls[positions[at]].start, calls[positions[at]].end()))
+}
+
+fn Window.new(count: Size, span: fn(Int) -> (Time, Time)) -> Window {
   nodes = List.filled_by(count + 1, at => {
     (start, end) = if at < count { span(at) } else { (end_of_time, end_of_time) }
     previous = if at == 0 { count } else { at - 1 }
