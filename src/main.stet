@@ -2,18 +2,32 @@
 import cli
 import io
 import system
+import ./checker { Verdict }
 import ./history { History }
 import ./parser { BadLine, Parser }
+import ./report
 
 // Checks whether overlapping calls on queues, sets and registers could have happened one at a time.
-data Options { command: Command }
+data Options {
+  quiet: Bool,    // print only the verdict
+  budget: Size?,  // the most steps that a search of one queue, register or set element may take
+  command: Command,
+}
 
 type Command =
   | check(file: cli.FileOrDash?)  // check the history in a file, or on standard input
 
-Options is cli.Cli { command as "COMMAND" }
+Options is cli.Cli {
+  quiet as "-q --quiet", budget as "--budget STEPS", command as "COMMAND"
+}
 
 const trouble_code: u8 = 2
+
+table exit_code(verdict: Verdict) -> u8 {
+  :linearizable(_)     => 0
+  :not_linearizable(_) => 1
+  :undecided(_)        => 3
+}
 
 fn read_history(file: cli.FileOrDash?) -> History {
   var reader = Parser.new()
@@ -22,12 +36,21 @@ fn read_history(file: cli.FileOrDash?) -> History {
   reader.finish()
 }
 
+fn check_file(file: cli.FileOrDash?, options: Options) -> u8 {
+  recorded = read_history(file)
+  verdict = checker.check(recorded.calls, options.budget)
+  io.with_stdout(add => {
+    if not options.quiet { report.print_evidence(recorded, verdict, add) }
+    add("{report.conclusion(recorded, verdict)}\n")
+  })
+
+  exit_code(verdict)
+}
+
 fn run(options: Options) -> u8 {
   match options.command {
-    :check(file) => Console.print(read_history(file).calls.size.with_noun("call", "calls"))
+    :check(file) => check_file(file, options)
   }
-
-  0
 }
 
 fn main() -> u8 {

@@ -3,4 +3,4 @@
 set -eu
 
 printf 'ann call jobs enqueue 1\nann return ok\n' > history
-test "$("$PROGRAM" check history)" = "1 call"
+test "$("$PROGRAM" check -q history)" = "linearizable: 1 call"

@@ -1,0 +1,52 @@
+import random
+import ./history { Kind }
+import ./plain
+import ./samples { Shape, history_of, simulated_history, small_history }
+
+fn verdict_on(events: Str, budget: Budget = none) -> Verdict {
+  check(history_of(events).calls, budget)
+}
+
+expect verdict_on("") == :linearizable([])
+
+test "the orders of several keys are merged" {
+  events = "a call r write 1; b call s add 1; b return true; b call r read; b return 0; a return ok"
+  expect verdict_on(events) == :linearizable([1, 2, 0])
+}
+
+test "it agrees with trying every order, on several objects" (seed: u64, kinds: [Kind; 2]) {
+  var rng = random.new(seed)
+  for _ in 0..30 {
+    calls = small_history(edit rng, kinds)
+    expect match check(calls) {
+      :linearizable(_) => plain.is_linearizable(calls)
+      :not_linearizable(_) => not plain.is_linearizable(calls)
+      :undecided(_) => false
+    }
+  }
+}
+
+test "a small budget gives the right answer or none" (seed: u64, kind: Kind) {
+  var rng = random.new(seed)
+  calls = small_history(edit rng, [kind])
+  is_linearizable = plain.is_linearizable(calls)
+  for budget in 0..60 {
+    verdict = check(calls, budget)
+    expect verdict is :undecided(_) or (verdict is :linearizable(_)) == is_linearizable
+  }
+}
+
+const busy_register =
+  "a call r write 1; b call r write 2; c call r read; a return ok; b return ok; c return 1"
+
+test "running out of budget is undecided, unless another key fails" {
+  expect verdict_on(busy_register, 3) == :undecided([Key { object: 0, element: none }])
+  expect verdict_on("{busy_register}; a call s remove 1; a return true", 3) is :not_linearizable(_)
+}
+
+test "a set's elements are searched separately, so many threads cost little" {
+  var rng = random.new(1)
+  calls =
+    simulated_history(edit rng, Shape { kinds: [:set], calls: 1000, threads: 64, values: none })
+  expect check(calls, 200) is :linearizable(_)
+}
