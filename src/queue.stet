@@ -23,6 +23,9 @@ data Stock { enqueues: u32 = 0, dequeues: u32 = 0 }
 // A dequeue that found the queue empty has no enqueue.
 data Move { dequeue: Id, enqueue: Id?, clock_before: Time }
 
+// The open enqueue that's to supply a value, and the position of the latest move that takes it.
+data Offer { enqueue: Id, listed_at: u32? = none }
+
 type Queue {
   enqueues: Window,
   dequeues: Window,
@@ -31,8 +34,8 @@ type Queue {
   stock: List<Stock>,
   // The latest start of a placed dequeue. No later one can take effect before then.
   clock: Time = 0,
-  // The open enqueue that's to supply each value. `list_moves` fills this in, and clears it again.
-  suppliers: List<Id?>,
+  // An entry for each value. `list_moves` fills this in, and clears it again.
+  offers: List<Offer?>,
 }
 
 // Returns an order for the calls on one queue, as positions in `calls`.
@@ -69,7 +72,7 @@ pub fn search(calls: [Call], edit budget: Int) -> Outcome<Size> {
     given,
     taken,
     stock,
-    suppliers: List<Id?>.filled(numbers.size + 1, none),
+    offers: List<Offer?>.filled(numbers.size + 1, none),
   }
 
   backtrack.solve(edit queue, edit budget)
@@ -130,9 +133,9 @@ Queue is Puzzle {
       }
     }
 
-    @choose_suppliers()
+    @make_offers()
     @list_handovers(edit moves)
-    for id in @enqueues.open { @suppliers[@given[id]] = none }
+    for id in @enqueues.open { @offers[@given[id]] = none }
     moves.sort_by(move => @dequeues.end(move.dequeue))
   }
 
@@ -152,28 +155,32 @@ Queue is Puzzle {
 }
 
 // Of several enqueues of one value, the one that returns first may as well go first.
-fn Queue.choose_suppliers(edit self) {
+fn Queue.make_offers(edit self) {
   for id in @enqueues.open {
     if @enqueues.start(id) > @dequeues.deadline { break }
-    edit best = @suppliers[@given[id]]
-    if not (best is some(other) and @enqueues.end(other) <= @enqueues.end(id)) { best = id }
+    edit best = @offers[@given[id]]
+    if best is some(other) and @enqueues.end(other.enqueue) <= @enqueues.end(id) { continue }
+    best = Offer { enqueue: id }
   }
 }
 
 // Lists the dequeues that could take a value next. A move can only do harm by advancing the clock,
 // which may leave no moment for the queue to be empty. So a pair that has to be placed some time
 // is at least as good as any move whose dequeue starts later, and the list ends there.
-fn Queue.list_handovers(self, edit moves: List<Move>) {
+fn Queue.list_handovers(edit self, edit moves: List<Move>) {
   var has_tried_pending = false
-  for id in @dequeues.open {
+  for at in 0..@dequeues.open.size {
+    id = @dequeues.open[at]
     match @taken[id] {
       :nothing => {}
-      :value(value) => if @suppliers[value] is some(enqueue) {
-        is_certain = @stock[value].enqueues == 1
-        is_harmless = @dequeues.start(id) < max(@clock, @enqueues.deadline)
-        if is_certain and is_harmless { moves.clear() }
-        moves.push(@move(id, enqueue))
-        if is_certain { return }
+      :value(value) => if @offers[value] is some(offer) {
+        if @stock[value].enqueues > 1 {
+          @list_repeat(id, value, offer, edit moves)
+        } else {
+          if @is_harmless(id) { moves.clear() }
+          moves.push(@move(id, offer.enqueue))
+          return
+        }
       }
       // Pending dequeues are alike, so they're used in the order that they started.
       :anything => if not has_tried_pending {
@@ -183,6 +190,24 @@ fn Queue.list_handovers(self, edit moves: List<Move>) {
     }
   }
 }
+
+// Lists a dequeue of a value that's enqueued several times. A dequeue of that value that started
+// earlier is better if it also returns earlier, and is otherwise better only for the clock.
+fn Queue.list_repeat(edit self, id: Id, value: Value, offer: Offer, edit moves: List<Move>) {
+  if offer.listed_at is some(at) {
+    if @dequeues.end(moves[at].dequeue) < @dequeues.end(id) { return }
+    if @is_harmless(id) {
+      moves[at].dequeue = id
+      return
+    }
+  }
+
+  @offers[value] = Offer { ..offer, listed_at: u32(moves.size) }
+  moves.push(@move(id, offer.enqueue))
+}
+
+// Whether placing this dequeue would leave every chance for the queue to be empty later.
+fn Queue.is_harmless(self, id: Id) -> Bool { @dequeues.start(id) < max(@clock, @enqueues.deadline) }
 
 // A pending dequeue only helps by clearing away the value that blocks the others, and it mustn't
 // take one that a completed dequeue needs.
