@@ -1,12 +1,16 @@
 // Decides whether a history is linearizable.
 import parallel
-import ./history { Call }
+import ./history { Call, Time }
 import ./ordering
 import ./parts { Budget, Key }
+import ./prefix
+
+// The calls on `key` can't be ordered in the prefix that ends with the return at `end`.
+pub data Violation { key: Key, end: Time, is_shortest: Bool }
 
 pub type Verdict =
   | linearizable(order: List<Size>)  // positions in the history's calls
-  | not_linearizable(Key)
+  | not_linearizable(Violation)
   | undecided(keys: List<Key>)
 
 pub fn check(calls: [Call], budget: Budget = none) -> Verdict {
@@ -25,23 +29,32 @@ pub fn check(calls: [Call], budget: Budget = none) -> Verdict {
 
 fn check_part(all_calls: [Call], positions: [Size], budget: Budget) -> Verdict {
   calls = positions.map(position => all_calls[position])
+  key = parts.key_of(calls[0])
   var steps = parts.steps_for(calls, budget)
   match parts.search(calls, edit steps) {
     :found(order) => :linearizable(order.map(at => positions[at]))
-    :impossible(_) => :not_linearizable(parts.key_of(calls[0]))
-    :out_of_budget => :undecided([parts.key_of(calls[0])])
+    :impossible(reached) => {
+      failing = prefix.shortest_failing(calls, reached, budget)
+      :not_linearizable(Violation { key, end: failing.end, is_shortest: failing.is_shortest })
+    }
+    :out_of_budget => :undecided([key])
   }
 }
 
 // One part that fails settles the matter, even if others are undecided.
 fn combine(calls: [Call], take verdicts: List<Verdict>) -> Verdict {
-  var orders = List<List<Size>>(), undecided = List<Key>()
+  var orders = List<List<Size>>(), violations = List<Violation>(), undecided = List<Key>()
   for verdict in take verdicts {
     match take verdict {
       :linearizable(order) => orders.push(order)
-      :not_linearizable(key) => return :not_linearizable(key)
+      :not_linearizable(violation) => violations.push(violation)
       :undecided(keys) => undecided.append(keys)
     }
+  }
+
+  if violations.min_by(violation => violation.end) is some(first) {
+    is_shortest = undecided.is_empty() and violations.all(violation => violation.is_shortest)
+    return :not_linearizable(Violation { ..first, is_shortest })
   }
 
   if undecided.is_empty() {

@@ -14,13 +14,18 @@ test "the orders of several keys are merged" {
   expect verdict_on(events) == :linearizable([1, 2, 0])
 }
 
+fn is_true(violation: Violation, calls: [Call]) -> Bool {
+  not plain.is_linearizable_at(calls, violation.end)
+    and (not violation.is_shortest or plain.is_linearizable_at(calls, violation.end - 1))
+}
+
 test "it agrees with trying every order, on several objects" (seed: u64, kinds: [Kind; 2]) {
   var rng = random.new(seed)
   for _ in 0..30 {
     calls = small_history(edit rng, kinds)
     expect match check(calls) {
       :linearizable(_) => plain.is_linearizable(calls)
-      :not_linearizable(_) => not plain.is_linearizable(calls)
+      :not_linearizable(violation) => violation.is_shortest and is_true(violation, calls)
       :undecided(_) => false
     }
   }
@@ -33,6 +38,7 @@ test "a small budget gives the right answer or none" (seed: u64, kind: Kind) {
   for budget in 0..60 {
     verdict = check(calls, budget)
     expect verdict is :undecided(_) or (verdict is :linearizable(_)) == is_linearizable
+    if verdict is :not_linearizable(violation) { expect is_true(violation, calls) }
   }
 }
 
@@ -41,7 +47,12 @@ const busy_register =
 
 test "running out of budget is undecided, unless another key fails" {
   expect verdict_on(busy_register, 3) == :undecided([Key { object: 0, element: none }])
-  expect verdict_on("{busy_register}; a call s remove 1; a return true", 3) is :not_linearizable(_)
+  expect verdict_on("{busy_register}; a call s remove 1; a return true", 3)
+    == :not_linearizable(Violation {
+      key: Key { object: 1, element: 1 },
+      end: 8,
+      is_shortest: false,
+    })
 }
 
 test "a set's elements are searched separately, so many threads cost little" {

@@ -53,7 +53,7 @@ test "each verdict has its exit code, and --quiet prints nothing else" with scen
   with_tool(() => {
     expect run_command("check -q one.txt") == CommandResult { stdout: "linearizable: 1 call\n" }
     expect run_command("check -q", input: "ann call flag read\nann return 1")
-      == CommandResult { exit_code: 1, stdout: "not linearizable: no order explains flag\n" }
+      == CommandResult { exit_code: 1, stdout: "not linearizable: flag misbehaved at line 2\n" }
     expect run_command("check --budget 0", input: with_pending_calls) == CommandResult {
       exit_code: 3,
       stdout: "undecided: the search ran out of budget on element 5 of tags and 1 more\n",

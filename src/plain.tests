@@ -29,6 +29,16 @@ pub fn World.run(edit self, object: u32, request: Request) -> Answer {
 
 pub fn is_linearizable(calls: [Call]) -> Bool { can_finish(World {}, calls) }
 
+// Asks the same of just the events up to a time.
+pub fn is_linearizable_at(calls: [Call], time: Int) -> Bool {
+  var seen = calls.filter(call => call.start <= time)
+  for edit call in seen {
+    if call.reply is some(reply) and reply.time > time { call.reply = none }
+  }
+
+  is_linearizable(seen)
+}
+
 fn can_finish(world: World, left: [Call]) -> Bool {
   if left.all(call => call.reply is none) { return true }
   for at, call in left {

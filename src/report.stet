@@ -11,7 +11,10 @@ pub fn print_evidence<E>(history: History, verdict: Verdict, add: fn([u8]) fails
 pub fn conclusion(history: History, verdict: Verdict) -> Text {
   match verdict {
     :linearizable(_) => "linearizable: {census(history.calls)}"
-    :not_linearizable(key) => "not linearizable: no order explains {key_name(history, key)}"
+    :not_linearizable(violation) => {
+      doubt = if violation.is_shortest { "" } else { " or earlier" }
+      "not linearizable: {key_name(history, violation.key)} misbehaved at line {violation.end}{doubt}"
+    }
     :undecided(keys) => {
       others = if keys.size > 1 { " and {(keys.size - 1).with_commas()} more" } else { "" }
       "undecided: the search ran out of budget on {key_name(history, keys[0])}{others}"

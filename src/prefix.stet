@@ -1,0 +1,41 @@
+// Finds where a history that isn't linearizable first goes wrong.
+import ./history { Call, Time }
+import ./parts { Budget }
+
+// The prefix that ends with the return at `end` isn't linearizable. `is_shortest` is false if the
+// budget ran out before every shorter one was cleared.
+pub data Failing { end: Time, is_shortest: Bool }
+
+// The history as it stood just after an event. Calls that were still running are pending.
+pub fn up_to(calls: [Call], end: Time) -> List<Call> {
+  started = calls[..calls.partition_point(call => call.start <= end)]
+  started.map(call => if call.end() <= end { call } else { Call { ..call, reply: none } })
+}
+
+// Takes one key's calls, which aren't linearizable. Only a return can spoil a history, and nothing
+// after it can mend that, so this is a binary search of the returns. It first gallops outward from
+// `suspect`, which is usually right or close.
+pub fn shortest_failing(calls: [Call], suspect: Time, budget: Budget) -> Failing {
+  var ends = calls.filter_map(call => call.reply?.time)
+  ends.sort()
+
+  var low = -1, high = ends.size - 1, is_low_cleared = true
+  var probe = min(ends.partition_point(end => end < suspect), high - 1), stride = 1
+  while high - low > 1 {
+    if not low < probe < high { probe = (low + high) / 2 }
+    var steps = parts.steps_for(calls, budget)
+    outcome = parts.search(up_to(calls, ends[probe]), edit steps)
+    if outcome is :impossible(_) {
+      high = probe
+      probe -= stride
+    } else {
+      low = probe
+      is_low_cleared = outcome is :found(_)
+      probe += stride
+    }
+
+    stride = min(2 * stride, ends.size)
+  }
+
+  Failing { end: ends[high], is_shortest: is_low_cleared }
+}

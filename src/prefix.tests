@@ -1,0 +1,23 @@
+import ./samples { history_of }
+
+// A pending dequeue could have taken the 1, until it returns something else at time 8.
+const skipped_value = """
+  a call q enqueue 1; a return ok; a call q enqueue 2; a return ok
+  a call q dequeue; b call q dequeue; b return 2; a return empty
+  a call q enqueue 3; a return ok; a call q dequeue; a return 3
+  """
+
+test "a call that returns after the end of a prefix is pending in it" {
+  calls = history_of(skipped_value).calls
+  expect up_to(calls, 7).map(call => call.is_pending()) == [false, false, true, false]
+}
+
+test "the answer doesn't depend on the suspect" {
+  expect shortest_failing(history_of(skipped_value).calls, each(0..14), none)
+    == Failing { end: 8, is_shortest: true }
+}
+
+test "with no budget, the whole history is all that's known to fail" {
+  expect shortest_failing(history_of(skipped_value).calls, 8, 0)
+    == Failing { end: 12, is_shortest: false }
+}
