@@ -26,13 +26,13 @@ pub trait Puzzle {
   undo(edit self, move: Self.Move)
 }
 
-// `reached` is the latest deadline that any attempt got to.
-pub type Outcome<T> = found(List<T>) | impossible(reached: Time) | out_of_budget
+// `suspect` is a guess at where things went wrong: the latest deadline that any attempt got to.
+pub type Outcome<T> = found(List<T>) | impossible(suspect: Time) | out_of_budget
 
 pub fn Outcome.map<T, U: Owned>(take self, convert: fn([T]) -> List<U>) -> Outcome<U> {
   match self {
     :found(items) => :found(convert(items))
-    :impossible(reached) => :impossible(reached)
+    :impossible(suspect) => :impossible(suspect)
     :out_of_budget => :out_of_budget
   }
 }

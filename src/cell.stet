@@ -40,6 +40,7 @@ pub fn search(calls: [Call], edit budget: Int) -> Outcome<Size> {
   }
 
   var cell = Cell.new(Window.of(calls, positions), effects)
+  if cell.reader_of_nothing() is some(id) { return :impossible(cell.window.end(id)) }
   backtrack.solve(edit cell, edit budget).map(moves => moves.map(move => positions[move.id]))
 }
 
@@ -88,6 +89,19 @@ fn Cell.new(take window: Window, effects: [Effect<Int>]) -> Cell {
 
   for id in 0..effects.size { cell.count_demand(Id(id), 1) }
   cell
+}
+
+// Finds a completed call that saw a value which was never stored. The search would only blame it
+// after trying every order of the calls before it.
+fn Cell.reader_of_nothing(self) -> Id? {
+  for id, effect in @effects {
+    :equal_to(value) = effect.needs else continue
+    if value != @value and @demand[value].writers == 0 and not @window.is_pending(Id(id)) {
+      return Id(id)
+    }
+  }
+
+  none
 }
 
 Cell is Puzzle {

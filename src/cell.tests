@@ -33,6 +33,11 @@ test "one pending call can prepare the way for another" {
   expect passes("a call r write 9; b call r cas 0 1; b return false")
 }
 
+test "a value that was never stored needs no search" {
+  calls = history_of("a call r write 1; a return ok; a call r read; a return 2").calls
+  expect not finds_order(calls, budget: 0)
+}
+
 test "two threads can't both add an element" {
   expect not passes("a call s add 7; b call s add 7; a return true; b return true")
   expect passes("a call s add 7; b call s add 7; c call s remove 7; a return true; b return true")

@@ -33,8 +33,8 @@ fn check_part(all_calls: [Call], positions: [Size], budget: Budget) -> Verdict {
   var steps = parts.steps_for(calls, budget)
   match parts.search(calls, edit steps) {
     :found(order) => :linearizable(order.map(at => positions[at]))
-    :impossible(reached) => {
-      failing = prefix.shortest_failing(calls, reached, budget)
+    :impossible(suspect) => {
+      failing = prefix.shortest_failing(calls, suspect, budget)
       :not_linearizable(Violation { key, end: failing.end, is_shortest: failing.is_shortest })
     }
     :out_of_budget => :undecided([key])

@@ -62,8 +62,14 @@ pub fn search(calls: [Call], edit budget: Int) -> Outcome<Size> {
 
   var stock = List.filled(numbers.size + 1, Stock {})
   for value in given { stock[value].enqueues += 1 }
-  for each in taken {
-    if each is :value(value) { stock[value].dequeues += 1 }
+  for id, each in taken {
+    :value(value) = each else continue
+    stock[value].dequeues += 1
+
+    // The search would only notice this after trying every order of the calls before it.
+    if stock[value].dequeues > stock[value].enqueues {
+      return :impossible(calls[dequeues[id]].end())
+    }
   }
 
   var queue = Queue {

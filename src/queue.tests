@@ -60,6 +60,15 @@ test "a deep queue of overlapping pairs takes a few steps for each call" {
 
   expect finds_order(history_of(events).calls, budget: 1000)
   expect not finds_order(history_of(events + dequeued("0")).calls, budget: 1000)
+  events += "{enqueued(-1)}; {dequeued("empty")}"
+  expect not finds_order(history_of(events).calls, budget: 1000)
+}
+
+test "a value that comes out more often than it went in needs no search" {
+  expect not finds_order(
+    history_of("{enqueued(1)}; {dequeued("1")}; {dequeued("1")}").calls,
+    budget: 0,
+  )
 }
 
 test "it agrees with trying every order" (seed: u64) {
