@@ -1,0 +1,82 @@
+// Cuts a failing history down to the calls that show the fault.
+//
+// Leaving out just any call could make an innocent history look guilty, as leaving out an enqueue
+// would for its dequeue. So calls are only left out in groups that no other call can depend on.
+// Then what remains of a linearizable history is linearizable, and an excerpt that fails is proof
+// that the whole did.
+import graph { UnionFind }
+import ./history { Call, Time }
+import ./parts { Budget }
+
+// A group's number for each call, or none for a call that has to stay.
+type Groups = List<Size?>
+
+// Preparing a search takes about this many steps' time for each call.
+const setup_steps = 8
+
+// Takes one key's calls, which aren't linearizable, and keeps the one that returns at `end`. All
+// the trials share one search's budget, and the excerpt is just longer if that runs out.
+pub fn of(calls: [Call], end: Time, budget: Budget) -> List<Call> {
+  var steps = parts.steps_for(calls, budget)
+  fewer = drop_groups(calls, observer_groups(calls), end, edit steps)
+  drop_groups(fewer, value_groups(fewer), end, edit steps)
+}
+
+// Tries to do without all of the groups, then each half, each quarter and so on.
+fn drop_groups(calls: [Call], groups: Groups, end: Time, edit steps: Int) -> List<Call> {
+  culprit = calls.find_where(call => call.end() == end) else panic("a call returns at the end")
+  var kept = List.filled_by(
+    calls.size,
+    at => (calls[at], if groups[at] == groups[culprit] { none } else { groups[at] }),
+  )
+  for level in reverse 0..=u64(calls.size).bit_width() {
+    for batch in Set.of(kept.filter_map(((_, group)) => batch_of(group, level))) {
+      if steps < 0 { break }
+      trial = kept.filter(((_, group)) => batch_of(group, level) != batch)
+      steps -= setup_steps * kept.size
+      if parts.search(trial.map(((call, _)) => call), edit steps) is :impossible(_) { kept = trial }
+    }
+  }
+
+  kept.map(((call, _)) => call)
+}
+
+fn batch_of(group: Size?, level: Int) -> Int? { (try group) >> level }
+
+// Each call that changed nothing is a group by itself.
+fn observer_groups(calls: [Call]) -> Groups {
+  List.filled_by(calls.size, at => if is_observer(calls[at]) { Size(at) } else { none })
+}
+
+fn is_observer(call: Call) -> Bool {
+  call.request is :read | :contains(_) or call.reply?.answer is some(:empty | :flag(false))
+}
+
+// The calls that handled one value are a group. A cas joins its two values' groups.
+fn value_groups(calls: [Call]) -> Groups {
+  var groups = Groups.filled(calls.size, none)
+
+  // A cas that failed may depend on any write at all.
+  if calls.any(call => call.request is :cas(_, _) and is_observer(call)) { return groups }
+
+  var first_calls = Map<Int, Size>(), joined = UnionFind.new()
+  for at, call in calls {
+    for value in values_of(call) {
+      _ = joined.union(at, first_calls.get_or_insert(value, at))
+      groups[at] = at
+    }
+  }
+
+  groups.map(group => group.map(at => joined.find(at)))
+}
+
+// It's empty for a pending dequeue, which could have taken any value and so has to stay, and for a
+// set's calls, each of which depends on the one before.
+fn values_of(call: Call) -> List<Int> {
+  match call.request {
+    :enqueue(value) | :write(value) => [value]
+    :cas(expected, new) => [expected, new]
+    :dequeue | :read => if call.reply?.answer is some(:value(value)) { [value] } else { [] }
+    :add(_) | :remove(_) | :contains(_) => []
+  }
+}

@@ -1,0 +1,71 @@
+import random
+import ./checker
+import ./history { Kind }
+import ./plain
+import ./prefix
+import ./samples { history_of, small_history }
+
+// Returns the start of each call in the excerpt of a history that fails at its last event.
+fn starts_kept(events: Str, budget: Budget = none) -> List<Time> {
+  of(history_of(events).calls, events.count(";") + 1, budget).map(call => call.start)
+}
+
+fn in_turn(calls: [(Str, Str)]) -> Text {
+  calls.map(((request, result)) => "a call x {request}; a return {result}").join(";")
+}
+
+test "a value that overtook another is shown with that one alone" {
+  events = in_turn([
+    ("dequeue", "empty"),
+    ("enqueue 1", "ok"),
+    ("enqueue 2", "ok"),
+    ("dequeue", "1"),
+    ("enqueue 3", "ok"),
+    ("enqueue 4", "ok"),
+    ("dequeue", "3"),
+  ])
+  expect starts_kept(events) == [5, 9, 13]
+  expect starts_kept(events, budget: 0).size == 7
+}
+
+test "a stale read is shown with its write and a later one" {
+  events = in_turn([
+    ("write 1", "ok"),
+    ("cas 1 2", "true"),
+    ("write 3", "ok"),
+    ("read", "3"),
+    ("cas 9 9", "false"),
+    ("write 4", "ok"),
+    ("read", "3"),
+  ])
+  expect starts_kept(events) == [5, 11, 13]
+}
+
+test "leaving out groups never makes a linearizable history fail" (seed: u64, kind: Kind) {
+  var rng = random.new(seed)
+  for _ in 0..20 {
+    calls = small_history(edit rng, [kind])
+    if not plain.is_linearizable(calls) { continue }
+    for groups in [observer_groups(calls), value_groups(calls)] {
+      is_dropped = List.filled_by(calls.size, _ => rng.chance(0.5))
+      var rest = List<Call>()
+      for at, call in calls {
+        if not (groups[at] is some(group) and is_dropped[group]) { rest.push(call) }
+      }
+
+      expect plain.is_linearizable(rest)
+    }
+  }
+}
+
+test "an excerpt still fails, and has the call that went wrong" (seed: u64, kind: Kind) {
+  var rng = random.new(seed)
+  for _ in 0..20 {
+    calls = small_history(edit rng, [kind])
+    :not_linearizable(violation) = checker.check(calls) else continue
+    failing = prefix.up_to(calls.filter(call => parts.key_of(call) == violation.key), violation.end)
+    kept = of(failing, violation.end, none)
+    expect not plain.is_linearizable(kept)
+    expect kept.all(call => failing.has(call)) and kept.any(call => call.end() == violation.end)
+  }
+}
