@@ -40,7 +40,10 @@ fn check_file(file: cli.FileOrDash?, options: Options) -> u8 {
   recorded = read_history(file)
   verdict = checker.check(recorded.calls, options.budget)
   io.with_stdout(add => {
-    if not options.quiet { report.print_evidence(recorded, verdict, add) }
+    if not options.quiet {
+      report.print_evidence(recorded, verdict, options.budget, add)
+    }
+
     add("{report.conclusion(recorded, verdict)}\n")
   })
 

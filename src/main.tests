@@ -60,3 +60,59 @@ test "each verdict has its exit code, and --quiet prints nothing else" with scen
     }
   })
 }
+
+const overtaken = """
+  ann call jobs enqueue 1
+  bo call jobs dequeue
+  ann return ok
+  bo return empty
+  ann call jobs enqueue 2
+  bo call busy write 1
+  bo return ok
+  bo call jobs dequeue
+  ann return ok
+  bo return 2
+  ann call jobs dequeue
+  ann return 1
+  """
+
+test "a failing prefix is drawn as a timeline" with scenarios {
+  with_tool(() => {
+    expected = """
+      No order explains lines 1 to 10. No shorter prefix fails.
+      They have 4 calls on jobs, and the fault shows in 3:
+
+        lines  thread  call             time →
+        1-3    ann     enqueue 1 -> ok  ├─┤
+        5-9    ann     enqueue 2 -> ok      ├───┤
+        8-10   bo      dequeue -> 2           ╞═══╡ impossible
+
+      not linearizable: jobs misbehaved at line 10
+
+      """
+    expect run_command("check", input: overtaken)
+      == CommandResult { exit_code: 1, stdout: expected }
+  })
+}
+
+test "a long excerpt says that it's cut, and keeps the call that went wrong" with scenarios {
+  toggles = "a call s add 1\na return true\na call s remove 1\na return true\n".repeat(10)
+  with_tool(() => {
+    input = "b call s remove 1\n{toggles}a call s add 1\na return false"
+    stdout = run_command("check", input: input).stdout
+    lines = stdout.lines()
+    expect lines[1] == "They have 22 calls on element 1 of s, of which 12 are drawn:"
+    expect lines[15].starts_with("  42-43") and lines[15].ends_with("impossible")
+  })
+}
+
+test "a prefix that may not be the shortest says so" with scenarios {
+  with_tool(() => {
+    stdout = run_command(
+      "check --budget 0",
+      input: "{with_pending_calls}\na call r read\na return 1",
+    ).stdout
+    expect stdout.contains("The budget ran out on whether a shorter prefix fails.")
+    expect stdout.ends_with("not linearizable: r misbehaved at line 8 or earlier\n")
+  })
+}

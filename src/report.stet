@@ -1,11 +1,26 @@
 // Puts a verdict into words. The last line always has the verdict itself.
-import ./checker { Verdict }
+import ./checker { Verdict, Violation }
+import ./excerpt
 import ./history { Call, History }
-import ./parts { Key }
+import ./parts { Budget, Key }
+import ./prefix
+import ./timeline
+
+// A timeline of more calls than this is too wide for a terminal.
+const max_rows = 12
 
 // Prints what backs the verdict up.
-pub fn print_evidence<E>(history: History, verdict: Verdict, add: fn([u8]) fails E) {
-  if verdict is :linearizable(order) { print_order(history, order, add) }
+pub fn print_evidence<E>(
+  history: History,
+  verdict: Verdict,
+  budget: Budget,
+  add: fn([u8]) fails E,
+) {
+  match verdict {
+    :linearizable(order) => print_order(history, order, add)
+    :not_linearizable(violation) => add(describe(history, violation, budget))
+    :undecided(_) => {}
+  }
 }
 
 pub fn conclusion(history: History, verdict: Verdict) -> Text {
@@ -47,4 +62,37 @@ fn print_order<E>(history: History, order: [Size], add: fn([u8]) fails E) {
 
     add(line)
   }
+}
+
+fn describe(history: History, violation: Violation, budget: Budget) -> Text {
+  end = violation.end
+  calls = prefix.up_to(history.calls.filter(call => parts.key_of(call) == violation.key), end)
+  kept = excerpt.of(calls, end, budget)
+  drawn = latest(kept)
+
+  var text = "No order explains lines 1 to {end}. "
+  text.add(
+    if violation.is_shortest {
+      "No shorter prefix fails.\n"
+    } else {
+      "The budget ran out on whether a shorter prefix fails.\n"
+    }
+  )
+
+  text.add(
+    "They have {calls.size.with_noun("call", "calls")} on {key_name(history, violation.key)}"
+  )
+  if kept.size < calls.size {
+    text.add(", and the fault shows in {kept.size.with_commas()}")
+  }
+
+  if drawn.size < kept.size { text.add(", of which {drawn.size} are drawn") }
+  text + ":\n\n{timeline.draw(drawn, history.threads, end)}\n"
+}
+
+// Picks the calls that finished last, starting with the one that went wrong. Calls that
+// are still running explain less, so they only get the rows that are left.
+fn latest(calls: [Call]) -> List<Call> {
+  by_interest = calls.sorted_by(call => (call.is_pending(), -call.end()))
+  by_interest.first_items(max_rows).sorted_by(call => call.start)
 }

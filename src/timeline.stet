@@ -1,0 +1,50 @@
+// Draws calls as bars, one to a row, with time running to the right. Only the order of events is
+// kept, so two bars share a column exactly when their calls overlapped.
+import ./history { Call, Time }
+
+const columns_per_event = 2
+
+// The call that returns at `end` is marked, and a pending call runs on past it.
+pub fn draw(calls: [Call], threads: [Text], end: Time) -> Text {
+  var times = calls.map(call => call.start) + calls.filter_map(call => call.reply?.time)
+  times.sort()
+
+  var rows: List<[Text; 4]> = [["lines", "thread", "call", "time →"]]
+  for call in calls {
+    lines = if call.reply is some(reply) { "{call.start}-{reply.time}" } else { "{call.start}-" }
+    label = if call.reply is some(reply) {
+      "{call.request} -> {reply.answer}"
+    } else {
+      "{call.request}"
+    }
+
+    rows.push([lines, threads[call.thread], label, bar(call, times, end)])
+  }
+
+  widths = List.filled_by(3, column => rows.map(row => row[column].size).max() else 0)
+  var picture = ""
+  for row in rows {
+    for column, width in widths { picture.add("  {row[column].pad_end(width)}") }
+    picture.add("  {row[3]}\n")
+  }
+
+  picture
+}
+
+fn bar(call: Call, times: [Time], end: Time) -> Text {
+  left = column_of(call.start, times)
+  inside = column_of(call.end(), times) - left - 1
+  shape = if call.is_pending() {
+    "├{"┄".repeat(inside)}> still running"
+  } else if call.end() == end {
+    "╞{"═".repeat(inside)}╡ impossible"
+  } else {
+    "├{"─".repeat(inside)}┤"
+  }
+
+  " ".repeat(left) + shape
+}
+
+fn column_of(time: Time, times: [Time]) -> Int {
+  columns_per_event * times.partition_point(other => other < time)
+}
