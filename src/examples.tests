@@ -1,0 +1,25 @@
+import random
+import ./memory { Words }
+import ./plain { World }
+
+type Element = Int where 0 <= it < set_elements
+
+fn request_for(kind: Kind, choice: u8, element: Element, fresh: Int) -> Request {
+  choices: List<Request> = match kind {
+    :queue => [:enqueue(fresh), :dequeue]
+    :set => [:add(element), :remove(element), :contains(element)]
+    :register => [:read, :write(element), :cas(element, fresh)]
+  }
+
+  choices[Int(choice) % choices.size]
+}
+
+test "every example is right on one thread" (example: Example, steps: List<(u8, Element)>) {
+  with Words = memory.new(words_needed(steps.size)) {
+    var cpu = Cpu.new(random.new(1)), world = World {}
+    for at, (choice, element) in steps {
+      request = request_for(example.kind, choice, element, at + 1)
+      expect perform(example, edit cpu, request) == world.run(0, request)
+    }
+  }
+}
