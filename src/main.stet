@@ -1,11 +1,14 @@
-// behave check [FILE]
+// The command line: `behave check [FILE]`, `behave stress EXAMPLE` and `behave examples`.
 import cli
 import io
 import system
 import ./checker { Verdict }
+import ./examples { Example }
 import ./history { History }
 import ./parser { BadLine, Parser }
+import ./recorder { ThreadCount, Workload }
 import ./report
+import ./stress
 
 // Checks whether overlapping calls on queues, sets and registers could have happened one at a time.
 data Options {
@@ -15,11 +18,23 @@ data Options {
 }
 
 type Command =
-  | check(file: cli.FileOrDash?)  // check the history in a file, or on standard input
+  | check(file: cli.FileOrDash?)      // check the history in a file, or on standard input
+  | stress(example: Example, Stress)  // call a built-in example from many threads, and check that
+  | examples                          // list the built-in examples
+
+data Stress {
+  threads: ThreadCount = 4,  // how many threads call at once
+  calls: Count = 250,        // how many calls each thread makes in a round
+  rounds: Count = 100,       // how many times to start again with a new structure
+} where threads * calls < u32.max_value(), "a round has too many calls to number in 32 bits"
+
+type Count = u32 where it > 0, "must be at least 1"
 
 Options is cli.Cli {
   quiet as "-q --quiet", budget as "--budget STEPS", command as "COMMAND"
 }
+
+Stress is cli.Cli
 
 const trouble_code: u8 = 2
 
@@ -36,23 +51,44 @@ fn read_history(file: cli.FileOrDash?) -> History {
   reader.finish()
 }
 
-fn check_file(file: cli.FileOrDash?, options: Options) -> u8 {
-  recorded = read_history(file)
-  verdict = checker.check(recorded.calls, options.budget)
+fn print_verdict(recorded: History, verdict: Verdict, conclusion: Str, options: Options) -> u8 {
   io.with_stdout(add => {
     if not options.quiet {
       report.print_evidence(recorded, verdict, options.budget, add)
     }
 
-    add("{report.conclusion(recorded, verdict)}\n")
+    add("{conclusion}\n")
   })
 
   exit_code(verdict)
 }
 
+fn check_file(file: cli.FileOrDash?, options: Options) -> u8 {
+  recorded = read_history(file)
+  verdict = checker.check(recorded.calls, options.budget)
+  print_verdict(recorded, verdict, report.conclusion(recorded, verdict), options)
+}
+
+fn stress_example(example: Example, settings: Stress, options: Options) -> u8 {
+  workload = Workload { example, threads: settings.threads, calls: settings.calls }
+  summary = stress.run(workload, settings.rounds, options.budget)
+  round = summary.reported
+  print_verdict(round.history, round.verdict, report.stress_conclusion(summary), options)
+}
+
+fn list_examples() -> u8 {
+  for example in Example.all {
+    Console.print("{example.name.replace("_", "-").pad_end(14)} {example.summary}")
+  }
+
+  0
+}
+
 fn run(options: Options) -> u8 {
   match options.command {
     :check(file) => check_file(file, options)
+    :stress(example, settings) => stress_example(example, settings, options)
+    :examples => list_examples()
   }
 }
 

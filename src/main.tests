@@ -116,3 +116,30 @@ test "a prefix that may not be the shortest says so" with scenarios {
     expect stdout.ends_with("not linearizable: r misbehaved at line 8 or earlier\n")
   })
 }
+
+test "each listed example passes or fails as its summary says" with scenarios {
+  with_tool(() => {
+    listing = run_command("examples").stdout
+    expect listing.lines().size == Example.all.size
+    for line in listing.lines() {
+      (name, _) = line.cut(' ')
+      if line.contains("correct:") {
+        expect run_command("stress -q {name} --rounds 2").exit_code == 0
+      } else {
+        expect run_command("stress -q {name}").exit_code == 1
+      }
+    }
+  })
+}
+
+test "a pass says how much overlap it rests on" with scenarios {
+  with_tool(() => {
+    expect run_command("stress -q racy-set --threads 1 --calls 10 --rounds 3").stdout
+      == "linearizable: 30 calls in 3 rounds, of which 0 overlapped another\n"
+  })
+}
+
+test "a workload that's out of range is refused" with scenarios {
+  options = each("--threads 0", "--threads 257", "--calls 0", "--rounds 0", "--calls 4000000000")
+  with_tool(() => { expect run_command("stress queue {options}").exit_code == 2 })
+}

@@ -4,6 +4,7 @@ import ./excerpt
 import ./history { Call, History }
 import ./parts { Budget, Key }
 import ./prefix
+import ./stress { Summary }
 import ./timeline
 
 // A timeline of more calls than this is too wide for a terminal.
@@ -35,6 +36,17 @@ pub fn conclusion(history: History, verdict: Verdict) -> Text {
       "undecided: the search ran out of budget on {key_name(history, keys[0])}{others}"
     }
   }
+}
+
+pub fn stress_conclusion(summary: Summary) -> Text {
+  round = summary.reported
+  if round.verdict is not :linearizable(_) {
+    return "{conclusion(round.history, round.verdict)}, in round {round.number}"
+  }
+
+  total =
+    "{summary.calls.with_noun("call", "calls")} in {round.number.with_noun("round", "rounds")}"
+  "linearizable: {total}, of which {summary.overlapping.with_commas()} overlapped another"
 }
 
 fn census(calls: [Call]) -> Text {
