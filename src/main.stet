@@ -5,7 +5,7 @@ import system
 import ./checker { Verdict }
 import ./examples { Example }
 import ./history { History }
-import ./parser { BadLine, Parser }
+import ./history_file { BadLine, Parser }
 import ./recorder { ThreadCount, Workload }
 import ./report
 import ./stress
@@ -26,6 +26,7 @@ data Stress {
   threads: ThreadCount = 4,  // how many threads call at once
   calls: Count = 250,        // how many calls each thread makes in a round
   rounds: Count = 100,       // how many times to start again with a new structure
+  save: cli.File?,           // write the history of the round that's reported to this file
 } where threads * calls < u32.max_value(), "a round has too many calls to number in 32 bits"
 
 type Count = u32 where it > 0, "must be at least 1"
@@ -73,7 +74,12 @@ fn stress_example(example: Example, settings: Stress, options: Options) -> u8 {
   workload = Workload { example, threads: settings.threads, calls: settings.calls }
   summary = stress.run(workload, settings.rounds, options.budget)
   round = summary.reported
-  print_verdict(round.history, round.verdict, report.stress_conclusion(summary), options)
+  code = print_verdict(round.history, round.verdict, report.stress_conclusion(summary), options)
+  if settings.save is some(file) {
+    io.save_with(file.path(), add => history_file.write(round.history, add))
+  }
+
+  code
 }
 
 fn list_examples() -> u8 {

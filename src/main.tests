@@ -143,3 +143,19 @@ test "a workload that's out of range is refused" with scenarios {
   options = each("--threads 0", "--threads 257", "--calls 0", "--rounds 0", "--calls 4000000000")
   with_tool(() => { expect run_command("stress queue {options}").exit_code == 2 })
 }
+
+test "checking a saved round finds the same fault at the same line" with scenarios {
+  with_tool(() => {
+    stressed = run_command("stress hasty-queue --save round.txt")
+    checked = run_command("check round.txt")
+    expect stressed.exit_code == 1 and checked.exit_code == 1
+    expect stressed.stdout.starts_with(checked.stdout.trim_end())
+  })
+}
+
+test "a round that can't be saved is still reported" with scenarios {
+  with_tool(() => {
+    result = run_command("stress -q hasty-queue --save missing/round.txt")
+    expect result.exit_code == 2 and result.stdout.starts_with("not linearizable")
+  })
+}

@@ -1,7 +1,7 @@
 // Histories for the other tests.
 import random { Rng }
 import ./history { Answer, Call, History, Kind, Reply, Request }
-import ./parser { Parser }
+import ./history_file { Parser }
 import ./plain { World }
 
 // Reads a history whose events are separated by semicolons or line breaks.

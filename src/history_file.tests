@@ -28,6 +28,13 @@ test "every request reads back as it's printed" (request: Request) {
   expect history_of("a call x {request}").calls[0].request == request
 }
 
+test "a history is written as it was read, without its comments" {
+  text = "a call q dequeue\nb call s add 1\n\nc call r read\nb return true\na return empty\n"
+  var written = List<u8>()
+  write(history_of(text.replace("\n\n", "\n# a comment\n")), bytes => written.extend(bytes))
+  expect written == text.bytes
+}
+
 fn answer_to(request: Str, result: Str) -> Answer? {
   history_of("a call x {request}; a return {result}").calls[0].reply?.answer
 }

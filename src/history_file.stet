@@ -1,4 +1,4 @@
-// Reads a history, which has one event on each line, in the order that they happened:
+// Reads and writes a history, which has one event on each line, in the order that they happened:
 //
 //     THREAD call OBJECT OPERATION [NUMBER...]
 //     THREAD return RESULT
@@ -112,3 +112,26 @@ fn parse_answer(request: Request, word: [u8]) -> Answer {
 }
 
 fn parse_number(word: [u8]) -> Int { word.to_int() else fail Problem.bad_number }
+
+// Writes a history so that each event is on the line that its time gives.
+pub fn write<E>(history: History, add: fn([u8]) fails E) {
+  var events = List<(Time, Size)>()
+  for position, call in history.calls {
+    events.push((call.start, position))
+    if call.reply is some(reply) { events.push((reply.time, position)) }
+  }
+
+  events.sort_by_int(((time, _)) => time)
+  var line: Time = 0
+  for (time, position) in events {
+    add("\n".repeat(time - line - 1))
+    line = time
+    call = history.calls[position]
+    thread = history.threads[call.thread]
+    if call.reply is some(reply) and reply.time == time {
+      add("{thread} return {reply.answer}\n")
+    } else {
+      add("{thread} call {history.objects[call.object]} {call.request}\n")
+    }
+  }
+}
