@@ -74,12 +74,21 @@ fn stress_example(example: Example, settings: Stress, options: Options) -> u8 {
   workload = Workload { example, threads: settings.threads, calls: settings.calls }
   summary = stress.run(workload, settings.rounds, options.budget)
   round = summary.reported
+
+  // A failing round may never come again, so it's saved first, in case the output is cut off, and
+  // it's printed even if the save fails.
+  is_saved = if settings.save is some(file) { save(round.history, file.path()) } else { true }
   code = print_verdict(round.history, round.verdict, report.stress_conclusion(summary), options)
-  if settings.save is some(file) {
-    io.save_with(file.path(), add => history_file.write(round.history, add))
+  if is_saved { code } else { trouble_code }
+}
+
+fn save(recorded: History, path: Path) -> Bool {
+  io.save_with(path, add => history_file.write(recorded, add)) catch e {
+    Log.line("behave: {e}")
+    return false
   }
 
-  code
+  true
 }
 
 fn list_examples() -> u8 {

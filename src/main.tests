@@ -1,5 +1,5 @@
 // These tests run the real main on a simulated machine.
-import server/scenarios { CommandResult, run_command }
+import server/scenarios { CommandResult, run_command, start_command }
 
 const one_call = "ann call jobs enqueue 1\nann return ok\n"
 
@@ -157,5 +157,14 @@ test "a round that can't be saved is still reported" with scenarios {
   with_tool(() => {
     result = run_command("stress -q hasty-queue --save missing/round.txt")
     expect result.exit_code == 2 and result.stdout.starts_with("not linearizable")
+  })
+}
+
+test "a round is saved even if nobody reads the output" with scenarios {
+  with_tool(() => {
+    process = start_command("stress hasty-queue --save round.txt")
+    process.close_output()
+    expect process.wait_for_exit(1m) == 141
+    expect run_command("check round.txt").exit_code == 1
   })
 }
