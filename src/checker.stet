@@ -13,6 +13,7 @@ pub type Verdict =
   | not_linearizable(Violation)
   | undecided(keys: List<Key>)
 
+// The calls have to be those of a well-formed history, as the parser and the recorder make.
 pub fn check(calls: [Call], budget: Budget = none) -> Verdict {
   claim if result is :linearizable(order) {
     ordering.has_each_call_once(calls, order) and ordering.keeps_real_time(calls, order)

@@ -22,7 +22,7 @@ pub data Shape {
   lie_chance: F64 = 0.0,
 }
 
-// A history that's short enough for the plain search. About a third are not linearizable.
+// A history that's short enough for the plain search. Its threads often lie or crash.
 pub fn small_history(edit rng: Rng, kinds: [Kind], max_values: Size = 4) -> List<Call> {
   shape = Shape {
     kinds,

@@ -1,6 +1,35 @@
 #!/bin/sh
-# Tries the built program, $PROGRAM, in an empty folder.
+# Hammers every example on real threads, with the built program, $PROGRAM.
 set -eu
 
-printf 'ann call jobs enqueue 1\nann return ok\n' > history
-test "$("$PROGRAM" check -q history)" = "linearizable: 1 call"
+# Runs the program, saves what it prints in the file out, and checks its exit code.
+expect_exit() {
+  expected=$1
+  shift
+  code=0
+  "$PROGRAM" "$@" > out || code=$?
+  [ "$code" = "$expected" ] || { echo "$*: exit $code, not $expected: $(tail -n 20 out)"; exit 1; }
+}
+
+for example in queue set register; do
+  expect_exit 0 stress "$example"
+  if grep -q 'of which 0 overlapped' out; then echo "$example: no calls overlapped"; exit 1; fi
+
+  expect_exit 0 stress "$example" --threads 16 --rounds 1 --save round
+  sed '$d' out > ordering
+  [ "$(wc -l < ordering)" -eq 4000 ]
+  expect_exit 0 check round
+  sed '$d' out | cmp - ordering
+done
+
+expect_exit 0 stress queue --threads 256 --calls 20 --rounds 1
+
+# The prefix that's reported fails, and one that's a line shorter passes.
+for example in racy-queue hasty-queue racy-set racy-register; do
+  expect_exit 1 stress "$example" --save round
+  line=$(sed -n 's/^No order explains lines 1 to \([0-9]*\)\. No shorter.*/\1/p' out)
+  head -n "$line" round > prefix
+  expect_exit 1 check prefix
+  head -n "$((line - 1))" round > prefix
+  expect_exit 0 check prefix
+done
