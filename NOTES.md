@@ -5,6 +5,8 @@
 - **What does a supplied history look like?** The spec gives no format. It's plain text with one
   call or return on each line, and the order of the lines is the order in time. Values are whole
   numbers.
+- **Can `stress` run a contributor's own code?** The spec names only built-in examples and supplied
+  histories, so it can't. A contributor records a history, and `check` reads it.
 - **How do the objects start?** A queue and a set start empty, and a register starts at 0. A queue
   is first in, first out, has no capacity, and answers `empty` in place of blocking.
 
@@ -17,3 +19,21 @@
    happened or not.
 5. If the search runs out of budget, I'm told "undecided", and never given a guess.
 6. A failing prefix really fails, and unless I'm told otherwise, no shorter one does.
+
+## Other rules that a user would notice
+
+- A thread makes one call at a time. To carry on after a call that never returned, use a new name.
+- An object's first operation fixes its kind, and a result of the wrong sort, such as `true` from a
+  dequeue, is bad input and not a fault. One bad line means no verdict.
+- A history with no calls is linearizable.
+- An ordering includes a call that never returned only where the search used it, and marks it.
+- The budget is for each search of one queue, register or set element. A step is one look at a call
+  that could go next. The default is 100 million steps, and 100 more for each of that key's calls.
+- A key that fails makes the history fail, even if other keys are undecided. The verdict then says
+  "or earlier", as it does if the budget runs out while the prefix is being shortened.
+- A timeline has only the failing key's calls, less those that are shown not to matter, and at most
+  12 of them. The line above it says how many were left out.
+- `stress` stops at the first round that fails. It reports and saves that round, or else the first
+  undecided one, or else the last. Runs differ, so `--save` is the only way to see a round again.
+- `stress` makes threads stall at random between memory accesses, so faults show even on one core.
+- If `--save` fails, the verdict is still printed, and the exit code is 2.
