@@ -37,3 +37,5 @@
   undecided one, or else the last. Runs differ, so `--save` is the only way to see a round again.
 - `stress` makes threads stall at random between memory accesses, so faults show even on one core.
 - If `--save` fails, the verdict is still printed, and the exit code is 2.
+- `stress` holds a whole round in memory, at about 200 bytes a call, so prefer more rounds to
+  longer ones.
