@@ -1,68 +1,93 @@
-"""Prints the history of a correct structure, for the scripts that time the checker.
+"""Prints the history of correct structures, for the scripts that time the checker.
 
-usage: simulate.py queue|set|register CALLS THREADS VALUES CRASH_CHANCE
+usage: simulate.py KIND[,KIND...] CALLS THREADS VALUES CRASH_CHANCE [LIE_AT]
 
-Values are drawn from 0..VALUES, or never repeat if VALUES is 0. Now and then a thread stalls, and
-its call overlaps many others.
+There's an object for each KIND, which is queue, set or register. Values are drawn from 0..VALUES,
+or never repeat if VALUES is 0. Among several objects, VALUES is only for the sets. Now and then a
+thread stalls, and its call overlaps many others. With LIE_AT, one result is wrong soon after that
+many calls.
 """
 import collections
 import random
 import sys
 
-kind = sys.argv[1]
+kinds = sys.argv[1].split(",")
 calls, threads, values = map(int, sys.argv[2:5])
 crash_chance = float(sys.argv[5])
+lie_at = int(sys.argv[6]) if len(sys.argv) > 6 else None
 rng = random.Random(1)
-queue, members, register = collections.deque(), set(), 0
 
 
-def choose_request(number):
-    stored = rng.randrange(values) if values else number
-    if kind == "queue":
-        # The queue grows deep in the first half of the run, and drains in the second.
-        is_enqueue = rng.random() < (0.6 if number < calls / 2 else 0.35)
-        return ("enqueue", stored) if is_enqueue else ("dequeue",)
-    if kind == "set":
-        return (rng.choice(["add", "remove", "contains"]), stored)
-    return rng.choice([("read",), ("write", stored), ("cas", register, stored)])
+class Object:
+    def __init__(self, kind, name):
+        self.kind, self.name = kind, name
+        self.queue, self.members, self.register = collections.deque(), set(), 0
+        self.recent = collections.deque(maxlen=200)
+
+    def choose_request(self, number):
+        is_drawn = values and (len(kinds) == 1 or self.kind == "set")
+        stored = rng.randrange(values) if is_drawn else number
+        if self.kind == "queue":
+            # The queue grows deep in the first half of the run, and drains in the second. It also
+            # grows until it's too full for "empty" to be explained, when it's time to lie.
+            grows = number < calls / 2 or (lie_at is not None and number >= lie_at)
+            is_enqueue = rng.random() < (0.6 if grows else 0.35)
+            return ("enqueue", stored) if is_enqueue else ("dequeue",)
+        if self.kind == "set":
+            return (rng.choice(["add", "remove", "contains"]), stored)
+        return rng.choice([("read",), ("write", stored), ("cas", self.register, stored)])
+
+    def take_effect(self, request):
+        self.recent.append(self.register)
+        match request:
+            case ("enqueue", value):
+                self.queue.append(value)
+                return "ok"
+            case ("dequeue",):
+                return self.queue.popleft() if self.queue else "empty"
+            case ("read",):
+                return self.register
+            case ("write", value):
+                self.register = value
+                return "ok"
+            case ("cas", expected, new):
+                answer = self.register == expected
+                self.register = new if answer else self.register
+            case (operation, element):
+                answer = (element in self.members) != (operation == "add")
+                if operation == "add":
+                    self.members.add(element)
+                elif operation == "remove":
+                    self.members.discard(element)
+        return "true" if answer else "false"
+
+    def lie(self, request, answer):
+        match request[0]:
+            case "dequeue" if len(self.queue) > 2 * threads:
+                return "empty"
+            case "read":
+                return self.recent[0]
+            case "add":
+                return "false" if answer == "true" else "true"
+        return answer
 
 
-def take_effect(request):
-    global register
-    match request:
-        case ("enqueue", value):
-            queue.append(value)
-            return "ok"
-        case ("dequeue",):
-            return queue.popleft() if queue else "empty"
-        case ("read",):
-            return register
-        case ("write", register):
-            return "ok"
-        case ("cas", expected, new):
-            answer = register == expected
-            register = new if answer else register
-        case (operation, element):
-            answer = (element in members) != (operation == "add")
-            if operation == "add":
-                members.add(element)
-            elif operation == "remove":
-                members.discard(element)
-    return "true" if answer else "false"
-
-
+objects = [Object(kind, kind if len(kinds) == 1 else f"{kind}{at}") for at, kind in enumerate(kinds)]
 started = 0
 
 
 def run_thread(name):
-    global started
+    global started, lie_at
     while started < calls:
         started += 1
-        request = choose_request(started)
-        print(name, "call", kind, *request)
+        target = objects[0] if len(objects) == 1 else rng.choice(objects)
+        request = target.choose_request(started)
+        print(name, "call", target.name, *request)
         yield
         crashes = rng.random() < crash_chance
-        answer = None if crashes and rng.random() < 0.5 else take_effect(request)
+        answer = None if crashes and rng.random() < 0.5 else target.take_effect(request)
+        if lie_at is not None and started >= lie_at and target.lie(request, answer) != answer:
+            answer, lie_at = target.lie(request, answer), None
         for _ in range(50 if rng.random() < 0.002 else 1):
             yield
         if crashes:
