@@ -2,18 +2,20 @@ import random
 import ./history { Kind }
 import ./ordering
 import ./plain
-import ./samples { Shape, history_of, simulated_history, small_history }
+import ./rows { Rows }
+import ./samples { Shape, calls_of, simulated_history, small_history }
 
 fn finds_order(calls: [Call], budget: Int = 1_000_000) -> Bool {
   var left = budget
   match search(calls, edit left) {
-    :found(order) => ordering.is_valid(calls, order) or panic("the order is invalid")
+    :found(order) =>
+      ordering.is_valid(Rows.of(calls), order.map(at => u32(at))) or panic("the order is invalid")
     :impossible(_) => false
     :out_of_budget => panic("out of budget")
   }
 }
 
-fn passes(events: Str) -> Bool { finds_order(history_of(events).calls) }
+fn passes(events: Str) -> Bool { finds_order(calls_of(events)) }
 
 test "a read can't go back to an older value" {
   writing = "a call r write 1; b call r read"
@@ -34,7 +36,7 @@ test "one pending call can prepare the way for another" {
 }
 
 test "a value that was never stored needs no search" {
-  calls = history_of("a call r write 1; a return ok; a call r read; a return 2").calls
+  calls = calls_of("a call r write 1; a return ok; a call r read; a return 2")
   expect not finds_order(calls, budget: 0)
 }
 

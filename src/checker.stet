@@ -1,20 +1,21 @@
 // Decides whether a history is linearizable.
 import parallel
-import ./history { Call, Time }
+import ./history { Time }
 import ./ordering
 import ./parts { Budget, Key }
 import ./prefix
+import ./rows { Position, Rows }
 
 // The calls on `key` can't be ordered in the prefix that ends with the return at `end`.
 pub data Violation { key: Key, end: Time, is_shortest: Bool }
 
 pub type Verdict =
-  | linearizable(order: List<Size>)  // positions in the history's calls
+  | linearizable(order: List<Position>)  // positions in the history's calls
   | not_linearizable(Violation)
   | undecided(keys: List<Key>)
 
 // The calls have to be those of a well-formed history, as the parser and the recorder make.
-pub fn check(calls: [Call], budget: Budget = none) -> Verdict {
+pub fn check(calls: Rows, budget: Budget = none) -> Verdict {
   claim if result is :linearizable(order) {
     ordering.has_each_call_once(calls, order) and ordering.keeps_real_time(calls, order)
   }
@@ -28,8 +29,8 @@ pub fn check(calls: [Call], budget: Budget = none) -> Verdict {
   verdict
 }
 
-fn check_part(all_calls: [Call], positions: [Size], budget: Budget) -> Verdict {
-  calls = positions.map(position => all_calls[position])
+fn check_part(all_calls: Rows, positions: [Position], budget: Budget) -> Verdict {
+  calls = positions.map(position => all_calls.at(position).call())
   key = parts.key_of(calls[0])
   var steps = parts.steps_for(calls, budget)
   match parts.search(calls, edit steps) {
@@ -43,8 +44,8 @@ fn check_part(all_calls: [Call], positions: [Size], budget: Budget) -> Verdict {
 }
 
 // One part that fails settles the matter, even if others are undecided.
-fn combine(calls: [Call], take verdicts: List<Verdict>) -> Verdict {
-  var orders = List<List<Size>>(), violations = List<Violation>(), undecided = List<Key>()
+fn combine(calls: Rows, take verdicts: List<Verdict>) -> Verdict {
+  var orders = List<List<Position>>(), violations = List<Violation>(), undecided = List<Key>()
   for verdict in take verdicts {
     match take verdict {
       :linearizable(order) => orders.push(order)

@@ -1,5 +1,5 @@
 import random
-import ./history { Kind }
+import ./history { Call, Kind }
 import ./plain
 import ./samples { Shape, history_of, simulated_history, small_history }
 
@@ -23,7 +23,7 @@ test "it agrees with trying every order, on several objects" (seed: u64, kinds: 
   var rng = random.new(seed)
   for _ in 0..30 {
     calls = small_history(edit rng, kinds)
-    expect match check(calls) {
+    expect match check(Rows.of(calls)) {
       :linearizable(_) => plain.is_linearizable(calls)
       :not_linearizable(violation) => violation.is_shortest and is_true(violation, calls)
       :undecided(_) => false
@@ -36,7 +36,7 @@ test "a small budget gives the right answer or none" (seed: u64, kind: Kind) {
   calls = small_history(edit rng, [kind])
   is_linearizable = plain.is_linearizable(calls)
   for budget in 0..60 {
-    verdict = check(calls, budget)
+    verdict = check(Rows.of(calls), budget)
     expect verdict is :undecided(_) or (verdict is :linearizable(_)) == is_linearizable
     if verdict is :not_linearizable(violation) { expect is_true(violation, calls) }
   }
@@ -59,5 +59,5 @@ test "a set's elements are searched separately, so many threads cost little" {
   var rng = random.new(1)
   calls =
     simulated_history(edit rng, Shape { kinds: [:set], calls: 1000, threads: 64, values: none })
-  expect check(calls, 200) is :linearizable(_)
+  expect check(Rows.of(calls), 200) is :linearizable(_)
 }

@@ -3,11 +3,12 @@ import ./checker
 import ./history { Kind }
 import ./plain
 import ./prefix
-import ./samples { history_of, small_history }
+import ./rows { Rows }
+import ./samples { calls_of, small_history }
 
 // Returns the start of each call in the excerpt of a history that fails at its last event.
 fn starts_kept(events: Str, budget: Budget = none) -> List<Time> {
-  of(history_of(events).calls, events.count(";") + 1, budget).map(call => call.start)
+  of(calls_of(events), events.count(";") + 1, budget).map(call => call.start)
 }
 
 fn in_turn(calls: [(Str, Str)]) -> Text {
@@ -62,7 +63,7 @@ test "an excerpt still fails, and has the call that went wrong" (seed: u64, kind
   var rng = random.new(seed)
   for _ in 0..20 {
     calls = small_history(edit rng, [kind])
-    :not_linearizable(violation) = checker.check(calls) else continue
+    :not_linearizable(violation) = checker.check(Rows.of(calls)) else continue
     failing = prefix.up_to(calls.filter(call => parts.key_of(call) == violation.key), violation.end)
     kept = of(failing, violation.end, none)
     expect not plain.is_linearizable(kept)

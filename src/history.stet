@@ -27,9 +27,6 @@ pub data Reply { time: Time, answer: Answer }
 // *pending*: it never returned, so it may have happened or not.
 pub data Call { thread: u32, object: u32, request: Request, start: Time, reply: Reply? = none }
 
-// The calls are in the order that they started.
-pub data History { threads: List<Text> = [], objects: List<Text> = [], calls: List<Call> = [] }
-
 pub fn Call.end(self) -> Time { @reply?.time else end_of_time }
 
 pub fn Call.is_pending(self) -> Bool { @reply is none }

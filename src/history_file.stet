@@ -2,7 +2,8 @@
 //
 //     THREAD call OBJECT OPERATION [NUMBER...]
 //     THREAD return RESULT
-import ./history { Answer, Call, History, Kind, Reply, Request, Time }
+import ./history { Answer, Call, Kind, Reply, Request, Time }
+import ./rows { History, Row, Rows }
 
 pub table Problem   | message: Str {
   not_an_event      | "expected THREAD call OBJECT OPERATION, or THREAD return RESULT"
@@ -24,7 +25,7 @@ const max_words = 6
 
 pub type Parser {
   line: Time = 0,
-  calls: List<Call> = [],
+  calls: Rows = Rows.new(),
   // Each thread's name, and the position of the call that it's in.
   running: Map<List<u8>, Size?> = Map(),
   kinds: Map<List<u8>, Kind> = Map(),
@@ -69,15 +70,16 @@ fn Parser.add_call(edit self, thread_name: [u8], object_name: [u8], request: Req
 
   thread = @running.position_or_insert(thread_name, none)
   if @running.value_at(thread) is not none { fail Problem.still_running }
-  @running.value_at(thread) = @calls.size
-  @calls.push(Call { thread: u32(thread), object: u32(object), request, start: @line })
+  @running.value_at(thread) = @calls.count()
+  @calls.push(Row.of(Call { thread: u32(thread), object: u32(object), request, start: @line }))
 }
 
 fn Parser.add_return(edit self, thread_name: [u8], result: [u8]) {
   edit running = @running.get(thread_name) else fail Problem.not_running
   position = running.take() else fail Problem.not_running
-  edit call = @calls[position]
+  var call = @calls.at(position).call()
   call.reply = Reply { time: @line, answer: parse_answer(call.request, result) }
+  @calls.put(position, Row.of(call))
 }
 
 // Names are printed as they are, so they mustn't be able to control a terminal.
@@ -116,7 +118,8 @@ fn parse_number(word: [u8]) -> Int { word.to_int() else fail Problem.bad_number 
 // Writes a history so that each event is on the line that its time gives.
 pub fn write<E>(history: History, add: fn([u8]) fails E) {
   var events = List<(Time, Size)>()
-  for position, call in history.calls {
+  for position in 0..history.calls.count() {
+    call = history.calls.at(position).call()
     events.push((call.start, position))
     if call.reply is some(reply) { events.push((reply.time, position)) }
   }
@@ -126,7 +129,7 @@ pub fn write<E>(history: History, add: fn([u8]) fails E) {
   for (time, position) in events {
     add("\n".repeat(time - line - 1))
     line = time
-    call = history.calls[position]
+    call = history.calls.at(position).call()
     thread = history.threads[call.thread]
     if call.reply is some(reply) and reply.time == time {
       add("{thread} return {reply.answer}\n")

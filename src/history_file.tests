@@ -1,4 +1,4 @@
-import ./samples { history_of }
+import ./samples { calls_of, history_of }
 
 test "an event's time is its line, counting comments and blank lines" {
   text = """
@@ -11,7 +11,7 @@ test "an event's time is its line, counting comments and blank lines" {
   expect history_of(text) == History {
     threads: ["ann", "bo"],
     objects: ["jobs", "flag"],
-    calls: [
+    calls: Rows.of([
       Call {
         thread: 0,
         object: 0,
@@ -20,12 +20,12 @@ test "an event's time is its line, counting comments and blank lines" {
         reply: Reply { time: 5, answer: :ok },
       },
       Call { thread: 1, object: 1, request: :cas(1, 2), start: 4 },
-    ],
+    ]),
   }
 }
 
 test "every request reads back as it's printed" (request: Request) {
-  expect history_of("a call x {request}").calls[0].request == request
+  expect calls_of("a call x {request}")[0].request == request
 }
 
 test "a history is written as it was read, without its comments" {
@@ -36,7 +36,7 @@ test "a history is written as it was read, without its comments" {
 }
 
 fn answer_to(request: Str, result: Str) -> Answer? {
-  history_of("a call x {request}; a return {result}").calls[0].reply?.answer
+  calls_of("a call x {request}; a return {result}")[0].reply?.answer
 }
 
 test answer_to {

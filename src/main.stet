@@ -4,10 +4,10 @@ import io
 import system
 import ./checker { Verdict }
 import ./examples { Example }
-import ./history { History }
 import ./history_file { BadLine, Parser }
 import ./recorder { ThreadCount, Workload }
 import ./report
+import ./rows { History }
 import ./stress
 
 // Checks whether overlapping calls on queues, sets and registers could have happened one at a time.

@@ -1,32 +1,36 @@
 // The test that an ordering has to pass before it's reported. An ordering lists positions in
 // `calls`. This module shares nothing with the search, so it doesn't matter how clever that gets.
-import ./history { Call, Time }
+import ./history { Time }
 import ./model { Model }
+import ./rows { Position, Rows }
 
 // Every completed call is listed, and no call is listed twice. A pending call may be left out.
-pub spec fn has_each_call_once(calls: [Call], order: [Size]) -> Bool {
-  (every at in 0..order.size { order[at] < calls.size })
+pub spec fn has_each_call_once(calls: Rows, order: [Position]) -> Bool {
+  (every at in 0..order.size { order[at] < calls.count() })
     and (every later in 0..order.size {
       every earlier in 0..later { order[earlier] != order[later] }
     })
-    and (every id in 0..calls.size { calls[id].reply is none or order.has(id) })
+    and (every id in 0..calls.count() { calls.at(id).is_pending() or is_listed(order, id) })
+}
+
+spec fn is_listed(order: [Position], id: Int) -> Bool {
+  any at in 0..order.size { order[at] == id }
 }
 
 // No call comes after one that started only when it had returned.
-pub spec fn keeps_real_time(calls: [Call], order: [Size]) -> Bool {
+pub spec fn keeps_real_time(calls: Rows, order: [Position]) -> Bool {
   every later in 0..order.size {
     every earlier in 0..later { not precedes(calls, order[later], order[earlier]) }
   }
 }
 
-spec fn precedes(calls: [Call], first: Int, second: Int) -> Bool {
-  calls.get(first) is some(a)
-    and calls.get(second) is some(b)
-    and a.reply is some(reply)
-    and reply.time < b.start
+spec fn precedes(calls: Rows, first: Int, second: Int) -> Bool {
+  0 <= first < calls.count()
+    and 0 <= second < calls.count()
+    and calls.at(first).end < calls.at(second).start
 }
 
-pub fn is_valid(calls: [Call], order: [Size]) -> Bool {
+pub fn is_valid(calls: Rows, order: [Position]) -> Bool {
   claim if result {
     has_each_call_once(calls, order) and keeps_real_time(calls, order)
   }
@@ -34,46 +38,46 @@ pub fn is_valid(calls: [Call], order: [Size]) -> Bool {
   lists_each_call_once(calls, order) and reverses_nothing(calls, order) and replays(calls, order)
 }
 
-fn lists_each_call_once(calls: [Call], order: [Size]) -> Bool {
+fn lists_each_call_once(calls: Rows, order: [Position]) -> Bool {
   claim result == has_each_call_once(calls, order)
 
-  var is_listed = List.filled(calls.size, false)
+  var is_seen = List.filled(calls.count(), false)
   for at, id in order {
-    invariant every other in 0..calls.size { is_listed[other] == order[..at].has(other) }
+    invariant every other in 0..calls.count() { is_seen[other] == is_listed(order[..at], other) }
 
-    if id >= calls.size or is_listed[id] { return false }
-    is_listed[id] = true
+    if id >= calls.count() or is_seen[id] { return false }
+    is_seen[id] = true
   }
 
-  for id, call in calls {
-    if not call.is_pending() and not is_listed[id] { return false }
+  for id in 0..calls.count() {
+    if not calls.at(id).is_pending() and not is_seen[id] { return false }
   }
 
   true
 }
 
-fn reverses_nothing(calls: [Call], order: [Size]) -> Bool {
-  proved require every at in 0..order.size { order[at] < calls.size }
+fn reverses_nothing(calls: Rows, order: [Position]) -> Bool {
+  proved require every at in 0..order.size { order[at] < calls.count() }
   claim result == keeps_real_time(calls, order)
 
   var latest_start: Time = Int.min_value()
   for at, id in order {
-    invariant every earlier in 0..at { calls[order[earlier]].start <= latest_start }
+    invariant every earlier in 0..at { calls.at(order[earlier]).start <= latest_start }
     invariant latest_start == Int.min_value()
-      or any earlier in 0..at { calls[order[earlier]].start == latest_start }
+      or any earlier in 0..at { calls.at(order[earlier]).start == latest_start }
 
-    if calls[id].end() < latest_start { return false }
-    latest_start = max(latest_start, calls[id].start)
+    if calls.at(id).end < latest_start { return false }
+    latest_start = max(latest_start, calls.at(id).start)
   }
 
   true
 }
 
 // Whether each completed call gets its recorded answer, when they're made one at a time.
-fn replays(calls: [Call], order: [Size]) -> Bool {
+fn replays(calls: Rows, order: [Position]) -> Bool {
   var objects = Model.new()
   for id in order {
-    call = calls[id]
+    call = calls.at(id).call()
     answer = objects.apply(call.object, call.request)
     if call.reply is some(reply) and reply.answer != answer { return false }
   }

@@ -1,6 +1,6 @@
 import ./samples { history_of }
 
-fn accepts(events: Str, order: [Size]) -> Bool { is_valid(history_of(events).calls, order) }
+fn accepts(events: Str, order: [Position]) -> Bool { is_valid(history_of(events).calls, order) }
 
 const two_reads = "a call r read; a return 0; b call r read; b return 0"
 

@@ -4,6 +4,7 @@ import ./backtrack { Outcome }
 import ./cell
 import ./history { Call, Time }
 import ./queue
+import ./rows { Position, Rows }
 
 // A queue, a register, or one element of a set.
 pub data Key { object: u32, element: Int? }
@@ -26,12 +27,12 @@ pub fn key_of(call: Call) -> Key {
 }
 
 // Returns the positions of each key's calls.
-pub fn separate(calls: [Call]) -> List<List<Size>> {
-  var numbers = Map<Key, ()>(), parts = List<List<Size>>()
-  for position, call in calls {
-    number = numbers.position_or_insert(key_of(call), ())
+pub fn separate(calls: Rows) -> List<List<Position>> {
+  var numbers = Map<Key, ()>(), parts = List<List<Position>>()
+  for position in 0..calls.count() {
+    number = numbers.position_or_insert(key_of(calls.at(position).call()), ())
     if number == parts.size { parts.push([]) }
-    parts[number].push(position)
+    parts[number].push(Position(position))
   }
 
   parts
@@ -49,14 +50,14 @@ pub fn search(calls: [Call], edit steps: Int) -> Outcome<Size> {
 
 // Merges the parts' orders into one. Each call gets the earliest instant that its own part allows,
 // which is while it ran, so sorting by those reverses no calls that didn't overlap.
-pub fn merge(calls: [Call], take orders: List<List<Size>>) -> List<Size> {
+pub fn merge(calls: Rows, take orders: List<List<Position>>) -> List<Position> {
   if orders.size == 1 { return orders.remove(0) }
 
-  var instants = List<(Time, Size)>()
+  var instants = List<(Time, Position)>()
   for order in orders {
     var instant: Time = 0
     for position in order {
-      instant = max(instant, calls[position].start)
+      instant = max(instant, calls.at(position).start)
       instants.push((instant, position))
     }
   }

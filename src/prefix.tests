@@ -1,4 +1,4 @@
-import ./samples { history_of }
+import ./samples { calls_of }
 
 // A pending dequeue could have taken the 1, until it returns something else at time 8.
 const skipped_value = """
@@ -8,16 +8,15 @@ const skipped_value = """
   """
 
 test "a call that returns after the end of a prefix is pending in it" {
-  calls = history_of(skipped_value).calls
+  calls = calls_of(skipped_value)
   expect up_to(calls, 7).map(call => call.is_pending()) == [false, false, true, false]
 }
 
 test "the answer doesn't depend on the suspect" {
-  expect shortest_failing(history_of(skipped_value).calls, each(0..14), none)
+  expect shortest_failing(calls_of(skipped_value), each(0..14), none)
     == Failing { end: 8, is_shortest: true }
 }
 
 test "with no budget, the whole history is all that's known to fail" {
-  expect shortest_failing(history_of(skipped_value).calls, 8, 0)
-    == Failing { end: 12, is_shortest: false }
+  expect shortest_failing(calls_of(skipped_value), 8, 0) == Failing { end: 12, is_shortest: false }
 }

@@ -2,18 +2,20 @@ import random
 import ./history { Kind }
 import ./ordering
 import ./plain
-import ./samples { Shape, history_of, simulated_history, small_history }
+import ./rows { Rows }
+import ./samples { Shape, calls_of, simulated_history, small_history }
 
 fn finds_order(calls: [Call], budget: Int = 1_000_000) -> Bool {
   var left = budget
   match search(calls, edit left) {
-    :found(order) => ordering.is_valid(calls, order) or panic("the order is invalid")
+    :found(order) =>
+      ordering.is_valid(Rows.of(calls), order.map(at => u32(at))) or panic("the order is invalid")
     :impossible(_) => false
     :out_of_budget => panic("out of budget")
   }
 }
 
-fn passes(events: Str) -> Bool { finds_order(history_of(events).calls) }
+fn passes(events: Str) -> Bool { finds_order(calls_of(events)) }
 
 fn enqueued(value: Int) -> Text { "e call q enqueue {value}; e return ok" }
 
@@ -58,17 +60,14 @@ test "a deep queue of overlapping pairs takes a few steps for each call" {
     events += "a call q dequeue; {dequeued("{n + 1}")}; a return {n};"
   }
 
-  expect finds_order(history_of(events).calls, budget: 1000)
-  expect not finds_order(history_of(events + dequeued("0")).calls, budget: 1000)
+  expect finds_order(calls_of(events), budget: 1000)
+  expect not finds_order(calls_of(events + dequeued("0")), budget: 1000)
   events += "{enqueued(-1)}; {dequeued("empty")}"
-  expect not finds_order(history_of(events).calls, budget: 1000)
+  expect not finds_order(calls_of(events), budget: 1000)
 }
 
 test "a value that comes out more often than it went in needs no search" {
-  expect not finds_order(
-    history_of("{enqueued(1)}; {dequeued("1")}; {dequeued("1")}").calls,
-    budget: 0,
-  )
+  expect not finds_order(calls_of("{enqueued(1)}; {dequeued("1")}; {dequeued("1")}"), budget: 0)
 }
 
 test "it agrees with trying every order" (seed: u64) {

@@ -2,8 +2,9 @@
 import cores
 import random { Rng }
 import ./examples { Example }
-import ./history { Call, History, Kind, Reply, Request, Time }
+import ./history { Call, Kind, Reply, Request, Time }
 import ./memory { Cpu, Words }
+import ./rows { History, Rows }
 
 pub type ThreadCount = Int where 1 <= it <= 256  // That's the most that `cores.each` starts.
 
@@ -37,7 +38,7 @@ pub fn record(workload: Workload) -> History {
   History {
     threads: List.filled_by(workload.threads, thread => "t{thread + 1}"),
     objects: [workload.example.kind.name],
-    calls,
+    calls: Rows.of(calls),
   }
 }
 

@@ -1,9 +1,10 @@
 // Puts a verdict into words. The last line always has the verdict itself.
 import ./checker { Verdict, Violation }
 import ./excerpt
-import ./history { Call, History }
+import ./history { Call }
 import ./parts { Budget, Key }
 import ./prefix
+import ./rows { History, Position, Rows }
 import ./stress { Summary }
 import ./timeline
 
@@ -49,9 +50,10 @@ pub fn stress_conclusion(summary: Summary) -> Text {
   "linearizable: {total}, of which {summary.overlapping.with_commas()} overlapped another"
 }
 
-fn census(calls: [Call]) -> Text {
-  pending = calls.count(call => call.is_pending())
-  total = calls.size.with_noun("call", "calls")
+fn census(calls: Rows) -> Text {
+  var pending = 0
+  for position in 0..calls.count() { pending += Int(calls.at(position).is_pending()) }
+  total = calls.count().with_noun("call", "calls")
   if pending == 0 { total } else { "{total}, of which {pending.with_commas()} never returned" }
 }
 
@@ -60,10 +62,10 @@ fn key_name(history: History, key: Key) -> Text {
   if key.element is some(element) { "element {element} of {object}" } else { object }
 }
 
-fn print_order<E>(history: History, order: [Size], add: fn([u8]) fails E) {
+fn print_order<E>(history: History, order: [Position], add: fn([u8]) fails E) {
   var line = ""
   for position in order {
-    call = history.calls[position]
+    call = history.calls.at(position).call()
     line.clear()
     line.add("line {call.start}: {history.threads[call.thread]} {history.objects[call.object]} ")
     if call.reply is some(reply) {
@@ -78,7 +80,8 @@ fn print_order<E>(history: History, order: [Size], add: fn([u8]) fails E) {
 
 fn describe(history: History, violation: Violation, budget: Budget) -> Text {
   end = violation.end
-  calls = prefix.up_to(history.calls.filter(call => parts.key_of(call) == violation.key), end)
+  calls =
+    prefix.up_to(history.calls.list().filter(call => parts.key_of(call) == violation.key), end)
   kept = excerpt.of(calls, end, budget)
   drawn = latest(kept)
 

@@ -1,8 +1,9 @@
 // Histories for the other tests.
 import random { Rng }
-import ./history { Answer, Call, History, Kind, Reply, Request }
+import ./history { Answer, Call, Kind, Reply, Request }
 import ./history_file { Parser }
 import ./plain { World }
+import ./rows { History }
 
 // Reads a history whose events are separated by semicolons or line breaks.
 pub fn history_of(events: Str) -> History {
@@ -10,6 +11,8 @@ pub fn history_of(events: Str) -> History {
   for line in events.replace(";", "\n").lines() { reader.add_line(line) }
   reader.finish()
 }
+
+pub fn calls_of(events: Str) -> List<Call> { history_of(events).calls.list() }
 
 // `kinds` has an entry for each object, and values are drawn from `0..values`. If that's none, no
 // two calls store the same value.

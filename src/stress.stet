@@ -1,8 +1,9 @@
 // Records and checks rounds of calls, until one fails.
 import ./checker { Verdict }
-import ./history { Call, History, Time }
+import ./history { Time }
 import ./parts { Budget }
 import ./recorder { Workload }
+import ./rows { History, Rows }
 
 pub data Round { number: Size, history: History, verdict: Verdict }
 
@@ -21,7 +22,7 @@ fn summarize(rounds: Size, budget: Budget, record: fn() -> History) -> Summary {
   for number in 1..=rounds {
     recorded = record()
     verdict = checker.check(recorded.calls, budget)
-    calls += recorded.calls.size
+    calls += recorded.calls.count()
     overlapping += count_overlapping(recorded.calls)
 
     has_failed = verdict is :not_linearizable(_)
@@ -36,12 +37,13 @@ fn summarize(rounds: Size, budget: Budget, record: fn() -> History) -> Summary {
 }
 
 // A pass means little unless calls really ran at the same time as others.
-fn count_overlapping(calls: [Call]) -> Size {
+fn count_overlapping(calls: Rows) -> Size {
   var count = 0, latest_end: Time = 0
-  for at, call in calls {
-    overlaps_later = calls.get(at + 1) is some(next) and next.start < call.end()
+  for at in 0..calls.count() {
+    call = calls.at(at)
+    overlaps_later = at + 1 < calls.count() and calls.at(at + 1).start < call.end
     if call.start < latest_end or overlaps_later { count += 1 }
-    latest_end = max(latest_end, call.end())
+    latest_end = max(latest_end, call.end)
   }
 
   count

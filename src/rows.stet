@@ -1,0 +1,198 @@
+// Holds a whole history's calls, in the order that they started, in 20 bytes each where they fit.
+import ./history { Answer, Call, Kind, Reply, Request, Time, end_of_time }
+
+pub table Verb | kind: Kind | arguments: Size {
+  enqueue      | :queue     | 1
+  dequeue      | :queue     | 0
+  add          | :set       | 1
+  remove       | :set       | 1
+  contains     | :set       | 1
+  read         | :register  | 0
+  write        | :register  | 1
+  cas          | :register  | 2
+}
+
+// How a call ended. `yes` and `no` are the answers true and false.
+pub type Ending = pending | ok | empty | value | yes | no
+
+// Each way that a call can have gone, apart from its numbers.
+pub table Op  | verb: Verb | ending: Ending {
+  enqueuing   | :enqueue   | :pending
+  enqueued    | :enqueue   | :ok
+  dequeuing   | :dequeue   | :pending
+  dequeued    | :dequeue   | :value
+  found_empty | :dequeue   | :empty
+  adding      | :add       | :pending
+  added       | :add       | :yes
+  not_added   | :add       | :no
+  removing    | :remove    | :pending
+  removed     | :remove    | :yes
+  not_removed | :remove    | :no
+  looking     | :contains  | :pending
+  found       | :contains  | :yes
+  not_found   | :contains  | :no
+  reading     | :read      | :pending
+  read        | :read      | :value
+  writing     | :write     | :pending
+  written     | :write     | :ok
+  swapping    | :cas       | :pending
+  swapped     | :cas       | :yes
+  not_swapped | :cas       | :no
+}
+
+const ops: List<List<Op?>> = Verb.all.map(verb => Ending.all.map(ending => {
+  Op.all.first_where(op => op.verb == verb and op.ending == ending)
+}))
+
+// It's none if that's the wrong sort of answer for the verb.
+pub fn Op.of(verb: Verb, ending: Ending) -> Op? { ops[Int(verb)][Int(ending)] }
+
+// A Call laid flat, so that a loop over millions of them needn't branch to read one. `first` is the
+// first argument, or the value that came back from a call that takes none. Unused numbers are 0.
+pub data Row { start: Time, end: Time, first: Int, second: Int, thread: u32, object: u32, op: Op }
+
+pub fn Row.of(call: Call) -> Row {
+  (verb, argument, second) = match call.request {
+    :enqueue(value) => (Verb.enqueue, value, 0)
+    :dequeue => (Verb.dequeue, 0, 0)
+    :add(element) => (Verb.add, element, 0)
+    :remove(element) => (Verb.remove, element, 0)
+    :contains(element) => (Verb.contains, element, 0)
+    :read => (Verb.read, 0, 0)
+    :write(value) => (Verb.write, value, 0)
+    :cas(expected, new) => (Verb.cas, expected, new)
+  }
+
+  (ending, first) = match call.reply?.answer {
+    none => (Ending.pending, argument)
+    some(:ok) => (Ending.ok, argument)
+    some(:empty) => (Ending.empty, argument)
+    some(:value(value)) => (Ending.value, value)
+    some(:flag(flag)) => (if flag { Ending.yes } else { Ending.no }, argument)
+  }
+
+  Row {
+    start: call.start,
+    end: call.end(),
+    first,
+    second,
+    thread: call.thread,
+    object: call.object,
+    op: Op.of(verb, ending) else panic("the answer is of the sort that the call gives"),
+  }
+}
+
+pub fn Row.is_pending(self) -> Bool { @end == end_of_time }
+
+pub fn Row.call(self) -> Call {
+  request: Request = match @op.verb {
+    :enqueue => :enqueue(@first)
+    :dequeue => :dequeue
+    :add => :add(@first)
+    :remove => :remove(@first)
+    :contains => :contains(@first)
+    :read => :read
+    :write => :write(@first)
+    :cas => :cas(@first, @second)
+  }
+
+  answer: Answer? = match @op.ending {
+    :pending => none
+    :ok => :ok
+    :empty => :empty
+    :value => :value(@first)
+    :yes => :flag(true)
+    :no => :flag(false)
+  }
+
+  reply = answer.map(given => Reply { time: @end, answer: given })
+  Call { thread: @thread, object: @object, request, start: @start, reply }
+}
+
+pub type NarrowTime = u32
+
+pub const narrow_end_of_time: NarrowTime = u32.max_value()
+
+// A Row whose numbers are all small, as they usually are.
+pub data NarrowRow {
+  start: NarrowTime,
+  end: NarrowTime,
+  first: i32,
+  second: i32,
+  thread: u16,
+  object: u8,
+  op: Op,
+}
+
+fn Row.narrowed(self) -> NarrowRow? {
+  if @end == Int(narrow_end_of_time) { return none }
+  NarrowRow {
+    start: try u32.of(@start),
+    end: if @is_pending() { narrow_end_of_time } else { try u32.of(@end) },
+    first: try i32.of(@first),
+    second: try i32.of(@second),
+    thread: try u16.of(@thread),
+    object: try u8.of(@object),
+    op: @op,
+  }
+}
+
+inline fn NarrowRow.widened(self) -> Row {
+  Row {
+    start: @start,
+    end: if @end == narrow_end_of_time { end_of_time } else { Int(@end) },
+    first: @first,
+    second: @second,
+    thread: @thread,
+    object: @object,
+    op: @op,
+  }
+}
+
+// A call's position in its history.
+pub type Position = u32
+
+// The first row that isn't narrow moves them all to `wide`, so at most one list has any.
+pub type Rows { narrow: List<NarrowRow> = [], wide: List<Row> = [] }
+
+// The calls and the names that their `thread` and `object` are positions in.
+pub data History { threads: List<Text> = [], objects: List<Text> = [], calls: Rows = Rows {} }
+
+pub fn Rows.new() -> Rows { Rows {} }
+
+pub fn Rows.of(calls: [Call]) -> Rows {
+  var rows = Rows {}
+  for call in calls { rows.push(Row.of(call)) }
+  rows
+}
+
+pub inline fn Rows.count(self) -> Size {
+  if @wide.is_empty() { @narrow.size } else { @wide.size }
+}
+
+pub inline fn Rows.at(self, position: Int) -> Row {
+  require 0 <= position < @count()
+
+  if @wide.is_empty() { @narrow[position].widened() } else { @wide[position] }
+}
+
+pub fn Rows.list(self) -> List<Call> { List.filled_by(@count(), position => @at(position).call()) }
+
+pub fn Rows.push(edit self, row: Row) {
+  if @wide.is_empty() and row.narrowed() is some(narrow) { return @narrow.push(narrow) }
+  @widen()
+  @wide.push(row)
+}
+
+pub fn Rows.put(edit self, position: Size, row: Row) {
+  if @wide.is_empty() and row.narrowed() is some(narrow) {
+    @narrow[position] = narrow
+  } else {
+    @widen()
+    @wide[position] = row
+  }
+}
+
+fn Rows.widen(edit self) {
+  if @wide.is_empty() { @wide = replace(edit @narrow, []).map(row => row.widened()) }
+}
