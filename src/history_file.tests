@@ -1,3 +1,4 @@
+import ./history { Answer }
 import ./samples { calls_of, history_of }
 
 test "an event's time is its line, counting comments and blank lines" {

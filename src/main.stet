@@ -4,7 +4,8 @@ import io
 import system
 import ./checker { Verdict }
 import ./examples { Example }
-import ./history_file { BadLine, Parser }
+import ./history_file { BadLine }
+import ./reading
 import ./recorder { ThreadCount, Workload }
 import ./report
 import ./rows { History }
@@ -45,13 +46,6 @@ table exit_code(verdict: Verdict) -> u8 {
   :undecided(_)        => 3
 }
 
-fn read_history(file: cli.FileOrDash?) -> History {
-  var reader = Parser.new()
-  input = io.reader_or_stdin(if file is some(named) { named.path() } else { none })
-  input.each_line(line => reader.add_line(line))
-  reader.finish()
-}
-
 fn print_verdict(recorded: History, verdict: Verdict, conclusion: Str, options: Options) -> u8 {
   io.with_stdout(add => {
     if not options.quiet {
@@ -65,7 +59,7 @@ fn print_verdict(recorded: History, verdict: Verdict, conclusion: Str, options: 
 }
 
 fn check_file(file: cli.FileOrDash?, options: Options) -> u8 {
-  recorded = read_history(file)
+  recorded = reading.read(if file is some(named) { named.path() } else { none })
   verdict = checker.check(recorded.calls, options.budget)
   print_verdict(recorded, verdict, report.conclusion(recorded, verdict), options)
 }

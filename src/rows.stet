@@ -47,6 +47,14 @@ const ops: List<List<Op?>> = Verb.all.map(verb => Ending.all.map(ending => {
 // It's none if that's the wrong sort of answer for the verb.
 pub fn Op.of(verb: Verb, ending: Ending) -> Op? { ops[Int(verb)][Int(ending)] }
 
+const endings: List<[Op?; 8]> = Op.all.map(op => {
+  var row: [Op?; 8] = [none; 8]
+  for ending in Ending.all { row[Int(ending)] = Op.of(op.verb, ending) }
+  row
+})
+
+pub inline fn Op.with_ending(self, ending: Ending) -> Op? { endings[Int(self)][Int(ending)] }
+
 // A Call laid flat, so that a loop over millions of them needn't branch to read one. `first` is the
 // first argument, or the value that came back from a call that takes none. Unused numbers are 0.
 pub data Row { start: Time, end: Time, first: Int, second: Int, thread: u32, object: u32, op: Op }
@@ -158,7 +166,11 @@ pub type Rows { narrow: List<NarrowRow> = [], wide: List<Row> = [] }
 // The calls and the names that their `thread` and `object` are positions in.
 pub data History { threads: List<Text> = [], objects: List<Text> = [], calls: Rows = Rows {} }
 
-pub fn Rows.new() -> Rows { Rows {} }
+pub fn Rows.new(capacity: Size = 0) -> Rows {
+  var rows = Rows {}
+  rows.narrow.reserve(capacity)
+  rows
+}
 
 pub fn Rows.of(calls: [Call]) -> Rows {
   var rows = Rows {}
@@ -190,6 +202,37 @@ pub fn Rows.put(edit self, position: Size, row: Row) {
   } else {
     @widen()
     @wide[position] = row
+  }
+}
+
+// Adds rows that count their times from `delay`, and whose threads and objects are positions in the
+// two lists.
+pub fn Rows.append(edit self, more: [NarrowRow], delay: Time, threads: [u32], objects: [u32]) {
+  for row in more {
+    if @wide.is_empty() and row.moved(delay, threads, objects) is some(narrow) {
+      @narrow.push(narrow)
+    } else {
+      wide = row.widened()
+      @push(Row {
+        ..wide,
+        start: wide.start + delay,
+        end: if wide.is_pending() { end_of_time } else { wide.end + delay },
+        thread: threads[row.thread],
+        object: objects[row.object],
+      })
+    }
+  }
+}
+
+inline fn NarrowRow.moved(self, delay: Time, threads: [u32], objects: [u32]) -> NarrowRow? {
+  is_pending = @end == narrow_end_of_time
+  if (if is_pending { @start } else { @end }) + delay >= narrow_end_of_time { return none }
+  NarrowRow {
+    ..self,
+    start: u32(@start + delay),
+    end: if is_pending { @end } else { u32(@end + delay) },
+    thread: try u16.of(threads[@thread]),
+    object: try u8.of(objects[@object]),
   }
 }
 

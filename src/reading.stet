@@ -1,0 +1,134 @@
+// Reads a history on all cores, a piece at a time. A piece that turns out to be unusual is read
+// again by lines, which handles anything and finds the first mistake.
+import cores
+import io
+import streams
+import system
+import ./history_file { Parser }
+import ./piece { Piece, Shapes, Unusual }
+import ./rows { History }
+
+// A piece has to learn its lines' shapes, so it's large. It's read in blocks that fit in a cache.
+data Sizes { piece: Size where it > 0 = 1 << 21, block: Size where it > 0 = 1 << 17 }
+
+const byte_order_mark = "\u{feff}"
+
+// Reads standard input if there's no path.
+pub fn read(path: Path?, sizes: Sizes = Sizes {}) -> History {
+  if path is some(named) and is_large_file(named, sizes) { return read_file(io.open(named), sizes) }
+  read_stream(io.reader_or_stdin(path), sizes)
+}
+
+// Any trouble with the file is left for opening it to report.
+fn is_large_file(path: Path, sizes: Sizes) -> Bool {
+  stat = (io.stat(path) catch _ { none }) else return false
+  stat.kind is :file and stat.size > sizes.piece
+}
+
+fn read_file(file: io.File, sizes: Sizes) -> History {
+  size = file.size()
+  starts = List.filled_by(size.ceil_div(sizes.piece), number => number * sizes.piece)
+  cores
+    .fold(
+      starts,
+      :in_order,
+      Parser.new(piece.likely_calls(size)),
+      start => (start, scan_part(file, start, sizes)),
+      (edit parser, take scanned) => {
+        if scanned.1 is some(piece) and parser.add_piece(piece) { return }
+        each_block(file, scanned.0, sizes, text => add_lines(edit parser, text))
+      },
+    )
+    .finish()
+}
+
+fn scan_part(file: io.File, start: Size, sizes: Sizes) -> Piece? {
+  var scanned = Piece.new(sizes.piece), shapes = Shapes.new()
+  each_block(file, start, sizes, text => scanned.scan(text, edit shapes)) catch Unusual {} {
+    return none
+  }
+
+  scanned
+}
+
+// Passes on the lines that begin in the piece at `start`, whole and several at a time.
+fn each_block<E>(file: io.File, start: Size, sizes: Sizes, handle: fn([u8]) fails E) {
+  end = start + sizes.piece
+  var buffer = List.filled(sizes.block, u8(0))
+  var at = if start == 0 { mark_size(file) } else { next_line(file, start - 1, end) }
+  while at < end {
+    text = buffer[..file.read_at(at, edit buffer)]
+    last = min(end - at, text.size) - 1
+    if last < 0 { return }
+
+    // Stop after the line that has the piece's last byte, or else after the last whole one.
+    newline = text[last..].find('\n').map(offset => last + offset) else text.find_last('\n')
+    if newline is none and text.size == buffer.size {
+      buffer.grow_by(buffer.size, 0)
+      continue
+    }
+
+    size = newline.map(offset => offset + 1) else text.size
+    handle(text[..size])
+    at += size
+  }
+}
+
+fn mark_size(file: io.File) -> Size {
+  has_mark = file.read_exact(0, byte_order_mark.size) is some(first) and first == byte_order_mark
+  if has_mark { byte_order_mark.size } else { 0 }
+}
+
+// Returns the offset after the first newline from `start` on, or `end` if there's none before that.
+fn next_line(file: io.File, start: Size, end: Size) -> Size {
+  var buffer = [u8(0); 4096]
+  for at in start..end by buffer.size {
+    size = file.read_at(at, edit buffer)
+    if buffer[..size].find('\n') is some(offset) { return at + offset + 1 }
+  }
+
+  end
+}
+
+type Stream { input: io.Reader, lines: streams.LineReader, has_begun: Bool = false }
+
+fn Stream.next(edit self) -> List<u8>? {
+  has_more = @lines.next(() => @input.next()) catch streams.LineTooLong { .. } {
+    panic("lines have no limit")
+  }
+
+  if not has_more { return none }
+  text = @lines.take_line_with_ending()
+  if replace(edit @has_begun, true) {
+    text
+  } else {
+    copy (text.strip_prefix(byte_order_mark) else text)
+  }
+}
+
+fn read_stream(take input: io.Reader, sizes: Sizes) -> History {
+  expected_calls = piece.likely_calls(input.size() else 0)
+  (parser, _) = cores.fold_stream(
+    Stream { input, lines: streams.LineReader.new_batching(system.no_limit, sizes.piece) },
+    Stream.next,
+    :in_order,
+    Parser.new(expected_calls),
+    text => (scan_text(text), text),
+    (edit parser, take scanned) => {
+      if scanned.0 is some(piece) and parser.add_piece(piece) { return }
+      add_lines(edit parser, scanned.1)
+    },
+  )
+
+  parser.finish()
+}
+
+fn scan_text(text: [u8]) -> Piece? {
+  var scanned = Piece.new(text.size), shapes = Shapes.new()
+  scanned.scan(text, edit shapes) catch _ { return none }
+  scanned
+}
+
+fn add_lines(edit parser: Parser, text: [u8]) {
+  for line in (text.strip_suffix("\n") else text).split('\n') { parser.add_line(line) }
+}

@@ -1,0 +1,118 @@
+import random { Rng }
+import system { FakeDisk }
+import ./history { Kind }
+import ./history_file { BadLine }
+import ./rows { Rows }
+import ./samples { Shape, simulated_history }
+
+type Reading = history(History) | bad_line(BadLine)
+
+fn reading_of(attempt: fn() -> History fails BadLine | io.Error) -> Reading {
+  :history(attempt() catch BadLine(bad) { return :bad_line(bad) })
+}
+
+// The plain way: one line at a time.
+fn read_by_lines(path: Path) -> History {
+  var parser = Parser.new()
+  io.reader(path).each_line(line => parser.add_line(line))
+  parser.finish()
+}
+
+fn disk_with(text: [u8]) -> FakeDisk {
+  var disk = FakeDisk.new()
+  disk.files["history"] = text
+  disk
+}
+
+fn reads_as_by_lines(text: [u8], sizes: Sizes) -> Bool {
+  with Fs, Disk, FileInfo, FileControl = disk_with(text) {
+    expected = reading_of(() => read_by_lines("history"))
+    reading_of(() => read_file(io.open("history"), sizes)) == expected
+      and reading_of(() => read_stream(io.reader("history"), sizes)) == expected
+  }
+}
+
+const spellings: List<(Text, Text)> = [
+  ("\n", "\r\n"),
+  ("\n", "\n\n \n# 12\n"),
+  ("\n", " # 34\n"),
+  ("\n", "#after 56 ms\n"),
+  ("\n", " \u{c}\t\n"),
+  ("\n", "\u{b}\n"),
+  (" ", " \t "),
+  (" 1", " -1"),
+  (" 2", " +2"),
+  (" 3", " 12345673"),
+  (" 4", " -214748364"),
+  (" 4", " 214748364"),
+  (" 5", " 000000000005"),
+  (" 6", " 123456789126"),
+  (" 7", " 7_7"),
+  ("t", ""),
+  ("t", "a-thread-with-a-name-that-takes-up-much-of-a-pattern-"),
+  ("t", "\u{feff}t"),
+  ("o1", "o0"),
+  ("t1", "t0"),
+  ("ok", "true"),
+  ("false", "7"),
+]
+
+// Respells a few of a history's lines, or all of them. Some of that makes mistakes.
+fn respelled_history(edit rng: Rng, kinds: [Kind]) -> List<u8> {
+  shape = Shape { kinds, calls: rng.below(60), threads: 3, values: 12, crash_chance: 0.05 }
+  calls = Rows.of(simulated_history(edit rng, shape))
+  threads = List.filled_by(200, number => "t{number}")
+  var written = List<u8>(), text = if rng.chance(0.1) { copy byte_order_mark } else { "" }
+  history = History { threads, objects: ["o0", "o1"], calls }
+  history_file.write(history, bytes => written.extend(bytes))
+
+  changes = rng.sample(spellings, rng.below(3))
+  chance = [0.02, 0.5, 1.0][rng.below(3)]
+  for line in written.utf8_lossy().lines() {
+    var respelled = "{line}\n"
+    for (from, to) in changes {
+      if rng.chance(chance) { respelled = respelled.replace(from, to) }
+    }
+
+    text.add(respelled)
+  }
+
+  copy text.bytes[..max(text.size - rng.below(2), 0)]
+}
+
+test "pieces of any size give what lines do, mistakes included" (seed: u64, kinds: [Kind; 2]) {
+  var rng = random.new(seed)
+  for _ in 0..4 {
+    sizes = Sizes { piece: [7, 300, 5000][rng.below(3)] + rng.below(9), block: 1 + rng.below(900) }
+    expect reads_as_by_lines(respelled_history(edit rng, kinds), sizes)
+  }
+}
+
+test "each spelling is read as it is by lines" {
+  (from, to) = spellings[each(0..spellings.size)]
+  lines = "t1 call o1 cas 1 2\nt1 return false\nt0 call o0 enqueue 4\nt0 return ok\n"
+    + "t1 call o1 read\nt1 return 3\nt1 call o1 cas 5 6\nt1 return true\n"
+    + "t1 call o1 write 7\nt1 return ok\n"
+  expect reads_as_by_lines(lines.replace(from, to).repeat(4), Sizes { piece: each(150, 9000) })
+}
+
+test "numbers at the edge of a narrow row are exact" {
+  number = each("2147483647", "2147483648", "-2147483648", "-2147483649", "9999999999", "-0")
+  usual = "a call r cas 1000000000 -1000000000\na return true\n".repeat(3)
+  odd = each("cas {number} -1000000000", "cas 1000000000 {number}")
+  expect reads_as_by_lines("{usual}a call r {odd}\na return true\n{usual}", Sizes {})
+}
+
+test "a history can have more names and shapes than a piece or a narrow row can" {
+  var text = ""
+  for number in 0..2200 {
+    text.add("t{number} call o{number / 8} read\nt{number} return 0\n")
+  }
+
+  expect reads_as_by_lines(text, Sizes { piece: each(5000, 70_000, 200_000) })
+}
+
+test "an ordinary piece needn't be read by lines" {
+  text = "a return 1\n" + "a call q enqueue -5 # note\r\n\na return ok\n".repeat(9)
+  expect scan_text(text)?.rows().size == 9
+}
