@@ -47,14 +47,8 @@ table exit_code(verdict: Verdict) -> u8 {
 }
 
 fn print_verdict(recorded: History, verdict: Verdict, conclusion: Str, options: Options) -> u8 {
-  io.with_stdout(add => {
-    if not options.quiet {
-      report.print_evidence(recorded, verdict, options.budget, add)
-    }
-
-    add("{conclusion}\n")
-  })
-
+  if not options.quiet { report.print_evidence(recorded, verdict, options.budget) }
+  io.with_stdout(add => add("{conclusion}\n"))
   exit_code(verdict)
 }
 

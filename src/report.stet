@@ -2,9 +2,10 @@
 import ./checker { Verdict, Violation }
 import ./excerpt
 import ./history { Call }
+import ./listing
 import ./parts { Budget, Key }
 import ./prefix
-import ./rows { History, Position, Rows }
+import ./rows { History, Rows }
 import ./stress { Summary }
 import ./timeline
 
@@ -12,15 +13,10 @@ import ./timeline
 const max_rows = 12
 
 // Prints what backs the verdict up.
-pub fn print_evidence<E>(
-  history: History,
-  verdict: Verdict,
-  budget: Budget,
-  add: fn([u8]) fails E,
-) {
+pub fn print_evidence(history: History, verdict: Verdict, budget: Budget) {
   match verdict {
-    :linearizable(order) => print_order(history, order, add)
-    :not_linearizable(violation) => add(describe(history, violation, budget))
+    :linearizable(order) => listing.print(history, order)
+    :not_linearizable(violation) => Stdout.write(describe(history, violation, budget))
     :undecided(_) => {}
   }
 }
@@ -60,22 +56,6 @@ fn census(calls: Rows) -> Text {
 fn key_name(history: History, key: Key) -> Text {
   object = history.objects[key.object]
   if key.element is some(element) { "element {element} of {object}" } else { object }
-}
-
-fn print_order<E>(history: History, order: [Position], add: fn([u8]) fails E) {
-  var line = ""
-  for position in order {
-    call = history.calls.at(position).call()
-    line.clear()
-    line.add("line {call.start}: {history.threads[call.thread]} {history.objects[call.object]} ")
-    if call.reply is some(reply) {
-      line.add("{call.request} -> {reply.answer}\n")
-    } else {
-      line.add("{call.request} (never returned)\n")
-    }
-
-    add(line)
-  }
 }
 
 fn describe(history: History, violation: Violation, budget: Budget) -> Text {

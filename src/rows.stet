@@ -188,6 +188,10 @@ pub inline fn Rows.at(self, position: Int) -> Row {
   if @wide.is_empty() { @narrow[position].widened() } else { @wide[position] }
 }
 
+pub inline fn Rows.prefetch(self, position: Int) {
+  if @wide.is_empty() { @narrow.prefetch(position) } else { @wide.prefetch(position) }
+}
+
 pub fn Rows.list(self) -> List<Call> { List.filled_by(@count(), position => @at(position).call()) }
 
 pub fn Rows.push(edit self, row: Row) {

@@ -33,3 +33,11 @@ for example in racy-queue hasty-queue racy-set racy-register; do
   head -n "$((line - 1))" round > prefix
   expect_exit 0 check prefix
 done
+
+# A long ordering is written by several cores, and they all notice if it's lost.
+expect_exit 0 stress -q set --calls 5000 --threads 4 --rounds 1 --save round
+if [ -w /dev/full ]; then
+  code=0
+  "$PROGRAM" check round > /dev/full 2> out || code=$?
+  [ "$code" = 2 ] && grep -q 'the disk is full' out || { echo "lost output: exit $code"; exit 1; }
+fi
