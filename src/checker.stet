@@ -1,10 +1,12 @@
 // Decides whether a history is linearizable.
-import parallel
 import ./history { Time }
 import ./ordering
-import ./parts { Budget, Key }
+import ./part { Index, Part }
 import ./prefix
+import ./quick_set
 import ./rows { Position, Rows }
+import ./searching { Budget }
+import ./separation { Key }
 
 // The calls on `key` can't be ordered in the prefix that ends with the return at `end`.
 pub data Violation { key: Key, end: Time, is_shortest: Bool }
@@ -20,8 +22,7 @@ pub fn check(calls: Rows, budget: Budget = none) -> Verdict {
     ordering.has_each_call_once(calls, order) and ordering.keeps_real_time(calls, order)
   }
 
-  verdict =
-    combine(calls, parallel.map(parts.separate(calls), part => check_part(calls, part, budget)))
+  verdict = combine(calls, separation.map_parts(calls, part => check_part(part, budget)))
   if verdict is :linearizable(order) and not ordering.is_valid(calls, order) {
     panic("the search found an ordering that isn't valid")
   }
@@ -29,12 +30,18 @@ pub fn check(calls: Rows, budget: Budget = none) -> Verdict {
   verdict
 }
 
-fn check_part(all_calls: Rows, positions: [Position], budget: Budget) -> Verdict {
-  calls = positions.map(position => all_calls.at(position).call())
-  key = parts.key_of(calls[0])
-  var steps = parts.steps_for(calls, budget)
-  match parts.search(calls, edit steps) {
-    :found(order) => :linearizable(order.map(at => positions[at]))
+fn check_part(part: Part, budget: Budget) -> Verdict {
+  key = separation.key_of(part.at(0))
+  if searching.allows_quick(part.size, budget) and key.element is not none {
+    if quick_set.search(part, searching.steps_per_call * part.size) is some(order) {
+      return :linearizable(part.to_positions(order))
+    }
+  }
+
+  calls = part.list()
+  var steps = searching.steps_for(calls.size, budget)
+  match searching.search(calls, edit steps) {
+    :found(order) => :linearizable(order.map(index => part.position(index)))
     :impossible(suspect) => {
       failing = prefix.shortest_failing(calls, suspect, budget)
       :not_linearizable(Violation { key, end: failing.end, is_shortest: failing.is_shortest })
@@ -60,7 +67,7 @@ fn combine(calls: Rows, take verdicts: List<Verdict>) -> Verdict {
   }
 
   if undecided.is_empty() {
-    :linearizable(parts.merge(calls, orders))
+    :linearizable(separation.merge(orders, calls.count()))
   } else {
     :undecided(undecided)
   }

@@ -1,5 +1,6 @@
 import random
 import ./history { Call, Kind }
+import ./original
 import ./plain
 import ./samples { Shape, history_of, simulated_history, small_history }
 
@@ -28,6 +29,23 @@ test "it agrees with trying every order, on several objects" (seed: u64, kinds: 
       :not_linearizable(violation) => violation.is_shortest and is_true(violation, calls)
       :undecided(_) => false
     }
+  }
+}
+
+test "it gives the verdict and the order that it did before tuning" (seed: u64, kinds: [Kind; 3]) {
+  var rng = random.new(seed)
+  for _ in 0..5 {
+    shape = Shape {
+      kinds: kinds[..1 + rng.below(3)],
+      calls: rng.below(120),
+      threads: 1 + rng.below(6),
+      values: if rng.chance(0.7) { none } else { 1 + rng.below(20) },
+      crash_chance: 0.02 * F64(rng.below(2)),
+      lie_chance: 0.01 * F64(rng.below(2)),
+    }
+
+    calls = simulated_history(edit rng, shape)
+    expect check(Rows.of(calls)) == original.check(calls)
   }
 }
 

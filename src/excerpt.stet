@@ -6,7 +6,7 @@
 // that the whole did.
 import graph { UnionFind }
 import ./history { Call, Time }
-import ./parts { Budget }
+import ./searching { Budget }
 
 // A group's number for each call, or none for a call that has to stay.
 type Groups = List<Size?>
@@ -17,7 +17,7 @@ const setup_steps = 8
 // Takes one key's calls, which aren't linearizable, and keeps the one that returns at `end`. All
 // the trials share one search's budget, and the excerpt is just longer if that runs out.
 pub fn of(calls: [Call], end: Time, budget: Budget) -> List<Call> {
-  var steps = parts.steps_for(calls, budget)
+  var steps = searching.steps_for(calls.size, budget)
   fewer = drop_groups(calls, observer_groups(calls), end, edit steps)
   drop_groups(fewer, value_groups(fewer), end, edit steps)
 }
@@ -34,7 +34,9 @@ fn drop_groups(calls: [Call], groups: Groups, end: Time, edit steps: Int) -> Lis
       if steps < 0 { break }
       trial = kept.filter(((_, group)) => batch_of(group, level) != batch)
       steps -= setup_steps * kept.size
-      if parts.search(trial.map(((call, _)) => call), edit steps) is :impossible(_) { kept = trial }
+      if searching.search(trial.map(((call, _)) => call), edit steps) is :impossible(_) {
+        kept = trial
+      }
     }
   }
 

@@ -1,6 +1,7 @@
 import random
 import ./checker
 import ./history { Kind }
+import ./original
 import ./plain
 import ./prefix
 import ./rows { Rows }
@@ -64,7 +65,8 @@ test "an excerpt still fails, and has the call that went wrong" (seed: u64, kind
   for _ in 0..20 {
     calls = small_history(edit rng, [kind])
     :not_linearizable(violation) = checker.check(Rows.of(calls)) else continue
-    failing = prefix.up_to(calls.filter(call => parts.key_of(call) == violation.key), violation.end)
+    failing =
+      prefix.up_to(calls.filter(call => original.key_of(call) == violation.key), violation.end)
     kept = of(failing, violation.end, none)
     expect not plain.is_linearizable(kept)
     expect kept.all(call => failing.has(call)) and kept.any(call => call.end() == violation.end)

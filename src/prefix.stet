@@ -1,6 +1,6 @@
 // Finds where a history that isn't linearizable first goes wrong.
 import ./history { Call, Time }
-import ./parts { Budget }
+import ./searching { Budget }
 
 // The prefix that ends with the return at `end` isn't linearizable. `is_shortest` is false if the
 // budget ran out before every shorter one was cleared.
@@ -23,8 +23,8 @@ pub fn shortest_failing(calls: [Call], suspect: Time, budget: Budget) -> Failing
   var probe = min(ends.partition_point(end => end < suspect), high - 1), stride = 1
   while high - low > 1 {
     if not low < probe < high { probe = (low + high) / 2 }
-    var steps = parts.steps_for(calls, budget)
-    outcome = parts.search(up_to(calls, ends[probe]), edit steps)
+    var steps = searching.steps_for(calls.size, budget)
+    outcome = searching.search(up_to(calls, ends[probe]), edit steps)
     if outcome is :impossible(_) {
       high = probe
       probe -= stride

@@ -3,7 +3,9 @@ import ./checker { Verdict, Violation }
 import ./excerpt
 import ./history { Call }
 import ./listing
-import ./parts { Budget, Key }
+import ./searching { Budget }
+import ./separation { Key }
+import ./part { Part }
 import ./prefix
 import ./rows { History, Rows }
 import ./stress { Summary }
@@ -60,8 +62,10 @@ fn key_name(history: History, key: Key) -> Text {
 
 fn describe(history: History, violation: Violation, budget: Budget) -> Text {
   end = violation.end
-  calls =
-    prefix.up_to(history.calls.list().filter(call => parts.key_of(call) == violation.key), end)
+  calls = prefix.up_to(
+    Part.of(history.calls, separation.positions_of(history.calls, violation.key)).list(),
+    end,
+  )
   kept = excerpt.of(calls, end, budget)
   drawn = latest(kept)
 

@@ -161,7 +161,12 @@ inline fn NarrowRow.widened(self) -> Row {
 pub type Position = u32
 
 // The first row that isn't narrow moves them all to `wide`, so at most one list has any.
-pub type Rows { narrow: List<NarrowRow> = [], wide: List<Row> = [] }
+pub type Rows {
+  narrow: List<NarrowRow> = [],
+  wide: List<Row> = [],
+  // Every row's object is less than this.
+  pub readonly object_count: Size = 0,
+}
 
 // The calls and the names that their `thread` and `object` are positions in.
 pub data History { threads: List<Text> = [], objects: List<Text> = [], calls: Rows = Rows {} }
@@ -195,12 +200,14 @@ pub inline fn Rows.prefetch(self, position: Int) {
 pub fn Rows.list(self) -> List<Call> { List.filled_by(@count(), position => @at(position).call()) }
 
 pub fn Rows.push(edit self, row: Row) {
+  @object_count = max(@object_count, Int(row.object) + 1)
   if @wide.is_empty() and row.narrowed() is some(narrow) { return @narrow.push(narrow) }
   @widen()
   @wide.push(row)
 }
 
 pub fn Rows.put(edit self, position: Size, row: Row) {
+  @object_count = max(@object_count, Int(row.object) + 1)
   if @wide.is_empty() and row.narrowed() is some(narrow) {
     @narrow[position] = narrow
   } else {
@@ -212,6 +219,7 @@ pub fn Rows.put(edit self, position: Size, row: Row) {
 // Adds rows that count their times from `delay`, and whose threads and objects are positions in the
 // two lists.
 pub fn Rows.append(edit self, more: [NarrowRow], delay: Time, threads: [u32], objects: [u32]) {
+  for object in objects { @object_count = max(@object_count, Int(object) + 1) }
   for row in more {
     if @wide.is_empty() and row.moved(delay, threads, objects) is some(narrow) {
       @narrow.push(narrow)

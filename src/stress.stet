@@ -1,7 +1,7 @@
 // Records and checks rounds of calls, until one fails.
 import ./checker { Verdict }
 import ./history { Time }
-import ./parts { Budget }
+import ./searching { Budget }
 import ./recorder { Workload }
 import ./rows { History, Rows }
 

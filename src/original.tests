@@ -1,0 +1,59 @@
+// The checker as it was before it was tuned, to compare the tuned one with. It has only the general
+// search, and separates, merges and sorts in the plainest way.
+import ./checker { Verdict, Violation }
+import ./history { Call, Time }
+import ./prefix
+import ./rows { Position }
+import ./searching
+import ./separation { Key }
+
+pub fn key_of(call: Call) -> Key {
+  element: Int? = if call.request is :add(n) | :remove(n) | :contains(n) { n } else { none }
+  Key { object: call.object, element }
+}
+
+pub fn separate(calls: [Call]) -> Map<Key, List<Position>> {
+  List.filled_by(calls.size, at => Position(at)).group_by(position => key_of(calls[position]))
+}
+
+// The general search's order for one key's calls, or none if there isn't one.
+pub fn order_of(calls: [Call]) -> List<Position>? {
+  var steps = searching.steps_for(calls.size, none)
+  match searching.search(calls, edit steps) {
+    :found(order) => order.map(at => Position(at))
+    :impossible(_) => none
+    :out_of_budget => panic("the sample is too hard")
+  }
+}
+
+pub fn merge(calls: [Call], orders: [List<Position>]) -> List<Position> {
+  var instants = List<(Time, Position)>()
+  for order in orders {
+    var instant: Time = 0
+    for position in order {
+      instant = max(instant, calls[position].start)
+      instants.push((instant, position))
+    }
+  }
+
+  instants.sorted_by(((instant, _)) => instant).map(((_, position)) => position)
+}
+
+pub fn check(calls: [Call]) -> Verdict {
+  var orders = List<List<Position>>(), violations = List<Violation>()
+  for key, positions in separate(calls) {
+    own = positions.map(position => calls[position])
+    if order_of(own) is some(order) {
+      orders.push(order.map(at => positions[at]))
+    } else {
+      failing = prefix.shortest_failing(own, 0, none)
+      violations.push(Violation { key, end: failing.end, is_shortest: failing.is_shortest })
+    }
+  }
+
+  if violations.min_by(violation => violation.end) is some(first) {
+    return :not_linearizable(first)
+  }
+
+  :linearizable(merge(calls, orders))
+}

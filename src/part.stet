@@ -1,0 +1,35 @@
+// A view of the calls on one key. A call's *index* counts only those, unlike its position.
+import ./history { Call }
+import ./rows { Position, Row, Rows }
+
+pub type Index = u32
+
+// There are no positions if the part is the whole history.
+pub type Part { calls: read Rows, positions: [Position], pub readonly size: Size }
+
+pub fn Part.whole(calls: Rows) -> Part { Part { calls, positions: [], size: calls.count() } }
+
+pub fn Part.of(calls: Rows, positions: [Position]) -> Part {
+  Part { calls, positions, size: positions.size }
+}
+
+pub inline fn Part.position(self, index: Int) -> Position {
+  if @positions.is_empty() { Position(index) } else { @positions[index] }
+}
+
+pub inline fn Part.at(self, index: Int) -> Row { @calls.at(@position(index)) }
+
+// The index may be out of range.
+pub inline fn Part.prefetch(self, index: Int) {
+  if @positions.get(index) is some(position) { @calls.prefetch(position) }
+}
+
+pub fn Part.list(self) -> List<Call> { List.filled_by(@size, index => @at(index).call()) }
+
+pub fn Part.to_positions(self, take order: List<Index>) -> List<Position> {
+  if not @positions.is_empty() {
+    for edit index in order { index = @positions[index] }
+  }
+
+  order
+}
