@@ -1,49 +1,116 @@
-// What queues, sets and registers do when they're called one call at a time.
-import ./history { Answer, Request }
+// What queues, sets and registers do when they're called one call at a time. Queues and sets start
+// empty, and registers start at 0.
+//
+// No processor could predict which call comes next, so each call does the work of all the verbs,
+// and keeps what applies. That's why `&` and `|` stand for `and` and `or`.
+import parallel
+import splitmix
+import ./history { Kind }
+import ./rows { Op, Position, Row, Rows }
 
-// All of a history's objects. Queues and sets start empty, and registers start at 0.
-pub type Model {
-  queues: Map<u32, Deque<Int>> = Map(),
-  members: Set<(u32, Int)> = Set(),
-  registers: Map<u32, Int> = Map(),
+// Whether each completed call gets its recorded answer, when they're made in this order.
+pub fn replays(calls: Rows, order: [Position]) -> Bool {
+  if order.is_empty() { return true }
+  if (order.max() else 0) >= calls.count() { return false }
+  if calls.object_count == 1 {
+    return Model.new(1).replays(calls.at(0).op.verb.kind, calls, order)
+  }
+
+  parallel.map(Kind.all, kind => replays_kind(kind, calls, order)).all(is_right => is_right)
 }
 
-pub fn Model.new() -> Model { Model {} }
+const batch_size = 1024
 
-pub fn Model.apply(edit self, object: u32, request: Request) -> Answer {
-  match request {
-    :enqueue(value) => {
-      @queue(object).push_back(value)
-      :ok
+const kinds: List<Kind> = Op.all.map(op => op.verb.kind)
+
+fn replays_kind(kind: Kind, calls: Rows, order: [Position]) -> Bool {
+  var model = Model.new(calls.object_count), own = [Position(0); batch_size]
+  for batch in order.chunks(batch_size) {
+    var count = 0
+    for position in batch {
+      own[count] = position
+      count += Int(kinds[Int(calls.at(position).op)] == kind)
     }
-    :dequeue => if @queue(object).pop_front() is some(value) { :value(value) } else { :empty }
-    :add(element) => :flag(@members.add((object, element)))
-    :remove(element) => :flag(@members.swap_remove((object, element)))
-    :contains(element) => :flag(@members.has((object, element)))
-    :read => :value(@registers.get(object) else 0)
-    :write(value) => {
-      @registers[object] = value
-      :ok
-    }
-    :cas(expected, new) => {
-      matches = (@registers.get(object) else 0) == expected
-      if matches { @registers[object] = new }
-      :flag(matches)
-    }
+
+    if not model.replays(kind, calls, own[..count]) { return false }
+  }
+
+  true
+}
+
+// Each object has an entry in both lists, whatever its kind.
+type Model { queues: List<Queue>, registers: List<Int>, sets: Sets = Sets {} }
+
+fn Model.new(objects: Size) -> Model {
+  Model { queues: List.filled(objects, Queue {}), registers: List.filled(objects, 0) }
+}
+
+fn Model.replays(edit self, kind: Kind, calls: Rows, order: [Position]) -> Bool {
+  match kind {
+    :queue => all_right(calls, order, row => @queues[row.object].apply(row))
+    :set => all_right(calls, order, row => @sets.apply(row))
+    :register => all_right(calls, order, row => apply_to_register(edit @registers[row.object], row))
   }
 }
 
-fn Model.queue(edit self, object: u32) -> edit Deque<Int> { @queues.get_or_insert(object, Deque()) }
+inline fn all_right(calls: Rows, order: [Position], is_right: fn(Row) -> Bool) -> Bool {
+  for position in order {
+    if not is_right(calls.at(position)) { return false }
+  }
 
-fn answers(requests: [Request]) -> Text {
-  var model = Model.new()
-  requests.map(request => "{model.apply(0, request)}").join(" ")
+  true
 }
 
-expect answers([:dequeue, :enqueue(1), :enqueue(2), :dequeue, :dequeue, :dequeue])
-  == "empty ok ok 1 2 empty"
+// Each `apply` makes a call, and returns whether it got the answer that was recorded, if any was.
+inline fn apply_to_register(edit value: Int, row: Row) -> Bool {
+  verb = row.op.verb
+  matches = value == row.first
+  stored = [value, row.first, row.second]
+  value = stored[Int(verb == :write) + 2 * Int((verb == :cas) & matches)]
+  ending = row.op.ending
+  (ending == :pending) | (ending == :ok) | (matches == (ending != :no))
+}
 
-expect answers([:add(1), :add(1), :contains(1), :contains(2), :remove(1), :remove(1)])
-  == "true false true false true false"
+// A ring whose size is 0 or a power of two. `taken` and `given` count its values.
+type Queue { ring: List<Int> = [], taken: Size = 0, given: Size = 0 }
 
-expect answers([:read, :cas(1, 2), :cas(0, 3), :read, :write(4), :read]) == "0 false true 3 ok 4"
+inline fn Queue.apply(edit self, row: Row) -> Bool {
+  if @given - @taken == @ring.size { @grow() }
+  mask = @ring.size - 1
+  is_empty = @taken == @given
+  matches = (not is_empty) & (@ring[@taken & mask] == row.first)
+  is_enqueue = row.op.verb == :enqueue
+  @ring[@given & mask] = row.first
+  @given += Int(is_enqueue)
+  @taken += Int(not (is_enqueue | is_empty))
+  ((row.op != :dequeued) | matches) & ((row.op != :found_empty) | is_empty)
+}
+
+// Doubling a full ring leaves each value in both of the places where it may now be looked for.
+fn Queue.grow(edit self) {
+  @ring = if @ring.is_empty() { [0] } else { @ring.repeat(2) }
+}
+
+// Each element that a call has named is either in `cache`, at the place that its hash gives, or
+// else in `evicted`.
+type Sets { cache: List<Member> = [], evicted: Set<(u32, Int)> = Set() }
+
+data Member { element: Int = 0, object: u32 = 0, is_used: Bool = false, is_in: Bool = false }
+
+const cache_bits = 12
+
+inline fn Sets.apply(edit self, row: Row) -> Bool {
+  if @cache.is_empty() { @cache = List.filled(1 << cache_bits, Member {}) }
+  hash = (u64.wrap(row.first) +% 1000 * u64(row.object)) *% splitmix.increment
+  edit member = @cache[Int(hash >> (64 - cache_bits))]
+  if member.element != row.first or member.object != row.object or not member.is_used {
+    if member.is_in { @evicted.add((member.object, member.element)) }
+    is_in = @evicted.swap_remove((row.object, row.first))
+    member = Member { element: row.first, object: row.object, is_used: true, is_in }
+  }
+
+  verb = row.op.verb
+  answer = member.is_in != (verb == :add)
+  member.is_in = (verb == :add) | (member.is_in & (verb == :contains))
+  (row.op.ending == :pending) | (answer == (row.op.ending == :yes))
+}

@@ -1,7 +1,8 @@
 // The test that an ordering has to pass before it's reported. An ordering lists positions in
 // `calls`. This module shares nothing with the search, so it doesn't matter how clever that gets.
+import parallel
 import ./history { Time }
-import ./model { Model }
+import ./model
 import ./rows { Position, Rows }
 
 // Every completed call is listed, and no call is listed twice. A pending call may be left out.
@@ -35,7 +36,12 @@ pub fn is_valid(calls: Rows, order: [Position]) -> Bool {
     has_each_call_once(calls, order) and keeps_real_time(calls, order)
   }
 
-  lists_each_call_once(calls, order) and reverses_nothing(calls, order) and replays(calls, order)
+  (replays, is_in_order) = parallel.both_complete(
+    () => model.replays(calls, order),
+    () => lists_each_call_once(calls, order) and reverses_nothing(calls, order),
+  )
+
+  replays and is_in_order
 }
 
 fn lists_each_call_once(calls: Rows, order: [Position]) -> Bool {
@@ -50,7 +56,7 @@ fn lists_each_call_once(calls: Rows, order: [Position]) -> Bool {
   }
 
   for id in 0..calls.count() {
-    if not calls.at(id).is_pending() and not is_seen[id] { return false }
+    if not is_seen[id] and not calls.at(id).is_pending() { return false }
   }
 
   true
@@ -68,18 +74,6 @@ fn reverses_nothing(calls: Rows, order: [Position]) -> Bool {
 
     if calls.at(id).end < latest_start { return false }
     latest_start = max(latest_start, calls.at(id).start)
-  }
-
-  true
-}
-
-// Whether each completed call gets its recorded answer, when they're made one at a time.
-fn replays(calls: Rows, order: [Position]) -> Bool {
-  var objects = Model.new()
-  for id in order {
-    call = calls.at(id).call()
-    answer = objects.apply(call.object, call.request)
-    if call.reply is some(reply) and reply.answer != answer { return false }
   }
 
   true

@@ -1,4 +1,5 @@
 // Puts a verdict into words. The last line always has the verdict itself.
+import parallel
 import ./checker { Verdict, Violation }
 import ./excerpt
 import ./history { Call }
@@ -49,8 +50,14 @@ pub fn stress_conclusion(summary: Summary) -> Text {
 }
 
 fn census(calls: Rows) -> Text {
-  var pending = 0
-  for position in 0..calls.count() { pending += Int(calls.at(position).is_pending()) }
+  pending = parallel.fold(
+    calls.count(),
+    1 + calls.count() / 100_000,
+    0,
+    (edit count, position) => { count += Int(calls.at(position).is_pending()) },
+    (edit count, take more) => { count += more },
+  )
+
   total = calls.count().with_noun("call", "calls")
   if pending == 0 { total } else { "{total}, of which {pending.with_commas()} never returned" }
 }
