@@ -3,7 +3,7 @@ import ./history { Time }
 import ./ordering
 import ./part { Index, Part }
 import ./prefix
-import ./quick_set
+import ./quick
 import ./rows { Position, Rows }
 import ./searching { Budget }
 import ./separation { Key }
@@ -22,7 +22,8 @@ pub fn check(calls: Rows, budget: Budget = none) -> Verdict {
     ordering.has_each_call_once(calls, order) and ordering.keeps_real_time(calls, order)
   }
 
-  verdict = combine(calls, separation.map_parts(calls, part => check_part(part, budget)))
+  may_hurry = calls.has_narrow_times()
+  verdict = combine(calls, separation.map_parts(calls, part => check_part(part, budget, may_hurry)))
   if verdict is :linearizable(order) and not ordering.is_valid(calls, order) {
     panic("the search found an ordering that isn't valid")
   }
@@ -30,12 +31,10 @@ pub fn check(calls: Rows, budget: Budget = none) -> Verdict {
   verdict
 }
 
-fn check_part(part: Part, budget: Budget) -> Verdict {
+fn check_part(part: Part, budget: Budget, may_hurry: Bool) -> Verdict {
   key = separation.key_of(part.at(0))
-  if searching.allows_quick(part.size, budget) and key.element is not none {
-    if quick_set.search(part, searching.steps_per_call * part.size) is some(order) {
-      return :linearizable(part.to_positions(order))
-    }
+  if may_hurry and searching.allows_quick(part.size, budget) and quick.search(part) is some(order) {
+    return :linearizable(part.to_positions(order))
   }
 
   calls = part.list()

@@ -2,8 +2,9 @@
 // search, and separates, merges and sorts in the plainest way.
 import ./checker { Verdict, Violation }
 import ./history { Call, Time }
+import ./ordering
 import ./prefix
-import ./rows { Position }
+import ./rows { Position, Rows }
 import ./searching
 import ./separation { Key }
 
@@ -24,6 +25,10 @@ pub fn order_of(calls: [Call]) -> List<Position>? {
     :impossible(_) => none
     :out_of_budget => panic("the sample is too hard")
   }
+}
+
+pub fn is_valid(calls: [Call], order: [Position]) -> Bool {
+  ordering.is_valid(Rows.of(calls), order)
 }
 
 pub fn merge(calls: [Call], orders: [List<Position>]) -> List<Position> {

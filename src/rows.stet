@@ -132,6 +132,10 @@ pub data NarrowRow {
   op: Op,
 }
 
+pub inline fn Row.narrow_end(self) -> NarrowTime {
+  if @is_pending() { narrow_end_of_time } else { u32(@end) }
+}
+
 fn Row.narrowed(self) -> NarrowRow? {
   if @end == Int(narrow_end_of_time) { return none }
   NarrowRow {
@@ -191,6 +195,10 @@ pub inline fn Rows.at(self, position: Int) -> Row {
   require 0 <= position < @count()
 
   if @wide.is_empty() { @narrow[position].widened() } else { @wide[position] }
+}
+
+pub fn Rows.has_narrow_times(self) -> Bool {
+  @wide.all(row => (if row.is_pending() { row.start } else { row.end }) < narrow_end_of_time)
 }
 
 pub inline fn Rows.prefetch(self, position: Int) {
