@@ -1,5 +1,8 @@
 // Tries the quick search for a key's kind. Each finds the order that the general search would, or
 // gives up.
+import ./interleaving
+import ./pairing { Handover, Pairing }
+import ./quick_queue
 import ./part { Index, Part }
 import ./quick_register
 import ./quick_set
@@ -14,8 +17,15 @@ pub fn search(part: Part) -> List<Index>? {
       race = quick_register.search(part, course_for(part))
       if race.is_finished() { race.moves.flatten() } else { none }
     }
-    :queue => none
+    :queue => interleaving.order_of(try queue_handovers(part), part.size)
   }
+}
+
+fn queue_handovers(part: Part) -> List<Handover>? {
+  pairing = try Pairing.of(part)
+  queue = quick_queue.Search.new(part, pairing)
+  race = queue.run(course_for(part))
+  if race.is_finished() { queue.handovers(race) } else { none }
 }
 
 // A pending call stays in the state for good, where no guess has it, so lanes would be wasted.

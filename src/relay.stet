@@ -16,8 +16,8 @@ pub data Course {
 pub data Leg<S, M> { moves: List<M>, to: S }
 
 // `from` has the state at the start of each leg that was tried. If the last one got stuck, there
-// are fewer lists of moves than that.
-pub data Race<S, M> { from: List<S>, moves: List<List<M>> }
+// are fewer lists of moves than that. `last` is the latest state that was handed on.
+pub data Race<S, M> { from: List<S>, moves: List<List<M>>, last: S }
 
 pub fn Race.is_finished<S, M>(self) -> Bool { @moves.size == @from.size }
 
@@ -49,26 +49,26 @@ pub fn run<S: Equal + Copy + Owned, M: Plain>(
     attempts
   })
 
-  var race = Race<S, M> { from: [], moves: [] }, state = guess(0), end = 0
+  var race = Race<S, M> { from: [], moves: [], last: guess(0) }, end = 0
   for lane in take lanes {
     for attempt in take lane {
       end = min(end + course.stretch, calls)
       Attempt { from, leg } = take attempt
-      var outcome = if from == state { leg } else { advance(state, end) }
+      var outcome = if from == race.last { leg } else { advance(race.last, end) }
 
       // The leg before may have made a choice that only turned out badly beyond its margin.
       if outcome is none and race.from.last() is some(earlier) {
         outcome = advance(earlier, end)
         if outcome is not none {
           race.moves.pop()
-          state = race.from.pop() else panic("there was a leg before")
+          race.last = race.from.pop() else panic("there was a leg before")
         }
       }
 
-      race.from.push(state)
+      race.from.push(race.last)
       Leg { moves, to } = (take outcome) else return race
       race.moves.push(moves)
-      state = to
+      race.last = to
     }
   }
 
