@@ -3,13 +3,14 @@ import ./history { Time }
 import ./ordering
 import ./part { Index, Part }
 import ./prefix
-import ./quick
+import ./quick { Fault }
 import ./rows { Position, Rows }
 import ./searching { Budget }
 import ./separation { Key }
 
-// The calls on `key` can't be ordered in the prefix that ends with the return at `end`.
-pub data Violation { key: Key, end: Time, is_shortest: Bool }
+// The calls on `key` can't be ordered in the prefix that ends with the return at `end`. There's a
+// `fault` if that was shown by a few of a long history's calls.
+pub data Violation { key: Key, end: Time, is_shortest: Bool, fault: Fault? = none }
 
 pub type Verdict =
   | linearizable(order: List<Position>)  // positions in the history's calls
@@ -33,8 +34,14 @@ pub fn check(calls: Rows, budget: Budget = none) -> Verdict {
 
 fn check_part(part: Part, budget: Budget, may_hurry: Bool) -> Verdict {
   key = separation.key_of(part.at(0))
-  if may_hurry and searching.allows_quick(part.size, budget) and quick.search(part) is some(order) {
-    return :linearizable(part.to_positions(order))
+  if may_hurry and searching.allows_quick(part.size, budget) {
+    match quick.search(part) {
+      :order(order) => return :linearizable(part.to_positions(order))
+      :fault(fault) => {
+        return :not_linearizable(Violation { key, end: fault.end, is_shortest: true, fault })
+      }
+      :nothing => {}
+    }
   }
 
   calls = part.list()

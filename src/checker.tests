@@ -45,7 +45,9 @@ test "it gives the verdict and the order that it did before tuning" (seed: u64, 
     }
 
     calls = simulated_history(edit rng, shape)
-    expect check(Rows.of(calls)) == original.check(calls)
+    var verdict = check(Rows.of(calls))
+    if edit verdict is :not_linearizable(violation) { violation.fault = none }
+    expect verdict == original.check(calls)
   }
 }
 

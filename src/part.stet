@@ -1,11 +1,17 @@
 // A view of the calls on one key. A call's *index* counts only those, unlike its position.
-import ./history { Call }
+import ./history { Call, Time, end_of_time }
 import ./rows { Position, Row, Rows }
 
 pub type Index = u32
 
-// There are no positions if the part is the whole history.
-pub type Part { calls: read Rows, positions: [Position], pub readonly size: Size }
+// There are no positions if the part is the whole history. Calls that return after `cutoff` are
+// seen as pending.
+pub type Part {
+  pub readonly calls: read Rows,
+  positions: [Position],
+  pub readonly size: Size,
+  pub readonly cutoff: Time = end_of_time,
+}
 
 pub fn Part.whole(calls: Rows) -> Part { Part { calls, positions: [], size: calls.count() } }
 
@@ -17,7 +23,21 @@ pub inline fn Part.position(self, index: Int) -> Position {
   if @positions.is_empty() { Position(index) } else { @positions[index] }
 }
 
-pub inline fn Part.at(self, index: Int) -> Row { @calls.at(@position(index)) }
+pub inline fn Part.at(self, index: Int) -> Row {
+  row = @calls.at(@position(index))
+  if row.end > @cutoff { row.unreturned() } else { row }
+}
+
+// The part as it stood just after an event.
+pub fn Part.up_to(self, time: Time) -> Part {
+  var low = 0, high = @size
+  while low < high {
+    middle = (low + high) / 2
+    if @at(middle).start <= time { low = middle + 1 } else { high = middle }
+  }
+
+  Part { ..self, size: low, cutoff: min(time, @cutoff) }
+}
 
 // The index may be out of range.
 pub inline fn Part.prefetch(self, index: Int) {

@@ -1,38 +1,95 @@
 // Tries the quick search for a key's kind. Each finds the order that the general search would, or
-// gives up.
+// gets stuck. Then it's run on prefixes, to see where it first does, and tail.stet is asked whether
+// that prefix really fails.
+import ./history { Time }
 import ./interleaving
 import ./pairing { Handover, Pairing }
-import ./quick_queue
 import ./part { Index, Part }
+import ./quick_queue { Search }
 import ./quick_register
 import ./quick_set
 import ./relay { Course }
+import ./rows
 import ./searching
+import ./tail { Sampled }
+
+// The shortest prefix that fails ends at `end`. It has `calls` calls, and the tail fails too.
+pub data Fault { end: Time, calls: Size, tail: List<Sampled> }
+
+pub type Finding = order(List<Index>) | fault(Fault) | nothing
 
 // The part's times have to be narrow.
-pub fn search(part: Part) -> List<Index>? {
+pub fn search(part: Part, course: Course = Course {}) -> Finding {
   match part.at(0).op.verb.kind {
-    :set => quick_set.search(part, searching.steps_per_call * part.size)
-    :register => {
-      race = quick_register.search(part, course_for(part))
-      if race.is_finished() { race.moves.flatten() } else { none }
+    :set => {
+      :order(quick_set.search(part, searching.steps_per_call * part.size) else return :nothing)
     }
-    :queue => interleaving.order_of(try queue_handovers(part), part.size)
+    :register => search_register(part, fitted(course, part))
+    :queue => match search_queue(part, fitted(course, part)) {
+      :handovers(handovers) => :order(interleaving.order_of(handovers, part.size))
+      :stuck(finding) => finding
+    }
   }
-}
-
-fn queue_handovers(part: Part) -> List<Handover>? {
-  pairing = try Pairing.of(part)
-  queue = quick_queue.Search.new(part, pairing)
-  race = queue.run(course_for(part))
-  if race.is_finished() { queue.handovers(race) } else { none }
 }
 
 // A pending call stays in the state for good, where no guess has it, so lanes would be wasted.
-fn course_for(part: Part) -> Course {
+fn fitted(course: Course, part: Part) -> Course {
   for index in 0..part.size / 8 {
-    if part.at(index).is_pending() { return Course { lanes: 1 } }
+    if part.at(index).is_pending() { return Course { ..course, lanes: 1 } }
   }
 
-  Course {}
+  course
+}
+
+fn search_register(part: Part, course: Course) -> Finding {
+  race = quick_register.search(part, course)
+  if race.is_finished() { return :order(race.moves.flatten()) }
+
+  state = quick_register.search(part, course.slowly(), race.last).well_before_end()
+  start = if state.next == 0 { 0 } else { part.at(state.next - 1).start }
+  end = first_stuck(start, time => {
+    quick_register.search(part.up_to(time), course, state).is_finished()
+  }) else return :nothing
+
+  fault_at(part, end, [], course)
+}
+
+// The order is made once the pairing has been dropped, so that the two aren't in memory together.
+type QueueFinding = handovers(List<Handover>) | stuck(Finding)
+
+fn search_queue(part: Part, course: Course) -> QueueFinding {
+  pairing = Pairing.of(part) else return :stuck(:nothing)
+  queue = Search.new(part, pairing)
+  race = queue.run(course)
+  if race.is_finished() { return :handovers(queue.handovers(race)) }
+
+  rest = queue.rest_after(queue.run(course.slowly(), race.last).well_before_end())
+  end = first_stuck(rest.start, time => rest.can_reach(time, course)) else return :stuck(:nothing)
+  :stuck(fault_at(part, end, rest.values_up_to(end), course))
+}
+
+// Returns a time at which `can_reach` is false, though it's true just before. It gallops from
+// `start`.
+fn first_stuck(start: Time, can_reach: fn(Time) -> Bool) -> Time? {
+  if not can_reach(start) { return none }
+
+  var low = start, stride = 64
+  while can_reach(low + stride) {
+    low += stride
+    stride *= 2
+    if low > rows.narrow_end_of_time { return none }
+  }
+
+  while stride > 1 {
+    stride /= 2
+    if can_reach(low + stride) { low += stride }
+  }
+
+  low + 1
+}
+
+fn fault_at(part: Part, end: Time, suspects: [Int], course: Course) -> Finding {
+  prefix = part.up_to(end)
+  found = tail.failing(prefix, suspects, course.margin) else return :nothing
+  :fault(Fault { end, calls: prefix.size, tail: found })
 }

@@ -3,10 +3,11 @@
 //
 // It only ever finds orders. If it gets stuck, that proves nothing.
 import parallel
+import ./history { Time }
 import ./pairing { Handover, Pairing, nobody }
 import ./part { Index, Part }
 import ./relay { Course, Leg, Race }
-import ./rows { NarrowTime, narrow_end_of_time }
+import ./rows { NarrowTime, Position, narrow_end_of_time }
 
 // The pairs before `next` have been placed, apart from those that are `waiting`. Dequeues that
 // found the queue empty are placed in the order that they started, and so are pending ones. `clock`
@@ -20,7 +21,7 @@ pub data State {
 }
 
 // The earliest ends of some dequeues, and of some enqueues.
-pub data Deadlines { out: NarrowTime = narrow_end_of_time, into: NarrowTime = narrow_end_of_time }
+data Deadlines { out: NarrowTime = narrow_end_of_time, into: NarrowTime = narrow_end_of_time }
 
 inline fn Deadlines.with(self, other: Deadlines) -> Deadlines {
   Deadlines { out: min(@out, other.out), into: min(@into, other.into) }
@@ -38,7 +39,7 @@ pub type Search {
   later_pairs: List<Deadlines>,
   later_empties: List<NarrowTime>,
   // The leftovers that pending dequeues could take, in the order that they would, and one more.
-  pub readonly spares: List<Index>,
+  spares: List<Index>,
 }
 
 // The part's times have to be narrow.
@@ -61,14 +62,15 @@ pub fn Search.new(part: Part, pairing: Pairing) -> Search {
     later_empties[at] = min(part.at(index).narrow_end(), later_empties[at + 1])
   }
 
-  Search { part, pairing, later_pairs, later_empties, spares: first_to_end(part, pairing) }
+  spares = first_to_end(part, pairing.leftovers, pairing.pending_dequeues.size + 1)
+  Search { part, pairing, later_pairs, later_empties, spares }
 }
 
-fn first_to_end(part: Part, pairing: Pairing) -> List<Index> {
-  count = pairing.pending_dequeues.size + 1
-  bound = pairing.leftovers.first_items(count).map(index => part.at(index).end).max() else 0
-  started = pairing.leftovers.partition_point(index => part.at(index).start < bound)
-  copy pairing.leftovers[..started].sorted_by(index => part.at(index).end).first_items(count)
+// The calls have to be in the order that they started.
+fn first_to_end(part: Part, indexes: [Index], count: Size) -> List<Index> {
+  bound = indexes.first_items(count).map(index => part.at(index).end).max() else 0
+  started = indexes.partition_point(index => part.at(index).start < bound)
+  copy indexes[..started].sorted_by(index => part.at(index).end).first_items(count)
 }
 
 // A pair with no enqueue is never ready.
@@ -86,12 +88,12 @@ inline fn pair_at(part: Part, pairing: Pairing, number: Size) -> Pair {
   Pair { number: u32(number), start, ready: max(start, enters), enters, ends }
 }
 
-pub fn Search.run(self, course: Course, clock: NarrowTime = 0) -> Race<State, Handover> {
+pub fn Search.run(self, course: Course, start: State = State {}) -> Race<State, Handover> {
   relay.run(
-    @pairing.pairs.size,
+    @pairing.pairs.size - start.next,
     course,
-    next => if next == 0 { State { clock } } else { @guess(next) },
-    (from, until) => @advance(from, until, course.margin),
+    done => if done == 0 { start } else { @guess(start.next + done) },
+    (from, done) => @advance(from, start.next + done, course.margin),
   )
 }
 
@@ -276,4 +278,83 @@ inline fn Search.is_fork(self, now: Progress, pair: Pair, deadlines: Deadlines) 
   pair.start > max(now.clock, deadlines.into)
     and @spare_start(now, deadlines) is some(start)
     and start < pair.start
+}
+
+// What's left to place after a state, for asking about prefixes that end at `start` or later.
+// `returning` has the dequeues that were placed as finding the queue empty, but return after that.
+pub type Rest {
+  search: read Search,
+  state: State,
+  returning: List<Index>,
+  pub readonly start: Time,
+}
+
+// Every call that has been placed started before the dequeues' deadline, and every dequeue that
+// returned before it has been placed. So the prefix that ends there is the first that's in doubt.
+pub fn Search.rest_after(self, take state: State) -> Rest {
+  var deadline =
+    min(@later_empties[state.empties], @later_pairs[state.next.ceil_div(block_size)].out)
+  for number in state.waiting {
+    deadline = min(deadline, pair_at(@part, @pairing, number).ends.out)
+  }
+
+  for number in state.next..min(state.next.round_up(block_size), @pairing.pairs.size) {
+    deadline = min(deadline, pair_at(@part, @pairing, number).ends.out)
+  }
+
+  returning = @pairing.empties[..state.empties].filter(index => @part.at(index).end >= deadline)
+  Rest { search: self, state, returning, start: Int(deadline) - 1 }
+}
+
+// Whether it finds an order for the prefix that ends at this time.
+pub fn Rest.can_reach(self, time: Time, course: Course) -> Bool {
+  positions = @positions_up_to(time)
+  part = Part.of(@search.part.calls, positions).up_to(time)
+  pairing = Pairing.of(part) else panic("the whole queue has no value twice")
+  Search.new(part, pairing).run(course, State { clock: @state.clock }).is_finished()
+}
+
+// The values that are at the front of the queue, or that pending dequeues have taken from it.
+pub fn Rest.values_up_to(self, time: Time) -> List<Int> {
+  part = @search.part
+  rows = @positions_up_to(time).map(position => part.calls.at(position))
+    + @search.spares[..@state.spares].map(index => part.at(index))
+  rows.filter(row => row.op.verb is :enqueue).map(row => row.first)
+}
+
+// Of the values that stay in the queue, this has only those that pending dequeues could get down
+// to, and the next. The others can go in behind them.
+fn Rest.positions_up_to(self, time: Time) -> List<Position> {
+  part = @search.part
+  pairing = @search.pairing
+  has_started = part.up_to(time).size
+  pairs = pairing.pairs[@state.next..]
+  later = pairs.partition_point(pair => pair.dequeue < has_started)
+  begun = @state.waiting.map(number => pairing.pairs[number]) + pairs[..later]
+  empties = pairing.empties[@state.empties..]
+
+  var indexes = begun.map(pair => pair.dequeue)
+  indexes.extend(empties[..empties.partition_point(index => index < has_started)])
+  indexes.extend(pairing.pending_dequeues[@state.spares..])
+  indexes.append(@returning.filter(index => part.at(index).end > time))
+  needed = indexes.count(index => part.at(index).end > time) + 1
+
+  indexes.append(begun.map(pair => pair.enqueue))
+  indexes.append(@search.first_to_enter(@state.next + later, needed))
+  indexes.extend(first_to_end(part, pairing.leftovers, @state.spares + needed)[@state.spares..])
+  indexes.retain(index => index != nobody)
+  indexes.sorted().map(index => part.position(index))
+}
+
+// Returns enqueues of the pairs from `first` on, which include the `count` that returned first.
+fn Search.first_to_enter(self, first: Size, count: Size) -> List<Index> {
+  var indexes = List<Index>(), bound: NarrowTime = 0
+  for number in first..@pairing.pairs.size {
+    if indexes.size >= count and @later_pairs[number / block_size].into > bound { break }
+    end = pair_at(@part, @pairing, number).ends.into
+    if indexes.size < count { bound = max(bound, end) }
+    if end <= bound { indexes.push(@pairing.pairs[number].enqueue) }
+  }
+
+  indexes
 }

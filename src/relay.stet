@@ -24,6 +24,12 @@ pub fn Race.is_finished<S, M>(self) -> Bool { @moves.size == @from.size }
 // A lane starts with two legs' worth of warming up.
 const min_legs_per_lane = 4
 
+// A state from which it got through a whole leg, if there's one.
+pub fn Race.well_before_end<S: Copy, M>(self) -> S { @from[max(@from.size - 2, 0)] }
+
+// Short legs on one core, to see more exactly where a search gets stuck.
+pub fn Course.slowly(self) -> Course { Course { ..self, stretch: @margin, lanes: 1 } }
+
 data Attempt<S, M> { from: S, leg: Leg<S, M>? }
 
 // `guess(n)` is a state with about n calls behind it, which has to be right for 0. `advance` goes
@@ -35,10 +41,48 @@ pub fn run<S: Equal + Copy + Owned, M: Plain>(
   advance: pure fn(S, Size) -> Leg<S, M>?,
 ) -> Race<S, M> {
   legs = max(calls.ceil_div(course.stretch), 1)
-  per_lane = legs.ceil_div(min(course.lanes, legs.ceil_div(min_legs_per_lane)))
-  lanes = parallel.filled_by(legs.ceil_div(per_lane), lane => {
+  var attempts = run_lanes(calls, course, guess, advance)
+  var race = Race<S, M> { from: [], moves: [], last: guess(0) }
+  for number in 0..legs {
+    end = min((number + 1) * course.stretch, calls)
+    var outcome = if edit attempts.get(number) is some(attempt) and attempt.from == race.last {
+      attempt.leg.take()
+    } else {
+      advance(race.last, end)
+    }
+
+    // The leg before may have made a choice that only turned out badly beyond its margin.
+    if outcome is none and race.from.last() is some(earlier) {
+      outcome = advance(earlier, end)
+      if outcome is not none {
+        race.moves.pop()
+        race.last = race.from.pop() else panic("there was a leg before")
+      }
+    }
+
+    race.from.push(race.last)
+    Leg { moves, to } = (take outcome) else return race
+    race.moves.push(moves)
+    race.last = to
+  }
+
+  race
+}
+
+// Returns an attempt at each leg, or none at all if there would be only one lane.
+fn run_lanes<S: Equal + Copy + Owned, M: Plain>(
+  calls: Size,
+  course: Course,
+  guess: pure fn(Size) -> S,
+  advance: pure fn(S, Size) -> Leg<S, M>?,
+) -> List<Attempt<S, M>> {
+  legs = calls.ceil_div(course.stretch)
+  count = min(course.lanes, legs / min_legs_per_lane)
+  if count <= 1 { return [] }
+
+  lanes = parallel.filled_by(count, lane => {
     var attempts = List<Attempt<S, M>>(), state: S? = none
-    for number in lane * per_lane..min((lane + 1) * per_lane, legs) {
+    for number in lane * legs / count..(lane + 1) * legs / count {
       start = number * course.stretch
       from = state.take() else warm_up(start, 2 * course.stretch, guess, advance)
       leg = advance(from, min(start + course.stretch, calls))
@@ -49,30 +93,9 @@ pub fn run<S: Equal + Copy + Owned, M: Plain>(
     attempts
   })
 
-  var race = Race<S, M> { from: [], moves: [], last: guess(0) }, end = 0
-  for lane in take lanes {
-    for attempt in take lane {
-      end = min(end + course.stretch, calls)
-      Attempt { from, leg } = take attempt
-      var outcome = if from == race.last { leg } else { advance(race.last, end) }
-
-      // The leg before may have made a choice that only turned out badly beyond its margin.
-      if outcome is none and race.from.last() is some(earlier) {
-        outcome = advance(earlier, end)
-        if outcome is not none {
-          race.moves.pop()
-          race.last = race.from.pop() else panic("there was a leg before")
-        }
-      }
-
-      race.from.push(race.last)
-      Leg { moves, to } = (take outcome) else return race
-      race.moves.push(moves)
-      race.last = to
-    }
-  }
-
-  race
+  var joined = List<Attempt<S, M>>()
+  for lane in take lanes { joined.append(lane) }
+  joined
 }
 
 // A search soon forgets how it began, so a guess gets better for being run a little way.

@@ -55,6 +55,12 @@ const endings: List<[Op?; 8]> = Op.all.map(op => {
 
 pub inline fn Op.with_ending(self, ending: Ending) -> Op? { endings[Int(self)][Int(ending)] }
 
+// Whether the call is known to have changed nothing.
+pub inline fn Op.is_observer(self) -> Bool { observers[Int(self)] }
+
+const observers: List<Bool> =
+  Op.all.map(op => op.verb is :read | :contains or op.ending is :empty | :no)
+
 // A Call laid flat, so that a loop over millions of them needn't branch to read one. `first` is the
 // first argument, or the value that came back from a call that takes none. Unused numbers are 0.
 pub data Row { start: Time, end: Time, first: Int, second: Int, thread: u32, object: u32, op: Op }
@@ -91,6 +97,12 @@ pub fn Row.of(call: Call) -> Row {
 }
 
 pub fn Row.is_pending(self) -> Bool { @end == end_of_time }
+
+// The call as it stood before it returned.
+pub fn Row.unreturned(self) -> Row {
+  op = @op.with_ending(:pending) else panic("any call can be pending")
+  Row { ..self, end: end_of_time, first: if @op.ending is :value { 0 } else { @first }, op }
+}
 
 pub fn Row.call(self) -> Call {
   request: Request = match @op.verb {

@@ -1,0 +1,62 @@
+import random { Rng }
+import ./history { Call, Kind }
+import ./original
+import ./prefix
+import ./rows { Rows }
+import ./samples { Shape, simulated_history }
+
+fn sample(edit rng: Rng, kind: Kind, calls: Size) -> List<Call> {
+  shape = Shape {
+    kinds: [kind],
+    calls,
+    threads: 1 + rng.below(6),
+    values: if rng.chance(0.8) { none } else { 1 + rng.below(60) },
+    crash_chance: 0.01 * F64(rng.below(3)),
+    lie_chance: 3.0 / F64(calls + 3),
+  }
+
+  simulated_history(edit rng, shape)
+}
+
+fn is_shortest_fault(fault: Fault, calls: [Call]) -> Bool {
+  failing = prefix.up_to(calls, fault.end)
+  original.order_of(failing) is none
+    and original.order_of(prefix.up_to(calls, fault.end - 1)) is not none
+    and fault.calls == failing.size
+    and fault.tail.all(sampled => failing[sampled.index] == sampled.call)
+}
+
+test "whatever it finds is so, however short the legs are" (seed: u64, is_queue: Bool) {
+  var rng = random.new(seed)
+  for _ in 0..3 {
+    calls = sample(edit rng, if is_queue { :queue } else { :register }, 1 + rng.below(250))
+    course = Course { stretch: 1 + rng.below(30), margin: 1 + rng.below(20), lanes: 3 }
+    expect match search(Part.whole(Rows.of(calls)), course) {
+      :order(order) => original.is_valid(calls, order)
+      :fault(fault) => is_shortest_fault(fault, calls)
+      :nothing => true
+    }
+  }
+}
+
+test "it finds most faults" {
+  kind = each(Kind.queue, Kind.register)
+  var rng = random.new(1), faults = 0, missed = 0
+  for _ in 0..40 {
+    match search(Part.whole(Rows.of(sample(edit rng, kind, 200))), Course {
+      stretch: 40,
+      margin: 20,
+    }) {
+      :order(_) => {}
+      :fault(_) => faults += 1
+      :nothing => missed += 1
+    }
+  }
+
+  expect faults > missed
+}
+
+test "the first time that can't be reached is found from any start" (start: u8, gap: u16) {
+  expect first_stuck(start, time => time <= Int(start) + gap) == Int(start) + gap + 1
+  expect first_stuck(start, _ => true) is none and first_stuck(start, _ => false) is none
+}
