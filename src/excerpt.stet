@@ -7,8 +7,10 @@
 import graph { UnionFind }
 import ./history { Call, Time }
 import ./searching { Budget }
+import ./tail { Sampled }
 
-// A group's number for each call, or none for a call that has to stay.
+// For each call, the position of one that stands for its group, or none for a call that has to
+// stay.
 type Groups = List<Size?>
 
 // Preparing a search takes about this many steps' time for each call.
@@ -17,19 +19,49 @@ const setup_steps = 8
 // Takes one key's calls, which aren't linearizable, and keeps the one that returns at `end`. All
 // the trials share one search's budget, and the excerpt is just longer if that runs out.
 pub fn of(calls: [Call], end: Time, budget: Budget) -> List<Call> {
-  var steps = searching.steps_for(calls.size, budget)
-  fewer = drop_groups(calls, observer_groups(calls), end, edit steps)
-  drop_groups(fewer, value_groups(fewer), end, edit steps)
+  var changers = 0
+  all = List.filled_by(calls.size, at => {
+    before = replace(edit changers, changers + Int(not is_observer(calls[at])))
+    Sampled { call: calls[at], index: u32(at), changers: before }
+  })
+
+  of_tail(all, end, budget)
+}
+
+// Does the same for some of the calls, which fail by themselves. Groups have the numbers that they
+// would among all of the calls, so that they're halved at the same places.
+pub fn of_tail(tail: [Sampled], end: Time, budget: Budget) -> List<Call> {
+  var steps = searching.steps_for(tail.size, budget)
+  calls = tail.map(sampled => sampled.call)
+  indexes = tail.map(sampled => Size(sampled.index))
+  fewer = drop_groups(calls, observer_groups(calls), indexes, end, edit steps)
+
+  var observers = 0
+  numbers = fewer.map(call => {
+    sampled = tail[tail.partition_point(other => other.call.start < call.start)]
+    Size(sampled.changers + replace(edit observers, observers + Int(is_observer(call))))
+  })
+
+  drop_groups(fewer, value_groups(fewer), numbers, end, edit steps)
 }
 
 // Tries to do without all of the groups, then each half, each quarter and so on.
-fn drop_groups(calls: [Call], groups: Groups, end: Time, edit steps: Int) -> List<Call> {
+fn drop_groups(
+  calls: [Call],
+  groups: Groups,
+  numbers: [Size],
+  end: Time,
+  edit steps: Int,
+) -> List<Call> {
   culprit = calls.find_where(call => call.end() == end) else panic("a call returns at the end")
   var kept = List.filled_by(
     calls.size,
-    at => (calls[at], if groups[at] == groups[culprit] { none } else { groups[at] }),
+    at => (
+      calls[at],
+      if groups[at] == groups[culprit] { none } else { groups[at].map(first => numbers[first]) },
+    ),
   )
-  for level in reverse 0..=u64(calls.size).bit_width() {
+  for level in reverse 0..=u64(numbers[calls.size - 1] + 1).bit_width() {
     for batch in Set.of(kept.filter_map(((_, group)) => batch_of(group, level))) {
       if steps < 0 { break }
       trial = kept.filter(((_, group)) => batch_of(group, level) != batch)

@@ -5,7 +5,7 @@ import ./original
 import ./plain
 import ./prefix
 import ./rows { Rows }
-import ./samples { calls_of, small_history }
+import ./samples { Shape, calls_of, simulated_history, small_history }
 
 // Returns the start of each call in the excerpt of a history that fails at its last event.
 fn starts_kept(events: Str, budget: Budget = none) -> List<Time> {
@@ -71,4 +71,14 @@ test "an excerpt still fails, and has the call that went wrong" (seed: u64, kind
     expect not plain.is_linearizable(kept)
     expect kept.all(call => failing.has(call)) and kept.any(call => call.end() == violation.end)
   }
+}
+
+test "a long history's tail gives the excerpt that the whole does" {
+  kind = each(Kind.queue, Kind.register)
+  var rng = random.new(each(1, 2, 3))
+  shape = Shape { kinds: [kind], calls: 900, threads: 4, values: none, lie_chance: 0.003 }
+  calls = simulated_history(edit rng, shape)
+  :not_linearizable(violation) = checker.check(Rows.of(calls)) else return
+  fault = violation.fault else return
+  expect of_tail(fault.tail, fault.end, none) == of(prefix.up_to(calls, fault.end), fault.end, none)
 }

@@ -7,7 +7,6 @@ import ./listing
 import ./searching { Budget }
 import ./separation { Key }
 import ./part { Part }
-import ./prefix
 import ./rows { History, Rows }
 import ./stress { Summary }
 import ./timeline
@@ -67,13 +66,26 @@ fn key_name(history: History, key: Key) -> Text {
   if key.element is some(element) { "element {element} of {object}" } else { object }
 }
 
+// A prefix of up to this many calls is cut down from the whole, which is quick enough.
+const few_calls = 1000
+
+// Returns how many calls the failing prefix has on the key, and those that show the fault.
+fn excerpt_for(history: History, violation: Violation, budget: Budget) -> (Size, List<Call>) {
+  end = violation.end
+  if violation.fault is some(fault)
+      and fault.calls > few_calls
+      and fault.tail.any(sampled => sampled.call.end() == end) {
+    return (fault.calls, excerpt.of_tail(fault.tail, end, budget))
+  }
+
+  positions = separation.positions_of(history.calls, violation.key)
+  calls = Part.of(history.calls, positions).up_to(end).list()
+  (calls.size, excerpt.of(calls, end, budget))
+}
+
 fn describe(history: History, violation: Violation, budget: Budget) -> Text {
   end = violation.end
-  calls = prefix.up_to(
-    Part.of(history.calls, separation.positions_of(history.calls, violation.key)).list(),
-    end,
-  )
-  kept = excerpt.of(calls, end, budget)
+  (count, kept) = excerpt_for(history, violation, budget)
   drawn = latest(kept)
 
   var text = "No order explains lines 1 to {end}. "
@@ -85,10 +97,8 @@ fn describe(history: History, violation: Violation, budget: Budget) -> Text {
     }
   )
 
-  text.add(
-    "They have {calls.size.with_noun("call", "calls")} on {key_name(history, violation.key)}"
-  )
-  if kept.size < calls.size {
+  text.add("They have {count.with_noun("call", "calls")} on {key_name(history, violation.key)}")
+  if kept.size < count {
     text.add(", and the fault shows in {kept.size.with_commas()}")
   }
 
