@@ -24,7 +24,9 @@ const only_word = 0
 fn slot(number: Int) -> Int { 2 + number }
 
 // No value may be enqueued twice, and all of them are in `1..=max_value`.
-pub fn words_needed(max_value: Size) -> Size { slot(max_value) + 1 }
+pub fn words_needed(example: Example, max_value: Size) -> Size {
+  (if example.kind is :queue { slot(max_value) } else { only_word }) + 1
+}
 
 pub fn perform(example: Example, edit cpu: Cpu, request: Request) -> Answer {
   is_racy = example is :racy_queue | :racy_set | :racy_register

@@ -1,5 +1,4 @@
-import random
-import ./memory { Words }
+import ./memory { Banks }
 import ./plain { World }
 
 type Element = Int where 0 <= it < set_elements
@@ -15,11 +14,13 @@ fn request_for(kind: Kind, choice: u8, element: Element, fresh: Int) -> Request 
 }
 
 test "every example is right on one thread" (example: Example, steps: List<(u8, Element)>) {
-  with Words = memory.new(words_needed(steps.size)) {
-    var cpu = Cpu.new(random.new(1)), world = World {}
-    for at, (choice, element) in steps {
-      request = request_for(example.kind, choice, element, at + 1)
-      expect perform(example, edit cpu, request) == world.run(0, request)
-    }
+  with Banks = memory.new(1, words_needed(example, steps.size)) {
+    memory.with_naps(() => {
+      var cpu = Cpu.new(1, 0), world = World {}
+      for at, (choice, element) in steps {
+        request = request_for(example.kind, choice, element, at + 1)
+        expect perform(example, edit cpu, request) == world.run(0, request)
+      }
+    })
   }
 }

@@ -1,58 +1,118 @@
 // The memory that the built-in examples share between threads: numbered words that start at 0. Each
-// word has its own lock, which makes one access atomic and nothing more, as on a processor.
+// round has a bank of them, whose lock makes one access atomic and nothing more, as on a processor.
 import random { Rng }
 import tasks
+import ./history { Time, end_of_time }
 
 // A race needs one thread to stall between two accesses. Waiting for the system to cause that can
 // take millions of calls on a quiet machine, so threads stall on purpose.
 const stall_chance = 0.02
 
-pub locked port Words = Word { load, store, swap_if, increment }
+pub locked port Banks = Bank { load, store, swap_if, increment, now }
 
-pub locked type Word { value: Int = 0 }
+// `time` counts the accesses. That orders them exactly, where clocks on different cores could tie
+// or disagree.
+pub locked type Bank { words: List<Int>, time: Time = 0 }
 
-pub fn new(size: Size) -> List<Word> { List.filled_by(size, _ => Word {}) }
+pub data Timed<T> { value: T, time: Time }
 
-pub fn Word.load(self, _address: Int) -> Int { @value }
-
-pub fn Word.store(edit self, _address: Int, value: Int) { @value = value }
-
-pub fn Word.swap_if(edit self, _address: Int, expected: Int, new: Int) -> Bool {
-  if @value != expected { return false }
-  @value = new
-  true
+pub fn new(banks: Size, words: Size) -> List<Bank> {
+  List.filled_by(banks, _ => Bank { words: List.filled(words, 0) })
 }
 
-pub fn Word.increment(edit self, _address: Int) -> Int { replace(edit @value, @value +% 1) }
+pub fn Bank.now(edit self, _bank: Int) -> Time {
+  @time +%= 1
+  @time
+}
 
-// One thread's way to the memory.
-pub type Cpu { rng: Rng }
+pub fn Bank.load(edit self, bank: Int, address: Int) -> Timed<Int> {
+  Timed { value: @words[address], time: @now(bank) }
+}
 
-pub fn Cpu.new(take rng: Rng) -> Cpu { Cpu { rng } }
+pub fn Bank.store(edit self, bank: Int, address: Int, value: Int) -> Timed<()> {
+  @words[address] = value
+  Timed { value: (), time: @now(bank) }
+}
+
+pub fn Bank.swap_if(edit self, bank: Int, address: Int, expected: Int, new: Int) -> Timed<Bool> {
+  matches = @words[address] == expected
+  if matches { @words[address] = new }
+  Timed { value: matches, time: @now(bank) }
+}
+
+pub fn Bank.increment(edit self, bank: Int, address: Int) -> Timed<Int> {
+  Timed { value: replace(edit @words[address], @words[address] +% 1), time: @now(bank) }
+}
+
+// A real sleep takes as long as hundreds of accesses, so a thread works on several rounds, each in
+// a task, and has one sleep for all of their stalls.
+const nap_ended = tasks.Notify.new()
+
+// Runs a thread's tasks, which mustn't wait for anything but their stalls.
+pub fn with_naps<R: Owned>(work: fn() -> R) -> R {
+  tasks.cancel_when(work, () => {
+    // The first sleep only lets each task run until it stalls.
+    while tasks.sleep(0s) is :woke and tasks.sleep(1us) is :woke {
+      nap_ended.core_local().wake_all()
+    }
+  })
+}
+
+pub fn stall() { _ = nap_ended.core_local().wait() }
+
+// One thread's way to a round's memory. It notes when it first and last did anything.
+pub type Cpu { rng: Rng, bank: Size, until_stall: Size, first: Time = end_of_time, last: Time = 0 }
+
+pub fn Cpu.new(seed: u64, bank: Size) -> Cpu {
+  var rng = random.new(seed)
+  until_stall = ticks_between_stalls(edit rng)
+  Cpu { rng, bank, until_stall }
+}
+
+// This is the same as drawing at every tick.
+fn ticks_between_stalls(edit rng: Rng) -> Size {
+  ((1.0 - rng.float()).ln() / (1.0 - stall_chance).ln()).floor().to_int() else panic("it's finite")
+}
 
 pub fn Cpu.load(edit self, address: Int) -> Int {
   @tick()
-  Words.load(address)
+  @note(Banks.load(@bank, address))
 }
 
 pub fn Cpu.store(edit self, address: Int, value: Int) {
   @tick()
-  Words.store(address, value)
+  @note(Banks.store(@bank, address, value))
 }
 
 // Compare and swap.
 pub fn Cpu.swap_if(edit self, address: Int, expected: Int, new: Int) -> Bool {
   @tick()
-  Words.swap_if(address, expected, new)
+  @note(Banks.swap_if(@bank, address, expected, new))
 }
 
 // Returns the value from before.
 pub fn Cpu.increment(edit self, address: Int) -> Int {
   @tick()
-  Words.increment(address)
+  @note(Banks.increment(@bank, address))
 }
 
 // A point at which the thread may stall.
-pub fn Cpu.tick(edit self) {
-  if @rng.chance(stall_chance) { _ = tasks.sleep(1us) }
+pub inline fn Cpu.tick(edit self) {
+  if @until_stall == 0 { @stall_on_the_clock() } else { @until_stall -= 1 }
 }
+
+fn Cpu.stall_on_the_clock(edit self) {
+  @note(Timed { value: (), time: Banks.now(@bank) })
+  stall()
+  @note(Timed { value: (), time: Banks.now(@bank) })
+  @until_stall = ticks_between_stalls(edit @rng)
+}
+
+inline fn Cpu.note<T: Plain>(edit self, access: Timed<T>) -> T {
+  @first = min(@first, access.time)
+  @last = access.time
+  access.value
+}
+
+// Returns the times of the first and last accesses or stalls since it was last asked.
+pub fn Cpu.take_span(edit self) -> (Time, Time) { (replace(edit @first, end_of_time), @last) }

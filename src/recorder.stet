@@ -1,62 +1,112 @@
 // Calls an example from several threads at once, and records what happened.
 import cores
 import random { Rng }
+import tasks
 import ./examples { Example }
-import ./history { Call, Kind, Reply, Request, Time }
-import ./memory { Cpu, Words }
-import ./rows { History, Rows }
+import ./history { Call, Kind, Reply, Request }
+import ./memory { Banks, Cpu }
+import ./ranks { Ranks }
+import ./rows { History, Row, Rows }
 
 pub type ThreadCount = Int where 1 <= it <= 256  // That's the most that `cores.each` starts.
 
 // `calls` is for each thread.
 pub data Workload { example: Example, threads: ThreadCount, calls: Size }
 
-locked port Journal = Recording { next_time, add, take_calls }
+locked port Journal = Shelf { arrive, has_all, add, take_all }
 
-locked type Recording { time: Time = 0, calls: List<Call> = [] }
+locked type Shelf { recordings: List<Recording>, arrivals: Size = 0 }
 
-// A counter orders events exactly, where clocks on different cores could tie or disagree.
-fn Recording.next_time(edit self) -> Time {
-  @time +%= 1
-  @time
+// Each thread's calls in one round.
+pub data Recording { threads: List<Rows> }
+
+fn Shelf.arrive(edit self) { @arrivals += 1 }
+
+fn Shelf.has_all(self, threads: Size) -> Bool { @arrivals == threads }
+
+fn Shelf.add(edit self, round: Size, thread: Size, take calls: Rows) {
+  @recordings[round].threads[thread] = calls
 }
 
-fn Recording.add(edit self, take calls: List<Call>) { @calls.append(calls) }
+fn Shelf.take_all(edit self) -> List<Recording> { @recordings.take() }
 
-fn Recording.take_calls(edit self) -> List<Call> { replace(edit @calls, []) }
-
-// Runs the workload on a new structure. The times count up from 1, like the lines of a file.
-pub fn record(workload: Workload) -> History {
+// Runs several rounds of the workload at once, each on a new structure. Every thread takes part in
+// every round.
+pub fn record(workload: Workload, rounds: Size) -> List<Recording> {
   seed = Random.below(Int.max_value())
-  words = examples.words_needed(workload.threads * workload.calls)
-  var calls = with Words = memory.new(words), Journal = Recording {} {
-    cores.each(workload.threads, thread => Journal.add(run_thread(workload, thread, seed)))
-    Journal.take_calls()
+  words = examples.words_needed(workload.example, workload.threads * workload.calls)
+  blank = Recording { threads: List.filled(workload.threads, Rows.new()) }
+  with Banks = memory.new(rounds, words),
+      Journal = Shelf { recordings: List.filled(rounds, blank) } {
+    cores.each(workload.threads, thread => run_rounds(workload, thread, rounds, seed))
+    Journal.take_all()
+  }
+}
+
+fn run_rounds(workload: Workload, thread: Int, rounds: Size, seed: Int) {
+  // Threads that all took the rounds in one order would queue up at each round's lock.
+  var turns = List.filled_by(rounds, round => Size(round)), rng = random.stream(seed, -1 - thread)
+  rng.shuffle(edit turns)
+  memory.with_naps(() => tasks.each_index(rounds, turn => {
+    // Without this, one thread could finish a short round before the next had started.
+    if turn == rounds - 1 { Journal.arrive() }
+    while not Journal.has_all(workload.threads) { memory.stall() }
+
+    Journal.add(turns[turn], thread, run_thread(workload, thread, turns[turn], seed))
+  }))
+}
+
+// Renumbers the times so that they count up from 1, like the lines of a file.
+pub simd fn Recording.history(self, workload: Workload) -> History {
+  latest = @threads.map(own => own.at(own.count() - 1).end).max() else 0
+  var starts = Ranks.new(latest), events = Ranks.new(latest)
+  for own in @threads {
+    for at in 0..own.count() {
+      row = own.at(at)
+      starts.add(row.start)
+      events.add(row.start)
+      events.add(row.end)
+    }
   }
 
-  calls.sort_by_int(call => call.start)
+  starts.total_up()
+  events.total_up()
+  var calls = Rows.filled(workload.threads * workload.calls, @threads[0].at(0))
+  for own in @threads {
+    for at in 0..own.count() {
+      row = own.at(at)
+      renumbered = Row {
+        ..row,
+        start: events.before(row.start) + 1,
+        end: events.before(row.end) + 1,
+      }
+
+      calls.put(starts.before(row.start), renumbered)
+    }
+  }
+
   History {
     threads: List.filled_by(workload.threads, thread => "t{thread + 1}"),
     objects: [workload.example.kind.name],
-    calls: Rows.of(calls),
+    calls,
   }
 }
 
-fn run_thread(workload: Workload, thread: Int, seed: Int) -> List<Call> {
-  var rng = random.stream(seed, thread), calls = List<Call>(), last_seen = 0
-  var cpu = Cpu.new(random.new(rng.next()))
+fn run_thread(workload: Workload, thread: Int, round: Size, seed: Int) -> Rows {
+  var rng = random.stream(seed, round * workload.threads + thread)
+  var cpu = Cpu.new(rng.next(), round), calls = Rows.new(workload.calls), last_seen = 0
   for number in 0..workload.calls {
-    fresh = 1 + thread + number * workload.threads
+    fresh = 1 + thread * workload.calls + number
     request = choose_request(edit rng, workload.example.kind, fresh, last_seen)
 
-    // The times are taken outside the call, so it really ran within them. Recording can make calls
-    // overlap that didn't, which could hide a fault but never invent one.
-    start = Journal.next_time()
     answer = examples.perform(workload.example, edit cpu, request)
     cpu.tick()
-    reply = Reply { time: Journal.next_time(), answer }
 
-    calls.push(Call { thread: u32(thread), object: 0, request, start, reply })
+    // A call starts just before its first access or stall, and returns just after its last. So all
+    // that other threads can see of it is within its times, and recording can't invent a fault.
+    (first, last) = cpu.take_span()
+    reply = Reply { time: 2 * last + 1, answer }
+    calls.push(Row.of(Call { thread: u32(thread), object: 0, request, start: 2 * first, reply }))
     if answer is :value(value) { last_seen = value }
   }
 

@@ -65,7 +65,7 @@ const observers: List<Bool> =
 // first argument, or the value that came back from a call that takes none. Unused numbers are 0.
 pub data Row { start: Time, end: Time, first: Int, second: Int, thread: u32, object: u32, op: Op }
 
-pub fn Row.of(call: Call) -> Row {
+pub inline fn Row.of(call: Call) -> Row {
   (verb, argument, second) = match call.request {
     :enqueue(value) => (Verb.enqueue, value, 0)
     :dequeue => (Verb.dequeue, 0, 0)
@@ -148,7 +148,7 @@ pub inline fn Row.narrow_end(self) -> NarrowTime {
   if @is_pending() { narrow_end_of_time } else { u32(@end) }
 }
 
-fn Row.narrowed(self) -> NarrowRow? {
+inline fn Row.narrowed(self) -> NarrowRow? {
   if @end == Int(narrow_end_of_time) { return none }
   NarrowRow {
     start: try u32.of(@start),
@@ -193,6 +193,12 @@ pub fn Rows.new(capacity: Size = 0) -> Rows {
   rows
 }
 
+pub fn Rows.filled(count: Size, row: Row) -> Rows {
+  object_count = Int(row.object) + 1
+  narrow = row.narrowed() else return Rows { wide: List.filled(count, row), object_count }
+  Rows { narrow: List.filled(count, narrow), object_count }
+}
+
 pub fn Rows.of(calls: [Call]) -> Rows {
   var rows = Rows {}
   for call in calls { rows.push(Row.of(call)) }
@@ -219,14 +225,14 @@ pub inline fn Rows.prefetch(self, position: Int) {
 
 pub fn Rows.list(self) -> List<Call> { List.filled_by(@count(), position => @at(position).call()) }
 
-pub fn Rows.push(edit self, row: Row) {
+pub inline fn Rows.push(edit self, row: Row) {
   @object_count = max(@object_count, Int(row.object) + 1)
   if @wide.is_empty() and row.narrowed() is some(narrow) { return @narrow.push(narrow) }
   @widen()
   @wide.push(row)
 }
 
-pub fn Rows.put(edit self, position: Size, row: Row) {
+pub inline fn Rows.put(edit self, position: Size, row: Row) {
   @object_count = max(@object_count, Int(row.object) + 1)
   if @wide.is_empty() and row.narrowed() is some(narrow) {
     @narrow[position] = narrow

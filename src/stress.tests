@@ -9,10 +9,13 @@ const bad = "a call q dequeue; a return 1"
 // Returns the number of the round that's reported, and the count of calls.
 fn outcome_of(rounds: [Str]) -> (Size, Size) {
   var next = 0
-  summary = summarize(rounds.size, 1, () => {
-    next += 1
-    history_of(rounds[next - 1]) catch _ { panic("the sample is well formed") }
-  })
+  summary = summarize(
+    rounds.size,
+    each(1, 2, 9),
+    1,
+    count => List.filled_by(count, _ => replace(edit next, next + 1)),
+    at => history_of(rounds[at]) catch _ { panic("the sample is well formed") },
+  )
 
   (summary.reported.number, summary.calls)
 }
@@ -28,7 +31,7 @@ expect count_overlapping(history_of("{good}; {hard}; {good}").calls) == 2
 test "a correct example passes however its threads interleave" {
   example = each(Example.queue, Example.set, Example.register)
   simulate(only: [], () => {
-    summary = run(Workload { example, threads: 3, calls: 8 }, 1, none)
-    expect summary.reported.verdict is :linearizable(_) and summary.calls == 24
+    summary = run(Workload { example, threads: 3, calls: 8 }, 2, none)
+    expect summary.reported.verdict is :linearizable(_) and summary.calls == 48
   })
 }
