@@ -1,30 +1,31 @@
 // Prints an ordering, with a line such as `line 7: ann jobs enqueue 1 -> ok` for each call. A line
 // is put together from ready-made parts, with no branch on what sort of call it is.
 import cores
+import hint
 import io
 import ./rows { History, Op, Position, Row }
 
 const lines_per_page = 4096
 
-// Parts are copied this many bytes at a time, and the next part overwrites any excess.
-const stride = 32
+// A label's bytes are all copied, and whatever comes next overwrites the excess.
+data Label { bytes: [u8; label_size], size: u8 where it <= label_size }
 
-// Enough for all of a line but its two names, and for the excess after it.
-const room_without_names = 160
+const label_size = 32
 
-// Where a part is in a Wording's bytes.
-data Span { start: Size, size: Size }
+// It's none if the text is too long.
+fn Label.of(text: Str) -> Label? {
+  if text.size > label_size { return none }
+  var bytes = [u8(0); label_size]
+  bytes[..text.size].copy_from(text)
+  Label { bytes, size: u8(text.size) }
+}
 
 // What comes before and after an op's numbers.
-data Phrase { head: Span, tail: Span, has_number: Bool }
+data Phrase { head: Label, tail: Label, has_number: Bool, has_second: Bool }
 
-type Wording {
-  bytes: List<u8> = [],
-  threads: List<Span> = [],
-  objects: List<Span> = [],
-  phrases: List<Phrase> = [],
-  longest_line: Size = 0,
-}
+const phrases: List<Phrase> = Op.all.map(op => phrase_for(op))
+
+type Wording { threads: List<Label?>, objects: List<Label?> }
 
 // All cores fill pages, and take turns at writing them.
 pub fn print(history: History, order: [Position]) {
@@ -45,23 +46,13 @@ pub fn print(history: History, order: [Position]) {
 fn write(page: [u8]) { io.with_stdout(add => add(page)) }
 
 fn Wording.of(history: History) -> Wording {
-  var wording = Wording {}
-  wording.threads = history.threads.map(name => wording.add(": {name} "))
-  wording.objects = history.objects.map(name => wording.add("{name} "))
-  wording.phrases = Op.all.map(op => wording.add_phrase(op))
-  wording.bytes.grow_by(stride, 0)
-  wording.longest_line = room_without_names + longest(wording.threads) + longest(wording.objects)
-  wording
+  Wording {
+    threads: history.threads.map(name => Label.of(": {name} ")),
+    objects: history.objects.map(name => Label.of("{name} ")),
+  }
 }
 
-fn longest(spans: [Span]) -> Size { spans.max_by(span => span.size)?.size else 0 }
-
-fn Wording.add(edit self, text: Str) -> Span {
-  @bytes.extend(text)
-  Span { start: @bytes.size - text.size, size: text.size }
-}
-
-fn Wording.add_phrase(edit self, op: Op) -> Phrase {
+fn phrase_for(op: Op) -> Phrase {
   has_argument = op.verb.arguments > 0
   gap = if op.ending is :value { " -> " } else if has_argument { " " } else { "" }
   tail = match op.ending {
@@ -73,79 +64,99 @@ fn Wording.add_phrase(edit self, op: Op) -> Phrase {
     :no => " -> false\n"
   }
 
-  Phrase { head: @add("{op.verb.name}{gap}"), tail: @add(tail), has_number: not gap.is_empty() }
+  Phrase {
+    head: Label.of("{op.verb.name}{gap}") else panic("a verb is short"),
+    tail: Label.of(tail) else panic("an ending is short"),
+    has_number: not gap.is_empty(),
+    has_second: op.verb.arguments == 2,
+  }
 }
 
-// A line takes about this many bytes.
+// A line takes about this many bytes, and never needs more room than that with labels.
 const usual_line = 48
+const line_room = 256
 
 simd fn Wording.page(self, history: History, order: [Position]) -> List<u8> {
-  var page = List.filled(order.size * usual_line + @longest_line, u8(0)), at = 0
-  for index, position in order {
-    if page.size - at < @longest_line { page.grow_by(page.size / 4 + @longest_line, 0) }
-    if order.get(index + 32) is some(later) { history.calls.prefetch(later) }
-    at = @put_line(history.calls.at(position), edit page, at)
+  var page = List.filled(order.size * usual_line + line_room, u8(0)), size = 0
+  for position in order {
+    row = history.calls.at(position)
+    if page.size - size < line_room { page.grow_by(page.size / 4 + line_room, 0) }
+    if @threads[row.thread] is some(thread) and @objects[row.object] is some(object) {
+      edit line = page[size..size + line_room]
+      line[..8].copy_from("line    ")
+      start = put(object, edit line, put(thread, edit line, put_number(row.start, edit line, 5)))
+      size += put_call(row, edit line, start)
+    } else {
+      size = put_long_line(history, position, edit page, size)
+    }
   }
 
-  page.truncate(at)
+  page.truncate(size)
   page
 }
 
 // Each of these writes at `from`, and returns where what it wrote ends.
-inline fn Wording.put_line(self, row: Row, edit page: [u8], from: Size) -> Size {
-  phrase = @phrases[Int(row.op)]
-  page[from..from + 8].copy_from("line    ")
-  var at = put_number(row.start, edit page, from + 5)
-  at = @put(@threads[row.thread], edit page, at)
-  at = @put(@objects[row.object], edit page, at)
-  at = @put(phrase.head, edit page, at)
-  at += (put_number(row.first, edit page, at) - at) * Int(phrase.has_number)
-  if row.op.verb is :cas {
-    page[at] = ' '
-    at = put_number(row.second, edit page, at + 1)
-  }
-
-  @put(phrase.tail, edit page, at)
+fn put_long_line(history: History, position: Position, edit page: List<u8>, from: Size) -> Size {
+  hint.cold_path()
+  row = history.calls.at(position)
+  start = "line {row.start}: {history.threads[row.thread]} {history.objects[row.object]} "
+  page.grow_to(from + start.size + line_room, 0)
+  page[from..from + start.size].copy_from(start)
+  put_call(row, edit page, from + start.size)
 }
 
-inline fn Wording.put(self, part: Span, edit page: [u8], from: Size) -> Size {
-  if part.size <= stride {
-    page[from..from + stride].copy_from(@bytes[part.start..part.start + stride])
-  } else {
-    page[from..from + part.size].copy_from(@bytes[part.start..part.start + part.size])
+inline fn put_call(row: Row, edit line: [u8], from: Size) -> Size {
+  phrase = phrases[Int(row.op)]
+  var at = put(phrase.head, edit line, from)
+  after_number = put_number(row.first, edit line, at)
+  at = if phrase.has_number { after_number } else { at }
+  if phrase.has_second {
+    line[at] = ' '
+    at = put_number(row.second, edit line, at + 1)
   }
 
-  from + part.size
+  put(phrase.tail, edit line, at)
+}
+
+inline fn put(label: Label, edit line: [u8], from: Size) -> Size {
+  line[from..from + label_size].copy_from(label.bytes)
+  from + label.size
 }
 
 const eight_digits = 100_000_000
 const zeros: u64 = 0x3030_3030_3030_3030
 
-inline fn put_number(number: Int, edit page: [u8], from: Size) -> Size {
-  if not 0 <= number < eight_digits { return put_large_number(number, edit page, from) }
+inline fn put_number(number: Int, edit line: [u8], from: Size) -> Size {
+  if not 0 <= number < eight_digits { return from + put_large_number(number, edit line[from..]) }
   digits = digits_of(u32(number))
   skipped = (digits | (1 << 56)).trailing_zeros() / 8
-  page.store_le64(from, (digits | zeros) >> (8 * skipped))
+  line.store_le64(from, (digits | zeros) >> (8 * skipped))
   from + 8 - skipped
 }
 
-fn put_large_number(number: Int, edit page: [u8], from: Size) -> Size {
-  page[from] = '-'
-  var at = from + Int(number < 0)
+type NumberSize = Int where 0 <= it <= 20
+
+fn put_large_number(number: Int, edit line: [u8]) -> NumberSize {
+  line[0] = '-'
+  var at = Int(number < 0)
   high = (number / eight_digits).abs()
   low = (number % eight_digits).abs()
-  if high == 0 { return put_number(low, edit page, at) }
-  at = put_number(high, edit page, at)
-  page.store_le64(at, digits_of(u32(low)) | zeros)
+  if high == 0 { return put_number(low, edit line, at) }
+  at = put_number(high, edit line, at)
+  line.store_le64(at, digits_of(u32(low)) | zeros)
   at + 8
 }
 
-// Returns a number's eight digits, one in each byte, with the first in the lowest. It splits the
-// number in two, then both halves, and then all four quarters, dividing by multiplying.
+// A number's digits, one in each byte, with the first in the lowest.
+const four_digits: List<u32> = List.filled_by(10_000, number => {
+  u32(
+    (number / 1000)
+      | ((number / 100 % 10) << 8)
+      | ((number / 10 % 10) << 16)
+      | ((number % 10) << 24)
+  )
+})
+
 inline fn digits_of(number: u32) -> u64 {
-  fours = u64(number / 10_000) | (u64(number % 10_000) << 32)
-  hundreds = ((fours *% 10_486) >> 20) & 0x0000_007f_0000_007f
-  pairs = hundreds | ((fours -% hundreds *% 100) <<% 16)
-  tens = ((pairs *% 103) >> 10) & 0x000f_000f_000f_000f
-  tens | ((pairs -% tens *% 10) <<% 8)
+  u64(four_digits[number / 10_000]) | (u64(four_digits[number % 10_000]) << 32)
 }
