@@ -3,6 +3,7 @@
 //
 // No processor could predict which call comes next, so each call does the work of all the verbs,
 // and keeps what applies. That's why `&` and `|` stand for `and` and `or`.
+import hint
 import parallel
 import splitmix
 import ./history { Kind }
@@ -45,7 +46,7 @@ fn Model.new(objects: Size) -> Model {
   Model { queues: List.filled(objects, Queue {}), registers: List.filled(objects, 0) }
 }
 
-fn Model.replays(edit self, kind: Kind, calls: Rows, order: [Position]) -> Bool {
+simd fn Model.replays(edit self, kind: Kind, calls: Rows, order: [Position]) -> Bool {
   match kind {
     :queue => all_right(calls, order, row => @queues[row.object].apply(row))
     :set => all_right(calls, order, row => @sets.apply(row))
@@ -65,8 +66,8 @@ inline fn all_right(calls: Rows, order: [Position], is_right: fn(Row) -> Bool) -
 inline fn apply_to_register(edit value: Int, row: Row) -> Bool {
   verb = row.op.verb
   matches = value == row.first
-  stored = [value, row.first, row.second]
-  value = stored[Int(verb == :write) + 2 * Int((verb == :cas) & matches)]
+  value ^= ((value ^ row.first) & -Int(verb == :write))
+    | ((value ^ row.second) & -Int((verb == :cas) & matches))
   ending = row.op.ending
   (ending == :pending) | (ending == :ok) | (matches == (ending != :no))
 }
@@ -88,29 +89,36 @@ inline fn Queue.apply(edit self, row: Row) -> Bool {
 
 // Doubling a full ring leaves each value in both of the places where it may now be looked for.
 fn Queue.grow(edit self) {
+  hint.no_inline()
   @ring = if @ring.is_empty() { [0] } else { @ring.repeat(2) }
 }
 
 // Each element that a call has named is either in `cache`, at the place that its hash gives, or
 // else in `evicted`.
-type Sets { cache: List<Member> = [], evicted: Set<(u32, Int)> = Set() }
+type Sets {
+  cache: List<Member> = List.filled(1 << cache_bits, Member {}),
+  evicted: Set<(u32, Int)> = Set(),
+}
 
 data Member { element: Int = 0, object: u32 = 0, is_used: Bool = false, is_in: Bool = false }
 
 const cache_bits = 12
 
 inline fn Sets.apply(edit self, row: Row) -> Bool {
-  if @cache.is_empty() { @cache = List.filled(1 << cache_bits, Member {}) }
   hash = (u64.wrap(row.first) +% 1000 * u64(row.object)) *% splitmix.increment
   edit member = @cache[Int(hash >> (64 - cache_bits))]
   if member.element != row.first or member.object != row.object or not member.is_used {
-    if member.is_in { @evicted.add((member.object, member.element)) }
-    is_in = @evicted.swap_remove((row.object, row.first))
-    member = Member { element: row.first, object: row.object, is_used: true, is_in }
+    member = exchange(member, row.object, row.first, edit @evicted)
   }
 
   verb = row.op.verb
   answer = member.is_in != (verb == :add)
   member.is_in = (verb == :add) | (member.is_in & (verb == :contains))
   (row.op.ending == :pending) | (answer == (row.op.ending == :yes))
+}
+
+fn exchange(leaving: Member, object: u32, element: Int, edit evicted: Set<(u32, Int)>) -> Member {
+  hint.no_inline()
+  if leaving.is_in { evicted.add((leaving.object, leaving.element)) }
+  Member { element, object, is_used: true, is_in: evicted.swap_remove((object, element)) }
 }

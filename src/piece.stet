@@ -19,7 +19,9 @@ pub data Thread { first_return: EarlyReturn? }
 
 // Where a number is in a line. `low` and `high` pick its digits' values out of the eight bytes
 // before `end`, and the two before those. They're 0 if there's no number.
-data Digits { end: u32 = max_digits, low: u64 = 0, high: u16 = 0, sign: i8 = 1 }
+data Digits { end: NumberEnd = max_digits, low: u64 = 0, high: u16 = 0, sign: i8 = 1 }
+
+type NumberEnd = u8 where max_digits <= it <= pattern_size
 
 const max_digits = 10
 
@@ -40,11 +42,15 @@ const pattern_size = 64
 
 data Known { pattern: Pattern, shape: Shape }
 
-// Lines are recognized a batch at a time and then recorded, as two short loops keep a processor
-// busier than one long one.
-data Sighting { offset: u16 = 0, known: u16 = 0 }
+// A batch of lines is found, then recognized and then recorded, as three short loops keep a
+// processor busier than one long one.
+const batch_bytes = 8192
 
-const batch_size = 512
+// Where each line of a batch starts, and then where the last ends.
+type Starts = [u16; batch_bytes + 8]
+
+// For each line that was recognized, its shape's position among those that are known.
+type Sightings = [u16; batch_bytes]
 
 const slot_bits = 13
 const max_known = 2048
@@ -80,7 +86,7 @@ pub fn likely_calls(bytes: Size) -> Size { bytes / 32 }
 
 pub fn Piece.new(bytes: Size) -> Piece {
   var calls: List<NarrowRow> = [dummy]
-  calls.reserve(likely_calls(bytes) + batch_size)
+  calls.reserve(likely_calls(bytes) + batch_bytes / 8)
   Piece { calls }
 }
 
@@ -93,45 +99,107 @@ pub fn Piece.running(self, thread: Size) -> Size? { Size.of(Int(@current[thread]
 pub fn Piece.scan(edit self, text: [u8], edit shapes: Shapes) {
   if Int(@lines) + text.size >= narrow_end_of_time { fail Unusual {} }
 
-  var at = 0, batch = [Sighting {}; batch_size]
+  var at = 0, starts: Starts = [0; batch_bytes + 8], sightings: Sightings = [0; batch_bytes]
   while at < text.size {
-    @calls.grow_to(@used + batch_size + 1, dummy)
-    (count, size) = shapes.recognize(text[at..], edit batch)
-    @record_all(text[at..], batch[..count], shapes.known)
-    at += size
-    if count < batch_size and at < text.size { at = @scan_new(text, at, edit shapes) }
+    lines = find_lines(text[at..], edit starts)
+    @calls.grow_to(@used + lines + 1, dummy)
+    if lines == 0 {
+      at = @scan_new(text, at, edit shapes)
+      continue
+    }
+
+    var done = 0
+    while done < lines {
+      count = shapes.recognize(text[at..], starts[done..lines], edit sightings)
+      @record_all(text[at..], starts[done..done + count], sightings, shapes.known)
+      done += count
+      if done < lines {
+        _ = @scan_new(text, at + starts[done], edit shapes)
+        done += 1
+      }
+    }
+
+    at += starts[lines]
   }
 }
 
-// Fills the batch, unless a line has a new shape or is near the end. Returns how many lines that
-// was, and how many bytes.
-simd fn Shapes.recognize(self, text: [u8], edit batch: [Sighting; batch_size]) -> (Size, Size) {
+// Returns how many whole lines it found. It stops a pattern's size before the end of the text.
+simd fn find_lines(text: [u8], edit starts: Starts) -> Size {
+  var count = 0
+  for block in 0..min(batch_bytes, text.size - 2 * pattern_size + 1) by pattern_size {
+    var newlines = newlines_at(text, block)
+    found = newlines.count_ones()
+
+    // A block seldom has more than four lines, and writing that many in any case saves a branch.
+    var written = count
+    loop {
+      for k in 1..5 {
+        starts[written + k] = u16(block + newlines.trailing_zeros() + 1)
+        newlines &= newlines -% 1
+      }
+
+      written += 4
+      if newlines == 0 { break }
+    }
+
+    count += found
+  }
+
+  count
+}
+
+inline fn newlines_at(text: [u8], at: Size) -> u64 {
+  require at + pattern_size <= text.size
+
+  var newlines: u64 = 0
+  for k in 0..pattern_size {
+    newlines |= if text[at + k] == '\n' { u64(1) << k } else { 0 }
+  }
+
+  newlines
+}
+
+// Goes on until a line has a new shape, and returns how many lines came before that.
+simd fn Shapes.recognize(self, text: [u8], starts: [u16], edit sightings: Sightings) -> Size {
+  require starts.size <= batch_bytes
+
   slots = @slots[..1 << slot_bits]
   known = @known[..]
-  var at = 0
-  for count in 0..batch_size {
-    if at + pattern_size > text.size { return (count, at) }
-    (pattern, size) = pattern_at(text, at)
-    number = slots[slot_for(pattern, slots, known)]
-    if number == 0 { return (count, at) }
-    batch[count] = Sighting { offset: u16(at), known: number - 1 }
-    at += size
+  for count, start in starts {
+    number = slots[slot_for(pattern_at(text, start), slots, known)]
+    if number == 0 { return count }
+    sightings[count] = number - 1
   }
 
-  (batch_size, at)
+  starts.size
 }
 
-simd fn Piece.record_all(edit self, text: [u8], batch: [Sighting], known: [Known]) {
-  var lines = @lines, used = @used
+simd fn Piece.record_all(
+  edit self,
+  text: [u8],
+  starts: [u16],
+  sightings: Sightings,
+  known: [Known],
+) {
+  require starts.size <= batch_bytes
+
+  var used = @used
+  first = @lines + 1
+  @lines += u32(starts.size)
   edit calls = @calls[..]
   edit current = @current[..]
-  for line in batch {
-    lines += 1
-    used =
-      record(known[line.known].shape, text[line.offset..], lines, edit calls, used, edit current)
+  for count, start in starts {
+    line = text[Int(start)..Int(start) + pattern_size]
+    used = record(
+      known[sightings[count]].shape,
+      line,
+      first + u32(count),
+      edit calls,
+      used,
+      edit current,
+    )
   }
 
-  @lines = lines
   @used = used
 }
 
@@ -139,10 +207,13 @@ simd fn Piece.record_all(edit self, text: [u8], batch: [Sighting], known: [Known
 fn Piece.scan_new(edit self, text: [u8], at: Size, edit shapes: Shapes) -> Size {
   line = text[at..at + text[at..].find_or_end('\n')]
   @lines += 1
-  if @shape_of(line) is some(shape) {
-    @used = record(shape, line, @lines, edit @calls, @used, edit @current)
+
+  // A long line's numbers are found from the end of its words.
+  words = event.without_comment(line).trim_end().last_items(pattern_size)
+  if @shape_of(line, words) is some(shape) {
+    @used = record(shape, words, @lines, edit @calls, @used, edit @current)
     if line.size < pattern_size and at + pattern_size <= text.size {
-      shapes.add(pattern_at(text, at).0, shape)
+      shapes.add(pattern_at(text, at), shape)
     }
   }
 
@@ -183,9 +254,8 @@ inline fn record(
 }
 
 inline fn Digits.value(self, line: [u8]) -> i32 {
-  end = Int(@end)
-  high = Int(line.load_le16(end - max_digits) & @high)
-  digits = line.load_le64(end - 8) & @low
+  high = Int(line.load_le16(Int(@end) - max_digits) & @high)
+  digits = line.load_le64(Int(@end) - 8) & @low
 
   // Each product joins neighboring digits, and what it carries out of the word isn't wanted.
   pairs = ((digits *% (1 + (10 << 8))) >> 8) & 0x00ff_00ff_00ff_00ff
@@ -194,14 +264,14 @@ inline fn Digits.value(self, line: [u8]) -> i32 {
   i32.of((((high & 0xff) * 10 + (high >> 8)) * 100_000_000 + low) * @sign) else fail Unusual {}
 }
 
-// Returns the pattern of the line that starts here, and its size with the newline. A line that's
-// too long has no newline in its pattern, and so matches none that's known.
-inline fn pattern_at(text: [u8], at: Size) -> (Pattern, Size) {
+// Returns the pattern of the line that starts here. A line that's too long has no newline in its
+// pattern, and so matches none that's known.
+inline fn pattern_at(text: [u8], at: Size) -> Pattern {
   require at + pattern_size <= text.size
 
-  var newlines: u64 = 0, letters: u64 = 0
+  newlines = newlines_at(text, at)
+  var letters: u64 = 0
   for k in 0..pattern_size {
-    newlines |= if text[at + k] == '\n' { u64(1) << k } else { 0 }
     letters |= if text[at + k] > '9' { u64(1) << k } else { 0 }
   }
 
@@ -214,7 +284,7 @@ inline fn pattern_at(text: [u8], at: Size) -> (Pattern, Size) {
     pattern[k] = if u8(k) < size { masked } else { 0 }
   }
 
-  (pattern, size)
+  pattern
 }
 
 // Returns the slot that has the pattern, or else the empty one where it belongs.
@@ -246,8 +316,7 @@ fn Shapes.add(edit self, pattern: Pattern, shape: Shape) {
 }
 
 // It's none for a line that leaves nothing to record.
-fn Piece.shape_of(edit self, line: [u8]) -> Shape? {
-  words = event.without_comment(line).trim_end()
+fn Piece.shape_of(edit self, line: [u8], words: [u8]) -> Shape? {
   match (event.parse(line) catch _ { fail Unusual {} }) {
     :blank => none
     :call(thread, object, request) => {
@@ -291,11 +360,11 @@ fn Piece.thread_number(edit self, name: [u8], take first_return: EarlyReturn?) -
 // Splits a number off the end of some words, if they're known to have one.
 fn last_number(words: [u8], has_one: Bool) -> ([u8], Digits) {
   if not has_one { return (words, Digits {}) }
-  before = words.find_last_where(byte => not byte.is_digit()) else panic("a name comes first")
+  before = words.find_last_where(byte => not byte.is_digit()) else fail Unusual {}
   count = words.size - before - 1
-  if count > max_digits { fail Unusual {} }
+  if count > max_digits or words.size < max_digits { fail Unusual {} }
   digits = Digits {
-    end: u32(words.size),
+    end: u8(words.size),
     low: u64(0x0f0f_0f0f_0f0f_0f0f) <<% (8 * max(8 - count, 0)),
     high: [u16(0), 0x0f00, 0x0f0f][max(count - 8, 0)],
     sign: if words[before] == '-' { -1 } else { 1 },
