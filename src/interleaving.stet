@@ -8,7 +8,7 @@ import ./pairing { Handover, nobody }
 import ./part { Index }
 
 // How far a walk through the handovers has got: the latest instants, and how many calls had them.
-data Cursor { at: Size = 0, last_in: Index = 0, last_out: Index = 0, ins: Size = 0, outs: Size = 0 }
+data Cursor { at: Int = 0, last_in: Index = 0, last_out: Index = 0, ins: Int = 0, outs: Int = 0 }
 
 inline fn Cursor.after(self, handover: Handover) -> Cursor {
   has_in = handover.enqueue != nobody
@@ -24,16 +24,35 @@ inline fn Cursor.after(self, handover: Handover) -> Cursor {
   }
 }
 
+fn walk(handovers: [Handover]) -> Cursor {
+  var cursor = Cursor {}
+  for handover in handovers { cursor = cursor.after(handover) }
+  cursor
+}
+
+// Takes in one step a walk that began with a new cursor. If the queue was empty along it, nothing
+// after that went in before the latest value came out.
+fn Cursor.then(self, walked: Cursor) -> Cursor {
+  Cursor {
+    at: @at + walked.at,
+    last_in: max(if walked.ins < walked.at { @last_out } else { @last_in }, walked.last_in),
+    last_out: max(@last_out, walked.last_out),
+    ins: @ins + walked.ins,
+    outs: @outs + walked.outs,
+  }
+}
+
 // Where a period begins among the enqueues, and among the dequeues.
 data Border { entering: Cursor, leaving: Cursor }
 
 // A handover with no dequeue can only be followed by others with none. `period` is a number of the
 // part's `calls`.
 pub fn order_of(handovers: [Handover], calls: Size, period: Size = 1 << 14) -> List<Index> {
+  runs = handovers.chunks(period.ceil_div(64)).list()
   var marks = List<Cursor>(), cursor = Cursor {}
-  for run in handovers.chunks(period.ceil_div(64)) {
+  for walked in parallel.map(runs, run => walk(run)) {
     marks.push(cursor)
-    for handover in run { cursor = cursor.after(handover) }
+    cursor = cursor.then(walked)
   }
 
   borders = List.filled_by(calls.ceil_div(period) + 1, number => Border {
@@ -75,7 +94,7 @@ fn merge(handovers: [Handover], from: Border, to: Border, edit merged: [Index]) 
   var next_in = 0, next_out = 0
   for edit index in merged {
     is_in = Int(ins[next_in].rank <= outs[next_out].rank)
-    index = [outs[next_out].index, ins[next_in].index][is_in]
+    index = (ins[next_in].index & u32.wrap(-is_in)) | (outs[next_out].index & u32.wrap(is_in - 1))
     next_in += is_in
     next_out += 1 - is_in
   }

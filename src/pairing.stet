@@ -2,7 +2,7 @@
 import parallel
 import splitmix
 import ./part { Index, Part }
-import ./rows { NarrowTime, Op, narrow_end_of_time }
+import ./rows { Op }
 
 // A dequeue and the enqueue of its value. Either may be `nobody`.
 pub data Handover { dequeue: Index, enqueue: Index }
@@ -20,32 +20,47 @@ pub data Pairing {
 }
 
 // It's none if a value was enqueued twice.
-pub fn Pairing.of(part: Part) -> Pairing? {
-  (enqueues, sorted) = parallel.both_complete(() => Enqueues.of(part), () => sort_calls(part))
-  table = try enqueues
-  var (pairing, is_unpaired) = take sorted
-  pairing.pairs.parallel_chunks(1 << 14, (_, edit pairs) => table.match_up(part, edit pairs))
+pub fn Pairing.of(part: Part, chunk_size: Size = 1 << 15) -> Pairing? {
+  var is_unpaired = List.filled(part.size, false)
+  var chunks = List.filled(part.size.ceil_div(chunk_size), Chunk {})
+  parallel.each_index(chunks.size, at => {
+    chunks[at] = Chunk.of(part, at * chunk_size, edit is_unpaired.chunk_up_to(at, chunk_size))
+  })
 
-  for edit pair in pairing.pairs {
+  var tables = List<Table>()
+  for table in take parallel.filled_by(shards, shard => Table.of(part, chunks, shard)) {
+    tables.push(try table)
+  }
+
+  var bounds: List<Int> = [0]
+  for at, chunk in chunks { bounds.push(bounds[at] + chunk.bin(dequeued_bin).size) }
+  var pairs = List.filled(bounds[chunks.size], Handover { dequeue: 0, enqueue: 0 })
+  parallel.parts(
+    edit pairs,
+    bounds,
+    (at, edit own) => match_up(part, tables, chunks[at].bin(dequeued_bin), edit own),
+  )
+  for edit pair in pairs {
     if pair.enqueue != nobody and not replace(edit is_unpaired[pair.enqueue], false) {
       pair.enqueue = nobody
     }
   }
 
-  pairing.leftovers = parallel
-    .filled_by(part.size.ceil_div(chunk_size), chunk => {
-      leftovers_in(part, is_unpaired, chunk * chunk_size)
-    })
-    .flatten()
-  pairing
+  leftovers = parallel.filled_by(chunks.size, at => {
+    leftovers_in(part, at * chunk_size, is_unpaired.chunk_up_to(at, chunk_size))
+  })
+
+  Pairing {
+    pairs,
+    empties: chunks.flat_map(chunk => chunk.bin(empty_bin).list()),
+    pending_dequeues: chunks.flat_map(chunk => chunk.bin(pending_bin).list()),
+    leftovers: leftovers.flatten(),
+  }
 }
 
-const chunk_size = 1 << 16
-const batch_size = 512
-
-fn leftovers_in(part: Part, is_unpaired: [Bool], first: Size) -> List<Index> {
+fn leftovers_in(part: Part, first: Size, is_unpaired: [Bool]) -> List<Index> {
   var leftovers = List<Index>()
-  for offset, is_left in is_unpaired[first..].first_items(chunk_size) {
+  for offset, is_left in is_unpaired {
     if is_left and not part.at(first + offset).is_pending() {
       leftovers.push(Index(first + offset))
     }
@@ -54,77 +69,125 @@ fn leftovers_in(part: Part, is_unpaired: [Bool], first: Size) -> List<Index> {
   leftovers
 }
 
-// Lists the dequeues, and marks the enqueues. Calls come in no order that a processor could
-// predict, so each is written to both of the long lists, and only the right one grows.
-fn sort_calls(part: Part) -> (Pairing, List<Bool>) {
-  var pairing = Pairing {}, is_enqueue = List.filled(part.size, false)
-  var pairs = [Handover { dequeue: 0, enqueue: 0 }; batch_size], empties = [Index(0); batch_size]
-  pairing.pairs.reserve(part.size / 2 + batch_size)
-  for first in 0..part.size by batch_size {
-    var pair_count = 0, empty_count = 0
-    for index in first..min(first + batch_size, part.size) {
-      op = part.at(index).op
-      is_enqueue[index] = op.verb == :enqueue
-      pairs[pair_count].dequeue = Index(index)
-      pair_count += Int(op == :dequeued)
-      empties[empty_count] = Index(index)
-      empty_count += Int(op == :found_empty)
-      if op is :dequeuing { pairing.pending_dequeues.push(Index(index)) }
-    }
+// Values are shared out among several tables, so that those can be filled at once. Two bits of a
+// value pick its table, and the rest are its key there. So a counter's keys are still consecutive.
+const shards = 4
 
-    pairing.pairs.extend(pairs[..pair_count])
-    pairing.empties.extend(empties[..empty_count])
+inline fn shard_of(value: Int) -> Size { (value >> 6) & (shards - 1) }
+
+inline fn key_of(value: Int) -> u64 { ((u64.wrap(value) >> 8) << 6) | (u64.wrap(value) & 63) }
+
+// A run of calls, sorted into bins: the enqueues for each shard, and then the other three sorts.
+data Chunk { indexes: List<Index> = [], starts: [u32; bins + 1] = [0; bins + 1] }
+
+const dequeued_bin = shards
+const empty_bin = shards + 1
+const pending_bin = shards + 2
+const bins = shards + 3
+
+// An enqueue's shard is added to its op's bin.
+const op_bins: List<u8> = Op.all.map(op => match op {
+  :dequeued => u8(dequeued_bin)
+  :found_empty => u8(empty_bin)
+  :dequeuing => u8(pending_bin)
+  else => u8(0)
+})
+
+// Also marks the enqueues.
+fn Chunk.of(part: Part, first: Size, edit is_enqueue: [Bool]) -> Chunk {
+  var chosen = List.filled(is_enqueue.size, u8(0)), starts = [u32(0); bins + 1]
+  for offset, edit bin in chosen {
+    part.prefetch(first + offset + 16)
+    row = part.at(first + offset)
+    is_enqueue[offset] = op_bins[Int(row.op)] == 0
+    bin = op_bins[Int(row.op)] + u8(shard_of(row.first) * Int(is_enqueue[offset]))
   }
 
-  (pairing, is_enqueue)
+  for bin in 0..bins {
+    starts[bin + 1] = starts[bin] + u32(chosen.count(other => other == bin))
+  }
+
+  var indexes = List.filled(chosen.size, Index(0)), next = copy starts
+  for offset, bin in chosen {
+    indexes[next[bin]] = Index(first + offset)
+    next[bin] += 1
+  }
+
+  Chunk { indexes, starts }
 }
 
-// A hash table of enqueues, by value. A slot has an index plus one, or 0 if it's empty.
-type Enqueues { slots: List<u32>, bits: Int where 0 <= it < 64 }
+fn Chunk.bin(self, bin: Size) -> [Index] { @indexes[@starts[bin]..@starts[bin + 1]] }
 
-fn Enqueues.of(part: Part) -> Enqueues? {
-  bits = u64(part.size + part.size / 32).bit_width()
-  var table = Enqueues { slots: List.filled(1 << bits, u32(0)), bits }
-  var indexes = [Index(0); batch_size], values = [0; batch_size]
-  for first in 0..part.size by batch_size {
-    var count = 0
-    for index in first..min(first + batch_size, part.size) {
-      row = part.at(index)
-      indexes[count] = Index(index)
-      values[count] = row.first
-      count += Int(row.op.verb == :enqueue)
-    }
+// A hash table of enqueues, by value. A slot has an index plus one in the bits of `index_mask`, or
+// 0 if it's empty. Any other bits are from the value's hash, so that few rows have to be looked at.
+type Table { slots: List<u32>, bits: Int where 0 <= it < 64, index_mask: u32 }
 
-    for value in values[..count] { table.slots.prefetch(table.home(value)) }
-    for at, value in values[..count] {
+const lookahead = 16
+
+fn Table.of(part: Part, chunks: [Chunk], shard: Size) -> Table? {
+  count = chunks.sum(chunk => chunk.bin(shard).size)
+  bits = u64(max(part.size / shards, count + count / 8)).bit_width()
+  index_mask = u32((1 << u64(part.size).bit_width()) - 1)
+  var table = Table { slots: List.filled(1 << bits, u32(0)), bits, index_mask }
+
+  // The system gives memory that's read first a shared page, which is slow to replace.
+  for at in 0..table.slots.size by 1024 { table.slots[at] = 0 }
+
+  var values = List<Int>()
+  for chunk in chunks {
+    indexes = chunk.bin(shard)
+    fetch_values(part, indexes, edit values)
+    for at, value in values {
+      if values.get(at + lookahead) is some(later) { table.slots.prefetch(table.home(later)) }
       slot = table.slot_for(value, part)
       if table.slots[slot] != 0 { return none }
-      table.slots[slot] = indexes[at] + 1
+      table.slots[slot] = table.tag(value) | (indexes[at] + 1)
     }
   }
 
   table
 }
 
-fn Enqueues.match_up(self, part: Part, edit pairs: [Handover]) {
-  for at in 0..pairs.size {
-    if pairs.get(at + 16) is some(later) { @slots.prefetch(@home(part.at(later.dequeue).first)) }
-    found = @slots[@slot_for(part.at(pairs[at].dequeue).first, part)]
-    pairs[at].enqueue = if found == 0 { nobody } else { found - 1 }
+// A loop that does nothing else can wait for many rows at once.
+fn fetch_values(part: Part, indexes: [Index], edit values: List<Int>) {
+  values.clear()
+  for index in indexes { values.push(part.at(index).first) }
+}
+
+fn match_up(part: Part, tables: [Table], dequeues: [Index], edit pairs: [Handover]) {
+  var values = List<Int>()
+  fetch_values(part, dequeues, edit values)
+  for at, value in values {
+    if values.get(at + lookahead) is some(later) {
+      tables[shard_of(later)].slots.prefetch(tables[shard_of(later)].home(later))
+    }
+
+    table = tables[shard_of(value)]
+    found = table.slots[table.slot_for(value, part)] & table.index_mask
+    pairs[at] = Handover {
+      dequeue: dequeues[at],
+      enqueue: if found == 0 { nobody } else { found - 1 },
+    }
   }
 }
 
-// Values that are close together get slots that are too, which keeps a counter's in the cache.
-inline fn Enqueues.home(self, value: Int) -> Size {
-  offset = (u64.wrap(value >> @bits) *% splitmix.increment) >> 32
-  Int((u64.wrap(value) +% offset) & u64(@slots.size - 1))
+// Keys that are close together get slots that are too, which keeps a counter's in the cache.
+inline fn Table.home(self, value: Int) -> Size {
+  offset = ((key_of(value) >> @bits) *% splitmix.increment) >> 32
+  Int((key_of(value) + offset) & u64(@slots.size - 1))
+}
+
+inline fn Table.tag(self, value: Int) -> u32 {
+  u32((u64.wrap(value) *% splitmix.increment) >> 32) & ~@index_mask
 }
 
 // Returns the slot that has the value, or else the empty one where it belongs. Each value probes
 // by its own odd stride, or runs of neighbors would pile up.
-inline fn Enqueues.slot_for(self, value: Int, part: Part) -> Size {
+inline fn Table.slot_for(self, value: Int, part: Part) -> Size {
   var slot = @home(value)
-  while @slots[slot] != 0 and part.at(@slots[slot] - 1).first != value {
+  while @slots[slot] != 0 {
+    number = @slots[slot] ^ @tag(value)
+    if number <= @index_mask and part.at(number - 1).first == value { break }
     stride = Int(splitmix.mix(u64.wrap(value)) >> 32) | 1
     slot = (slot + stride) & (@slots.size - 1)
   }

@@ -45,6 +45,6 @@ test "values are found however they're spread" {
     }
   })
 
-  expect Pairing.of(Part.whole(Rows.of(calls)))?.pairs
+  expect Pairing.of(Part.whole(Rows.of(calls)), chunk_size: each(100, 5000))?.pairs
     == List.filled_by(700, index => Handover { dequeue: u32(700 + index), enqueue: u32(index) })
 }

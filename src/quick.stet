@@ -24,21 +24,12 @@ pub fn search(part: Part, course: Course = Course {}) -> Finding {
     :set => {
       :order(quick_set.search(part, searching.steps_per_call * part.size) else return :nothing)
     }
-    :register => search_register(part, fitted(course, part))
-    :queue => match search_queue(part, fitted(course, part)) {
+    :register => search_register(part, course)
+    :queue => match search_queue(part, course) {
       :handovers(handovers) => :order(interleaving.order_of(handovers, part.size))
       :stuck(finding) => finding
     }
   }
-}
-
-// A pending call stays in the state for good, where no guess has it, so lanes would be wasted.
-fn fitted(course: Course, part: Part) -> Course {
-  for index in 0..part.size / 8 {
-    if part.at(index).is_pending() { return Course { ..course, lanes: 1 } }
-  }
-
-  course
 }
 
 fn search_register(part: Part, course: Course) -> Finding {

@@ -94,6 +94,7 @@ pub fn Search.run(self, course: Course, start: State = State {}) -> Race<State, 
     course,
     done => if done == 0 { start } else { @guess(start.next + done) },
     (from, done) => @advance(from, start.next + done, course.margin),
+    (attempt, actual) => if attempt.from == actual { attempt.leg.to } else { none },
   )
 }
 

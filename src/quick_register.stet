@@ -9,14 +9,20 @@ import splitmix
 import ./cell
 import ./history { Call, Reply, end_of_time }
 import ./part { Index, Part }
-import ./relay { Course, Leg, Race }
+import ./relay { Attempt, Course, Leg, Race }
 import ./rows { NarrowTime, Op, Row, narrow_end_of_time }
 import ./searching
 import ./state_set { StateSet }
 
 // The calls before `next` have been placed, apart from those in `open`. A guess has no value, and
-// overlooks the calls that needed one from before it.
-pub data State { next: Size = 0, open: List<Index> = [], value: Int? = 0 }
+// overlooks the calls that needed one from before it. `sought_spare` is whether the leg that led
+// here may have looked for a pending write to get it out of a dead end.
+pub data State {
+  next: Size = 0,
+  open: List<Index> = [],
+  value: Int? = 0,
+  sought_spare: Bool = false,
+}
 
 // The part's times have to be narrow.
 pub fn search(part: Part, course: Course, start: State = State {}) -> Race<State, Index> {
@@ -25,7 +31,24 @@ pub fn search(part: Part, course: Course, start: State = State {}) -> Race<State
     course,
     done => if done == 0 { start } else { State { next: start.next + done, value: none } },
     (from, done) => advance(part, from, start.next + done, course.margin),
+    (attempt, actual) => adapt(part, attempt, actual),
   )
+}
+
+// A pending write may stay open for good, and no guess has those from long ago. But they make no
+// difference to a leg that never looked for one.
+fn adapt(part: Part, attempt: Attempt<State, Index>, actual: State) -> State? {
+  (from, to) = (attempt.from, attempt.leg.to)
+  if from.next != actual.next or from.value != actual.value { return none }
+  if from.open == actual.open { return to }
+  if to.sought_spare { return none }
+
+  older = try actual.open.strip_suffix(from.open)
+  if older.all(index => part.at(index).op is :writing) {
+    State { ..to, open: older + to.open }
+  } else {
+    none
+  }
 }
 
 fn advance(part: Part, from: State, until: Size, margin: Size) -> Leg<State, Index>? {
@@ -213,7 +236,7 @@ simd fn Stretch.search(self, until: Size, is_last: Bool) -> Leg<State, Index>? {
   var setbacks = 0
   var furthest = nowhere
   var last_dead_end = nowhere
-  var move = held
+  var move = held, sought_spare = false
   var frame = Frame { from: 0, to: 0, placed: 0, next: first_call, current: held, urgent: no_entry }
   path.reserve(@items.size / 2)
   while steps > 0 and setbacks < max_setbacks {
@@ -227,7 +250,7 @@ simd fn Stretch.search(self, until: Size, is_last: Bool) -> Leg<State, Index>? {
     var is_alive = @items[move].last_reader < frame.next
     if is_alive and is_over {
       path.push(frame)
-      return @leg(path, open, order, until, is_last)
+      return @leg(path, open, order, until, is_last, sought_spare)
     }
 
     if is_alive and frame.next <= last_dead_end {
@@ -240,6 +263,8 @@ simd fn Stretch.search(self, until: Size, is_last: Bool) -> Leg<State, Index>? {
     furthest = max(furthest, frame.next)
     loop {
       frame.tried = @next_move(frame, open[frame.from..frame.to])
+      if end_of(frame.tried) != narrow_end_of_time { break }
+      sought_spare = sought_spare or @wants_change(open[frame.from..frame.to])
       if frame.tried != no_entry { break }
       write_key(frame, open, edit key)
       dead_ends.add(key)
@@ -330,10 +355,14 @@ inline fn Stretch.can_store(self, id: Id, frame: Frame) -> Bool {
   (id != nowhere) & (id < frame.next) & ((source == id) | (source == frame.current))
 }
 
+fn Stretch.wants_change(self, open: [Entry]) -> Bool {
+  open.any(entry => @items[id_of(entry)].role is :miss)
+}
+
 // A pending call that no completed one needs is only placed for the sake of a miss, or of another
 // pending call. Of the writes whose values nothing tests for, one is as good as another.
 fn Stretch.next_pending_move(self, frame: Frame, open: [Entry]) -> u64 {
-  wants_change = open.any(entry => @items[id_of(entry)].role is :miss)
+  wants_change = @wants_change(open)
   var has_spare = open.any(entry => {
     item = @items[id_of(entry)]
     item.role is :write and not item.is_tested and item.end != narrow_end_of_time
@@ -361,17 +390,31 @@ fn Stretch.leg(
   order: [Id],
   until: Size,
   is_last: Bool,
+  sought_spare: Bool,
 ) -> Leg<State, Index> {
   reached = path.partition_point(frame => @items[frame.next].index < until)
   frame = path[if is_last { path.size - 1 } else { reached }]
+  waiting = open[frame.from..frame.to].map(entry => id_of(entry))
   Leg {
     moves: order[..frame.placed].map(id => @items[id].index),
     to: State {
       next: @items[frame.next].index,
-      open: open[frame.from..frame.to].map(entry => @items[id_of(entry)].index),
+      open: waiting.filter(id => not @is_spent(id, waiting, frame)).map(id => @items[id].index),
       value: @stored[frame.current],
+      sought_spare,
     },
   }
+}
+
+// Whether this is a pending swap whose expected value is gone. Handing it on would only keep the
+// next lane's guess from ever being right.
+fn Stretch.is_spent(self, id: Id, waiting: [Id], frame: Frame) -> Bool {
+  item = @items[id]
+  item.role is :swap
+    and item.end == narrow_end_of_time
+    and item.source < frame.next
+    and item.source != frame.current
+    and not waiting.has(item.source)
 }
 
 // Runs the general search on a stretch, after a made-up write of the value that it starts with.
@@ -407,7 +450,7 @@ fn advance_generally(part: Part, from: State, until: Size, end: Size) -> Leg<Sta
   indexes.retain(
     index => index < until and not placed.has(index) and role_of(part.at(index)) is not :useless
   )
-  Leg { moves, to: State { next: until, open: indexes, value } }
+  Leg { moves, to: State { next: until, open: indexes, value, sought_spare: true } }
 }
 
 fn stored_by(row: Row) -> Int? {

@@ -2,8 +2,8 @@
 //
 // A leg searches a stretch of the calls and a margin beyond it, and hands on the state that it had
 // at the stretch's end. Each core runs a lane of legs, from a guess at the state where that lane
-// starts. A leg only counts if it began in exactly the state that the one before it handed on, and
-// is run again if it didn't. So a bad guess costs only time.
+// starts. A leg only counts if it fits the state that the one before it really handed on, and is
+// run again if it doesn't. So a bad guess costs only time.
 import parallel
 
 // These are in calls. Tests make them small.
@@ -30,23 +30,26 @@ pub fn Race.well_before_end<S: Copy, M>(self) -> S { @from[max(@from.size - 2, 0
 // Short legs on one core, to see more exactly where a search gets stuck.
 pub fn Course.slowly(self) -> Course { Course { ..self, stretch: @margin, lanes: 1 } }
 
-data Attempt<S, M> { from: S, leg: Leg<S, M>? }
+pub data Attempt<S, M> { from: S, leg: Leg<S, M> }
 
 // `guess(n)` is a state with about n calls behind it, which has to be right for 0. `advance` goes
-// from a state until it has reached the nth call, and returns none if it's stuck.
+// from a state until it has reached the nth call, and returns none if it's stuck. `adapt` says
+// where an attempt's moves lead from the true state, if they're the right moves from there.
 pub fn run<S: Equal + Copy + Owned, M: Plain>(
   calls: Size,
   course: Course,
   guess: pure fn(Size) -> S,
   advance: pure fn(S, Size) -> Leg<S, M>?,
+  adapt: fn(Attempt<S, M>, S) -> S?,
 ) -> Race<S, M> {
   legs = max(calls.ceil_div(course.stretch), 1)
   var attempts = run_lanes(calls, course, guess, advance)
   var race = Race<S, M> { from: [], moves: [], last: guess(0) }
   for number in 0..legs {
     end = min((number + 1) * course.stretch, calls)
-    var outcome = if edit attempts.get(number) is some(attempt) and attempt.from == race.last {
-      attempt.leg.take()
+    attempt = if number < attempts.size { attempts[number].take() } else { none }
+    var outcome = if take attempt is some(made) and adapt(made, race.last) is some(to) {
+      Leg { moves: take made.leg.moves, to }
     } else {
       advance(race.last, end)
     }
@@ -69,31 +72,31 @@ pub fn run<S: Equal + Copy + Owned, M: Plain>(
   race
 }
 
-// Returns an attempt at each leg, or none at all if there would be only one lane.
+// Returns each leg that didn't get stuck, or an empty list if there would be only one lane.
 fn run_lanes<S: Equal + Copy + Owned, M: Plain>(
   calls: Size,
   course: Course,
   guess: pure fn(Size) -> S,
   advance: pure fn(S, Size) -> Leg<S, M>?,
-) -> List<Attempt<S, M>> {
+) -> List<Attempt<S, M>?> {
   legs = calls.ceil_div(course.stretch)
   count = min(course.lanes, legs / min_legs_per_lane)
   if count <= 1 { return [] }
 
   lanes = parallel.filled_by(count, lane => {
-    var attempts = List<Attempt<S, M>>(), state: S? = none
+    var attempts = List<Attempt<S, M>?>(), state: S? = none
     for number in lane * legs / count..(lane + 1) * legs / count {
       start = number * course.stretch
       from = state.take() else warm_up(start, 2 * course.stretch, guess, advance)
       leg = advance(from, min(start + course.stretch, calls))
       state = copy leg?.to
-      attempts.push(Attempt { from, leg })
+      attempts.push(if take leg is some(done) { Attempt { from, leg: done } } else { none })
     }
 
     attempts
   })
 
-  var joined = List<Attempt<S, M>>()
+  var joined = List<Attempt<S, M>?>()
   for lane in take lanes { joined.append(lane) }
   joined
 }

@@ -35,20 +35,38 @@ pub fn map_parts<R: Owned>(
     Chunk.of(calls, number * chunk_size, min((number + 1) * chunk_size, calls.count()))
   })
 
-  parallel.map(shares_by_key(chunks), shares => {
-    var positions = List.filled(shares.sum(share => Int(share.to - share.from)), Position(0))
-    var filled = 0
-    for share in shares {
-      chunk = chunks[share.chunk]
-      for at, offset in chunk.offsets[share.from..share.to] {
-        positions[filled + at] = chunk.first + offset
-      }
+  shares = shares_by_key(chunks)
 
-      filled += share.to - share.from
+  // A parallel loop deals out its items in runs, so the few large parts get one of their own.
+  is_large = shares.map(own => 32 * size_of(own) > calls.count())
+  large = List.filled_by(shares.size, number => number).filter(number => is_large[number])
+  var results = parallel.filled_by(shares.size, number => {
+    if is_large[number] {
+      none
+    } else {
+      some(handle(Part.of(calls, gather(shares[number], chunks))))
+    }
+  })
+
+  var late = parallel.map(large, number => handle(Part.of(calls, gather(shares[number], chunks))))
+  for number in reverse large { results[number] = late.pop() }
+  List.filled_by(results.size, number => results[number].take() else panic("each part was handled"))
+}
+
+fn size_of(shares: [Share]) -> Size { shares.sum(share => Int(share.to - share.from)) }
+
+fn gather(shares: [Share], chunks: [Chunk]) -> List<Position> {
+  var positions = List.filled(size_of(shares), Position(0)), filled = 0
+  for share in shares {
+    chunk = chunks[share.chunk]
+    for at, offset in chunk.offsets[share.from..share.to] {
+      positions[filled + at] = chunk.first + offset
     }
 
-    handle(Part.of(calls, positions))
-  })
+    filled += share.to - share.from
+  }
+
+  positions
 }
 
 pub fn positions_of(calls: Rows, key: Key) -> List<Position> {
