@@ -27,6 +27,7 @@ pub fn Parser.finish(take self) -> History {
     threads: @running.map((name, _) => name.utf8_lossy()),
     objects: @kinds.map((name, _) => name.utf8_lossy()),
     calls: take @calls,
+    pending: @running.count((_, call) => call is not none),
   }
 }
 

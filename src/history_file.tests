@@ -22,6 +22,7 @@ test "an event's time is its line, counting comments and blank lines" {
       },
       Call { thread: 1, object: 1, request: :cas(1, 2), start: 4 },
     ]),
+    pending: 1,
   }
 }
 

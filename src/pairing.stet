@@ -19,8 +19,11 @@ pub data Pairing {
   leftovers: List<Index> = [],
 }
 
+// A call's offset in its chunk has to fit in a u16.
+type ChunkSize = Size where 0 < it <= 1 << 16
+
 // It's none if a value was enqueued twice.
-pub fn Pairing.of(part: Part, chunk_size: Size = 1 << 15) -> Pairing? {
+pub fn Pairing.of(part: Part, chunk_size: ChunkSize = 1 << 15) -> Pairing? {
   var is_unpaired = List.filled(part.size, false)
   var chunks = List.filled(part.size.ceil_div(chunk_size), Chunk {})
   parallel.each_index(chunks.size, at => {
@@ -33,7 +36,7 @@ pub fn Pairing.of(part: Part, chunk_size: Size = 1 << 15) -> Pairing? {
   }
 
   var bounds: List<Int> = [0]
-  for at, chunk in chunks { bounds.push(bounds[at] + chunk.bin(dequeued_bin).size) }
+  for at, chunk in chunks { bounds.push(bounds[at] + chunk.count(dequeued_bin)) }
   var pairs = List.filled(bounds[chunks.size], Handover { dequeue: 0, enqueue: 0 })
   parallel.parts(
     edit pairs,
@@ -52,8 +55,8 @@ pub fn Pairing.of(part: Part, chunk_size: Size = 1 << 15) -> Pairing? {
 
   Pairing {
     pairs,
-    empties: chunks.flat_map(chunk => chunk.bin(empty_bin).list()),
-    pending_dequeues: chunks.flat_map(chunk => chunk.bin(pending_bin).list()),
+    empties: chunks.flat_map(chunk => chunk.bin(empty_bin)),
+    pending_dequeues: chunks.flat_map(chunk => chunk.bin(pending_bin)),
     leftovers: leftovers.flatten(),
   }
 }
@@ -78,7 +81,7 @@ inline fn shard_of(value: Int) -> Size { (value >> 6) & (shards - 1) }
 inline fn key_of(value: Int) -> u64 { ((u64.wrap(value) >> 8) << 6) | (u64.wrap(value) & 63) }
 
 // A run of calls, sorted into bins: the enqueues for each shard, and then the other three sorts.
-data Chunk { indexes: List<Index> = [], starts: [u32; bins + 1] = [0; bins + 1] }
+data Chunk { first: Index = 0, offsets: List<u16> = [], starts: [u32; bins + 1] = [0; bins + 1] }
 
 const dequeued_bin = shards
 const empty_bin = shards + 1
@@ -107,16 +110,20 @@ fn Chunk.of(part: Part, first: Size, edit is_enqueue: [Bool]) -> Chunk {
     starts[bin + 1] = starts[bin] + u32(chosen.count(other => other == bin))
   }
 
-  var indexes = List.filled(chosen.size, Index(0)), next = copy starts
+  var offsets = List.filled(chosen.size, u16(0)), next = copy starts
   for offset, bin in chosen {
-    indexes[next[bin]] = Index(first + offset)
+    offsets[next[bin]] = u16(offset)
     next[bin] += 1
   }
 
-  Chunk { indexes, starts }
+  Chunk { first: Index(first), offsets, starts }
 }
 
-fn Chunk.bin(self, bin: Size) -> [Index] { @indexes[@starts[bin]..@starts[bin + 1]] }
+fn Chunk.bin(self, bin: Size) -> List<Index> {
+  @offsets[@starts[bin]..@starts[bin + 1]].map(offset => @first + offset)
+}
+
+fn Chunk.count(self, bin: Size) -> Size { @starts[bin + 1] - @starts[bin] }
 
 // A hash table of enqueues, by value. A slot has an index plus one in the bits of `index_mask`, or
 // 0 if it's empty. Any other bits are from the value's hash, so that few rows have to be looked at.
@@ -125,7 +132,7 @@ type Table { slots: List<u32>, bits: Int where 0 <= it < 64, index_mask: u32 }
 const lookahead = 16
 
 fn Table.of(part: Part, chunks: [Chunk], shard: Size) -> Table? {
-  count = chunks.sum(chunk => chunk.bin(shard).size)
+  count = chunks.sum(chunk => chunk.count(shard))
   bits = u64(max(part.size / shards, count + count / 8)).bit_width()
   index_mask = u32((1 << u64(part.size).bit_width()) - 1)
   var table = Table { slots: List.filled(1 << bits, u32(0)), bits, index_mask }

@@ -1,5 +1,4 @@
 // Puts a verdict into words. The last line always has the verdict itself.
-import parallel
 import ./checker { Verdict, Violation }
 import ./excerpt
 import ./history { Call }
@@ -7,7 +6,7 @@ import ./listing
 import ./searching { Budget }
 import ./separation { Key }
 import ./part { Part }
-import ./rows { History, Rows }
+import ./rows { History }
 import ./stress { Summary }
 import ./timeline
 
@@ -25,7 +24,7 @@ pub fn print_evidence(history: History, verdict: Verdict, budget: Budget) {
 
 pub fn conclusion(history: History, verdict: Verdict) -> Text {
   match verdict {
-    :linearizable(_) => "linearizable: {census(history.calls)}"
+    :linearizable(_) => "linearizable: {census(history)}"
     :not_linearizable(violation) => {
       doubt = if violation.is_shortest { "" } else { " or earlier" }
       "not linearizable: {key_name(history, violation.key)} misbehaved at line {violation.end}{doubt}"
@@ -48,16 +47,9 @@ pub fn stress_conclusion(summary: Summary) -> Text {
   "linearizable: {total}, of which {summary.overlapping.with_commas()} overlapped another"
 }
 
-fn census(calls: Rows) -> Text {
-  pending = parallel.fold(
-    calls.count(),
-    1 + calls.count() / 100_000,
-    0,
-    (edit count, position) => { count += Int(calls.at(position).is_pending()) },
-    (edit count, take more) => { count += more },
-  )
-
-  total = calls.count().with_noun("call", "calls")
+fn census(history: History) -> Text {
+  pending = history.pending
+  total = history.calls.count().with_noun("call", "calls")
   if pending == 0 { total } else { "{total}, of which {pending.with_commas()} never returned" }
 }
 

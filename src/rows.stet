@@ -184,8 +184,14 @@ pub type Rows {
   pub readonly object_count: Size = 0,
 }
 
-// The calls and the names that their `thread` and `object` are positions in.
-pub data History { threads: List<Text> = [], objects: List<Text> = [], calls: Rows = Rows {} }
+// The calls and the names that their `thread` and `object` are positions in. `pending` counts the
+// calls that never returned.
+pub data History {
+  threads: List<Text> = [],
+  objects: List<Text> = [],
+  calls: Rows = Rows {},
+  pending: Size = 0,
+}
 
 pub fn Rows.new(capacity: Size = 0) -> Rows {
   var rows = Rows {}
