@@ -224,9 +224,11 @@ data Frame { from: u32, to: u32, placed: u32, next: Id, current: Id, urgent: Ent
 // waiting for the move, and then the id of the call that it places.
 inline fn rank_of(end: NarrowTime, id: Id) -> u64 { entry_of(end, id, 0) }
 
-// How much work it does before it gives up. A step is one look at an open call.
+// How much work it does before it gives up. A step is one look at an open call, and setbacks are
+// the dead ends that it has met since it last got further.
 const steps_per_item = 1000
-const max_setbacks = 4000
+const max_setbacks = 10_000
+const worrying_setbacks = 50
 
 simd fn Stretch.search(self, until: Size, is_last: Bool) -> Leg<State, Index>? {
   calls_end = @items.size - 1
@@ -270,6 +272,7 @@ simd fn Stretch.search(self, until: Size, is_last: Bool) -> Leg<State, Index>? {
       dead_ends.add(key)
       last_dead_end = max(last_dead_end, frame.next)
       setbacks += 1
+      if setbacks == worrying_setbacks and @has_stale_read() { return none }
       frame = try path.pop()
     }
 
@@ -278,6 +281,23 @@ simd fn Stretch.search(self, until: Size, is_last: Bool) -> Leg<State, Index>? {
   }
 
   none
+}
+
+// Whether some store falls wholly between a value's source and a call that has to find it. The
+// search would only give up on that after trying many orders of the calls before it.
+fn Stretch.has_stale_read(self) -> Bool {
+  var earliest_ends = List.filled(@items.size, narrow_end_of_time)
+  for id in reverse first_call..@items.size - 1 {
+    item = @items[id]
+    end = if item.role is :write | :swap { item.end } else { narrow_end_of_time }
+    earliest_ends[id] = min(end, earliest_ends[id + 1])
+  }
+
+  @items[held..].any(source => {
+    needed_at = @items[source.last_reader].start
+    source.end < needed_at
+      and earliest_ends[@items.partition_point(item => item.start <= source.end)] < needed_at
+  })
 }
 
 fn write_key(frame: Frame, open: [Entry], edit key: List<u32>) {

@@ -54,3 +54,15 @@ test "a register may be given the 0 that it starts with" {
   events = "a call r read; a return 0; a call r write 1; a return ok; a call r write 0; a return ok"
   expect order_on(Course {}, calls_of("{events}; a call r read; a return 0")) == [0, 1, 2, 3]
 }
+
+test "a stale read is noticed, and one that overlaps the later write isn't" {
+  writes = "a call r write 1; a return ok; a call r write 2"
+  for (rest, is_stale) in [
+    ("a return ok; b call r read", true),
+    ("b call r read; a return ok", false),
+  ] {
+    rows = Rows.of(calls_of("{writes}; {rest}; b return 1"))
+    expect Stretch.of(Part.whole(rows), State {}, 3) is :ready(stretch)
+      and stretch.has_stale_read() == is_stale
+  }
+}
