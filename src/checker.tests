@@ -2,6 +2,7 @@ import random
 import ./history { Call, Kind }
 import ./original
 import ./plain
+import ./rows { Row }
 import ./samples { Shape, history_of, simulated_history, small_history }
 
 fn verdict_on(events: Str, budget: Budget = none) -> Verdict {
@@ -32,6 +33,11 @@ test "it agrees with trying every order, on several objects" (seed: u64, kinds: 
   }
 }
 
+fn without_fault(take verdict: Verdict) -> Verdict {
+  if edit verdict is :not_linearizable(violation) { violation.fault = none }
+  verdict
+}
+
 test "it gives the verdict and the order that it did before tuning" (seed: u64, kinds: [Kind; 3]) {
   var rng = random.new(seed)
   for _ in 0..5 {
@@ -45,9 +51,7 @@ test "it gives the verdict and the order that it did before tuning" (seed: u64, 
     }
 
     calls = simulated_history(edit rng, shape)
-    var verdict = check(Rows.of(calls))
-    if edit verdict is :not_linearizable(violation) { violation.fault = none }
-    expect verdict == original.check(calls)
+    expect without_fault(check(Rows.of(calls))) == original.check(calls)
   }
 }
 
@@ -80,4 +84,22 @@ test "a set's elements are searched separately, so many threads cost little" {
   calls =
     simulated_history(edit rng, Shape { kinds: [:set], calls: 1000, threads: 64, values: none })
   expect check(Rows.of(calls), 200) is :linearizable(_)
+}
+
+test "times and values that don't fit in 32 bits change nothing" (seed: u64, kind: Kind) {
+  var rng = random.new(seed)
+  delay = each(0, Int(u32.max_value()) - 5, 1 << 40)
+  calls = small_history(edit rng, [kind]).map(call => {
+    row = Row.of(call)
+    end = if row.is_pending() { row.end } else { row.end + delay }
+    Row {
+      ..row,
+      start: row.start + delay,
+      end,
+      first: row.first * (1 << 33),
+      second: row.second * (1 << 33),
+    }.call()
+  })
+
+  expect without_fault(check(Rows.of(calls))) == original.check(calls)
 }

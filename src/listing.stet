@@ -1,7 +1,6 @@
 // Prints an ordering, with a line such as `line 7: ann jobs enqueue 1 -> ok` for each call. A line
 // is put together from ready-made parts, with no branch on what sort of call it is.
 import cores
-import hint
 import io
 import ./rows { History, Op, Position, Row }
 
@@ -97,7 +96,6 @@ simd fn Wording.page(self, history: History, order: [Position]) -> List<u8> {
 
 // Each of these writes at `from`, and returns where what it wrote ends.
 fn put_long_line(history: History, position: Position, edit page: List<u8>, from: Size) -> Size {
-  hint.cold_path()
   row = history.calls.at(position)
   start = "line {row.start}: {history.threads[row.thread]} {history.objects[row.object]} "
   page.grow_to(from + start.size + line_room, 0)

@@ -3,7 +3,6 @@
 //
 // No processor could predict which call comes next, so each call does the work of all the verbs,
 // and keeps what applies. That's why `&` and `|` stand for `and` and `or`.
-import hint
 import parallel
 import splitmix
 import ./history { Kind }
@@ -89,7 +88,6 @@ inline fn Queue.apply(edit self, row: Row) -> Bool {
 
 // Doubling a full ring leaves each value in both of the places where it may now be looked for.
 fn Queue.grow(edit self) {
-  hint.no_inline()
   @ring = if @ring.is_empty() { [0] } else { @ring.repeat(2) }
 }
 
@@ -118,7 +116,6 @@ inline fn Sets.apply(edit self, row: Row) -> Bool {
 }
 
 fn exchange(leaving: Member, object: u32, element: Int, edit evicted: Set<(u32, Int)>) -> Member {
-  hint.no_inline()
   if leaving.is_in { evicted.add((leaving.object, leaving.element)) }
   Member { element, object, is_used: true, is_in: evicted.swap_remove((object, element)) }
 }

@@ -36,12 +36,20 @@ pub fn is_valid(calls: Rows, order: [Position]) -> Bool {
     has_each_call_once(calls, order) and keeps_real_time(calls, order)
   }
 
-  (replays, is_in_order) = parallel.both_complete(
-    () => model.replays(calls, order),
-    () => lists_each_call_once(calls, order) and reverses_nothing(calls, order),
-  )
+  if order.size < worth_a_thread {
+    return is_in_order(calls, order) and model.replays(calls, order)
+  }
 
-  replays and is_in_order
+  (replays, keeps_order) =
+    parallel.both_complete(() => model.replays(calls, order), () => is_in_order(calls, order))
+
+  replays and keeps_order
+}
+
+const worth_a_thread = 1000
+
+fn is_in_order(calls: Rows, order: [Position]) -> Bool {
+  lists_each_call_once(calls, order) and reverses_nothing(calls, order)
 }
 
 fn lists_each_call_once(calls: Rows, order: [Position]) -> Bool {

@@ -32,3 +32,14 @@ test "a pending call may be listed or left out, but can't happen before it start
   expect accepts("a call r write 1; b call r read; b return 1", [0, 1])
   expect not accepts("b call r read; b return 1; a call r write 1", [1, 0])
 }
+
+test "a long ordering gets all three checks too" {
+  calls = history_of("a call r read; a return 0;".repeat(worth_a_thread) + "a call r write 1").calls
+  in_turn = List.filled_by(worth_a_thread, at => Position(at))
+  expect is_valid(calls, in_turn)
+  expect not is_valid(calls, in_turn + [in_turn[worth_a_thread - 1]])
+  expect not is_valid(calls, in_turn.reversed())
+
+  wrong = history_of("a call r read; a return 1;".repeat(worth_a_thread)).calls
+  expect not is_valid(wrong, in_turn)
+}

@@ -15,14 +15,14 @@ const byte_order_mark = "\u{feff}"
 
 // Reads standard input if there's no path.
 pub fn read(path: Path?, sizes: Sizes = Sizes {}) -> History {
-  if path is some(named) and is_large_file(named, sizes) { return read_file(io.open(named), sizes) }
+  if path is some(named) and is_plain_file(named) { return read_file(io.open(named), sizes) }
   read_stream(io.reader_or_stdin(path), sizes)
 }
 
-// Any trouble with the file is left for opening it to report.
-fn is_large_file(path: Path, sizes: Sizes) -> Bool {
+// Any trouble with the file is left for opening it to report. One that says it's empty may not be.
+fn is_plain_file(path: Path) -> Bool {
   stat = (io.stat(path) catch _ { none }) else return false
-  stat.kind is :file and stat.size > sizes.piece
+  stat.kind is :file and stat.size > 0
 }
 
 fn read_file(file: io.File, sizes: Sizes) -> History {

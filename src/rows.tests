@@ -37,3 +37,20 @@ test "a call is the same after it's laid flat" (op: Op, first: Int, second: Int)
   call = Row { start: 1, end, first, second, thread: 2, object: 3, op }.call()
   expect Row.of(call).op == op and Rows.of([call]).list() == [call]
 }
+
+test "appended rows are moved to their times and names, even out of the narrow range" {
+  delay = each(10, Int(narrow_end_of_time) - 2, 1 << 40)
+  thread: u32 = each(7, 70_000)
+  done = NarrowRow { start: 1, end: 2, first: 3, second: 4, thread: 1, object: 0, op: :swapped }
+  var rows = Rows.new()
+  rows.append(
+    [done, NarrowRow { ..done, end: narrow_end_of_time, op: :swapping }],
+    delay,
+    [0, thread],
+    [9],
+  )
+
+  moved = Row { ..done.widened(), start: delay + 1, end: delay + 2, thread, object: 9 }
+  expect rows.at(0) == moved and rows.at(1) == Row { ..moved, end: end_of_time, op: :swapping }
+  expect rows.object_count == 10 and rows.has_narrow_times() == (delay == 10)
+}

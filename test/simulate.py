@@ -72,7 +72,8 @@ class Object:
         return answer
 
 
-objects = [Object(kind, kind if len(kinds) == 1 else f"{kind}{at}") for at, kind in enumerate(kinds)]
+names = kinds if len(kinds) == 1 else [f"{kind}{at}" for at, kind in enumerate(kinds)]
+objects = [Object(kind, name) for kind, name in zip(kinds, names)]
 started = 0
 
 
