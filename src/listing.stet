@@ -4,7 +4,7 @@ import cores
 import io
 import ./rows { History, Op, Position, Row }
 
-const lines_per_page = 4096
+const lines_per_page = 8192
 
 // A label's bytes are all copied, and whatever comes next overwrites the excess.
 data Label { bytes: [u8; label_size], size: u8 where it <= label_size }

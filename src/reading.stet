@@ -9,7 +9,7 @@ import ./piece { Piece, Shapes, Unusual }
 import ./rows { History }
 
 // A piece has to learn its lines' shapes, so it's large. It's read in blocks that fit in a cache.
-data Sizes { piece: Size where it > 0 = 1 << 21, block: Size where it > 0 = 1 << 17 }
+data Sizes { piece: Size where it > 0 = 1 << 20, block: Size where it > 0 = 1 << 17 }
 
 const byte_order_mark = "\u{feff}"
 
