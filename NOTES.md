@@ -29,13 +29,20 @@
 - An ordering includes a call that never returned only where the search used it, and marks it.
 - The budget is for each search of one queue, register or set element. A step is one look at a call
   that could go next. The default is 100 million steps, and 100 more for each of that key's calls.
+- The quick searches don't count against the budget. They have limits of their own, in proportion
+  to the calls, and a `--budget` below the default turns them off.
+- Where several orderings or timelines would do, `--budget` may change which is shown, but the
+  number of cores never does.
+- A history can have up to 2^32 calls.
 - A key that fails makes the history fail, even if other keys are undecided. The verdict then says
   "or earlier", as it does if the budget runs out while the prefix is being shortened.
 - A timeline has only the failing key's calls, less those that are shown not to matter, and at most
   12 of them. The line above it says how many were left out.
 - `stress` stops at the first round that fails. It reports and saves that round, or else the first
-  undecided one, or else the last. Runs differ, so `--save` is the only way to see a round again.
+  undecided one, or else the last. Later rounds may have run beside it, and aren't counted.
+- Runs of `stress` differ, so `--save` is the only way to see a round again.
 - `stress` makes threads stall at random between memory accesses, so faults show even on one core.
+  A recorded call lasts from its first access or stall to its last.
 - If `--save` fails, the verdict is still printed, and the exit code is 2.
-- `stress` holds a whole round in memory, at about 200 bytes a call, so prefer more rounds to
-  longer ones.
+- `stress` holds as many rounds in memory as come to about 2 million calls, which is 60 MB. A round
+  that's longer is held whole, at about 60 bytes a call, so prefer more rounds to longer ones.

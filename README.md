@@ -61,26 +61,47 @@ or not.
 
 ## How it stays quick
 
-Each queue, register and set element is searched by itself (src/parts.stet), by backtracking that
-remembers its dead ends (src/backtrack.stet). Registers and set elements place one call at a time
-(src/cell.stet). Queues pair each dequeue with its enqueue, so a deep queue costs no more than a
-shallow one (src/queue.stet).
+Each queue, register and set element is searched by itself (src/separation.stet), by backtracking
+that remembers its dead ends (src/backtrack.stet). Registers and set elements place one call at a
+time (src/cell.stet). Queues pair each dequeue with its enqueue, so a deep queue costs no more than
+a shallow one (src/queue.stet).
 
-Three million calls from 8 threads took about 2.5 seconds and 600 MB to pass, and 5 to 25 seconds
-and 1 GB to pin down a fault at their end. The general problem is NP-complete, though. Expect
-"undecided" for some registers, and queues with repeated values, that have dozens of calls
-overlapping or never returning. Storing each value only once, and keeping runs short, both help.
+That general search is tried second. A quick form of it goes first (src/quick.stet), which makes the
+same choices, and is quickest where no value is stored twice. It runs a long key's calls as a relay
+of short legs on all cores (src/relay.stet). If it gets stuck, it finds the first prefix that it
+can't order, and the general search has to refute that from its last calls (src/tail.stet). Reading
+and printing use all cores too, and `stress` records many rounds at once.
+
+`slow/night.sh` times these runs. Each has 2 million calls, and writes its full output to a file.
+On four cores they took about:
+
+| Run | Passing | With a fault near the end |
+|-|-|-|
+| `check`, a queue | 70 ms, 75 MB | 45 ms, 70 MB |
+| `check`, a register | 70 ms, 65 MB | 45 ms, 60 MB |
+| `check`, a set of 1,000 elements | 60 ms, 70 MB | 30 ms, 60 MB |
+| `check`, five objects, with some calls that never return | 100 ms, 80 MB | |
+| `stress`, 8 threads and 100 rounds | 75 to 150 ms, 50 to 60 MB | |
+
+Values beyond 32 bits take about five times as long. A queue that's given a value twice needs the
+general search, which takes ten times as long or more, and so does a register's fault that rests on
+a failed cas. The general problem is NP-complete, so expect "undecided" for some of those, if they
+have dozens of calls overlapping or never returning. Storing each value only once, and keeping runs
+short, both help.
 
 ## What's proved, and what isn't
 
 - **Checked on every run, by a check that's proved:** an ordering has every completed call exactly
   once, and never reverses calls that didn't overlap. It's also proved that the checker returns no
-  ordering that breaks those rules. If the search ever found one, the program would panic.
+  ordering that breaks those rules. If the search ever found one, the program would panic. Both
+  rules are about the calls as they're stored, and storing them is only tested.
 - **Checked on every run:** replaying the ordering one call at a time gives the recorded results.
 - **Only tested,** against a plain search of every order on thousands of small random histories:
   that "not linearizable" is right, that the prefix is the shortest, that the calls picked for the
   timeline still fail, and that a small budget gives "undecided" and never a wrong verdict.
-- **Only tested,** on examples: reading, recording and printing. The scripts in test/ catch each
-  faulty example on real threads, and check histories of up to 300,000 calls.
+- **Only tested,** against plain versions on random inputs: that the quick searches give the general
+  one's orderings and prefixes, and that reading, replaying and printing orderings are right.
+- **Only tested,** on examples: recording and timelines. The scripts in test/ catch each faulty
+  example on real threads, and check histories of up to 2 million calls.
 
 A stress run that passes is evidence about the interleavings that happened, and not about all.
