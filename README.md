@@ -67,10 +67,10 @@ time (src/cell.stet). Queues pair each dequeue with its enqueue, so a deep queue
 a shallow one (src/queue.stet).
 
 That general search is tried second. A quick form of it goes first (src/quick.stet), which makes the
-same choices, and is quickest where no value is stored twice. It runs a long key's calls as a relay
-of short legs on all cores (src/relay.stet). If it gets stuck, it finds the first prefix that it
-can't order, and the general search has to refute that from its last calls (src/tail.stet). Reading
-and printing use all cores too, and `stress` records many rounds at once.
+same choices where no value is stored twice, and nearly always otherwise. It runs a long key's calls
+as a relay of short legs on all cores (src/relay.stet). If it gets stuck, it finds the first prefix
+that it can't order, and the general search has to refute that from its last calls (src/tail.stet).
+Reading and printing use all cores too, and `stress` records many rounds at once.
 
 `slow/night.sh` times these runs. Each has 2 million calls, and writes its full output to a file.
 On four cores they took about:
