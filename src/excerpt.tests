@@ -76,9 +76,15 @@ test "an excerpt still fails, and has the call that went wrong" (seed: u64, kind
 test "a long history's tail gives the excerpt that the whole does" {
   kind = each(Kind.queue, Kind.register)
   var rng = random.new(each(1, 2, 3))
-  shape = Shape { kinds: [kind], calls: 900, threads: 4, values: none, lie_chance: 0.003 }
-  calls = simulated_history(edit rng, shape)
-  :not_linearizable(violation) = checker.check(Rows.of(calls)) else return
-  fault = violation.fault else return
-  expect of_tail(fault.tail, fault.end, none) == of(prefix.up_to(calls, fault.end), fault.end, none)
+  short = Shape { kinds: [kind], calls: 900, threads: 4, values: none, lie_chance: 0.003 }
+  for shape in [short] + List.filled(20, Shape { ..short, calls: 3000, lie_chance: 0.001 }) {
+    calls = simulated_history(edit rng, shape)
+    :not_linearizable(violation) = checker.check(Rows.of(calls)) else continue
+    fault = violation.fault else continue
+    whole = prefix.up_to(calls, fault.end)
+    expect of_tail(fault.tail, fault.end, none) == of(whole, fault.end, none)
+    if 2 * fault.tail.size < whole.size { return }
+  }
+
+  panic("no history had a quick fault whose tail left out most of its calls")
 }
