@@ -42,6 +42,7 @@
   undecided one, or else the last. Later rounds may have run beside it, and aren't counted.
 - Runs of `stress` differ, so `--save` is the only way to see a round again.
 - `stress` makes threads stall at random between memory accesses, so faults show even on one core.
+  They stall more often in rounds of under 100 calls a thread, unless there are thousands of rounds.
   A recorded call lasts from its first access or stall to its last.
 - If `--save` fails, the verdict is still printed, and the exit code is 2.
 - `stress` holds as many rounds in memory as come to about 2 million calls, which is 60 MB. A round

@@ -16,7 +16,7 @@ fn request_for(kind: Kind, choice: u8, element: Element, fresh: Int) -> Request 
 test "every example is right on one thread" (example: Example, steps: List<(u8, Element)>) {
   with Banks = memory.new(1, words_needed(example, steps.size)) {
     memory.with_naps(() => {
-      var cpu = Cpu.new(1, 0), world = World {}
+      var cpu = Cpu.new(1, 0, 0.02), world = World {}
       for at, (choice, element) in steps {
         request = request_for(example.kind, choice, element, at + 1)
         expect perform(example, edit cpu, request) == world.run(0, request)

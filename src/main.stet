@@ -59,8 +59,14 @@ fn check_file(file: cli.FileOrDash?, options: Options) -> u8 {
 }
 
 fn stress_example(example: Example, settings: Stress, options: Options) -> u8 {
-  workload = Workload { example, threads: settings.threads, calls: settings.calls }
-  summary = stress.run(workload, settings.rounds, options.budget)
+  workload = Workload {
+    example,
+    threads: settings.threads,
+    calls: settings.calls,
+    rounds: settings.rounds,
+  }
+
+  summary = stress.run(workload, options.budget)
   round = summary.reported
 
   // A failing round may never come again, so it's saved first, in case the output is cut off, and

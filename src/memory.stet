@@ -6,7 +6,15 @@ import ./history { Time, end_of_time }
 
 // A race needs one thread to stall between two accesses. Waiting for the system to cause that can
 // take millions of calls on a quiet machine, so threads stall on purpose.
-const stall_chance = 0.02
+const usual_chance = 0.02
+
+// In short rounds threads hardly meet in any other way, so they stall more often, unless there are
+// rounds enough to make up for it. Some faults need one thread to run on while another waits, so
+// some threads don't.
+pub fn stall_chance(edit rng: Rng, calls: Size, rounds: Size) -> F64 {
+  if rng.chance(0.25) { return usual_chance }
+  (2.0 / F64(calls) * min(500.0 / F64(rounds), 1.0)).clamp(usual_chance, 0.4)
+}
 
 pub locked port Banks = Bank { load, store, swap_if, increment, now }
 
@@ -61,17 +69,25 @@ pub fn with_naps<R: Owned>(work: fn() -> R) -> R {
 pub fn stall() { _ = nap_ended.core_local().wait() }
 
 // One thread's way to a round's memory. It notes when it first and last did anything.
-pub type Cpu { rng: Rng, bank: Size, until_stall: Size, first: Time = end_of_time, last: Time = 0 }
+pub type Cpu {
+  rng: Rng,
+  bank: Size,
+  chance: F64,
+  until_stall: Size,
+  first: Time = end_of_time,
+  last: Time = 0,
+}
 
-pub fn Cpu.new(seed: u64, bank: Size) -> Cpu {
+// `chance` is that of stalling at each tick.
+pub fn Cpu.new(seed: u64, bank: Size, chance: F64) -> Cpu {
   var rng = random.new(seed)
-  until_stall = ticks_between_stalls(edit rng)
-  Cpu { rng, bank, until_stall }
+  until_stall = ticks_between_stalls(edit rng, chance)
+  Cpu { rng, bank, chance, until_stall }
 }
 
 // This is the same as drawing at every tick.
-fn ticks_between_stalls(edit rng: Rng) -> Size {
-  ((1.0 - rng.float()).ln() / (1.0 - stall_chance).ln()).floor().to_int() else panic("it's finite")
+fn ticks_between_stalls(edit rng: Rng, chance: F64) -> Size {
+  ((1.0 - rng.float()).ln() / (1.0 - chance).ln()).floor().to_int() else panic("it's finite")
 }
 
 pub fn Cpu.load(edit self, address: Int) -> Int {
@@ -105,7 +121,7 @@ fn Cpu.stall_on_the_clock(edit self) {
   @note(Timed { value: (), time: Banks.now(@bank) })
   stall()
   @note(Timed { value: (), time: Banks.now(@bank) })
-  @until_stall = ticks_between_stalls(edit @rng)
+  @until_stall = ticks_between_stalls(edit @rng, @chance)
 }
 
 inline fn Cpu.note<T: Plain>(edit self, access: Timed<T>) -> T {

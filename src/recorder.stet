@@ -10,8 +10,8 @@ import ./rows { History, Row, Rows }
 
 pub type ThreadCount = Int where 1 <= it <= 256  // That's the most that `cores.each` starts.
 
-// `calls` is for each thread.
-pub data Workload { example: Example, threads: ThreadCount, calls: Size }
+// `calls` is for each thread in each round.
+pub data Workload { example: Example, threads: ThreadCount, calls: Size, rounds: Size }
 
 locked port Journal = Shelf { arrive, has_all, add, take_all }
 
@@ -94,7 +94,8 @@ pub simd fn Recording.history(self, workload: Workload) -> History {
 
 fn run_thread(workload: Workload, thread: Int, round: Size, seed: Int) -> Rows {
   var rng = random.stream(seed, round * workload.threads + thread)
-  var cpu = Cpu.new(rng.next(), round), calls = Rows.new(workload.calls), last_seen = 0
+  chance = memory.stall_chance(edit rng, workload.calls, workload.rounds)
+  var cpu = Cpu.new(rng.next(), round, chance), calls = Rows.new(workload.calls), last_seen = 0
   for number in 0..workload.calls {
     fresh = 1 + thread * workload.calls + number
     request = choose_request(edit rng, workload.example.kind, fresh, last_seen)

@@ -1,5 +1,11 @@
 test "each round has all of its threads' calls, with a line for each event" {
-  workload = Workload { example: each(Example.queue, Example.set), threads: 3, calls: 30 }
+  workload = Workload {
+    example: each(Example.queue, Example.set),
+    threads: 3,
+    calls: 30,
+    rounds: 2,
+  }
+
   for recording in record(workload, 2) {
     calls = recording.history(workload).calls.list()
     events = calls.map(call => call.start) + calls.map(call => call.end())

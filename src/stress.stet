@@ -16,7 +16,8 @@ pub data Summary { reported: Round, calls: Size, overlapping: Size }
 const batch_calls = 1 << 21
 const batch_tasks = 1024
 
-pub fn run(workload: Workload, rounds: Size, budget: Budget) -> Summary {
+pub fn run(workload: Workload, budget: Budget) -> Summary {
+  rounds = workload.rounds
   most = min(batch_calls / (workload.threads * workload.calls), batch_tasks / workload.threads)
   batch = rounds.ceil_div(rounds.ceil_div(max(most, 1)))
   summarize(

@@ -31,7 +31,18 @@ expect count_overlapping(history_of("{good}; {hard}; {good}").calls) == 2
 test "a correct example passes however its threads interleave" {
   example = each(Example.queue, Example.set, Example.register)
   simulate(only: [], () => {
-    summary = run(Workload { example, threads: 3, calls: 8 }, 2, none)
+    summary = run(Workload { example, threads: 3, calls: 8, rounds: 2 }, none)
     expect summary.reported.verdict is :linearizable(_) and summary.calls == 48
   })
+}
+
+test "even a short run shows each fault more often than not" {
+  example = each(Example.all.filter(example => example.summary.starts_with("faulty")))
+  var caught = 0
+  for _ in 0..60 {
+    summary = run(Workload { example, threads: 2, calls: 5, rounds: 20 }, none)
+    caught += Int(summary.reported.verdict is :not_linearizable(_))
+  }
+
+  expect caught > 30
 }

@@ -34,6 +34,14 @@ for example in racy-queue hasty-queue racy-set racy-register; do
   expect_exit 0 check prefix
 done
 
+# Even a short run shows each fault about 75% of the time or more. The limit leaves room for chance.
+for example in racy-queue hasty-queue racy-set racy-register; do
+  caught=$(for _ in $(seq 200); do
+    "$PROGRAM" stress -q "$example" --threads 2 --calls 5 --rounds 40 || true
+  done | grep -c '^not linearizable')
+  [ "$caught" -ge 110 ] || { echo "$example: caught in only $caught of 200 short runs"; exit 1; }
+done
+
 # A long ordering is written by several cores, and they all notice if it's lost.
 expect_exit 0 stress -q set --calls 5000 --threads 4 --rounds 1 --save round
 if [ -w /dev/full ]; then
