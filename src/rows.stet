@@ -66,6 +66,8 @@ const observers: List<Bool> =
 pub data Row { start: Time, end: Time, first: Int, second: Int, thread: u32, object: u32, op: Op }
 
 pub inline fn Row.of(call: Call) -> Row {
+  claim result.call() == call
+
   (verb, argument, second) = match call.request {
     :enqueue(value) => (Verb.enqueue, value, 0)
     :dequeue => (Verb.dequeue, 0, 0)
@@ -98,8 +100,15 @@ pub inline fn Row.of(call: Call) -> Row {
 
 pub fn Row.is_pending(self) -> Bool { @end == end_of_time }
 
+// A row says that it's pending in two ways, by its end and by its op, and they have to agree.
+pub inline fn Row.is_sound(self) -> Bool {
+  (@start < @end) & (@is_pending() == (@op.ending == :pending))
+}
+
 // The call as it stood before it returned.
 pub fn Row.unreturned(self) -> Row {
+  claim result.call() == Call { ..@call(), reply: none }
+
   op = @op.with_ending(:pending) else panic("any call can be pending")
   Row { ..self, end: end_of_time, first: if @op.ending is :value { 0 } else { @first }, op }
 }
@@ -183,6 +192,8 @@ pub type Rows {
   // Every row's object is less than this.
   pub readonly object_count: Size = 0,
 }
+  claim every row in @narrow { row.widened().is_sound() }
+  claim every row in @wide { row.is_sound() }
 
 // The calls and the names that their `thread` and `object` are positions in. `pending` counts the
 // calls that never returned.
@@ -200,6 +211,8 @@ pub fn Rows.new(capacity: Size = 0) -> Rows {
 }
 
 pub fn Rows.filled(count: Size, row: Row) -> Rows {
+  require row.is_sound()
+
   object_count = Int(row.object) + 1
   narrow = row.narrowed() else return Rows { wide: List.filled(count, row), object_count }
   Rows { narrow: List.filled(count, narrow), object_count }
@@ -217,6 +230,7 @@ pub inline fn Rows.count(self) -> Size {
 
 pub inline fn Rows.at(self, position: Int) -> Row {
   require 0 <= position < @count()
+  claim result.is_sound()
 
   if @wide.is_empty() { @narrow[position].widened() } else { @wide[position] }
 }
@@ -232,6 +246,10 @@ pub inline fn Rows.prefetch(self, position: Int) {
 pub fn Rows.list(self) -> List<Call> { List.filled_by(@count(), position => @at(position).call()) }
 
 pub inline fn Rows.push(edit self, row: Row) {
+  require row.is_sound()
+  claim @count() == (old self).count() + 1 and @at(@count() - 1) == row
+  claim every other in 0..(old self).count() { @at(other) == (old self).at(other) }
+
   @object_count = max(@object_count, Int(row.object) + 1)
   if @wide.is_empty() and row.narrowed() is some(narrow) { return @narrow.push(narrow) }
   @widen()
@@ -239,6 +257,10 @@ pub inline fn Rows.push(edit self, row: Row) {
 }
 
 pub inline fn Rows.put(edit self, position: Size, row: Row) {
+  require position < @count(), row.is_sound()
+  claim @count() == (old self).count() and @at(position) == row
+  claim every other in 0..@count() { other == position or @at(other) == (old self).at(other) }
+
   @object_count = max(@object_count, Int(row.object) + 1)
   if @wide.is_empty() and row.narrowed() is some(narrow) {
     @narrow[position] = narrow
@@ -253,7 +275,9 @@ pub inline fn Rows.put(edit self, position: Size, row: Row) {
 pub fn Rows.append(edit self, more: [NarrowRow], delay: Time, threads: [u32], objects: [u32]) {
   for object in objects { @object_count = max(@object_count, Int(object) + 1) }
   for row in more {
-    if @wide.is_empty() and row.moved(delay, threads, objects) is some(narrow) {
+    if @wide.is_empty()
+        and row.moved(delay, threads, objects) is some(narrow)
+        and narrow.widened().is_sound() {
       @narrow.push(narrow)
     } else {
       wide = row.widened()

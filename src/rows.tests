@@ -6,7 +6,7 @@ fn row_with(field: Int, number: u32) -> Row {
   large = Int(number)
   var row = Row { start: 1, end: 2, first: 3, second: 4, thread: 5, object: 6, op: :swapped }
   match field {
-    0 => row.start = large + 1
+    0 => row = Row { ..row, start: large + 1, end: end_of_time, op: :swapping }
     1 => row.end = large
     2 => row.first = -large
     3 => row.second = large
