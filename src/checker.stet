@@ -1,5 +1,6 @@
 // Decides whether a history is linearizable.
-import ./history { Time }
+import ./definition { is_ordering }
+import ./history { Time, end_of_time }
 import ./ordering
 import ./part { Index, Part }
 import ./prefix
@@ -19,9 +20,7 @@ pub type Verdict =
 
 // The calls have to be those of a well-formed history, as the parser and the recorder make.
 pub fn check(calls: Rows, budget: Budget = none) -> Verdict {
-  claim if result is :linearizable(order) {
-    ordering.has_each_call_once(calls, order) and ordering.keeps_real_time(calls, order)
-  }
+  claim if result is :linearizable(order) { is_ordering(calls.all(), order, end_of_time) }
 
   may_hurry = calls.has_narrow_times()
   verdict = combine(calls, separation.map_parts(calls, part => check_part(part, budget, may_hurry)))

@@ -3,20 +3,26 @@
 //
 // No processor could predict which call comes next, so each call does the work of all the verbs,
 // and keeps what applies. That's why `&` and `|` stand for `and` and `or`.
+part proofs/model
+
 import parallel
 import splitmix
-import ./history { Kind }
+import ./definition { explains_results, is_member_after, queue_after, register_after }
+import ./history { Call, Kind, Time, end_of_time }
 import ./rows { Op, Position, Row, Rows }
 
 // Whether each completed call gets its recorded answer, when they're made in this order.
 pub fn replays(calls: Rows, order: [Position]) -> Bool {
+  claim if result { explains_results(calls.all(), order, end_of_time) }
+
   if order.is_empty() { return true }
   if (order.max() else 0) >= calls.count() { return false }
   if calls.object_count == 1 {
-    return Model.new(1).replays(calls.at(0).op.verb.kind, calls, order)
+    return Model.new(1).replays(calls.at(0).op.verb.kind, calls, proof_only([]), order)
   }
 
-  parallel.map(Kind.all, kind => replays_kind(kind, calls, order)).all(is_right => is_right)
+  proof kinds_are_independent(calls.all(), order, end_of_time)
+  parallel.map(Kind.all, kind => replays_kind(kind, calls, order)) == [true, true, true]
 }
 
 const batch_size = 1024
@@ -24,18 +30,44 @@ const batch_size = 1024
 const kinds: List<Kind> = Op.all.map(op => op.verb.kind)
 
 fn replays_kind(kind: Kind, calls: Rows, order: [Position]) -> Bool {
-  var model = Model.new(calls.object_count), own = [Position(0); batch_size]
-  for batch in order.chunks(batch_size) {
-    var count = 0
-    for position in batch {
-      own[count] = position
-      count += Int(kinds[Int(calls.at(position).op)] == kind)
-    }
+  claim if result {
+    explains_results(calls.all(), of_kind(kind, calls.all(), order), end_of_time)
+  }
 
-    if not model.replays(kind, calls, own[..count]) { return false }
+  var model = Model.new(calls.object_count), own = [Position(0); batch_size], from: Size = 0
+  while from < order.size {
+    invariant from <= order.size
+    invariant model.follows(calls.all(), of_kind(kind, calls.all(), order[..from]))
+
+    to = min(from + batch_size, order.size)
+    count = pick_kind(kind, calls, order[from..to], edit own)
+    spec done = of_kind(kind, calls.all(), order[..from])
+    if not model.replays(kind, calls, proof_only(done), own[..count]) { return false }
+    prove order[..to] == order[..from] + order[from..to]
+    from = to
   }
 
   true
+}
+
+inline fn pick_kind(kind: Kind, calls: Rows, batch: [Position], edit own: [Position]) -> Size {
+  claim result <= own.size and own[..result] == of_kind(kind, calls.all(), batch)
+
+  var count = 0
+  for at, position in batch {
+    invariant 0 <= count <= own.size and own[..count] == of_kind(kind, calls.all(), batch[..at])
+
+    own[count] = position
+    count += Int(kind_of(calls.at(position)) == kind)
+  }
+
+  count
+}
+
+inline fn kind_of(row: Row) -> Kind {
+  claim result == row.call().request.kind()
+
+  kinds[Int(row.op)]
 }
 
 // Each object has an entry in both lists, whatever its kind.
@@ -45,24 +77,63 @@ fn Model.new(objects: Size) -> Model {
   Model { queues: List.filled(objects, Queue {}), registers: List.filled(objects, 0) }
 }
 
-simd fn Model.replays(edit self, kind: Kind, calls: Rows, order: [Position]) -> Bool {
+simd fn Model.replays(
+  edit self,
+  kind: Kind,
+  calls: Rows,
+  done: ProofOnly<List<Position>>,
+  order: [Position],
+) -> Bool {
+  proved require @follows(calls.all(), done)
+  claim if result { @follows(calls.all(), done + order) }
+
+  // Each kind gets its own copy of the loop.
   match kind {
-    :queue => all_right(calls, order, row => @queues[row.object].apply(row))
-    :set => all_right(calls, order, row => @sets.apply(row))
-    :register => all_right(calls, order, row => apply_to_register(edit @registers[row.object], row))
+    :queue => @all_right(:queue, calls, done, order)
+    :set => @all_right(:set, calls, done, order)
+    :register => @all_right(:register, calls, done, order)
   }
 }
 
-inline fn all_right(calls: Rows, order: [Position], is_right: fn(Row) -> Bool) -> Bool {
-  for position in order {
-    if not is_right(calls.at(position)) { return false }
+inline fn Model.all_right(
+  edit self,
+  kind: Kind,
+  calls: Rows,
+  done: ProofOnly<List<Position>>,
+  order: [Position],
+) -> Bool {
+  proved require @follows(calls.all(), done)
+  claim if result { @follows(calls.all(), done + order) }
+
+  for at, position in order {
+    invariant @follows(calls.all(), done + order[..at])
+
+    row = calls.at(position)
+    spec before = self
+    if kind_of(row) != kind or not @apply(kind, row) { return false }
+    proof one_more(before, self, calls.all(), done + order[..at], position)
+    prove done + order[..at + 1] == done + order[..at] + [position]
   }
 
   true
 }
 
+inline fn Model.apply(edit self, kind: Kind, row: Row) -> Bool {
+  proved require row.call().request.kind() == kind
+  claim if result { (old self).steps_to(self, row.call()) }
+
+  match kind {
+    :queue => @queues[row.object].apply(row)
+    :set => @sets.apply(row)
+    :register => apply_to_register(edit @registers[row.object], row)
+  }
+}
+
 // Each `apply` makes a call, and returns whether it got the answer that was recorded, if any was.
 inline fn apply_to_register(edit value: Int, row: Row) -> Bool {
+  proved require row.call().request.kind() == :register
+  claim if result { is_register_step(old value, row.call(), value) }
+
   verb = row.op.verb
   matches = value == row.first
   value ^= ((value ^ row.first) & -Int(verb == :write))
@@ -71,24 +142,32 @@ inline fn apply_to_register(edit value: Int, row: Row) -> Bool {
   (ending == :pending) | (ending == :ok) | (matches == (ending != :no))
 }
 
-// A ring whose size is 0 or a power of two. `taken` and `given` count its values.
-type Queue { ring: List<Int> = [], taken: Size = 0, given: Size = 0 }
+// The values are `slots[taken..given]`.
+type Queue { slots: List<Int> = [], taken: Size = 0, given: Size = 0 }
+  claim @taken <= @given <= @slots.size
+
+spec fn Queue.values(self) -> [Int] { @slots[@taken..@given] }
 
 inline fn Queue.apply(edit self, row: Row) -> Bool {
-  if @given - @taken == @ring.size { @grow() }
-  mask = @ring.size - 1
+  proved require row.call().request.kind() == :queue
+  claim if result { is_queue_step((old self).values(), row.call(), @values()) }
+
+  if @given == @slots.size { @make_room() }
   is_empty = @taken == @given
-  matches = (not is_empty) & (@ring[@taken & mask] == row.first)
+  matches = (not is_empty) & (@slots[@taken] == row.first)
   is_enqueue = row.op.verb == :enqueue
-  @ring[@given & mask] = row.first
+  @slots[@given] = row.first
   @given += Int(is_enqueue)
   @taken += Int(not (is_enqueue | is_empty))
   ((row.op != :dequeued) | matches) & ((row.op != :found_empty) | is_empty)
 }
 
-// Doubling a full ring leaves each value in both of the places where it may now be looked for.
-fn Queue.grow(edit self) {
-  @ring = if @ring.is_empty() { [0] } else { @ring.repeat(2) }
+fn Queue.make_room(edit self) {
+  claim @values() == (old self).values()
+
+  @slots.remove_range(0, @taken)
+  (@taken, @given) = (0, @given - @taken)
+  @slots.grow_to(2 * @given + 16, 0)
 }
 
 // Each element that a call has named is either in `cache`, at the place that its hash gives, or
@@ -97,25 +176,59 @@ type Sets {
   cache: List<Member> = List.filled(1 << cache_bits, Member {}),
   evicted: Set<(u32, Int)> = Set(),
 }
+  claim @cache.size == 1 << cache_bits
+  claim every place, member in @cache {
+    if member.is_used {
+      place == place_of(member.object, member.element)
+        and not @evicted.has((member.object, member.element))
+    } else {
+      not member.is_in
+    }
+  }
 
 data Member { element: Int = 0, object: u32 = 0, is_used: Bool = false, is_in: Bool = false }
 
 const cache_bits = 12
 
-inline fn Sets.apply(edit self, row: Row) -> Bool {
-  hash = (u64.wrap(row.first) +% 1000 * u64(row.object)) *% splitmix.increment
-  edit member = @cache[Int(hash >> (64 - cache_bits))]
-  if member.element != row.first or member.object != row.object or not member.is_used {
-    member = exchange(member, row.object, row.first, edit @evicted)
-  }
+inline fn place_of(object: u32, element: Int) -> Size {
+  claim result < 1 << cache_bits
 
+  hash = (u64.wrap(element) +% 1000 * u64(object)) *% splitmix.increment
+  Int(hash >> (64 - cache_bits))
+}
+
+inline fn Member.is_for(self, object: u32, element: Int) -> Bool {
+  @element == element and @object == object and @is_used
+}
+
+spec fn Sets.has(self, object: u32, element: definition.Value) -> Bool {
+  member = @cache[place_of(object, element)]
+  if member.is_for(object, element) { member.is_in } else { @evicted.has((object, element)) }
+}
+
+inline fn Sets.apply(edit self, row: Row) -> Bool {
+  proved require row.call().request.kind() == :set
+  claim if result { is_set_step(old self, row.call(), self) }
+
+  place = place_of(row.object, row.first)
+  if not @cache[place].is_for(row.object, row.first) { @fetch(row.object, row.first) }
+
+  edit member = @cache[place]
   verb = row.op.verb
   answer = member.is_in != (verb == :add)
   member.is_in = (verb == :add) | (member.is_in & (verb == :contains))
   (row.op.ending == :pending) | (answer == (row.op.ending == :yes))
 }
 
-fn exchange(leaving: Member, object: u32, element: Int, edit evicted: Set<(u32, Int)>) -> Member {
-  if leaving.is_in { evicted.add((leaving.object, leaving.element)) }
-  Member { element, object, is_used: true, is_in: evicted.swap_remove((object, element)) }
+// Brings an element into the cache.
+fn Sets.fetch(edit self, object: u32, element: Int) {
+  proved require not @cache[place_of(object, element)].is_for(object, element)
+  claim @cache[place_of(object, element)].is_for(object, element)
+  claim every set: u32 {
+    every other: Int { @has(set, other) == (old self).has(set, other) }
+  }
+
+  edit member = @cache[place_of(object, element)]
+  if member.is_in { @evicted.add((member.object, member.element)) }
+  member = Member { element, object, is_used: true, is_in: @evicted.swap_remove((object, element)) }
 }

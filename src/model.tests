@@ -64,3 +64,14 @@ test "a set remembers the elements that its cache has no room for" {
 
   expect gives(requests, List.filled_by(3 * count, at => Answer.flag(at < 2 * count)))
 }
+
+test "a queue keeps its values as it makes room, beside other objects and across batches" {
+  var rng = random.new(1)
+  shape = Shape { kinds: [:queue, :register, :queue], calls: 3000, threads: 1, values: none }
+  var calls = simulated_history(edit rng, shape)
+  expect replays(Rows.of(calls), in_turn(calls.size))
+
+  last = calls.find_last_where(call => call.request is :dequeue) else panic("there are dequeues")
+  calls[last].reply = Reply { time: calls[last].end(), answer: :value(-1) }
+  expect not replays(Rows.of(calls), in_turn(calls.size))
+}

@@ -1,40 +1,13 @@
 // The test that an ordering has to pass before it's reported. An ordering lists positions in
 // `calls`. This module shares nothing with the search, so it doesn't matter how clever that gets.
 import parallel
-import ./history { Time }
+import ./definition { has_each_call_once, is_listed, is_ordering, keeps_real_time }
+import ./history { Time, end_of_time }
 import ./model
 import ./rows { Position, Rows }
 
-// Every completed call is listed, and no call is listed twice. A pending call may be left out.
-pub spec fn has_each_call_once(calls: Rows, order: [Position]) -> Bool {
-  (every at in 0..order.size { order[at] < calls.count() })
-    and (every later in 0..order.size {
-      every earlier in 0..later { order[earlier] != order[later] }
-    })
-    and (every id in 0..calls.count() { calls.at(id).is_pending() or is_listed(order, id) })
-}
-
-spec fn is_listed(order: [Position], id: Int) -> Bool {
-  any at in 0..order.size { order[at] == id }
-}
-
-// No call comes after one that started only when it had returned.
-pub spec fn keeps_real_time(calls: Rows, order: [Position]) -> Bool {
-  every later in 0..order.size {
-    every earlier in 0..later { not precedes(calls, order[later], order[earlier]) }
-  }
-}
-
-spec fn precedes(calls: Rows, first: Int, second: Int) -> Bool {
-  0 <= first < calls.count()
-    and 0 <= second < calls.count()
-    and calls.at(first).end < calls.at(second).start
-}
-
 pub fn is_valid(calls: Rows, order: [Position]) -> Bool {
-  claim if result {
-    has_each_call_once(calls, order) and keeps_real_time(calls, order)
-  }
+  claim if result { is_ordering(calls.all(), order, end_of_time) }
 
   if order.size < worth_a_thread {
     return is_in_order(calls, order) and model.replays(calls, order)
@@ -53,7 +26,7 @@ fn is_in_order(calls: Rows, order: [Position]) -> Bool {
 }
 
 fn lists_each_call_once(calls: Rows, order: [Position]) -> Bool {
-  claim result == has_each_call_once(calls, order)
+  claim result == has_each_call_once(calls.all(), order, end_of_time)
 
   var is_seen = List.filled(calls.count(), false)
   for at, id in order {
@@ -72,7 +45,7 @@ fn lists_each_call_once(calls: Rows, order: [Position]) -> Bool {
 
 fn reverses_nothing(calls: Rows, order: [Position]) -> Bool {
   proved require every at in 0..order.size { order[at] < calls.count() }
-  claim result == keeps_real_time(calls, order)
+  claim result == keeps_real_time(calls.all(), order)
 
   var latest_start: Time = Int.min_value()
   for at, id in order {

@@ -235,6 +235,16 @@ pub inline fn Rows.at(self, position: Int) -> Row {
   if @wide.is_empty() { @narrow[position].widened() } else { @wide[position] }
 }
 
+// The calls that the rows stand for.
+pub spec fn Rows.all(self) -> [Call] {
+  opaque
+
+  claim result.size == @count()
+  claim every position in 0..result.size { result[position] == @at(position).call() }
+
+  range_list(0, @count()).map(position => @at(position).call())
+}
+
 pub fn Rows.has_narrow_times(self) -> Bool {
   @wide.all(row => (if row.is_pending() { row.start } else { row.end }) < narrow_end_of_time)
 }

@@ -1,0 +1,115 @@
+// What it means for a history to be linearizable. The claims elsewhere are in these terms, and none
+// of this runs. An order lists positions in `calls`.
+//
+// Each rule is about the prefix that ends at `time`, in which a call that returns later is pending.
+// For the whole history, that's `end_of_time`.
+import ./history { Answer, Call, Request, Time }
+import ./rows { Position }
+
+pub spec fn is_ordering(calls: [Call], order: [Position], time: Time) -> Bool {
+  has_each_call_once(calls, order, time)
+    and keeps_real_time(calls, order)
+    and explains_results(calls, order, time)
+}
+
+pub spec fn has_returned(call: Call, time: Time) -> Bool {
+  call.reply is some(reply) and reply.time <= time
+}
+
+// Every completed call is listed, and no call is listed twice. A pending call may be left out.
+pub spec fn has_each_call_once(calls: [Call], order: [Position], time: Time) -> Bool {
+  (every at in 0..order.size { order[at] < calls.size and calls[order[at]].start <= time })
+    and (every later in 0..order.size {
+      every earlier in 0..later { order[earlier] != order[later] }
+    })
+    and (every id in 0..calls.size { not has_returned(calls[id], time) or is_listed(order, id) })
+}
+
+pub spec fn is_listed(order: [Position], id: Int) -> Bool {
+  any at in 0..order.size { order[at] == id }
+}
+
+// No call comes after one that started only when it had returned.
+pub spec fn keeps_real_time(calls: [Call], order: [Position]) -> Bool {
+  every later in 0..order.size {
+    every earlier in 0..later { not precedes(calls, order[later], order[earlier]) }
+  }
+}
+
+pub spec fn precedes(calls: [Call], first: Position, second: Position) -> Bool {
+  first < calls.size
+    and second < calls.size
+    and calls[first].reply is some(reply)
+    and reply.time < calls[second].start
+}
+
+// Made one at a time in this order, the completed calls get the answers that were recorded.
+pub spec fn explains_results(calls: [Call], order: [Position], time: Time) -> Bool {
+  last = order.last() else return true
+  earlier = order[..order.size - 1]
+  explains_results(calls, earlier, time)
+    and last < calls.size
+    and may_follow(calls, earlier, calls[last], time)
+}
+
+pub spec fn may_follow(calls: [Call], earlier: [Position], call: Call, time: Time) -> Bool {
+  not has_returned(call, time) or call.reply?.answer == answer_after(calls, earlier, call)
+}
+
+// What a correct structure answers to a call that's made after the `earlier` ones.
+pub spec fn answer_after(calls: [Call], earlier: [Position], call: Call) -> Answer {
+  match call.request {
+    :enqueue(_) | :write(_) => :ok
+    :dequeue => match queue_after(calls, earlier, call.object).first() {
+      some(oldest) => :value(oldest)
+      none => :empty
+    }
+    :add(element) => :flag(not is_member_after(calls, earlier, call.object, element))
+    :remove(element) | :contains(element) =>
+      :flag(is_member_after(calls, earlier, call.object, element))
+    :read => :value(register_after(calls, earlier, call.object))
+    :cas(expected, _) => :flag(register_after(calls, earlier, call.object) == expected)
+  }
+}
+
+// The oldest value is first.
+pub spec fn queue_after(calls: [Call], order: [Position], object: u32) -> [Value] {
+  last = order.last() else return []
+  values = queue_after(calls, order[..order.size - 1], object)
+  match request_on(object, calls, last) {
+    some(:enqueue(value)) => values + [value]
+    some(:dequeue) if values.size > 0 => values[1..]
+    else => values
+  }
+}
+
+pub spec fn is_member_after(calls: [Call], order: [Position], object: u32, element: Int) -> Bool {
+  last = order.last() else return false
+  match request_on(object, calls, last) {
+    some(:add(added)) if added == element => true
+    some(:remove(removed)) if removed == element => false
+    else => is_member_after(calls, order[..order.size - 1], object, element)
+  }
+}
+
+pub spec fn register_after(calls: [Call], order: [Position], object: u32) -> Value {
+  last = order.last() else return 0
+  held = register_after(calls, order[..order.size - 1], object)
+  match request_on(object, calls, last) {
+    some(:write(value)) => value
+    some(:cas(expected, new)) if expected == held => new
+    else => held
+  }
+}
+
+// A proof's own Ints have no limits.
+pub type Value = Int where Int.min_value() <= it <= Int.max_value()
+
+// It's none if the call is on another object.
+pub spec fn request_on(object: u32, calls: [Call], position: Position) -> Request? {
+  if position < calls.size and calls[position].object == object {
+    calls[position].request
+  } else {
+    none
+  }
+}
