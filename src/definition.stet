@@ -6,6 +6,45 @@
 import ./history { Answer, Call, Request, Time }
 import ./rows { Position }
 
+pub spec fn is_linearizable(calls: [Call], time: Time) -> Bool {
+  any order: List<Position> { is_ordering(calls, order, time) }
+}
+
+// So to clear a prefix is to clear every shorter one, and a history fails if any prefix does.
+pub proof fn shorter_prefixes_pass(calls: [Call], time: Time, earlier: Time) {
+  require earlier <= time, every call in calls { call.start < call.end() }
+  claim if is_linearizable(calls, time) { is_linearizable(calls, earlier) }
+
+  prove every order: List<Position> {
+    if is_ordering(calls, order, time) { is_linearizable(calls, earlier) }
+  } by {
+    count = order.find_where(position => calls[position].start > earlier) else order.size
+    beginning_explains_results(calls, order, count, time, earlier)
+    prove is_ordering(calls, order[..count], earlier)
+  }
+}
+
+proof fn beginning_explains_results(
+  calls: [Call],
+  order: [Position],
+  count: Int,
+  time: Time,
+  earlier: Time,
+) {
+  require 0 <= count <= order.size, earlier <= time, explains_results(calls, order, time)
+  claim explains_results(calls, order[..count], earlier)
+
+  if order.size > 0 {
+    beginning_explains_results(
+      calls,
+      order[..order.size - 1],
+      min(count, order.size - 1),
+      time,
+      earlier,
+    )
+  }
+}
+
 pub spec fn is_ordering(calls: [Call], order: [Position], time: Time) -> Bool {
   has_each_call_once(calls, order, time)
     and keeps_real_time(calls, order)

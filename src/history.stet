@@ -31,6 +31,11 @@ pub fn Call.end(self) -> Time { @reply?.time else end_of_time }
 
 pub fn Call.is_pending(self) -> Bool { @reply is none }
 
+// The call as it stood just after an event.
+pub spec fn Call.as_of(self, time: Time) -> Call {
+  if @reply is some(reply) and reply.time > time { Call { ..self, reply: none } } else { self }
+}
+
 pub fn Request.kind(self) -> Kind {
   match self {
     :enqueue(_) | :dequeue => :queue

@@ -8,41 +8,41 @@ part proofs/model
 import parallel
 import splitmix
 import ./definition { explains_results, is_member_after, queue_after, register_after }
-import ./history { Call, Kind, Time, end_of_time }
+import ./history { Call, Kind, Time }
 import ./rows { Op, Position, Row, Rows }
 
-// Whether each completed call gets its recorded answer, when they're made in this order.
-pub fn replays(calls: Rows, order: [Position]) -> Bool {
-  claim if result { explains_results(calls.all(), order, end_of_time) }
+// Whether each call that returned by `time` gets its answer, when they're made in this order.
+pub fn replays(calls: Rows, order: [Position], time: Time) -> Bool {
+  claim if result { explains_results(calls.all(), order, time) }
 
   if order.is_empty() { return true }
   if (order.max() else 0) >= calls.count() { return false }
   if calls.object_count == 1 {
-    return Model.new(1).replays(calls.at(0).op.verb.kind, calls, proof_only([]), order)
+    return Model.new(1).replays(calls.at(0).op.verb.kind, calls, proof_only([]), order, time)
   }
 
-  proof kinds_are_independent(calls.all(), order, end_of_time)
-  parallel.map(Kind.all, kind => replays_kind(kind, calls, order)) == [true, true, true]
+  proof kinds_are_independent(calls.all(), order, time)
+  parallel.map(Kind.all, kind => replays_kind(kind, calls, order, time)) == [true, true, true]
 }
 
 const batch_size = 1024
 
 const kinds: List<Kind> = Op.all.map(op => op.verb.kind)
 
-fn replays_kind(kind: Kind, calls: Rows, order: [Position]) -> Bool {
+fn replays_kind(kind: Kind, calls: Rows, order: [Position], time: Time) -> Bool {
   claim if result {
-    explains_results(calls.all(), of_kind(kind, calls.all(), order), end_of_time)
+    explains_results(calls.all(), of_kind(kind, calls.all(), order), time)
   }
 
   var model = Model.new(calls.object_count), own = [Position(0); batch_size], from: Size = 0
   while from < order.size {
     invariant from <= order.size
-    invariant model.follows(calls.all(), of_kind(kind, calls.all(), order[..from]))
+    invariant model.follows(calls.all(), time, of_kind(kind, calls.all(), order[..from]))
 
     to = min(from + batch_size, order.size)
     count = pick_kind(kind, calls, order[from..to], edit own)
     spec done = of_kind(kind, calls.all(), order[..from])
-    if not model.replays(kind, calls, proof_only(done), own[..count]) { return false }
+    if not model.replays(kind, calls, proof_only(done), own[..count], time) { return false }
     prove order[..to] == order[..from] + order[from..to]
     from = to
   }
@@ -83,15 +83,16 @@ simd fn Model.replays(
   calls: Rows,
   done: ProofOnly<List<Position>>,
   order: [Position],
+  time: Time,
 ) -> Bool {
-  proved require @follows(calls.all(), done)
-  claim if result { @follows(calls.all(), done + order) }
+  proved require @follows(calls.all(), time, done)
+  claim if result { @follows(calls.all(), time, done + order) }
 
   // Each kind gets its own copy of the loop.
   match kind {
-    :queue => @all_right(:queue, calls, done, order)
-    :set => @all_right(:set, calls, done, order)
-    :register => @all_right(:register, calls, done, order)
+    :queue => @all_right(:queue, calls, done, order, time)
+    :set => @all_right(:set, calls, done, order, time)
+    :register => @all_right(:register, calls, done, order, time)
   }
 }
 
@@ -101,38 +102,41 @@ inline fn Model.all_right(
   calls: Rows,
   done: ProofOnly<List<Position>>,
   order: [Position],
+  time: Time,
 ) -> Bool {
-  proved require @follows(calls.all(), done)
-  claim if result { @follows(calls.all(), done + order) }
+  proved require @follows(calls.all(), time, done)
+  claim if result { @follows(calls.all(), time, done + order) }
 
   for at, position in order {
-    invariant @follows(calls.all(), done + order[..at])
+    invariant @follows(calls.all(), time, done + order[..at])
 
     row = calls.at(position)
     spec before = self
-    if kind_of(row) != kind or not @apply(kind, row) { return false }
-    proof one_more(before, self, calls.all(), done + order[..at], position)
+    if kind_of(row) != kind or not @apply(kind, row, time) { return false }
+    proof one_more(before, self, calls.all(), done + order[..at], position, time)
     prove done + order[..at + 1] == done + order[..at] + [position]
   }
 
   true
 }
 
-inline fn Model.apply(edit self, kind: Kind, row: Row) -> Bool {
+inline fn Model.apply(edit self, kind: Kind, row: Row, time: Time) -> Bool {
   proved require row.call().request.kind() == kind
-  claim if result { (old self).steps_to(self, row.call()) }
+  claim if result { (old self).steps_to(self, row.call().as_of(time)) }
 
-  match kind {
+  is_right = match kind {
     :queue => @queues[row.object].apply(row)
     :set => @sets.apply(row)
     :register => apply_to_register(edit @registers[row.object], row)
   }
+
+  is_right or row.end > time
 }
 
 // Each `apply` makes a call, and returns whether it got the answer that was recorded, if any was.
 inline fn apply_to_register(edit value: Int, row: Row) -> Bool {
   proved require row.call().request.kind() == :register
-  claim if result { is_register_step(old value, row.call(), value) }
+  claim is_register_step(old value, confirmed(row.call(), result), value)
 
   verb = row.op.verb
   matches = value == row.first
@@ -150,7 +154,7 @@ spec fn Queue.values(self) -> [Int] { @slots[@taken..@given] }
 
 inline fn Queue.apply(edit self, row: Row) -> Bool {
   proved require row.call().request.kind() == :queue
-  claim if result { is_queue_step((old self).values(), row.call(), @values()) }
+  claim is_queue_step((old self).values(), confirmed(row.call(), result), @values())
 
   if @given == @slots.size { @make_room() }
   is_empty = @taken == @given
@@ -208,7 +212,7 @@ spec fn Sets.has(self, object: u32, element: definition.Value) -> Bool {
 
 inline fn Sets.apply(edit self, row: Row) -> Bool {
   proved require row.call().request.kind() == :set
-  claim if result { is_set_step(old self, row.call(), self) }
+  claim is_set_step(old self, confirmed(row.call(), result), self)
 
   place = place_of(row.object, row.first)
   if not @cache[place].is_for(row.object, row.first) { @fetch(row.object, row.first) }

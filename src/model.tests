@@ -1,5 +1,5 @@
 import random
-import ./history { Answer, Call, Reply, Request }
+import ./history { Answer, Call, Reply, Request, end_of_time }
 import ./plain { World }
 import ./samples { Shape, simulated_history }
 
@@ -13,7 +13,7 @@ fn calls_for(requests: [Request], answers: [Answer]) -> Rows {
 fn in_turn(count: Size) -> List<Position> { List.filled_by(count, at => Position(at)) }
 
 fn gives(requests: [Request], answers: [Answer]) -> Bool {
-  replays(calls_for(requests, answers), in_turn(requests.size))
+  replays(calls_for(requests, answers), in_turn(requests.size), end_of_time)
 }
 
 expect gives(
@@ -52,7 +52,7 @@ test "it accepts just what the plain objects do" (seed: u64, objects: [Kind; 3])
     }
 
     calls = simulated_history(edit rng, shape)
-    expect replays(Rows.of(calls), in_turn(calls.size)) == replays_plainly(calls)
+    expect replays(Rows.of(calls), in_turn(calls.size), end_of_time) == replays_plainly(calls)
   }
 }
 
@@ -69,9 +69,9 @@ test "a queue keeps its values as it makes room, beside other objects and across
   var rng = random.new(1)
   shape = Shape { kinds: [:queue, :register, :queue], calls: 3000, threads: 1, values: none }
   var calls = simulated_history(edit rng, shape)
-  expect replays(Rows.of(calls), in_turn(calls.size))
+  expect replays(Rows.of(calls), in_turn(calls.size), end_of_time)
 
   last = calls.find_last_where(call => call.request is :dequeue) else panic("there are dequeues")
   calls[last].reply = Reply { time: calls[last].end(), answer: :value(-1) }
-  expect not replays(Rows.of(calls), in_turn(calls.size))
+  expect not replays(Rows.of(calls), in_turn(calls.size), end_of_time)
 }

@@ -6,27 +6,30 @@ import ./history { Time, end_of_time }
 import ./model
 import ./rows { Position, Rows }
 
-pub fn is_valid(calls: Rows, order: [Position]) -> Bool {
-  claim if result { is_ordering(calls.all(), order, end_of_time) }
+// Tests an ordering of the prefix that ends at `time`.
+pub fn is_valid(calls: Rows, order: [Position], time: Time = end_of_time) -> Bool {
+  claim if result { is_ordering(calls.all(), order, time) }
 
   if order.size < worth_a_thread {
-    return is_in_order(calls, order) and model.replays(calls, order)
+    return is_in_order(calls, order, time) and model.replays(calls, order, time)
   }
 
-  (replays, keeps_order) =
-    parallel.both_complete(() => model.replays(calls, order), () => is_in_order(calls, order))
+  (replays, keeps_order) = parallel.both_complete(
+    () => model.replays(calls, order, time),
+    () => is_in_order(calls, order, time),
+  )
 
   replays and keeps_order
 }
 
 const worth_a_thread = 1000
 
-fn is_in_order(calls: Rows, order: [Position]) -> Bool {
-  lists_each_call_once(calls, order) and reverses_nothing(calls, order)
+fn is_in_order(calls: Rows, order: [Position], time: Time) -> Bool {
+  lists_each_call_once(calls, order, time) and reverses_nothing(calls, order)
 }
 
-fn lists_each_call_once(calls: Rows, order: [Position]) -> Bool {
-  claim result == has_each_call_once(calls.all(), order, end_of_time)
+fn lists_each_call_once(calls: Rows, order: [Position], time: Time) -> Bool {
+  claim result == has_each_call_once(calls.all(), order, time)
 
   var is_seen = List.filled(calls.count(), false)
   for at, id in order {
@@ -37,7 +40,10 @@ fn lists_each_call_once(calls: Rows, order: [Position]) -> Bool {
   }
 
   for id in 0..calls.count() {
-    if not is_seen[id] and not calls.at(id).is_pending() { return false }
+    if is_seen[id] and time == end_of_time { continue }  // This saves reading the row.
+    row = calls.at(id)
+    is_right = if is_seen[id] { row.start <= time } else { row.is_pending() or row.end > time }
+    if not is_right { return false }
   }
 
   true

@@ -33,6 +33,14 @@ test "a pending call may be listed or left out, but can't happen before it start
   expect not accepts("b call r read; b return 1; a call r write 1", [1, 0])
 }
 
+test "in a prefix, a call that returns later is pending, and one that starts later is absent" {
+  calls =
+    history_of("a call r cas 0 1; b call r read; b return 1; a return false; a call r read").calls
+  expect is_valid(calls, [], 2) and not is_valid(calls, [], 3)
+  expect is_valid(calls, [0, 1], 3) and not is_valid(calls, [0, 1], 4)
+  expect not is_valid(calls, [0, 1, 2], 3)
+}
+
 test "a long ordering gets all three checks too" {
   calls = history_of("a call r read; a return 0;".repeat(worth_a_thread) + "a call r write 1").calls
   in_turn = List.filled_by(worth_a_thread, at => Position(at))

@@ -35,8 +35,8 @@ proof fn other_kinds_change_nothing(calls: [Call], order: [Position], object: u3
 }
 
 // The calls that are `done` got their answers, and the objects are as those left them.
-spec fn Model.follows(self, calls: [Call], done: [Position]) -> Bool {
-  explains_results(calls, done, end_of_time)
+spec fn Model.follows(self, calls: [Call], time: Time, done: [Position]) -> Bool {
+  explains_results(calls, done, time)
     and (every object: u32 {
       if object < @queues.size { @queues[object].values() == queue_after(calls, done, object) }
     })
@@ -69,6 +69,11 @@ spec fn Model.steps_to(self, next: Model, call: Call) -> Bool {
       and next.queues == @queues
       and identical(next.sets, @sets)
   }
+}
+
+// A call whose answer is wrong still takes effect, as if it were pending.
+spec fn confirmed(call: Call, is_right: Bool) -> Call {
+  if is_right { call } else { Call { ..call, reply: none } }
 }
 
 spec fn is_queue_step(before: [Int], call: Call, after: [Int]) -> Bool {
@@ -115,9 +120,10 @@ proof fn one_more(
   calls: [Call],
   done: [Position],
   position: Position,
+  time: Time,
 ) {
-  require before.follows(calls, done),
+  require before.follows(calls, time, done),
     position < calls.size,
-    before.steps_to(after, calls[position])
-  claim after.follows(calls, done + [position])
+    before.steps_to(after, calls[position].as_of(time))
+  claim after.follows(calls, time, done + [position])
 }
