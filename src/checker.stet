@@ -1,6 +1,6 @@
 // Decides whether a history is linearizable.
-import ./definition { is_ordering }
-import ./history { Time, end_of_time }
+import ./definition { is_linearizable, is_ordering }
+import ./history { Call, Time, end_of_time }
 import ./ordering
 import ./part { Index, Part }
 import ./prefix
@@ -18,26 +18,36 @@ pub type Verdict =
   | not_linearizable(Violation)
   | undecided(keys: List<Key>)
 
+// What the search of one key came to. If a violation is the shortest, it has an order for the
+// prefix that ends just before it.
+type Finding = passed(List<Position>) | failed(Violation, List<Position>) | undecided(Key)
+
 // The calls have to be those of a well-formed history, as the parser and the recorder make.
 pub fn check(calls: Rows, budget: Budget = none) -> Verdict {
-  claim if result is :linearizable(order) { is_ordering(calls.all(), order, end_of_time) }
+  claim is_justified(result, calls.all())
 
   may_hurry = calls.has_narrow_times()
-  verdict = combine(calls, separation.map_parts(calls, part => check_part(part, budget, may_hurry)))
-  if verdict is :linearizable(order) and not ordering.is_valid(calls, order) {
-    panic("the search found an ordering that isn't valid")
-  }
-
-  verdict
+  combine(calls, separation.map_parts(calls, part => check_part(part, budget, may_hurry)))
 }
 
-fn check_part(part: Part, budget: Budget, may_hurry: Bool) -> Verdict {
+pub spec fn is_justified(verdict: Verdict, calls: [Call]) -> Bool {
+  match verdict {
+    :linearizable(order) => is_ordering(calls, order, end_of_time)
+    :not_linearizable(violation) => every time: Time {
+      if violation.is_shortest and time < violation.end { is_linearizable(calls, time) }
+    }
+    :undecided(_) => true
+  }
+}
+
+fn check_part(part: Part, budget: Budget, may_hurry: Bool) -> Finding {
   key = separation.key_of(part.at(0))
   if may_hurry and searching.allows_quick(part.size, budget) {
     match quick.search(part) {
-      :order(order) => return :linearizable(part.to_positions(order))
-      :fault(fault) => {
-        return :not_linearizable(Violation { key, end: fault.end, is_shortest: true, fault })
+      :order(order) => return :passed(part.to_positions(order))
+      :fault(fault, order) => {
+        violation = Violation { key, end: fault.end, is_shortest: true, fault }
+        return :failed(violation, part.to_positions(order))
       }
       :nothing => {}
     }
@@ -46,34 +56,59 @@ fn check_part(part: Part, budget: Budget, may_hurry: Bool) -> Verdict {
   calls = part.list()
   var steps = searching.steps_for(calls.size, budget)
   match searching.search(calls, edit steps) {
-    :found(order) => :linearizable(order.map(index => part.position(index)))
+    :found(order) => :passed(order.map(index => part.position(index)))
     :impossible(suspect) => {
       failing = prefix.shortest_failing(calls, suspect, budget)
-      :not_linearizable(Violation { key, end: failing.end, is_shortest: failing.is_shortest })
+      violation = Violation { key, end: failing.end, is_shortest: failing.is_shortest() }
+      :failed(violation, (failing.cleared else []).map(index => part.position(index)))
     }
-    :out_of_budget => :undecided([key])
+    :out_of_budget => :undecided(key)
   }
 }
 
-// One part that fails settles the matter, even if others are undecided.
-fn combine(calls: Rows, take verdicts: List<Verdict>) -> Verdict {
+// One part that fails settles the matter, even if others are undecided. No order is taken on trust.
+fn combine(calls: Rows, take findings: List<Finding>) -> Verdict {
+  claim is_justified(result, calls.all())
+
   var orders = List<List<Position>>(), violations = List<Violation>(), undecided = List<Key>()
-  for verdict in take verdicts {
-    match take verdict {
-      :linearizable(order) => orders.push(order)
-      :not_linearizable(violation) => violations.push(violation)
-      :undecided(keys) => undecided.append(keys)
+  for finding in take findings {
+    match take finding {
+      :passed(order) => orders.push(order)
+      :failed(violation, order) => {
+        violations.push(violation)
+        orders.push(order)
+      }
+      :undecided(key) => undecided.push(key)
     }
   }
 
   if violations.min_by(violation => violation.end) is some(first) {
     is_shortest = undecided.is_empty() and violations.all(violation => violation.is_shortest)
+    if is_shortest and not clears_prefix(calls, orders, first.end - 1) {
+      panic("the search's ordering of the shorter prefix isn't valid")
+    }
+
     return :not_linearizable(Violation { ..first, is_shortest })
   }
 
-  if undecided.is_empty() {
-    :linearizable(separation.merge(orders, calls.count()))
-  } else {
-    :undecided(undecided)
+  if not undecided.is_empty() { return :undecided(undecided) }
+  order = separation.merge(orders, calls.count())
+  if not ordering.is_valid(calls, order) { panic("the search found an ordering that isn't valid") }
+  :linearizable(order)
+}
+
+// Takes an order for each key, of this prefix or a longer one.
+fn clears_prefix(calls: Rows, take orders: List<List<Position>>, end: Time) -> Bool {
+  claim every time: Time {
+    if result and time <= end { is_linearizable(calls.all(), time) }
+  } by {
+    if time <= end { definition.shorter_prefixes_pass(calls.all(), end, time) }
   }
+
+  started = Part.whole(calls).up_to(end).size
+  for edit order in orders {
+    order.truncate(order.find_where(position => position >= started) else order.size)
+  }
+
+  ordering.is_valid(calls, separation.merge(orders, started), end)
 }

@@ -52,7 +52,7 @@ pub fn check(calls: [Call]) -> Verdict {
       orders.push(order.map(at => positions[at]))
     } else {
       failing = prefix.shortest_failing(own, 0, none)
-      violations.push(Violation { key, end: failing.end, is_shortest: failing.is_shortest })
+      violations.push(Violation { key, end: failing.end, is_shortest: failing.is_shortest() })
     }
   }
 

@@ -2,9 +2,11 @@
 import ./history { Call, Time }
 import ./searching { Budget }
 
-// The prefix that ends with the return at `end` isn't linearizable. `is_shortest` is false if the
-// budget ran out before every shorter one was cleared.
-pub data Failing { end: Time, is_shortest: Bool }
+// The prefix that ends with the return at `end` isn't linearizable. `cleared` is an order for the
+// one that ends just before, unless the budget ran out on that.
+pub data Failing { end: Time, cleared: List<Size>? }
+
+pub fn Failing.is_shortest(self) -> Bool { @cleared is not none }
 
 // The history as it stood just after an event. Calls that were still running are pending.
 pub fn up_to(calls: [Call], end: Time) -> List<Call> {
@@ -19,7 +21,7 @@ pub fn shortest_failing(calls: [Call], suspect: Time, budget: Budget) -> Failing
   var ends = calls.filter_map(call => call.reply?.time)
   ends.sort()
 
-  var low = -1, high = ends.size - 1, is_low_cleared = true
+  var low = -1, high = ends.size - 1, cleared: List<Size>? = List<Size>()
   var probe = min(ends.partition_point(end => end < suspect), high - 1), stride = 1
   while high - low > 1 {
     if not low < probe < high { probe = (low + high) / 2 }
@@ -30,12 +32,12 @@ pub fn shortest_failing(calls: [Call], suspect: Time, budget: Budget) -> Failing
       probe -= stride
     } else {
       low = probe
-      is_low_cleared = outcome is :found(_)
+      cleared = if take outcome is :found(order) { order } else { none }
       probe += stride
     }
 
     stride = min(2 * stride, ends.size)
   }
 
-  Failing { end: ends[high], is_shortest: is_low_cleared }
+  Failing { end: ends[high], cleared }
 }

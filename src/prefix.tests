@@ -14,9 +14,9 @@ test "a call that returns after the end of a prefix is pending in it" {
 
 test "the answer doesn't depend on the suspect" {
   expect shortest_failing(calls_of(skipped_value), each(0..14), none)
-    == Failing { end: 8, is_shortest: true }
+    == Failing { end: 8, cleared: [0, 1, 2, 3] }
 }
 
 test "with no budget, the whole history is all that's known to fail" {
-  expect shortest_failing(calls_of(skipped_value), 8, 0) == Failing { end: 12, is_shortest: false }
+  expect shortest_failing(calls_of(skipped_value), 8, 0) == Failing { end: 12, cleared: none }
 }

@@ -16,7 +16,8 @@ import ./tail { Sampled }
 // The shortest prefix that fails ends at `end`. It has `calls` calls, and the tail fails too.
 pub data Fault { end: Time, calls: Size, tail: List<Sampled> }
 
-pub type Finding = order(List<Index>) | fault(Fault) | nothing
+// A fault comes with an order for the prefix that ends just before it.
+pub type Finding = order(List<Index>) | fault(Fault, List<Index>) | nothing
 
 // The part's times have to be narrow.
 pub fn search(part: Part, course: Course = Course {}) -> Finding {
@@ -27,7 +28,8 @@ pub fn search(part: Part, course: Course = Course {}) -> Finding {
     :register => search_register(part, course)
     :queue => match search_queue(part, course) {
       :handovers(handovers) => :order(interleaving.order_of(handovers, part.size))
-      :stuck(finding) => finding
+      :fault(fault, handovers) => :fault(fault, interleaving.order_of(handovers, fault.calls))
+      :nothing => :nothing
     }
   }
 }
@@ -36,27 +38,37 @@ fn search_register(part: Part, course: Course) -> Finding {
   race = quick_register.search(part, course)
   if race.is_finished() { return :order(race.moves.flatten()) }
 
-  state = quick_register.search(part, course.slowly(), race.last).well_before_end()
+  slow = quick_register.search(part, course.slowly(), race.last)
+  state = slow.well_before_end()
   start = if state.next == 0 { 0 } else { part.at(state.next - 1).start }
   end = first_stuck(start, time => {
     quick_register.search(part.up_to(time), course, state).is_finished()
   }) else return :nothing
 
-  fault_at(part, end, [], course)
+  fault = fault_at(part, end, [], course) else return :nothing
+  var moves = take race.moves
+  moves.extend(slow.moves_well_before_end())
+  moves.append(quick_register.search(part.up_to(end - 1), course, state).moves)
+  :fault(fault, moves.flatten())
 }
 
 // The order is made once the pairing has been dropped, so that the two aren't in memory together.
-type QueueFinding = handovers(List<Handover>) | stuck(Finding)
+type QueueFinding = handovers(List<Handover>) | fault(Fault, List<Handover>) | nothing
 
 fn search_queue(part: Part, course: Course) -> QueueFinding {
-  pairing = Pairing.of(part) else return :stuck(:nothing)
+  pairing = Pairing.of(part) else return :nothing
   queue = Search.new(part, pairing)
   race = queue.run(course)
   if race.is_finished() { return :handovers(queue.handovers(race)) }
 
-  rest = queue.rest_after(queue.run(course.slowly(), race.last).well_before_end())
-  end = first_stuck(rest.start, time => rest.can_reach(time, course)) else return :stuck(:nothing)
-  :stuck(fault_at(part, end, rest.values_up_to(end), course))
+  slow = queue.run(course.slowly(), race.last)
+  rest = queue.rest_after(slow.well_before_end())
+  end = first_stuck(rest.start, time => rest.moves_up_to(time, course) is not none)
+    else return :nothing
+  fault = fault_at(part, end, rest.values_up_to(end), course) else return :nothing
+  var moves = take race.moves
+  moves.extend(slow.moves_well_before_end())
+  :fault(fault, rest.handovers_up_to(end - 1, moves, course))
 }
 
 // Returns a time at which `can_reach` is false, though it's true just before. It gallops from
@@ -79,8 +91,7 @@ fn first_stuck(start: Time, can_reach: fn(Time) -> Bool) -> Time? {
   low + 1
 }
 
-fn fault_at(part: Part, end: Time, suspects: [Int], course: Course) -> Finding {
+fn fault_at(part: Part, end: Time, suspects: [Int], course: Course) -> Fault? {
   prefix = part.up_to(end)
-  found = tail.failing(prefix, suspects, course.margin) else return :nothing
-  :fault(Fault { end, calls: prefix.size, tail: found })
+  Fault { end, calls: prefix.size, tail: try tail.failing(prefix, suspects, course.margin) }
 }

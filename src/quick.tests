@@ -1,5 +1,6 @@
 import random { Rng }
 import ./history { Call, Kind }
+import ./ordering
 import ./original
 import ./prefix
 import ./rows { Rows }
@@ -33,9 +34,32 @@ test "whatever it finds is so, however short the legs are" (seed: u64, is_queue:
     course = Course { stretch: 1 + rng.below(30), margin: 1 + rng.below(20), lanes: 3 }
     expect match search(Part.whole(Rows.of(calls)), course) {
       :order(order) => original.is_valid(calls, order)
-      :fault(fault) => is_shortest_fault(fault, calls)
+      :fault(fault, order) =>
+        is_shortest_fault(fault, calls) and ordering.is_valid(Rows.of(calls), order, fault.end - 1)
       :nothing => true
     }
+  }
+}
+
+test "a fault's order explains the prefix before it, even with many calls running" (
+  seed: u64,
+  is_queue: Bool,
+) {
+  var rng = random.new(seed)
+  for _ in 0..10 {
+    shape = Shape {
+      kinds: [if is_queue { :queue } else { :register }],
+      calls: 1 + rng.below(80),
+      threads: 2 + rng.below(12),
+      values: if rng.chance(0.7) { none } else { 1 + rng.below(40) },
+      crash_chance: 0.04 * F64(rng.below(3)),
+      lie_chance: 0.05,
+    }
+
+    calls = Rows.of(simulated_history(edit rng, shape))
+    course = Course { stretch: 1 + rng.below(8), margin: 1 + rng.below(6), lanes: 3 }
+    :fault(fault, order) = search(Part.whole(calls), course) else continue
+    expect ordering.is_valid(calls, order, fault.end - 1)
   }
 }
 
@@ -48,7 +72,7 @@ test "it finds most faults" {
       margin: 20,
     }) {
       :order(_) => {}
-      :fault(_) => faults += 1
+      :fault(_, _) => faults += 1
       :nothing => missed += 1
     }
   }

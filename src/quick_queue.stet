@@ -7,7 +7,7 @@ import ./history { Time }
 import ./pairing { Handover, Pairing, nobody }
 import ./part { Index, Part }
 import ./relay { Course, Leg, Race }
-import ./rows { NarrowTime, Position, narrow_end_of_time }
+import ./rows { NarrowTime, narrow_end_of_time }
 
 // The pairs before `next` have been placed, apart from those that are `waiting`. Dequeues that
 // found the queue empty are placed in the order that they started, and so are pending ones. `clock`
@@ -307,25 +307,67 @@ pub fn Search.rest_after(self, take state: State) -> Rest {
   Rest { search: self, state, returning, start: Int(deadline) - 1 }
 }
 
-// Whether it finds an order for the prefix that ends at this time.
-pub fn Rest.can_reach(self, time: Time, course: Course) -> Bool {
-  positions = @positions_up_to(time)
+// The dequeues that finish an order for the prefix that ends at this time, if it finds one.
+pub fn Rest.moves_up_to(self, time: Time, course: Course) -> List<Handover>? {
+  indexes = @indexes_up_to(time)
+  positions = @search.part.to_positions(indexes)
   part = Part.of(@search.part.calls, positions).up_to(time)
   pairing = Pairing.of(part) else panic("the whole queue has no value twice")
-  Search.new(part, pairing).run(course, State { clock: @state.clock }).is_finished()
+  race = Search.new(part, pairing).run(course, State { clock: @state.clock })
+  if not race.is_finished() { return none }
+
+  race.moves.flatten().map(move => Handover {
+    dequeue: indexes[move.dequeue],
+    enqueue: if move.enqueue == nobody { nobody } else { indexes[move.enqueue] },
+  })
+}
+
+// Lists all the handovers of a prefix that can be reached. `earlier` are the moves that led here.
+pub fn Rest.handovers_up_to(
+  self,
+  time: Time,
+  take earlier: List<List<Handover>>,
+  course: Course,
+) -> List<Handover> {
+  part = @search.part
+  pairing = @search.pairing
+  moves = @moves_up_to(time, course) else panic("the prefix can be reached")
+  taken = Set.of(@search.spares[..@state.spares] + moves.map(move => move.enqueue))
+  started = part.up_to(time).size
+  var staying = @state.waiting.map(number => pairing.pairs[number].enqueue) + pairing.leftovers
+  for pair in pairing.pairs[@state.next..] {
+    if pair.enqueue < started { staying.push(pair.enqueue) }
+  }
+
+  staying.retain(index => index < started and part.at(index).end <= time and not taken.has(index))
+  staying.sort_by_int(index => index)
+
+  var handovers = List<Handover>()
+  handovers.reserve_exact(earlier.sum(leg => leg.size) + moves.size + staying.size)
+  for leg in take earlier { handovers.extend(leg) }
+
+  // A dequeue that was placed as finding the queue empty may have been used again, as a pending
+  // one.
+  reused = Set.of(moves.map(move => move.dequeue)).intersection(Set.of(@returning))
+  if not reused.is_empty() {
+    handovers.retain(move => move.enqueue != nobody or not reused.has(move.dequeue))
+  }
+
+  handovers.extend(moves)
+  for enqueue in staying { handovers.push(Handover { dequeue: nobody, enqueue }) }
+  handovers
 }
 
 // The values that are at the front of the queue, or that pending dequeues have taken from it.
 pub fn Rest.values_up_to(self, time: Time) -> List<Int> {
   part = @search.part
-  rows = @positions_up_to(time).map(position => part.calls.at(position))
-    + @search.spares[..@state.spares].map(index => part.at(index))
+  rows = (@indexes_up_to(time) + @search.spares[..@state.spares]).map(index => part.at(index))
   rows.filter(row => row.op.verb is :enqueue).map(row => row.first)
 }
 
 // Of the values that stay in the queue, this has only those that pending dequeues could get down
 // to, and the next. The others can go in behind them.
-fn Rest.positions_up_to(self, time: Time) -> List<Position> {
+fn Rest.indexes_up_to(self, time: Time) -> List<Index> {
   part = @search.part
   pairing = @search.pairing
   has_started = part.up_to(time).size
@@ -344,7 +386,7 @@ fn Rest.positions_up_to(self, time: Time) -> List<Position> {
   indexes.append(@search.first_to_enter(@state.next + later, needed))
   indexes.extend(first_to_end(part, pairing.leftovers, @state.spares + needed)[@state.spares..])
   indexes.retain(index => index != nobody)
-  indexes.sorted().map(index => part.position(index))
+  indexes.sorted()
 }
 
 // Returns enqueues of the pairs from `first` on, which include the `count` that returned first.

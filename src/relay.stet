@@ -27,6 +27,9 @@ const min_legs_per_lane = 4
 // A state from which it got through a whole leg, if there's one.
 pub fn Race.well_before_end<S: Copy, M>(self) -> S { @from[max(@from.size - 2, 0)] }
 
+// The moves that led to that state.
+pub fn Race.moves_well_before_end<S, M>(self) -> [List<M>] { @moves[..max(@from.size - 2, 0)] }
+
 // Short legs on one core, to see more exactly where a search gets stuck.
 pub fn Course.slowly(self) -> Course { Course { ..self, stretch: @margin, lanes: 1 } }
 
