@@ -1,5 +1,6 @@
 // Decides whether a history is linearizable.
 import ./definition { is_linearizable, is_ordering }
+import ./evidence
 import ./history { Call, Time, end_of_time }
 import ./ordering
 import ./part { Index, Part }
@@ -9,9 +10,15 @@ import ./rows { Position, Rows }
 import ./searching { Budget }
 import ./separation { Key }
 
-// The calls on `key` can't be ordered in the prefix that ends with the return at `end`. There's a
-// `fault` if that was shown by a few of a long history's calls.
-pub data Violation { key: Key, end: Time, is_shortest: Bool, fault: Fault? = none }
+// The calls on `key` can't be ordered in the prefix that ends with the return at `end`. The general
+// search found that out from the `evidence`. There's a `fault` if that's a long history's tail.
+pub data Violation {
+  key: Key,
+  end: Time,
+  is_shortest: Bool,
+  evidence: Rows = Rows.new(),
+  fault: Fault? = none,
+}
 
 pub type Verdict =
   | linearizable(order: List<Position>)  // positions in the history's calls
@@ -33,9 +40,14 @@ pub fn check(calls: Rows, budget: Budget = none) -> Verdict {
 pub spec fn is_justified(verdict: Verdict, calls: [Call]) -> Bool {
   match verdict {
     :linearizable(order) => is_ordering(calls, order, end_of_time)
-    :not_linearizable(violation) => every time: Time {
-      if violation.is_shortest and time < violation.end { is_linearizable(calls, time) }
-    }
+    :not_linearizable(violation) => evidence.stands_for(
+      violation.evidence.all(),
+      calls,
+      violation.end,
+    )
+      and every time: Time {
+        if violation.is_shortest and time < violation.end { is_linearizable(calls, time) }
+      }
     :undecided(_) => true
   }
 }
@@ -46,7 +58,8 @@ fn check_part(part: Part, budget: Budget, may_hurry: Bool) -> Finding {
     match quick.search(part) {
       :order(order) => return :passed(part.to_positions(order))
       :fault(fault, order) => {
-        violation = Violation { key, end: fault.end, is_shortest: true, fault }
+        tail = Rows.of(fault.tail.map(sampled => sampled.call))
+        violation = Violation { key, end: fault.end, is_shortest: true, evidence: tail, fault }
         return :failed(violation, part.to_positions(order))
       }
       :nothing => {}
@@ -59,14 +72,21 @@ fn check_part(part: Part, budget: Budget, may_hurry: Bool) -> Finding {
     :found(order) => :passed(order.map(index => part.position(index)))
     :impossible(suspect) => {
       failing = prefix.shortest_failing(calls, suspect, budget)
-      violation = Violation { key, end: failing.end, is_shortest: failing.is_shortest() }
+      violation = Violation {
+        key,
+        end: failing.end,
+        is_shortest: failing.is_shortest(),
+        evidence: Rows.of(prefix.up_to(calls, failing.end)),
+      }
+
       :failed(violation, (failing.cleared else []).map(index => part.position(index)))
     }
     :out_of_budget => :undecided(key)
   }
 }
 
-// One part that fails settles the matter, even if others are undecided. No order is taken on trust.
+// One part that fails settles the matter, even if others are undecided. Each finding is checked
+// here.
 fn combine(calls: Rows, take findings: List<Finding>) -> Verdict {
   claim is_justified(result, calls.all())
 
@@ -83,6 +103,10 @@ fn combine(calls: Rows, take findings: List<Finding>) -> Verdict {
   }
 
   if violations.min_by(violation => violation.end) is some(first) {
+    if not evidence.is_fair(first.evidence, calls, first.end) {
+      panic("the search left out a call that could explain the fault")
+    }
+
     is_shortest = undecided.is_empty() and violations.all(violation => violation.is_shortest)
     if is_shortest and not clears_prefix(calls, orders, first.end - 1) {
       panic("the search's ordering of the shorter prefix isn't valid")

@@ -34,7 +34,11 @@ test "it agrees with trying every order, on several objects" (seed: u64, kinds: 
 }
 
 fn without_fault(take verdict: Verdict) -> Verdict {
-  if edit verdict is :not_linearizable(violation) { violation.fault = none }
+  if edit verdict is :not_linearizable(violation) {
+    violation.fault = none
+    violation.evidence = Rows.new()
+  }
+
   verdict
 }
 
@@ -71,7 +75,7 @@ const busy_register =
 
 test "running out of budget is undecided, unless another key fails" {
   expect verdict_on(busy_register, 3) == :undecided([Key { object: 0, element: none }])
-  expect verdict_on("{busy_register}; a call s remove 1; a return true", 3)
+  expect without_fault(verdict_on("{busy_register}; a call s remove 1; a return true", 3))
     == :not_linearizable(Violation {
       key: Key { object: 1, element: 1 },
       end: 8,

@@ -32,7 +32,7 @@ pub fn Call.end(self) -> Time { @reply?.time else end_of_time }
 pub fn Call.is_pending(self) -> Bool { @reply is none }
 
 // The call as it stood just after an event.
-pub spec fn Call.as_of(self, time: Time) -> Call {
+pub fn Call.as_of(self, time: Time) -> Call {
   if @reply is some(reply) and reply.time > time { Call { ..self, reply: none } } else { self }
 }
 

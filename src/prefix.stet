@@ -11,7 +11,7 @@ pub fn Failing.is_shortest(self) -> Bool { @cleared is not none }
 // The history as it stood just after an event. Calls that were still running are pending.
 pub fn up_to(calls: [Call], end: Time) -> List<Call> {
   started = calls[..calls.partition_point(call => call.start <= end)]
-  started.map(call => if call.end() <= end { call } else { Call { ..call, reply: none } })
+  started.map(call => call.as_of(end))
 }
 
 // Takes one key's calls, which aren't linearizable. Only a return can spoil a history, and nothing

@@ -5,11 +5,11 @@
 // handled some value. What remains of a linearizable history is linearizable, so a tail that fails
 // is proof.
 import parallel
-import splitmix
 import ./history { Call }
 import ./part { Index, Part }
 import ./rows { Op, Row }
 import ./searching
+import ./value_set { ValueSet }
 
 // `changers` counts the part's earlier calls that weren't mere observers, in the tail or not.
 pub data Sampled { call: Call, index: Index, changers: Size }
@@ -38,22 +38,22 @@ const chunk_size = 1 << 15
 
 // Returns the calls from `first` on, and all of the others that handled their values.
 fn closed_tail(part: Part, first: Size, suspects: [Int]) -> List<Sampled>? {
-  var values = Values.new()
+  var values = ValueSet.new()
   for value in suspects { values.add(value) }
-  for index in first..part.size { values.add_those_of(part.at(index)) }
+  for index in first..part.size { add_values_of(part.at(index), edit values) }
   last = last_to_return(part)
-  if last is some(index) { values.add_those_of(part.at(index)) }
+  if last is some(index) { add_values_of(part.at(index), edit values) }
 
   // A chain of swaps is followed back a little way first, so that one scan is usually enough.
   for index in reverse max(first - 4 * (part.size - first), 0)..first {
-    if values.concerns(part.at(index)) { values.add_those_of(part.at(index)) }
+    if handles_any(part.at(index), values) { add_values_of(part.at(index), edit values) }
   }
 
   for _ in 0..max_scans {
     tail = scan(part, values, index => index >= first or index == last)
-    known = values.exact.size
-    for sampled in tail { values.add_those_of(part.at(sampled.index)) }
-    if values.exact.size == known { return tail }
+    known = values.count()
+    for sampled in tail { add_values_of(part.at(sampled.index), edit values) }
+    if values.count() == known { return tail }
   }
 
   none
@@ -68,12 +68,12 @@ fn last_to_return(part: Part) -> Size? {
   none
 }
 
-fn scan(part: Part, values: Values, is_recent: pure fn(Size) -> Bool) -> List<Sampled> {
+fn scan(part: Part, values: ValueSet, is_recent: pure fn(Size) -> Bool) -> List<Sampled> {
   chunks = parallel.filled_by(part.size.ceil_div(chunk_size), chunk => {
     var found = List<Sampled>(), changers = 0
     for index in chunk * chunk_size..min((chunk + 1) * chunk_size, part.size) {
       row = part.at(index)
-      if values.concerns(row)
+      if handles_any(row, values)
           or row.op is :dequeuing
           or (is_recent(index) and row.op is :found_empty) {
         found.push(Sampled { call: row.call(), index: Index(index), changers })
@@ -97,22 +97,6 @@ fn scan(part: Part, values: Values, is_recent: pure fn(Size) -> Bool) -> List<Sa
   tail
 }
 
-// `maybe` has a flag set at each value's hash, which quickly rules out most others.
-type Values { exact: Set<Int> = Set(), maybe: List<Bool> }
-
-const hash_bits = 15
-
-fn Values.new() -> Values { Values { maybe: List.filled(1 << hash_bits, false) } }
-
-inline fn hash_of(value: Int) -> Size {
-  Int((u64.wrap(value) *% splitmix.increment) >> (64 - hash_bits))
-}
-
-fn Values.add(edit self, value: Int) {
-  @exact.add(value)
-  @maybe[hash_of(value)] = true
-}
-
 // How many of a row's two numbers are values that it handled.
 table handled(op: Op) -> Int {
   :swapping or :swapped => 2
@@ -122,17 +106,17 @@ table handled(op: Op) -> Int {
 
 const handled_by: List<Int> = Op.all.map(op => handled(op))
 
-fn Values.add_those_of(edit self, row: Row) {
-  if handled(row.op) > 0 { @add(row.first) }
-  if handled(row.op) > 1 { @add(row.second) }
+fn add_values_of(row: Row, edit values: ValueSet) {
+  if handled(row.op) > 0 { values.add(row.first) }
+  if handled(row.op) > 1 { values.add(row.second) }
 }
 
-inline fn Values.concerns(self, row: Row) -> Bool {
+inline fn handles_any(row: Row, values: ValueSet) -> Bool {
   count = handled_by[Int(row.op)]
-  if not ((@maybe[hash_of(row.first)] & (count > 0))
-      | (@maybe[hash_of(row.second)] & (count > 1))) {
+  if not ((values.may_have(row.first) & (count > 0))
+      | (values.may_have(row.second) & (count > 1))) {
     return false
   }
 
-  @exact.has(row.first) or (count > 1 and @exact.has(row.second))
+  values.has(row.first) or (count > 1 and values.has(row.second))
 }
