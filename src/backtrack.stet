@@ -43,6 +43,9 @@ data Frame<M> { move: M, choice: u32, is_last: Bool }
 // Each visit to a state costs a step, and one more for each open call. So the budget bounds the
 // memory for dead ends as well as the time.
 pub fn solve<P: Puzzle>(edit puzzle: P, edit budget: Int) -> Outcome<P.Move> {
+  claim if result is :impossible(_) { budget >= 0 }
+  claim if result is :out_of_budget { budget < 0 }
+
   var path = List<Frame<P.Move>>(), moves = List<P.Move>(), key = List<u32>()
   var dead_ends = StateSet.new()
   var choice: u32 = 0, forks = 0, reached: Time = 0

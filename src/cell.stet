@@ -31,6 +31,8 @@ type Cell {
 
 // Returns an order for the calls on one cell, as positions in `calls`.
 pub fn search(calls: [Call], edit budget: Int) -> Outcome<Size> {
+  claim if result is :impossible(_) { budget >= min(old budget, 0) }
+
   var positions = List<Size>(), effects = List<Effect<Int>>()
   for position, call in calls {
     effect = effect_of(call)

@@ -9,6 +9,7 @@ import ./quick { Fault }
 import ./rows { Position, Rows }
 import ./searching { Budget }
 import ./separation { Key }
+import ./tail
 
 // The calls on `key` can't be ordered in the prefix that ends with the return at `end`. The general
 // search found that out from the `evidence`. There's a `fault` if that's a long history's tail.
@@ -25,9 +26,12 @@ pub type Verdict =
   | not_linearizable(Violation)
   | undecided(keys: List<Key>)
 
-// What the search of one key came to. If a violation is the shortest, it has an order for the
-// prefix that ends just before it.
-type Finding = passed(List<Position>) | failed(Violation, List<Position>) | undecided(Key)
+// What the search of one key came to.
+type Finding = passed(List<Position>) | failed(Failure) | undecided(Key)
+
+// If the violation is the shortest, `order` is for the prefix that ends just before it.
+type Failure { violation: Violation, order: List<Position> }
+  claim searching.refutes(@violation.evidence.all())
 
 // The calls have to be those of a well-formed history, as the parser and the recorder make.
 pub fn check(calls: Rows, budget: Budget = none) -> Verdict {
@@ -40,16 +44,18 @@ pub fn check(calls: Rows, budget: Budget = none) -> Verdict {
 pub spec fn is_justified(verdict: Verdict, calls: [Call]) -> Bool {
   match verdict {
     :linearizable(order) => is_ordering(calls, order, end_of_time)
-    :not_linearizable(violation) => evidence.stands_for(
-      violation.evidence.all(),
-      calls,
-      violation.end,
-    )
-      and every time: Time {
-        if violation.is_shortest and time < violation.end { is_linearizable(calls, time) }
-      }
+    :not_linearizable(violation) => {
+      sample = violation.evidence.all()
+      searching.refutes(sample)
+        and evidence.stands_for(sample, calls, violation.end)
+        and (not violation.is_shortest or passes_before(calls, violation.end))
+    }
     :undecided(_) => true
   }
+}
+
+pub spec fn passes_before(calls: [Call], end: Time) -> Bool {
+  every time: Time { time >= end or is_linearizable(calls, time) }
 }
 
 fn check_part(part: Part, budget: Budget, may_hurry: Bool) -> Finding {
@@ -58,9 +64,9 @@ fn check_part(part: Part, budget: Budget, may_hurry: Bool) -> Finding {
     match quick.search(part) {
       :order(order) => return :passed(part.to_positions(order))
       :fault(fault, order) => {
-        tail = Rows.of(fault.tail.map(sampled => sampled.call))
-        violation = Violation { key, end: fault.end, is_shortest: true, evidence: tail, fault }
-        return :failed(violation, part.to_positions(order))
+        refuted = Rows.of(tail.calls_in(fault.tail))
+        violation = Violation { key, end: fault.end, is_shortest: true, evidence: refuted, fault }
+        return :failed(Failure { violation, order: part.to_positions(order) })
       }
       :nothing => {}
     }
@@ -76,10 +82,11 @@ fn check_part(part: Part, budget: Budget, may_hurry: Bool) -> Finding {
         key,
         end: failing.end,
         is_shortest: failing.is_shortest(),
-        evidence: Rows.of(prefix.up_to(calls, failing.end)),
+        evidence: failing.refuted,
       }
 
-      :failed(violation, (failing.cleared else []).map(index => part.position(index)))
+      order = (failing.cleared else []).map(index => part.position(index))
+      :failed(Failure { violation, order })
     }
     :out_of_budget => :undecided(key)
   }
@@ -92,9 +99,11 @@ fn combine(calls: Rows, take findings: List<Finding>) -> Verdict {
 
   var orders = List<List<Position>>(), violations = List<Violation>(), undecided = List<Key>()
   for finding in take findings {
+    invariant every violation in violations { searching.refutes(violation.evidence.all()) }
+
     match take finding {
       :passed(order) => orders.push(order)
-      :failed(violation, order) => {
+      :failed(Failure { violation, order }) => {
         violations.push(violation)
         orders.push(order)
       }
@@ -103,12 +112,19 @@ fn combine(calls: Rows, take findings: List<Finding>) -> Verdict {
   }
 
   if violations.min_by(violation => violation.end) is some(first) {
-    if not evidence.is_fair(first.evidence, calls, first.end) {
+    is_shortest = undecided.is_empty() and violations.all(violation => violation.is_shortest)
+    order = merge_before(first.end, calls, orders)
+    (is_fair, is_cleared) = ordering.both(
+      calls.count(),
+      () => evidence.is_fair(first.evidence, calls, first.end),
+      () => not is_shortest or clears_before(first.end, calls, order),
+    )
+
+    if not is_fair {
       panic("the search left out a call that could explain the fault")
     }
 
-    is_shortest = undecided.is_empty() and violations.all(violation => violation.is_shortest)
-    if is_shortest and not clears_prefix(calls, orders, first.end - 1) {
+    if not is_cleared {
       panic("the search's ordering of the shorter prefix isn't valid")
     }
 
@@ -121,18 +137,26 @@ fn combine(calls: Rows, take findings: List<Finding>) -> Verdict {
   :linearizable(order)
 }
 
-// Takes an order for each key, of this prefix or a longer one.
-fn clears_prefix(calls: Rows, take orders: List<List<Position>>, end: Time) -> Bool {
-  claim every time: Time {
-    if result and time <= end { is_linearizable(calls.all(), time) }
-  } by {
-    if time <= end { definition.shorter_prefixes_pass(calls.all(), end, time) }
-  }
-
-  started = Part.whole(calls).up_to(end).size
+// Takes an order for each key, of the prefix that ends just before `end`, or of a longer one.
+fn merge_before(end: Time, calls: Rows, take orders: List<List<Position>>) -> List<Position> {
+  started = Part.whole(calls).up_to(end - 1).size
   for edit order in orders {
     order.truncate(order.find_where(position => position >= started) else order.size)
   }
 
-  ordering.is_valid(calls, separation.merge(orders, started), end)
+  separation.merge(orders, started)
+}
+
+fn clears_before(end: Time, calls: Rows, order: [Position]) -> Bool {
+  claim if result { passes_before(calls.all(), end) }
+
+  last = end - 1
+  if not ordering.is_valid(calls, order, last) { return false }
+  prove every time: Time {
+    if time <= last { is_linearizable(calls.all(), time) }
+  } by {
+    definition.shorter_prefixes_pass(calls.all(), last, time)
+  }
+
+  true
 }

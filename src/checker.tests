@@ -108,6 +108,10 @@ test "times and values that don't fit in 32 bits change nothing" (seed: u64, kin
   expect without_fault(check(Rows.of(calls))) == original.check(calls)
 }
 
+fn clears_prefix(calls: Rows, orders: List<List<Position>>, last: Time) -> Bool {
+  clears_before(last + 1, calls, merge_before(last + 1, calls, orders))
+}
+
 test "a prefix is only cleared if every key's order explains it" {
   calls = history_of("{busy_register}; a call s add 1; a return true; a call r read").calls
   expect clears_prefix(calls, [[1, 0, 2, 4], [3]], 8)

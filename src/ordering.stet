@@ -10,16 +10,14 @@ import ./rows { Position, Rows }
 pub fn is_valid(calls: Rows, order: [Position], time: Time = end_of_time) -> Bool {
   claim if result { is_ordering(calls.all(), order, time) }
 
-  if order.size < worth_a_thread {
-    return is_in_order(calls, order, time) and model.replays(calls, order, time)
-  }
-
-  (replays, keeps_order) = parallel.both_complete(
-    () => model.replays(calls, order, time),
-    () => is_in_order(calls, order, time),
-  )
-
+  (replays, keeps_order) =
+    both(order.size, () => model.replays(calls, order, time), () => is_in_order(calls, order, time))
   replays and keeps_order
+}
+
+// Makes two tests of this many calls, side by side if that's quicker.
+pub fn both(calls: Size, first: pure fn() -> Bool, second: pure fn() -> Bool) -> (Bool, Bool) {
+  if calls < worth_a_thread { (first(), second()) } else { parallel.both_complete(first, second) }
 }
 
 const worth_a_thread = 1000

@@ -13,10 +13,14 @@ test "a call that returns after the end of a prefix is pending in it" {
 }
 
 test "the answer doesn't depend on the suspect" {
-  expect shortest_failing(calls_of(skipped_value), each(0..14), none)
-    == Failing { end: 8, cleared: [0, 1, 2, 3] }
+  expect shortest_failing(calls_of(skipped_value), each(0..14), none) == Failing {
+    end: 8,
+    refuted: Rows.of(up_to(calls_of(skipped_value), 8)),
+    cleared: [0, 1, 2, 3],
+  }
 }
 
 test "with no budget, the whole history is all that's known to fail" {
-  expect shortest_failing(calls_of(skipped_value), 8, 0) == Failing { end: 12, cleared: none }
+  expect shortest_failing(calls_of(skipped_value), 8, 0)
+    == Failing { end: 12, refuted: Rows.of(calls_of(skipped_value)), cleared: none }
 }

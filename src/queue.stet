@@ -40,6 +40,8 @@ type Queue {
 
 // Returns an order for the calls on one queue, as positions in `calls`.
 pub fn search(calls: [Call], edit budget: Int) -> Outcome<Size> {
+  claim if result is :impossible(_) { budget >= min(old budget, 0) }
+
   var numbers = Map<Int, Value>(), dequeues = List<Size>(), taken = List<Taken>()
   for position, call in calls {
     if call.request is not :dequeue { continue }

@@ -21,6 +21,8 @@ pub type Finding = order(List<Index>) | fault(Fault, List<Index>) | nothing
 
 // The part's times have to be narrow.
 pub fn search(part: Part, course: Course = Course {}) -> Finding {
+  claim if result is :fault(fault, _) { searching.refutes(tail.calls_in(fault.tail)) }
+
   match part.at(0).op.verb.kind {
     :set => {
       :order(quick_set.search(part, searching.steps_per_call * part.size) else return :nothing)

@@ -219,8 +219,16 @@ pub fn Rows.filled(count: Size, row: Row) -> Rows {
 }
 
 pub fn Rows.of(calls: [Call]) -> Rows {
+  claim result.all() == calls
+
   var rows = Rows {}
-  for call in calls { rows.push(Row.of(call)) }
+  for at, call in calls {
+    invariant rows.count() == at
+      and every earlier in 0..at { rows.at(earlier).call() == calls[earlier] }
+
+    rows.push(Row.of(call))
+  }
+
   rows
 }
 

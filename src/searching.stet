@@ -23,6 +23,27 @@ pub fn allows_quick(calls: Size, budget: Budget) -> Bool {
 
 // The general search, which takes any calls that all have the same key.
 pub fn search(calls: [Call], edit steps: Int) -> Outcome<Size> {
+  claim if result is :impossible(_) { refutes(calls) }
+
+  (outcome, left) = search_within(calls, steps)
+  steps = left
+  outcome
+}
+
+// The general search says that these calls are impossible. That it's right is only tested.
+pub spec fn refutes(calls: [Call]) -> Bool {
+  any steps: Int {
+    search_within(calls, steps) returns _ and search_within(calls, steps).0 is :impossible(_)
+  }
+}
+
+// Also returns the steps that are left.
+fn search_within(calls: [Call], steps: Int) -> (Outcome<Size>, Int) {
+  // A search that has used more steps than it was given never says "impossible".
+  claim if result.0 is :impossible(_) { result.1 >= min(steps, 0) }
+
+  var left = steps
   is_queue = calls.first() is some(call) and call.request.kind() is :queue
-  if is_queue { queue.search(calls, edit steps) } else { cell.search(calls, edit steps) }
+  outcome = if is_queue { queue.search(calls, edit left) } else { cell.search(calls, edit left) }
+  (outcome, left)
 }

@@ -3,7 +3,7 @@
 // As in excerpt.stet, calls are only left out in groups that no other call can depend on: each cas
 // that failed and each dequeue that found nothing, by itself, and then all of the calls that
 // handled some value. What remains of a linearizable history is linearizable, so a tail that fails
-// is proof.
+// is proof. evidence.stet checks that, and has the argument.
 import parallel
 import ./history { Call }
 import ./part { Index, Part }
@@ -14,14 +14,18 @@ import ./value_set { ValueSet }
 // `changers` counts the part's earlier calls that weren't mere observers, in the tail or not.
 pub data Sampled { call: Call, index: Index, changers: Size }
 
+pub fn calls_in(tail: [Sampled]) -> List<Call> { tail.map(sampled => sampled.call) }
+
 // Returns calls that fail by themselves, if it finds any in a small share of the part. `suspects`
 // are values that may matter though no recent call has handled them.
 pub fn failing(part: Part, suspects: [Int], first_size: Size = 256) -> List<Sampled>? {
+  claim if result is some(found) { searching.refutes(calls_in(found)) }
+
   var size = first_size
   loop {
     tail = try closed_tail(part, max(part.size - size, 0), suspects)
     var steps = steps_per_call * tail.size
-    match searching.search(tail.map(sampled => sampled.call), edit steps) {
+    match searching.search(calls_in(tail), edit steps) {
       :impossible(_) => return tail
       :out_of_budget => return none
       :found(_) => if size >= min(part.size, max_size) { return none }
