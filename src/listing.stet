@@ -2,6 +2,7 @@
 // is put together from ready-made parts, with no branch on what sort of call it is.
 import cores
 import io
+import ./digits { put_number }
 import ./rows { History, Op, Position, Row }
 
 const lines_per_page = 8192
@@ -119,42 +120,4 @@ inline fn put_call(row: Row, edit line: [u8], from: Size) -> Size {
 inline fn put(label: Label, edit line: [u8], from: Size) -> Size {
   line[from..from + label_size].copy_from(label.bytes)
   from + label.size
-}
-
-const eight_digits = 100_000_000
-const zeros: u64 = 0x3030_3030_3030_3030
-
-inline fn put_number(number: Int, edit line: [u8], from: Size) -> Size {
-  if not 0 <= number < eight_digits { return from + put_large_number(number, edit line[from..]) }
-  digits = digits_of(u32(number))
-  skipped = (digits | (1 << 56)).trailing_zeros() / 8
-  line.store_le64(from, (digits | zeros) >> (8 * skipped))
-  from + 8 - skipped
-}
-
-type NumberSize = Int where 0 <= it <= 20
-
-fn put_large_number(number: Int, edit line: [u8]) -> NumberSize {
-  line[0] = '-'
-  var at = Int(number < 0)
-  high = (number / eight_digits).abs()
-  low = (number % eight_digits).abs()
-  if high == 0 { return put_number(low, edit line, at) }
-  at = put_number(high, edit line, at)
-  line.store_le64(at, digits_of(u32(low)) | zeros)
-  at + 8
-}
-
-// A number's digits, one in each byte, with the first in the lowest.
-const four_digits: List<u32> = List.filled_by(10_000, number => {
-  u32(
-    (number / 1000)
-      | ((number / 100 % 10) << 8)
-      | ((number / 10 % 10) << 16)
-      | ((number % 10) << 24)
-  )
-})
-
-inline fn digits_of(number: u32) -> u64 {
-  u64(four_digits[number / 10_000]) | (u64(four_digits[number % 10_000]) << 32)
 }
