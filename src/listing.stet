@@ -2,18 +2,41 @@
 // is put together from ready-made parts, with no branch on what sort of call it is.
 import cores
 import io
-import ./digits { put_number }
+import ./digits { extends, put_number }
+import ./history { Call }
 import ./rows { History, Op, Position, Row }
 
 const lines_per_page = 8192
+
+// What an ordering's lines have to say.
+spec fn lines_for(history: History, order: [Position]) -> [u8] {
+  last = order.last() else return []
+  call = history.calls.all().get(last) else return []
+  lines_for(history, order[..order.size - 1]) + opening_for(history, call) + words_for(call)
+}
+
+spec fn opening_for(history: History, call: Call) -> [u8] {
+  thread = history.threads.get(call.thread) else return []
+  object = history.objects.get(call.object) else return []
+  "line {call.start}: {thread} {object} "
+}
+
+spec fn words_for(call: Call) -> [u8] {
+  reply = call.reply else return "{call.request} (never returned)\n"
+  "{call.request} -> {reply.answer}\n"
+}
 
 // A label's bytes are all copied, and whatever comes next overwrites the excess.
 data Label { bytes: [u8; label_size], size: u8 where it <= label_size }
 
 const label_size = 32
 
+spec fn Label.text(self) -> [u8] { @bytes[..@size] }
+
 // It's none if the text is too long.
 fn Label.of(text: Str) -> Label? {
+  claim if result is some(label) { label.text() == text }
+
   if text.size > label_size { return none }
   var bytes = [u8(0); label_size]
   bytes[..text.size].copy_from(text)
@@ -43,9 +66,26 @@ pub fn print(history: History, order: [Position]) {
 }
 
 // This fails as soon as any output is lost, where a bare write would carry on.
-fn write(page: [u8]) { io.with_stdout(add => add(page)) }
+fn write(page: [u8]) {
+  claim if succeeds { io.printed() == page }
+
+  io.with_stdout(add => add(page))
+}
+
+spec fn Wording.is_for(self, history: History) -> Bool {
+  @threads.size == history.threads.size
+    and @objects.size == history.objects.size
+    and (every at, label in @threads {
+      label is none or label?.text() == ": {history.threads[at]} ".bytes
+    })
+    and (every at, label in @objects {
+      label is none or label?.text() == "{history.objects[at]} ".bytes
+    })
+}
 
 fn Wording.of(history: History) -> Wording {
+  claim result.is_for(history)
+
   Wording {
     threads: history.threads.map(name => Label.of(": {name} ")),
     objects: history.objects.map(name => Label.of("{name} ")),
@@ -77,15 +117,17 @@ const usual_line = 48
 const line_room = 256
 
 simd fn Wording.page(self, history: History, order: [Position]) -> List<u8> {
+  proved require @is_for(history)
+  claim result == lines_for(history, order)
+
   var page = List.filled(order.size * usual_line + line_room, u8(0)), size = 0
-  for position in order {
+  for at, position in order {
+    invariant 0 <= size <= page.size and page[..size] == lines_for(history, order[..at])
+
     row = history.calls.at(position)
     if page.size - size < line_room { page.grow_by(page.size / 4 + line_room, 0) }
     if @threads[row.thread] is some(thread) and @objects[row.object] is some(object) {
-      edit line = page[size..size + line_room]
-      line[..8].copy_from("line    ")
-      start = put(object, edit line, put(thread, edit line, put_number(row.start, edit line, 5)))
-      size += put_call(row, edit line, start)
+      size += put_line(row, thread, object, edit page[size..size + line_room])
     } else {
       size = put_long_line(history, position, edit page, size)
     }
@@ -97,6 +139,10 @@ simd fn Wording.page(self, history: History, order: [Position]) -> List<u8> {
 
 // Each of these writes at `from`, and returns where what it wrote ends.
 fn put_long_line(history: History, position: Position, edit page: List<u8>, from: Size) -> Size {
+  proved require position < history.calls.count(), from <= page.size
+  spec call = history.calls.all()[position]
+  claim extends(old page, from, opening_for(history, call) + words_for(call), page, result)
+
   row = history.calls.at(position)
   start = "line {row.start}: {history.threads[row.thread]} {history.objects[row.object]} "
   page.grow_to(from + start.size + line_room, 0)
@@ -104,8 +150,20 @@ fn put_long_line(history: History, position: Position, edit page: List<u8>, from
   put_call(row, edit page, from + start.size)
 }
 
+inline fn put_line(row: Row, thread: Label, object: Label, edit line: [u8]) -> Size {
+  claim result <= line.size
+    and line[..result] == "line {row.start}" + thread.text() + object.text() + words_for(row.call())
+
+  line[..8].copy_from("line    ")
+  start = put(object, edit line, put(thread, edit line, put_number(row.start, edit line, 5)))
+  put_call(row, edit line, start)
+}
+
 inline fn put_call(row: Row, edit line: [u8], from: Size) -> Size {
+  claim extends(old line, from, words_for(row.call()), line, result)
+
   phrase = phrases[Int(row.op)]
+  proof phrase_is_right(row)
   var at = put(phrase.head, edit line, from)
   after_number = put_number(row.first, edit line, at)
   at = if phrase.has_number { after_number } else { at }
@@ -117,7 +175,20 @@ inline fn put_call(row: Row, edit line: [u8], from: Size) -> Size {
   put(phrase.tail, edit line, at)
 }
 
+proof fn phrase_is_right(row: Row) {
+  spec phrase = phrases[Int(row.op)]
+  claim words_for(row.call())
+      == phrase.head.text()
+        + (if phrase.has_number { signed_decimal(row.first) } else { [] })
+        + (if phrase.has_second { [' '] + signed_decimal(row.second) } else { [] })
+        + phrase.tail.text() by {
+    cases row.op
+  }
+}
+
 inline fn put(label: Label, edit line: [u8], from: Size) -> Size {
+  claim extends(old line, from, label.text(), line, result)
+
   line[from..from + label_size].copy_from(label.bytes)
   from + label.size
 }

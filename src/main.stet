@@ -3,8 +3,11 @@ import cli
 import io
 import system
 import ./checker { Verdict }
+import ./definition
 import ./examples { Example }
+import ./history { end_of_time }
 import ./history_file { BadLine }
+import ./listing
 import ./reading
 import ./recorder { ThreadCount, Workload }
 import ./report
@@ -38,6 +41,11 @@ Options is cli.Cli {
 
 Stress is cli.Cli
 
+// Whatever the command, an ordering is only printed with the history that it explains.
+claim before listing.print(recorded, order) {
+  definition.is_ordering(recorded.calls.all(), order, end_of_time)
+}
+
 const trouble_code: u8 = 2
 
 table exit_code(verdict: Verdict) -> u8 {
@@ -47,6 +55,11 @@ table exit_code(verdict: Verdict) -> u8 {
 }
 
 fn print_verdict(recorded: History, verdict: Verdict, conclusion: Str, options: Options) -> u8 {
+  proved require checker.is_justified(verdict, recorded.calls.all())
+  claim if succeeds and result == 0 {
+    definition.is_linearizable(recorded.calls.all(), end_of_time)
+  }
+
   if not options.quiet { report.print_evidence(recorded, verdict, options.budget) }
   io.with_stdout(add => add("{conclusion}\n"))
   exit_code(verdict)

@@ -6,7 +6,12 @@ import ./searching { Budget }
 import ./recorder { Workload }
 import ./rows { History, Rows }
 
-pub data Round { number: Size, history: History, verdict: Verdict }
+pub type Round {
+  pub readonly number: Size,
+  pub readonly history: History,
+  pub readonly verdict: Verdict,
+}
+  claim checker.is_justified(@verdict, @history.calls.all())
 
 // `reported` is the round that failed, or else the first undecided one, or else the last. The
 // counts are over all the rounds that ran.
