@@ -18,8 +18,47 @@ pub type Parser {
 pub fn Parser.new(expected_calls: Size = 0) -> Parser { Parser { calls: Rows.new(expected_calls) } }
 
 pub fn Parser.add_line(edit self, line: [u8]) {
+  claim if succeeds {
+    @line == old @line + 1 and @records(event.parse(line), old self)
+  }
+
   @line += 1
   @add_event(line) catch problem { fail BadLine { line: @line, problem } }
+}
+
+// A call adds just that call, and a return completes just the one that its thread is in.
+spec fn Parser.records(self, happened: event.Event, before: Parser) -> Bool {
+  (calls, earlier) = (@calls.all(), before.calls.all())
+  match happened {
+    :blank => identical(self, Parser { ..before, line: @line })
+    :call(thread, object, request) => calls.last() is some(call)
+      and calls == earlier + [Call { ..call, request, start: @line, reply: none }]
+      and @running.entry_list().get(call.thread)?.key == thread
+      and @kinds.entry_list().get(call.object)?.key == object
+      and before.call_of(thread) is none
+      and @call_of(thread) is some(position)
+      and position == earlier.size
+      and @keeps_others(thread, before)
+    :reply(thread, word) => before.call_of(thread) is some(position)
+      and earlier.get(position) is some(call)
+      and (some(event.parse_answer(call.request, word)) catch _ { none }) is some(answer)
+      and calls
+        == earlier.with_item_at(position, Call { ..call, reply: Reply { time: @line, answer } })
+      and @call_of(thread) is none
+      and @keeps_others(thread, before)
+  }
+}
+
+spec fn Parser.call_of(self, thread: [u8]) -> Size? { @running.get(thread) else none }
+
+// Every name keeps its number, and every other thread stays in its call.
+spec fn Parser.keeps_others(self, thread: [u8], before: Parser) -> Bool {
+  before.kinds.entry_list().is_prefix_of(@kinds.entry_list())
+    and every number, entry in before.running.entry_list() {
+      @running.entry_list().get(number) is some(now)
+        and now.key == entry.key
+        and (entry.key == thread or now.value == entry.value)
+    }
 }
 
 pub fn Parser.finish(take self) -> History {
