@@ -1,12 +1,15 @@
 // Puts a verdict into words. The last line always has the verdict itself.
 import ./checker { Verdict, Violation }
+import ./definition
+import ./evidence
 import ./excerpt
+import ./exhaustive
 import ./history { Call }
 import ./listing
 import ./searching { Budget }
 import ./separation { Key }
 import ./part { Part }
-import ./rows { History }
+import ./rows { History, Rows }
 import ./stress { Summary }
 import ./timeline
 
@@ -75,9 +78,27 @@ fn excerpt_for(history: History, violation: Violation, budget: Budget) -> (Size,
   (calls.size, excerpt.of(calls, end, budget))
 }
 
+fn checked_excerpt(history: History, violation: Violation, budget: Budget) -> (Size, List<Call>) {
+  claim evidence.stands_for(result.1, history.calls.all(), violation.end)
+
+  // A fault that shows in a few calls is real, whether or not the general search is right.
+  claim result.1.size > 8 or not definition.is_linearizable(history.calls.all(), violation.end)
+
+  (count, kept) = excerpt_for(history, violation, budget)
+  if not evidence.is_fair(Rows.of(kept), history.calls, violation.end) {
+    panic("the excerpt leaves out a call that could explain the fault")
+  }
+
+  if kept.size <= exhaustive.max_calls and not exhaustive.refutes(kept) {
+    panic("the search missed an ordering of the excerpt")
+  }
+
+  (count, kept)
+}
+
 fn describe(history: History, violation: Violation, budget: Budget) -> Text {
   end = violation.end
-  (count, kept) = excerpt_for(history, violation, budget)
+  (count, kept) = checked_excerpt(history, violation, budget)
   drawn = latest(kept)
 
   var text = "No order explains lines 1 to {end}. "
