@@ -3,8 +3,10 @@
 // its dequeue. It doesn't matter here how the calls were picked.
 part proofs/evidence
 
+import parallel
 import ./definition { is_linearizable }
 import ./history { Call, Time, end_of_time }
+import ./part { Part }
 import ./rows { Position, Row, Rows }
 import ./value_set { ValueSet }
 
@@ -22,6 +24,15 @@ pub fn is_fair(sample: Rows, calls: Rows, time: Time) -> Bool {
   if sample.count() == 0 { return false }
   topic = Topic.of(sample)
   positions = topic.locate(sample, calls, time) else return false
+  is_safe = parallel.filled_by(calls.count() / chunk_size + 1, chunk => {
+    topic.may_drop_others(positions, calls, chunk, time)
+  })
+
+  if is_safe.has(false) { return false }
+  prove every other in 0..calls.count() {
+    is_safe[other / chunk_size] and topic.accounts_for(other, positions, calls.all(), time)
+  }
+
   proof leaving_out_is_fair(Selection {
     calls: calls.all(),
     time,
@@ -30,8 +41,10 @@ pub fn is_fair(sample: Rows, calls: Rows, time: Time) -> Bool {
     topic,
   })
 
-  positions.size > 0
+  true
 }
+
+const chunk_size = 1 << 15
 
 // The values, or set elements, that a sample is about. A cas that failed may depend on any write at
 // all, so with one of those it's about every value.
@@ -80,38 +93,48 @@ inline fn Topic.is_far_from(self, row: Row, time: Time) -> Bool {
   row.end < time and not @has(value)
 }
 
-// Returns where the sample's calls are, if each may be kept and each of the others dropped.
+// Returns where the sample's calls are, if each of them may be kept.
 fn Topic.locate(self, sample: Rows, calls: Rows, time: Time) -> List<Position>? {
   claim if result is some(positions) {
-    Selection { calls: calls.all(), time, sample: sample.all(), positions, topic: self }.is_fair()
+    positions.size == sample.count() and @keeps_fairly(sample.all(), positions, calls.all(), time)
   }
 
-  var positions = List<Position>()
-  for position in 0..calls.count() {
-    invariant positions.size <= sample.count() and is_rising(positions)
-    invariant every index, kept in positions {
-      index <= kept < position
-        and sample.all()[index] == calls.all()[kept].as_of(time)
-        and @may_keep(sample.all()[index])
+  var positions = List<Position>(), previous = -1
+  for index in 0..sample.count() {
+    invariant positions.size == index <= previous + 1
+      and every kept in positions { kept <= previous }
+    invariant @keeps_fairly(sample.all(), positions, calls.all(), time)
+
+    call = sample.at(index).call()
+    position = Part.whole(calls).up_to(call.start).size - 1
+    if position <= previous
+        or call != calls.at(position).call().as_of(time)
+        or not @may_keep(call) {
+      return none
     }
 
-    invariant every other in 0..position {
-      definition.is_listed(positions, other)
-        or calls.all()[other].start > time
-        or @may_drop(calls.all()[other].as_of(time))
+    positions.push(Position(position))
+    previous = position
+  }
+
+  positions
+}
+
+fn Topic.may_drop_others(self, kept: [Position], calls: Rows, chunk: Size, time: Time) -> Bool {
+  claim every other in 0..calls.count() {
+    if result and other / chunk_size == chunk { @accounts_for(other, kept, calls.all(), time) }
+  }
+
+  for position in chunk * chunk_size..min((chunk + 1) * chunk_size, calls.count()) {
+    invariant every other in chunk * chunk_size..position {
+      @accounts_for(other, kept, calls.all(), time)
     }
 
     row = calls.at(position)
-    if positions.size < sample.count() and sample.at(positions.size).start == row.start {
-      call = row.call().as_of(time)
-      if sample.at(positions.size).call() != call or not @may_keep(call) { return none }
-      positions.push(Position(position))
-    } else if not (row.start > time
-        or @is_far_from(row, time)
-        or @may_drop(row.call().as_of(time))) {
-      return none
-    }
+    if row.start > time or @is_far_from(row, time) or @may_drop(row.call().as_of(time)) { continue }
+    next = kept.get(kept.partition_point(other => other < position)) else return false
+    if next != position { return false }
   }
 
-  if positions.size == sample.count() { positions } else { none }
+  true
 }

@@ -23,17 +23,33 @@ spec fn is_rising(positions: [Position]) -> Bool {
 
 spec fn Selection.is_fair(self) -> Bool {
   @positions.size == @sample.size
-    and is_rising(@positions)
-    and (every index, kept in @positions {
-      index <= kept < @calls.size
-        and @sample[index] == @calls[kept].as_of(@time)
-        and @topic.may_keep(@sample[index])
-    })
-    and every other in 0..@calls.size {
-      is_listed(@positions, other)
-        or @calls[other].start > @time
-        or @topic.may_drop(@calls[other].as_of(@time))
-    }
+    and @topic.keeps_fairly(@sample, @positions, @calls, @time)
+    and every other in 0..@calls.size { @topic.accounts_for(other, @positions, @calls, @time) }
+}
+
+spec fn Topic.keeps_fairly(
+  self,
+  sample: [Call],
+  kept: [Position],
+  calls: [Call],
+  time: definition.Value,
+) -> Bool {
+  kept.size <= sample.size and is_rising(kept) and every index, position in kept {
+    index <= position < calls.size
+      and sample[index] == calls[position].as_of(time)
+      and @may_keep(sample[index])
+  }
+}
+
+spec fn Topic.accounts_for(
+  self,
+  position: Int,
+  kept: [Position],
+  calls: [Call],
+  time: definition.Value,
+) -> Bool {
+  call = calls.get(position) else return true
+  is_listed(kept, position) or call.start > time or @may_drop(call.as_of(time))
 }
 
 // A pending call is left out too if it met a value that it wouldn't meet in the sample.
