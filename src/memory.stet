@@ -72,7 +72,7 @@ pub fn stall() { _ = nap_ended.core_local().wait() }
 pub type Cpu {
   rng: Rng,
   bank: Size,
-  chance: F64,
+  log_of_no_stall: F64,
   until_stall: Size,
   first: Time = end_of_time,
   last: Time = 0,
@@ -81,33 +81,34 @@ pub type Cpu {
 // `chance` is that of stalling at each tick.
 pub fn Cpu.new(seed: u64, bank: Size, chance: F64) -> Cpu {
   var rng = random.new(seed)
-  until_stall = ticks_between_stalls(edit rng, chance)
-  Cpu { rng, bank, chance, until_stall }
+  log_of_no_stall = (1.0 - chance).ln()
+  until_stall = ticks_between_stalls(edit rng, log_of_no_stall)
+  Cpu { rng, bank, log_of_no_stall, until_stall }
 }
 
 // This is the same as drawing at every tick.
-fn ticks_between_stalls(edit rng: Rng, chance: F64) -> Size {
-  ((1.0 - rng.float()).ln() / (1.0 - chance).ln()).floor().to_int() else panic("it's finite")
+fn ticks_between_stalls(edit rng: Rng, log_of_no_stall: F64) -> Size {
+  ((1.0 - rng.float()).ln() / log_of_no_stall).floor().to_int() else panic("it's finite")
 }
 
-pub fn Cpu.load(edit self, address: Int) -> Int {
+pub inline fn Cpu.load(edit self, address: Int) -> Int {
   @tick()
   @note(Banks.load(@bank, address))
 }
 
-pub fn Cpu.store(edit self, address: Int, value: Int) {
+pub inline fn Cpu.store(edit self, address: Int, value: Int) {
   @tick()
   @note(Banks.store(@bank, address, value))
 }
 
 // Compare and swap.
-pub fn Cpu.swap_if(edit self, address: Int, expected: Int, new: Int) -> Bool {
+pub inline fn Cpu.swap_if(edit self, address: Int, expected: Int, new: Int) -> Bool {
   @tick()
   @note(Banks.swap_if(@bank, address, expected, new))
 }
 
 // Returns the value from before.
-pub fn Cpu.increment(edit self, address: Int) -> Int {
+pub inline fn Cpu.increment(edit self, address: Int) -> Int {
   @tick()
   @note(Banks.increment(@bank, address))
 }
@@ -121,7 +122,7 @@ fn Cpu.stall_on_the_clock(edit self) {
   @note(Timed { value: (), time: Banks.now(@bank) })
   stall()
   @note(Timed { value: (), time: Banks.now(@bank) })
-  @until_stall = ticks_between_stalls(edit @rng, @chance)
+  @until_stall = ticks_between_stalls(edit @rng, @log_of_no_stall)
 }
 
 inline fn Cpu.note<T: Plain>(edit self, access: Timed<T>) -> T {
