@@ -20,11 +20,13 @@ pub proof fn shorter_prefixes_pass(calls: [Call], time: Time, earlier: Time) {
   } by {
     count = order.find_where(position => calls[position].start > earlier) else order.size
     beginning_explains_results(calls, order, count, time, earlier)
+
+    // Every call that had returned comes before the first that hadn't started.
     prove is_ordering(calls, order[..count], earlier)
   }
 }
 
-pub proof fn beginning_explains_results(
+proof fn beginning_explains_results(
   calls: [Call],
   order: [Position],
   count: Int,

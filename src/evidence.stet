@@ -103,7 +103,6 @@ fn Topic.locate(self, sample: Rows, calls: Rows, time: Time) -> List<Position>? 
   for index in 0..sample.count() {
     invariant positions.size == index <= previous + 1
       and every kept in positions { kept <= previous }
-    invariant @keeps_fairly(sample.all(), positions, calls.all(), time)
 
     call = sample.at(index).call()
     position = Part.whole(calls).up_to(call.start).size - 1
@@ -126,10 +125,6 @@ fn Topic.may_drop_others(self, kept: [Position], calls: Rows, chunk: Size, time:
   }
 
   for position in chunk * chunk_size..min((chunk + 1) * chunk_size, calls.count()) {
-    invariant every other in chunk * chunk_size..position {
-      @accounts_for(other, kept, calls.all(), time)
-    }
-
     row = calls.at(position)
     if row.start > time or @is_far_from(row, time) or @may_drop(row.call().as_of(time)) { continue }
     next = kept.get(kept.partition_point(other => other < position)) else return false

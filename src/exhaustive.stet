@@ -46,10 +46,7 @@ fn may_go_next(calls: [Call], begun: [Position], next: Position) -> Bool {
   call = calls[next]
   if begun.has(next) { return false }
   for at, other in calls {
-    if other.end() < call.start and at != next and not begun.has(Position(at)) {
-      proof overtaking_is_final(calls, begun, next, Position(at))
-      return false
-    }
+    if other.end() < call.start and at != next and not begun.has(Position(at)) { return false }
   }
 
   reply = call.reply else return true

@@ -178,12 +178,10 @@ inline fn put_call(row: Row, edit line: [u8], from: Size) -> Size {
 proof fn phrase_is_right(row: Row) {
   spec phrase = phrases[Int(row.op)]
   claim words_for(row.call())
-      == phrase.head.text()
-        + (if phrase.has_number { signed_decimal(row.first) } else { [] })
-        + (if phrase.has_second { [' '] + signed_decimal(row.second) } else { [] })
-        + phrase.tail.text() by {
-    cases row.op
-  }
+    == phrase.head.text()
+      + (if phrase.has_number { signed_decimal(row.first) } else { [] })
+      + (if phrase.has_second { [' '] + signed_decimal(row.second) } else { [] })
+      + phrase.tail.text()
 }
 
 inline fn put(label: Label, edit line: [u8], from: Size) -> Size {

@@ -36,14 +36,12 @@ fn replays_kind(kind: Kind, calls: Rows, order: [Position], time: Time) -> Bool 
 
   var model = Model.new(calls.object_count), own = [Position(0); batch_size], from: Size = 0
   while from < order.size {
-    invariant from <= order.size
     invariant model.follows(calls.all(), time, of_kind(kind, calls.all(), order[..from]))
 
     to = min(from + batch_size, order.size)
     count = pick_kind(kind, calls, order[from..to], edit own)
     spec done = of_kind(kind, calls.all(), order[..from])
     if not model.replays(kind, calls, proof_only(done), own[..count], time) { return false }
-    prove order[..to] == order[..from] + order[from..to]
     from = to
   }
 
@@ -111,10 +109,7 @@ inline fn Model.all_right(
     invariant @follows(calls.all(), time, done + order[..at])
 
     row = calls.at(position)
-    spec before = self
     if kind_of(row) != kind or not @apply(kind, row, time) { return false }
-    proof one_more(before, self, calls.all(), done + order[..at], position, time)
-    prove done + order[..at + 1] == done + order[..at] + [position]
   }
 
   true

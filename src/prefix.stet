@@ -28,8 +28,6 @@ pub fn shortest_failing(calls: [Call], suspect: Time, budget: Budget) -> Failing
   var probe = min(ends.partition_point(end => end < suspect), high - 1), stride = 1
   var refuted: Rows? = none
   while high - low > 1 {
-    invariant if refuted is some(rows) { searching.refutes(rows.all()) }
-
     if not low < probe < high { probe = (low + high) / 2 }
     var steps = searching.steps_for(calls.size, budget)
     trial = up_to(calls, ends[probe])

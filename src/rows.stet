@@ -222,12 +222,7 @@ pub fn Rows.of(calls: [Call]) -> Rows {
   claim result.all() == calls
 
   var rows = Rows {}
-  for at, call in calls {
-    invariant rows.count() == at
-      and every earlier in 0..at { rows.at(earlier).call() == calls[earlier] }
-
-    rows.push(Row.of(call))
-  }
+  for call in calls { rows.push(Row.of(call)) }
 
   rows
 }

@@ -40,28 +40,6 @@ proof fn halves_join(number: Small, high: u32, low: u32) {
 
   spec word = u64(high) | (u64(low) << 32)
   claim are_digits(word) and text_of(word) == padded(number)
-
-  prove every at in 0..4 {
-    byte_of(word, at) == byte_of(high, at) and byte_of(word, at + 4) == byte_of(low, at)
-  } by bits
-
-  bytes_are_digits(number / 10_000, high)
-  bytes_are_digits(number % 10_000, low)
-  prove padded(number) == last_digits(number / 10_000, 4) + last_digits(number % 10_000, 4) by {
-    unfold last_digits(number, 8) 5
-    unfold last_digits(number % 10_000, 4) 5
-  }
-}
-
-proof fn bytes_are_digits(number: Int, word: u32) {
-  require 0 <= number < 10_000, word == spread(number)
-  claim every at in 0..4 { byte_of(word, at) < 10 }
-  claim last_digits(number, 4) == text_of(word)[..4] by { unfold last_digits(number, 4) 5 }
-
-  prove byte_of(word, 0) == number / 1000
-  prove byte_of(word, 1) == number / 100 % 10
-  prove byte_of(word, 2) == number / 10 % 10
-  prove byte_of(word, 3) == number % 10
 }
 
 proof fn skipping_zeros(word: u64, skipped: Int) {
@@ -82,8 +60,6 @@ proof fn decimal_has_no_zeros(number: Small, skipped: Int) {
   require has_zeros(padded(number), skipped)
   claim decimal(number) == padded(number)[skipped..]
 
-  prove 10.power(8) == eight_digits
-
   zeros_pad_decimal(number, 8)
 }
 
@@ -103,8 +79,6 @@ proof fn decimal_splits(high: Int, low: Small) {
   require high > 0
   claim decimal(high * eight_digits + low) == decimal(high) + padded(low)
 
-  prove 10.power(8) == eight_digits
-
   digits_follow(high, low, 8)
 }
 
@@ -113,9 +87,5 @@ proof fn digits_follow(high: Int, low: Int, count: Int) {
   decreases count
   claim decimal(high * 10.power(count) + low) == decimal(high) + last_digits(low, count)
 
-  if count > 0 {
-    digits_follow(high, low / 10, count - 1)
-    prove high * 10.power(count) == 10 * (high * 10.power(count - 1))
-      and high * 10.power(count - 1) > 0
-  }
+  if count > 0 { digits_follow(high, low / 10, count - 1) }
 }

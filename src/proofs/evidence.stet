@@ -95,6 +95,8 @@ proof fn leaving_out_is_fair(selection: Selection) {
   } by {
     thinning_keeps_order(selection, order)
     thinning_keeps_results(selection, order)
+
+    // This is the sample's ordering.
     prove is_ordering(selection.sample, selection.thinned(order), end_of_time)
   }
 }
@@ -153,7 +155,6 @@ proof fn thinning_keeps_results(selection: Selection, order: [Position]) {
         oldest_comes_first(selection.topic, queue_after(selection.calls, earlier, call.object))
         thinning_keeps_register(selection, earlier)
         thinning_keeps_set(selection, earlier)
-        cases call.request
       }
     }
   }
@@ -206,8 +207,6 @@ proof fn oldest_comes_first(topic: Topic, values: [definition.Value]) {
         topic.among(values[1..])
       }
   }
-
-  prove values.size == 0 or values == [values[0]] + values[1..]
 }
 
 proof fn thinning_keeps_register(selection: Selection, order: [Position]) {
@@ -219,10 +218,7 @@ proof fn thinning_keeps_register(selection: Selection, order: [Position]) {
     register_after(selection.sample, selection.thinned(order), object) == held
   }
 
-  if order.size > 0 {
-    last_is_kept_or_dropped(selection, order)
-    thinning_keeps_register(selection, order[..order.size - 1])
-  }
+  if order.size > 0 { thinning_keeps_register(selection, order[..order.size - 1]) }
 }
 
 proof fn thinning_keeps_set(selection: Selection, order: [Position]) {

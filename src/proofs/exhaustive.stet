@@ -27,26 +27,8 @@ proof fn no_way_on(calls: [Call], begun: [Position]) {
   }
 }
 
-proof fn overtaking_is_final(
-  calls: [Call],
-  begun: [Position],
-  next: Position,
-  overtaken: Position,
-) {
-  require definition.precedes(calls, overtaken, next), overtaken != next, not begun.has(overtaken)
-  claim is_dead_end(calls, begun + [next])
-}
-
 proof fn a_wrong_answer_is_final(calls: [Call], begun: [Position], next: Position) {
   require next < calls.size
   claim definition.may_follow(calls, begun, calls[next], end_of_time)
     or is_dead_end(calls, begun + [next])
-
-  prove every order: List<Position> {
-    if (begun + [next]).is_prefix_of(order) and is_ordering(calls, order, end_of_time) {
-      definition.explains_results(calls, begun + [next], end_of_time)
-    }
-  } by {
-    definition.beginning_explains_results(calls, order, begun.size + 1, end_of_time, end_of_time)
-  }
 }

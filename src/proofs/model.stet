@@ -113,17 +113,3 @@ spec fn is_set_step(before: Sets, call: Call, after: Sets) -> Bool {
       }
     }
 }
-
-proof fn one_more(
-  before: Model,
-  after: Model,
-  calls: [Call],
-  done: [Position],
-  position: Position,
-  time: Time,
-) {
-  require before.follows(calls, time, done),
-    position < calls.size,
-    before.steps_to(after, calls[position].as_of(time))
-  claim after.follows(calls, time, done + [position])
-}
