@@ -47,10 +47,18 @@ pub spec fn is_justified(verdict: Verdict, calls: [Call]) -> Bool {
     :not_linearizable(violation) => {
       sample = violation.evidence.all()
       searching.refutes(sample)
+        and (every call in sample { is_on(violation.key, call) })
         and evidence.stands_for(sample, calls, violation.end)
         and (not violation.is_shortest or passes_before(calls, violation.end))
     }
     :undecided(_) => true
+  }
+}
+
+spec fn is_on(key: Key, call: Call) -> Bool {
+  call.object == key.object and match call.request {
+    :add(element) | :remove(element) | :contains(element) => key.element == element
+    else => key.element is none
   }
 }
 
@@ -120,6 +128,7 @@ fn combine(calls: Rows, take findings: List<Finding>) -> Verdict {
       () => not is_shortest or clears_before(first.end, calls, order),
     )
 
+    if not first.has_one_key() { panic("the search was given calls on another key") }
     if not is_fair {
       panic("the search left out a call that could explain the fault")
     }
@@ -135,6 +144,18 @@ fn combine(calls: Rows, take findings: List<Finding>) -> Verdict {
   order = separation.merge(orders, calls.count())
   if not ordering.is_valid(calls, order) { panic("the search found an ordering that isn't valid") }
   :linearizable(order)
+}
+
+fn Violation.has_one_key(self) -> Bool {
+  claim if result {
+    every call in @evidence.all() { is_on(@key, call) }
+  }
+
+  for at in 0..@evidence.count() {
+    if separation.key_of(@evidence.at(at)) != @key { return false }
+  }
+
+  true
 }
 
 // Takes an order for each key, of the prefix that ends just before `end`, or of a longer one.
