@@ -30,7 +30,8 @@
 - The budget is for each search of one queue, register or set element. A step is one look at a call
   that could go next. The default is 100 million steps, and 100 more for each of that key's calls.
 - The quick searches don't count against the budget. They have limits of their own, in proportion
-  to the calls, and a `--budget` below the default turns them off.
+  to the calls, and a `--budget` below the default turns them off. Nor do the checks of a verdict,
+  which run whatever the budget.
 - Where several orderings or timelines would do, `--budget` may change which is shown, but the
   number of cores never does.
 - A history can have up to 2^32 calls.

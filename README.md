@@ -73,15 +73,15 @@ that it can't order, and the general search has to refute that from its last cal
 Reading and printing use all cores too, and `stress` records many rounds at once.
 
 `slow/night.sh` times these runs. Each has 2 million calls, and writes its full output to a file.
-On four cores they took about:
+On four cores, whose speed varies by up to twice from day to day, they took about:
 
 | Run | Passing | With a fault near the end |
 |-|-|-|
-| `check`, a queue | 70 ms, 75 MB | 45 ms, 70 MB |
-| `check`, a register | 70 ms, 65 MB | 45 ms, 60 MB |
-| `check`, a set of 1,000 elements | 60 ms, 70 MB | 30 ms, 60 MB |
-| `check`, five objects, with some calls that never return | 100 ms, 80 MB | |
-| `stress`, 8 threads and 100 rounds | 75 to 150 ms, 50 to 60 MB | |
+| `check`, a queue | 155 ms, 75 MB | 140 ms, 70 MB |
+| `check`, a register | 155 ms, 65 MB | 140 ms, 65 MB |
+| `check`, a set of 1,000 elements | 125 ms, 70 MB | 105 ms, 65 MB |
+| `check`, five objects, with some calls that never return | 200 ms, 80 MB | |
+| `stress`, 8 threads and 100 rounds | 120 to 210 ms, 50 to 60 MB | |
 
 Values beyond 32 bits take about five times as long. A queue that's given a value twice needs the
 general search, which takes ten times as long or more, and so does a register's fault that rests on
@@ -91,17 +91,51 @@ short, both help.
 
 ## What's proved, and what isn't
 
-- **Checked on every run, by a check that's proved:** an ordering has every completed call exactly
-  once, and never reverses calls that didn't overlap. It's also proved that the checker returns no
-  ordering that breaks those rules. If the search ever found one, the program would panic. Both
-  rules are about the calls as they're stored, and storing them is only tested.
-- **Checked on every run:** replaying the ordering one call at a time gives the recorded results.
-- **Only tested,** against a plain search of every order on thousands of small random histories:
-  that "not linearizable" is right, that the prefix is the shortest, that the calls picked for the
-  timeline still fail, and that a small budget gives "undecided" and never a wrong verdict.
-- **Only tested,** against plain versions on random inputs: that the quick searches give the general
-  one's orderings and prefixes, and that reading, replaying and printing orderings are right.
-- **Only tested,** on examples: recording and timelines. The scripts in test/ catch each faulty
-  example on real threads, and check histories of up to 2 million calls.
+src/definition.stet says what an ordering is, and the claims are in its terms. The searches aren't
+proved. What they find goes through checks that are, and if one of those ever failed, the program
+would panic, with exit code 101, in place of giving a verdict.
+
+**Checked on every run, by checks that are proved** (`is_justified` in src/checker.stet):
+
+- An ordering has every completed call exactly once, never reverses calls that didn't overlap, and
+  gets the recorded results when its calls are made one at a time.
+- Unless the verdict says "or earlier", every prefix that's shorter than the failing one has an
+  ordering.
+- "Not linearizable" rests on calls to the queue, register or element that's named, which the
+  general search found impossible without overspending its steps. No call that was left out could
+  excuse them: if they have no ordering, nor has the prefix, or any longer one. That the general
+  search is right about them is only tested, except as follows.
+
+**Checked whenever a timeline is printed,** so not with `-q`, also by checks that are proved:
+
+- If the calls that "the fault shows in" have no ordering, nor has the prefix.
+- If there are 8 of them or fewer, every order of them is tried, so the prefix really fails whether
+  or not the general search is right. That's most of the faults in the example queues and register,
+  and about half of the set's.
+
+**Proved, with no check:**
+
+- Each page of an ordering spells out just its calls, in order, with their lines, names, arguments
+  and results.
+- When a line is read by itself, a call adds just that call, and a return completes just the one
+  that its thread is in. Splitting it into words and numbers is only tested. And most lines go
+  through a faster reader, which is only tested against that one.
+- A call that's stored comes back unchanged. That a stored row's two ways of saying "pending" agree
+  is checked as it goes in, and it's proved that no row gets in otherwise.
+
+**Only tested:**
+
+- Against a plain search of every order, on thousands of small random histories: that the general
+  search is right when it says "impossible", that a small budget gives "undecided" and never a wrong
+  verdict, and that the checks let right answers through. No proof says that a history is ever
+  decided.
+- Against plain versions, on random inputs: that the quick searches give the general one's orderings
+  and prefixes, and reading in pieces.
+- By test/audit.sh, which holds the built program's orderings against the text that it read, with
+  none of its code: all from the first byte read to the last printed, such as that pages are written
+  in turn.
+- On examples: recording, drawing timelines, which round `stress` reports, and the verdict's wording
+  and exit code. The scripts in test/ catch each faulty example on real threads, even in short runs,
+  and check histories of up to 2 million calls.
 
 A stress run that passes is evidence about the interleavings that happened, and not about all.
