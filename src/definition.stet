@@ -19,6 +19,8 @@ pub proof fn shorter_prefixes_pass(calls: [Call], time: Time, earlier: Time) {
     if is_ordering(calls, order, time) { is_linearizable(calls, earlier) }
   } by {
     count = order.find_where(position => calls[position].start > earlier) else order.size
+
+    // A call's answer depends only on the calls before it.
     beginning_explains_results(calls, order, count, time, earlier)
 
     // Every call that had returned comes before the first that hadn't started.
