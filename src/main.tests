@@ -117,6 +117,26 @@ test "a prefix that may not be the shortest says so" with scenarios {
   })
 }
 
+test "a call isn't called impossible just for ending a prefix that fails" with scenarios {
+  // The read is at fault. The cas is right to fail, since the register never holds 4.
+  input = "ann call r cas 4 5\nbo call r read\nbo return 5\nann return false\n"
+  with_tool(() => {
+    expected = """
+      No order explains lines 1 to 4. The budget ran out on whether a shorter prefix fails.
+      They have 2 calls on r:
+
+        lines  thread  call              time →
+        1-4    ann     cas 4 5 -> false  ├─────┤
+        2-3    bo      read -> 5           ├─┤
+
+      not linearizable: r misbehaved at line 4 or earlier
+
+      """
+    expect run_command("check --budget 0", input: input)
+      == CommandResult { exit_code: 1, stdout: expected }
+  })
+}
+
 test "each listed example passes or fails as its summary says" with scenarios {
   with_tool(() => {
     listing = run_command("examples").stdout
