@@ -1,6 +1,7 @@
 import random
 import ./history { Kind }
-import ./samples { Shape, simulated_history }
+import ./plain
+import ./samples { Shape, simulated_history, small_history }
 
 test "every fault's excerpt passes its checks, whatever the budget" (seed: u64, kinds: [Kind; 2]) {
   var rng = random.new(seed)
@@ -19,5 +20,23 @@ test "every fault's excerpt passes its checks, whatever the budget" (seed: u64, 
     :not_linearizable(violation) = checker.check(history.calls, budget) else continue
     (count, kept) = checked_excerpt(history, violation, budget)
     expect kept.size <= count and latest(kept).any(call => call.end() == violation.end)
+  }
+}
+
+test "a call is only marked impossible if all was well until it returned" (seed: u64, kind: Kind) {
+  var rng = random.new(seed)
+  for _ in 0..20 {
+    calls = small_history(edit rng, [kind])
+    threads = List.filled_by((calls.map(call => call.thread).max() else 0) + 1, at => "t{at}")
+    history = History { threads, objects: ["x"], calls: Rows.of(calls) }
+    budget: Budget = if rng.chance(0.2) { none } else { rng.below(30) }
+    :not_linearizable(violation) = checker.check(history.calls, budget) else continue
+    marked = describe(history, violation, budget).lines().filter(row => row.ends_with("impossible"))
+    if budget is none { expect marked.size == 1 }
+    for row in marked {
+      (lines, _) = row.trim().cut(' ')
+      end = lines.cut('-').1?.to_int() else panic("a marked call has returned")
+      expect plain.is_linearizable_at(calls, end - 1) and not plain.is_linearizable_at(calls, end)
+    }
   }
 }
