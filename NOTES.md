@@ -36,7 +36,8 @@
   number of cores never does.
 - A history can have up to 2^32 calls.
 - A key that fails makes the history fail, even if other keys are undecided. The verdict then says
-  "or earlier", as it does if the budget runs out while the prefix is being shortened.
+  "or earlier", as it does if the budget runs out while the prefix is being shortened. Then the
+  timeline marks no call as impossible, and the fault may lie before the calls that it draws.
 - A timeline has only the failing key's calls, less those that are shown not to matter, and at most
   12 of them. The line above it says how many were left out.
 - `stress` stops at the first round that fails. It reports and saves that round, or else the first

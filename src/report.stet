@@ -116,10 +116,13 @@ fn describe(history: History, violation: Violation, budget: Budget) -> Text {
   }
 
   if drawn.size < kept.size { text.add(", of which {drawn.size} are drawn") }
-  text + ":\n\n{timeline.draw(drawn, history.threads, end)}\n"
+
+  // If a shorter prefix might fail, there may be nothing wrong with the call that ends this one.
+  blamed = if violation.is_shortest { some(end) } else { none }
+  text + ":\n\n{timeline.draw(drawn, history.threads, blamed)}\n"
 }
 
-// Picks the calls that finished last, starting with the one that went wrong. Calls that
+// Picks the calls that finished last, starting with the one that ends the prefix. Calls that
 // are still running explain less, so they only get the rows that are left.
 fn latest(calls: [Call]) -> List<Call> {
   by_interest = calls.sorted_by(call => (call.is_pending(), -call.end()))

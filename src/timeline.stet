@@ -4,8 +4,8 @@ import ./history { Call, Time }
 
 const columns_per_event = 2
 
-// The call that returns at `end` is marked, and a pending call runs on past it.
-pub fn draw(calls: [Call], threads: [Text], end: Time) -> Text {
+// The call that returns at `blamed` is marked, and a pending call runs on past all others.
+pub fn draw(calls: [Call], threads: [Text], blamed: Time?) -> Text {
   var times = calls.map(call => call.start) + calls.filter_map(call => call.reply?.time)
   times.sort()
 
@@ -18,7 +18,7 @@ pub fn draw(calls: [Call], threads: [Text], end: Time) -> Text {
       "{call.request}"
     }
 
-    rows.push([lines, threads[call.thread], label, bar(call, times, end)])
+    rows.push([lines, threads[call.thread], label, bar(call, times, blamed)])
   }
 
   widths = List.filled_by(3, column => rows.map(row => row[column].size).max() else 0)
@@ -31,12 +31,12 @@ pub fn draw(calls: [Call], threads: [Text], end: Time) -> Text {
   picture
 }
 
-fn bar(call: Call, times: [Time], end: Time) -> Text {
+fn bar(call: Call, times: [Time], blamed: Time?) -> Text {
   left = column_of(call.start, times)
   inside = column_of(call.end(), times) - left - 1
   shape = if call.is_pending() {
     "├{"┄".repeat(inside)}> still running"
-  } else if call.end() == end {
+  } else if call.end() == blamed {
     "╞{"═".repeat(inside)}╡ impossible"
   } else {
     "├{"─".repeat(inside)}┤"
