@@ -42,10 +42,13 @@ for example in racy-queue hasty-queue racy-set racy-register; do
   [ "$caught" -ge 110 ] || { echo "$example: caught in only $caught of 200 short runs"; exit 1; }
 done
 
-# A long ordering is written by several cores, and they all notice if it's lost.
+# Every command notices if its output is lost, even a long ordering that several cores write.
 expect_exit 0 stress -q set --calls 5000 --threads 4 --rounds 1 --save round
 if [ -w /dev/full ]; then
-  code=0
-  "$PROGRAM" check round > /dev/full 2> out || code=$?
-  [ "$code" = 2 ] && grep -q 'the disk is full' out || { echo "lost output: exit $code"; exit 1; }
+  for command in 'check round' 'check -q round' 'stress racy-set' examples; do
+    code=0
+    "$PROGRAM" $command > /dev/full 2> out || code=$?
+    [ "$code" = 2 ] && grep -q 'the disk is full' out ||
+      { echo "$command: exit $code for lost output"; exit 1; }
+  done
 fi
