@@ -99,9 +99,11 @@ fn save(recorded: History, path: Path) -> Bool {
 }
 
 fn list_examples() -> u8 {
-  for example in Example.all {
-    Console.print("{example.name.replace("_", "-").pad_end(14)} {example.summary}")
-  }
+  io.with_stdout(
+    add => for example in Example.all {
+      add("{example.name.replace("_", "-").pad_end(14)} {example.summary}\n")
+    }
+  )
 
   0
 }

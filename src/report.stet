@@ -1,4 +1,5 @@
 // Puts a verdict into words. The last line always has the verdict itself.
+import io
 import ./checker { Verdict, Violation }
 import ./definition
 import ./evidence
@@ -20,7 +21,7 @@ const max_rows = 12
 pub fn print_evidence(history: History, verdict: Verdict, budget: Budget) {
   match verdict {
     :linearizable(order) => listing.print(history, order)
-    :not_linearizable(violation) => Stdout.write(describe(history, violation, budget))
+    :not_linearizable(violation) => io.with_stdout(add => add(describe(history, violation, budget)))
     :undecided(_) => {}
   }
 }
