@@ -29,5 +29,40 @@ def check(opening, ending, first, poll):
     assert run.returncode in (0, 3), (opening, ending, poll, run.stdout, run.stderr)
 
 
-used_queue = call("enqueue 0", "ok") + call("dequeue", 0)
-check("dequeue", call("enqueue N", "ok") + "aN return N\n", used_queue, call("dequeue", "empty"))
+# For each kind: the first calls, the ways to poll, and the crowds. Some never return.
+KINDS = [
+    (
+        call("enqueue 0", "ok") + call("dequeue", 0),
+        [call("dequeue", "empty")],
+        [
+            ("dequeue", call("enqueue N", "ok") + "aN return N\n"),
+            ("dequeue", "aN return empty\n"),
+            ("dequeue", ""),
+            ("enqueue N", "aN return ok\n" + call("dequeue", "N")),
+            ("enqueue N", ""),
+        ],
+    ),
+    (
+        call("write -1", "ok"),
+        [call("read", -1), call("cas -2 -3", "false")],
+        [
+            ("read", call("write N", "ok") + "aN return N\n"),
+            ("write N", "aN return ok\n" + call("read", "N")),
+            ("write N", ""),
+            ("cas 0 N", ""),
+        ],
+    ),
+    (
+        "",
+        [call("contains 1", "false")],
+        [
+            ("contains 1", call("add 1", "true") + "aN return true\n" + call("remove 1", "true")),
+            ("add 1", ""),
+        ],
+    ),
+]
+
+for first, polls, crowds in KINDS:
+    for poll in polls:
+        for opening, ending in crowds:
+            check(opening, ending, first, poll)
