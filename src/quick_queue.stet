@@ -158,8 +158,9 @@ fn Search.advance(self, from: State, until: Size, margin: Size) -> Leg<State, Ha
   var steps = steps_per_pair * (pairs.size + waiting.size + 1)
   moves.reserve(pairs.size)
   while steps > 0 {
-    var deadlines = later[now.next - first].with(@other_deadlines(now))
-    for pair in now.waiting { deadlines = deadlines.with(pair.ends) }
+    var of_pairs = later[now.next - first]
+    for pair in now.waiting { of_pairs = of_pairs.with(pair.ends) }
+    deadlines = of_pairs.with(@other_deadlines(now))
     is_solved = deadlines.out == narrow_end_of_time
     if is_solved or (now.next >= until and until < total) {
       if handed is none { handed = (now.state(), moves.size) }
@@ -170,7 +171,11 @@ fn Search.advance(self, from: State, until: Size, margin: Size) -> Leg<State, Ha
       }
     }
 
-    if @place_empty(edit now, deadlines, edit moves) { continue }
+    // These cost no steps, so a run of them has to share one look at the waiting pairs.
+    if @place_empty(edit now, deadlines, edit moves) {
+      while @place_empty(edit now, of_pairs.with(@other_deadlines(now)), edit moves) {}
+      continue
+    }
 
     steps -= 1 + now.waiting.size
     found = now.take_next_pair(pairs, first, deadlines)
