@@ -36,6 +36,15 @@ for kind in queue register set; do
   expect_verdict "linearizable: 50,000 calls, of which"
 done
 
+# One thread carries on while 8,192 writers crash, and long after.
+awk 'BEGIN {
+  for (n = 1; n <= 30000; n++) {
+    if (n <= 8192) print "w" n, "call r write", -n
+    print "b call r write", n "\nb return ok\nb call r read\nb return", n
+  }
+}' > history
+expect_verdict "linearizable: 68,192 calls"
+
 # With 100,000 calls at once, the budget has to stop the search.
 awk 'BEGIN {
   for (n = 0; n < 50000; n++) print "w" n, "call r write", n "\nr" n, "call r read"
