@@ -41,6 +41,8 @@ fn search_register(part: Part, course: Course) -> Finding {
   if race.is_finished() { return :order(race.moves.flatten()) }
 
   slow = quick_register.search(part, course.slowly(), race.last)
+  if slow.is_finished() { return :order(race.then(slow).moves.flatten()) }
+
   state = slow.well_before_end()
   start = if state.next == 0 { 0 } else { part.at(state.next - 1).start }
   end = first_stuck(start, time => {
@@ -64,6 +66,8 @@ fn search_queue(part: Part, course: Course) -> QueueFinding {
   if race.is_finished() { return :handovers(queue.handovers(race)) }
 
   slow = queue.run(course.slowly(), race.last)
+  if slow.is_finished() { return :handovers(queue.handovers(race.then(slow))) }
+
   rest = queue.rest_after(slow.well_before_end())
   end = first_stuck(rest.start, time => rest.moves_up_to(time, course) is not none)
     else return :nothing

@@ -21,6 +21,11 @@ pub data Race<S, M> { from: List<S>, moves: List<List<M>>, last: S }
 
 pub fn Race.is_finished<S, M>(self) -> Bool { @moves.size == @from.size }
 
+// Joins on a race that began where this one got stuck.
+pub fn Race.then<S: Copy + Owned, M: Plain>(take self, take rest: Race<S, M>) -> Race<S, M> {
+  Race { from: @from[..@moves.size] + rest.from, moves: @moves + rest.moves, last: rest.last }
+}
+
 // A lane starts with two legs' worth of warming up.
 const min_legs_per_lane = 4
 
