@@ -9,6 +9,17 @@
   histories, so it can't. A contributor records a history, and `check` reads it.
 - **How do the objects start?** A queue and a set start empty, and a register starts at 0. A queue
   is first in, first out, has no capacity, and answers `empty` in place of blocking.
+- **Should a last line with no newline be refused?** It's read like any other, since people write
+  such files by hand. But if a crash cuts `return 12` to `return 1`, a correct structure is blamed.
+  Nor does a file that shrinks while it's read get a warning: the verdict is on what was read.
+- **Should `--budget` cover a whole run?** It's for each search, and shortening a failing prefix can
+  take dozens. So a hard history of 6,000 calls has taken 47 s, where one search takes under 2. A
+  shared budget would be quicker, but would say "or earlier" more often.
+- **Is "undecided" good enough for a plain fault in a busy register?** With 64 threads, or over a
+  hundred calls that never return, even a stale read can get it. Searching again without each cas
+  that failed would settle most of those.
+- **Should memory be limited?** It isn't. A hard search takes some 3 bytes for each step of its
+  budget, so a huge `--budget` can use it all up, as can a huge `--calls`.
 
 ## Rules that must always hold
 
@@ -29,9 +40,9 @@
 - An ordering includes a call that never returned only where the search used it, and marks it.
 - The budget is for each search of one queue, register or set element. A step is one look at a call
   that could go next. The default is 100 million steps, and 100 more for each of that key's calls.
-- The quick searches don't count against the budget. They have limits of their own, in proportion
-  to the calls, and a `--budget` below the default turns them off. Nor do the checks of a verdict,
-  which run whatever the budget.
+- The quick searches don't count against the budget. Their own limits grow with the calls and with
+  how many are open at once, and 10,000 of those can keep them busy for about a minute. A `--budget`
+  below the default turns them off. The checks of a verdict run whatever the budget.
 - Where several orderings or timelines would do, `--budget` may change which is shown, but the
   number of cores never does.
 - A history can have up to 2^32 calls.
@@ -46,6 +57,7 @@
 - `stress` makes threads stall at random between memory accesses, so faults show even on one core.
   They stall more often in rounds of under 100 calls a thread, unless there are thousands of rounds.
   A recorded call lasts from its first access or stall to its last.
-- If `--save` fails, the verdict is still printed, and the exit code is 2.
+- If `--save` fails, the verdict is still printed, and the exit code is 2. It's also 2 if output
+  can't be written, except that `--help` then exits with 101.
 - `stress` holds as many rounds in memory as come to about 2 million calls, which is 60 MB. A round
   that's longer is held whole, at about 60 bytes a call, so prefer more rounds to longer ones.

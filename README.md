@@ -47,7 +47,8 @@ That prints:
 
 A line is `THREAD call OBJECT OPERATION` or `THREAD return RESULT`, and `#` starts a comment. Names
 are printable ASCII, and each N is a signed 64-bit integer. A call with no return may have happened
-or not.
+or not. If a crash cut your log off in the middle of a line, remove that line, since half a number
+would be taken for a wrong answer.
 
 | Object | Starts | Operation | Result |
 |-|-|-|-|
@@ -85,9 +86,10 @@ On four cores, whose speed varies by up to twice from day to day, they took abou
 
 Values beyond 32 bits take about five times as long. A queue that's given a value twice needs the
 general search, which takes ten times as long or more, and so does a register's fault that rests on
-a failed cas. The general problem is NP-complete, so expect "undecided" for some of those, if they
-have dozens of calls overlapping or never returning. Storing each value only once, and keeping runs
-short, both help.
+a failed cas. The general problem is NP-complete, so some histories are "undecided". That's likeliest
+for a faulty register, or where values are stored twice, once a dozen or more calls overlap or never
+return. With thousands of such calls, it can happen to any structure, even a correct one. Storing
+each value only once, and keeping runs short, both help.
 
 ## What's proved, and what isn't
 
