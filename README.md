@@ -103,10 +103,9 @@ would panic, with exit code 101, in place of giving a verdict.
   gets the recorded results when its calls are made one at a time.
 - Unless the verdict says "or earlier", every prefix that's shorter than the failing one has an
   ordering.
-- "Not linearizable" rests on calls to the queue, register or element that's named, which the
-  general search found impossible without overspending its steps. No call that was left out could
-  excuse them: if they have no ordering, nor has the prefix, or any longer one. That the general
-  search is right about them is only tested, except as follows.
+- "Not linearizable" rests on some calls to the queue, register or element that's named, and no
+  other call could excuse them. The general search finished, and found no order for them. That it
+  missed none is only tested, except as follows.
 
 **Checked whenever a timeline is printed,** so not with `-q`, also by checks that are proved:
 
@@ -119,18 +118,17 @@ would panic, with exit code 101, in place of giving a verdict.
 
 - Each page of an ordering spells out just its calls, in order, with their lines, names, arguments
   and results.
-- When a line is read by itself, a call adds just that call, and a return completes just the one
-  that its thread is in. Splitting it into words and numbers is only tested. And most lines go
-  through a faster reader, which is only tested against that one.
-- A call that's stored comes back unchanged. That a stored row's two ways of saying "pending" agree
-  is checked as it goes in, and it's proved that no row gets in otherwise.
+- When the plain reader accepts a line, a call adds just that call, a return completes just the one
+  that its thread is in, and no other call changes. Splitting the line into words and numbers is
+  only tested. But nearly all lines are read and stored by a faster reader, which is only tested
+  against the plain one.
 
 **Only tested:**
 
 - Against a plain search of every order, on thousands of small random histories: that the general
   search is right when it says "impossible", that a small budget gives "undecided" and never a wrong
-  verdict, and that the checks let right answers through. No proof says that a history is ever
-  decided.
+  verdict, that the checks let right answers through, and which call a timeline marks. No proof
+  says that a history is ever decided.
 - Against plain versions, on random inputs: that the quick searches give the general one's orderings
   and prefixes, and reading in pieces.
 - By test/audit.sh, which holds the built program's orderings against the text that it read, with
@@ -138,6 +136,6 @@ would panic, with exit code 101, in place of giving a verdict.
   in turn.
 - On examples: recording, drawing timelines, which round `stress` reports, and the verdict's wording
   and exit code. The scripts in test/ catch each faulty example on real threads, even in short runs,
-  and check histories of up to 2 million calls.
+  and check histories of up to 2 million calls, some with 200,000 open at once.
 
 A stress run that passes is evidence about the interleavings that happened, and not about all.
