@@ -27,3 +27,8 @@ compare "not linearizable" set 200000 16 1000 0 180000
 $simulate register 1000000 16 0 0 900000 > history
 line=$("$PROGRAM" check history | sed -n 's/^No order explains lines 1 to \([0-9]*\)\. No sh.*/\1/p')
 head -n "$((line - 1))" history | "$PROGRAM" check -q | grep -q '^linearizable'
+
+# A large budget keeps the quick searches, even where the default would be larger.
+"$PROGRAM" check history > quick || true
+"$PROGRAM" check --budget 100000000 history > budgeted || true
+cmp quick budgeted || { echo "with a large budget: $(tail -n 1 budgeted)"; exit 1; }
