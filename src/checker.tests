@@ -70,6 +70,21 @@ test "a small budget gives the right answer or none" (seed: u64, kind: Kind) {
   }
 }
 
+// A violation says which search found it, so this also compares that.
+test "a budget of 100 million or more changes nothing for an easy history" (
+  seed: u64,
+  kinds: [Kind; 2],
+  extra: u32,
+) {
+  var rng = random.new(seed)
+  for _ in 0..10 {
+    calls = Rows.of(small_history(edit rng, kinds))
+    for budget in [100_000_000, 100_000_000 + Int(extra), 1 << 56] {
+      expect check(calls, budget) == check(calls)
+    }
+  }
+}
+
 const busy_register =
   "a call r write 1; b call r write 2; c call r read; a return ok; b return ok; c return 1"
 
