@@ -38,11 +38,11 @@
   dequeue, is bad input and not a fault. One bad line means no verdict.
 - A history with no calls is linearizable.
 - An ordering includes a call that never returned only where the search used it, and marks it.
-- The budget is for each search of one queue, register or set element. A step is one look at a call
-  that could go next. The default is 100 million steps, and 100 more for each of that key's calls.
+- A step of the budget is one look at a call that could go next.
 - The quick searches don't count against the budget. Their own limits grow with the calls and with
   how many are open at once, and 10,000 of those can keep them busy for about a minute. A `--budget`
-  below the default turns them off. The checks of a verdict run whatever the budget.
+  of 100,000,000 or more runs them as the default does, however long the history is. The checks of a
+  verdict run whatever the budget.
 - Where several orderings or timelines would do, `--budget` may change which is shown, but the
   number of cores never does.
 - A history can have up to 2^32 calls.

@@ -19,6 +19,12 @@ The last line of output is the verdict.
 | 3 | undecided | nothing: the search ran out of steps, so try a larger `--budget` |
 | 2 | none | a message on standard error, about a bad option, line or file |
 
+`--budget` is a limit on each search of one queue, register or set element, and not on the whole
+run, which can make dozens of searches. The default is 100,000,000 steps, plus 100 for each call in
+that search, so a register with 2 million calls gets 300,000,000. A budget below 100,000,000 also
+turns off the quick searches. Memory has no limit: a hard search takes some 3 to 7 bytes for each
+step, so a huge `--budget` can use it all up, as can a huge `--calls`.
+
 ## Checking your own structure
 
 Log a line just before each call and just after each return, in the order that they happen. A

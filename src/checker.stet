@@ -37,7 +37,7 @@ type Failure { violation: Violation, order: List<Position> }
 pub fn check(calls: Rows, budget: Budget = none) -> Verdict {
   claim is_justified(result, calls.all())
 
-  may_hurry = calls.has_narrow_times()
+  may_hurry = searching.allows_quick(budget) and calls.has_narrow_times()
   combine(calls, separation.map_parts(calls, part => check_part(part, budget, may_hurry)))
 }
 
@@ -68,7 +68,7 @@ pub spec fn passes_before(calls: [Call], end: Time) -> Bool {
 
 fn check_part(part: Part, budget: Budget, may_hurry: Bool) -> Finding {
   key = separation.key_of(part.at(0))
-  if may_hurry and searching.allows_quick(part.size, budget) {
+  if may_hurry {
     match quick.search(part) {
       :order(order) => return :passed(part.to_positions(order))
       :fault(fault, order) => {

@@ -16,8 +16,10 @@ import ./stress
 
 // Checks whether overlapping calls on queues, sets and registers could have happened one at a time.
 data Options {
-  quiet: Bool,    // print only the verdict
-  budget: Size?,  // the most steps that a search of one queue, register or set element may take
+  quiet: Bool,  // print only the verdict
+  // the most steps that each search of one queue, register or set element may take;
+  // the default is 100,000,000, plus 100 for each of its calls
+  budget: Size?,
   command: Command,
 }
 

@@ -1,5 +1,6 @@
 // These tests run the real main on a simulated machine.
 import server/scenarios { CommandResult, run_command, start_command }
+import ./searching
 
 const one_call = "ann call jobs enqueue 1\nann return ok\n"
 
@@ -13,6 +14,14 @@ test "a history comes from a file or from standard input" with scenarios {
     expect run_command("check one.txt") == expected
     expect run_command("check", input: one_call) == expected
     expect run_command("check -", input: one_call) == expected
+  })
+}
+
+test "--help gives the default budget" with scenarios {
+  with_tool(() => {
+    stated = "the default is {searching.steps_for(0, none).with_commas()}, "
+      + "plus {searching.steps_per_call} for each of its calls"
+    expect run_command(each("--help", "check --help")).stdout.contains(stated)
   })
 }
 

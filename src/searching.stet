@@ -16,10 +16,8 @@ pub fn steps_for(calls: Size, budget: Budget) -> Int {
 }
 
 // The quick searches set their own limits, in proportion to the calls. So they're only tried if the
-// user hasn't asked for less work than usual.
-pub fn allows_quick(calls: Size, budget: Budget) -> Bool {
-  steps_for(calls, budget) >= steps_for(calls, none)
-}
+// user hasn't asked for less work than the shortest history usually gets.
+pub fn allows_quick(budget: Budget) -> Bool { steps_for(0, budget) >= base_steps }
 
 // The general search, which takes any calls that all have the same key.
 pub fn search(calls: [Call], edit steps: Int) -> Outcome<Size> {
