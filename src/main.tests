@@ -1,5 +1,5 @@
 // These tests run the real main on a simulated machine.
-import server/scenarios { CommandResult, run_command, start_command }
+import server/scenarios { CommandResult, run_command, start_command, write_file }
 import ./searching
 
 const one_call = "ann call jobs enqueue 1\nann return ok\n"
@@ -33,6 +33,50 @@ test "input that can't be read exits with 2" with scenarios {
       exit_code: 2,
       stderr: "behave: line 2: this thread has no call to return from\n",
     }
+  })
+}
+
+fn cut_off_at(line: Int) -> CommandResult {
+  advice = "add a newline if this line is whole, or else remove it"
+  CommandResult {
+    exit_code: 2,
+    stderr: "behave: line {line}: the log may have been cut off in this number, so {advice}\n",
+  }
+}
+
+const dequeuing = "a call q enqueue 12\na return ok\nb call q dequeue\n"
+
+test "input that ends in a returned number's digit is refused" with scenarios {
+  with_tool(() => {
+    expect run_command("check", input: "{dequeuing}b return 1") == cut_off_at(4)
+    write_file("log", "a call r write -35\na return ok\nb call r read\nb return -35")
+    expect run_command("check -q log") == cut_off_at(4)
+    expect run_command("check", input: "\u{feff}b return +1") == cut_off_at(1)
+    expect run_command("check", input: "{dequeuing}b return {"9".repeat(30)}") == cut_off_at(4)
+  })
+}
+
+test "a bad line is reported before a later one that's cut off" with scenarios {
+  with_tool(() => {
+    expect run_command("check", input: "a return ok\n{dequeuing}b return 1").stderr
+      == "behave: line 1: this thread has no call to return from\n"
+  })
+}
+
+test "any other last line needs no newline" with scenarios {
+  with_tool(() => {
+    ordering = "line 1: a q enqueue 12 -> ok\nline 3: b q dequeue -> 12\nlinearizable: 2 calls\n"
+    for ending in [" # try 3", "#3", " ", "\t", "\r", "\n# b return 1"] {
+      expect run_command("check", input: "{dequeuing}b return 12{ending}")
+        == CommandResult { stdout: ordering }
+    }
+
+    expect run_command("check -q", input: "{dequeuing}b return 12\na call q enqueue 3")
+      == CommandResult { stdout: "linearizable: 3 calls, of which 1 never returned\n" }
+    expect run_command("check -q", input: "{dequeuing}b return empty")
+      == CommandResult { exit_code: 1, stdout: "not linearizable: q misbehaved at line 4\n" }
+    expect run_command("check", input: "{dequeuing}b return 0x1").stderr
+      .starts_with("behave: line 4: a dequeue can only return")
   })
 }
 
