@@ -1,5 +1,6 @@
 import random { Rng }
 import system { FakeDisk }
+import ./checker
 import ./history { Kind }
 import ./history_file { BadLine }
 import ./rows { Rows }
@@ -57,18 +58,23 @@ const spellings: List<(Text, Text)> = [
   ("false", "7"),
 ]
 
+fn simulated_log(edit rng: Rng, shape: Shape) -> Text {
+  calls = Rows.of(simulated_history(edit rng, shape))
+  threads = List.filled_by(200, number => "t{number}")
+  var written = List<u8>()
+  history = History { threads, objects: ["o0", "o1"], calls }
+  history_file.write(history, bytes => written.extend(bytes))
+  written.utf8_lossy()
+}
+
 // Respells a few of a history's lines, or all of them. Some of that makes mistakes.
 fn respelled_history(edit rng: Rng, kinds: [Kind]) -> List<u8> {
   shape = Shape { kinds, calls: rng.below(60), threads: 3, values: 12, crash_chance: 0.05 }
-  calls = Rows.of(simulated_history(edit rng, shape))
-  threads = List.filled_by(200, number => "t{number}")
-  var written = List<u8>(), text = if rng.chance(0.1) { copy byte_order_mark } else { "" }
-  history = History { threads, objects: ["o0", "o1"], calls }
-  history_file.write(history, bytes => written.extend(bytes))
-
+  written = simulated_log(edit rng, shape)
+  var text = if rng.chance(0.1) { copy byte_order_mark } else { "" }
   changes = rng.sample(spellings, rng.below(3))
   chance = [0.02, 0.5, 1.0][rng.below(3)]
-  for line in written.utf8_lossy().lines() {
+  for line in written.lines() {
     var respelled = "{line}\n"
     for (from, to) in changes {
       if rng.chance(chance) { respelled = respelled.replace(from, to) }
@@ -85,6 +91,26 @@ test "pieces of any size give what lines do, mistakes included" (seed: u64, kind
   for _ in 0..4 {
     sizes = Sizes { piece: [7, 300, 5000][rng.below(3)] + rng.below(9), block: 1 + rng.below(900) }
     expect reads_as_by_lines(respelled_history(edit rng, kinds), sizes)
+  }
+}
+
+test "a correct log that's cut at any byte is never blamed" (seed: u64, kinds: [Kind; 2]) {
+  var rng = random.new(seed)
+  shape = Shape { kinds, calls: 8, threads: 3, values: 1000, crash_chance: 0.05 }
+  log = simulated_log(edit rng, shape).replace("\n", ["\n", "\r\n", " # 34\n"][rng.below(3)])
+  sizes = Sizes { piece: [100, 5000][rng.below(2)], block: 1 + rng.below(900) }
+  for size in 0..=log.size {
+    with Fs, Disk, FileInfo, FileControl = disk_with(log.bytes[..size]) {
+      for reading in [
+        reading_of(() => read_file(io.open("history"), sizes)),
+        reading_of(() => read_stream(io.reader("history"), sizes)),
+      ] {
+        expect match reading {
+          :history(history) => checker.check(history.calls) is :linearizable(_)
+          :bad_line(bad) => bad.line == log[..size].count("\n") + 1 and log.bytes[size - 1] != '\n'
+        }
+      }
+    }
   }
 }
 
