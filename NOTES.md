@@ -9,9 +9,6 @@
   histories, so it can't. A contributor records a history, and `check` reads it.
 - **How do the objects start?** A queue and a set start empty, and a register starts at 0. A queue
   is first in, first out, has no capacity, and answers `empty` in place of blocking.
-- **Should a last line with no newline be refused?** It's read like any other, since people write
-  such files by hand. But if a crash cuts `return 12` to `return 1`, a correct structure is blamed.
-  Nor does a file that shrinks while it's read get a warning: the verdict is on what was read.
 - **Should `--budget` cover a whole run?** It's for each search, and shortening a failing prefix can
   take dozens. So a hard history of 6,000 calls has taken 47 s, where one search takes under 2. A
   shared budget would be quicker, but would say "or earlier" more often.
@@ -26,8 +23,8 @@
 1. An ordering that I'm shown has every completed call exactly once.
 2. It never reverses two calls that didn't overlap.
 3. Made one at a time in that order, the calls get the results that were recorded.
-4. A structure that behaved is never blamed. In particular, a call that never returned may have
-   happened or not.
+4. A structure that behaved is never blamed, even if its log is cut off at any byte. In particular,
+   a call that never returned may have happened or not.
 5. If the search runs out of budget, I'm told "undecided", and never given a guess.
 6. A failing prefix really fails, and unless I'm told otherwise, no shorter one does.
 
@@ -36,6 +33,9 @@
 - A thread makes one call at a time. To carry on after a call that never returned, use a new name.
 - An object's first operation fixes its kind, and a result of the wrong sort, such as `true` from a
   dequeue, is bad input and not a fault. One bad line means no verdict.
+- A last line that may have been cut off in its number is reported as that, whatever else is wrong
+  with it.
+- A file that shrinks while it's read gets no warning: the verdict is on what was read.
 - A history with no calls is linearizable.
 - An ordering includes a call that never returned only where the search used it, and marks it.
 - A step of the budget is one look at a call that could go next.

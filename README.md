@@ -53,8 +53,11 @@ That prints:
 
 A line is `THREAD call OBJECT OPERATION` or `THREAD return RESULT`, and `#` starts a comment. Names
 are printable ASCII, and each N is a signed 64-bit integer. A call with no return may have happened
-or not. If a crash cut your log off in the middle of a line, remove that line, since half a number
-would be taken for a wrong answer.
+or not.
+
+A crash can cut `return 12` to `return 1`, which would look like a wrong answer. So if the input's
+very last byte is a digit of a returned number, that line is refused, with exit code 2. Add a newline
+if the line is whole, or else remove it. Any other last line needs no newline.
 
 | Object | Starts | Operation | Result |
 |-|-|-|-|

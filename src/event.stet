@@ -15,6 +15,7 @@ pub table Problem   | message: Str {
   expected_ok       | "this call can only return ok"
   expected_flag     | "this call can only return true or false"
   expected_dequeued | "a dequeue can only return empty or a whole number that fits in 64 bits"
+  cut_off           | "the log may have been cut off in this number, so add a newline if this line is whole, or else remove it"
 }
 
 // A result is left as a word, since what it may be depends on the call.
@@ -46,6 +47,15 @@ pub fn parse(line: [u8]) -> Event {
     [_, "return", _] => :reply(words[0], words[2])
     else => fail Problem.not_an_event
   }
+}
+
+// Whether the last byte of a line with no newline is a digit of a returned number. Any other line
+// that's cut short is either a mistake or harmless, since nothing comes after it.
+pub fn may_be_cut_off(line: [u8]) -> Bool {
+  if line.has('#') or line.last()?.is_digit() != true { return false }
+  :reply(_, result) = (parse(line) catch _ { return false }) else return false
+  unsigned = if result[0] is '-' | '+' { result[1..] } else { result }
+  unsigned.all(byte => byte.is_digit())
 }
 
 // Names are printed as they are, so they mustn't be able to control a terminal.

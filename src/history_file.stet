@@ -26,6 +26,12 @@ pub fn Parser.add_line(edit self, line: [u8]) {
   @add_event(line) catch problem { fail BadLine { line: @line, problem } }
 }
 
+// Adds a last line that has no newline.
+pub fn Parser.add_unended_line(edit self, line: [u8]) {
+  if event.may_be_cut_off(line) { fail BadLine { line: @line + 1, problem: :cut_off } }
+  @add_line(line)
+}
+
 // A call adds just that call, and a return completes just the one that its thread is in.
 spec fn Parser.records(self, happened: event.Event, before: Parser) -> Bool {
   (calls, earlier) = (@calls.all(), before.calls.all())

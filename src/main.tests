@@ -105,7 +105,7 @@ test "an ordering has the pending calls that it needs, and no others" with scena
 test "each verdict has its exit code, and --quiet prints nothing else" with scenarios {
   with_tool(() => {
     expect run_command("check -q one.txt") == CommandResult { stdout: "linearizable: 1 call\n" }
-    expect run_command("check -q", input: "ann call flag read\nann return 1")
+    expect run_command("check -q", input: "ann call flag read\nann return 1\n")
       == CommandResult { exit_code: 1, stdout: "not linearizable: flag misbehaved at line 2\n" }
     expect run_command("check --budget 0", input: with_pending_calls) == CommandResult {
       exit_code: 3,
@@ -127,6 +127,7 @@ const overtaken = """
   bo return 2
   ann call jobs dequeue
   ann return 1
+
   """
 
 test "a failing prefix is drawn as a timeline" with scenarios {
@@ -163,7 +164,7 @@ test "a prefix that may not be the shortest says so" with scenarios {
   with_tool(() => {
     stdout = run_command(
       "check --budget 0",
-      input: "{with_pending_calls}\na call r read\na return 1",
+      input: "{with_pending_calls}\na call r read\na return 1\n",
     ).stdout
     expect stdout.contains("The budget ran out on whether a shorter prefix fails.")
     expect stdout.ends_with("not linearizable: r misbehaved at line 8 or earlier\n")

@@ -207,6 +207,7 @@ simd fn Piece.record_all(
 fn Piece.scan_new(edit self, text: [u8], at: Size, edit shapes: Shapes) -> Size {
   line = text[at..at + text[at..].find_or_end('\n')]
   @lines += 1
+  if at + line.size == text.size and event.may_be_cut_off(line) { fail Unusual {} }
 
   // A long line's numbers are found from the end of its words.
   words = event.without_comment(line).trim_end().last_items(pattern_size)

@@ -130,5 +130,11 @@ fn scan_text(text: [u8]) -> Piece? {
 }
 
 fn add_lines(edit parser: Parser, text: [u8]) {
-  for line in (text.strip_suffix("\n") else text).split('\n') { parser.add_line(line) }
+  (ended, rest) = text.cut_last('\n')
+  if rest is not none {
+    for line in ended.split('\n') { parser.add_line(line) }
+  }
+
+  unended = rest else text
+  if not unended.is_empty() { parser.add_unended_line(unended) }
 }

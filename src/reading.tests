@@ -15,8 +15,22 @@ fn reading_of(attempt: fn() -> History fails BadLine | io.Error) -> Reading {
 // The plain way: one line at a time.
 fn read_by_lines(path: Path) -> History {
   var parser = Parser.new()
-  io.reader(path).each_line(line => parser.add_line(line))
+  var lines = List<List<u8>>()
+  io.reader(path).each_line(line => lines.push(line))
+  ends_in_digit = io.read(path).last() is some('0'..='9')
+  for at, line in lines {
+    if ends_in_digit and at == lines.size - 1 and is_return_of_number(line) {
+      fail BadLine { line: lines.size, problem: :cut_off }
+    }
+
+    parser.add_line(line)
+  }
+
   parser.finish()
+}
+
+fn is_return_of_number(line: [u8]) -> Bool {
+  not line.has('#') and line.words().list() is [_, "return", result] and result.to_int() is not none
 }
 
 fn disk_with(text: [u8]) -> FakeDisk {
