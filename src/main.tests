@@ -114,6 +114,31 @@ test "each verdict has its exit code, and --quiet prints nothing else" with scen
   })
 }
 
+// Twenty writes and twenty reads overlap, and then there's a stale read.
+fn busy_then_stale() -> Text {
+  var log = ""
+  for line in ["wN call r write V", "rN call r read", "wN return ok", "rN return V"] {
+    for n in 0..20 {
+      log.add(line.replace("N", "{n}").replace("V", "{100 + n}") + "\n")
+    }
+  }
+
+  log + "a call r write 1\na return ok\na call r write 2\na return ok\nb call r read\nb return 1\n"
+}
+
+const stale_among_64_threads: [u8] = embed "logs/stale_read.txt"
+
+test "a stale read in a busy register is found" with scenarios {
+  command = each("check -q", "check -q --budget 100000000")
+  with_tool(() => {
+    expect run_command(command, input: busy_then_stale())
+      == CommandResult { exit_code: 1, stdout: "not linearizable: r misbehaved at line 86\n" }
+    write_file("log", stale_among_64_threads)
+    expect run_command("{command} log")
+      == CommandResult { exit_code: 1, stdout: "not linearizable: r0 misbehaved at line 560\n" }
+  })
+}
+
 const overtaken = """
   ann call jobs enqueue 1
   bo call jobs dequeue
