@@ -1,0 +1,100 @@
+"""Spoils correct histories of busy registers with a stale read, and checks the verdicts.
+
+usage: stale.py PROGRAM
+"""
+import os
+import random
+import subprocess
+import sys
+
+SECONDS = 60
+HUGE_BUDGET = ["--budget", str(10**15)]
+rng = random.Random(1)
+
+
+def check(lines, options=()):
+    text = "".join(f"{line}\n" for line in lines)
+    run = subprocess.run(
+        [sys.argv[1], "check", *options], input=text, text=True, capture_output=True, timeout=SECONDS
+    )
+    return (run.stdout + run.stderr).splitlines()[-1]
+
+
+def expect_found(name, lines, line, register="r"):
+    """The stale read returns at this line, and nothing before that is wrong."""
+    exact = f"not linearizable: {register} misbehaved at line {line}"
+    passes = check(lines[: line - 1], ["-q"]).startswith("linearizable")
+    for options in [[], HUGE_BUDGET] if passes else [[]]:
+        verdict = check(lines, options)
+        if verdict != (exact if passes else f"{exact} or earlier"):
+            sys.exit(f"{name}, stale at line {line}: {verdict}")
+
+
+def simulate(*arguments):
+    script = os.path.join(os.path.dirname(__file__), "simulate.py")
+    command = [sys.executable, script, *map(str, arguments)]
+    return subprocess.check_output(command, text=True).splitlines()
+
+
+def spoil(lines, register):
+    """Makes a read return a value that was surely overwritten, and returns that line's number."""
+    running, stores, reads = {}, [(0, 0, "0")], []
+    for end, line in enumerate(lines, 1):
+        thread, event, *words = line.split()
+        if event == "call":
+            running[thread] = (end, words)
+            continue
+        start, (name, verb, *arguments) = running.pop(thread)
+        if name == register and verb == "read":
+            reads.append((start, end, thread))
+        elif name == register and words != ["false"]:
+            stores.append((start, end, arguments[-1]))
+
+    began, line, thread = rng.choice(reads[len(reads) // 2 :])
+    overwritten_at = max(start for start, end, _ in stores if end < began)
+    values = [value for _, end, value in stores if end < overwritten_at]
+    lines[line - 1] = f"{thread} return {rng.choice([values[0], rng.choice(values), values[-1]])}"
+    return line
+
+
+for kinds, register, calls, threads, crash_chance, tries in [
+    ("register", "register", 6000, 64, 0, 10),
+    ("register", "register", 6000, 16, 0.03, 4),
+    ("register", "register", 6000, 64, 0.2, 1),
+    ("register", "register", 6000, 1000, 0, 1),
+    ("register", "register", 300_000, 64, 0, 1),
+    ("queue,register,set,register", "register3", 20_000, 200, 0.001, 3),
+]:
+    correct = simulate(kinds, calls, threads, 0, crash_chance)
+    for _ in range(tries):
+        lines = list(correct)
+        expect_found(f"{kinds} with {threads} threads", lines, spoil(lines, register), register)
+
+
+def calls(register, *pairs):
+    return [line for asked, got in pairs for line in [f"a call {register} {asked}", f"a return {got}"]]
+
+
+def crowd(register):
+    """Calls that are correct, but have too many orders to try."""
+    lines = ["wN call R write 9N", "rN call R read", "wN return ok", "rN return 9N"]
+    return [line.replace("N", str(n)).replace("R", register) for line in lines for n in range(30)]
+
+
+def stale_read(register):
+    return calls(register, ("write 1", "ok"), ("write 2", "ok"), ("read", 1))
+
+
+# The stale value came down a long chain of swaps, which overlap, or never return.
+links = range(1, 20_001)
+for returns in [[f"c{n} return true" for n in links], []]:
+    lines = crowd("r") + calls("r", ("write -1", "ok"))
+    lines += [f"c{n} call r cas {-n} {-n - 1}" for n in links] + returns
+    lines += calls("r", ("cas -20001 1", "true"), ("cas 1 2", "true"), ("read", 1))
+    expect_found("a chain of swaps", lines, len(lines))
+
+# Another key is too hard to decide, but only after the read.
+too_hard = crowd("x") + calls("x", ("write 1", "ok"), ("cas 1 2", "false"))
+for before in [stale_read("r"), crowd("r") + stale_read("r")]:
+    verdict = check(before + too_hard)
+    assert verdict == f"not linearizable: r misbehaved at line {len(before)}", verdict
