@@ -9,16 +9,19 @@ import ./quick { Fault }
 import ./rows { Position, Rows }
 import ./searching { Budget }
 import ./separation { Key }
+import ./stale
 import ./tail
 
 // The calls on `key` can't be ordered in the prefix that ends with the return at `end`. The general
-// search found that out from the `evidence`. There's a `fault` if that's a long history's tail.
+// search found that out from the `evidence`, unless `is_stale`: then that's a stale read, and needs
+// no search. There's a `fault` if it's a long history's tail.
 pub data Violation {
   key: Key,
   end: Time,
   is_shortest: Bool,
   evidence: Rows = Rows.new(),
   fault: Fault? = none,
+  is_stale: Bool = false,
 }
 
 pub type Verdict =
@@ -27,18 +30,38 @@ pub type Verdict =
   | undecided(keys: List<Key>)
 
 // What the search of one key came to.
-type Finding = passed(List<Position>) | failed(Failure) | undecided(Key)
+type Finding = passed(List<Position>) | failed(Failure) | undecided(Open)
+
+// Where a key's calls are, for another search to try.
+type Open = List<Position>
 
 // If the violation is the shortest, `order` is for the prefix that ends just before it.
 type Failure { violation: Violation, order: List<Position> }
-  claim searching.refutes(@violation.evidence.all())
+  claim is_refuted(@violation)
 
 // The calls have to be those of a well-formed history, as the parser and the recorder make.
 pub fn check(calls: Rows, budget: Budget = none) -> Verdict {
   claim is_justified(result, calls.all())
 
-  may_hurry = searching.allows_quick(budget) and calls.has_narrow_times()
-  combine(calls, separation.map_parts(calls, part => check_part(part, budget, may_hurry)))
+  if not searching.allows_quick(budget) {
+    return combine(calls, separation.map_parts(calls, part => search_generally(part, budget)))
+  }
+
+  is_narrow = calls.has_narrow_times()
+  var findings = separation.map_parts(calls, part => search_quickly(part, is_narrow))
+  var open: List<Open> =
+    findings.filter_map(finding => if finding is :undecided(positions) { positions } else { none })
+  findings.retain(finding => finding is not :undecided(_))
+
+  early = check_early(calls, edit findings, edit open, budget)
+  if early is some(:not_linearizable(violation)) and violation.is_shortest {
+    return :not_linearizable(violation)
+  }
+
+  // The whole of a key's calls can be easier to decide than a prefix.
+  findings.append(map_open(calls, open, part => search_generally(part, budget)))
+  verdict = combine(calls, findings)
+  if verdict is :undecided(_) { early else verdict } else { verdict }
 }
 
 pub spec fn is_justified(verdict: Verdict, calls: [Call]) -> Bool {
@@ -46,12 +69,21 @@ pub spec fn is_justified(verdict: Verdict, calls: [Call]) -> Bool {
     :linearizable(order) => is_ordering(calls, order, end_of_time)
     :not_linearizable(violation) => {
       sample = violation.evidence.all()
-      searching.refutes(sample)
+      is_refuted(violation)
         and (every call in sample { is_on(violation.key, call) })
         and evidence.stands_for(sample, calls, violation.end)
         and (not violation.is_shortest or passes_before(calls, violation.end))
     }
     :undecided(_) => true
+  }
+}
+
+spec fn is_refuted(violation: Violation) -> Bool {
+  sample = violation.evidence.all()
+  if violation.is_stale {
+    not is_linearizable(sample, end_of_time)
+  } else {
+    searching.refutes(sample)
   }
 }
 
@@ -66,20 +98,35 @@ pub spec fn passes_before(calls: [Call], end: Time) -> Bool {
   every time: Time { time >= end or is_linearizable(calls, time) }
 }
 
-fn check_part(part: Part, budget: Budget, may_hurry: Bool) -> Finding {
-  key = separation.key_of(part.at(0))
-  if may_hurry {
-    match quick.search(part) {
-      :order(order) => return :passed(part.to_positions(order))
-      :fault(fault, order) => {
-        refuted = Rows.of(tail.calls_in(fault.tail))
-        violation = Violation { key, end: fault.end, is_shortest: true, evidence: refuted, fault }
-        return :failed(Failure { violation, order: part.to_positions(order) })
-      }
-      :nothing => {}
+fn search_quickly(part: Part, is_narrow: Bool) -> Finding {
+  if not is_narrow { return :undecided(part.all_positions()) }
+  match quick.search(part) {
+    :order(order) => :passed(part.to_positions(order))
+    :fault(fault, order) => {
+      key = separation.key_of(part.at(0))
+      refuted = Rows.of(tail.calls_in(fault.tail))
+      violation = Violation { key, end: fault.end, is_shortest: true, evidence: refuted, fault }
+      :failed(Failure { violation, order: part.to_positions(order) })
     }
+    :nothing => :undecided(part.all_positions())
+  }
+}
+
+// It's only the shortest if the key passes until then, which is for `check_early` to find out.
+fn find_stale(part: Part) -> Failure? {
+  found = try stale.first(part)
+  violation = Violation {
+    key: separation.key_of(part.at(0)),
+    end: found.end,
+    is_shortest: true,
+    evidence: Rows.of(found.calls),
+    is_stale: true,
   }
 
+  Failure { violation, order: [] }
+}
+
+fn search_generally(part: Part, budget: Budget) -> Finding {
   calls = part.list()
   var steps = searching.steps_for(calls.size, budget)
   match searching.search(calls, edit steps) {
@@ -87,7 +134,7 @@ fn check_part(part: Part, budget: Budget, may_hurry: Bool) -> Finding {
     :impossible(suspect) => {
       failing = prefix.shortest_failing(calls, suspect, budget)
       violation = Violation {
-        key,
+        key: separation.key_of(part.at(0)),
         end: failing.end,
         is_shortest: failing.is_shortest(),
         evidence: failing.refuted,
@@ -96,7 +143,66 @@ fn check_part(part: Part, budget: Budget, may_hurry: Bool) -> Finding {
       order = (failing.cleared else []).map(index => part.position(index))
       :failed(Failure { violation, order })
     }
-    :out_of_budget => :undecided(key)
+    :out_of_budget => :undecided(part.all_positions())
+  }
+}
+
+fn map_open<R: Owned>(calls: Rows, open: [Open], handle: pure fn(Part) -> R) -> List<R> {
+  sizes: List<Size> = open.map(positions => positions.size)
+  separation.map_by_size(sizes, number => handle(Part.of(calls, open[number])))
+}
+
+// After a stale read, the open keys only matter up to the first fault, and may be far easier to
+// order that far. A quick search can't say whether a read that it blames is stale, so any counts.
+// A key that turns out to fail sooner is settled, so that it isn't searched again.
+fn check_early(
+  calls: Rows,
+  edit settled: List<Finding>,
+  edit open: List<Open>,
+  budget: Budget,
+) -> Verdict? {
+  claim if result is some(verdict) { is_justified(verdict, calls.all()) }
+
+  if open.is_empty() { return none }
+  stale_reads = map_open(calls, open, part => find_stale(part)).filter_map(failure => failure)
+  known = stale_reads.map(failure => failure.violation)
+    + settled.filter_map(finding => finding.violation())
+  first = try known.min_by(violation => violation.end)
+  if stale_reads.is_empty() and not first.blames_a_read() { return none }
+
+  found = map_open(calls, open, part => search_up_to(part, first.end - 1, budget))
+  verdict = combine(calls, settled + found + stale_reads.map(failure => Finding.failed(failure)))
+  for at, finding in reverse found {
+    if finding is :failed(_) {
+      open.swap_remove(at)
+      settled.push(finding)
+    }
+  }
+
+  verdict
+}
+
+fn Finding.violation(self) -> Violation? {
+  if self is :failed(failure) { failure.violation } else { none }
+}
+
+fn Violation.blames_a_read(self) -> Bool {
+  @evidence.list().any(call => call.end() == @end and call.request is :read)
+}
+
+// Passes a key's prefix whenever `check` would, if the history ended there.
+fn search_up_to(part: Part, time: Time, budget: Budget) -> Finding {
+  rows = part.up_to(time).rows()
+  if rows.count() == 0 { return :passed([]) }
+  if rows.has_narrow_times() and quick.search(Part.whole(rows)) is :order(order) {
+    return :passed(part.to_positions(order))
+  }
+
+  var steps = searching.steps_for(rows.count(), budget)
+  match searching.search(rows.list(), edit steps) {
+    :found(order) => :passed(order.map(index => part.position(index)))
+    :impossible(_) => search_generally(part, budget)
+    :out_of_budget => :undecided(part.all_positions())
   }
 }
 
@@ -107,7 +213,7 @@ fn combine(calls: Rows, take findings: List<Finding>) -> Verdict {
 
   var orders = List<List<Position>>(), violations = List<Violation>(), undecided = List<Key>()
   for finding in take findings {
-    invariant every violation in violations { searching.refutes(violation.evidence.all()) }
+    invariant every violation in violations { is_refuted(violation) }
 
     match take finding {
       :passed(order) => orders.push(order)
@@ -115,7 +221,7 @@ fn combine(calls: Rows, take findings: List<Finding>) -> Verdict {
         violations.push(violation)
         orders.push(order)
       }
-      :undecided(key) => undecided.push(key)
+      :undecided(positions) => undecided.push(separation.key_of(calls.at(positions[0])))
     }
   }
 

@@ -36,6 +36,7 @@ test "it agrees with trying every order, on several objects" (seed: u64, kinds: 
 fn without_fault(take verdict: Verdict) -> Verdict {
   if edit verdict is :not_linearizable(violation) {
     violation.fault = none
+    violation.is_stale = false
     violation.evidence = Rows.new()
   }
 
@@ -121,6 +122,17 @@ test "times and values that don't fit in 32 bits change nothing" (seed: u64, kin
   })
 
   expect without_fault(check(Rows.of(calls))) == original.check(calls)
+}
+
+// The quick searches skip a history with a call as late as this last one, so every key is left
+// open.
+test "the first fault is found among stale reads and other keys" (seed: u64, other: Kind) {
+  var rng = random.new(seed)
+  for _ in 0..30 {
+    calls = small_history(edit rng, [:register, :register, other])
+      + [Call { thread: 99, object: 0, request: :read, start: 1 << 40 }]
+    expect without_fault(check(Rows.of(calls))) == original.check(calls)
+  }
 }
 
 fn clears_prefix(calls: Rows, orders: List<List<Position>>, last: Time) -> Bool {

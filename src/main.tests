@@ -139,6 +139,25 @@ test "a stale read in a busy register is found" with scenarios {
   })
 }
 
+test "a stale read is drawn without the crowd before it" with scenarios {
+  with_tool(() => {
+    expected = """
+      No order explains lines 1 to 86. No shorter prefix fails.
+      They have 43 calls on r, and the fault shows in 3:
+
+        lines  thread  call           time →
+        81-82  a       write 1 -> ok  ├─┤
+        83-84  a       write 2 -> ok      ├─┤
+        85-86  b       read -> 1              ╞═╡ impossible
+
+      not linearizable: r misbehaved at line 86
+
+      """
+    expect run_command("check", input: busy_then_stale())
+      == CommandResult { exit_code: 1, stdout: expected }
+  })
+}
+
 const overtaken = """
   ann call jobs enqueue 1
   bo call jobs dequeue

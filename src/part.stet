@@ -46,6 +46,17 @@ pub inline fn Part.prefetch(self, index: Int) {
 
 pub fn Part.list(self) -> List<Call> { List.filled_by(@size, index => @at(index).call()) }
 
+// A copy, which has no cutoff.
+pub fn Part.rows(self) -> Rows {
+  var rows = Rows.new(@size)
+  for index in 0..@size { rows.push(@at(index)) }
+  rows
+}
+
+pub fn Part.all_positions(self) -> List<Position> {
+  List.filled_by(@size, index => @position(index))
+}
+
 pub fn Part.to_positions(self, take order: List<Index>) -> List<Position> {
   if not @positions.is_empty() {
     for edit index in order { index = @positions[index] }

@@ -75,8 +75,16 @@ fn excerpt_for(history: History, violation: Violation, budget: Budget) -> (Size,
   }
 
   positions = separation.positions_of(history.calls, violation.key)
-  calls = Part.of(history.calls, positions).up_to(end).list()
-  (calls.size, excerpt.of(calls, end, budget))
+  failing = Part.of(history.calls, positions).up_to(end)
+
+  // A stale read needs no search. But if a cas might have explained it, the prefix ends where that
+  // failed, and the timeline has to show it.
+  if violation.is_stale {
+    shown = violation.evidence.list()
+    if shown.any(call => call.end() == end) { return (failing.size, shown) }
+  }
+
+  (failing.size, excerpt.of(failing.list(), end, budget))
 }
 
 fn checked_excerpt(history: History, violation: Violation, budget: Budget) -> (Size, List<Call>) {

@@ -36,19 +36,22 @@ pub fn map_parts<R: Owned>(
   })
 
   shares = shares_by_key(chunks)
+  map_by_size(shares.map(own => size_of(own)), number => {
+    handle(Part.of(calls, gather(shares[number], chunks)))
+  })
+}
 
-  // A parallel loop deals out its items in runs, so the few large parts get one of their own.
-  is_large = shares.map(own => 32 * size_of(own) > calls.count())
-  large = List.filled_by(shares.size, number => number).filter(number => is_large[number])
-  var results = parallel.filled_by(shares.size, number => {
-    if is_large[number] {
-      none
-    } else {
-      some(handle(Part.of(calls, gather(shares[number], chunks))))
-    }
+// Handles each of some parts, given how many calls they have. A parallel loop deals out its items
+// in runs, so the few large parts get one of their own.
+pub fn map_by_size<R: Owned>(sizes: [Size], handle: pure fn(Size) -> R) -> List<R> {
+  total = sizes.sum()
+  is_large = sizes.map(size => 32 * size > total)
+  large = List.filled_by(sizes.size, number => number).filter(number => is_large[number])
+  var results = parallel.filled_by(sizes.size, number => {
+    if is_large[number] { none } else { some(handle(number)) }
   })
 
-  var late = parallel.map(large, number => handle(Part.of(calls, gather(shares[number], chunks))))
+  var late = parallel.map(large, number => handle(number))
   for number in reverse large { results[number] = late.pop() }
   List.filled_by(results.size, number => results[number].take() else panic("each part was handled"))
 }

@@ -13,10 +13,11 @@ import ./rows { Row }
 // The prefix that ends with the return at `end` fails, because these of its calls do.
 pub data Stale { end: Time, calls: List<Call> }
 
-// Takes a register's calls, and returns the first prefix in which a read is known to be stale.
+// Takes one key's calls, and returns the first prefix in which a read is known to be stale.
 pub fn first(part: Part) -> Stale? {
   claim if result is some(found) { not is_linearizable(found.calls, end_of_time) }
 
+  if part.at(0).op.verb.kind is not :register { return none }
   sighting = try first_sighting(part)
   prefix = part.up_to(sighting.end)
   indexes = with_sources(prefix, [sighting.read, sighting.overwrite])
@@ -31,8 +32,8 @@ pub fn first(part: Part) -> Stale? {
 data Sighting { read: Index, overwrite: Index, end: Time }
 
 // Of the calls so far that tried to store a value: the latest end of those that didn't fail, and of
-// those that did. The 0 that a register starts with is as good as stored at time 0.
-data Attempts { stored_by: Time = 0, failed_by: Time = 0 }
+// those that did.
+data Attempts { stored_by: Time? = none, failed_by: Time? = none }
 
 fn first_sighting(part: Part) -> Sighting? {
   // For each call, the earliest end of a store that's no earlier to start.
@@ -46,6 +47,7 @@ fn first_sighting(part: Part) -> Sighting? {
 
   reads.sort_by_int(read => part.at(read).end)
   var attempts = Map<Int, Attempts>(), started = 0, found: Sighting? = none
+  attempts[0] = Attempts { stored_by: 0 }  // The register starts at 0.
   for read in reads {
     row = part.at(read)
     if found is some(earlier) and earlier.end < row.end { break }
@@ -56,9 +58,10 @@ fn first_sighting(part: Part) -> Sighting? {
 
     // Of the stores that returned before the read began, this is the last to start.
     overwrite = Index.of(earliest_ends.partition_point(end => end < row.start) - 1) else continue
-    sources = attempts.get(row.first) else Attempts {}
-    end = max(row.end, sources.failed_by)
-    if sources.stored_by < part.at(overwrite).start and end < (found?.end else end_of_time) {
+    sources = attempts.get(row.first) else continue
+    stored_by = sources.stored_by else continue
+    end = max(row.end, sources.failed_by else row.end)
+    if stored_by < part.at(overwrite).start and end < (found?.end else end_of_time) {
       found = Sighting { read, overwrite, end }
     }
   }
@@ -69,7 +72,7 @@ fn first_sighting(part: Part) -> Sighting? {
 fn note_attempt(row: Row, edit attempts: Map<Int, Attempts>) {
   edit known = attempts.get_or_insert(offered_by(row) else return, Attempts {})
   edit latest = if row.op is :not_swapped { known.failed_by } else { known.stored_by }
-  latest = max(latest, row.end)
+  latest = max(latest else row.end, row.end)
 }
 
 // The value that a call tries to store.

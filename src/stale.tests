@@ -16,6 +16,7 @@ test "a read is stale only once its value has surely been overwritten" {
   expect sighting_in("{writes}; b call r read; b return 1") == (6, [1, 3, 5])
   expect sighting_in("{writes}; b call r read; b return 0") == (6, [3, 5])
   expect sighting_in("{writes}; b call r read; b return 2") is none
+  expect sighting_in("{writes}; b call r read; b return 3") is none
   expect sighting_in("b call r read; {writes}; b return 1") is none
   expect sighting_in("b call r write 9; {writes}; b return ok; b call r read; b return 9") is none
   expect sighting_in("{writes}; c call r write 1; b call r read; b return 1") is none

@@ -93,8 +93,30 @@ for returns in [[f"c{n} return true" for n in links], []]:
     lines += calls("r", ("cas -20001 1", "true"), ("cas 1 2", "true"), ("read", 1))
     expect_found("a chain of swaps", lines, len(lines))
 
+
+
+def expect_verdict(lines, ending, options=()):
+    verdict = check(lines, options)
+    if verdict != f"not linearizable: {ending}":
+        sys.exit(f"expected '{ending}', but got '{verdict}'")
+
+
 # Another key is too hard to decide, but only after the read.
 too_hard = crowd("x") + calls("x", ("write 1", "ok"), ("cas 1 2", "false"))
 for before in [stale_read("r"), crowd("r") + stale_read("r")]:
-    verdict = check(before + too_hard)
-    assert verdict == f"not linearizable: r misbehaved at line {len(before)}", verdict
+    expect_found("a hard key later", before + too_hard, len(before))
+
+# Another key fails sooner.
+lines = calls("s", ("remove 1", "true")) + crowd("r") + stale_read("r")
+expect_verdict(lines, "element 1 of s misbehaved at line 2", HUGE_BUDGET)
+
+# An earlier fault is too hard to find. Then a line that the general search blames still stands.
+lines = too_hard + stale_read("x")
+expect_verdict(lines, f"x misbehaved at line {len(lines)} or earlier")
+lines += calls("s", ("remove 1", "true"))
+expect_verdict(lines, f"element 1 of s misbehaved at line {len(lines)} or earlier")
+
+# A cas that's still running could have stored the 0, so the prefix only fails once that has.
+lines = crowd("r") + calls("r", ("write 2", "ok")) + ["c call r cas 2 0"] + calls("r", ("read", 0))
+assert check(lines).startswith("linearizable")
+expect_verdict(lines + ["c return false"], f"r misbehaved at line {len(lines) + 1}")
