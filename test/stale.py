@@ -101,6 +101,12 @@ def expect_verdict(lines, ending, options=()):
         sys.exit(f"expected '{ending}', but got '{verdict}'")
 
 
+# A quick search finds this one, but cutting its short prefix down for a timeline is too hard.
+swaps = ["wN call r write 9N", "cN call r cas 9N 8N", "wN return ok", "cN return true"]
+lines = calls("r", ("read", 0)) + [line.replace("N", str(n)) for line in swaps for n in range(30)]
+lines += calls("r", *[(f"write {-n}", "ok") for n in range(1, 400)]) + stale_read("r")
+expect_found("a crowd of swaps", lines, len(lines))
+
 # Another key is too hard to decide, but only after the read.
 too_hard = crowd("x") + calls("x", ("write 1", "ok"), ("cas 1 2", "false"))
 for before in [stale_read("r"), crowd("r") + stale_read("r")]:
