@@ -68,10 +68,19 @@ const few_calls = 1000
 // Returns how many calls the failing prefix has on the key, and those that show the fault.
 fn excerpt_for(history: History, violation: Violation, budget: Budget) -> (Size, List<Call>) {
   end = violation.end
+
+  // A fault that took no budget to find isn't held up by a huge one.
+  was_quick = violation.fault is not none or violation.is_stale
+  limit: Budget = if was_quick and budget is some(steps) {
+    min(steps, searching.base_steps)
+  } else {
+    budget
+  }
+
   if violation.fault is some(fault)
       and fault.calls > few_calls
       and fault.tail.any(sampled => sampled.call.end() == end) {
-    return (fault.calls, excerpt.of_tail(fault.tail, end, budget))
+    return (fault.calls, excerpt.of_tail(fault.tail, end, limit))
   }
 
   positions = separation.positions_of(history.calls, violation.key)
@@ -84,7 +93,7 @@ fn excerpt_for(history: History, violation: Violation, budget: Budget) -> (Size,
     if shown.any(call => call.end() == end) { return (failing.size, shown) }
   }
 
-  (failing.size, excerpt.of(failing.list(), end, budget))
+  (failing.size, excerpt.of(failing.list(), end, limit))
 }
 
 fn checked_excerpt(history: History, violation: Violation, budget: Budget) -> (Size, List<Call>) {

@@ -8,7 +8,7 @@ import ./queue
 // that a history isn't undecided just for being long.
 pub type Budget = Size?
 
-const base_steps = 100_000_000
+pub const base_steps = 100_000_000
 pub const steps_per_call = 100
 
 pub fn steps_for(calls: Size, budget: Budget) -> Int {

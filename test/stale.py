@@ -125,4 +125,4 @@ expect_verdict(lines, f"element 1 of s misbehaved at line {len(lines)} or earlie
 # A cas that's still running could have stored the 0, so the prefix only fails once that has.
 lines = crowd("r") + calls("r", ("write 2", "ok")) + ["c call r cas 2 0"] + calls("r", ("read", 0))
 assert check(lines).startswith("linearizable")
-expect_verdict(lines + ["c return false"], f"r misbehaved at line {len(lines) + 1}")
+expect_verdict(lines + ["c return false"], f"r misbehaved at line {len(lines) + 1}", HUGE_BUDGET)
