@@ -126,3 +126,10 @@ expect_verdict(lines, f"element 1 of s misbehaved at line {len(lines)} or earlie
 lines = crowd("r") + calls("r", ("write 2", "ok")) + ["c call r cas 2 0"] + calls("r", ("read", 0))
 assert check(lines).startswith("linearizable")
 expect_verdict(lines + ["c return false"], f"r misbehaved at line {len(lines) + 1}", HUGE_BUDGET)
+
+# But it's no excuse if the value that it expects was never stored, or is surely gone too.
+for expected in [1, 7]:
+    lines = crowd("r") + [f"c call r cas {expected} 0"]
+    lines += calls("r", ("write 1", "ok"), ("write 2", "ok"), ("read", 0))
+    for rest in [[], ["c return false"]]:
+        expect_found("a hopeless cas", lines + rest, len(lines))
