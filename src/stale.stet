@@ -15,6 +15,7 @@ pub data Stale { end: Time, calls: List<Call> }
 
 // Takes one key's calls, and returns the first prefix in which a read is known to be stale.
 pub fn first(part: Part) -> Stale? {
+  require part.size > 0
   claim if result is some(found) { not is_linearizable(found.calls, end_of_time) }
 
   if part.at(0).op.verb.kind is not :register { return none }
@@ -24,12 +25,13 @@ pub fn first(part: Part) -> Stale? {
   calls = indexes.map(index => prefix.at(index).call())
   read = Index(indexes.partition_point(index => index < sighting.read))
   overwrite = Index(indexes.partition_point(index => index < sighting.overwrite))
-  if not is_stale(calls, read, overwrite) { panic("the read isn't stale") }
+  if not is_stale(calls, read, overwrite, sighting.gone) { panic("the read isn't stale") }
   Stale { end: sighting.end, calls }
 }
 
 // `end` is when the read returned, unless a cas that might have explained it only failed later.
-data Sighting { read: Index, overwrite: Index, end: Time }
+// `gone` has the read's value, and any that a cas would have needed in order to bring that back.
+data Sighting { read: Index, overwrite: Index, end: Time, gone: List<Int> }
 
 // Of the calls so far that tried to store a value: the latest end of those that didn't fail, and of
 // those that did.
@@ -47,32 +49,52 @@ fn first_sighting(part: Part) -> Sighting? {
 
   reads.sort_by_int(read => part.at(read).end)
   var attempts = Map<Int, Attempts>(), started = 0, found: Sighting? = none
-  attempts[0] = Attempts { stored_by: 0 }  // The register starts at 0.
+
+  // The register starts at 0, so that value has two sources as soon as one cas tries to store it.
+  attempts[0] = Attempts { stored_by: 0 }
+  var reset: Row? = none
   for read in reads {
     row = part.at(read)
     if found is some(earlier) and earlier.end < row.end { break }
     while started < part.size and part.at(started).start < row.end {
-      note_attempt(part.at(started), edit attempts)
+      other = part.at(started)
       started += 1
+      if reset is none and other.op is :swapping | :not_swapped and other.second == 0 {
+        reset = other
+      } else if offered_by(other) is some(value) {
+        attempts.get_or_insert(value, Attempts {}).add(other)
+      }
     }
 
     // Of the stores that returned before the read began, this is the last to start.
     overwrite = Index.of(earliest_ends.partition_point(end => end < row.start) - 1) else continue
-    sources = attempts.get(row.first) else continue
-    stored_by = sources.stored_by else continue
+    began = part.at(overwrite).start
+    var sources = copy (attempts.get(row.first) else continue)
+    var needed: Int? = none
+    if row.first == 0 and reset is some(cas) {
+      if attempts.get(cas.first)?.are_over_by(began) == false {
+        sources.add(cas)
+      } else {
+        needed = cas.first
+      }
+    }
+
     end = max(row.end, sources.failed_by else row.end)
-    if stored_by < part.at(overwrite).start and end < (found?.end else end_of_time) {
-      found = Sighting { read, overwrite, end }
+    if sources.stored_by is some(time) and time < began and end < (found?.end else end_of_time) {
+      found = Sighting { read, overwrite, end, gone: [row.first, needed else row.first] }
     }
   }
 
   found
 }
 
-fn note_attempt(row: Row, edit attempts: Map<Int, Attempts>) {
-  edit known = attempts.get_or_insert(offered_by(row) else return, Attempts {})
-  edit latest = if row.op is :not_swapped { known.failed_by } else { known.stored_by }
+fn Attempts.add(edit self, row: Row) {
+  edit latest = if row.op is :not_swapped { @failed_by } else { @stored_by }
   latest = max(latest else row.end, row.end)
+}
+
+fn Attempts.are_over_by(self, time: Time) -> Bool {
+  (@stored_by else 0) < time and (@failed_by else 0) < time
 }
 
 // The value that a call tries to store.
@@ -113,27 +135,35 @@ fn with_sources(part: Part, chosen: [Index]) -> List<Index> {
 }
 
 // The test that a sighting has to pass. It shares nothing with the code that found it.
-fn is_stale(calls: [Call], read: Index, overwrite: Index) -> Bool {
+fn is_stale(calls: [Call], read: Index, overwrite: Index, gone: [Int]) -> Bool {
   claim if result { not is_linearizable(calls, end_of_time) }
 
   (reader, writer) = (calls[read], calls[overwrite])
   (:read, some(:value(value))) = (reader.request, reader.reply?.answer) else return false
-  if (writer.request, writer.reply?.answer) is not (:write(_), _) | (:cas(_, _), some(:flag(true)))
+  (:write(new), _) | (:cas(_, new), some(:flag(true))) =
+    (writer.request, writer.reply?.answer) else return false
+  if not gone.has(value)
+      or gone.has(new)
       or writer.object != reader.object
       or not writer.start < writer.end() < reader.start < reader.end() {
     return false
   }
 
-  if calls.any(
-    call => may_store(call, value) and writer.start <= call.end() and call.start <= reader.end()
-  ) {
+  if calls.any(call => {
+    may_restore(call, gone) and writer.start <= call.end() and call.start <= reader.end()
+  }) {
     return false
   }
 
-  proof no_order_explains(calls, read, overwrite, value)
+  proof no_order_explains(calls, read, overwrite, gone)
   true
 }
 
-fn may_store(call: Call, value: Int) -> Bool {
-  call.request is :write(stored) | :cas(_, stored) and stored == value
+// Whether the call could store one of these values, when the register holds none of them.
+fn may_restore(call: Call, gone: [Int]) -> Bool {
+  match call.request {
+    :write(new) => gone.has(new)
+    :cas(expected, new) => gone.has(new) and not gone.has(expected)
+    else => false
+  }
 }

@@ -36,6 +36,11 @@ test "a cas could explain a read until it has failed" {
   expect sighting_in("{writes}; b call r read; b return 0; c call r cas 2 0")?.0 == 6
 }
 
+test "a cas is no excuse if the value that it expects is gone, or was never there" {
+  events = "c call r cas {each(0, 1, 7)} 0; {writes}; b call r read; b return 0"
+  expect sighting_in(events + each("", "; c return false"))?.0 == 7
+}
+
 // What a call stored, if it's known to have.
 fn stored_by(call: Call) -> Int? {
   match (call.request, call.reply?.answer) {

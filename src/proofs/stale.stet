@@ -2,32 +2,34 @@
 // can bring its value back.
 part of stale
 
-import ../definition { Value, explains_results, is_ordering, may_follow, register_after }
+import ../definition { explains_results, is_ordering, may_follow, register_after }
 import ../rows { Position }
 
-spec fn is_overwritten(calls: [Call], read: Position, overwrite: Position, value: Value) -> Bool {
+spec fn is_overwritten(calls: [Call], read: Position, overwrite: Position, gone: [Int]) -> Bool {
   calls.get(read) is some(reader)
     and calls.get(overwrite) is some(writer)
     and reader.request is :read
-    and reader.reply?.answer == :value(value)
-    and (writer.request is :write(_)
-      or (writer.request is :cas(_, _) and writer.reply?.answer == :flag(true)))
+    and reader.reply?.answer is some(:value(value))
+    and gone.has(value)
+    and (writer.request, writer.reply?.answer) is (:write(new), _)
+      | (:cas(_, new), some(:flag(true)))
+    and not gone.has(new)
     and writer.object == reader.object
     and writer.start < writer.end() < reader.start < reader.end()
     and every call in calls {
-      not may_store(call, value) or call.end() < writer.start or reader.end() < call.start
+      not may_restore(call, gone) or call.end() < writer.start or reader.end() < call.start
     }
 }
 
-proof fn no_order_explains(calls: [Call], read: Position, overwrite: Position, value: Value) {
-  require is_overwritten(calls, read, overwrite, value)
+proof fn no_order_explains(calls: [Call], read: Position, overwrite: Position, gone: [Int]) {
+  require is_overwritten(calls, read, overwrite, gone)
   claim not is_linearizable(calls, end_of_time)
 
   prove every order: List<Position> { not is_ordering(calls, order, end_of_time) } by {
     if is_ordering(calls, order, end_of_time) {
       read_at = order.find(read) else 0
       overwrite_at = order.find(overwrite) else 0
-      value_stays_gone(calls, order, overwrite_at, read_at, read_at, value)
+      value_stays_gone(calls, order, overwrite_at, read_at, read_at, gone)
       each_call_follows(calls, order, read_at)
     }
   }
@@ -39,16 +41,16 @@ proof fn value_stays_gone(
   overwrite_at: Int,
   count: Int,
   read_at: Int,
-  value: Value,
+  gone: [Int],
 ) {
   require 0 <= overwrite_at < count <= read_at < order.size, is_ordering(calls, order, end_of_time)
-  require is_overwritten(calls, order[read_at], order[overwrite_at], value)
-  claim register_after(calls, order[..count], calls[order[read_at]].object) != value
+  require is_overwritten(calls, order[read_at], order[overwrite_at], gone)
+  claim not gone.has(register_after(calls, order[..count], calls[order[read_at]].object))
 
   if count - 1 == overwrite_at {
     each_call_follows(calls, order, overwrite_at)
   } else {
-    value_stays_gone(calls, order, overwrite_at, count - 1, read_at, value)
+    value_stays_gone(calls, order, overwrite_at, count - 1, read_at, gone)
   }
 }
 
