@@ -2,21 +2,10 @@
 
 ## Open questions about the spec
 
-- **What does a supplied history look like?** The spec gives no format. It's plain text with one
-  call or return on each line, and the order of the lines is the order in time. Values are whole
-  numbers.
-- **Can `stress` run a contributor's own code?** The spec names only built-in examples and supplied
-  histories, so it can't. A contributor records a history, and `check` reads it.
-- **How do the objects start?** A queue and a set start empty, and a register starts at 0. A queue
-  is first in, first out, has no capacity, and answers `empty` in place of blocking.
-- **Should `--budget` cover a whole run?** It's for each search, and shortening a failing prefix can
-  take dozens. So a hard history of 6,000 calls has taken 47 s, where one search takes under 2. A
-  shared budget would be quicker, but would say "or earlier" more often.
-- **Is "undecided" good enough for a plain fault in a busy register?** With 64 threads, or over a
-  hundred calls that never return, even a stale read can get it. Searching again without each cas
-  that failed would settle most of those.
-- **Should memory be limited?** It isn't. A hard search takes some 3 bytes for each step of its
-  budget, so a huge `--budget` can use it all up, as can a huge `--calls`.
+- **What if a stale read of 0 overlaps a cas that tries to store 0, and that fails later or never
+  returns?** That cas is no store, but it could explain the read, and then the structure may have
+  behaved. So unless the value that it expects was never stored, or was surely overwritten too, the
+  read only counts once the cas has failed, and the line that's named may be the one where it did.
 
 ## Rules that must always hold
 
@@ -27,9 +16,16 @@
    a call that never returned may have happened or not.
 5. If the search runs out of budget, I'm told "undecided", and never given a guess.
 6. A failing prefix really fails, and unless I'm told otherwise, no shorter one does.
+7. With no `--budget`, or one of 100,000,000 or more, a stale read as README.md defines it is "not
+   linearizable". If `check` passes the history until that read returns, I'm given that line,
+   without "or earlier". Rules 4 and 6 come first.
 
 ## Other rules that a user would notice
 
+- A supplied history is plain text in README.md's format, and the order of its lines is the order in
+  time. `stress` runs only the built-in examples, so a contributor records a history for `check`.
+- A queue and a set start empty, and a register at 0. A queue is first in, first out, has no
+  capacity, and answers `empty` in place of blocking.
 - A thread makes one call at a time. To carry on after a call that never returned, use a new name.
 - An object's first operation fixes its kind, and a result of the wrong sort, such as `true` from a
   dequeue, is bad input and not a fault. One bad line means no verdict.
@@ -38,7 +34,13 @@
 - A file that shrinks while it's read gets no warning: the verdict is on what was read.
 - A history with no calls is linearizable.
 - An ordering includes a call that never returned only where the search used it, and marks it.
-- A step of the budget is one look at a call that could go next.
+- A step of the budget is one look at a call that could go next. Shortening a failing prefix can
+  take dozens of searches, each with the whole budget, so a hard history of 6,000 calls can take a
+  minute.
+- After a stale read, or any read that a quick search blames, the keys that are still in doubt are
+  first searched up to the earliest known fault. If that leaves "or earlier", they're searched whole
+  as well, which can double the time. A line that's blamed then is the one that's reported, even if
+  a stale read comes before it.
 - The quick searches don't count against the budget. Their own limits grow with the calls and with
   how many are open at once, and 10,000 of those can keep them busy for about a minute. A `--budget`
   of 100,000,000 or more runs them as the default does, however long the history is. The checks of a
@@ -50,7 +52,8 @@
   "or earlier", as it does if the budget runs out while the prefix is being shortened. Then the
   timeline marks no call as impossible, and the fault may lie before the calls that it draws.
 - A timeline has only the failing key's calls, less those that are shown not to matter, and at most
-  12 of them. The line above it says how many were left out.
+  12 of them. The line above it says how many were left out. For a stale read, or a fault that a
+  quick search found, a `--budget` above 100,000,000 leaves out no more.
 - `stress` stops at the first round that fails. It reports and saves that round, or else the first
   undecided one, or else the last. Later rounds may have run beside it, and aren't counted.
 - Runs of `stress` differ, so `--save` is the only way to see a round again.

@@ -55,10 +55,6 @@ A line is `THREAD call OBJECT OPERATION` or `THREAD return RESULT`, and `#` star
 are printable ASCII, and each N is a signed 64-bit integer. A call with no return may have happened
 or not.
 
-A crash can cut `return 12` to `return 1`, which would look like a wrong answer. So if the input's
-very last byte is a digit of a returned number, that line is refused, with exit code 2. Add a newline
-if the line is whole, or else remove it. Any other last line needs no newline.
-
 | Object | Starts | Operation | Result |
 |-|-|-|-|
 | queue | empty | `enqueue N` | `ok` |
@@ -68,6 +64,23 @@ if the line is whole, or else remove it. Any other last line needs no newline.
 | register | at 0 | `read` | N |
 | | | `write N` | `ok` |
 | | | `cas EXPECTED NEW` | `true` if it swapped, or else `false` |
+
+A crash can cut `return 12` to `return 1`, which would look like a wrong answer. So if the input's
+very last byte is a digit of a returned number, that line is refused, with exit code 2. Add a
+newline if the line is whole, or else remove it. Any other last line needs no newline.
+
+## Stale reads
+
+Take a register in which no two calls try to store the same value, and none stores 0. A *store* is a
+write, or a cas that returned `true`, and the starting 0 counts as stored before line 1. A read is
+*stale* if its value was surely overwritten: that value's store returned before another store began,
+and that one returned before the read began.
+
+With no `--budget`, or one of 100,000,000 or more, a stale read always gives "not linearizable",
+however many calls overlap or never return. If `check` passes the history up to just before that
+read's return, the verdict names that return's line, without "or earlier". The one exception is a
+read of 0 while a cas that might really have stored 0 is still running. That only counts once the
+cas has failed.
 
 ## How it stays quick
 
@@ -80,6 +93,7 @@ That general search is tried second. A quick form of it goes first (src/quick.st
 same choices where no value is stored twice, and nearly always otherwise. It runs a long key's calls
 as a relay of short legs on all cores (src/relay.stet). If it gets stuck, it finds the first prefix
 that it can't order, and the general search has to refute that from its last calls (src/tail.stet).
+Failing that, a register is scanned for a stale read, which takes no search (src/stale.stet).
 Reading and printing use all cores too, and `stress` records many rounds at once.
 
 `slow/night.sh` times these runs. Each has 2 million calls, and writes its full output to a file.
@@ -95,9 +109,10 @@ On four cores, whose speed varies by up to twice from day to day, they took abou
 
 Values beyond 32 bits take about five times as long. A queue that's given a value twice needs the
 general search, which takes ten times as long or more, and so does a register's fault that rests on
-a failed cas. The general problem is NP-complete, so some histories are "undecided". That's likeliest
-for a faulty register, or where values are stored twice, once a dozen or more calls overlap or never
-return. With thousands of such calls, it can happen to any structure, even a correct one. Storing
+a failed cas. The general problem is NP-complete, so some histories are "undecided". That's
+likeliest for a register whose fault isn't a stale read, or where values are stored twice, once a
+dozen or more calls overlap or never return. It can happen to any structure, even a correct one: a
+correct register with 64 threads and about 1,000 calls that never return is often undecided. Storing
 each value only once, and keeping runs short, both help.
 
 ## What's proved, and what isn't
@@ -113,8 +128,9 @@ would panic, with exit code 101, in place of giving a verdict.
 - Unless the verdict says "or earlier", every prefix that's shorter than the failing one has an
   ordering.
 - "Not linearizable" rests on some calls to the queue, register or element that's named, and no
-  other call could excuse them. The general search finished, and found no order for them. That it
-  missed none is only tested, except as follows.
+  other call could excuse them. If the scan for stale reads found them, they have no ordering.
+  Otherwise the general search finished, and found no order for them. That it missed none is only
+  tested, except as follows.
 
 **Checked whenever a timeline is printed,** so not with `-q`, also by checks that are proved:
 
@@ -140,6 +156,9 @@ would panic, with exit code 101, in place of giving a verdict.
   says that a history is ever decided.
 - Against plain versions, on random inputs: that the quick searches give the general one's orderings
   and prefixes, and reading in pieces.
+- That no stale read is missed: against its definition on small histories, and by test/stale.sh on
+  busy ones, which also checks the line that's named.
+- That a correct log isn't blamed when it's cut off, by cutting random ones at every byte.
 - By test/audit.sh, which holds the built program's orderings against the text that it read, with
   none of its code: all from the first byte read to the last printed, such as that pages are written
   in turn.
