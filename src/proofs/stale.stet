@@ -47,9 +47,7 @@ proof fn value_stays_gone(
   require is_overwritten(calls, order[read_at], order[overwrite_at], gone)
   claim not gone.has(register_after(calls, order[..count], calls[order[read_at]].object))
 
-  if count - 1 == overwrite_at {
-    each_call_follows(calls, order, overwrite_at)
-  } else {
+  if count - 1 > overwrite_at {
     value_stays_gone(calls, order, overwrite_at, count - 1, read_at, gone)
   }
 }
