@@ -2,10 +2,7 @@
 
 ## Open questions about the spec
 
-- **What if a stale read of 0 overlaps a cas that tries to store 0, and that fails later or never
-  returns?** That cas is no store, but it could explain the read, and then the structure may have
-  behaved. So unless the value that it expects was never stored, or was surely overwritten too, the
-  read only counts once the cas has failed, and the line that's named may be the one where it did.
+None.
 
 ## Rules that must always hold
 
@@ -19,16 +16,19 @@
 7. With no `--budget`, or one of 100,000,000 or more, a stale read as README.md defines it is "not
    linearizable". If `check` passes the history until that read returns, I'm given that line,
    without "or earlier". Rules 4 and 6 come first.
+8. In an ordering that I'm shown, no queue ever holds more than its capacity, or says `full` while
+   it has room. Rules 4 and 6 hold for such queues too.
 
 ## Other rules that a user would notice
 
 - A supplied history is plain text in README.md's format, and the order of its lines is the order in
   time. `stress` runs only the built-in examples, so a contributor records a history for `check`.
-- A queue and a set start empty, and a register at 0. A queue is first in, first out, has no
-  capacity, and answers `empty` in place of blocking.
+- A queue and a set start empty, and a register at 0. A queue is first in, first out, and answers
+  `empty` or `full` in place of blocking. It's unbounded unless a `capacity` line says otherwise.
+- An enqueue that hasn't returned may have gone in, if there was room at that instant, or not at all.
 - A thread makes one call at a time. To carry on after a call that never returned, use a new name.
-- An object's first operation fixes its kind, and a result of the wrong sort, such as `true` from a
-  dequeue, is bad input and not a fault. One bad line means no verdict.
+- An object's capacity or first operation fixes its kind, and a result of the wrong sort, such as
+  `true` from a dequeue, is bad input and not a fault. One bad line means no verdict.
 - A last line that may have been cut off in its number is reported as that, whatever else is wrong
   with it.
 - A file that shrinks while it's read gets no warning: the verdict is on what was read.
@@ -37,6 +37,12 @@
 - A step of the budget is one look at a call that could go next. Shortening a failing prefix can
   take dozens of searches, each with the whole budget, so a hard history of 6,000 calls can take a
   minute.
+- A cas that tries to store 0 could explain a stale read of 0 that it overlaps. So unless the value
+  that it expects was never stored, or was surely overwritten too, the read only counts once the cas
+  has failed, and the line that's named may be the one where it did.
+- With no `--budget`, a queue with a capacity of 8 or less, up to 8 threads and 100,000 calls, into
+  which no value goes twice, is decided within a few seconds, and without "or earlier". A capacity
+  that a queue never comes near changes no verdict, and at most doubles the time.
 - After a stale read, or any read that a quick search blames, the keys that are still in doubt are
   first searched up to the earliest known fault. If that leaves "or earlier", they're searched whole
   as well, which can double the time. A line that's blamed then is the one that's reported, even if
@@ -54,6 +60,7 @@
 - A timeline has only the failing key's calls, less those that are shown not to matter, and at most
   12 of them. The line above it says how many were left out. For a stale read, or a fault that a
   quick search found, a `--budget` above 100,000,000 leaves out no more.
+- A timeline that shows a `full` keeps each value that may have been in the queue during that call.
 - `stress` stops at the first round that fails. It reports and saves that round, or else the first
   undecided one, or else the last. Later rounds may have run beside it, and aren't counted.
 - Runs of `stress` differ, so `--save` is the only way to see a round again.
