@@ -102,7 +102,12 @@ pub spec fn may_follow(calls: [Call], earlier: [Position], call: Call, time: Tim
 // What a correct structure answers to a call that's made after the `earlier` ones.
 pub spec fn answer_after(calls: [Call], earlier: [Position], call: Call) -> Answer {
   match call.request {
-    :enqueue(_) | :write(_) => :ok
+    :enqueue(_) => if has_room(queue_after(calls, earlier, call.object), call) {
+      :ok
+    } else {
+      :full
+    }
+    :write(_) => :ok
     :dequeue => match queue_after(calls, earlier, call.object).first() {
       some(oldest) => :value(oldest)
       none => :empty
@@ -120,10 +125,16 @@ pub spec fn queue_after(calls: [Call], order: [Position], object: u32) -> [Value
   last = order.last() else return []
   values = queue_after(calls, order[..order.size - 1], object)
   match request_on(object, calls, last) {
-    some(:enqueue(value)) => values + [value]
+    some(:enqueue(value)) if has_room(values, calls[last]) => values + [value]
     some(:dequeue) if values.size > 0 => values[1..]
     else => values
   }
+}
+
+// Whether an enqueue goes in, when its queue holds these values.
+pub spec fn has_room(values: [Value], call: Call) -> Bool {
+  capacity = call.capacity else return true
+  values.size < capacity
 }
 
 pub spec fn is_member_after(calls: [Call], order: [Position], object: u32, element: Int) -> Bool {

@@ -67,7 +67,7 @@ fn answer_to(call: Call, calls: [Call], earlier: [Position]) -> Answer {
 
     if calls[position].object != call.object { continue }
     match calls[position].request {
-      :enqueue(value) => queue.push(value)
+      :enqueue(value) => if not is_full(queue, calls[position]) { queue.push(value) }
       :dequeue => if not queue.is_empty() { queue.remove(0) }
       :add(element) => members.add(element)
       :remove(element) => members.swap_remove(element)
@@ -78,11 +78,16 @@ fn answer_to(call: Call, calls: [Call], earlier: [Position]) -> Answer {
   }
 
   match call.request {
-    :enqueue(_) | :write(_) => :ok
+    :enqueue(_) => if is_full(queue, call) { :full } else { :ok }
+    :write(_) => :ok
     :dequeue => if queue.is_empty() { :empty } else { :value(queue[0]) }
     :add(element) => :flag(not members.has(element))
     :remove(element) | :contains(element) => :flag(members.has(element))
     :read => :value(held)
     :cas(expected, _) => :flag(held == expected)
   }
+}
+
+fn is_full(queue: [Int], call: Call) -> Bool {
+  call.capacity is some(capacity) and queue.size >= capacity
 }

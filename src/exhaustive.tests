@@ -1,13 +1,21 @@
 import random
 import ./history { Kind }
 import ./plain
-import ./samples { small_history }
+import ./samples { small_history, small_ring_history }
 
 // Its answers are proved to be the definition's, so this also tests the definition.
 test "it refutes just what the tests' plain search does" (seed: u64, kinds: [Kind; 2]) {
   var rng = random.new(seed)
   for _ in 0..10 {
     calls = copy small_history(edit rng, kinds[..1 + rng.below(2)]).first_items(max_calls)
+    expect refutes(calls) == not plain.is_linearizable(calls)
+  }
+}
+
+test "it does so for a queue with a capacity too" (seed: u64) {
+  var rng = random.new(seed)
+  for _ in 0..10 {
+    calls = copy small_ring_history(edit rng).first_items(max_calls)
     expect refutes(calls) == not plain.is_linearizable(calls)
   }
 }

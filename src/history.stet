@@ -19,17 +19,30 @@ pub type Request =
   | write(Int)
   | cas(expected: Int, new: Int)
 
-pub type Answer = ok | empty | value(Int) | flag(Bool)
+pub type Answer = ok | full | empty | value(Int) | flag(Bool)
+
+// How many values a queue has room for.
+pub type Capacity = Int where it >= 1
 
 pub data Reply { time: Time, answer: Answer }
 
 // `thread` and `object` are positions in a History's lists of names. A call with no reply is
-// *pending*: it never returned, so it may have happened or not.
-pub data Call { thread: u32, object: u32, request: Request, start: Time, reply: Reply? = none }
+// *pending*: it never returned, so it may have happened or not. Each call on a bounded queue has
+// that queue's `capacity`, so any list of calls can be judged by itself.
+pub data Call {
+  thread: u32,
+  object: u32,
+  request: Request,
+  start: Time,
+  reply: Reply? = none,
+  capacity: Capacity? = none,
+}
 
 pub fn Call.end(self) -> Time { @reply?.time else end_of_time }
 
 pub fn Call.is_pending(self) -> Bool { @reply is none }
+
+pub fn Call.is_refused(self) -> Bool { @reply?.answer is some(:full) }
 
 // The call as it stood just after an event.
 pub fn Call.as_of(self, time: Time) -> Call {
@@ -63,6 +76,7 @@ Answer is Shown {
   fn text(self) -> Text {
     match self {
       :ok => "ok"
+      :full => "full"
       :empty => "empty"
       :value(value) => "{value}"
       :flag(flag) => "{flag}"

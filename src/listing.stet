@@ -98,6 +98,7 @@ fn phrase_for(op: Op) -> Phrase {
   tail = match op.ending {
     :pending => " (never returned)\n"
     :ok => " -> ok\n"
+    :full => " -> full\n"
     :empty => " -> empty\n"
     :value => "\n"
     :yes => " -> true\n"

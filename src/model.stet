@@ -155,10 +155,14 @@ inline fn Queue.apply(edit self, row: Row) -> Bool {
   is_empty = @taken == @given
   matches = (not is_empty) & (@slots[@taken] == row.first)
   is_enqueue = row.op.verb == :enqueue
+  has_room = (row.second < 1) | (@given - @taken < row.second)
   @slots[@given] = row.first
-  @given += Int(is_enqueue)
+  @given += Int(is_enqueue & has_room)
   @taken += Int(not (is_enqueue | is_empty))
-  ((row.op != :dequeued) | matches) & ((row.op != :found_empty) | is_empty)
+  ((row.op != :dequeued) | matches)
+    & ((row.op != :found_empty) | is_empty)
+    & ((row.op != :enqueued) | has_room)
+    & ((row.op != :refused) | (not has_room))
 }
 
 fn Queue.make_room(edit self) {

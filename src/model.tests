@@ -34,7 +34,7 @@ expect gives(
 fn replays_plainly(calls: [Call]) -> Bool {
   var world = World {}
   calls.all(call => {
-    answer = world.run(call.object, call.request)
+    answer = world.run(call.object, call.request, call.capacity)
     (call.reply?.answer else answer) == answer
   })
 }
@@ -49,6 +49,24 @@ test "it accepts just what the plain objects do" (seed: u64, objects: [Kind; 3])
       values: 1 + rng.below(6),
       crash_chance: 0.03,
       lie_chance: 0.03,
+    }
+
+    calls = simulated_history(edit rng, shape)
+    expect replays(Rows.of(calls), in_turn(calls.size), end_of_time) == replays_plainly(calls)
+  }
+}
+
+test "it accepts just what a plain queue with a capacity does" (seed: u64, other: Kind) {
+  var rng = random.new(seed)
+  for _ in 0..10 {
+    shape = Shape {
+      kinds: [Kind.queue, other][..1 + rng.below(2)],
+      calls: rng.below(80),
+      threads: 1,
+      values: 1 + rng.below(6),
+      crash_chance: 0.03,
+      lie_chance: 0.03,
+      capacity: 1 + rng.below(4),
     }
 
     calls = simulated_history(edit rng, shape)

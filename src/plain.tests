@@ -1,12 +1,14 @@
 // Linearizability straight from its definition, to compare the searches with. It tries every order,
 // and calls nothing of the program's.
-import ./history { Answer, Call, Request }
+import ./history { Answer, Call, Capacity, Request }
 
 // Each object is a list: a queue's values, a set's elements, or all that a register has been given.
 pub data World { objects: Map<u32, List<Int>> = Map() }
 
-pub fn World.run(edit self, object: u32, request: Request) -> Answer {
+pub fn World.run(edit self, object: u32, request: Request, capacity: Capacity? = none) -> Answer {
   edit items = @objects.get_or_insert(object, [])
+  if request is :enqueue(_) and items.size == capacity { return :full }
+
   before = copy items
   match request {
     :enqueue(value) | :write(value) => items.push(value)
@@ -44,7 +46,7 @@ fn can_finish(world: World, left: [Call]) -> Bool {
   for at, call in left {
     if left.any(other => other.reply is some(reply) and reply.time < call.start) { continue }
     var next = copy world
-    answer = next.run(call.object, call.request)
+    answer = next.run(call.object, call.request, call.capacity)
     if call.reply is some(reply) and reply.answer != answer { continue }
     if can_finish(next, left[..at] + left[at + 1..]) { return true }
   }

@@ -1,5 +1,5 @@
 // Holds a whole history's calls, in the order that they started, in 20 bytes each where they fit.
-import ./history { Answer, Call, Kind, Reply, Request, Time, end_of_time }
+import ./history { Answer, Call, Capacity, Kind, Reply, Request, Time, end_of_time }
 
 pub table Verb | kind: Kind | arguments: Size {
   enqueue      | :queue     | 1
@@ -13,12 +13,13 @@ pub table Verb | kind: Kind | arguments: Size {
 }
 
 // How a call ended. `yes` and `no` are the answers true and false.
-pub type Ending = pending | ok | empty | value | yes | no
+pub type Ending = pending | ok | full | empty | value | yes | no
 
 // Each way that a call can have gone, apart from its numbers.
 pub table Op  | verb: Verb | ending: Ending {
   enqueuing   | :enqueue   | :pending
   enqueued    | :enqueue   | :ok
+  refused     | :enqueue   | :full
   dequeuing   | :dequeue   | :pending
   dequeued    | :dequeue   | :value
   found_empty | :dequeue   | :empty
@@ -59,18 +60,23 @@ pub inline fn Op.with_ending(self, ending: Ending) -> Op? { endings[Int(self)][I
 pub inline fn Op.is_observer(self) -> Bool { observers[Int(self)] }
 
 const observers: List<Bool> =
-  Op.all.map(op => op.verb is :read | :contains or op.ending is :empty | :no)
+  Op.all.map(op => op.verb is :read | :contains or op.ending is :full | :empty | :no)
 
 // A Call laid flat, so that a loop over millions of them needn't branch to read one. `first` is the
-// first argument, or the value that came back from a call that takes none. Unused numbers are 0.
+// first argument, or the value that came back from a call that takes none. On a queue,
+// `second` is the capacity. Unused numbers are 0.
 pub data Row { start: Time, end: Time, first: Int, second: Int, thread: u32, object: u32, op: Op }
 
 pub inline fn Row.of(call: Call) -> Row {
   claim result.call() == call
 
+  if call.capacity is not none and call.request.kind() is not :queue {
+    panic("only a queue has a capacity")
+  }
+
   (verb, argument, second) = match call.request {
-    :enqueue(value) => (Verb.enqueue, value, 0)
-    :dequeue => (Verb.dequeue, 0, 0)
+    :enqueue(value) => (Verb.enqueue, value, call.capacity else 0)
+    :dequeue => (Verb.dequeue, 0, call.capacity else 0)
     :add(element) => (Verb.add, element, 0)
     :remove(element) => (Verb.remove, element, 0)
     :contains(element) => (Verb.contains, element, 0)
@@ -82,6 +88,7 @@ pub inline fn Row.of(call: Call) -> Row {
   (ending, first) = match call.reply?.answer {
     none => (Ending.pending, argument)
     some(:ok) => (Ending.ok, argument)
+    some(:full) => (Ending.full, argument)
     some(:empty) => (Ending.empty, argument)
     some(:value(value)) => (Ending.value, value)
     some(:flag(flag)) => (if flag { Ending.yes } else { Ending.no }, argument)
@@ -99,6 +106,10 @@ pub inline fn Row.of(call: Call) -> Row {
 }
 
 pub fn Row.is_pending(self) -> Bool { @end == end_of_time }
+
+pub inline fn Row.capacity(self) -> Capacity? {
+  if @op.verb.kind is :queue { Capacity.of(@second) } else { none }
+}
 
 // A row says that it's pending in two ways, by its end and by its op, and they have to agree.
 pub inline fn Row.is_sound(self) -> Bool {
@@ -128,6 +139,7 @@ pub fn Row.call(self) -> Call {
   answer: Answer? = match @op.ending {
     :pending => none
     :ok => :ok
+    :full => :full
     :empty => :empty
     :value => :value(@first)
     :yes => :flag(true)
@@ -135,7 +147,7 @@ pub fn Row.call(self) -> Call {
   }
 
   reply = answer.map(given => Reply { time: @end, answer: given })
-  Call { thread: @thread, object: @object, request, start: @start, reply }
+  Call { thread: @thread, object: @object, request, start: @start, reply, capacity: @capacity() }
 }
 
 pub type NarrowTime = u32

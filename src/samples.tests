@@ -1,6 +1,6 @@
 // Histories for the other tests.
 import random { Rng }
-import ./history { Answer, Call, Kind, Reply, Request }
+import ./history { Answer, Call, Capacity, Kind, Reply, Request }
 import ./history_file { Parser }
 import ./plain { World }
 import ./rows { History }
@@ -15,7 +15,7 @@ pub fn history_of(events: Str) -> History {
 pub fn calls_of(events: Str) -> List<Call> { history_of(events).calls.list() }
 
 // `kinds` has an entry for each object, and values are drawn from `0..values`. If that's none, no
-// two calls store the same value.
+// two calls store the same value. `capacity` is for each of the queues.
 pub data Shape {
   kinds: List<Kind>,
   calls: Size,
@@ -23,6 +23,7 @@ pub data Shape {
   values: Size?,
   crash_chance: F64 = 0.0,
   lie_chance: F64 = 0.0,
+  capacity: Capacity? = none,
 }
 
 // A history that's short enough for the plain search. Its threads often lie or crash.
@@ -34,6 +35,21 @@ pub fn small_history(edit rng: Rng, kinds: [Kind], max_values: Size = 4) -> List
     values: if max_values > 1 and rng.chance(0.3) { none } else { 1 + rng.below(max_values) },
     crash_chance: 0.15 * F64(rng.below(3)),
     lie_chance: 0.25,
+  }
+
+  simulated_history(edit rng, shape)
+}
+
+// The same for a queue with room for a few values. Some of these are correct.
+pub fn small_ring_history(edit rng: Rng) -> List<Call> {
+  shape = Shape {
+    kinds: [:queue],
+    calls: 1 + rng.below(11),
+    threads: 1 + rng.below(5),
+    values: if rng.chance(0.6) { none } else { 1 + rng.below(5) },
+    crash_chance: 0.1 * F64(rng.below(3)),
+    lie_chance: 0.12 * F64(rng.below(3)),
+    capacity: 1 + rng.below(3),
   }
 
   simulated_history(edit rng, shape)
@@ -56,16 +72,26 @@ pub fn simulated_history(edit rng: Rng, shape: Shape) -> List<Call> {
         request = random_request(edit rng, shape.kinds[object], stored, recent(edit rng, values))
         time += 1
         phases[at] = :started(calls.size)
-        calls.push(Call { thread: threads[at], object: u32(object), request, start: time })
+        capacity = if request.kind() is :queue { shape.capacity } else { none }
+        calls.push(Call {
+          thread: threads[at],
+          object: u32(object),
+          request,
+          start: time,
+          capacity,
+        })
       }
       _ if rng.chance(shape.crash_chance / 2.0) => {
         phases[at] = :idle
         threads[at] += u32(shape.threads)
       }
-      :started(id) => phases[at] = :took_effect(id, world.run(calls[id].object, calls[id].request))
+      :started(id) => {
+        call = calls[id]
+        phases[at] = :took_effect(id, world.run(call.object, call.request, call.capacity))
+      }
       :took_effect(id, truth) => {
         is_lie = rng.chance(shape.lie_chance)
-        answer = if is_lie { random_answer(edit rng, calls[id].request, values) } else { truth }
+        answer = if is_lie { random_answer(edit rng, calls[id], values) } else { truth }
         time += 1
         calls[id].reply = Reply { time, answer }
         phases[at] = :idle
@@ -88,8 +114,9 @@ fn random_request(edit rng: Rng, kind: Kind, stored: Int, other: Int) -> Request
   choices[rng.below(choices.size)]
 }
 
-fn random_answer(edit rng: Rng, request: Request, values: Size) -> Answer {
-  match request {
+fn random_answer(edit rng: Rng, call: Call, values: Size) -> Answer {
+  match call.request {
+    :enqueue(_) if call.capacity is not none and rng.chance(0.5) => :full
     :enqueue(_) | :write(_) => :ok
     :dequeue if rng.chance(0.3) => :empty
     :dequeue | :read => :value(recent(edit rng, values))

@@ -79,7 +79,11 @@ spec fn confirmed(call: Call, is_right: Bool) -> Call {
 spec fn is_queue_step(before: [Int], call: Call, after: [Int]) -> Bool {
   answer = call.reply?.answer
   match call.request {
-    :enqueue(value) => after == before + [value] and answer is none | some(:ok)
+    :enqueue(value) => if definition.has_room(before, call) {
+      after == before + [value] and answer is none | some(:ok)
+    } else {
+      after == before and answer is none | some(:full)
+    }
     _ if before.size == 0 => after == before and answer is none | some(:empty)
     else => after == before[1..]
       and (answer is none or (answer is some(:value(value)) and value == before[0]))
