@@ -3,7 +3,7 @@ import ./history { Call, Kind }
 import ./original
 import ./plain
 import ./rows { Row }
-import ./samples { Shape, history_of, simulated_history, small_history }
+import ./samples { Shape, history_of, simulated_history, small_history, small_ring_history }
 
 fn verdict_on(events: Str, budget: Budget = none) -> Verdict {
   check(history_of(events).calls, budget)
@@ -33,6 +33,20 @@ test "it agrees with trying every order, on several objects" (seed: u64, kinds: 
   }
 }
 
+test "it agrees with trying every order, on a queue with a capacity" (seed: u64) {
+  var rng = random.new(seed)
+  for _ in 0..50 {
+    calls = small_ring_history(edit rng)
+    budget: Budget = if rng.chance(0.7) { none } else { rng.below(100) }
+    expect match check(Rows.of(calls), budget) {
+      :linearizable(_) => plain.is_linearizable(calls)
+      :not_linearizable(violation) =>
+        (violation.is_shortest or budget is not none) and is_true(violation, calls)
+      :undecided(_) => budget is not none
+    }
+  }
+}
+
 fn without_fault(take verdict: Verdict) -> Verdict {
   if edit verdict is :not_linearizable(violation) {
     violation.fault = none
@@ -57,6 +71,26 @@ test "it gives the verdict and the order that it did before tuning" (seed: u64, 
 
     calls = simulated_history(edit rng, shape)
     expect without_fault(check(Rows.of(calls))) == original.check(calls)
+  }
+}
+
+test "a capacity that's never reached changes no verdict or order, with any budget" (seed: u64) {
+  var rng = random.new(seed)
+  for _ in 0..10 {
+    shape = Shape {
+      kinds: [:queue],
+      calls: rng.below(120),
+      threads: 1 + rng.below(8),
+      values: if rng.chance(0.7) { none } else { 1 + rng.below(20) },
+      crash_chance: 0.02 * F64(rng.below(2)),
+      lie_chance: 0.02 * F64(rng.below(2)),
+    }
+
+    calls = simulated_history(edit rng, shape)
+    roomy = calls.map(call => Call { ..call, capacity: 1024 })
+    budget: Budget = if rng.chance(0.5) { none } else { rng.below(1000) }
+    expect without_fault(check(Rows.of(roomy), budget))
+      == without_fault(check(Rows.of(calls), budget))
   }
 }
 

@@ -38,7 +38,8 @@ type Queue {
   offers: List<Offer?>,
 }
 
-// Returns an order for the calls on one queue, as positions in `calls`.
+// Returns an order for the calls on one queue, as positions in `calls`. It takes the queue to be
+// unbounded, and leaves out any enqueue that found it full.
 pub fn search(calls: [Call], edit budget: Int) -> Outcome<Size> {
   claim if result is :impossible(_) { budget >= min(old budget, 0) }
 
@@ -56,6 +57,7 @@ pub fn search(calls: [Call], edit budget: Int) -> Outcome<Size> {
   var enqueues = List<Size>(), given = List<Value>()
   for position, call in calls {
     :enqueue(value) = call.request else continue
+    if call.is_refused() { continue }
     number = numbers.get(value) else never_returned
     if call.is_pending() and number == never_returned { continue }  // It can't explain anything.
     enqueues.push(position)

@@ -1,7 +1,7 @@
 // Tries the quick search for a key's kind. Each finds the order that the general search would, or
 // gets stuck. Then it's run on prefixes, to see where it first does, and tail.stet is asked whether
 // that prefix really fails.
-import ./history { Time }
+import ./history { Capacity, Time }
 import ./interleaving
 import ./pairing { Handover, Pairing }
 import ./part { Index, Part }
@@ -9,6 +9,7 @@ import ./quick_queue { Search }
 import ./quick_register
 import ./quick_set
 import ./relay { Course }
+import ./ring
 import ./rows
 import ./searching
 import ./tail { Sampled }
@@ -28,11 +29,35 @@ pub fn search(part: Part, course: Course = Course {}) -> Finding {
       :order(quick_set.search(part, searching.steps_per_call * part.size) else return :nothing)
     }
     :register => search_register(part, course)
-    :queue => match search_queue(part, course) {
-      :handovers(handovers) => :order(interleaving.order_of(handovers, part.size))
-      :fault(fault, handovers) => :fault(fault, interleaving.order_of(handovers, fault.calls))
-      :nothing => :nothing
+    :queue => if part.at(0).capacity() is some(capacity) {
+      search_roomy(part, capacity, course)
+    } else {
+      search_unbounded(part, course)
     }
+  }
+}
+
+// A capacity that's never reached makes no difference. Any other is left to the general search.
+fn search_roomy(part: Part, capacity: Capacity, course: Course) -> Finding {
+  claim if result is :fault(fault, _) { searching.refutes(tail.calls_in(fault.tail)) }
+
+  if any index in 0..part.size { part.at(index).op is :refused } { return :nothing }
+  finding = search_unbounded(part, course)
+  if finding is :order(order) | :fault(_, order)
+      and ring.stays_within(capacity, order.size, at => part.at(order[at]).op.verb is :enqueue) {
+    finding
+  } else {
+    :nothing
+  }
+}
+
+fn search_unbounded(part: Part, course: Course) -> Finding {
+  claim if result is :fault(fault, _) { searching.refutes(tail.calls_in(fault.tail)) }
+
+  match search_queue(part, course) {
+    :handovers(handovers) => :order(interleaving.order_of(handovers, part.size))
+    :fault(fault, handovers) => :fault(fault, interleaving.order_of(handovers, fault.calls))
+    :nothing => :nothing
   }
 }
 

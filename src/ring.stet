@@ -1,0 +1,220 @@
+// The search for a queue that has a capacity.
+//
+// Whether there's room depends on how enqueues and dequeues interleave, so each move places one
+// call, and the queue's contents are part of the state. But the dequeues say a lot about the order
+// that values went in, which leaves few enqueues to choose from.
+import ./backtrack { Outcome, Puzzle }
+import ./history { Call, Capacity, Time, end_of_time }
+import ./queue
+import ./window { Id, Window }
+
+// Values are numbered densely. All those that no dequeue returned are alike, and share one number.
+type Value = u32
+
+const never_returned: Value = 0
+
+// A dequeue that's pending could have taken anything.
+type Role = gives(Value) | takes(Value) | takes_anything | finds_full | finds_empty
+
+// Counts of the enqueues that may have put a value in, and of the dequeues that returned it. If
+// there's one of each, the value is *paired*, and its `exit` is that dequeue.
+data Stock { enqueues: u32 = 0, dequeues: u32 = 0, exit: Id? = none }
+
+// An open enqueue, whose value can only come out between `ready` and `due`. Those of one `sort` can
+// change places: it's none for all the paired values, or else the value.
+data Offer { sort: Value?, ready: Time, end: Time, due: Time, id: Id }
+
+type Ring {
+  capacity: Capacity,
+  window: Window,
+  roles: List<Role>,
+  stock: List<Stock>,
+  // The exits of the paired values that haven't gone in yet.
+  exits: Window,
+  // When each pending dequeue started, and how many values have gone in that were never returned.
+  pending_starts: List<Time>,
+  strays: Size = 0,
+  // Every value that has gone in. The queue holds those from `head` on.
+  slots: List<Value> = [],
+  head: Size = 0,
+  // `list_moves` fills this in, and clears it again.
+  offers: List<Offer> = [],
+}
+
+// Returns an order for the calls on one queue, as positions in `calls`.
+pub fn search(calls: [Call], capacity: Capacity, edit budget: Int) -> Outcome<Size> {
+  claim if result is :impossible(_) { budget >= min(old budget, 0) }
+
+  // A queue that would fail with endless room fails with less, and that's far easier to find out.
+  unbounded = queue.search(calls, edit budget)
+  if unbounded is not :found(_) { return unbounded }
+  if unbounded is :found(order)
+      and not calls.any(call => call.is_refused())
+      and stays_within(capacity, order.size, at => calls[order[at]].request is :enqueue(_)) {
+    return unbounded
+  }
+
+  var ring = Ring.of(calls, capacity)
+  backtrack.solve(edit ring, edit budget).map(moves => moves.map(id => Size(id)))
+}
+
+// Whether every enqueue finds room, when this many calls are made in turn.
+pub inline fn stays_within(capacity: Capacity, calls: Size, is_enqueue: fn(Size) -> Bool) -> Bool {
+  var held = 0
+  for at in 0..calls {
+    held = max(held + 2 * Int(is_enqueue(at)) - 1, 0)
+    if held > capacity { return false }
+  }
+
+  true
+}
+
+fn Ring.of(calls: [Call], capacity: Capacity) -> Ring {
+  var numbers = Map<Int, Value>()
+  for call in calls {
+    if call.reply?.answer is some(:value(value)) {
+      _ = numbers.get_or_insert(value, Value(numbers.size + 1))
+    }
+  }
+
+  roles = calls.map(call => role_of(call, numbers))
+  var stock = List.filled(numbers.size + 1, Stock {})
+  for role in roles {
+    if role is :gives(value) { stock[value].enqueues += 1 }
+    if role is :takes(value) { stock[value].dequeues += 1 }
+  }
+
+  var exits = List<Size>(), pending_starts = List<Time>()
+  for position, role in roles {
+    if role is :takes_anything { pending_starts.push(calls[position].start) }
+    if role is :takes(value) and stock[value].enqueues == 1 and stock[value].dequeues == 1 {
+      stock[value].exit = Id(exits.size)
+      exits.push(position)
+    }
+  }
+
+  window = Window.of(calls, List.filled_by(calls.size, at => Size(at)))
+  Ring { capacity, window, roles, stock, exits: Window.of(calls, exits), pending_starts }
+}
+
+fn role_of(call: Call, numbers: Map<Int, Value>) -> Role {
+  match (call.request, call.reply?.answer) {
+    (_, some(:full)) => :finds_full
+    (_, some(:empty)) => :finds_empty
+    (:enqueue(value), _) => :gives(numbers.get(value) else never_returned)
+    (_, some(:value(value))) => :takes(numbers.get(value) else panic("it was numbered"))
+    else => :takes_anything
+  }
+}
+
+fn Ring.held(self) -> Size { @slots.size - @head }
+
+Ring is Puzzle {
+  Move = Id
+
+  fn survey(edit self) -> Size {
+    @window.scan()
+    @exits.scan()
+    @window.open.size + @exits.open.size + @held()
+  }
+
+  fn is_solved(self) -> Bool { @window.urgent is none }
+
+  fn deadline(self) -> Time { @window.deadline }
+
+  fn write_key(self, edit key: List<u32>) {
+    key.push(u32(@window.open.size))
+    key.extend(@window.open)
+    key.extend(@slots[@head..])
+  }
+
+  fn list_moves(edit self, edit moves: List<Id>) {
+    // A call that changes nothing loses nothing by going as soon as it fits.
+    for id in @window.open {
+      if (@roles[id] is :finds_full and @held() == @capacity)
+          or (@roles[id] is :finds_empty and @held() == 0) {
+        moves.push(id)
+        return
+      }
+    }
+
+    if @held() > 0 { @list_dequeues(edit moves) }
+    if @held() < @capacity { @list_enqueues(edit moves) }
+    moves.sort_by(id => @window.end(id))
+  }
+
+  fn play(edit self, id: Id) {
+    @window.place(id)
+    match @roles[id] {
+      :gives(value) => {
+        @slots.push(value)
+        if @stock[value].exit is some(exit) { @exits.place(exit) }
+        if value == never_returned { @strays += 1 }
+      }
+      :takes(_) | :takes_anything => @head += 1
+      :finds_full | :finds_empty => {}
+    }
+  }
+
+  fn undo(edit self, id: Id) {
+    @window.unplace(id)
+    match @roles[id] {
+      :gives(value) => {
+        @slots.pop()
+        if @stock[value].exit is some(exit) { @exits.unplace(exit) }
+        if value == never_returned { @strays -= 1 }
+      }
+      :takes(_) | :takes_anything => @head -= 1
+      :finds_full | :finds_empty => {}
+    }
+  }
+}
+
+// Of several dequeues of one value, the one that returns first may as well go first. Pending ones
+// are alike, so they're used in the order that they started, and only on a value that's to spare.
+fn Ring.list_dequeues(self, edit moves: List<Id>) {
+  oldest = @slots[@head]
+  var best: Id? = none
+  for id in @window.open {
+    if @roles[id] != :takes(oldest) { continue }
+    if not (best is some(other) and @window.end(other) < @window.end(id)) { best = id }
+  }
+
+  if best is some(id) { moves.push(id) }
+  if @stock[oldest].enqueues > @stock[oldest].dequeues
+      and @window.open.first_where(id => @roles[id] is :takes_anything) is some(id) {
+    moves.push(id)
+  }
+}
+
+// A value needn't go in next if, among those that are ready no later, one has to go in sooner and
+// one has to come out sooner. It could change places with whichever of those two went in first.
+fn Ring.list_enqueues(edit self, edit moves: List<Id>) {
+  for id in @window.open {
+    if @offer_for(id) is some(offer) { @offers.push(offer) }
+  }
+
+  @offers.sort_by(offer => (offer.sort else Value.max_value(), offer.ready, offer.end))
+  var end = end_of_time, due = end_of_time
+  for at, offer in @offers {
+    is_first = at == 0 or @offers[at - 1].sort != offer.sort
+    if is_first or offer.end < end or offer.due < due { moves.push(offer.id) }
+    end = if is_first { offer.end } else { min(end, offer.end) }
+    due = if is_first { offer.due } else { min(due, offer.due) }
+  }
+
+  @offers.clear()
+}
+
+// It's none for a value that would be in the way of one that has yet to go in.
+fn Ring.offer_for(self, id: Id) -> Offer? {
+  :gives(value) = @roles[id] else return none
+  var offer = Offer { sort: value, ready: 0, end: @window.end(id), due: end_of_time, id }
+  if @stock[value].exit is some(exit) {
+    offer = Offer { ..offer, sort: none, ready: @exits.start(exit), due: @exits.end(exit) }
+  } else if value == never_returned {
+    offer.ready = @pending_starts.get(@strays) else end_of_time
+  }
+
+  if offer.ready > @exits.deadline { none } else { offer }
+}
