@@ -24,6 +24,7 @@ pub fn is_fair(sample: Rows, calls: Rows, time: Time) -> Bool {
   if sample.count() == 0 { return false }
   topic = Topic.of(sample)
   positions = topic.locate(sample, calls, time) else return false
+  if not topic.fills_alone(sample, calls, time) { return false }
   is_safe = parallel.filled_by(calls.count() / chunk_size + 1, chunk => {
     topic.may_drop_others(positions, calls, chunk, time)
   })
@@ -54,6 +55,7 @@ fn Topic.of(sample: Rows) -> Topic {
   var topic = Topic { object: sample.at(0).object, values: ValueSet.new() }
   for index in 0..sample.count() {
     row = sample.at(index)
+    if row.op is :refused { continue }
     if row.op.verb.arguments > 0 or row.op.ending is :value { topic.values.add(row.first) }
     if row.op is :not_swapped { topic.is_every_value = true }
   }
@@ -63,11 +65,12 @@ fn Topic.of(sample: Rows) -> Topic {
 
 inline fn Topic.has(self, value: Int) -> Bool { @is_every_value or @values.has(value) }
 
-// Whether the call's answer depends on nothing but the topic.
+// Whether the call's answer depends on nothing but the topic. For `full`, see `fills_alone`.
 fn Topic.may_keep(self, call: Call) -> Bool {
   answer = call.reply?.answer
   call.object == @object and match call.request {
-    :enqueue(value) | :write(value) | :add(value) | :remove(value) | :contains(value) => @has(value)
+    :enqueue(value) => call.is_refused() or @has(value)
+    :write(value) | :add(value) | :remove(value) | :contains(value) => @has(value)
     :dequeue | :read => if answer is some(:value(value)) { @has(value) } else { true }
     :cas(expected, _) => if answer == :flag(false) { @is_every_value } else { @has(expected) }
   }
@@ -76,12 +79,56 @@ fn Topic.may_keep(self, call: Call) -> Bool {
 // Whether the call can't have stored or taken any of the topic's values.
 fn Topic.may_drop(self, call: Call) -> Bool {
   answer = call.reply?.answer
-  call.object != @object or answer is some(:empty | :flag(false)) or match call.request {
+  call.object != @object or answer is some(:full | :empty | :flag(false)) or match call.request {
     :read | :contains(_) => true
     :enqueue(value) | :write(value) | :add(value) | :remove(value) | :cas(_, value) =>
       not @has(value)
     :dequeue => answer is some(:value(value)) and not @has(value)
   }
+}
+
+// A *stranger* is a value of the topic's queue that isn't in the topic.
+fn Topic.may_add_stranger(self, call: Call) -> Bool {
+  call.object == @object
+    and not call.is_refused()
+    and call.request is :enqueue(value)
+    and not @has(value)
+}
+
+fn Topic.takes_stranger(self, call: Call) -> Bool {
+  call.object == @object
+    and call.request is :dequeue
+    and call.reply?.answer is some(:value(value))
+    and not @has(value)
+}
+
+// Whether no stranger can have been in the queue during any of the sample's calls that found it
+// full. As many have to have come out before that call as can have gone in by its end.
+fn Topic.fills_alone(self, sample: Rows, calls: Rows, time: Time) -> Bool {
+  if every index in 0..sample.count() { sample.at(index).op is not :refused } { return true }
+
+  var arrivals = List<Time>(), departures = List<Time>()
+  for position in 0..calls.count() {
+    call = calls.at(position).call().as_of(time)
+    if @may_add_stranger(call) { arrivals.push(call.start) }
+    if @takes_stranger(call) { departures.push(call.end()) }
+  }
+
+  arrivals.sort()
+  departures.sort()
+  for index in 0..sample.count() {
+    row = sample.at(index)
+    if row.op is :refused
+        and count_before(row.end + 1, arrivals) > count_before(row.start, departures) {
+      return false
+    }
+  }
+
+  true
+}
+
+fn count_before(limit: Time, sorted: [Time]) -> Size {
+  sorted.partition_point(time => time < limit)
 }
 
 // A quick test that lets most calls go.

@@ -2,7 +2,7 @@ import random
 import ./history { Kind }
 import ./plain
 import ./prefix
-import ./samples { history_of, small_history }
+import ./samples { history_of, small_history, small_ring_history }
 
 fn may_pick(events: Str, positions: [Int], time: Time = end_of_time) -> Bool {
   calls = history_of(events).calls
@@ -42,7 +42,15 @@ test "a sample can't repeat, reorder or alter calls" {
 // This also holds the definition that the proof uses up against the plain search.
 test "of all the samples of an innocent prefix, none that's fair fails" (seed: u64, kind: Kind) {
   var rng = random.new(seed)
-  calls = copy small_history(edit rng, [kind]).first_items(7)
+  expect_fair_samples_to_pass(small_history(edit rng, [kind]).first_items(7))
+}
+
+test "nor does one of a queue with a capacity" (seed: u64) {
+  var rng = random.new(seed)
+  expect_fair_samples_to_pass(small_ring_history(edit rng).first_items(7))
+}
+
+fn expect_fair_samples_to_pass(calls: [Call]) {
   var time = 2 * calls.size
   while not plain.is_linearizable_at(calls, time) { time -= 1 }
 

@@ -7,6 +7,7 @@
 import graph { UnionFind }
 import ./history { Call, Time }
 import ./searching { Budget }
+import ./stays { Stay }
 import ./tail { Sampled }
 
 // For each call, the position of one that stands for its group, or none for a call that has to
@@ -16,9 +17,42 @@ type Groups = List<Size?>
 // Preparing a search takes about this many steps' time for each call.
 const setup_steps = 8
 
-// Takes one key's calls, which aren't linearizable, and keeps the one that returns at `end`. All
-// the trials share one search's budget, and the excerpt is just longer if that runs out.
+// Takes one key's calls, which aren't linearizable, and keeps the one that returns at `end`. The
+// excerpt is just longer if the budget runs out.
 pub fn of(calls: [Call], end: Time, budget: Budget) -> List<Call> {
+  if calls.any(call => call.is_refused()) and failing_ending(calls, end, budget) is some(ending) {
+    return of_all(ending, end, budget)
+  }
+
+  of_all(calls, end, budget)
+}
+
+// While a queue's `full`s are kept, so are its values. So a long history first loses both at once,
+// up to some time before the call that returns at `end`.
+fn failing_ending(calls: [Call], end: Time, budget: Budget) -> List<Call>? {
+  var steps = searching.steps_for(calls.size, budget), distance = first_distance
+  culprit = culprit_of(calls, end)
+  all_stays = stays.of(calls)
+  while calls.get(culprit - distance) is some(first) and steps >= 0 {
+    ending = stays.during(Stay { from: first.start, to: end }, calls, all_stays)
+    if ending.has(calls[culprit]) and searching.search(ending, edit steps) is :impossible(_) {
+      return ending
+    }
+
+    distance *= 4
+  }
+
+  none
+}
+
+const first_distance = 8
+
+fn culprit_of(calls: [Call], end: Time) -> Size {
+  calls.find_where(call => call.end() == end) else panic("a call returns at the end")
+}
+
+// All the trials share one search's budget.
+fn of_all(calls: [Call], end: Time, budget: Budget) -> List<Call> {
   var changers = 0
   all = List.filled_by(calls.size, at => {
     before = replace(edit changers, changers + Int(not is_observer(calls[at])))
@@ -53,7 +87,7 @@ fn drop_groups(
   end: Time,
   edit steps: Int,
 ) -> List<Call> {
-  culprit = calls.find_where(call => call.end() == end) else panic("a call returns at the end")
+  culprit = culprit_of(calls, end)
   var kept = List.filled_by(
     calls.size,
     at => (
@@ -83,7 +117,7 @@ fn observer_groups(calls: [Call]) -> Groups {
 }
 
 fn is_observer(call: Call) -> Bool {
-  call.request is :read | :contains(_) or call.reply?.answer is some(:empty | :flag(false))
+  call.request is :read | :contains(_) or call.reply?.answer is some(:full | :empty | :flag(false))
 }
 
 // The calls that handled one value are a group. A cas joins its two values' groups.
@@ -101,13 +135,22 @@ fn value_groups(calls: [Call]) -> Groups {
     }
   }
 
+  // A queue that said `full` depends on each value that it may have held.
+  if calls.any(call => call.is_refused()) {
+    for at, is_needed in stays.behind_fulls(calls) {
+      if is_needed { groups[at] = none }
+    }
+  }
+
   groups.map(group => group.map(at => joined.find(at)))
 }
 
 // It's empty for a pending dequeue, which could have taken any value and so has to stay, and for a
-// set's calls, each of which depends on the one before.
+// set's calls, each of which depends on the one before. An enqueue that was refused handled
+// nothing.
 fn values_of(call: Call) -> List<Int> {
   match call.request {
+    :enqueue(_) if call.is_refused() => []
     :enqueue(value) | :write(value) => [value]
     :cas(expected, new) => [expected, new]
     :dequeue | :read => if call.reply?.answer is some(:value(value)) { [value] } else { [] }

@@ -5,7 +5,7 @@ import ./original
 import ./plain
 import ./prefix
 import ./rows { Rows }
-import ./samples { Shape, calls_of, simulated_history, small_history }
+import ./samples { Shape, calls_of, simulated_history, small_history, small_ring_history }
 
 // Returns the start of each call in the excerpt of a history that fails at its last event.
 fn starts_kept(events: Str, budget: Budget = none) -> List<Time> {
@@ -70,6 +70,29 @@ test "an excerpt still fails, and has the call that went wrong" (seed: u64, kind
     kept = of(failing, violation.end, none)
     expect not plain.is_linearizable(kept)
     expect kept.all(call => failing.has(call)) and kept.any(call => call.end() == violation.end)
+  }
+}
+
+test "a bounded queue's excerpt fails too, and has each value that a full could have met" (
+  seed: u64,
+) {
+  var rng = random.new(seed)
+  for _ in 0..20 {
+    calls = small_ring_history(edit rng)
+    :not_linearizable(violation) = checker.check(Rows.of(calls)) else continue
+    failing = prefix.up_to(calls, violation.end)
+    kept = of(failing, violation.end, none)
+    expect not plain.is_linearizable(kept) and kept.any(call => call.end() == violation.end)
+    for full in kept.filter(call => call.is_refused()) {
+      for call in failing {
+        :enqueue(value) = call.request else continue
+        has_left = failing.any(other => {
+          other.reply is some(reply) and reply.answer == :value(value) and reply.time < full.start
+        })
+
+        expect kept.has(call) or call.is_refused() or has_left or call.start > full.end()
+      }
+    }
   }
 }
 

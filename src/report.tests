@@ -23,6 +23,27 @@ test "every fault's excerpt passes its checks, whatever the budget" (seed: u64, 
   }
 }
 
+test "so does the excerpt of a queue with a capacity" (seed: u64) {
+  var rng = random.new(seed)
+  for _ in 0..5 {
+    shape = Shape {
+      kinds: [:queue],
+      calls: 1 + rng.below(120),
+      threads: 1 + rng.below(6),
+      values: if rng.chance(0.7) { none } else { 1 + rng.below(20) },
+      crash_chance: 0.02 * F64(rng.below(2)),
+      lie_chance: 0.04,
+      capacity: 1 + rng.below(5),
+    }
+
+    history = History { calls: Rows.of(simulated_history(edit rng, shape)) }
+    budget: Budget = if rng.chance(0.7) { none } else { rng.below(5000) }
+    :not_linearizable(violation) = checker.check(history.calls, budget) else continue
+    (count, kept) = checked_excerpt(history, violation, budget)
+    expect kept.size <= count and latest(kept).any(call => call.end() == violation.end)
+  }
+}
+
 test "a call is only marked impossible if all was well until it returned" (seed: u64, kind: Kind) {
   var rng = random.new(seed)
   for _ in 0..20 {
