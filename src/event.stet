@@ -2,17 +2,23 @@
 //
 //     THREAD call OBJECT OPERATION [NUMBER...]
 //     THREAD return RESULT
-import ./history { Answer, Request }
+//     OBJECT capacity NUMBER
+import ./history { Answer, Call, Capacity, Request }
 
 pub table Problem   | message: Str {
   not_an_event      | "expected THREAD call OBJECT OPERATION, or THREAD return RESULT"
   bad_name          | "a name can only have printable ASCII characters"
   bad_request       | "expected enqueue N, dequeue, add N, remove N, contains N, read, write N or cas N N"
   bad_number        | "expected a whole number that fits in 64 bits, with its sign"
+  bad_capacity      | "expected OBJECT capacity N, where N is at least 1 and fits in 64 bits, with its sign"
+  second_capacity   | "this object already has a capacity"
+  late_capacity     | "an object's capacity has to come before its first call"
+  no_capacity       | "only a queue with a capacity can be full, so add a line OBJECT capacity N before its first call"
   mixed_kinds       | "an earlier line uses this object as another kind of structure"
   still_running     | "this thread's last call hasn't returned"
   not_running       | "this thread has no call to return from"
   expected_ok       | "this call can only return ok"
+  expected_enqueued | "an enqueue can only return ok or full"
   expected_flag     | "this call can only return true or false"
   expected_dequeued | "a dequeue can only return empty or a whole number that fits in 64 bits"
   cut_off           | "the log may have been cut off in this number, so add a newline if this line is whole, or else remove it"
@@ -23,6 +29,7 @@ pub type Event =
   | blank
   | call(thread: [u8], object: [u8], request: Request)
   | reply(thread: [u8], result: [u8])
+  | capacity(object: [u8], capacity: Capacity)
 
 // The longest event is `THREAD call OBJECT cas N N`.
 const max_words = 6
@@ -45,6 +52,12 @@ pub fn parse(line: [u8]) -> Event {
       :call(words[0], words[2], request)
     }
     [_, "return", _] => :reply(words[0], words[2])
+    [_, "capacity", _] => {
+      if not is_name(words[0]) { fail Problem.bad_name }
+      number = words[2].to_int() else fail Problem.bad_capacity
+      :capacity(words[0], Capacity.of(number) else fail Problem.bad_capacity)
+    }
+    [_, "capacity", ..] => fail Problem.bad_capacity
     else => fail Problem.not_an_event
   }
 }
@@ -75,8 +88,14 @@ fn parse_request(words: [[u8]]) -> Request {
   }
 }
 
-pub fn parse_answer(request: Request, word: [u8]) -> Answer {
-  match request {
+pub fn parse_answer(call: Call, word: [u8]) -> Answer {
+  match call.request {
+    :enqueue(_) if word == "full" => if call.capacity is none {
+      fail Problem.no_capacity
+    } else {
+      :full
+    }
+    :enqueue(_) if word != "ok" and call.capacity is not none => fail Problem.expected_enqueued
     :enqueue(_) | :write(_) => if word == "ok" { :ok } else { fail Problem.expected_ok }
     :dequeue if word == "empty" => :empty
     :dequeue => :value(word.to_int() else fail Problem.expected_dequeued)

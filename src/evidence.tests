@@ -22,6 +22,14 @@ test "a dequeue has to stay for as long as it could have taken anything" {
   expect not may_pick(events, [0, 1, 3], 7) and may_pick(events, [0, 1, 3], 8)
 }
 
+test "a full needs each value that may have been in the queue while it ran, and no other" {
+  start = "q capacity 1; a call q enqueue 1; a return ok; a call q dequeue"
+  expect may_pick("{start}; a return 1; b call q enqueue 2; b return full", [2])
+  expect not may_pick("{start}; b call q enqueue 2; a return 1; b return full", [2])
+  expect may_pick("q capacity 1; b call q enqueue 1; b return full; a call q enqueue 1", [0])
+  expect not may_pick("q capacity 1; b call q enqueue 1; a call q enqueue 2; b return full", [0])
+}
+
 test "a cas that failed needs every write, and no read" {
   events =
     "a call r write 1; a return ok; a call r read; a return 1; a call r cas 0 2; a return false"

@@ -30,6 +30,14 @@ test "a value that overtook another is shown with that one alone" {
   expect starts_kept(events, budget: 0).size == 7
 }
 
+test "a wrong full keeps a value that it doesn't need, if that may have been there" {
+  passing = in_turn([("enqueue 1", "ok"), ("dequeue", "1"), ("enqueue 1", "ok"), ("dequeue", "1")])
+  leaving = "a call x enqueue 2; a return ok; a call x dequeue"
+  expect starts_kept(
+    "x capacity 3; {passing}; {leaving}; b call x enqueue 1; a return 2; b return full"
+  ) == [10, 12, 13]
+}
+
 test "a stale read is shown with its write and a later one" {
   events = in_turn([
     ("write 1", "ok"),

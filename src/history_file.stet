@@ -1,6 +1,6 @@
 // Reads and writes a history, which has one event on each line, in the order that they happened.
 import ./event { Problem }
-import ./history { Call, Kind, Reply, Request, Time }
+import ./history { Call, Capacity, Kind, Reply, Request, Time }
 import ./piece { Piece }
 import ./rows { History, Row, Rows }
 
@@ -12,6 +12,8 @@ pub type Parser {
   // Each thread's name, and the position of the call that it's in.
   running: Map<List<u8>, Size?> = Map(),
   kinds: Map<List<u8>, Kind> = Map(),
+  // An object only gets a number, in `kinds`, once it's called.
+  capacities: Map<List<u8>, Capacity> = Map(),
 }
 
 // `expected_calls` only saves moving the calls as they come.
@@ -32,13 +34,26 @@ pub fn Parser.add_unended_line(edit self, line: [u8]) {
   @add_line(line)
 }
 
-// A call adds just that call, and a return completes just the one that its thread is in.
+// A call adds just that call, and a return completes just the one that its thread is in. A call
+// has the capacity that was given for its object, which can't change once it has been called.
 spec fn Parser.records(self, happened: event.Event, before: Parser) -> Bool {
   (calls, earlier) = (@calls.all(), before.calls.all())
   match happened {
     :blank => identical(self, Parser { ..before, line: @line })
+    :capacity(object, capacity) => identical(self, Parser {
+      ..before,
+      line: @line,
+      capacities: @capacities,
+    })
+      and not before.kinds.has(object)
+      and not before.capacities.has(object)
+      and @capacities.get(object) == capacity
+      and every other: List<u8> {
+        other == object or @capacities.get(other) == before.capacities.get(other)
+      }
     :call(thread, object, request) => calls.last() is some(call)
       and calls == earlier + [Call { ..call, request, start: @line, reply: none }]
+      and call.capacity == before.capacities.get(object)
       and @running.entry_list().get(call.thread)?.key == thread
       and @kinds.entry_list().get(call.object)?.key == object
       and before.call_of(thread) is none
@@ -47,7 +62,7 @@ spec fn Parser.records(self, happened: event.Event, before: Parser) -> Bool {
       and @keeps_others(thread, before)
     :reply(thread, word) => before.call_of(thread) is some(position)
       and earlier.get(position) is some(call)
-      and (some(event.parse_answer(call.request, word)) catch _ { none }) is some(answer)
+      and (some(event.parse_answer(call, word)) catch _ { none }) is some(answer)
       and calls
         == earlier.with_item_at(position, Call { ..call, reply: Reply { time: @line, answer } })
       and @call_of(thread) is none
@@ -57,9 +72,10 @@ spec fn Parser.records(self, happened: event.Event, before: Parser) -> Bool {
 
 spec fn Parser.call_of(self, thread: [u8]) -> Size? { @running.get(thread) else none }
 
-// Every name keeps its number, and every other thread stays in its call.
+// Every name keeps its number and any capacity, and every other thread stays in its call.
 spec fn Parser.keeps_others(self, thread: [u8], before: Parser) -> Bool {
   before.kinds.entry_list().is_prefix_of(@kinds.entry_list())
+    and identical(@capacities, before.capacities)
     and every number, entry in before.running.entry_list() {
       @running.entry_list().get(number) is some(now)
         and now.key == entry.key
@@ -79,26 +95,36 @@ pub fn Parser.finish(take self) -> History {
 fn Parser.add_event(edit self, line: [u8]) {
   match event.parse(line) {
     :blank => {}
+    :capacity(object, capacity) => @add_capacity(object, capacity)
     :call(thread, object, request) => @add_call(thread, object, request)
     :reply(thread, result) => @add_return(thread, result, @line)
   }
 }
 
+fn Parser.add_capacity(edit self, object_name: [u8], capacity: Capacity) {
+  if @capacities.has(object_name) { fail Problem.second_capacity }
+  if @kinds.has(object_name) { fail Problem.late_capacity }
+  @capacities[object_name] = capacity
+}
+
 fn Parser.add_call(edit self, thread_name: [u8], object_name: [u8], request: Request) {
   object = @kinds.position_or_insert(object_name, request.kind())
   if @kinds.value_at(object) != request.kind() { fail Problem.mixed_kinds }
+  capacity = @capacities.get(object_name)
+  if capacity is not none and request.kind() is not :queue { fail Problem.mixed_kinds }
 
   thread = @running.position_or_insert(thread_name, none)
   if @running.value_at(thread) is not none { fail Problem.still_running }
   @running.value_at(thread) = @calls.count()
-  @calls.push(Row.of(Call { thread: u32(thread), object: u32(object), request, start: @line }))
+  call = Call { thread: u32(thread), object: u32(object), request, start: @line, capacity }
+  @calls.push(Row.of(call))
 }
 
 fn Parser.add_return(edit self, thread_name: [u8], result: [u8], time: Time) {
   edit running = @running.get(thread_name) else fail Problem.not_running
   position = running.take() else fail Problem.not_running
   var call = @calls.at(position).call()
-  call.reply = Reply { time, answer: event.parse_answer(call.request, result) }
+  call.reply = Reply { time, answer: event.parse_answer(call, result) }
   @calls.put(position, Row.of(call))
 }
 
@@ -107,6 +133,7 @@ fn Parser.add_return(edit self, thread_name: [u8], result: [u8], time: Time) {
 pub fn Parser.add_piece(edit self, piece: Piece) -> Bool {
   if not @follows_on(piece) { return false }
 
+  for name, capacity in piece.capacities { @capacities[name] = capacity }
   var threads = List<u32>(), objects = List<u32>()
   for name, kind in piece.objects { objects.push(u32(@kinds.position_or_insert(name, kind))) }
   for name, thread in piece.threads {
@@ -119,36 +146,49 @@ pub fn Parser.add_piece(edit self, piece: Piece) -> Bool {
     threads.push(u32(number))
   }
 
-  @calls.append(piece.rows(), @line, threads, objects)
+  capacities = piece.objects.map((name, _) => @capacities.get(name))
+  @calls.append(piece.rows(), @line, threads, objects, capacities)
   @line += piece.lines
   true
 }
 
 fn Parser.follows_on(self, piece: Piece) -> Bool {
   piece.objects.all((name, kind) => (@kinds.get(name) else kind) == kind)
+    and @agrees_on_capacities(piece)
     and piece.threads.all((name, thread) => {
       running = if @running.get(name) is some(known) { known } else { none }
       reply = thread.first_return else return running is none
       position = running else return false
-      _ = event.parse_answer(@calls.at(position).call().request, reply.result) catch _ {
-        return false
-      }
+      _ = event.parse_answer(@calls.at(position).call(), reply.result) catch _ { return false }
 
       true
     })
 }
 
-// Writes a history so that each event is on the line that its time gives.
+fn Parser.agrees_on_capacities(self, piece: Piece) -> Bool {
+  is_bounded = piece.objects.map((name, _) => @capacities.has(name) or piece.capacities.has(name))
+  piece.capacities.all((name, _) => not @capacities.has(name) and not @kinds.has(name))
+    and (every object, bounded in is_bounded {
+      not bounded or piece.objects.value_at(object) is :queue
+    })
+    and not (piece.has_full
+      and piece.rows().any(row => row.op is :refused and not is_bounded[row.object]))
+}
+
+// Writes a history so that each event is on the line that its time gives. Capacities come first, so
+// the times have to leave a line for each.
 pub fn write<E>(history: History, add: fn([u8]) fails E) {
-  var events = List<(Time, Size)>()
+  var events = List<(Time, Size)>(), capacities = Map<u32, Capacity>()
   for position in 0..history.calls.count() {
     call = history.calls.at(position).call()
+    if call.capacity is some(capacity) { capacities[call.object] = capacity }
     events.push((call.start, position))
     if call.reply is some(reply) { events.push((reply.time, position)) }
   }
 
   events.sort_by_int(((time, _)) => time)
-  var line: Time = 0
+  for object, capacity in capacities { add("{history.objects[object]} capacity {capacity}\n") }
+  var line: Time = capacities.size
   for (time, position) in events {
     add("\n".repeat(time - line - 1))
     line = time

@@ -75,3 +75,31 @@ test refusal {
   "a call s add 1; a return ok"           => (2, :expected_flag)
   "a call q dequeue; a return false"      => (2, :expected_dequeued)
 }
+
+test "a capacity is at least 1, and comes once, before its queue's first call" {
+  for number in ["0", "-1", "9223372036854775808", "two", "", "1 2"] {
+    expect refusal("q capacity {number}") == (1, :bad_capacity)
+  }
+
+  expect refusal("é capacity 1") == (1, :bad_name)
+  expect refusal("q capacity 1; q capacity 1") == (2, :second_capacity)
+  expect refusal("a call q {each("dequeue", "read")}; q capacity 1") == (2, :late_capacity)
+  expect refusal("q capacity 1; a call q {each("add 1", "read")}") == (2, :mixed_kinds)
+  expect refusal("a call q dequeue; a capacity 1; call capacity 1; b call capacity read") is none
+}
+
+test "only an enqueue on a queue with a capacity can return full" {
+  expect refusal("q capacity 1; a call q enqueue 1; a return full") is none
+  expect refusal("q capacity 1; a call p enqueue 1; a return full") == (3, :no_capacity)
+  expect refusal("q capacity 1; a call q enqueue 1; a return empty") == (3, :expected_enqueued)
+  expect refusal("q capacity 1; a call q dequeue; a return full") == (3, :expected_dequeued)
+  expect refusal("a call r write 1; a return full") == (2, :expected_ok)
+}
+
+test "each call has its queue's capacity, which is written back first" {
+  text = "q capacity 4294967297\na call p dequeue\nb call q enqueue 1\nb return full\n"
+  expect calls_of(text).map(call => call.capacity) == [none, 4294967297]
+  var written = List<u8>()
+  write(history_of(text), bytes => written.extend(bytes))
+  expect written == text.bytes
+}

@@ -235,6 +235,157 @@ test "a call isn't called impossible just for ending a prefix that fails" with s
   })
 }
 
+test "a queue with a capacity may say full while it holds that many" with scenarios {
+  with_tool(() => {
+    input = """
+      jobs capacity 1
+      a call jobs enqueue 1
+      a return ok
+      b call jobs dequeue
+      a call jobs enqueue 2
+      a return full
+      b return 1
+      a call jobs enqueue 2
+      a return ok
+
+      """
+    stdout = """
+      line 2: a jobs enqueue 1 -> ok
+      line 5: a jobs enqueue 2 -> full
+      line 4: b jobs dequeue -> 1
+      line 8: a jobs enqueue 2 -> ok
+      linearizable: 4 calls
+
+      """
+    expect run_command("check", input: input) == CommandResult { stdout }
+  })
+}
+
+test "a queue that takes too many values is blamed" with scenarios {
+  with_tool(() => {
+    input = """
+      jobs capacity 2
+      a call jobs enqueue 1
+      a return ok
+      a call jobs enqueue 2
+      b call jobs enqueue 3
+      a return ok
+      b return ok
+
+      """
+    stdout = """
+      No order explains lines 1 to 7. No shorter prefix fails.
+      They have 3 calls on jobs (capacity 2):
+
+        lines  thread  call             time →
+        2-3    a       enqueue 1 -> ok  ├─┤
+        4-6    a       enqueue 2 -> ok      ├───┤
+        5-7    b       enqueue 3 -> ok        ╞═══╡ impossible
+
+      not linearizable: jobs misbehaved at line 7
+
+      """
+    expect run_command("check", input: input) == CommandResult { exit_code: 1, stdout }
+  })
+}
+
+test "a wrong full is drawn without the values that came and went" with scenarios {
+  with_tool(() => {
+    input = """
+      jobs capacity 2
+      a call jobs enqueue 1
+      a return ok
+      b call jobs dequeue
+      b return 1
+      a call jobs enqueue 2
+      a return ok
+      b call jobs enqueue 3
+      b return full
+
+      """
+    stdout = """
+      No order explains lines 1 to 9. No shorter prefix fails.
+      They have 4 calls on jobs (capacity 2), and the fault shows in 2:
+
+        lines  thread  call               time →
+        6-7    a       enqueue 2 -> ok    ├─┤
+        8-9    b       enqueue 3 -> full      ╞═╡ impossible
+
+      not linearizable: jobs misbehaved at line 9
+
+      """
+    expect run_command("check", input: input) == CommandResult { exit_code: 1, stdout }
+  })
+}
+
+test "calls that never return can fill a queue and make room in it" with scenarios {
+  with_tool(() => {
+    input = """
+      idle capacity 9223372036854775807
+      jobs capacity 1  # one slot
+      a call jobs enqueue 1
+      b call jobs enqueue 2
+      b return full
+      c call jobs dequeue
+      b call jobs enqueue 2
+      b return ok
+
+      """
+    stdout = """
+      line 3: a jobs enqueue 1 (never returned)
+      line 4: b jobs enqueue 2 -> full
+      line 6: c jobs dequeue (never returned)
+      line 7: b jobs enqueue 2 -> ok
+      linearizable: 4 calls, of which 2 never returned
+
+      """
+    expect run_command("check", input: input) == CommandResult { stdout }
+  })
+}
+
+test "a full that never had a full moment is blamed, among other queues" with scenarios {
+  with_tool(() => {
+    input = """
+      a call log enqueue 1
+      a return ok
+      jobs capacity 1
+      a call log enqueue 2
+      a return ok
+      a call jobs enqueue 5
+      b call jobs dequeue
+      b return 5
+      b call jobs enqueue 6
+      b return ok
+      a return full
+      b call jobs dequeue
+      b return 6
+
+      """
+    stdout = """
+      not linearizable: jobs misbehaved at line 11
+
+      """
+    expect run_command("check -q", input: input) == CommandResult { exit_code: 1, stdout }
+  })
+}
+
+test "a capacity that's missing or late is a bad line" with scenarios {
+  with_tool(() => {
+    advice = "so add a line OBJECT capacity N before its first call"
+    expect run_command("check", input: "jobs capacity 1\na call log enqueue 1\na return full\n")
+      == CommandResult {
+        exit_code: 2,
+        stderr: "behave: line 3: only a queue with a capacity can be full, {advice}\n",
+      }
+
+    expect run_command("check", input: "a call jobs enqueue 1\na return ok\njobs capacity 4\n")
+      == CommandResult {
+        exit_code: 2,
+        stderr: "behave: line 3: an object's capacity has to come before its first call\n",
+      }
+  })
+}
+
 test "each listed example passes or fails as its summary says" with scenarios {
   with_tool(() => {
     listing = run_command("examples").stdout

@@ -6,7 +6,7 @@
 // which shape they have.
 import splitmix
 import ./event
-import ./history { Call, Kind }
+import ./history { Call, Capacity, Kind }
 import ./rows { Ending, NarrowRow, Op, Row, narrow_end_of_time }
 
 // The lines have a mistake, or something too large for a narrow row.
@@ -60,6 +60,9 @@ pub type Piece {
   pub readonly lines: u32 = 0,
   pub readonly threads: Map<List<u8>, Thread> = Map(),
   pub readonly objects: Map<List<u8>, Kind> = Map(),
+  pub readonly capacities: Map<List<u8>, Capacity> = Map(),
+  // Whether a row may say `full`, which only an object with a capacity can.
+  pub readonly has_full: Bool = false,
   // The calls are `calls[1..used]`. The first is a dummy, for a thread that's idle to point to.
   calls: List<NarrowRow>,
   used: Size = 1,
@@ -320,6 +323,11 @@ fn Shapes.add(edit self, pattern: Pattern, shape: Shape) {
 fn Piece.shape_of(edit self, line: [u8], words: [u8]) -> Shape? {
   match (event.parse(line) catch _ { fail Unusual {} }) {
     :blank => none
+    :capacity(object, capacity) => {
+      if @objects.has(object) or @capacities.has(object) { fail Unusual {} }
+      @capacities[object] = capacity
+      none
+    }
     :call(thread, object, request) => {
       number = @objects.position_or_insert(object, request.kind())
       if @objects.value_at(number) != request.kind() { fail Unusual {} }
@@ -340,12 +348,14 @@ fn Piece.shape_of(edit self, line: [u8], words: [u8]) -> Shape? {
     :reply(thread, result) => {
       ending: Ending = match result {
         "ok" => :ok
+        "full" => :full
         "empty" => :empty
         "true" => :yes
         "false" => :no
         else => if result.to_int() is none { fail Unusual {} } else { :value }
       }
 
+      if ending is :full { @has_full = true }
       first = last_number(words, ending is :value).1
       Shape { thread: @thread_number(thread, none), ending, first }
     }

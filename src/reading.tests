@@ -1,7 +1,7 @@
 import random { Rng }
 import system { FakeDisk }
 import ./checker
-import ./history { Kind }
+import ./history { Call, Kind, Reply }
 import ./history_file { BadLine }
 import ./rows { Rows }
 import ./samples { Shape, simulated_history }
@@ -73,7 +73,14 @@ const spellings: List<(Text, Text)> = [
 ]
 
 fn simulated_log(edit rng: Rng, shape: Shape) -> Text {
-  calls = Rows.of(simulated_history(edit rng, shape))
+  // The capacities take the first lines.
+  delay = if shape.capacity is none { 0 } else { shape.kinds.size }
+  calls = Rows.of(simulated_history(edit rng, shape).map(call => Call {
+    ..call,
+    start: call.start + delay,
+    reply: call.reply.map(reply => Reply { ..reply, time: reply.time + delay }),
+  }))
+
   threads = List.filled_by(200, number => "t{number}")
   var written = List<u8>()
   history = History { threads, objects: ["o0", "o1"], calls }
@@ -108,9 +115,57 @@ test "pieces of any size give what lines do, mistakes included" (seed: u64, kind
   }
 }
 
+test "so do pieces with capacities, wherever those are and whatever they're for" (
+  seed: u64,
+  other: Kind,
+) {
+  var rng = random.new(seed)
+  for _ in 0..4 {
+    shape = Shape {
+      kinds: [:queue, other],
+      calls: rng.below(60),
+      threads: 3,
+      values: 9,
+      capacity: 2,
+    }
+
+    var lines: List<Text> = simulated_log(edit rng, shape).lines().map(line => "{line}\n")
+    if rng.chance(0.3) and not lines.is_empty() { lines.remove(0) }
+    for _ in 0..rng.below(3) {
+      capacity = [1, 2147483647, 2147483648, Int.max_value()][rng.below(4)]
+      place = if rng.chance(0.5) { 0 } else { rng.below(lines.size + 1) }
+      lines.insert(place, "o{rng.below(3)} capacity {capacity}\n")
+    }
+
+    sizes = Sizes { piece: [7, 300, 5000][rng.below(3)] + rng.below(9), block: 1 + rng.below(900) }
+    expect reads_as_by_lines(lines.join(""), sizes)
+  }
+}
+
 test "a correct log that's cut at any byte is never blamed" (seed: u64, kinds: [Kind; 2]) {
   var rng = random.new(seed)
-  shape = Shape { kinds, calls: 8, threads: 3, values: 1000, crash_chance: 0.05 }
+  expect_no_cut_blamed(edit rng, Shape {
+    kinds,
+    calls: 8,
+    threads: 3,
+    values: 1000,
+    crash_chance: 0.05,
+  })
+}
+
+test "nor is that of a queue with a capacity" (seed: u64) {
+  var rng = random.new(seed)
+  expect_no_cut_blamed(edit rng, Shape {
+    kinds: [:queue],
+    calls: 8,
+    threads: 3,
+    values: 1000,
+    crash_chance: 0.05,
+    capacity: 1,
+  })
+}
+
+fn expect_no_cut_blamed(edit rng: Rng, shape: Shape) {
   log = simulated_log(edit rng, shape).replace("\n", ["\n", "\r\n", " # 34\n"][rng.below(3)])
   sizes = Sizes { piece: [100, 5000][rng.below(2)], block: 1 + rng.below(900) }
   for size in 0..=log.size {
@@ -155,4 +210,5 @@ test "a history can have more names and shapes than a piece or a narrow row can"
 test "an ordinary piece needn't be read by lines" {
   text = "a return 1\n" + "a call q enqueue -5 # note\r\n\na return ok\n".repeat(9)
   expect scan_text(text)?.rows().size == 9
+  expect scan_text("q capacity 1\n" + text.replace("ok", "full"))?.rows().size == 9
 }

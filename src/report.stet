@@ -129,6 +129,7 @@ fn describe(history: History, violation: Violation, budget: Budget) -> Text {
   )
 
   text.add("They have {count.with_noun("call", "calls")} on {key_name(history, violation.key)}")
+  if kept[0].capacity is some(capacity) { text.add(" (capacity {capacity})") }
   if kept.size < count {
     text.add(", and the fault shows in {kept.size.with_commas()}")
   }

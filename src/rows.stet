@@ -296,12 +296,20 @@ pub inline fn Rows.put(edit self, position: Size, row: Row) {
 }
 
 // Adds rows that count their times from `delay`, and whose threads and objects are positions in the
-// two lists.
-pub fn Rows.append(edit self, more: [NarrowRow], delay: Time, threads: [u32], objects: [u32]) {
+// two lists. They don't have their objects' `capacities` yet.
+pub fn Rows.append(
+  edit self,
+  more: [NarrowRow],
+  delay: Time,
+  threads: [u32],
+  objects: [u32],
+  capacities: [Capacity?],
+) {
+  seconds: List<Int> = capacities.map(capacity => capacity else 0)
   for object in objects { @object_count = max(@object_count, Int(object) + 1) }
   for row in more {
     if @wide.is_empty()
-        and row.moved(delay, threads, objects) is some(narrow)
+        and row.moved(delay, threads, objects, seconds[row.object]) is some(narrow)
         and narrow.widened().is_sound() {
       @narrow.push(narrow)
     } else {
@@ -310,6 +318,7 @@ pub fn Rows.append(edit self, more: [NarrowRow], delay: Time, threads: [u32], ob
         ..wide,
         start: wide.start + delay,
         end: if wide.is_pending() { end_of_time } else { wide.end + delay },
+        second: wide.second | seconds[row.object],
         thread: threads[row.thread],
         object: objects[row.object],
       })
@@ -317,13 +326,20 @@ pub fn Rows.append(edit self, more: [NarrowRow], delay: Time, threads: [u32], ob
   }
 }
 
-inline fn NarrowRow.moved(self, delay: Time, threads: [u32], objects: [u32]) -> NarrowRow? {
+inline fn NarrowRow.moved(
+  self,
+  delay: Time,
+  threads: [u32],
+  objects: [u32],
+  second: Int,
+) -> NarrowRow? {
   is_pending = @end == narrow_end_of_time
   if (if is_pending { @start } else { @end }) + delay >= narrow_end_of_time { return none }
   NarrowRow {
     ..self,
     start: u32(@start + delay),
     end: if is_pending { @end } else { u32(@end + delay) },
+    second: @second | (try i32.of(second)),
     thread: try u16.of(threads[@thread]),
     object: try u8.of(objects[@object]),
   }

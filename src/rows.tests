@@ -48,6 +48,7 @@ test "appended rows are moved to their times and names, even out of the narrow r
     delay,
     [0, thread],
     [9],
+    [none],
   )
 
   moved = Row { ..done.widened(), start: delay + 1, end: delay + 2, thread, object: 9 }
