@@ -40,43 +40,65 @@ pub fn Outcome.map<T, U: Owned>(take self, convert: fn([T]) -> List<U>) -> Outco
 // `choice` is the move's position among those that were listed.
 data Frame<M> { move: M, choice: u32, is_last: Bool }
 
-// Each visit to a state costs a step, and one more for each open call. So the budget bounds the
-// memory for dead ends as well as the time.
+// A search that can be carried on after it runs out of steps.
+pub type Walk<M> {
+  path: List<Frame<M>> = [],
+  dead_ends: StateSet = StateSet.new(),
+  choice: u32 = 0,
+  forks: Int = 0,
+  // The latest deadline that any attempt has got to.
+  pub readonly reached: Time = 0,
+}
+
+pub fn Walk.new<M: Plain>() -> Walk<M> { Walk<M> {} }
+
 pub fn solve<P: Puzzle>(edit puzzle: P, edit budget: Int) -> Outcome<P.Move> {
   claim if result is :impossible(_) { budget >= 0 }
   claim if result is :out_of_budget { budget < 0 }
 
-  var path = List<Frame<P.Move>>(), moves = List<P.Move>(), key = List<u32>()
-  var dead_ends = StateSet.new()
-  var choice: u32 = 0, forks = 0, reached: Time = 0
+  var walk = Walk.new<P.Move>()
+  carry_on(edit walk, edit puzzle, edit budget)
+}
+
+// Each visit to a state costs a step, and one more for each open call. So the budget bounds the
+// memory for dead ends as well as the time.
+pub fn carry_on<P: Puzzle>(
+  edit walk: Walk<P.Move>,
+  edit puzzle: P,
+  edit budget: Int,
+) -> Outcome<P.Move> {
+  claim if result is :impossible(_) { budget >= 0 }
+  claim if result is :out_of_budget { budget < 0 }
+
+  var moves = List<P.Move>(), key = List<u32>()
   loop {
     budget -= 1 + puzzle.survey()
-    if puzzle.is_solved() { return :found(path.map(frame => frame.move)) }
+    if puzzle.is_solved() { return :found(walk.path.map(frame => frame.move)) }
     if budget < 0 { return :out_of_budget }
-    reached = max(reached, puzzle.deadline())
+    walk.reached = max(walk.reached, puzzle.deadline())
 
     key.clear()
     puzzle.write_key(edit key)
-    if choice > 0 or not dead_ends.has(key) {
+    if walk.choice > 0 or not walk.dead_ends.has(key) {
       moves.clear()
       puzzle.list_moves(edit moves)
-      if moves.get(choice) is some(move) {
-        is_last = choice == moves.size - 1
-        if not is_last { forks += 1 }
-        path.push(Frame { move, choice, is_last })
+      if moves.get(walk.choice) is some(move) {
+        is_last = walk.choice == moves.size - 1
+        if not is_last { walk.forks += 1 }
+        walk.path.push(Frame { move, choice: walk.choice, is_last })
         puzzle.play(move)
-        choice = 0
+        walk.choice = 0
         continue
       }
 
-      dead_ends.add(key)
+      walk.dead_ends.add(key)
     }
 
     // With no move left to try anywhere on the path, there's no need to unwind it.
-    if forks == 0 { return :impossible(reached) }
-    frame = path.pop() else panic("a fork is on the path")
-    if not frame.is_last { forks -= 1 }
+    if walk.forks == 0 { return :impossible(walk.reached) }
+    frame = walk.path.pop() else panic("a fork is on the path")
+    if not frame.is_last { walk.forks -= 1 }
     puzzle.undo(frame.move)
-    choice = frame.choice + 1
+    walk.choice = frame.choice + 1
   }
 }

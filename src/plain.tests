@@ -41,6 +41,26 @@ pub fn is_linearizable_at(calls: [Call], time: Int) -> Bool {
   is_linearizable(seen)
 }
 
+// The same for a longer history of one queue. It tries every order, but each state just once.
+pub fn is_linearizable_queue(calls: [Call]) -> Bool {
+  var tried = Set<(List<Int>, List<Int>)>()
+  can_finish_queue(World {}, calls, edit tried)
+}
+
+fn can_finish_queue(world: World, left: [Call], edit tried: Set<(List<Int>, List<Int>)>) -> Bool {
+  if left.all(call => call.reply is none) { return true }
+  if not tried.add((world.objects.get(0) else [], left.map(call => call.start))) { return false }
+  for at, call in left {
+    if left.any(other => other.reply is some(reply) and reply.time < call.start) { break }
+    var next = copy world
+    answer = next.run(0, call.request, call.capacity)
+    if call.reply is some(reply) and reply.answer != answer { continue }
+    if can_finish_queue(next, left[..at] + left[at + 1..], edit tried) { return true }
+  }
+
+  false
+}
+
 fn can_finish(world: World, left: [Call]) -> Bool {
   if left.all(call => call.reply is none) { return true }
   for at, call in left {

@@ -9,7 +9,7 @@ import ./quick_queue { Search }
 import ./quick_register
 import ./quick_set
 import ./relay { Course }
-import ./ring
+import ./ring_search
 import ./rows
 import ./searching
 import ./tail { Sampled }
@@ -44,7 +44,11 @@ fn search_roomy(part: Part, capacity: Capacity, course: Course) -> Finding {
   if any index in 0..part.size { part.at(index).op is :refused } { return :nothing }
   finding = search_unbounded(part, course)
   if finding is :order(order) | :fault(_, order)
-      and ring.stays_within(capacity, order.size, at => part.at(order[at]).op.verb is :enqueue) {
+      and ring_search.stays_within(
+        capacity,
+        order.size,
+        at => part.at(order[at]).op.verb is :enqueue,
+      ) {
     finding
   } else {
     :nothing

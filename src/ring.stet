@@ -1,11 +1,10 @@
-// The search for a queue that has a capacity.
+// The moves of the search for a queue that has a capacity, which ring_search.stet runs.
 //
 // Whether there's room depends on how enqueues and dequeues interleave, so each move places one
 // call, and the queue's contents are part of the state. But the dequeues say a lot about the order
 // that values went in, which leaves few enqueues to choose from.
-import ./backtrack { Outcome, Puzzle }
+import ./backtrack { Puzzle }
 import ./history { Call, Capacity, Time, end_of_time }
-import ./queue
 import ./window { Id, Window }
 
 // Values are numbered densely. All those that no dequeue returned are alike, and share one number.
@@ -17,59 +16,41 @@ const never_returned: Value = 0
 type Role = gives(Value) | takes(Value) | takes_anything | finds_full | finds_empty
 
 // Counts of the enqueues that may have put a value in, and of the dequeues that returned it. If
-// there's one of each, the value is *paired*, and its `exit` is that dequeue.
-data Stock { enqueues: u32 = 0, dequeues: u32 = 0, exit: Id? = none }
+// there's one of each, the value is *paired*, and its `exit` is that dequeue. `taken` counts the
+// dequeues that have been placed.
+data Stock { enqueues: u32 = 0, dequeues: u32 = 0, taken: u32 = 0, exit: Id? = none }
 
 // An open enqueue, whose value can only come out between `ready` and `due`. Those of one `sort` can
 // change places: it's none for all the paired values, or else the value.
 data Offer { sort: Value?, ready: Time, end: Time, due: Time, id: Id }
 
-type Ring {
+pub type Ring {
   capacity: Capacity,
+  // A *spare* is a pending enqueue of a value that has more enqueues than dequeues. None is used
+  // until the deadline has come to this time.
+  spares_from: Time,
   window: Window,
   roles: List<Role>,
   stock: List<Stock>,
   // The exits of the paired values that haven't gone in yet.
   exits: Window,
-  // When each pending dequeue started, and how many values have gone in that were never returned.
+  // For each exit, the time just after the last return before it started. It could as well have
+  // started then, and more of them are alike that way.
+  ready: List<Time>,
+  // When each pending dequeue started, and how many values have gone in that only those could take.
   pending_starts: List<Time>,
   strays: Size = 0,
   // Every value that has gone in. The queue holds those from `head` on.
   slots: List<Value> = [],
   head: Size = 0,
+  // No attempt has looked at a slot from this one on, so no dead end can depend on what's there.
+  unseen: Size = 0,
   // `list_moves` fills this in, and clears it again.
   offers: List<Offer> = [],
 }
 
-// Returns an order for the calls on one queue, as positions in `calls`.
-pub fn search(calls: [Call], capacity: Capacity, edit budget: Int) -> Outcome<Size> {
-  claim if result is :impossible(_) { budget >= min(old budget, 0) }
-
-  // A queue that would fail with endless room fails with less, and that's far easier to find out.
-  unbounded = queue.search(calls, edit budget)
-  if unbounded is not :found(_) { return unbounded }
-  if unbounded is :found(order)
-      and not calls.any(call => call.is_refused())
-      and stays_within(capacity, order.size, at => calls[order[at]].request is :enqueue(_)) {
-    return unbounded
-  }
-
-  var ring = Ring.of(calls, capacity)
-  backtrack.solve(edit ring, edit budget).map(moves => moves.map(id => Size(id)))
-}
-
-// Whether every enqueue finds room, when this many calls are made in turn.
-pub inline fn stays_within(capacity: Capacity, calls: Size, is_enqueue: fn(Size) -> Bool) -> Bool {
-  var held = 0
-  for at in 0..calls {
-    held = max(held + 2 * Int(is_enqueue(at)) - 1, 0)
-    if held > capacity { return false }
-  }
-
-  true
-}
-
-fn Ring.of(calls: [Call], capacity: Capacity) -> Ring {
+// A move is the position of a call.
+pub fn Ring.of(calls: [Call], capacity: Capacity, spares_from: Time) -> Ring {
   var numbers = Map<Int, Value>()
   for call in calls {
     if call.reply?.answer is some(:value(value)) {
@@ -93,8 +74,20 @@ fn Ring.of(calls: [Call], capacity: Capacity) -> Ring {
     }
   }
 
+  var ends = [0] + calls.map(call => call.end())
+  ends.sort_by_int(end => end)
+  ready = exits.map(exit => ends[ends.partition_point(end => end < calls[exit].start) - 1] + 1)
   window = Window.of(calls, List.filled_by(calls.size, at => Size(at)))
-  Ring { capacity, window, roles, stock, exits: Window.of(calls, exits), pending_starts }
+  Ring {
+    capacity,
+    spares_from,
+    window,
+    roles,
+    stock,
+    exits: Window.of(calls, exits),
+    ready,
+    pending_starts,
+  }
 }
 
 fn role_of(call: Call, numbers: Map<Int, Value>) -> Role {
@@ -109,13 +102,20 @@ fn role_of(call: Call, numbers: Map<Int, Value>) -> Role {
 
 fn Ring.held(self) -> Size { @slots.size - @head }
 
-Ring is Puzzle {
+fn Ring.seen(self) -> [Value] { @slots[@head..min(@unseen, @slots.size)] }
+
+// A value that no dequeue is still to return is like one that none ever did.
+fn Ring.as_of_now(self, value: Value) -> Value {
+  if @stock[value].taken == @stock[value].dequeues { never_returned } else { value }
+}
+
+pub Ring is Puzzle {
   Move = Id
 
   fn survey(edit self) -> Size {
     @window.scan()
     @exits.scan()
-    @window.open.size + @exits.open.size + @held()
+    @window.open.size + @exits.open.size + @seen().size
   }
 
   fn is_solved(self) -> Bool { @window.urgent is none }
@@ -123,9 +123,18 @@ Ring is Puzzle {
   fn deadline(self) -> Time { @window.deadline }
 
   fn write_key(self, edit key: List<u32>) {
+    // It doesn't matter which of the spares that are alike have been used.
     key.push(u32(@window.open.size))
-    key.extend(@window.open)
-    key.extend(@slots[@head..])
+    key.push(u32(@strays))
+    for id in @window.open {
+      is_alike = @window.is_pending(id)
+        and @roles[id] is :gives(value)
+        and @as_of_now(value) == never_returned
+      if not is_alike { key.push(id) }
+    }
+
+    key.push(Id.max_value())
+    for value in @seen() { key.push(@as_of_now(value)) }
   }
 
   fn list_moves(edit self, edit moves: List<Id>) {
@@ -140,7 +149,10 @@ Ring is Puzzle {
 
     if @held() > 0 { @list_dequeues(edit moves) }
     if @held() < @capacity { @list_enqueues(edit moves) }
-    moves.sort_by(id => @window.end(id))
+
+    // The queue is kept low, unless a call is waiting for it to be full.
+    is_filling = @window.open.any(id => @roles[id] is :finds_full)
+    moves.sort_by(id => (@window.is_pending(id), is_filling != (@roles[id] is :gives(_))))
   }
 
   fn play(edit self, id: Id) {
@@ -149,9 +161,13 @@ Ring is Puzzle {
       :gives(value) => {
         @slots.push(value)
         if @stock[value].exit is some(exit) { @exits.place(exit) }
-        if value == never_returned { @strays += 1 }
+        if @as_of_now(value) == never_returned { @strays += 1 }
       }
-      :takes(_) | :takes_anything => @head += 1
+      :takes(value) => {
+        @head += 1
+        @stock[value].taken += 1
+      }
+      :takes_anything => @head += 1
       :finds_full | :finds_empty => {}
     }
   }
@@ -162,9 +178,13 @@ Ring is Puzzle {
       :gives(value) => {
         @slots.pop()
         if @stock[value].exit is some(exit) { @exits.unplace(exit) }
-        if value == never_returned { @strays -= 1 }
+        if @as_of_now(value) == never_returned { @strays -= 1 }
       }
-      :takes(_) | :takes_anything => @head -= 1
+      :takes(value) => {
+        @head -= 1
+        @stock[value].taken -= 1
+      }
+      :takes_anything => @head -= 1
       :finds_full | :finds_empty => {}
     }
   }
@@ -172,8 +192,9 @@ Ring is Puzzle {
 
 // Of several dequeues of one value, the one that returns first may as well go first. Pending ones
 // are alike, so they're used in the order that they started, and only on a value that's to spare.
-fn Ring.list_dequeues(self, edit moves: List<Id>) {
+fn Ring.list_dequeues(edit self, edit moves: List<Id>) {
   oldest = @slots[@head]
+  @unseen = max(@unseen, @head + 1)
   var best: Id? = none
   for id in @window.open {
     if @roles[id] != :takes(oldest) { continue }
@@ -208,10 +229,17 @@ fn Ring.list_enqueues(edit self, edit moves: List<Id>) {
 
 // It's none for a value that would be in the way of one that has yet to go in.
 fn Ring.offer_for(self, id: Id) -> Offer? {
-  :gives(value) = @roles[id] else return none
+  :gives(given) = @roles[id] else return none
+  if @window.deadline < @spares_from
+      and @window.is_pending(id)
+      and @stock[given].enqueues > @stock[given].dequeues {
+    return none
+  }
+
+  value = @as_of_now(given)
   var offer = Offer { sort: value, ready: 0, end: @window.end(id), due: end_of_time, id }
   if @stock[value].exit is some(exit) {
-    offer = Offer { ..offer, sort: none, ready: @exits.start(exit), due: @exits.end(exit) }
+    offer = Offer { ..offer, sort: none, ready: @ready[exit], due: @exits.end(exit) }
   } else if value == never_returned {
     offer.ready = @pending_starts.get(@strays) else end_of_time
   }

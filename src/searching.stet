@@ -3,7 +3,7 @@ import ./backtrack { Outcome }
 import ./cell
 import ./history { Call }
 import ./queue
-import ./ring
+import ./ring_search
 
 // How many steps one search may take. With none, that's a default that grows with its calls, so
 // that a history isn't undecided just for being long.
@@ -44,7 +44,7 @@ fn search_within(calls: [Call], steps: Int) -> (Outcome<Size>, Int) {
   var left = steps
   is_queue = calls.first() is some(call) and call.request.kind() is :queue
   outcome = if calls.first()?.capacity is some(capacity) {
-    ring.search(calls, capacity, edit left)
+    ring_search.search(calls, capacity, edit left)
   } else if is_queue {
     queue.search(calls, edit left)
   } else {

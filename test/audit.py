@@ -15,6 +15,8 @@ def read_calls(lines):
             case [thread, "call", *rest]:
                 calls[number] = (" ".join([thread, *rest]), None, math.inf)
                 running[thread] = number
+            case [name, "capacity", capacity]:
+                capacities[name] = int(capacity)
             case [thread, "return", result]:
                 start = running.pop(thread)
                 calls[start] = (calls[start][0], result, number)
@@ -22,11 +24,14 @@ def read_calls(lines):
 
 
 queues, members, registers = collections.defaultdict(collections.deque), set(), {}
+capacities = {}
 
 
 def perform(name, verb, first=None, second=None):
     held, is_in = registers.get(name, "0"), (name, first) in members
     match verb:
+        case "enqueue" if len(queues[name]) == capacities.get(name):
+            return "full"
         case "enqueue":
             queues[name].append(first)
             return "ok"
