@@ -55,7 +55,7 @@ fn doubtful_history(edit rng: Rng) -> List<Call> {
 
 test "it agrees with a plain search of longer histories, however soon it looks around" (seed: u64) {
   var rng = random.new(seed)
-  for _ in 0..10 {
+  for _ in 0..100 {
     calls = doubtful_history(edit rng)
     capacity = calls[0].capacity else panic("it's a ring")
     problem = Problem { calls, stays: stays.of(calls), capacity, patience: 1 + rng.below(200) }
