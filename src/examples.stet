@@ -1,16 +1,21 @@
 // The structures that `stress` hammers. Each faulty one is right on a single thread.
-import ./history { Answer, Kind, Request }
+import ./history { Answer, Capacity, Kind, Request }
 import ./memory { Cpu }
 
 pub table Example | kind: Kind | summary: Str {
   queue           | :queue     | "correct: Michael and Scott's lock-free linked list"
   racy_queue      | :queue     | "faulty: that list, but its head is moved by a load and then a store"
   hasty_queue     | :queue     | "faulty: an array that looks empty while its first slot is being filled"
+  ring            | :queue     | "correct: a lock-free array that says full when it holds --capacity values"
+  overfull_ring   | :queue     | "faulty: that array, but it doesn't look for room again after losing a race"
+  hasty_ring      | :queue     | "faulty: that array, but it says full whenever it loses a race"
   set             | :set       | "correct: a bitmap that's changed by compare and swap"
   racy_set        | :set       | "faulty: that bitmap, changed by a load and then a store"
   register        | :register  | "correct: one atomic word"
   racy_register   | :register  | "faulty: its cas is a load and then a store"
 }
+
+pub fn Example.is_ring(self) -> Bool { self is :ring | :overfull_ring | :hasty_ring }
 
 // A set's elements are in `0..set_elements`.
 pub const set_elements = 8
@@ -28,10 +33,13 @@ pub fn words_needed(example: Example, max_value: Size) -> Size {
   (if example.kind is :queue { slot(max_value) } else { only_word }) + 1
 }
 
-pub fn perform(example: Example, edit cpu: Cpu, request: Request) -> Answer {
+pub fn perform(example: Example, capacity: Capacity?, edit cpu: Cpu, request: Request) -> Answer {
+  require example.is_ring() == (capacity is not none)
+
   is_racy = example is :racy_queue | :racy_set | :racy_register
   match request {
     :enqueue(value) => {
+      if capacity is some(room) { return ring_enqueue(example, room, edit cpu, value) }
       if example is :hasty_queue {
         array_enqueue(edit cpu, value)
       } else {
@@ -40,7 +48,7 @@ pub fn perform(example: Example, edit cpu: Cpu, request: Request) -> Answer {
 
       :ok
     }
-    :dequeue => if example is :hasty_queue {
+    :dequeue => if example is :hasty_queue or example.is_ring() {
       array_dequeue(edit cpu)
     } else {
       list_dequeue(edit cpu, is_racy)
@@ -95,8 +103,25 @@ fn array_enqueue(edit cpu: Cpu, value: Int) {
   cpu.store(slot(claimed), value)
 }
 
-// This never loses, repeats or reorders a value, so most tests would pass it. But it says "empty"
-// when a later slot has been filled and its enqueue has returned.
+// Slots are filled in turn, and aren't reused, so that a ring which overfills loses no value. The
+// tail is read before the head, so the queue held at least their difference when the head was read.
+fn ring_enqueue(example: Example, capacity: Capacity, edit cpu: Cpu, value: Int) -> Answer {
+  var looks_for_room = true
+  loop {
+    last = cpu.load(tail)
+    if looks_for_room and last - cpu.load(head) >= capacity { return :full }
+    has_won = cpu.swap_if(slot(last), 0, value)
+
+    // Whoever filled the slot may have stalled, so anyone moves the tail on.
+    _ = cpu.swap_if(tail, last, last + 1)
+    if has_won { return :ok }
+    if example is :hasty_ring { return :full }
+    if example is :overfull_ring { looks_for_room = false }
+  }
+}
+
+// This never loses, repeats or reorders a value, so most tests would pass it. But after
+// `array_enqueue`, it says "empty" when a later slot has been filled and its enqueue has returned.
 fn array_dequeue(edit cpu: Cpu) -> Answer {
   loop {
     first = cpu.load(head)

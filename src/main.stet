@@ -5,7 +5,7 @@ import system
 import ./checker { Verdict }
 import ./definition
 import ./examples { Example }
-import ./history { end_of_time }
+import ./history { Capacity, end_of_time }
 import ./history_file { BadLine }
 import ./listing
 import ./reading
@@ -32,6 +32,7 @@ data Stress {
   threads: ThreadCount = 4,  // how many threads call at once
   calls: Count = 250,        // how many calls each thread makes in a round
   rounds: Count = 100,       // how many times to start again with a new structure
+  capacity: Capacity?,       // how many values a ring has room for; the default is 4
   save: cli.File?,           // write the history of the round that's reported to this file
 } where threads * calls < u32.max_value(), "a round has too many calls to number in 32 bits"
 
@@ -41,7 +42,9 @@ Options is cli.Cli {
   quiet as "-q --quiet", budget as "--budget STEPS", command as "COMMAND"
 }
 
-Stress is cli.Cli
+Stress is cli.Cli { capacity as "--capacity N" }
+
+const default_capacity: Capacity = 4
 
 // Whatever the command, an ordering is only printed with the history that it explains.
 claim before listing.print(recorded, order) {
@@ -74,11 +77,16 @@ fn check_file(file: cli.FileOrDash?, options: Options) -> u8 {
 }
 
 fn stress_example(example: Example, settings: Stress, options: Options) -> u8 {
+  if settings.capacity is not none and not example.is_ring() {
+    return cli.report(cli.invalid("behave", "--capacity is only for the ring examples"))
+  }
+
   workload = Workload {
     example,
     threads: settings.threads,
     calls: settings.calls,
     rounds: settings.rounds,
+    capacity: if example.is_ring() { settings.capacity else default_capacity } else { none },
   }
 
   summary = stress.run(workload, options.budget)

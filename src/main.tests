@@ -1,5 +1,5 @@
 // These tests run the real main on a simulated machine.
-import server/scenarios { CommandResult, run_command, start_command, write_file }
+import server/scenarios { CommandResult, read_file, run_command, start_command, write_file }
 import ./searching
 
 const one_call = "ann call jobs enqueue 1\nann return ok\n"
@@ -417,6 +417,42 @@ test "checking a saved round finds the same fault at the same line" with scenari
   with_tool(() => {
     stressed = run_command("stress hasty-queue --save round.txt")
     checked = run_command("check round.txt")
+    expect stressed.exit_code == 1 and checked.exit_code == 1
+    expect stressed.stdout.starts_with(checked.stdout.trim_end())
+  })
+}
+
+test "a ring on one thread passes" with scenarios {
+  with_tool(() => {
+    expect run_command("stress ring -q --capacity 2 --threads 1 --calls 50 --rounds 2")
+      == CommandResult {
+        stdout: "linearizable: 100 calls in 2 rounds, of which 0 overlapped another\n",
+      }
+  })
+}
+
+test "--capacity is only for rings, and is at least 1" with scenarios {
+  with_tool(() => {
+    for example in ["queue", "hasty-queue", "set", "racy-register"] {
+      result = run_command("stress {example} --capacity 4")
+      expect result.exit_code == 2 and result.stderr.contains("--capacity is only for the ring")
+    }
+
+    for capacity in ["0", "-1", "9223372036854775808"] {
+      expect run_command("stress ring --capacity {capacity}").exit_code == 2
+    }
+
+    expect run_command("stress ring --rounds 1 --capacity 9223372036854775807").exit_code == 0
+  })
+}
+
+test "a ring's saved round starts with its capacity, and has the same fault" with scenarios {
+  example = each("overfull-ring", "hasty-ring")
+  (option, capacity) = each(("", 4), (" --capacity 2", 2))
+  with_tool(() => {
+    stressed = run_command("stress {example} --save round.txt{option}")
+    checked = run_command("check round.txt")
+    expect read_file("round.txt")?.starts_with("queue capacity {capacity}\nt") == true
     expect stressed.exit_code == 1 and checked.exit_code == 1
     expect stressed.stdout.starts_with(checked.stdout.trim_end())
   })

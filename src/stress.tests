@@ -1,4 +1,5 @@
 import ./examples { Example }
+import ./history { Call, Capacity }
 import ./samples { history_of }
 
 // With a budget of 1, these are linearizable, undecided and not linearizable.
@@ -28,10 +29,19 @@ test "a failure ends the run, and no later pass hides an undecided round" {
 
 expect count_overlapping(history_of("{good}; {hard}; {good}").calls) == 2
 
+// Short rounds have to be able to fill a ring. But with one slot, losing a race does mean it's
+// full.
+fn capacity_for(example: Example) -> Capacity? {
+  if example.is_ring() { 2 } else { none }
+}
+
 test "a correct example passes however its threads interleave" {
-  example = each(Example.queue, Example.set, Example.register)
+  example = each(Example.queue, Example.ring, Example.set, Example.register)
   simulate(only: [], () => {
-    summary = run(Workload { example, threads: 3, calls: 8, rounds: 2 }, none)
+    summary = run(
+      Workload { example, threads: 3, calls: 8, rounds: 2, capacity: capacity_for(example) },
+      none,
+    )
     expect summary.reported.verdict is :linearizable(_) and summary.calls == 48
   })
 }
@@ -40,9 +50,24 @@ test "even a short run shows each fault more often than not" {
   example = each(Example.all.filter(example => example.summary.starts_with("faulty")))
   var caught = 0
   for _ in 0..60 {
-    summary = run(Workload { example, threads: 2, calls: 5, rounds: 20 }, none)
+    summary = run(
+      Workload { example, threads: 2, calls: 5, rounds: 20, capacity: capacity_for(example) },
+      none,
+    )
     caught += Int(summary.reported.verdict is :not_linearizable(_))
   }
 
   expect caught > 30
+}
+
+test "a ring's rounds reach full and empty, and only the capacity can be at fault" {
+  example = each(Example.all.filter(example => example.is_ring()))
+  workload = Workload { example, threads: 4, calls: 250, rounds: 3, capacity: each(1, 4, 32) }
+  for recording in recorder.record(workload, 3) {
+    calls = recording.history(workload).calls.list()
+    expect calls.any(call => call.is_refused()) and calls.any(call => call.reply?.answer == :empty)
+    unbounded =
+      calls.filter(call => not call.is_refused()).map(call => Call { ..call, capacity: none })
+    expect checker.check(Rows.of(unbounded)) is :linearizable(_)
+  }
 }

@@ -31,6 +31,9 @@ for kind in queue register set; do
   $audit round out
 done
 
+"$PROGRAM" stress ring --threads 8 --calls 5000 --rounds 1 --save round > out
+$audit round out
+
 # A fault in one of several objects is where it's said to be.
 $simulate queue,register,set,queue,register 100000 8 1000 0.0001 90000 > history
 line=$("$PROGRAM" check history | sed -n 's/^No order explains lines 1 to \([0-9]*\)\. No sh.*/\1/p')

@@ -11,7 +11,7 @@ expect_exit() {
   [ "$code" = "$expected" ] || { echo "$*: exit $code, not $expected: $(tail -n 20 out)"; exit 1; }
 }
 
-for example in queue set register; do
+for example in queue ring set register; do
   expect_exit 0 stress "$example"
   if grep -q 'of which 0 overlapped' out; then echo "$example: no calls overlapped"; exit 1; fi
 
@@ -25,7 +25,7 @@ done
 expect_exit 0 stress queue --threads 256 --calls 20 --rounds 1
 
 # The prefix that's reported fails, and one that's a line shorter passes.
-for example in racy-queue hasty-queue racy-set racy-register; do
+for example in racy-queue hasty-queue racy-set racy-register overfull-ring hasty-ring; do
   expect_exit 1 stress "$example" --save round
   line=$(sed -n 's/^No order explains lines 1 to \([0-9]*\)\. No shorter.*/\1/p' out)
   head -n "$line" round > prefix
@@ -40,6 +40,12 @@ for example in racy-queue hasty-queue racy-set racy-register; do
     "$PROGRAM" stress -q "$example" --threads 2 --calls 5 --rounds 40 || true
   done | grep -c '^not linearizable')
   [ "$caught" -ge 110 ] || { echo "$example: caught in only $caught of 200 short runs"; exit 1; }
+done
+
+# With default options, nearly every run catches a faulty ring.
+for example in overfull-ring hasty-ring; do
+  caught=$(for _ in $(seq 50); do "$PROGRAM" stress -q "$example" || true; done | grep -c '^not lin')
+  [ "$caught" -ge 49 ] || { echo "$example: caught in only $caught of 50 runs"; exit 1; }
 done
 
 # Every command notices if its output is lost, even a long ordering that several cores write.
