@@ -28,7 +28,7 @@ pub proof fn shorter_prefixes_pass(calls: [Call], time: Time, earlier: Time) {
   }
 }
 
-proof fn beginning_explains_results(
+pub proof fn beginning_explains_results(
   calls: [Call],
   order: [Position],
   count: Int,

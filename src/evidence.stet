@@ -1,7 +1,7 @@
 // The test that some of a history's calls have to pass before it's blamed for their fault. Leaving
 // out just any call could make an innocent history look guilty, as leaving out an enqueue would for
 // its dequeue. It doesn't matter here how the calls were picked.
-part proofs/evidence
+part proofs/evidence, proofs/strangers
 
 import parallel
 import ./definition { is_linearizable }
@@ -105,10 +105,22 @@ fn Topic.takes_stranger(self, call: Call) -> Bool {
 // Whether no stranger can have been in the queue during any of the sample's calls that found it
 // full. As many have to have come out before that call as can have gone in by its end.
 fn Topic.fills_alone(self, sample: Rows, calls: Rows, time: Time) -> Bool {
+  claim if result { @is_alone_in(sample.all(), calls.all(), time) }
+
   if every index in 0..sample.count() { sample.at(index).op is not :refused } { return true }
 
   var arrivals = List<Time>(), departures = List<Time>()
   for position in 0..calls.count() {
+    invariant every limit: Int {
+      arrivals.count(start => start < limit)
+        == @arrivals_by(limit - 1, calls.all()[..position], time)
+    }
+
+    invariant every limit: Int {
+      departures.count(end => end < limit)
+        == @departures_before(limit, calls.all()[..position], time)
+    }
+
     call = calls.at(position).call().as_of(time)
     if @may_add_stranger(call) { arrivals.push(call.start) }
     if @takes_stranger(call) { departures.push(call.end()) }
@@ -128,6 +140,9 @@ fn Topic.fills_alone(self, sample: Rows, calls: Rows, time: Time) -> Bool {
 }
 
 fn count_before(limit: Time, sorted: [Time]) -> Size {
+  proved require sorted.is_sorted()
+  claim result == sorted.count(time => time < limit)
+
   sorted.partition_point(time => time < limit)
 }
 

@@ -23,7 +23,9 @@ spec fn is_rising(positions: [Position]) -> Bool {
 
 spec fn Selection.is_fair(self) -> Bool {
   @positions.size == @sample.size
+    and (every call in @calls { call.start < call.end() })
     and @topic.keeps_fairly(@sample, @positions, @calls, @time)
+    and @topic.is_alone_in(@sample, @calls, @time)
     and every other in 0..@calls.size { @topic.accounts_for(other, @positions, @calls, @time) }
 }
 
@@ -52,11 +54,13 @@ spec fn Topic.accounts_for(
   is_listed(kept, position) or call.start > time or @may_drop(call.as_of(time))
 }
 
-// A pending call is left out too if it met a value that it wouldn't meet in the sample.
+// A pending call is left out too if it met a value that it wouldn't meet in the sample, or
+// found no room.
 spec fn Selection.goes_astray(self, earlier: [Position], call: Call) -> Bool {
   not has_returned(call, @time) and match call.request {
     :dequeue =>
       queue_after(@calls, earlier, call.object).first() is some(oldest) and not @topic.has(oldest)
+    :enqueue(_) => not definition.has_room(queue_after(@calls, earlier, call.object), call)
     :cas(expected, _) => register_after(@calls, earlier, call.object) != expected
     else => false
   }
@@ -94,6 +98,7 @@ proof fn leaving_out_is_fair(selection: Selection) {
     }
   } by {
     thinning_keeps_order(selection, order)
+    no_full_meets_a_stranger(selection, order, order.size)
     thinning_keeps_results(selection, order)
 
     // This is the sample's ordering.
@@ -131,6 +136,7 @@ proof fn thinning_keeps_order(selection: Selection, order: [Position]) {
 spec fn Selection.can_thin(self, order: [Position]) -> Bool {
   @is_fair()
     and explains_results(@calls, order, @time)
+    and @meets_no_strangers(order)
     and every position in order { position < @calls.size and @calls[position].start <= @time }
 }
 
