@@ -3,7 +3,7 @@
 #
 # usage: PROGRAM=tmp/main slow/night.sh [FOLDER]
 #
-# The histories take about 650 MB in FOLDER, and are kept there for the next run.
+# The histories take about 750 MB in FOLDER, and are kept there for the next run.
 set -eu
 simulate="env PYTHONUNBUFFERED= python3 $(dirname "$0")/../test/simulate.py"
 folder=${1:-tmp/night}
@@ -38,5 +38,14 @@ check "not linearizable" set-bad set 2000000 16 1000 0 1800000
 for example in queue register set; do
   measure linearizable stress $example --threads 8 --calls 2500 --rounds 100
 done
+
+# A capacity that's never reached, and a small one that often is.
+[ -f "$folder/roomy" ] || { echo queue capacity 1000000; cat "$folder/queue"; } > "$folder/roomy"
+measure linearizable check "$folder/roomy"
+ring="python3 -B $(dirname "$0")/../test/ring_history.py 8 100000 8 busy any"
+$ring > "$folder/ring"
+measure linearizable check "$folder/ring"
+$ring false-full 90000 > "$folder/ring-bad"
+measure "not linearizable" check "$folder/ring-bad"
 
 check "not linearizable" register-bad register 2000000 16 0 0 1800000

@@ -47,6 +47,28 @@ test "it agrees with trying every order, on a queue with a capacity" (seed: u64)
   }
 }
 
+test "it does so beside other objects too" (seed: u64, other: Kind) {
+  var rng = random.new(seed)
+  for _ in 0..30 {
+    shape = Shape {
+      kinds: [:queue, other],
+      calls: 1 + rng.below(10),
+      threads: 1 + rng.below(4),
+      values: 1 + rng.below(6),
+      crash_chance: 0.1,
+      lie_chance: 0.2,
+      capacity: 1 + rng.below(2),
+    }
+
+    calls = simulated_history(edit rng, shape)
+    expect match check(Rows.of(calls)) {
+      :linearizable(_) => plain.is_linearizable(calls)
+      :not_linearizable(violation) => violation.is_shortest and is_true(violation, calls)
+      :undecided(_) => false
+    }
+  }
+}
+
 fn without_fault(take verdict: Verdict) -> Verdict {
   if edit verdict is :not_linearizable(violation) {
     violation.fault = none

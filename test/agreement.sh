@@ -22,6 +22,14 @@ compare "not linearizable" queue 200000 16 0 0 180000
 compare "not linearizable" register 20000 16 0 0 18000
 compare "not linearizable" set 200000 16 1000 0 180000
 
+# A capacity that's never reached changes nothing but the line above a timeline.
+for lie_at in '' 900000; do
+  { echo; $simulate queue 1000000 16 0 0.0001 $lie_at; } > history
+  sed '1s/.*/queue capacity 1000000/' history > roomy
+  "$PROGRAM" check history > unbounded || true
+  "$PROGRAM" check roomy | sed 's/ (capacity 1000000)//' | cmp - unbounded
+done
+
 # The general search is too slow to compare on a long register's fault. But the prefix that's a line
 # shorter has to pass, with an ordering that's checked.
 $simulate register 1000000 16 0 0 900000 > history
