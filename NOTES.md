@@ -2,7 +2,9 @@
 
 ## Open questions about the spec
 
-None.
+- **Should a timeline with a `full` draw more than 12 calls?** It keeps each value that may have been
+  in the queue during that `full`, and the line above it counts them. But it still draws only the 12
+  calls that finished last, so with a capacity near 8 or above, some of those values aren't drawn.
 
 ## Rules that must always hold
 
@@ -61,6 +63,10 @@ None.
   12 of them. The line above it says how many were left out. For a stale read, or a fault that a
   quick search found, a `--budget` above 100,000,000 leaves out no more.
 - A timeline that shows a `full` keeps each value that may have been in the queue during that call.
+  That includes one that only a call which never returned could have taken out, and all the calls of
+  a value that's used more than once, if it may have been there before and after.
+- On a ring, each thread of `stress` mostly enqueues until it's told `full`, and then mostly dequeues
+  until it's told `empty`. A capacity above about a sixth of a round's calls may not be reached.
 - `stress` stops at the first round that fails. It reports and saves that round, or else the first
   undecided one, or else the last. Later rounds may have run beside it, and aren't counted.
 - Runs of `stress` differ, so `--save` is the only way to see a round again.

@@ -5,10 +5,11 @@ each could have taken effect at one instant while it ran. It hammers a built-in 
 threads, or reads a history that you recorded from any program.
 
     stet build -o tmp/behave
-    tmp/behave examples                              # three correct structures, four faulty ones
+    tmp/behave examples                              # four correct structures, six faulty ones
     tmp/behave stress -q queue --threads 8           # passes; without -q, prints the last round's order
     tmp/behave stress hasty-queue --save tmp/round   # fails, and draws why
     tmp/behave check tmp/round                       # the same fault, from the saved history
+    tmp/behave stress hasty-ring --capacity 2        # a ring has room for 4 values unless you say
 
 The last line of output is the verdict.
 
@@ -51,13 +52,13 @@ That prints:
 
     not linearizable: jobs misbehaved at line 6
 
-A line is `THREAD call OBJECT OPERATION` or `THREAD return RESULT`, and `#` starts a comment. Names
-are printable ASCII, and each N is a signed 64-bit integer. A call with no return may have happened
-or not.
+A line is `THREAD call OBJECT OPERATION`, `THREAD return RESULT` or `OBJECT capacity N`, and `#`
+starts a comment. Names are printable ASCII, and each N is a signed 64-bit integer. A call with no
+return may have happened or not.
 
 | Object | Starts | Operation | Result |
 |-|-|-|-|
-| queue | empty | `enqueue N` | `ok` |
+| queue | empty | `enqueue N` | `ok`, or `full` if it has a capacity and holds that many |
 | | | `dequeue` | the oldest N, or `empty` |
 | set | empty | `add N`, `remove N` | `true` if that changed the set, or else `false` |
 | | | `contains N` | `true` or `false` |
@@ -68,6 +69,40 @@ or not.
 A crash can cut `return 12` to `return 1`, which would look like a wrong answer. So if the input's
 very last byte is a digit of a returned number, that line is refused, with exit code 2. Add a
 newline if the line is whole, or else remove it. Any other last line needs no newline.
+
+## Queues with a capacity
+
+A line such as `jobs capacity 2` makes `jobs` a queue with room for 2 values. The number is at least
+1, and the line comes once, before that queue's first call. An enqueue is then right to return
+`full`, and change nothing, exactly when the queue holds that many values. A queue with no such line
+is unbounded, and `full` from it is a bad line.
+
+    tmp/behave check <<END
+    jobs capacity 2
+    ann call jobs enqueue 1
+    ann return ok
+    ann call jobs enqueue 2
+    ann return full   # there was room, so this is blamed
+    END
+
+**Test with a small capacity,** such as 4. The queue is then often full, which is when these faults
+show, and the search stays quick. These figures are for simulated histories of up to 100,000 calls
+from 8 threads (test/ring_history.py), with and without a wrong result, in which no value goes in
+twice:
+
+| Capacity of a queue that fills | Histories | Undecided, or "or earlier" | Longest run |
+|-|-|-|-|
+| 8 or less | 4,000 | none | 1.5 s |
+| 16 | 122 | none | 1 s |
+| 32 | 122 | 4% | 1 s |
+| 64 | 122 | 20% | 20 s |
+| 256 | 122 | 29% | 25 s |
+| 1,024 | 122 | 48% | 11 s |
+
+Dozens of calls that never return make even a small ring harder, and so do hundreds of threads. With
+a capacity of 8, 2 million calls took 2 s and 430 MB to pass, and 23 s and 660 MB to fail near the
+end. A capacity that the queue never comes near changes no verdict, and adds a tenth or so to the
+time, or a third if it's beyond 32 bits. A wrong `full` among 2 million such calls takes 3 s to find.
 
 ## Stale reads
 
@@ -87,7 +122,9 @@ cas has failed.
 Each queue, register and set element is searched by itself (src/separation.stet), by backtracking
 that remembers its dead ends (src/backtrack.stet). Registers and set elements place one call at a
 time (src/cell.stet). Queues pair each dequeue with its enqueue, so a deep queue costs no more than
-a shallow one (src/queue.stet).
+a shallow one (src/queue.stet). If a queue's capacity matters, its calls are placed one at a time
+(src/ring.stet), and where that gets stuck, just the calls nearby are searched for a fault
+(src/ring_search.stet).
 
 That general search is tried second. A quick form of it goes first (src/quick.stet), which makes the
 same choices where no value is stored twice, and nearly always otherwise. It runs a long key's calls
@@ -124,17 +161,19 @@ would panic, with exit code 101, in place of giving a verdict.
 **Checked on every run, by checks that are proved** (`is_justified` in src/checker.stet):
 
 - An ordering has every completed call exactly once, never reverses calls that didn't overlap, and
-  gets the recorded results when its calls are made one at a time.
+  gets the recorded results when its calls are made one at a time. So at no point in it does a queue
+  hold more than its capacity, or say `full` while it has room (`capacity_is_kept`).
 - Unless the verdict says "or earlier", every prefix that's shorter than the failing one has an
   ordering.
 - "Not linearizable" rests on some calls to the queue, register or element that's named, and no
   other call could excuse them. If the scan for stale reads found them, they have no ordering.
   Otherwise the general search finished, and found no order for them. That it missed none is only
-  tested, except as follows.
+  tested, for a queue with a capacity too, except as follows.
 
 **Checked whenever a timeline is printed,** so not with `-q`, also by checks that are proved:
 
-- If the calls that "the fault shows in" have no ordering, nor has the prefix.
+- If the calls that "the fault shows in" have no ordering, nor has the prefix. In particular, no
+  value that was left out can have been in the queue during a `full` that's among them.
 - If there are 8 of them or fewer, every order of them is tried, so the prefix really fails whether
   or not the general search is right. That's most of the faults in the example queues and register,
   and about half of the set's.
@@ -144,9 +183,10 @@ would panic, with exit code 101, in place of giving a verdict.
 - Each page of an ordering spells out just its calls, in order, with their lines, names, arguments
   and results.
 - When the plain reader accepts a line, a call adds just that call, a return completes just the one
-  that its thread is in, and no other call changes. Splitting the line into words and numbers is
-  only tested. But nearly all lines are read and stored by a faster reader, which is only tested
-  against the plain one.
+  that its thread is in, and no other call changes. A call gets the capacity that was given for its
+  object, which is only accepted once, and before that object's first call. Splitting the line into
+  words and numbers is only tested. But nearly all lines are read and stored by a faster reader,
+  which is only tested against the plain one.
 
 **Only tested:**
 
@@ -158,6 +198,8 @@ would panic, with exit code 101, in place of giving a verdict.
   and prefixes, and reading in pieces.
 - That no stale read is missed: against its definition on small histories, and by test/stale.sh on
   busy ones, which also checks the line that's named.
+- That long histories of small rings are decided, with no "or earlier", by test/rings.sh, and that a
+  capacity that's never reached changes no verdict.
 - That a correct log isn't blamed when it's cut off, by cutting random ones at every byte.
 - By test/audit.sh, which holds the built program's orderings against the text that it read, with
   none of its code: all from the first byte read to the last printed, such as that pages are written
