@@ -56,26 +56,12 @@ pub proof fn capacity_is_kept(calls: [Call], order: [Position], object: u32, cap
   require every call in calls { call.object != object or call.capacity == capacity }
   claim every count in 0..=order.size {
     queue_after(calls, order[..count], object).size <= capacity
-  } by {
-    never_overfills(calls, order[..count], object, capacity)
   }
 
   claim every at, position in order {
     if calls[position].object == object and calls[position].is_refused() {
       queue_after(calls, order[..at], object).size == capacity
     }
-  } by {
-    never_overfills(calls, order[..at], object, capacity)
-    beginning_explains_results(calls, order, at + 1, end_of_time, end_of_time)
-  }
-}
-
-proof fn never_overfills(calls: [Call], order: [Position], object: u32, capacity: Capacity) {
-  require every call in calls { call.object != object or call.capacity == capacity }
-  claim queue_after(calls, order, object).size <= capacity
-
-  if order.size > 0 {
-    never_overfills(calls, order[..order.size - 1], object, capacity)
   }
 }
 

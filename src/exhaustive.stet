@@ -50,7 +50,6 @@ fn may_go_next(calls: [Call], begun: [Position], next: Position) -> Bool {
   }
 
   reply = call.reply else return true
-  proof a_wrong_answer_is_final(calls, begun, next)
   reply.answer == answer_to(call, calls, begun)
 }
 

@@ -238,8 +238,5 @@ proof fn thinning_keeps_set(selection: Selection, order: [Position]) {
     }
   }
 
-  if order.size > 0 {
-    last_is_kept_or_dropped(selection, order)
-    thinning_keeps_set(selection, order[..order.size - 1])
-  }
+  if order.size > 0 { thinning_keeps_set(selection, order[..order.size - 1]) }
 }

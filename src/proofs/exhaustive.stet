@@ -26,9 +26,3 @@ proof fn no_way_on(calls: [Call], begun: [Position]) {
     prove (begun + [order[begun.size]]).is_prefix_of(order)
   }
 }
-
-proof fn a_wrong_answer_is_final(calls: [Call], begun: [Position], next: Position) {
-  require next < calls.size
-  claim definition.may_follow(calls, begun, calls[next], end_of_time)
-    or is_dead_end(calls, begun + [next])
-}

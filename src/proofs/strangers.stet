@@ -115,8 +115,7 @@ proof fn no_full_meets_a_stranger(selection: Selection, order: [Position], count
     earlier = order[..count - 1]
     full = selection.calls[order[count - 1]].as_of(selection.time)
     if selection.next_index(earlier, order[count - 1]) is some(index) and full.is_refused() {
-      prove selection.sample[index] == full
-      prove selection.topic.is_alone_during(full, selection.calls, selection.time)
+      // This is what ties the order to the times that `fills_alone` counted by.
       prove selection.leads_up_to(earlier, full)
       definition.beginning_explains_results(
         selection.calls,
