@@ -172,8 +172,8 @@ would panic, with exit code 101, in place of giving a verdict.
 
 **Checked whenever a timeline is printed,** so not with `-q`, also by checks that are proved:
 
-- If the calls that "the fault shows in" have no ordering, nor has the prefix. In particular, no
-  value that was left out can have been in the queue during a `full` that's among them.
+- If the calls that "the fault shows in" have no ordering, nor has the prefix. So a `full` is never
+  made to look wrong by leaving out the values that filled the queue.
 - If there are 8 of them or fewer, every order of them is tried, so the prefix really fails whether
   or not the general search is right. That's most of the faults in the example queues and register,
   and about half of the set's.
@@ -200,6 +200,8 @@ would panic, with exit code 101, in place of giving a verdict.
   busy ones, which also checks the line that's named.
 - That long histories of small rings are decided, with no "or earlier", by test/rings.sh, and that a
   capacity that's never reached changes no verdict.
+- That a timeline keeps every value that may have been in the queue during a `full` that it shows,
+  even one that couldn't excuse it, and leaves out those that came and went.
 - That a correct log isn't blamed when it's cut off, by cutting random ones at every byte.
 - By test/audit.sh, which holds the built program's orderings against the text that it read, with
   none of its code: all from the first byte read to the last printed, such as that pages are written
