@@ -2,9 +2,10 @@
 
 ## Open questions about the spec
 
-- **Should a timeline with a `full` draw more than 12 calls?** It keeps each value that may have been
-  in the queue during that `full`, and the line above it counts them. But it still draws only the 12
-  calls that finished last, so with a capacity near 8 or above, some of those values aren't drawn.
+- **Can a call still take effect after its timeout?** I've taken it that it can, since the harness
+  only stopped waiting. So it may have happened at any time after it began, even after its thread's
+  later calls, or not at all. If your harness cancels the call, a fault that a late effect would
+  explain is missed. The other reading would blame a structure that was only slow.
 
 ## Rules that must always hold
 
@@ -12,7 +13,7 @@
 2. It never reverses two calls that didn't overlap.
 3. Made one at a time in that order, the calls get the results that were recorded.
 4. A structure that behaved is never blamed, even if its log is cut off at any byte. In particular,
-   a call that never returned may have happened or not.
+   a call that never returned may have happened or not, and so may one that timed out.
 5. If the search runs out of budget, I'm told "undecided", and never given a guess.
 6. A failing prefix really fails, and unless I'm told otherwise, no shorter one does.
 7. With no `--budget`, or one of 100,000,000 or more, a stale read as README.md defines it is "not
@@ -20,6 +21,7 @@
    without "or earlier". Rules 4 and 6 come first.
 8. In an ordering that I'm shown, no queue ever holds more than its capacity, or says `full` while
    it has room. Rules 4 and 6 hold for such queues too.
+9. A fault that has nothing to do with a timed-out call is still reported, at its line in my file.
 
 ## Other rules that a user would notice
 
@@ -28,7 +30,10 @@
 - A queue and a set start empty, and a register at 0. A queue is first in, first out, and answers
   `empty` or `full` in place of blocking. It's unbounded unless a `capacity` line says otherwise.
 - An enqueue that hasn't returned may have gone in, if there was room at that instant, or not at all.
-- A thread makes one call at a time. To carry on after a call that never returned, use a new name.
+- A thread makes one call at a time. To carry on after a call that never returned, log a timeout for
+  it, or use a new name.
+- A call that timed out is judged just like one that never returned, so what's said here of those
+  holds for it too. It isn't a completed call, and it overlaps every later one.
 - An object's capacity or first operation fixes its kind, and a result of the wrong sort, such as
   `true` from a dequeue, is bad input and not a fault. One bad line means no verdict.
 - A last line that may have been cut off in its number is reported as that, whatever else is wrong
@@ -60,8 +65,10 @@
   "or earlier", as it does if the budget runs out while the prefix is being shortened. Then the
   timeline marks no call as impossible, and the fault may lie before the calls that it draws.
 - A timeline has only the failing key's calls, less those that are shown not to matter, and at most
-  12 of them. The line above it says how many were left out. For a stale read, or a fault that a
-  quick search found, a `--budget` above 100,000,000 leaves out no more.
+  12 of them, or 24 on a queue with a capacity. The line above it says how many were left out. For a
+  stale read, or a fault that a quick search found, a `--budget` above 100,000,000 leaves out no more.
+- In a timeline, a call that timed out has no last line, and its bar runs on past the others. It's
+  labeled `timed out` even if its timeout comes after the failing prefix.
 - A timeline that shows a `full` keeps each value that may have been in the queue during that call.
   That includes one that only a call which never returned could have taken out, and all the calls of
   a value that's used more than once, if it may have been there before and after.
