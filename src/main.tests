@@ -318,6 +318,61 @@ test "a wrong full is drawn without the values that came and went" with scenario
   })
 }
 
+fn enqueues_up_to(last: Int) -> Text {
+  List.filled_by(last, at => "ann call jobs enqueue {at + 1}\nann return ok\n").join("")
+}
+
+test "a queue with a capacity has more than 12 calls drawn" with scenarios {
+  with_tool(() => {
+    input = "jobs capacity 14\n{enqueues_up_to(13)}ann call jobs enqueue 14\nann return full\n"
+    stdout = """
+      No order explains lines 1 to 29. No shorter prefix fails.
+      They have 14 calls on jobs (capacity 14):
+
+        lines  thread  call                time →
+        2-3    ann     enqueue 1 -> ok     ├─┤
+        4-5    ann     enqueue 2 -> ok         ├─┤
+        6-7    ann     enqueue 3 -> ok             ├─┤
+        8-9    ann     enqueue 4 -> ok                 ├─┤
+        10-11  ann     enqueue 5 -> ok                     ├─┤
+        12-13  ann     enqueue 6 -> ok                         ├─┤
+        14-15  ann     enqueue 7 -> ok                             ├─┤
+        16-17  ann     enqueue 8 -> ok                                 ├─┤
+        18-19  ann     enqueue 9 -> ok                                     ├─┤
+        20-21  ann     enqueue 10 -> ok                                        ├─┤
+        22-23  ann     enqueue 11 -> ok                                            ├─┤
+        24-25  ann     enqueue 12 -> ok                                                ├─┤
+        26-27  ann     enqueue 13 -> ok                                                    ├─┤
+        28-29  ann     enqueue 14 -> full                                                      ╞═╡ impossible
+
+      not linearizable: jobs misbehaved at line 29
+
+      """
+    expect run_command("check", input: input) == CommandResult { exit_code: 1, stdout }
+  })
+}
+
+test "it has up to 24 drawn, even with no full" with scenarios {
+  (count, remark) = each((24, ""), (25, ", of which 24 are drawn"))
+  with_tool(() => {
+    input = "jobs capacity {count - 1}\n{enqueues_up_to(count)}"
+    stdout = run_command("check", input: input).stdout
+    lines = stdout.lines()
+    expect lines[1] == "They have {count} calls on jobs (capacity {count - 1}){remark}:"
+    expect lines.count(line => line.contains("enqueue")) == 24 and lines[27].ends_with("impossible")
+  })
+}
+
+test "a queue without a capacity keeps to 12, even beside one that has" with scenarios {
+  with_tool(() => {
+    twice = "ann call jobs enqueue 1\nann return ok\nann call jobs dequeue\nann return 1\n"
+    input =
+      "log capacity 1\nbo call log dequeue\n{twice.repeat(7)}ann call jobs dequeue\nann return 1\n"
+    expect run_command("check", input: input).stdout.lines()[1]
+      == "They have 15 calls on jobs, of which 12 are drawn:"
+  })
+}
+
 test "calls that never return can fill a queue and make room in it" with scenarios {
   with_tool(() => {
     input = """

@@ -17,6 +17,9 @@ import ./timeline
 // A timeline of more calls than this is too wide for a terminal.
 const max_rows = 12
 
+// But a queue with a capacity needs more, since its fault can rest on every value that it held.
+const max_bounded_rows = 24
+
 // Prints what backs the verdict up.
 pub fn print_evidence(history: History, verdict: Verdict, budget: Budget) {
   match verdict {
@@ -145,5 +148,6 @@ fn describe(history: History, violation: Violation, budget: Budget) -> Text {
 // are still running explain less, so they only get the rows that are left.
 fn latest(calls: [Call]) -> List<Call> {
   by_interest = calls.sorted_by(call => (call.is_pending(), -call.end()))
-  by_interest.first_items(max_rows).sorted_by(call => call.start)
+  limit = if calls[0].capacity is none { max_rows } else { max_bounded_rows }
+  by_interest.first_items(limit).sorted_by(call => call.start)
 }
