@@ -2,6 +2,7 @@
 //
 //     THREAD call OBJECT OPERATION [NUMBER...]
 //     THREAD return RESULT
+//     THREAD return timeout
 //     OBJECT capacity NUMBER
 import ./history { Answer, Call, Capacity, Request }
 
@@ -29,6 +30,7 @@ pub type Event =
   | blank
   | call(thread: [u8], object: [u8], request: Request)
   | reply(thread: [u8], result: [u8])
+  | timeout(thread: [u8])
   | capacity(object: [u8], capacity: Capacity)
 
 // The longest event is `THREAD call OBJECT cas N N`.
@@ -51,6 +53,7 @@ pub fn parse(line: [u8]) -> Event {
       if not is_name(words[0]) or not is_name(words[2]) { fail Problem.bad_name }
       :call(words[0], words[2], request)
     }
+    [_, "return", "timeout"] => :timeout(words[0])
     [_, "return", _] => :reply(words[0], words[2])
     [_, "capacity", _] => {
       if not is_name(words[0]) { fail Problem.bad_name }

@@ -27,8 +27,9 @@ pub type Capacity = Int where it >= 1
 pub data Reply { time: Time, answer: Answer }
 
 // `thread` and `object` are positions in a History's lists of names. A call with no reply is
-// *pending*: it never returned, so it may have happened or not. Each call on a bounded queue has
-// that queue's `capacity`, so any list of calls can be judged by itself.
+// *pending*: it never returned, so it may have happened or not. So is one that timed out, since
+// that only means that nobody waited for it. Each call on a bounded queue has that queue's
+// `capacity`, so any list of calls can be judged by itself.
 pub data Call {
   thread: u32,
   object: u32,

@@ -14,6 +14,7 @@ pub type Parser {
   kinds: Map<List<u8>, Kind> = Map(),
   // An object only gets a number, in `kinds`, once it's called.
   capacities: Map<List<u8>, Capacity> = Map(),
+  timed_out: Set<Time> = Set(),
 }
 
 // `expected_calls` only saves moving the calls as they come.
@@ -34,8 +35,9 @@ pub fn Parser.add_unended_line(edit self, line: [u8]) {
   @add_line(line)
 }
 
-// A call adds just that call, and a return completes just the one that its thread is in. A call
-// has the capacity that was given for its object, which can't change once it has been called.
+// A call adds just that call, and a return completes just the one that its thread is in. A timeout
+// frees the thread and marks that call, but changes no call. A call has the capacity that was given
+// for its object, which can't change once it has been called.
 spec fn Parser.records(self, happened: event.Event, before: Parser) -> Bool {
   (calls, earlier) = (@calls.all(), before.calls.all())
   match happened {
@@ -59,6 +61,7 @@ spec fn Parser.records(self, happened: event.Event, before: Parser) -> Bool {
       and before.call_of(thread) is none
       and @call_of(thread) is some(position)
       and position == earlier.size
+      and @timed_out == before.timed_out
       and @keeps_others(thread, before)
     :reply(thread, word) => before.call_of(thread) is some(position)
       and earlier.get(position) is some(call)
@@ -66,6 +69,15 @@ spec fn Parser.records(self, happened: event.Event, before: Parser) -> Bool {
       and calls
         == earlier.with_item_at(position, Call { ..call, reply: Reply { time: @line, answer } })
       and @call_of(thread) is none
+      and @timed_out == before.timed_out
+      and @keeps_others(thread, before)
+    :timeout(thread) => before.call_of(thread) is some(position)
+      and earlier.get(position) is some(call)
+      and calls == earlier
+      and @call_of(thread) is none
+      and (every start: Time {
+        @timed_out.has(start) == (start == call.start or before.timed_out.has(start))
+      })
       and @keeps_others(thread, before)
   }
 }
@@ -88,7 +100,8 @@ pub fn Parser.finish(take self) -> History {
     threads: @running.map((name, _) => name.utf8_lossy()),
     objects: @kinds.map((name, _) => name.utf8_lossy()),
     calls: take @calls,
-    pending: @running.count((_, call) => call is not none),
+    timed_out: take @timed_out,
+    never_returned: @running.count((_, call) => call is not none),
   }
 }
 
@@ -98,6 +111,7 @@ fn Parser.add_event(edit self, line: [u8]) {
     :capacity(object, capacity) => @add_capacity(object, capacity)
     :call(thread, object, request) => @add_call(thread, object, request)
     :reply(thread, result) => @add_return(thread, result, @line)
+    :timeout(thread) => @add_timeout(thread)
   }
 }
 
@@ -121,11 +135,21 @@ fn Parser.add_call(edit self, thread_name: [u8], object_name: [u8], request: Req
 }
 
 fn Parser.add_return(edit self, thread_name: [u8], result: [u8], time: Time) {
-  edit running = @running.get(thread_name) else fail Problem.not_running
-  position = running.take() else fail Problem.not_running
+  position = @leave_call(thread_name)
   var call = @calls.at(position).call()
   call.reply = Reply { time, answer: event.parse_answer(call, result) }
   @calls.put(position, Row.of(call))
+}
+
+fn Parser.add_timeout(edit self, thread_name: [u8]) {
+  position = @leave_call(thread_name)
+  @timed_out.add(@calls.at(position).start)
+}
+
+// Frees a thread, and returns the position of the call that it was in.
+fn Parser.leave_call(edit self, thread_name: [u8]) -> Size {
+  edit running = @running.get(thread_name) else fail Problem.not_running
+  running.take() else fail Problem.not_running
 }
 
 // Does what `add_line` would for each of the piece's lines. If one of them is at odds with the
@@ -178,6 +202,8 @@ fn Parser.agrees_on_capacities(self, piece: Piece) -> Bool {
 // Writes a history so that each event is on the line that its time gives. Capacities come first, so
 // the times have to leave a line for each.
 pub fn write<E>(history: History, add: fn([u8]) fails E) {
+  require history.timed_out.is_empty()
+
   var events = List<(Time, Size)>(), capacities = Map<u32, Capacity>()
   for position in 0..history.calls.count() {
     call = history.calls.at(position).call()

@@ -22,7 +22,7 @@ test "an event's time is its line, counting comments and blank lines" {
       },
       Call { thread: 1, object: 1, request: :cas(1, 2), start: 4 },
     ]),
-    pending: 1,
+    never_returned: 1,
   }
 }
 
@@ -102,4 +102,20 @@ test "each call has its queue's capacity, which is written back first" {
   var written = List<u8>()
   write(history_of(text), bytes => written.extend(bytes))
   expect written == text.bytes
+}
+
+test "any call can time out, which frees its thread and leaves it pending" (request: Request) {
+  history = history_of("a call x {request}; a return timeout; a call x {request}")
+  call = Call { thread: 0, object: 0, request, start: 1 }
+  expect history.calls.list() == [call, Call { ..call, start: 3 }]
+  expect history.timed_out.keys() == [1] and history.never_returned == 1
+}
+
+test "a timeout needs a call, and is that call's only return" {
+  expect refusal("a return timeout") == (1, :not_running)
+  expect refusal("a call r read; b return timeout") == (2, :not_running)
+  expect refusal("a call r read; a return timeout; a return timeout") == (3, :not_running)
+  expect refusal("a call r read; a return timeout 5") == (2, :not_an_event)
+  expect refusal("timeout capacity 1; timeout call timeout enqueue 1; timeout return timeout")
+    is none
 }

@@ -441,6 +441,96 @@ test "a capacity that's missing or late is a bad line" with scenarios {
   })
 }
 
+test "calls that timed out are counted apart from those that never returned" with scenarios {
+  with_tool(() => {
+    input = """
+      ann call jobs enqueue 1
+      ann return timeout
+      ann call jobs enqueue 2
+      ann return ok
+      bo call jobs dequeue
+      bo return 2
+
+      """
+    expect run_command("check -q", input: input)
+      == CommandResult { stdout: "linearizable: 3 calls, of which 1 timed out\n" }
+
+    log = """
+      ann call seen contains 7
+      bo call timeout read
+      ann return timeout   # gave up after 5 s
+      bo return timeout
+      timeout call seen add 7
+      timeout return true
+      ann call timeout write 3
+
+      """
+    write_file("night.log", log)
+    expect run_command("check -q night.log") == CommandResult {
+      stdout: "linearizable: 4 calls, of which 2 timed out and 1 never returned\n",
+    }
+  })
+}
+
+test "a fault beside a timeout is blamed at its line in the file" with scenarios {
+  with_tool(() => {
+    on_a_queue = """
+      ann call flag read
+      ann return timeout
+      ann call jobs enqueue 1
+      ann return ok
+      ann call jobs enqueue 2
+      bo call jobs dequeue
+      ann return ok
+      bo return 2
+
+      """
+    stdout = """
+      No order explains lines 1 to 8. No shorter prefix fails.
+      They have 3 calls on jobs:
+
+        lines  thread  call             time →
+        3-4    ann     enqueue 1 -> ok  ├─┤
+        5-7    ann     enqueue 2 -> ok      ├───┤
+        6-8    bo      dequeue -> 2           ╞═══╡ impossible
+
+      not linearizable: jobs misbehaved at line 8
+
+      """
+    expect run_command("check", input: on_a_queue) == CommandResult { exit_code: 1, stdout }
+
+    on_a_register = """
+      ann call count write 1
+      ann return ok
+      bo call count read
+      bo return timeout
+      ann call count write 2
+      ann return ok
+      bo call count read
+      bo return 1
+      ann call count read
+      ann return timeout
+
+      """
+    expect run_command("check -q", input: on_a_register)
+      == CommandResult { exit_code: 1, stdout: "not linearizable: count misbehaved at line 8\n" }
+  })
+}
+
+test "a timeout can't follow a call's result, nor a result its timeout" with scenarios {
+  with_tool(() => {
+    problem = "this thread has no call to return from"
+    expect run_command(
+      "check",
+      input: "ann call jobs dequeue\nann return empty\nann return timeout\n",
+    ) == CommandResult { exit_code: 2, stderr: "behave: line 3: {problem}\n" }
+
+    late = "ann call jobs enqueue 1\nann return timeout\n# the answer came late\nann return ok\n"
+    expect run_command("check", input: late)
+      == CommandResult { exit_code: 2, stderr: "behave: line 4: {problem}\n" }
+  })
+}
+
 test "each listed example passes or fails as its summary says" with scenarios {
   with_tool(() => {
     listing = run_command("examples").stdout

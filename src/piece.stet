@@ -341,6 +341,7 @@ fn Piece.shape_of(edit self, line: [u8], words: [u8]) -> Shape? {
         second: if op.verb.arguments == 2 { last } else { Digits {} },
       }
     }
+    :timeout(_) => fail Unusual {}
     :reply(thread, result) if not @threads.has(thread) => {
       _ = @thread_number(thread, EarlyReturn { line: @lines, result })
       none

@@ -55,9 +55,13 @@ pub fn stress_conclusion(summary: Summary) -> Text {
 }
 
 fn census(history: History) -> Text {
-  pending = history.pending
+  (timeouts, unreturned) = (history.timed_out.size, history.never_returned)
+  var parts = List<Text>()
+  if timeouts > 0 { parts.push("{timeouts.with_commas()} timed out") }
+  if unreturned > 0 { parts.push("{unreturned.with_commas()} never returned") }
+
   total = history.calls.count().with_noun("call", "calls")
-  if pending == 0 { total } else { "{total}, of which {pending.with_commas()} never returned" }
+  if parts.is_empty() { total } else { "{total}, of which {parts.join(" and ")}" }
 }
 
 fn key_name(history: History, key: Key) -> Text {

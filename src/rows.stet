@@ -207,13 +207,14 @@ pub type Rows {
   claim every row in @narrow { row.widened().is_sound() }
   claim every row in @wide { row.is_sound() }
 
-// The calls and the names that their `thread` and `object` are positions in. `pending` counts the
-// calls that never returned.
+// The calls and the names that their `thread` and `object` are positions in. `timed_out` has the
+// starts of the pending calls that timed out, and `never_returned` counts the other pending ones.
 pub data History {
   threads: List<Text> = [],
   objects: List<Text> = [],
   calls: Rows = Rows {},
-  pending: Size = 0,
+  timed_out: Set<Time> = Set(),
+  never_returned: Size = 0,
 }
 
 pub fn Rows.new(capacity: Size = 0) -> Rows {
