@@ -3,7 +3,7 @@
 import cores
 import io
 import ./digits { extends, put_number }
-import ./history { Call }
+import ./history { Call, Time }
 import ./rows { History, Op, Position, Row }
 
 const lines_per_page = 8192
@@ -12,7 +12,11 @@ const lines_per_page = 8192
 spec fn lines_for(history: History, order: [Position]) -> [u8] {
   last = order.last() else return []
   call = history.calls.all().get(last) else return []
-  lines_for(history, order[..order.size - 1]) + opening_for(history, call) + words_for(call)
+  lines_for(history, order[..order.size - 1]) + line_for(history, call)
+}
+
+spec fn line_for(history: History, call: Call) -> [u8] {
+  opening_for(history, call) + words_for(call, history.timed_out)
 }
 
 spec fn opening_for(history: History, call: Call) -> [u8] {
@@ -21,9 +25,12 @@ spec fn opening_for(history: History, call: Call) -> [u8] {
   "line {call.start}: {thread} {object} "
 }
 
-spec fn words_for(call: Call) -> [u8] {
-  reply = call.reply else return "{call.request} (never returned)\n"
-  "{call.request} -> {reply.answer}\n"
+spec fn words_for(call: Call, timed_out: Set<Time>) -> [u8] {
+  match call.reply {
+    some(reply) => "{call.request} -> {reply.answer}\n"
+    none if timed_out.has(call.start) => "{call.request} (timed out)\n"
+    none => "{call.request} (never returned)\n"
+  }
 }
 
 // A label's bytes are all copied, and whatever comes next overwrites the excess.
@@ -47,6 +54,8 @@ fn Label.of(text: Str) -> Label? {
 data Phrase { head: Label, tail: Label, has_number: Bool, has_second: Bool }
 
 const phrases: List<Phrase> = Op.all.map(op => phrase_for(op))
+
+const timed_out_tail: Label = Label.of(" (timed out)\n") else panic("an ending is short")
 
 type Wording { threads: List<Label?>, objects: List<Label?> }
 
@@ -128,7 +137,7 @@ simd fn Wording.page(self, history: History, order: [Position]) -> List<u8> {
     row = history.calls.at(position)
     if page.size - size < line_room { page.grow_by(page.size / 4 + line_room, 0) }
     if @threads[row.thread] is some(thread) and @objects[row.object] is some(object) {
-      size += put_line(row, thread, object, edit page[size..size + line_room])
+      size += put_line(row, thread, object, history.timed_out, edit page[size..size + line_room])
     } else {
       size = put_long_line(history, position, edit page, size)
     }
@@ -142,29 +151,36 @@ simd fn Wording.page(self, history: History, order: [Position]) -> List<u8> {
 fn put_long_line(history: History, position: Position, edit page: List<u8>, from: Size) -> Size {
   proved require position < history.calls.count(), from <= page.size
   spec call = history.calls.all()[position]
-  claim extends(old page, from, opening_for(history, call) + words_for(call), page, result)
+  claim extends(old page, from, line_for(history, call), page, result)
 
   row = history.calls.at(position)
   start = "line {row.start}: {history.threads[row.thread]} {history.objects[row.object]} "
   page.grow_to(from + start.size + line_room, 0)
   page[from..from + start.size].copy_from(start)
-  put_call(row, edit page, from + start.size)
+  put_call(row, history.timed_out, edit page, from + start.size)
 }
 
-inline fn put_line(row: Row, thread: Label, object: Label, edit line: [u8]) -> Size {
+inline fn put_line(
+  row: Row,
+  thread: Label,
+  object: Label,
+  timed_out: Set<Time>,
+  edit line: [u8],
+) -> Size {
   claim result <= line.size
-    and line[..result] == "line {row.start}" + thread.text() + object.text() + words_for(row.call())
+    and line[..result]
+      == "line {row.start}" + thread.text() + object.text() + words_for(row.call(), timed_out)
 
   line[..8].copy_from("line    ")
   start = put(object, edit line, put(thread, edit line, put_number(row.start, edit line, 5)))
-  put_call(row, edit line, start)
+  put_call(row, timed_out, edit line, start)
 }
 
-inline fn put_call(row: Row, edit line: [u8], from: Size) -> Size {
-  claim extends(old line, from, words_for(row.call()), line, result)
+inline fn put_call(row: Row, timed_out: Set<Time>, edit line: [u8], from: Size) -> Size {
+  claim extends(old line, from, words_for(row.call(), timed_out), line, result)
 
   phrase = phrases[Int(row.op)]
-  proof phrase_is_right(row)
+  proof phrase_is_right(row, timed_out)
   var at = put(phrase.head, edit line, from)
   after_number = put_number(row.first, edit line, at)
   at = if phrase.has_number { after_number } else { at }
@@ -173,16 +189,21 @@ inline fn put_call(row: Row, edit line: [u8], from: Size) -> Size {
     at = put_number(row.second, edit line, at + 1)
   }
 
+  if has_timed_out(row, timed_out) { return put(timed_out_tail, edit line, at) }
   put(phrase.tail, edit line, at)
 }
 
-proof fn phrase_is_right(row: Row) {
+inline fn has_timed_out(row: Row, timed_out: Set<Time>) -> Bool {
+  row.op.ending is :pending and timed_out.has(row.start)
+}
+
+proof fn phrase_is_right(row: Row, timed_out: Set<Time>) {
   spec phrase = phrases[Int(row.op)]
-  claim words_for(row.call())
+  claim words_for(row.call(), timed_out)
     == phrase.head.text()
       + (if phrase.has_number { signed_decimal(row.first) } else { [] })
       + (if phrase.has_second { [' '] + signed_decimal(row.second) } else { [] })
-      + phrase.tail.text()
+      + (if has_timed_out(row, timed_out) { timed_out_tail } else { phrase.tail }).text()
 }
 
 inline fn put(label: Label, edit line: [u8], from: Size) -> Size {

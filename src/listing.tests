@@ -9,6 +9,8 @@ fn plain_listing(history: History, order: [Position]) -> Text {
     text.add("line {call.start}: {history.threads[call.thread]} {history.objects[call.object]} ")
     if call.reply is some(reply) {
       text.add("{call.request} -> {reply.answer}\n")
+    } else if history.timed_out.has(call.start) {
+      text.add("{call.request} (timed out)\n")
     } else {
       text.add("{call.request} (never returned)\n")
     }
@@ -35,6 +37,13 @@ test "any call is listed in the plain words" (
   name: u8,
 ) {
   expect is_listed_plainly(history_with(op, line, first, second, "n".repeat(name)), [0, 0, 0])
+}
+
+test "so is one that timed out" (verb: rows.Verb, line: u32, first: Int, second: i32, name: u8) {
+  op = Op.of(verb, :pending) else panic("any call can be pending")
+  var history = history_with(op, line, first, second, "n".repeat(name))
+  history.timed_out.add(line)
+  expect is_listed_plainly(history, [0, 0, 0])
 }
 
 test "the longest lines have room" {

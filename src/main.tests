@@ -472,6 +472,70 @@ test "calls that timed out are counted apart from those that never returned" wit
   })
 }
 
+test "a call may take effect after its timeout, and after its thread's next call" with scenarios {
+  with_tool(() => {
+    input = """
+      ann call jobs enqueue 1
+      ann return timeout
+      ann call jobs enqueue 2
+      ann return ok
+      cy call jobs dequeue
+      bo call jobs dequeue
+      bo return 1
+      bo call jobs dequeue
+      bo return empty
+
+      """
+    late = input.replace("cy call jobs dequeue\n", "cy call jobs dequeue\ncy return 2\n")
+    stdout = """
+      line 3: ann jobs enqueue 2 -> ok
+      line 1: ann jobs enqueue 1 (timed out)
+      line 5: cy jobs dequeue -> 2
+      line 7: bo jobs dequeue -> 1
+      line 9: bo jobs dequeue -> empty
+      linearizable: 5 calls, of which 1 timed out
+
+      """
+    expect run_command("check", input: late) == CommandResult { stdout }
+
+    lines = run_command("check", input: input).stdout
+    expect lines.contains("enqueue 1 (timed out)\n")
+      and lines.contains("dequeue (never returned)\n")
+  })
+}
+
+test "a timeline labels a call that timed out, within its prefix or after it" with scenarios {
+  with_tool(() => {
+    input = """
+      ann call jobs enqueue 1
+      ann return timeout
+      ann call jobs dequeue
+      cy call jobs dequeue
+      bo call jobs dequeue
+      bo return 1
+      bo call jobs dequeue
+      bo return 1
+      ann return timeout
+
+      """
+    stdout = """
+      No order explains lines 1 to 8. No shorter prefix fails.
+      They have 5 calls on jobs:
+
+        lines  thread  call          time →
+        1-     ann     enqueue 1     ├┄┄┄┄┄┄┄┄┄┄┄┄┄> timed out
+        3-     ann     dequeue         ├┄┄┄┄┄┄┄┄┄┄┄> timed out
+        4-     cy      dequeue           ├┄┄┄┄┄┄┄┄┄> still running
+        5-6    bo      dequeue -> 1        ├─┤
+        7-8    bo      dequeue -> 1            ╞═╡ impossible
+
+      not linearizable: jobs misbehaved at line 8
+
+      """
+    expect run_command("check", input: input) == CommandResult { exit_code: 1, stdout }
+  })
+}
+
 test "a fault beside a timeout is blamed at its line in the file" with scenarios {
   with_tool(() => {
     on_a_queue = """

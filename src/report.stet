@@ -145,7 +145,7 @@ fn describe(history: History, violation: Violation, budget: Budget) -> Text {
 
   // If a shorter prefix might fail, there may be nothing wrong with the call that ends this one.
   blamed = if violation.is_shortest { some(end) } else { none }
-  text + ":\n\n{timeline.draw(drawn, history.threads, blamed)}\n"
+  text + ":\n\n{timeline.draw(drawn, history.threads, history.timed_out, blamed)}\n"
 }
 
 // Picks the calls that finished last, starting with the one that ends the prefix. Calls that

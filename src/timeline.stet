@@ -4,8 +4,9 @@ import ./history { Call, Time }
 
 const columns_per_event = 2
 
-// The call that returns at `blamed` is marked, and a pending call runs on past all others.
-pub fn draw(calls: [Call], threads: [Text], blamed: Time?) -> Text {
+// The call that returns at `blamed` is marked, and a pending call runs on past all others. So does
+// one that timed out, since it may yet take effect.
+pub fn draw(calls: [Call], threads: [Text], timed_out: Set<Time>, blamed: Time?) -> Text {
   var times = calls.map(call => call.start) + calls.filter_map(call => call.reply?.time)
   times.sort()
 
@@ -18,7 +19,7 @@ pub fn draw(calls: [Call], threads: [Text], blamed: Time?) -> Text {
       "{call.request}"
     }
 
-    rows.push([lines, threads[call.thread], label, bar(call, times, blamed)])
+    rows.push([lines, threads[call.thread], label, bar(call, times, timed_out, blamed)])
   }
 
   widths = List.filled_by(3, column => rows.map(row => row[column].size).max() else 0)
@@ -31,11 +32,12 @@ pub fn draw(calls: [Call], threads: [Text], blamed: Time?) -> Text {
   picture
 }
 
-fn bar(call: Call, times: [Time], blamed: Time?) -> Text {
+fn bar(call: Call, times: [Time], timed_out: Set<Time>, blamed: Time?) -> Text {
   left = column_of(call.start, times)
   inside = column_of(call.end(), times) - left - 1
   shape = if call.is_pending() {
-    "├{"┄".repeat(inside)}> still running"
+    state = if timed_out.has(call.start) { "timed out" } else { "still running" }
+    "├{"┄".repeat(inside)}> {state}"
   } else if call.end() == blamed {
     "╞{"═".repeat(inside)}╡ impossible"
   } else {

@@ -11,5 +11,5 @@ test "bars overlap as their calls did, however many lines lie between" {
       10-    cyrus   cas 1 2               ├┄┄┄> still running
 
     """
-  expect draw(recorded.calls.list(), recorded.threads, 11) == expected
+  expect draw(recorded.calls.list(), recorded.threads, recorded.timed_out, 11) == expected
 }
