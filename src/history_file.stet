@@ -1,7 +1,7 @@
 // Reads and writes a history, which has one event on each line, in the order that they happened.
 import ./event { Problem }
 import ./history { Call, Capacity, Kind, Reply, Request, Time }
-import ./piece { Piece }
+import ./piece { EarlyReturn, Piece }
 import ./rows { History, Row, Rows }
 
 pub data BadLine { line: Time, problem: Problem }
@@ -162,7 +162,7 @@ pub fn Parser.add_piece(edit self, piece: Piece) -> Bool {
   for name, kind in piece.objects { objects.push(u32(@kinds.position_or_insert(name, kind))) }
   for name, thread in piece.threads {
     if thread.first_return is some(reply) {
-      @add_return(name, reply.result, @line + reply.line) catch _ { panic("the piece follows on") }
+      @add_early_return(name, reply) catch _ { panic("the piece follows on") }
     }
 
     number = @running.position_or_insert(name, none)
@@ -172,8 +172,14 @@ pub fn Parser.add_piece(edit self, piece: Piece) -> Bool {
 
   capacities = piece.objects.map((name, _) => @capacities.get(name))
   @calls.append(piece.rows(), @line, threads, objects, capacities)
+  for start in piece.timed_out { @timed_out.add(@line + start) }
   @line += piece.lines
   true
+}
+
+fn Parser.add_early_return(edit self, thread_name: [u8], reply: EarlyReturn) {
+  result = reply.result else return @add_timeout(thread_name)
+  @add_return(thread_name, result, @line + reply.line)
 }
 
 fn Parser.follows_on(self, piece: Piece) -> Bool {
@@ -183,7 +189,8 @@ fn Parser.follows_on(self, piece: Piece) -> Bool {
       running = if @running.get(name) is some(known) { known } else { none }
       reply = thread.first_return else return running is none
       position = running else return false
-      _ = event.parse_answer(@calls.at(position).call(), reply.result) catch _ { return false }
+      result = reply.result else return true
+      _ = event.parse_answer(@calls.at(position).call(), result) catch _ { return false }
 
       true
     })

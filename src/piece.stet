@@ -12,8 +12,8 @@ import ./rows { Ending, NarrowRow, Op, Row, narrow_end_of_time }
 // The lines have a mistake, or something too large for a narrow row.
 pub data Unusual {}
 
-// A return from a call that was made before the piece.
-pub data EarlyReturn { line: u32, result: List<u8> }
+// A return from a call that was made before the piece. A timeout has no result.
+pub data EarlyReturn { line: u32, result: List<u8>? }
 
 pub data Thread { first_return: EarlyReturn? }
 
@@ -63,6 +63,8 @@ pub type Piece {
   pub readonly capacities: Map<List<u8>, Capacity> = Map(),
   // Whether a row may say `full`, which only an object with a capacity can.
   pub readonly has_full: Bool = false,
+  // The starts of the piece's own calls that timed out.
+  pub readonly timed_out: List<u32> = [],
   // The calls are `calls[1..used]`. The first is a dummy, for a thread that's idle to point to.
   calls: List<NarrowRow>,
   used: Size = 1,
@@ -341,7 +343,10 @@ fn Piece.shape_of(edit self, line: [u8], words: [u8]) -> Shape? {
         second: if op.verb.arguments == 2 { last } else { Digits {} },
       }
     }
-    :timeout(_) => fail Unusual {}
+    :timeout(thread) => {
+      @add_timeout(thread)
+      none
+    }
     :reply(thread, result) if not @threads.has(thread) => {
       _ = @thread_number(thread, EarlyReturn { line: @lines, result })
       none
@@ -361,6 +366,17 @@ fn Piece.shape_of(edit self, line: [u8], words: [u8]) -> Shape? {
       Shape { thread: @thread_number(thread, none), ending, first }
     }
   }
+}
+
+// Timeouts are rare, so each is parsed, and has no shape.
+fn Piece.add_timeout(edit self, thread: [u8]) {
+  is_early = not @threads.has(thread)
+  number = @thread_number(thread, EarlyReturn { line: @lines, result: none })
+  if is_early { return }
+
+  running = replace(edit @current[number], 0)
+  if running == 0 { fail Unusual {} }
+  @timed_out.push(@calls[running].start)
 }
 
 fn Piece.thread_number(edit self, name: [u8], take first_return: EarlyReturn?) -> u16 {

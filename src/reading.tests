@@ -70,6 +70,7 @@ const spellings: List<(Text, Text)> = [
   ("t1", "t0"),
   ("ok", "true"),
   ("false", "7"),
+  ("true", "timeout"),
 ]
 
 fn simulated_log(edit rng: Rng, shape: Shape) -> Text {
@@ -135,6 +136,27 @@ test "so do pieces with capacities, wherever those are and whatever they're for"
       capacity = [1, 2147483647, 2147483648, Int.max_value()][rng.below(4)]
       place = if rng.chance(0.5) { 0 } else { rng.below(lines.size + 1) }
       lines.insert(place, "o{rng.below(3)} capacity {capacity}\n")
+    }
+
+    sizes = Sizes { piece: [7, 300, 5000][rng.below(3)] + rng.below(9), block: 1 + rng.below(900) }
+    expect reads_as_by_lines(lines.join(""), sizes)
+  }
+}
+
+test "so do pieces with timeouts, even where there's no call to time out" (
+  seed: u64,
+  kinds: [Kind; 2],
+) {
+  var rng = random.new(seed)
+  for _ in 0..4 {
+    shape = Shape { kinds, calls: rng.below(60), threads: 3, values: 12, crash_chance: 0.05 }
+    var lines: List<Text> = simulated_log(edit rng, shape).lines().map(line => {
+      (thread, rest) = line.cut_text(" return ")
+      if rest is not none and rng.chance(0.3) { "{thread} return timeout\n" } else { "{line}\n" }
+    })
+
+    if rng.chance(0.3) {
+      lines.insert(rng.below(lines.size + 1), "t{rng.below(4)} return timeout\n")
     }
 
     sizes = Sizes { piece: [7, 300, 5000][rng.below(3)] + rng.below(9), block: 1 + rng.below(900) }
@@ -211,4 +233,5 @@ test "an ordinary piece needn't be read by lines" {
   text = "a return 1\n" + "a call q enqueue -5 # note\r\n\na return ok\n".repeat(9)
   expect scan_text(text)?.rows().size == 9
   expect scan_text("q capacity 1\n" + text.replace("ok", "full"))?.rows().size == 9
+  expect scan_text("b return timeout\n" + text.replace("ok", "timeout"))?.timed_out.size == 9
 }
