@@ -2,7 +2,7 @@
 // Each move places one open call next in the order.
 import ./backtrack { Outcome, Puzzle }
 import ./history { Call, Time, end_of_time }
-import ./window { Id, Window }
+import ./window { Id, Window, has_timeouts }
 
 // Values are numbered densely. All those that no call tests for are alike, and share one number.
 type Value = u32
@@ -43,6 +43,7 @@ pub fn search(calls: [Call], edit budget: Int) -> Outcome<Size> {
 
   var cell = Cell.new(Window.of(calls, positions), effects)
   if cell.reader_of_nothing() is some(id) { return :impossible(cell.window.end(id)) }
+  if has_timeouts(calls) { cell.window.line_up(id => cell.effects[id]) }
   backtrack.solve(edit cell, edit budget).map(moves => moves.map(move => positions[move.id]))
 }
 

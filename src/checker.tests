@@ -1,9 +1,11 @@
-import random
+import random { Rng }
 import ./history { Call, Kind }
 import ./original
 import ./plain
 import ./rows { Row }
-import ./samples { Shape, history_of, simulated_history, small_history, small_ring_history }
+import ./samples {
+  Shape, history_of, simulated_history, small_history, small_ring_history, with_timeouts,
+}
 
 fn verdict_on(events: Str, budget: Budget = none) -> Verdict {
   check(history_of(events).calls, budget)
@@ -66,6 +68,56 @@ test "it does so beside other objects too" (seed: u64, other: Kind) {
       :not_linearizable(violation) => violation.is_shortest and is_true(violation, calls)
       :undecided(_) => false
     }
+  }
+}
+
+test "it agrees with trying every order, when calls time out" (seed: u64, kind: Kind) {
+  var rng = random.new(seed)
+  for _ in 0..30 {
+    run = if rng.chance(0.4) {
+      small_ring_history(edit rng)
+    } else {
+      small_history(edit rng, [kind])
+    }
+
+    calls = with_timeouts(edit rng, run, 0.3)
+
+    // The smaller budget leaves only the general search.
+    budget: Budget = if rng.chance(0.3) { none } else { 1_000_000 }
+    expect match check(Rows.of(calls), budget) {
+      :linearizable(_) => plain.is_linearizable(calls)
+      :not_linearizable(violation) => violation.is_shortest and is_true(violation, calls)
+      :undecided(_) => false
+    }
+  }
+}
+
+fn medium_shape(edit rng: Rng, kind: Kind) -> Shape {
+  Shape {
+    kinds: [kind],
+    calls: 1 + rng.below(40),
+    threads: 1 + rng.below(4),
+    values: if rng.chance(0.5) { none } else { 1 + rng.below(4) },
+    capacity: if rng.chance(0.7) { 1 + rng.below(3) } else { none },
+  }
+}
+
+test "a structure that's only slow is never blamed" (seed: u64, kind: Kind) {
+  var rng = random.new(seed)
+  for _ in 0..10 {
+    run = simulated_history(edit rng, medium_shape(edit rng, kind))
+    calls = Rows.of(with_timeouts(edit rng, run, 0.3))
+    expect check(calls) is :linearizable(_) and check(calls, 10_000_000) is :linearizable(_)
+  }
+}
+
+test "calls that timed out are judged as if they had never returned" (seed: u64, kind: Kind) {
+  var rng = random.new(seed)
+  for _ in 0..10 {
+    run = simulated_history(edit rng, Shape { ..medium_shape(edit rng, kind), lie_chance: 0.1 })
+    calls = with_timeouts(edit rng, run, 0.3)
+    renamed = calls.map(call => Call { ..call, thread: u32(call.start) })
+    expect original.check(calls) == original.check(renamed)
   }
 }
 

@@ -7,7 +7,7 @@
 // contents then aren't part of the state, which is just the set of calls that have been placed.
 import ./backtrack { Outcome, Puzzle }
 import ./history { Call, Time }
-import ./window { Id, Window }
+import ./window { Id, Window, has_timeouts }
 
 // Values are numbered densely. All those that no dequeue returned are alike, and share one number.
 type Value = u32
@@ -85,6 +85,7 @@ pub fn search(calls: [Call], edit budget: Int) -> Outcome<Size> {
     offers: List<Offer?>.filled(numbers.size + 1, none),
   }
 
+  if has_timeouts(calls) { queue.dequeues.line_up(id => queue.taken[id]) }
   backtrack.solve(edit queue, edit budget)
     .map(moves => interleave(calls, enqueues, dequeues, moves))
 }

@@ -5,7 +5,7 @@
 // that values went in, which leaves few enqueues to choose from.
 import ./backtrack { Puzzle }
 import ./history { Call, Capacity, Time, end_of_time }
-import ./window { Id, Window }
+import ./window { Id, Window, has_timeouts }
 
 // Values are numbered densely. All those that no dequeue returned are alike, and share one number.
 type Value = u32
@@ -77,7 +77,8 @@ pub fn Ring.of(calls: [Call], capacity: Capacity, spares_from: Time) -> Ring {
   var ends = [0] + calls.map(call => call.end())
   ends.sort_by_int(end => end)
   ready = exits.map(exit => ends[ends.partition_point(end => end < calls[exit].start) - 1] + 1)
-  window = Window.of(calls, List.filled_by(calls.size, at => Size(at)))
+  var window = Window.of(calls, List.filled_by(calls.size, at => Size(at)))
+  if has_timeouts(calls) { window.line_up(id => roles[id]) }
   Ring {
     capacity,
     spares_from,
@@ -126,6 +127,7 @@ pub Ring is Puzzle {
     // It doesn't matter which of the spares that are alike have been used.
     key.push(u32(@window.open.size))
     key.push(u32(@strays))
+    @window.write_backlogs(edit key)
     for id in @window.open {
       is_alike = @window.is_pending(id)
         and @roles[id] is :gives(value)

@@ -55,6 +55,21 @@ pub fn small_ring_history(edit rng: Rng) -> List<Call> {
   simulated_history(edit rng, shape)
 }
 
+// The same run, as seen by a harness that gives up on some calls at once, though they take effect
+// when they did. Each call goes to the first thread that's free.
+pub fn with_timeouts(edit rng: Rng, calls: [Call], chance: F64) -> List<Call> {
+  var busy_until = List<Int>(), seen = List<Call>()
+  for call in calls {
+    thread = busy_until.find_where(end => end < call.start) else busy_until.size
+    reply = if rng.chance(chance) { none } else { call.reply }
+    busy_until.grow_to(thread + 1, 0)
+    busy_until[thread] = reply?.time else call.start
+    seen.push(Call { ..call, thread: u32(thread), reply })
+  }
+
+  seen
+}
+
 type Phase = idle | started(Size) | took_effect(Size, Answer)
 
 // Steps threads at random through starting a call, making it on a correct object, and returning.

@@ -8,9 +8,17 @@ pub type Id = u32
 // out keeps its links, so that putting it back is as cheap as taking it out.
 data Node { start: Time, end: Time, previous: Id, next: Id }
 
+// Pending calls that are alike, in the order that they started. The first `used` have been placed.
+data Backlog { ids: List<Id>, used: Size = 0 }
+
+// Every move looks at each backlog, at no cost to the budget, so only the longest few are made.
+const max_backlogs = 16
+
 pub type Window {
   // The last node isn't a call. It closes the ring, and starts too late ever to be open.
   nodes: List<Node>,
+  // These calls aren't in the ring, and only the next of each backlog can be open.
+  backlogs: List<Backlog> = [],
 
   // These three are as of the last `scan`. The deadline is the earliest end of an unplaced call,
   // and `urgent` is that call. A call is *open* if it's unplaced and starts before the deadline.
@@ -36,6 +44,38 @@ fn Window.new(count: Size, span: fn(Int) -> (Time, Time)) -> Window {
   Window { nodes }
 }
 
+// Whether a thread went on from a pending call, as it only can after a timeout. Then even a few
+// threads can leave so many of those that a search couldn't look at them all for each move.
+pub fn has_timeouts(calls: [Call]) -> Bool {
+  var stuck = Set<u32>()
+  for call in calls {
+    if not stuck.is_empty() and stuck.has(call.thread) { return true }
+    if call.is_pending() { stuck.add(call.thread) }
+  }
+
+  false
+}
+
+// Makes the pending calls of each sort wait their turn. The search has to be one that would only
+// ever try the first of them, and mustn't have begun.
+pub fn Window.line_up<K: Key + Copy + Owned>(edit self, sort_of: fn(Id) -> K) {
+  var sorts = Map<K, List<Id>>()
+  for id in 0..@nodes.size - 1 {
+    if @is_pending(Id(id)) { sorts.get_or_insert(sort_of(Id(id)), []).push(Id(id)) }
+  }
+
+  var lines = sorts.values().filter(ids => ids.size > 1)
+  lines.sort_by(ids => -ids.size)
+  lines.truncate(max_backlogs)
+  for id in lines.flatten() { @place(id) }
+  @backlogs = lines.map(ids => Backlog { ids })
+}
+
+// Adds how far each backlog has got.
+pub fn Window.write_backlogs(self, edit key: List<u32>) {
+  for backlog in @backlogs { key.push(u32(backlog.used)) }
+}
+
 pub fn Window.start(self, id: Id) -> Time { @nodes[id].start }
 
 pub fn Window.end(self, id: Id) -> Time { @nodes[id].end }
@@ -57,9 +97,21 @@ pub fn Window.scan(edit self) {
 
     id = node.next
   }
+
+  for backlog in @backlogs {
+    if backlog.ids.get(backlog.used) is some(next) and @start(next) < @deadline {
+      @open.insert(@open.partition_point(other => other < next), next)
+    }
+  }
 }
 
 pub fn Window.place(edit self, id: Id) {
+  for edit backlog in @backlogs {
+    if backlog.ids.get(backlog.used) != id { continue }
+    backlog.used += 1
+    return
+  }
+
   node = @nodes[id]
   @nodes[node.previous].next = node.next
   @nodes[node.next].previous = node.previous
@@ -67,6 +119,12 @@ pub fn Window.place(edit self, id: Id) {
 
 // Undoes the latest `place` that hasn't been undone.
 pub fn Window.unplace(edit self, id: Id) {
+  for edit backlog in @backlogs {
+    if backlog.ids.get(backlog.used - 1) != id { continue }
+    backlog.used -= 1
+    return
+  }
+
   node = @nodes[id]
   @nodes[node.previous].next = id
   @nodes[node.next].previous = id
@@ -88,4 +146,31 @@ test "a call is open until it's placed, once all that returned before it started
   window.unplace(0)
   window.scan()
   expect window.open == [0, 2] and window.deadline == 6
+}
+
+test "only the first of the pending calls that are alike is open" {
+  spans = [(1, end_of_time), (2, 9), (3, end_of_time), (4, end_of_time), (10, end_of_time)]
+  var window = Window.new(spans.size, at => spans[at])
+  window.line_up(id => id == 3)
+  window.scan()
+  expect window.open == [0, 1, 3]
+
+  window.place(0)
+  window.scan()
+  expect window.open == [1, 2, 3]
+
+  window.place(2)
+  window.scan()
+  expect window.open == [1, 3]
+
+  window.unplace(2)
+  window.unplace(0)
+  window.scan()
+  expect window.open == [0, 1, 3]
+}
+
+test "a call that never returned isn't taken for a timeout" {
+  pending = Call { thread: 0, object: 0, request: :read, start: 1 }
+  expect not has_timeouts([pending, Call { ..pending, thread: 1, start: 2 }])
+  expect has_timeouts([pending, Call { ..pending, start: 2 }])
 }
