@@ -143,6 +143,13 @@ test "so do pieces with capacities, wherever those are and whatever they're for"
   }
 }
 
+fn lines_with_timeouts(edit rng: Rng, shape: Shape) -> List<Text> {
+  simulated_log(edit rng, shape).lines().map(line => {
+    (thread, rest) = line.cut_text(" return ")
+    if rest is not none and rng.chance(0.3) { "{thread} return timeout\n" } else { "{line}\n" }
+  })
+}
+
 test "so do pieces with timeouts, even where there's no call to time out" (
   seed: u64,
   kinds: [Kind; 2],
@@ -150,11 +157,7 @@ test "so do pieces with timeouts, even where there's no call to time out" (
   var rng = random.new(seed)
   for _ in 0..4 {
     shape = Shape { kinds, calls: rng.below(60), threads: 3, values: 12, crash_chance: 0.05 }
-    var lines: List<Text> = simulated_log(edit rng, shape).lines().map(line => {
-      (thread, rest) = line.cut_text(" return ")
-      if rest is not none and rng.chance(0.3) { "{thread} return timeout\n" } else { "{line}\n" }
-    })
-
+    var lines = lines_with_timeouts(edit rng, shape)
     if rng.chance(0.3) {
       lines.insert(rng.below(lines.size + 1), "t{rng.below(4)} return timeout\n")
     }
@@ -187,8 +190,18 @@ test "nor is that of a queue with a capacity" (seed: u64) {
   })
 }
 
+test "nor is one with timeouts" (seed: u64, kinds: [Kind; 2]) {
+  var rng = random.new(seed)
+  shape = Shape { kinds, calls: 8, threads: 3, values: 1000, capacity: 1 }
+  expect_no_cut_of_log_blamed(edit rng, lines_with_timeouts(edit rng, shape).join(""))
+}
+
 fn expect_no_cut_blamed(edit rng: Rng, shape: Shape) {
-  log = simulated_log(edit rng, shape).replace("\n", ["\n", "\r\n", " # 34\n"][rng.below(3)])
+  expect_no_cut_of_log_blamed(edit rng, simulated_log(edit rng, shape))
+}
+
+fn expect_no_cut_of_log_blamed(edit rng: Rng, whole: Str) {
+  log = whole.replace("\n", ["\n", "\r\n", " # 34\n"][rng.below(3)])
   sizes = Sizes { piece: [100, 5000][rng.below(2)], block: 1 + rng.below(900) }
   for size in 0..=log.size {
     with Fs, Disk, FileInfo, FileControl = disk_with(log.bytes[..size]) {

@@ -17,6 +17,8 @@ def read_calls(lines):
                 running[thread] = number
             case [name, "capacity", capacity]:
                 capacities[name] = int(capacity)
+            case [thread, "return", "timeout"]:
+                timed_out.add(running.pop(thread))
             case [thread, "return", result]:
                 start = running.pop(thread)
                 calls[start] = (calls[start][0], result, number)
@@ -24,7 +26,7 @@ def read_calls(lines):
 
 
 queues, members, registers = collections.defaultdict(collections.deque), set(), {}
-capacities = {}
+capacities, timed_out = {}, set()
 
 
 def perform(name, verb, first=None, second=None):
@@ -64,7 +66,7 @@ for line in ordering:
     start = int(line.partition(":")[0].removeprefix("line "))
     assert start in calls, f"repeated or made up: {line}"
     words, result, end = calls.pop(start)
-    ending = f"-> {result}" if result else "(never returned)"
+    ending = f"-> {result}" if result else "(timed out)" if start in timed_out else "(never returned)"
     assert line == f"line {start}: {words} {ending}", f"not as recorded: {line}"
     assert latest_start < end, f"returned before line {latest_start}: {line}"
     latest_start = max(latest_start, start)
