@@ -49,6 +49,40 @@ pub proof fn beginning_explains_results(
   }
 }
 
+// A call that timed out is pending. So however late a correct structure would have answered it, and
+// whatever with, the history isn't spoiled by not waiting.
+pub proof fn giving_up_spoils_nothing(calls: [Call], slow: Position, time: Time) {
+  require slow < calls.size
+
+  spec seen = calls.with_item_at(slow, Call { ..calls[slow], reply: none })
+  claim if is_linearizable(calls, time) { is_linearizable(seen, time) }
+
+  prove every order: List<Position> {
+    if is_ordering(calls, order, time) { is_ordering(seen, order, time) }
+  } by {
+    other_results_stand(calls, slow, order, time)
+  }
+}
+
+proof fn other_results_stand(calls: [Call], slow: Position, order: [Position], time: Time) {
+  require slow < calls.size
+
+  spec seen = calls.with_item_at(slow, Call { ..calls[slow], reply: none })
+  claim if explains_results(calls, order, time) { explains_results(seen, order, time) }
+  claim every object: u32 {
+    queue_after(seen, order, object) == queue_after(calls, order, object)
+      and register_after(seen, order, object) == register_after(calls, order, object)
+      and every element: Int {
+        is_member_after(seen, order, object, element)
+          == is_member_after(calls, order, object, element)
+      }
+  }
+
+  if order.size > 0 {
+    other_results_stand(calls, slow, order[..order.size - 1], time)
+  }
+}
+
 // At no point in an ordering does a queue hold more than its capacity, or say `full` with room
 // left.
 pub proof fn capacity_is_kept(calls: [Call], order: [Position], object: u32, capacity: Capacity) {
