@@ -7,6 +7,9 @@
   later calls, or not at all. If your harness cancels the call, a fault that a late effect would
   explain is missed. The other reading would blame a structure that was only slow.
 
+- **Is "undecided" acceptable when timeouts make a search too hard?** Rule 9 can't hold for every log
+  within a budget, so I've put rule 5 first. README.md says how often that happened.
+
 ## Rules that must always hold
 
 1. An ordering that I'm shown has every completed call exactly once.
@@ -22,6 +25,7 @@
 8. In an ordering that I'm shown, no queue ever holds more than its capacity, or says `full` while
    it has room. Rules 4 and 6 hold for such queues too.
 9. A fault that has nothing to do with a timed-out call is still reported, at its line in my file.
+   Rule 5 comes first.
 
 ## Other rules that a user would notice
 
@@ -41,15 +45,16 @@
 - A file that shrinks while it's read gets no warning: the verdict is on what was read.
 - A history with no calls is linearizable.
 - An ordering includes a call that never returned only where the search used it, and marks it.
-- A step of the budget is one look at a call that could go next. Shortening a failing prefix can
-  take dozens of searches, each with the whole budget, so a hard history of 6,000 calls can take a
-  minute.
+- A step of the budget is one look at a call that could go next. Timed-out calls that would do the
+  same thing can share one. Shortening a failing prefix can take dozens of searches, each with the
+  whole budget, so a hard history of 6,000 calls can take a minute.
 - A cas that tries to store 0 could explain a stale read of 0 that it overlaps. So unless the value
   that it expects was never stored, or was surely overwritten too, the read only counts once the cas
   has failed, and the line that's named may be the one where it did.
 - With no `--budget`, a queue with a capacity of 8 or less, up to 8 threads and 100,000 calls, into
-  which no value goes twice, is decided within a few seconds, and without "or earlier". A capacity
-  that a queue never comes near changes no verdict, and at most doubles the time.
+  which no value goes twice, is decided within a few seconds, and without "or earlier", unless
+  hundreds of its calls time out. A capacity that a queue never comes near changes no verdict, and at
+  most doubles the time.
 - After a stale read, or any read that a quick search blames, the keys that are still in doubt are
   first searched up to the earliest known fault. If that leaves "or earlier", they're searched whole
   as well, which can double the time. A line that's blamed then is the one that's reported, even if
@@ -68,7 +73,8 @@
   12 of them, or 24 on a queue with a capacity. The line above it says how many were left out. For a
   stale read, or a fault that a quick search found, a `--budget` above 100,000,000 leaves out no more.
 - In a timeline, a call that timed out has no last line, and its bar runs on past the others. It's
-  labeled `timed out` even if its timeout comes after the failing prefix.
+  labeled `timed out` even if its timeout comes after the failing prefix. Every earlier dequeue that
+  timed out counts among the calls that a queue's fault shows in, but only gets a row that's to spare.
 - A timeline that shows a `full` keeps each value that may have been in the queue during that call.
   That includes one that only a call which never returned could have taken out, and all the calls of
   a value that's used more than once, if it may have been there before and after.

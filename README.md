@@ -54,7 +54,7 @@ That prints:
 
 A line is `THREAD call OBJECT OPERATION`, `THREAD return RESULT` or `OBJECT capacity N`, and `#`
 starts a comment. Names are printable ASCII, and each N is a signed 64-bit integer. A call with no
-return may have happened or not.
+return may have happened or not. So may one whose RESULT is `timeout`, which any call can have.
 
 | Object | Starts | Operation | Result |
 |-|-|-|-|
@@ -85,6 +85,8 @@ is unbounded, and `full` from it is a bad line.
     ann return full   # there was room, so this is blamed
     END
 
+A timeline draws up to 24 calls on a queue with a capacity, and up to 12 on anything else.
+
 **Test with a small capacity,** such as 4. The queue is then often full, which is when these faults
 show, and the search stays quick. These figures are for simulated histories of up to 100,000 calls
 from 8 threads (test/ring_history.py), with and without a wrong result, in which no value goes in
@@ -104,18 +106,62 @@ a capacity of 8, 2 million calls took 2 s and 430 MB to pass, and 23 s and 660 M
 end. A capacity that the queue never comes near changes no verdict, and adds a tenth or so to the
 time, or a third if it's beyond 32 bits. A wrong `full` among 2 million such calls takes 3 s to find.
 
+## Calls that time out
+
+If your harness stops waiting for a call, log `THREAD return timeout`. That thread is then free to
+make its next call, and a second return for the same call is a bad line. The call has no result to
+check, and it may have taken effect at any time after it began, even after its timeout, or never.
+
+    tmp/behave check <<END
+    ann call jobs enqueue 1
+    ann return timeout
+    ann call jobs enqueue 2
+    ann return ok
+    bo call jobs dequeue
+    bo return 2
+    bo call jobs dequeue
+    bo return 1   # the first enqueue was only slow
+    END
+
+That prints:
+
+    line 3: ann jobs enqueue 2 -> ok
+    line 1: ann jobs enqueue 1 (timed out)
+    line 5: bo jobs dequeue -> 2
+    line 7: bo jobs dequeue -> 1
+    linearizable: 4 calls, of which 1 timed out
+
+An ordering needn't list such a call, and a timeline that draws one labels it `timed out`. Calls that
+never returned are counted apart, as in `4 calls, of which 2 timed out and 1 never returned`.
+`stress` logs no timeouts.
+
+A timed-out call can excuse a wrong result much later, as a dequeue does for a value that's lost.
+Many of them also make a search harder. These figures are for simulated logs of one queue, small
+ring, register or set element, from 8 threads, with and without a wrong result, in which no value is
+stored twice:
+
+| Calls | Timeouts | Logs | Undecided, or "or earlier" | Longest run |
+|-|-|-|-|-|
+| 100,000 | 100 | 400 | 1 | 3 s |
+| 100,000 | 1,000 | 400 | 5 | 3 s |
+| 2,000,000 | 3,000 | 80 | none | 4 s |
+
+Four of those six were a register whose cas wrongly failed, and two were rings. A register with
+10,000 timeouts in a million calls can be undecided even if it's correct. Where values are stored
+twice, 30 timeouts left about 1 log in 15 undecided, and 300 left a third of the queues so.
+
 ## Stale reads
 
 Take a register in which no two calls try to store the same value, and none stores 0. A *store* is a
 write, or a cas that returned `true`, and the starting 0 counts as stored before line 1. A read is
 *stale* if its value was surely overwritten: that value's store returned before another store began,
-and that one returned before the read began.
+and that one returned before the read began. A call that timed out doesn't count as having returned.
 
 With no `--budget`, or one of 100,000,000 or more, a stale read always gives "not linearizable",
-however many calls overlap or never return. If `check` passes the history up to just before that
-read's return, the verdict names that return's line, without "or earlier". The one exception is a
-read of 0 while a cas that might really have stored 0 is still running. That only counts once the
-cas has failed.
+however many calls overlap, time out or never return. If `check` passes the history up to just before
+that read's return, the verdict names that return's line, without "or earlier". The one exception is
+a read of 0 while a cas that might really have stored 0 is still running, or has timed out. That only
+counts once the cas has failed.
 
 ## How it stays quick
 
@@ -124,7 +170,8 @@ that remembers its dead ends (src/backtrack.stet). Registers and set elements pl
 time (src/cell.stet). Queues pair each dequeue with its enqueue, so a deep queue costs no more than
 a shallow one (src/queue.stet). If a queue's capacity matters, its calls are placed one at a time
 (src/ring.stet), and where that gets stuck, just the calls nearby are searched for a fault
-(src/ring_search.stet).
+(src/ring_search.stet). Of the timed-out calls that would do the same thing, a search only looks at
+the next (src/window.stet).
 
 That general search is tried second. A quick form of it goes first (src/quick.stet), which makes the
 same choices where no value is stored twice, and nearly always otherwise. It runs a long key's calls
@@ -181,12 +228,15 @@ would panic, with exit code 101, in place of giving a verdict.
 **Proved, with no check:**
 
 - Each page of an ordering spells out just its calls, in order, with their lines, names, arguments
-  and results.
+  and results, or else whether they timed out or never returned.
 - When the plain reader accepts a line, a call adds just that call, a return completes just the one
-  that its thread is in, and no other call changes. A call gets the capacity that was given for its
-  object, which is only accepted once, and before that object's first call. Splitting the line into
-  words and numbers is only tested. But nearly all lines are read and stored by a faster reader,
-  which is only tested against the plain one.
+  that its thread is in, and no other call changes. A timeout frees its thread, and marks just that
+  call, which it leaves without a result. A call gets the capacity that was given for its object,
+  which is only accepted once, and before that object's first call. Splitting the line into words
+  and numbers is only tested. But nearly all lines are read and stored by a faster reader, which is
+  only tested against the plain one.
+- A history that has an ordering still has one if a call's return is taken away, as it is by a
+  timeout (`giving_up_spoils_nothing`). That the search then finds one is only tested.
 
 **Only tested:**
 
@@ -200,6 +250,9 @@ would panic, with exit code 101, in place of giving a verdict.
   busy ones, which also checks the line that's named.
 - That long histories of small rings are decided, with no "or earlier", by test/rings.sh, and that a
   capacity that's never reached changes no verdict.
+- That timeouts are judged as a plain search judges calls that never return, and by
+  test/timeouts.sh, that long logs with thousands of them pass, or are blamed at the line of a fault
+  that none of them could excuse.
 - That a timeline keeps every value that may have been in the queue during a `full` that it shows,
   even one that couldn't excuse it, and leaves out those that came and went.
 - That a correct log isn't blamed when it's cut off, by cutting random ones at every byte.
