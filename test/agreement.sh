@@ -23,12 +23,24 @@ compare "not linearizable" register 20000 16 0 0 18000
 compare "not linearizable" set 200000 16 1000 0 180000
 
 # A capacity that's never reached changes nothing but the line above a timeline.
-for lie_at in '' 900000; do
-  { echo; $simulate queue 1000000 16 0 0.0001 $lie_at; } > history
+check_with_room() {
+  { echo; $simulate queue "$@"; } > history
   sed '1s/.*/queue capacity 1000000/' history > roomy
   "$PROGRAM" check history > unbounded || true
-  "$PROGRAM" check roomy | sed 's/ (capacity 1000000)//' | cmp - unbounded
+  "$PROGRAM" check roomy | sed 's/ (capacity 1000000)//' > bounded
+}
+
+for run in '1000000 16 0 0.0001' '200000 16 0 0 180000'; do
+  check_with_room $run
+  cmp bounded unbounded
 done
+
+# But a timeline that's cut short has 12 more rows, which move the bars of the others.
+check_with_room 1000000 16 0 0.0001 900000
+sed -E 's/ +(├|╞).*(running|┤|impossible)$/ \2/; s/  +/  /g' unbounded > fewer
+sed -E 's/ +(├|╞).*(running|┤|impossible)$/ \2/; s/  +/  /g; s/24 are drawn/12 are drawn/' bounded > more
+grep -Fxf fewer more | cmp - fewer
+[ "$(wc -l < more)" -eq "$(($(wc -l < fewer) + 12))" ]
 
 # The general search is too slow to compare on a long register's fault. But the prefix that's a line
 # shorter has to pass, with an ordering that's checked.
