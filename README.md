@@ -205,6 +205,10 @@ src/definition.stet says what an ordering is, and the claims are in its terms. T
 proved. What they find goes through checks that are, and if one of those ever failed, the program
 would panic, with exit code 101, in place of giving a verdict.
 
+Two gaps apply to all of this. The proofs are about the calls as they were read or recorded, and that
+those match your file is only tested. And no proof says that a history is ever decided, so none says
+that a fault is found, with timeouts or without.
+
 **Checked on every run, by checks that are proved** (`is_justified` in src/checker.stet):
 
 - An ordering has every completed call exactly once, never reverses calls that didn't overlap, and
@@ -215,35 +219,36 @@ would panic, with exit code 101, in place of giving a verdict.
 - "Not linearizable" rests on some calls to the queue, register or element that's named, and no
   other call could excuse them. If the scan for stale reads found them, they have no ordering.
   Otherwise the general search finished, and found no order for them. That it missed none is only
-  tested, for a queue with a capacity too, except as follows.
+  tested, unless the fault shows in 8 calls or fewer, as below.
 
 **Checked whenever a timeline is printed,** so not with `-q`, also by checks that are proved:
 
 - If the calls that "the fault shows in" have no ordering, nor has the prefix. So a `full` is never
-  made to look wrong by leaving out the values that filled the queue.
+  made to look wrong by leaving out the values that filled the queue. If only some of those calls
+  are drawn, the drawn ones may not show the fault.
 - If there are 8 of them or fewer, every order of them is tried, so the prefix really fails whether
-  or not the general search is right. That's most of the faults in the example queues and register,
-  and about half of the set's.
+  or not the general search is right. That covers most faults in the examples, but only about half of
+  `racy-set`'s, and few of `overfull-ring`'s. Every earlier dequeue that timed out counts among the
+  8, so on a queue that has had several, this check seldom runs.
 
 **Proved, with no check:**
 
-- Each page of an ordering spells out just its calls, in order, with their lines, names, arguments
-  and results, or else whether they timed out or never returned.
-- When the plain reader accepts a line, a call adds just that call, a return completes just the one
-  that its thread is in, and no other call changes. A timeout frees its thread, and marks just that
-  call, which it leaves without a result. A call gets the capacity that was given for its object,
-  which is only accepted once, and before that object's first call. Splitting the line into words
-  and numbers is only tested. But nearly all lines are read and stored by a faster reader, which is
-  only tested against the plain one.
+- Each line of an ordering gives its call's line, names, arguments and result, or else says whether
+  it timed out or never returned. Lines are made a batch at a time, and each batch is in order.
 - A history that has an ordering still has one if a call's return is taken away, as it is by a
-  timeout (`giving_up_spoils_nothing`). That the search then finds one is only tested.
+  timeout (`giving_up_spoils_nothing`).
+- The plain reader, which takes one line at a time, stores each line that it accepts as below. But
+  nearly all lines go through a faster reader, which is only tested against it. Working out a line's
+  operation, numbers and result from its text is only tested too.
+  - A call adds just that call, and a return completes just the one that its thread is in.
+  - A timeout frees its thread, marks just that call, and gives it no result.
+  - A call gets its object's capacity, which is only accepted once, before that object's first call.
 
 **Only tested:**
 
 - Against a plain search of every order, on thousands of small random histories: that the general
   search is right when it says "impossible", that a small budget gives "undecided" and never a wrong
-  verdict, that the checks let right answers through, and which call a timeline marks. No proof
-  says that a history is ever decided.
+  verdict, that the checks let right answers through, and which call a timeline marks.
 - Against plain versions, on random inputs: that the quick searches give the general one's orderings
   and prefixes, and reading in pieces.
 - That no stale read is missed: against its definition on small histories, and by test/stale.sh on
@@ -251,13 +256,13 @@ would panic, with exit code 101, in place of giving a verdict.
 - That long histories of small rings are decided, with no "or earlier", by test/rings.sh, and that a
   capacity that's never reached changes no verdict.
 - That timeouts are judged as a plain search judges calls that never return, and by
-  test/timeouts.sh, that long logs with thousands of them pass, or are blamed at the line of a fault
-  that none of them could excuse.
+  test/timeouts.sh, that long logs with thousands of them pass, or are blamed at the line of a value
+  that's repeated, made up or stale. A wrong `full` in such a log isn't tested.
 - That a timeline keeps every value that may have been in the queue during a `full` that it shows,
   even one that couldn't excuse it, and leaves out those that came and went.
 - That a correct log isn't blamed when it's cut off, by cutting random ones at every byte.
 - By test/audit.sh, which holds the built program's orderings against the text that it read, with
-  none of its code: all from the first byte read to the last printed, such as that pages are written
+  none of its code: all from the first byte read to the last printed, such as that batches are written
   in turn.
 - On examples: recording, drawing timelines, which round `stress` reports, and the verdict's wording
   and exit code. The scripts in test/ catch each faulty example on real threads, even in short runs,
