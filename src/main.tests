@@ -1,4 +1,5 @@
 // These tests run the real main on a simulated machine.
+import sim
 import server/scenarios { CommandResult, read_file, run_command, start_command, write_file }
 import ./searching
 
@@ -33,6 +34,34 @@ test "input that can't be read exits with 2" with scenarios {
       exit_code: 2,
       stderr: "behave: line 2: this thread has no call to return from\n",
     }
+  })
+}
+
+test "a file that's emptied while it's read gets no verdict" with scenarios {
+  with_tool(() => {
+    var results = List<CommandResult>()
+    for operation in 1..=20 {
+      write_file("log", one_call)
+      (result, _) = sim.pause_at_file_operation(
+        operation,
+        1m,
+        () => run_command("check -q log"),
+        _ => write_file("log", ""),
+      )
+
+      results.push(result)
+    }
+
+    // It's emptied before reading begins, during it, and after it.
+    results.dedup()
+    expect results == [
+      CommandResult { stdout: "linearizable: 0 calls\n" },
+      CommandResult {
+        exit_code: 2,
+        stderr: "behave: \"log\": the file changed while it was read\n",
+      },
+      CommandResult { stdout: "linearizable: 1 call\n" },
+    ]
   })
 }
 
