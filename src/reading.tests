@@ -1,5 +1,5 @@
 import random { Rng }
-import system { FakeDisk }
+import system { Disk, FakeDisk, OpenFile }
 import ./checker
 import ./history { Call, Kind, Reply }
 import ./history_file { BadLine }
@@ -213,6 +213,79 @@ fn expect_no_cut_of_log_blamed(edit rng: Rng, whole: Str) {
           :history(history) => checker.check(history.calls) is :linearizable(_)
           :bad_line(bad) => bad.line == log[..size].count("\n") + 1 and log.bytes[size - 1] != '\n'
         }
+      }
+    }
+  }
+}
+
+// What another program does to a log. One that's rotated is emptied under a harness that carries on
+// where it was, which leaves zeros before that.
+type Change = grows | is_cut | is_rotated
+
+// Cores read in any order, so each look at the log may see it changed, or as it was at first.
+shared port Writer = Harness { log_size, zeros }
+
+type Harness { rng: Rng, change: Change, first_size: Size, most: Size, has_begun: Bool = false }
+
+fn Harness.log_size(edit self) -> Size {
+  if not replace(edit @has_begun, true) or @rng.chance(0.5) { return @first_size }
+  least = if @change is :is_cut and @rng.chance(0.2) { 0 } else { @first_size }
+  least + @rng.below(@most + 1 - least)
+}
+
+fn Harness.zeros(edit self) -> Size {
+  if @change is :is_rotated and @rng.chance(0.1) { @first_size } else { 0 }
+}
+
+// Shows as much of a file as the Writer says.
+type Unsteady {}
+
+Unsteady is Disk {
+  fn size(self, _file: OpenFile) -> Disk.size { :ok(Writer.log_size()) }
+
+  fn read_at_yielding(self, file: OpenFile, at: Int, edit into: [u8]) -> Disk.read_at_yielding {
+    count = (Writer.log_size() - at).clamp(0, into.size)
+    outcome = Disk.read_at_yielding(file, at, edit into[..count])
+    into[..(Writer.zeros() - at).clamp(0, count)].fill(0)
+    outcome
+  }
+
+  forward open, open_like, open_to_change, open_above, save_target, draft, draft_in_turn, draft_like
+  forward create_to_replace, publish, copy_range, read_at, write_at, sync, sync_yielding
+  forward resize, reserve, truncate_and_reopen, stat_file, lock, is_locked, sync_parent, unlink
+  forward keep_open, free_space, close, real_path
+}
+
+fn reading_of_text(text: [u8]) -> Reading {
+  with Fs, Disk, FileInfo, FileControl = disk_with(text) {
+    reading_of(() => read_by_lines("history"))
+  }
+}
+
+test "a log that changes is read with no gap, at least as far as it went, or else refused" (
+  seed: u64,
+  change: Change,
+) {
+  var rng = random.new(seed)
+  shape = Shape { kinds: [:queue], calls: 8, threads: 2, values: 1000 }
+  log = simulated_log(edit rng, shape)
+  first_size = log.size - rng.below(60)
+  starts = List.filled_by(log.size - first_size + 1, more => {
+    reading_of_text(log.bytes[..first_size + more])
+  })
+
+  for _ in 0..10 {
+    sizes = Sizes { piece: 5 + rng.below(100), block: 1 + rng.below(100) }
+    with Fs, Disk, FileInfo, FileControl = disk_with(log) {
+      file = io.open("history")
+      harness = Harness { rng: random.new(rng.below(1 << 30)), change, first_size, most: log.size }
+      with Writer = take harness, Disk = Unsteady {} {
+        reading = reading_of(() => read_file(file, sizes)) catch io.Error { reason: :changed, .. } {
+          expect change is not :grows
+          continue
+        }
+
+        expect starts.has(reading) or (change is :is_rotated and reading is :bad_line(_))
       }
     }
   }
