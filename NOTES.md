@@ -15,8 +15,9 @@
 1. An ordering that I'm shown has every completed call exactly once.
 2. It never reverses two calls that didn't overlap.
 3. Made one at a time in that order, the calls get the results that were recorded.
-4. A structure that behaved is never blamed, even if its log is cut off at any byte. In particular,
-   a call that never returned may have happened or not, and so may one that timed out.
+4. A structure that behaved is never blamed, even if its log is cut off at any byte, or is emptied
+   or cut short while it's read. In particular, a call that never returned may have happened or not,
+   and so may one that timed out.
 5. If the search runs out of budget, I'm told "undecided", and never given a guess.
 6. A failing prefix really fails, and unless I'm told otherwise, no shorter one does.
 7. With no `--budget`, or one of 100,000,000 or more, a stale read as README.md defines it is "not
@@ -42,7 +43,9 @@
   `true` from a dequeue, is bad input and not a fault. One bad line means no verdict.
 - A last line that may have been cut off in its number is reported as that, whatever else is wrong
   with it.
-- A file that shrinks while it's read gets no warning: the verdict is on what was read.
+- A file that has shrunk is reported as changed, even if it has a bad line too. If it's redirected to
+  standard input, the message says that it's busy. In a file that grows, a line that's found half
+  written is the last to be read.
 - A history with no calls is linearizable.
 - An ordering includes a call that never returned only where the search used it, and marks it.
 - A step of the budget is one look at a call that could go next. Timed-out calls that would do the

@@ -70,6 +70,12 @@ A crash can cut `return 12` to `return 1`, which would look like a wrong answer.
 very last byte is a digit of a returned number, that line is refused, with exit code 2. Add a
 newline if the line is whole, or else remove it. Any other last line needs no newline.
 
+If FILE turns out shorter than it was when reading began, as when your harness restarts, there's no
+verdict: the exit code is 2, and the message says that the file changed while it was read. A file
+that only grows is judged as far as it was read. Two changes can go unnoticed: bytes that are
+overwritten in place, and a file that's cut and then refilled so fast that no read finds it short.
+Either can mix two runs, so give each run a new file, or check a copy.
+
 ## Queues with a capacity
 
 A line such as `jobs capacity 2` makes `jobs` a queue with room for 2 values. The number is at least
@@ -260,7 +266,9 @@ that a fault is found, with timeouts or without.
   that's repeated, made up or stale. A wrong `full` in such a log isn't tested.
 - That a timeline keeps every value that may have been in the queue during a `full` that it shows,
   even one that couldn't excuse it, and leaves out those that came and went.
-- That a correct log isn't blamed when it's cut off, by cutting random ones at every byte.
+- That a correct log isn't blamed when it's cut off, by cutting random ones at every byte. That one
+  which changes while it's read has no gap or else is refused, by changing it between any two reads,
+  and by test/emptied.sh.
 - By test/audit.sh, which holds the built program's orderings against the text that it read, with
   none of its code: all from the first byte read to the last printed, such as that batches are written
   in turn.

@@ -131,6 +131,7 @@ fn main() -> u8 {
   run(options) catch e {
     message = match e {
       BadLine(bad) => "line {bad.line}: {bad.problem.message}"
+      io.Error { path, reason: :changed, .. } => "\"{path}\": the file changed while it was read"
       io.Error(reason) => "{reason}"
     }
 

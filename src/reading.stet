@@ -4,7 +4,7 @@ import cores
 import io
 import streams
 import system
-import ./history_file { Parser }
+import ./history_file { BadLine, Parser }
 import ./piece { Piece, Shapes, Unusual }
 import ./rows { History }
 
@@ -25,53 +25,98 @@ fn is_plain_file(path: Path) -> Bool {
   stat.kind is :file and stat.size > 0
 }
 
+// Fails with `:changed` if the file turns out shorter than it was at first.
 fn read_file(file: io.File, sizes: Sizes) -> History {
   size = file.size()
-  starts = List.filled_by(size.ceil_div(sizes.piece), number => number * sizes.piece)
-  cores
-    .fold(
-      starts,
-      :in_order,
-      Parser.new(piece.likely_calls(size)),
-      start => (start, scan_part(file, start, sizes)),
-      (edit parser, take scanned) => {
-        if scanned.1 is some(piece) and parser.add_piece(piece) { return }
-        each_block(file, scanned.0, sizes, text => add_lines(edit parser, text))
-      },
-    )
-    .finish()
+  history = read_pieces(file, size, sizes) catch BadLine(bad) {
+    require_size(file, size)
+    fail bad
+  }
+
+  require_size(file, size)
+  history
 }
 
-fn scan_part(file: io.File, start: Size, sizes: Sizes) -> Piece? {
-  var scanned = Piece.new(sizes.piece), shapes = Shapes.new()
-  each_block(file, start, sizes, text => scanned.scan(text, edit shapes)) catch Unusual {} {
+fn require_size(file: io.File, size: Size) {
+  if file.size() < size { fail file.error(:changed) }
+}
+
+// The lines from offset `from` up to `to`.
+data Scanned { piece: Piece, from: Size, to: Size }
+
+// Pieces are read at different moments, and the file may change between them. So one only counts if
+// it begins where the lines so far have ended, and is otherwise read again from there.
+fn read_pieces(file: io.File, size: Size, sizes: Sizes) -> History {
+  starts = List.filled_by(size.ceil_div(sizes.piece), number => number * sizes.piece)
+  (parser, _) = cores.fold(
+    starts,
+    :in_order,
+    (Parser.new(piece.likely_calls(size)), mark_size(file)),
+    start => (start + sizes.piece, scan_part(file, size, start, sizes)),
+    (edit done, take part) => {
+      if part.1 is some(scanned) and scanned.from == done.1 and done.0.add_piece(scanned.piece) {
+        done.1 = scanned.to
+      } else {
+        done.1 = each_block(file, size, done.1, part.0, sizes, text => add_lines(edit done.0, text))
+      }
+    },
+  )
+
+  parser.finish()
+}
+
+fn scan_part(file: io.File, size: Size, start: Size, sizes: Sizes) -> Scanned? {
+  end = start + sizes.piece
+  from = if start == 0 { mark_size(file) } else { next_line(file, start - 1, end) }
+  var piece = Piece.new(sizes.piece), shapes = Shapes.new()
+  to = each_block(
+    file,
+    size,
+    from,
+    end,
+    sizes,
+    text => piece.scan(text, edit shapes),
+  ) catch Unusual {} {
     return none
   }
 
-  scanned
+  Scanned { piece, from, to }
 }
 
-// Passes on the lines that begin in the piece at `start`, whole and several at a time.
-fn each_block<E>(file: io.File, start: Size, sizes: Sizes, handle: fn([u8]) fails E) {
-  end = start + sizes.piece
-  var buffer = List.filled(sizes.block, u8(0))
-  var at = if start == 0 { mark_size(file) } else { next_line(file, start - 1, end) }
+// A line with no newline is the last, even if the file grows.
+const past_every_line = Size.largest()
+
+// Passes on the lines that begin from `from` up to `end`, whole and several at a time, and returns
+// where the next begins. The file had `size` bytes at first.
+fn each_block<E>(
+  file: io.File,
+  size: Size,
+  from: Size,
+  end: Size,
+  sizes: Sizes,
+  handle: fn([u8]) fails E,
+) -> Size {
+  var buffer = List.filled(sizes.block, u8(0)), at = from
   while at < end {
     text = buffer[..file.read_at(at, edit buffer)]
+    if text.size < min(buffer.size, size - at) { fail file.error(:changed) }
     last = min(end - at, text.size) - 1
-    if last < 0 { return }
+    if last < 0 { break }
 
     // Stop after the line that has the piece's last byte, or else after the last whole one.
     newline = text[last..].find('\n').map(offset => last + offset) else text.find_last('\n')
-    if newline is none and text.size == buffer.size {
+    if newline is some(offset) {
+      handle(text[..offset + 1])
+      at += offset + 1
+    } else if text.size == buffer.size {
       buffer.grow_by(buffer.size, 0)
-      continue
+    } else {
+      handle(text)
+      return past_every_line
     }
-
-    size = newline.map(offset => offset + 1) else text.size
-    handle(text[..size])
-    at += size
   }
+
+  at
 }
 
 fn mark_size(file: io.File) -> Size {
