@@ -610,6 +610,63 @@ test "a fault beside a timeout is blamed at its line in the file" with scenarios
   })
 }
 
+const full_among_32_threads: [u8] = embed "logs/full_among_32_threads.txt"
+const full_after_timeouts: [u8] = embed "logs/full_after_timeouts.txt"
+
+test "a plainly wrong full isn't hidden by good calls after it, or by timeouts" with scenarios {
+  (log, line) = each((full_among_32_threads, 42), (full_after_timeouts, 603))
+  with_tool(() => {
+    verdict = "not linearizable: q0 misbehaved at line {line}\n"
+    write_file("night.log", log)
+    for command in ["check -q", "check -q --budget 100000000"] {
+      expect run_command("{command} night.log") == CommandResult { exit_code: 1, stdout: verdict }
+    }
+
+    expect run_command("check night.log").stdout.ends_with("╡ impossible\n\n{verdict}")
+  })
+}
+
+test "a full is right if calls that overlap it or timed out could have filled the queue"
+    with scenarios {
+  with_tool(() => {
+    right = """
+      jobs capacity 3
+      ann call jobs enqueue 1
+      ann return ok
+      ann call jobs enqueue 2
+      ann return timeout
+      bo call jobs enqueue 4
+      ann call jobs enqueue 3
+      cy call jobs dequeue
+      cy return 1
+      bo return full
+      ann return ok
+
+      """
+    expect run_command("check -q", input: right)
+      == CommandResult { stdout: "linearizable: 5 calls, of which 1 timed out\n" }
+
+    wrong_the_second_time = """
+      jobs capacity 2
+      ann call jobs enqueue 1
+      ann return ok
+      ann call jobs enqueue 2
+      ann return timeout
+      ann call jobs enqueue 3
+      ann return full
+      cy call jobs dequeue
+      cy return 1
+      bo call jobs enqueue 4
+      bo return full
+      cy call jobs dequeue
+      cy return 2
+
+      """
+    expect run_command("check -q", input: wrong_the_second_time)
+      == CommandResult { exit_code: 1, stdout: "not linearizable: jobs misbehaved at line 11\n" }
+  })
+}
+
 test "a timeout can't follow a call's result, nor a result its timeout" with scenarios {
   with_tool(() => {
     problem = "this thread has no call to return from"
