@@ -1,5 +1,5 @@
 import random { Rng }
-import ./history { Call, Kind }
+import ./history { Call, Kind, Reply }
 import ./original
 import ./plain
 import ./rows { Row }
@@ -118,6 +118,45 @@ test "calls that timed out are judged as if they had never returned" (seed: u64,
     calls = with_timeouts(edit rng, run, 0.3)
     renamed = calls.map(call => Call { ..call, thread: u32(call.start) })
     expect original.check(calls) == original.check(renamed)
+  }
+}
+
+// Adds an enqueue that says `full` at a random time. The other calls are spread out to make room.
+fn with_full(edit rng: Rng, calls: [Call]) -> (List<Call>, Call) {
+  start = 3 * rng.below(2 * calls.size) + 1
+  reply = Reply { time: start + 3 * rng.below(3) + 1, answer: :full }
+  full = Call { ..calls[0], thread: 9999, request: :enqueue(0), start, reply }
+  spread = calls.map(call => Call {
+    ..call,
+    start: 3 * call.start,
+    reply: call.reply.map(given => Reply { ..given, time: 3 * given.time }),
+  })
+
+  ((spread + [full]).sorted_by(call => call.start), full)
+}
+
+test "a plainly wrong full is blamed, however the calls around it overlap, repeat or hang" (
+  seed: u64,
+) {
+  var rng = random.new(seed)
+  for _ in 0..5 {
+    is_roomy = rng.chance(0.5)
+    shape = Shape {
+      kinds: [:queue],
+      calls: 1 + rng.below(if is_roomy { 200 } else { 30 }),
+      threads: 1 + rng.below(if is_roomy { 40 } else { 4 }),
+      values: if rng.chance(0.7) { none } else { 1 + rng.below(200) },
+      crash_chance: 0.03 * F64(rng.below(2)),
+      capacity: if is_roomy { 1000 } else { 1 + rng.below(6) },
+    }
+
+    run = with_timeouts(edit rng, simulated_history(edit rng, shape), 0.1 * F64(rng.below(2)))
+    (calls, full) = with_full(edit rng, run)
+    if not plain.is_plainly_wrong(full, calls) { continue }
+    is_clear = check(Rows.of(prefix.up_to(calls, full.end() - 1))) is :linearizable(_)
+    expect check(Rows.of(calls)) is :not_linearizable(violation)
+      and violation.end == full.end()
+      and violation.is_shortest == is_clear
   }
 }
 

@@ -73,3 +73,19 @@ fn can_finish(world: World, left: [Call]) -> Bool {
 
   false
 }
+
+// Takes the calls on one queue. This is README.md's rule, word for word.
+pub fn is_plainly_wrong(full: Call, calls: [Call]) -> Bool {
+  some(capacity) = full.capacity else return false
+  if full.reply?.answer != :full { return false }
+  went_in = calls.count(call => {
+    had_returned_full = call.reply?.answer == :full and call.end() < full.end()
+    call != full
+      and call.request is :enqueue(_)
+      and call.start < full.end()
+      and not had_returned_full
+  })
+
+  came_out = calls.count(call => call.reply?.answer is some(:value(_)) and call.end() < full.start)
+  went_in - came_out < capacity
+}
