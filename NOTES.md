@@ -2,13 +2,7 @@
 
 ## Open questions about the spec
 
-- **Can a call still take effect after its timeout?** I've taken it that it can, since the harness
-  only stopped waiting. So it may have happened at any time after it began, even after its thread's
-  later calls, or not at all. If your harness cancels the call, a fault that a late effect would
-  explain is missed. The other reading would blame a structure that was only slow.
-
-- **Is "undecided" acceptable when timeouts make a search too hard?** Rule 9 can't hold for every log
-  within a budget, so I've put rule 5 first. README.md says how often that happened.
+None.
 
 ## Rules that must always hold
 
@@ -26,7 +20,9 @@
 8. In an ordering that I'm shown, no queue ever holds more than its capacity, or says `full` while
    it has room. Rules 4 and 6 hold for such queues too.
 9. A fault that has nothing to do with a timed-out call is still reported, at its line in my file.
-   Rule 5 comes first.
+   Where timeouts make a search too hard, "undecided" is acceptable, unless rule 7 or 10 applies.
+10. A plainly wrong `full`, as README.md defines it, is always reported, on the same terms as a stale
+    read in rule 7. It gets a timeline, unless I give `-q`.
 
 ## Other rules that a user would notice
 
@@ -58,7 +54,7 @@
   which no value goes twice, is decided within a few seconds, and without "or earlier", unless
   hundreds of its calls time out. A capacity that a queue never comes near changes no verdict, and at
   most doubles the time.
-- After a stale read, or any read that a quick search blames, the keys that are still in doubt are
+- After a stale read, a plainly wrong `full` or any read that a quick search blames, the keys that are still in doubt are
   first searched up to the earliest known fault. If that leaves "or earlier", they're searched whole
   as well, which can double the time. A line that's blamed then is the one that's reported, even if
   a stale read comes before it.
@@ -74,7 +70,8 @@
   timeline marks no call as impossible, and the fault may lie before the calls that it draws.
 - A timeline has only the failing key's calls, less those that are shown not to matter, and at most
   12 of them, or 24 on a queue with a capacity. The line above it says how many were left out. For a
-  stale read, or a fault that a quick search found, a `--budget` above 100,000,000 leaves out no more.
+  stale read, a plainly wrong `full` or a fault that a quick search found, a `--budget` above
+  100,000,000 leaves out no more.
 - In a timeline, a call that timed out has no last line, and its bar runs on past the others. It's
   labeled `timed out` even if its timeout comes after the failing prefix. Every earlier dequeue that
   timed out counts among the calls that a queue's fault shows in, but only gets a row that's to spare.

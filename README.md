@@ -169,6 +169,16 @@ that read's return, the verdict names that return's line, without "or earlier". 
 a read of 0 while a cas that might really have stored 0 is still running, or has timed out. That only
 counts once the cas has failed.
 
+## A plainly wrong `full`
+
+Count the queue's other enqueues that began before a `full` returned, except those that had returned
+`full` by then. Take away its dequeues that returned a value before that call began. The `full` is
+*plainly wrong* if the result is below the capacity.
+
+With no `--budget`, or one of 100,000,000 or more, that always gives "not linearizable", however many
+calls overlap, time out, never return or follow it, and even if values repeat. If `check` passes the
+history up to just before that return, the verdict names its line, without "or earlier".
+
 ## How it stays quick
 
 Each queue, register and set element is searched by itself (src/separation.stet), by backtracking
@@ -183,7 +193,8 @@ That general search is tried second. A quick form of it goes first (src/quick.st
 same choices where no value is stored twice, and nearly always otherwise. It runs a long key's calls
 as a relay of short legs on all cores (src/relay.stet). If it gets stuck, it finds the first prefix
 that it can't order, and the general search has to refute that from its last calls (src/tail.stet).
-Failing that, a register is scanned for a stale read, which takes no search (src/stale.stet).
+Failing that, a register is scanned for a stale read (src/stale.stet), and a queue for a plainly
+wrong `full` (src/room.stet). Neither takes a search.
 Reading and printing use all cores too, and `stress` records many rounds at once.
 
 `slow/night.sh` times these runs. Each has 2 million calls, and writes its full output to a file.
@@ -223,9 +234,9 @@ that a fault is found, with timeouts or without.
 - Unless the verdict says "or earlier", every prefix that's shorter than the failing one has an
   ordering.
 - "Not linearizable" rests on some calls to the queue, register or element that's named, and no
-  other call could excuse them. If the scan for stale reads found them, they have no ordering.
-  Otherwise the general search finished, and found no order for them. That it missed none is only
-  tested, unless the fault shows in 8 calls or fewer, as below.
+  other call could excuse them. If a scan for stale reads or plainly wrong `full`s found them, they
+  have no ordering. Otherwise the general search finished, and found no order for them. That it
+  missed none is only tested, unless the fault shows in 8 calls or fewer, as below.
 
 **Checked whenever a timeline is printed,** so not with `-q`, also by checks that are proved:
 
@@ -259,11 +270,14 @@ that a fault is found, with timeouts or without.
   and prefixes, and reading in pieces.
 - That no stale read is missed: against its definition on small histories, and by test/stale.sh on
   busy ones, which also checks the line that's named.
+- That no plainly wrong `full` is missed, in the same two ways. test/fulls.sh has logs with up to
+  1,000 threads, timeouts, crashes and repeated values.
 - That long histories of small rings are decided, with no "or earlier", by test/rings.sh, and that a
   capacity that's never reached changes no verdict.
 - That timeouts are judged as a plain search judges calls that never return, and by
   test/timeouts.sh, that long logs with thousands of them pass, or are blamed at the line of a value
-  that's repeated, made up or stale. A wrong `full` in such a log isn't tested.
+  that's repeated, made up or stale. A `full` that's wrong, but not plainly, isn't tested in
+  such a log.
 - That a timeline keeps every value that may have been in the queue during a `full` that it shows,
   even one that couldn't excuse it, and leaves out those that came and went.
 - That a correct log isn't blamed when it's cut off, by cutting random ones at every byte. That one

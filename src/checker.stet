@@ -6,22 +6,25 @@ import ./ordering
 import ./part { Index, Part }
 import ./prefix
 import ./quick { Fault }
+import ./room
 import ./rows { Position, Rows }
 import ./searching { Budget }
 import ./separation { Key }
 import ./stale
 import ./tail
 
-// The calls on `key` can't be ordered in the prefix that ends with the return at `end`. The general
-// search found that out from the `evidence`, unless `is_stale`: then that's a stale read, and needs
-// no search. There's a `fault` if it's a long history's tail.
+// How calls are known to have no order. Only the first takes a search.
+pub type Ground = search | stale_read | wrong_full
+
+// The calls on `key` can't be ordered in the prefix that ends with the return at `end`, since those
+// in the `evidence` can't. There's a `fault` if it's a long history's tail.
 pub data Violation {
   key: Key,
   end: Time,
   is_shortest: Bool,
   evidence: Rows = Rows.new(),
   fault: Fault? = none,
-  is_stale: Bool = false,
+  ground: Ground = :search,
 }
 
 pub type Verdict =
@@ -80,10 +83,10 @@ pub spec fn is_justified(verdict: Verdict, calls: [Call]) -> Bool {
 
 spec fn is_refuted(violation: Violation) -> Bool {
   sample = violation.evidence.all()
-  if violation.is_stale {
-    not is_linearizable(sample, end_of_time)
-  } else {
+  if violation.ground is :search {
     searching.refutes(sample)
+  } else {
+    not is_linearizable(sample, end_of_time)
   }
 }
 
@@ -112,18 +115,21 @@ fn search_quickly(part: Part, is_narrow: Bool) -> Finding {
   }
 }
 
-// It's only the shortest if the key passes until then, which is for `check_early` to find out.
-fn find_stale(part: Part) -> Failure? {
-  found = try stale.first(part)
-  violation = Violation {
-    key: separation.key_of(part.at(0)),
-    end: found.end,
-    is_shortest: true,
-    evidence: Rows.of(found.calls),
-    is_stale: true,
+// Finds a fault that takes no search. It's only the shortest if the key passes until then, which is
+// for `check_early` to find out.
+fn find_plain(part: Part) -> Failure? {
+  (end, refuted, ground) = if stale.first(part) is some(read) {
+    (read.end, Rows.of(read.calls), Ground.stale_read)
+  } else {
+    full = try room.first_wrong_full(part)
+    (full.end, take full.calls, Ground.wrong_full)
   }
 
-  Failure { violation, order: [] }
+  key = separation.key_of(part.at(0))
+  Failure {
+    violation: Violation { key, end, is_shortest: true, evidence: refuted, ground },
+    order: [],
+  }
 }
 
 fn search_generally(part: Part, budget: Budget) -> Finding {
@@ -152,7 +158,7 @@ fn map_open<R: Owned>(calls: Rows, open: [Open], handle: pure fn(Part) -> R) -> 
   separation.map_by_size(sizes, number => handle(Part.of(calls, open[number])))
 }
 
-// After a stale read, the open keys only matter up to the first fault, and may be far easier to
+// After a plain fault, the open keys only matter up to the first fault, and may be far easier to
 // order that far. A quick search can't say whether a read that it blames is stale, so any counts.
 // A key that turns out to fail sooner is settled, so that it isn't searched again.
 fn check_early(
@@ -164,14 +170,14 @@ fn check_early(
   claim if result is some(verdict) { is_justified(verdict, calls.all()) }
 
   if open.is_empty() { return none }
-  stale_reads = map_open(calls, open, part => find_stale(part)).filter_map(failure => failure)
-  known = stale_reads.map(failure => failure.violation)
+  plain_faults = map_open(calls, open, part => find_plain(part)).filter_map(failure => failure)
+  known = plain_faults.map(failure => failure.violation)
     + settled.filter_map(finding => finding.violation())
   first = try known.min_by(violation => violation.end)
-  if stale_reads.is_empty() and not first.blames_a_read() { return none }
+  if plain_faults.is_empty() and not first.blames_a_read() { return none }
 
   found = map_open(calls, open, part => search_up_to(part, first.end - 1, budget))
-  verdict = combine(calls, settled + found + stale_reads.map(failure => Finding.failed(failure)))
+  verdict = combine(calls, settled + found + plain_faults.map(failure => Finding.failed(failure)))
   for at, finding in reverse found {
     if finding is :failed(_) {
       open.swap_remove(at)

@@ -163,7 +163,7 @@ test "a plainly wrong full is blamed, however the calls around it overlap, repea
 fn without_fault(take verdict: Verdict) -> Verdict {
   if edit verdict is :not_linearizable(violation) {
     violation.fault = none
-    violation.is_stale = false
+    violation.ground = :search
     violation.evidence = Rows.new()
   }
 

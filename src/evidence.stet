@@ -45,6 +45,30 @@ pub fn is_fair(sample: Rows, calls: Rows, time: Time) -> Bool {
   true
 }
 
+// Whether this call said `full`, though too few values can have been in its queue while it ran.
+pub fn shows_room(sample: Rows, position: Position) -> Bool {
+  claim if result { not is_linearizable(sample.all(), end_of_time) }
+
+  full = sample.at(position).call()
+  capacity = full.capacity else return false
+  if not full.is_refused() { return false }
+
+  // With no values in the topic, every one is a stranger.
+  topic = Topic { object: full.object, values: ValueSet.new() }
+  var most_held = 0
+  for other in 0..sample.count() {
+    invariant most_held == topic.most_strangers(full, sample.all()[..other])
+
+    call = sample.at(other).call()
+    if topic.may_add_stranger(call) and call.start <= full.end() { most_held += 1 }
+    if topic.takes_stranger(call) and call.end() < full.start { most_held -= 1 }
+  }
+
+  if most_held >= capacity { return false }
+  proof no_order_fills(topic, sample.all(), position)
+  true
+}
+
 const chunk_size = 1 << 15
 
 // The values, or set elements, that a sample is about. A cas that failed may depend on any write at

@@ -6,6 +6,9 @@
 // that the whole did.
 import graph { UnionFind }
 import ./history { Call, Time }
+import ./part { Part }
+import ./room
+import ./rows { Rows }
 import ./searching { Budget }
 import ./stays { Stay }
 import ./tail { Sampled }
@@ -35,9 +38,7 @@ fn failing_ending(calls: [Call], end: Time, budget: Budget) -> List<Call>? {
   all_stays = stays.of(calls)
   while calls.get(culprit - distance) is some(first) and steps >= 0 {
     ending = stays.during(Stay { from: first.start, to: end }, calls, all_stays)
-    if ending.has(calls[culprit]) and searching.search(ending, edit steps) is :impossible(_) {
-      return ending
-    }
+    if ending.has(calls[culprit]) and is_impossible(ending, edit steps) { return ending }
 
     distance *= 4
   }
@@ -46,6 +47,13 @@ fn failing_ending(calls: [Call], end: Time, budget: Budget) -> List<Call>? {
 }
 
 const first_distance = 8
+
+// A search might never get to the end of the calls around a plainly wrong `full`.
+fn is_impossible(calls: [Call], edit steps: Int) -> Bool {
+  (calls.any(call => call.is_refused())
+      and room.first_wrong_full(Part.whole(Rows.of(calls))) is not none)
+    or searching.search(calls, edit steps) is :impossible(_)
+}
 
 fn culprit_of(calls: [Call], end: Time) -> Size {
   calls.find_where(call => call.end() == end) else panic("a call returns at the end")
@@ -100,9 +108,7 @@ fn drop_groups(
       if steps < 0 { break }
       trial = kept.filter(((_, group)) => batch_of(group, level) != batch)
       steps -= setup_steps * kept.size
-      if searching.search(trial.map(((call, _)) => call), edit steps) is :impossible(_) {
-        kept = trial
-      }
+      if is_impossible(trial.map(((call, _)) => call), edit steps) { kept = trial }
     }
   }
 

@@ -77,7 +77,7 @@ fn excerpt_for(history: History, violation: Violation, budget: Budget) -> (Size,
   end = violation.end
 
   // A fault that took no budget to find isn't held up by a huge one.
-  was_quick = violation.fault is not none or violation.is_stale
+  was_quick = violation.fault is not none or violation.ground is not :search
   limit: Budget = if was_quick and budget is some(steps) {
     min(steps, searching.base_steps)
   } else {
@@ -95,7 +95,7 @@ fn excerpt_for(history: History, violation: Violation, budget: Budget) -> (Size,
 
   // A stale read needs no search. But if a cas might have explained it, the prefix ends where that
   // failed, and the timeline has to show it.
-  if violation.is_stale {
+  if violation.ground is :stale_read {
     shown = violation.evidence.list()
     if shown.any(call => call.end() == end) { return (failing.size, shown) }
   }

@@ -129,3 +129,32 @@ proof fn no_full_meets_a_stranger(selection: Selection, order: [Position], count
     }
   }
 }
+
+spec fn Topic.most_strangers(self, full: Call, calls: [Call]) -> Int {
+  @arrivals_by(full.end(), calls, end_of_time) - @departures_before(full.start, calls, end_of_time)
+}
+
+// If every value is a stranger, the same count is a limit on all that the queue holds.
+proof fn no_order_fills(topic: Topic, calls: [Call], position: Position) {
+  require position < calls.size, every call in calls { call.start < call.end() }
+  require every value: Int { not topic.has(value) }
+
+  spec full = calls[position]
+
+  require full.is_refused(), full.object == topic.object
+  require full.capacity is some(capacity) and topic.most_strangers(full, calls) < capacity
+
+  claim not is_linearizable(calls, end_of_time)
+
+  selection = Selection { calls, time: end_of_time, sample: [], positions: [], topic }
+  prove every order: List<Position> { not is_ordering(calls, order, end_of_time) } by {
+    if is_ordering(calls, order, end_of_time) {
+      at = order.find(position) else 0
+      earlier = order[..at]
+      prove selection.leads_up_to(earlier, full)
+      definition.beginning_explains_results(calls, order, at + 1, end_of_time, end_of_time)
+      strangers_are_counted(selection, earlier)
+      change_is_bounded(selection, earlier, full, calls.size)
+    }
+  }
+}
