@@ -667,6 +667,58 @@ test "a full is right if calls that overlap it or timed out could have filled th
   })
 }
 
+// This one is correct, but has too many orders to try.
+const hard_ring: [u8] = embed "logs/hard_ring.txt"
+
+const lost_value =
+  "ann call jobs enqueue 1\nann return ok\nann call jobs dequeue\nann return empty\n"
+
+test "an object that's first called after a fault leaves its line in no doubt" with scenarios {
+  with_tool(() => {
+    stdout = """
+      No order explains lines 1 to 4. No shorter prefix fails.
+      They have 2 calls on jobs:
+
+        lines  thread  call              time →
+        1-2    ann     enqueue 1 -> ok   ├─┤
+        3-4    ann     dequeue -> empty      ╞═╡ impossible
+
+      not linearizable: jobs misbehaved at line 4
+
+      """
+    expect run_command("check", input: lost_value + hard_ring.utf8_lossy())
+      == CommandResult { exit_code: 1, stdout }
+  })
+}
+
+test "but a bad line after it still means no verdict" with scenarios {
+  with_tool(() => {
+    input = "{lost_value}{hard_ring.utf8_lossy()}ann return ok\n"
+    expect run_command("check -q", input: input) == CommandResult {
+      exit_code: 2,
+      stderr: "behave: line 126: this thread has no call to return from\n",
+    }
+  })
+}
+
+test "the object that's called first needn't be the first to fail" with scenarios {
+  with_tool(() => {
+    input = """
+      ann call jobs enqueue 1
+      ann return ok
+      bo call mail enqueue 7
+      bo return ok
+      bo call mail dequeue
+      bo return empty
+      ann call jobs dequeue
+      ann return 2
+
+      """
+    expect run_command("check -q", input: input)
+      == CommandResult { exit_code: 1, stdout: "not linearizable: mail misbehaved at line 6\n" }
+  })
+}
+
 test "a timeout can't follow a call's result, nor a result its timeout" with scenarios {
   with_tool(() => {
     problem = "this thread has no call to return from"
