@@ -282,6 +282,41 @@ test "the first fault is found among stale reads and other keys" (seed: u64, oth
   }
 }
 
+// Gives the calls another object, and times that are twice as far apart and after `delay`.
+fn moved(calls: [Call], first_object: u32, delay: Time) -> List<Call> {
+  calls.map(call => Call {
+    ..call,
+    object: first_object + call.object,
+    start: 2 * call.start + delay,
+    reply: call.reply.map(reply => Reply { ..reply, time: 2 * reply.time + delay }),
+  })
+}
+
+test "objects that are first called after the line that's blamed change no verdict" (
+  seed: u64,
+  kinds: [Kind; 2],
+  later_kind: Kind,
+) {
+  var rng = random.new(seed)
+  for _ in 0..20 {
+    run = if rng.chance(0.3) {
+      small_ring_history(edit rng)
+    } else {
+      small_history(edit rng, kinds)
+    }
+
+    calls = moved(run, 0, 0)
+    budget: Budget = if rng.chance(0.3) { none } else { rng.below(100) }
+    verdict = check(Rows.of(calls), budget)
+    :not_linearizable(violation) = verdict else continue
+
+    shape = Shape { ..medium_shape(edit rng, later_kind), lie_chance: 0.1 * F64(rng.below(2)) }
+    later = moved(simulated_history(edit rng, shape), 2, violation.end - 1)
+    all = (calls + later).sorted_by(call => call.start)
+    expect without_fault(check(Rows.of(all), budget)) == without_fault(verdict)
+  }
+}
+
 fn clears_prefix(calls: Rows, orders: List<List<Position>>, last: Time) -> Bool {
   clears_before(last + 1, calls, merge_before(last + 1, calls, orders))
 }
