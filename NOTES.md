@@ -23,6 +23,8 @@ None.
    Where timeouts make a search too hard, "undecided" is acceptable, unless rule 7 or 10 applies.
 10. A plainly wrong `full`, as README.md defines it, is always reported, on the same terms as a stale
     read in rule 7. It gets a timeline, unless I give `-q`.
+11. An object that's first called after the line that's blamed never causes "or earlier", and all
+    such objects together add little to the time beyond reading them.
 
 ## Other rules that a user would notice
 
@@ -54,10 +56,12 @@ None.
   which no value goes twice, is decided within a few seconds, and without "or earlier", unless
   hundreds of its calls time out. A capacity that a queue never comes near changes no verdict, and at
   most doubles the time.
-- After a stale read, a plainly wrong `full` or any read that a quick search blames, the keys that are still in doubt are
-  first searched up to the earliest known fault. If that leaves "or earlier", they're searched whole
-  as well, which can double the time. A line that's blamed then is the one that's reported, even if
-  a stale read comes before it.
+- Once a quick search or a scan has found a fault, the keys that are still in doubt are searched up
+  to that line. If that leaves "or earlier", they're searched whole as well, which can double the
+  time. The earliest line that anything blames is the one that's reported.
+- Objects that are first called after the line that's blamed may still get a quick search, if the
+  fault is far into a log, or takes the general search and comes after the first call of an object
+  that's still in use. That's only slow if thousands of their calls are open at once.
 - The quick searches don't count against the budget. Their own limits grow with the calls and with
   how many are open at once, and 10,000 of those can keep them busy for about a minute. A `--budget`
   of 100,000,000 or more runs them as the default does, however long the history is. The checks of a
@@ -65,9 +69,10 @@ None.
 - Where several orderings or timelines would do, `--budget` may change which is shown, but the
   number of cores never does.
 - A history can have up to 2^32 calls.
-- A key that fails makes the history fail, even if other keys are undecided. The verdict then says
-  "or earlier", as it does if the budget runs out while the prefix is being shortened. Then the
-  timeline marks no call as impossible, and the fault may lie before the calls that it draws.
+- A key that fails makes the history fail, even if others are undecided. If one of those was called
+  before that line, the verdict says "or earlier", as it does if the budget runs out while the prefix
+  is being shortened. Then the timeline marks no call as impossible, and the fault may lie before the
+  calls that it draws.
 - A timeline has only the failing key's calls, less those that are shown not to matter, and at most
   12 of them, or 24 on a queue with a capacity. The line above it says how many were left out. For a
   stale read, a plainly wrong `full` or a fault that a quick search found, a `--budget` above

@@ -195,6 +195,10 @@ as a relay of short legs on all cores (src/relay.stet). If it gets stuck, it fin
 that it can't order, and the general search has to refute that from its last calls (src/tail.stet).
 Failing that, a register is scanned for a stale read (src/stale.stet), and a queue for a plainly
 wrong `full` (src/room.stet). Neither takes a search.
+
+Objects are taken in the order that they're first called. One that's first called after a fault can't
+have failed sooner, so its search is skipped, or dropped if it has begun (src/turns.stet). So a fault
+in a night's first round is reported at its line in about the time that it takes to read the log.
 Reading and printing use all cores too, and `stress` records many rounds at once.
 
 `slow/night.sh` times these runs. Each has 2 million calls, and writes its full output to a file.
@@ -272,6 +276,8 @@ that a fault is found, with timeouts or without.
   busy ones, which also checks the line that's named.
 - That no plainly wrong `full` is missed, in the same two ways. test/fulls.sh has logs with up to
   1,000 threads, timeouts, crashes and repeated values.
+- That objects which are first called after the line that's blamed don't blur it, on random histories,
+  or hold it up, by test/objects.sh.
 - That long histories of small rings are decided, with no "or earlier", by test/rings.sh, and that a
   capacity that's never reached changes no verdict.
 - That timeouts are judged as a plain search judges calls that never return, and by

@@ -1,4 +1,5 @@
 // Decides whether a history is linearizable.
+import parallel
 import ./definition { is_linearizable, is_ordering }
 import ./evidence
 import ./history { Call, Time, end_of_time }
@@ -9,9 +10,10 @@ import ./quick { Fault }
 import ./room
 import ./rows { Position, Rows }
 import ./searching { Budget }
-import ./separation { Key }
+import ./separation { Key, Parts }
 import ./stale
 import ./tail
+import ./turns
 
 // How calls are known to have no order. Only the first takes a search.
 pub type Ground = search | stale_read | wrong_full
@@ -33,7 +35,7 @@ pub type Verdict =
   | undecided(keys: List<Key>)
 
 // What the search of one key came to.
-type Finding = passed(List<Position>) | failed(Failure) | undecided(Open)
+type Finding = passed(List<Position>) | failed(Frozen<Failure>) | undecided(Open)
 
 // Where a key's calls are, for another search to try.
 type Open = List<Position>
@@ -46,25 +48,78 @@ type Failure { violation: Violation, order: List<Position> }
 pub fn check(calls: Rows, budget: Budget = none) -> Verdict {
   claim is_justified(result, calls.all())
 
-  if not searching.allows_quick(budget) {
-    return combine(calls, separation.map_parts(calls, part => search_generally(part, budget)))
-  }
+  combine(calls, search_keys(calls, budget, (open, fault) => {
+    turns.map_until_fault(
+      open.map(positions => calls.at(positions[0]).start),
+      number => search_before(Part.of(calls, open[number]), fault, budget),
+      finding => finding.fault(),
+    )
+  }))
+}
 
+// Gives the same verdict inside a parallel loop, where a search can't be dropped once it has begun.
+pub fn check_in_loop(calls: Rows, budget: Budget) -> Verdict {
+  claim is_justified(result, calls.all())
+
+  combine(calls, search_keys(calls, budget, (open, fault) => {
+    parallel.map(open, positions => some(search_before(Part.of(calls, positions), fault, budget)))
+  }))
+}
+
+// Takes the keys in the order that they're first called, until that's after a fault. `search` gets
+// those that are open, with the first fault so far, and may skip any that begin after a sooner one.
+fn search_keys(
+  calls: Rows,
+  budget: Budget,
+  search: fn([Open], Time) -> List<Finding?>,
+) -> List<Finding> {
+  parts = Parts.of(calls)
   is_narrow = calls.has_narrow_times()
-  var findings = separation.map_parts(calls, part => search_quickly(part, is_narrow))
-  var open: List<Open> =
-    findings.filter_map(finding => if finding is :undecided(positions) { positions } else { none })
-  findings.retain(finding => finding is not :undecided(_))
+  var findings = List<Finding>(), open = List<Open>(), next = 0
+  while next < parts.count() {
+    // A fault in the keys that are still to come can't shorten the search of one that's over.
+    start = parts.start(next)
+    over =
+      open.find_where(positions => not Part.of(calls, positions).is_over_by(start)) else open.size
+    settle(calls, open[..over], edit findings, search)
+    open.remove_range(0, over)
+    if first_fault(findings) < start { break }
 
-  early = check_early(calls, edit findings, edit open, budget)
-  if early is some(:not_linearizable(violation)) and violation.is_shortest {
-    return :not_linearizable(violation)
+    end = parts.batch_end(next)
+    looks = parts.map(next, end, part => first_look(part, is_narrow, budget))
+    for (finding, plain) in take looks {
+      if take plain is some(failed) { findings.push(failed) }
+      match take finding {
+        :undecided(positions) => open.push(positions)
+        settled => findings.push(settled)
+      }
+    }
+
+    next = end
   }
 
-  // The whole of a key's calls can be easier to decide than a prefix.
-  findings.append(map_open(calls, open, part => search_generally(part, budget)))
-  verdict = combine(calls, findings)
-  if verdict is :undecided(_) { early else verdict } else { verdict }
+  settle(calls, open, edit findings, search)
+  findings
+}
+
+// Adds a finding for each of the keys that's first called before every fault. No other could fail
+// sooner, so it doesn't matter if they're undecided.
+fn settle(
+  calls: Rows,
+  open: [Open],
+  edit findings: List<Finding>,
+  search: fn([Open], Time) -> List<Finding?>,
+) {
+  known = first_fault(findings)
+  var found = search(begun_before(known, calls, open), known)
+  fault = min(known, found.filter_map(finding => finding?.fault()).min() else known)
+  for edit finding in found[..begun_before(fault, calls, open).size] {
+    findings.push(finding.take() else panic("a key that begins before every fault is searched"))
+  }
+}
+
+fn begun_before(time: Time, calls: Rows, open: [Open]) -> [Open] {
+  open[..open.partition_point(positions => calls.at(positions[0]).start < time)]
 }
 
 pub spec fn is_justified(verdict: Verdict, calls: [Call]) -> Bool {
@@ -101,23 +156,41 @@ pub spec fn passes_before(calls: [Call], end: Time) -> Bool {
   every time: Time { time >= end or is_linearizable(calls, time) }
 }
 
-fn search_quickly(part: Part, is_narrow: Bool) -> Finding {
-  if not is_narrow { return :undecided(part.all_positions()) }
+// A search of this many calls is over too soon to be worth dropping.
+const few_calls = 8
+
+// Does what's quick. If that leaves the key open, there may also be a fault that takes no search.
+fn first_look(part: Part, is_narrow: Bool, budget: Budget) -> (Finding, Finding?) {
+  if searching.allows_quick(budget) {
+    if search_quickly(part, is_narrow) is some(finding) { return (finding, none) }
+    if find_plain(part) is some(plain) { return (:undecided(part.all_positions()), plain) }
+  }
+
+  if part.size <= few_calls {
+    finding = search_generally(part, budget)
+    if finding.is_exact() { return (finding, none) }
+  }
+
+  (:undecided(part.all_positions()), none)
+}
+
+fn search_quickly(part: Part, is_narrow: Bool) -> Finding? {
+  if not is_narrow { return none }
   match quick.search(part) {
     :order(order) => :passed(part.to_positions(order))
     :fault(fault, order) => {
       key = separation.key_of(part.at(0))
       refuted = Rows.of(tail.calls_in(fault.tail))
       violation = Violation { key, end: fault.end, is_shortest: true, evidence: refuted, fault }
-      :failed(Failure { violation, order: part.to_positions(order) })
+      :failed(Frozen.of(Failure { violation, order: part.to_positions(order) }))
     }
-    :nothing => :undecided(part.all_positions())
+    :nothing => none
   }
 }
 
 // Finds a fault that takes no search. It's only the shortest if the key passes until then, which is
-// for `check_early` to find out.
-fn find_plain(part: Part) -> Failure? {
+// for `search_before` to find out.
+fn find_plain(part: Part) -> Finding? {
   (end, refuted, ground) = if stale.first(part) is some(read) {
     (read.end, Rows.of(read.calls), Ground.stale_read)
   } else {
@@ -126,10 +199,8 @@ fn find_plain(part: Part) -> Failure? {
   }
 
   key = separation.key_of(part.at(0))
-  Failure {
-    violation: Violation { key, end, is_shortest: true, evidence: refuted, ground },
-    order: [],
-  }
+  violation = Violation { key, end, is_shortest: true, evidence: refuted, ground }
+  :failed(Frozen.of(Failure { violation, order: [] }))
 }
 
 fn search_generally(part: Part, budget: Budget) -> Finding {
@@ -147,68 +218,59 @@ fn search_generally(part: Part, budget: Budget) -> Finding {
       }
 
       order = (failing.cleared else []).map(index => part.position(index))
-      :failed(Failure { violation, order })
+      :failed(Frozen.of(Failure { violation, order }))
     }
     :out_of_budget => :undecided(part.all_positions())
   }
 }
 
-fn map_open<R: Owned>(calls: Rows, open: [Open], handle: pure fn(Part) -> R) -> List<R> {
-  sizes: List<Size> = open.map(positions => positions.size)
-  separation.map_by_size(sizes, number => handle(Part.of(calls, open[number])))
+fn first_fault(findings: [Finding]) -> Time {
+  findings.map(finding => finding.fault()).min() else end_of_time
 }
 
-// After a plain fault, the open keys only matter up to the first fault, and may be far easier to
-// order that far. A quick search can't say whether a read that it blames is stale, so any counts.
-// A key that turns out to fail sooner is settled, so that it isn't searched again.
-fn check_early(
-  calls: Rows,
-  edit settled: List<Finding>,
-  edit open: List<Open>,
-  budget: Budget,
-) -> Verdict? {
-  claim if result is some(verdict) { is_justified(verdict, calls.all()) }
+fn Finding.fault(self) -> Time {
+  if self is :failed(failure) { failure.violation.end } else { end_of_time }
+}
 
-  if open.is_empty() { return none }
-  plain_faults = map_open(calls, open, part => find_plain(part)).filter_map(failure => failure)
-  known = plain_faults.map(failure => failure.violation)
-    + settled.filter_map(finding => finding.violation())
-  first = try known.min_by(violation => violation.end)
-  if plain_faults.is_empty() and not first.blames_a_read() { return none }
+fn Finding.is_exact(self) -> Bool {
+  self is :passed(_) or (self is :failed(failure) and failure.violation.is_shortest)
+}
 
-  found = map_open(calls, open, part => search_up_to(part, first.end - 1, budget))
-  verdict = combine(calls, settled + found + plain_faults.map(failure => Finding.failed(failure)))
-  for at, finding in reverse found {
-    if finding is :failed(_) {
-      open.swap_remove(at)
-      settled.push(finding)
+// A key only matters up to a known fault, and may be far easier to order that far. But the whole of
+// its calls can be far easier to decide than a prefix too, so each gets a brief try first.
+fn search_before(part: Part, fault: Time, budget: Budget) -> Finding {
+  if part.is_over_by(fault) or not searching.allows_quick(budget) {
+    return search_generally(part, budget)
+  }
+
+  before = part.up_to(fault - 1)
+  if quick_order(before) is some(order) { return :passed(order) }
+
+  brief = min(
+    brief_steps + searching.steps_per_call * before.size,
+    searching.steps_for(before.size, budget),
+  )
+  var best = Finding.undecided(part.all_positions())
+  for limit in [some(brief), budget] {
+    for calls in [before, part] {
+      finding = search_generally(calls, limit)
+      if finding.is_exact() { return finding }
+      if finding.fault() < best.fault() { best = finding }
     }
   }
 
-  verdict
+  best
 }
 
-fn Finding.violation(self) -> Violation? {
-  if self is :failed(failure) { failure.violation } else { none }
-}
+const brief_steps = 1_000_000
 
-fn Violation.blames_a_read(self) -> Bool {
-  @evidence.list().any(call => call.end() == @end and call.request is :read)
-}
-
-// Passes a key's prefix whenever `check` would, if the history ended there.
-fn search_up_to(part: Part, time: Time, budget: Budget) -> Finding {
-  rows = part.up_to(time).rows()
-  if rows.count() == 0 { return :passed([]) }
+// The order that `check` would find at once, if the history ended where this prefix does.
+fn quick_order(part: Part) -> List<Position>? {
+  rows = part.rows()
   if rows.has_narrow_times() and quick.search(Part.whole(rows)) is :order(order) {
-    return :passed(part.to_positions(order))
-  }
-
-  var steps = searching.steps_for(rows.count(), budget)
-  match searching.search(rows.list(), edit steps) {
-    :found(order) => :passed(order.map(index => part.position(index)))
-    :impossible(_) => search_generally(part, budget)
-    :out_of_budget => :undecided(part.all_positions())
+    part.to_positions(order)
+  } else {
+    none
   }
 }
 

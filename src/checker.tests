@@ -314,6 +314,7 @@ test "objects that are first called after the line that's blamed change no verdi
     later = moved(simulated_history(edit rng, shape), 2, violation.end - 1)
     all = (calls + later).sorted_by(call => call.start)
     expect without_fault(check(Rows.of(all), budget)) == without_fault(verdict)
+    expect check_in_loop(Rows.of(all), budget) == check(Rows.of(all), budget)
   }
 }
 

@@ -39,6 +39,16 @@ pub fn Part.up_to(self, time: Time) -> Part {
   Part { ..self, size: low, cutoff: min(time, @cutoff) }
 }
 
+// Whether all of the part's calls and returns come before a time.
+pub fn Part.is_over_by(self, time: Time) -> Bool {
+  for index in reverse 0..@size {
+    row = @at(index)
+    if (if row.is_pending() { row.start } else { row.end }) >= time { return false }
+  }
+
+  true
+}
+
 // The index may be out of range.
 pub inline fn Part.prefetch(self, index: Int) {
   if @positions.get(index) is some(position) { @calls.prefetch(position) }

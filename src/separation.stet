@@ -2,6 +2,7 @@
 // set's elements are as independent as separate objects. So each is searched by itself.
 import parallel
 import splitmix
+import ./history { Time }
 import ./part { Part }
 import ./rows { Position, Row, Rows }
 
@@ -22,28 +23,63 @@ data Chunk { first: Position, keys: List<Key>, ends: List<u16>, offsets: List<u1
 // Where some of a key's calls are.
 data Share { chunk: u32, from: u16, to: u16 }
 
-// Returns `handle`'s result for each key, in the order that the keys first appear.
-pub fn map_parts<R: Owned>(
-  calls: Rows,
-  handle: pure fn(Part) -> R,
-  chunk_size: Size = max_chunk,
-) -> List<R> {
-  if calls.count() == 0 { return [] }
-  if is_one_key(calls) { return [handle(Part.whole(calls))] }
+// A history's keys, numbered in the order that they're first called. There are no chunks if it has
+// just one.
+pub type Parts { calls: read Rows, chunks: List<Chunk> = [], shares: List<List<Share>> }
+
+pub fn Parts.of(calls: Rows, chunk_size: Size = max_chunk) -> Parts {
+  if calls.count() > 0 and is_one_key(calls) { return Parts { calls, shares: [[]] } }
 
   chunks = parallel.filled_by(calls.count().ceil_div(chunk_size), number => {
     Chunk.of(calls, number * chunk_size, min((number + 1) * chunk_size, calls.count()))
   })
 
   shares = shares_by_key(chunks)
+  Parts { calls, chunks, shares }
+}
+
+pub fn Parts.count(self) -> Size { @shares.size }
+
+// When a key is first called.
+pub fn Parts.start(self, number: Size) -> Time {
+  share = @shares[number].first() else return @calls.at(0).start
+  chunk = @chunks[share.chunk]
+  @calls.at(chunk.first + chunk.offsets[share.from]).start
+}
+
+// Each batch of keys has up to this many times as many calls as those before it, or as its own
+// first key. So there are few batches, and no small key shares one with far more work than went
+// before.
+const batch_growth = 8
+const first_batch_calls = 1 << 15
+
+// Returns the number after the last key of the batch that begins at `from`.
+pub fn Parts.batch_end(self, from: Size) -> Size {
+  before = @shares[..from].sum(own => size_of(own))
+  var left = max(batch_growth * max(before, size_of(@shares[from])), first_batch_calls)
+  for number in from..@count() {
+    left -= size_of(@shares[number])
+    if left < 0 { return number }
+  }
+
+  @count()
+}
+
+// Returns `handle`'s result for each key whose number is in `from..to`.
+pub fn Parts.map<R: Owned>(self, from: Size, to: Size, handle: pure fn(Part) -> R) -> List<R> {
+  if @chunks.is_empty() {
+    return List.filled_by(to - from, _ => handle(Part.whole(@calls)))
+  }
+
+  shares = @shares[from..to]
   map_by_size(shares.map(own => size_of(own)), number => {
-    handle(Part.of(calls, gather(shares[number], chunks)))
+    handle(Part.of(@calls, gather(shares[number], @chunks)))
   })
 }
 
 // Handles each of some parts, given how many calls they have. A parallel loop deals out its items
 // in runs, so the few large parts get one of their own.
-pub fn map_by_size<R: Owned>(sizes: [Size], handle: pure fn(Size) -> R) -> List<R> {
+fn map_by_size<R: Owned>(sizes: [Size], handle: pure fn(Size) -> R) -> List<R> {
   total = sizes.sum()
   is_large = sizes.map(size => 32 * size > total)
   large = List.filled_by(sizes.size, number => number).filter(number => is_large[number])

@@ -10,7 +10,11 @@ fn sample(seed: u64, kinds: [Kind]) -> List<Call> {
 
 test "chunks of any size give each key its calls" (seed: u64, kinds: [Kind; 3], size: u8) {
   calls = sample(seed, kinds[..1 + Int(size % 3)])
-  found = map_parts(Rows.of(calls), part => part.list(), 1 + Int(size))
+  rows = Rows.of(calls)
+  parts = Parts.of(rows, 1 + Int(size))
+  found = parts.map(0, parts.count(), part => part.list())
+  expect List.filled_by(parts.count(), number => parts.start(number))
+    == found.map(own => own[0].start)
   expect found == original.separate(calls).map((_, positions) => positions.map(at => calls[at]))
 }
 
@@ -19,7 +23,9 @@ test "keys that share a place among the recent ones are told apart" {
     Call { thread: 0, object: u32(at % 2), request: :add(at % 5000 / 2 * 1000), start: at }
   })
 
-  expect map_parts(Rows.of(calls), part => part.size)
+  rows = Rows.of(calls)
+  parts = Parts.of(rows)
+  expect parts.map(0, parts.count(), part => part.size)
     == original.separate(calls).map((_, positions) => positions.size)
 }
 

@@ -69,7 +69,7 @@ fn summarize<R: Owned>(
 }
 
 fn check_round(take history: History, number: Size, last: Size, budget: Budget) -> Checked {
-  verdict = checker.check(history.calls, budget)
+  verdict = checker.check_in_loop(history.calls, budget)
   is_kept = number == last or verdict is not :linearizable(_)
   Checked {
     calls: history.calls.count(),

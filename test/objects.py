@@ -10,7 +10,7 @@ import sys
 
 from ring_history import make
 
-SECONDS = 10
+SECONDS = 15
 
 
 def in_turn(name, *pairs):
@@ -37,6 +37,10 @@ FAULTS = [
     "x capacity 2\n" + in_turn("x", ("enqueue 1", "full")),
     "x capacity 1\n" + in_turn("x", ("enqueue 1", "ok"), ("enqueue 2", "ok")),
     in_turn("x", ("remove 1", "true")),
+    in_turn("x", *[("contains 1", "false")] * 100, ("remove 1", "true")),
+    "x capacity 1\n"
+    + "".join(in_turn("x", (f"enqueue {n}", "ok"), ("dequeue", n)) for n in range(3, 20_000))
+    + in_turn("x", ("enqueue 1", "ok"), ("enqueue 2", "ok")),
 ]
 
 
@@ -64,3 +68,7 @@ for fault in FAULTS:
 
     # The faulty object is called again at the very end.
     expect_line(fault, hard + fault.splitlines()[-2] + "\n")
+
+# An object that's called before a quick fault only has to be searched that far.
+capacity, rest = hard.split("\n", 1)
+expect_line(f"{capacity}\n" + in_turn("hard0", ("dequeue", "empty")) + FAULTS[0], rest)

@@ -116,11 +116,10 @@ for before in [stale_read("r"), crowd("r") + stale_read("r")]:
 lines = calls("s", ("remove 1", "true")) + crowd("r") + stale_read("r")
 expect_verdict(lines, "element 1 of s misbehaved at line 2", HUGE_BUDGET)
 
-# An earlier fault is too hard to find. Then a line that the general search blames still stands.
+# An earlier fault is too hard to find. An object that's only called after the read changes nothing.
 lines = too_hard + stale_read("x")
-expect_verdict(lines, f"x misbehaved at line {len(lines)} or earlier")
-lines += calls("s", ("remove 1", "true"))
-expect_verdict(lines, f"element 1 of s misbehaved at line {len(lines)} or earlier")
+for later in [[], calls("s", ("remove 1", "true"))]:
+    expect_verdict(lines + later, f"x misbehaved at line {len(lines)} or earlier")
 
 # A cas that's still running could have stored the 0, so the prefix only fails once that has.
 lines = crowd("r") + calls("r", ("write 2", "ok")) + ["c call r cas 2 0"] + calls("r", ("read", 0))
