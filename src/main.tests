@@ -565,6 +565,37 @@ test "a timeline labels a call that timed out, within its prefix or after it" wi
   })
 }
 
+test "old dequeues that timed out leave a row for the enqueue that a fault is about"
+    with scenarios {
+  with_tool(() => {
+    input = "ann call jobs dequeue\nann return timeout\n".repeat(10)
+      + "bo call jobs enqueue 5\nbo return timeout\n"
+      + "cy call jobs dequeue\ncy return 5\n".repeat(2)
+    stdout = """
+      No order explains lines 1 to 26. No shorter prefix fails.
+      They have 13 calls on jobs, of which 12 are drawn:
+
+        lines  thread  call          time →
+        1-     ann     dequeue       ├┄┄┄┄┄┄┄┄┄┄┄┄┄┄┄┄┄┄┄┄┄┄┄┄┄┄┄> timed out
+        3-     ann     dequeue         ├┄┄┄┄┄┄┄┄┄┄┄┄┄┄┄┄┄┄┄┄┄┄┄┄┄> timed out
+        5-     ann     dequeue           ├┄┄┄┄┄┄┄┄┄┄┄┄┄┄┄┄┄┄┄┄┄┄┄> timed out
+        7-     ann     dequeue             ├┄┄┄┄┄┄┄┄┄┄┄┄┄┄┄┄┄┄┄┄┄> timed out
+        9-     ann     dequeue               ├┄┄┄┄┄┄┄┄┄┄┄┄┄┄┄┄┄┄┄> timed out
+        11-    ann     dequeue                 ├┄┄┄┄┄┄┄┄┄┄┄┄┄┄┄┄┄> timed out
+        13-    ann     dequeue                   ├┄┄┄┄┄┄┄┄┄┄┄┄┄┄┄> timed out
+        15-    ann     dequeue                     ├┄┄┄┄┄┄┄┄┄┄┄┄┄> timed out
+        17-    ann     dequeue                       ├┄┄┄┄┄┄┄┄┄┄┄> timed out
+        21-    bo      enqueue 5                       ├┄┄┄┄┄┄┄┄┄> timed out
+        23-24  cy      dequeue -> 5                      ├─┤
+        25-26  cy      dequeue -> 5                          ╞═╡ impossible
+
+      not linearizable: jobs misbehaved at line 26
+
+      """
+    expect run_command("check", input: input) == CommandResult { exit_code: 1, stdout }
+  })
+}
+
 test "a fault beside a timeout is blamed at its line in the file" with scenarios {
   with_tool(() => {
     on_a_queue = """
