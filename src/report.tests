@@ -1,7 +1,7 @@
 import random
 import ./history { Kind }
 import ./plain
-import ./samples { Shape, simulated_history, small_history }
+import ./samples { Shape, simulated_history, small_history, with_timeouts }
 
 test "every fault's excerpt passes its checks, whatever the budget" (seed: u64, kinds: [Kind; 2]) {
   var rng = random.new(seed)
@@ -59,5 +59,33 @@ test "a call is only marked impossible if all was well until it returned" (seed:
       end = lines.cut('-').1?.to_int() else panic("a marked call has returned")
       expect plain.is_linearizable_at(calls, end - 1) and not plain.is_linearizable_at(calls, end)
     }
+  }
+}
+
+fn is_idle_dequeue(call: Call) -> Bool { call.request is :dequeue and call.reply is none }
+
+test "dequeues with no result only get spare rows, and the earliest get those" (seed: u64) {
+  var rng = random.new(seed)
+  for _ in 0..5 {
+    shape = Shape {
+      kinds: [:queue],
+      calls: 1 + rng.below(150),
+      threads: 1 + rng.below(3),
+      values: none,
+      crash_chance: 0.2 * F64(rng.below(2)),
+      lie_chance: 0.03,
+      capacity: if rng.chance(0.5) { none } else { 1000 },
+    }
+
+    calls = with_timeouts(edit rng, simulated_history(edit rng, shape), 0.5)
+    history = History { calls: Rows.of(calls) }
+    :not_linearizable(violation) = checker.check(history.calls, 100_000) else continue
+    (_, kept) = checked_excerpt(history, violation, 100_000)
+    drawn = latest(kept)
+    rows = if shape.capacity is none { 12 } else { 24 }
+    others = kept.filter(call => not is_idle_dequeue(call))
+    expect drawn.count(call => others.has(call)) == min(others.size, rows)
+    expect drawn.filter(call => is_idle_dequeue(call))
+      == kept.filter(call => is_idle_dequeue(call)).first_items(max(rows - others.size, 0))
   }
 }
