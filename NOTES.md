@@ -78,8 +78,9 @@ None.
   stale read, a plainly wrong `full` or a fault that a quick search found, a `--budget` above
   100,000,000 leaves out no more.
 - In a timeline, a call that timed out has no last line, and its bar runs on past the others. It's
-  labeled `timed out` even if its timeout comes after the failing prefix. Every earlier dequeue that
-  timed out counts among the calls that a queue's fault shows in, but only gets a row that's to spare.
+  labeled `timed out` even if its timeout comes after the failing prefix. Every earlier dequeue with
+  no result counts among the calls that a queue's fault shows in, but only gets a row once the others
+  all have one. Spare rows go to the earliest.
 - A timeline that shows a `full` keeps each value that may have been in the queue during that call.
   That includes one that only a call which never returned could have taken out, and all the calls of
   a value that's used more than once, if it may have been there before and after.

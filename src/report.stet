@@ -149,9 +149,12 @@ fn describe(history: History, violation: Violation, budget: Budget) -> Text {
 }
 
 // Picks the calls that finished last, starting with the one that ends the prefix. Calls that
-// are still running explain less, so they only get the rows that are left.
+// are still running explain less, so they only get the rows that are left. Dequeues come last of
+// those, since an excerpt has every one of them, whatever its fault is about.
 fn latest(calls: [Call]) -> List<Call> {
-  by_interest = calls.sorted_by(call => (call.is_pending(), -call.end()))
+  by_interest = calls.sorted_by(
+    call => (call.is_pending(), call.is_pending() and call.request is :dequeue, -call.end())
+  )
   limit = if calls[0].capacity is none { max_rows } else { max_bounded_rows }
   by_interest.first_items(limit).sorted_by(call => call.start)
 }
