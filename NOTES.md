@@ -20,7 +20,7 @@ None.
 8. In an ordering that I'm shown, no queue ever holds more than its capacity, or says `full` while
    it has room. Rules 4 and 6 hold for such queues too.
 9. A fault that has nothing to do with a timed-out call is still reported, at its line in my file.
-   Where timeouts make a search too hard, "undecided" is acceptable, unless rule 7 or 10 applies.
+   Where timeouts make a search too hard, "undecided" is acceptable, unless a rule promises a verdict.
 10. A plainly wrong `full`, as README.md defines it, is always reported, on the same terms as a stale
     read in rule 7. It gets a timeline, unless I give `-q`.
 11. An object that's first called after the line that's blamed never causes "or earlier", and all

@@ -110,7 +110,7 @@ twice:
 Dozens of calls that never return make even a small ring harder, and so do hundreds of threads. With
 a capacity of 8, 2 million calls took 2 s and 430 MB to pass, and 23 s and 660 MB to fail near the
 end. A capacity that the queue never comes near changes no verdict, and adds a tenth or so to the
-time, or a third if it's beyond 32 bits. A wrong `full` among 2 million such calls takes 3 s to find.
+time, or a third if it's beyond 32 bits. A wrong `full` among 2 million such calls takes 1 s to find.
 
 ## Calls that time out
 
