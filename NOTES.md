@@ -59,9 +59,9 @@ None.
 - Once a quick search or a scan has found a fault, the keys that are still in doubt are searched up
   to that line. If that leaves "or earlier", they're searched whole as well, which can double the
   time. The earliest line that anything blames is the one that's reported.
-- Objects that are first called after the line that's blamed may still get a quick search, if the
-  fault is far into a log, or takes the general search and comes after the first call of an object
-  that's still in use. That's only slow if thousands of their calls are open at once.
+- Rule 11 is weakest for a fault that only the general search finds, while that object or an earlier
+  one that needs it is still in use. The later objects then each get a quick search, which is only
+  slow if thousands of their calls are open at once.
 - The quick searches don't count against the budget. Their own limits grow with the calls and with
   how many are open at once, and 10,000 of those can keep them busy for about a minute. A `--budget`
   of 100,000,000 or more runs them as the default does, however long the history is. The checks of a

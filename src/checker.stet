@@ -77,15 +77,17 @@ fn search_keys(
   is_narrow = calls.has_narrow_times()
   var findings = List<Finding>(), open = List<Open>(), next = 0
   while next < parts.count() {
-    // A fault in the keys that are still to come can't shorten the search of one that's over.
-    start = parts.start(next)
-    over =
-      open.find_where(positions => not Part.of(calls, positions).is_over_by(start)) else open.size
-    settle(calls, open[..over], edit findings, search)
-    open.remove_range(0, over)
-    if first_fault(findings) < start { break }
+    (start, end) = (parts.start(next), parts.batch_end(next))
 
-    end = parts.batch_end(next)
+    // Even a quick search of a crowd is slow, so it waits for the keys that were over before it.
+    if parts.has_crowd(next, end) {
+      over =
+        open.find_where(positions => not Part.of(calls, positions).is_over_by(start)) else open.size
+      settle(calls, open[..over], edit findings, search)
+      open.remove_range(0, over)
+    }
+
+    if first_fault(findings) < start { break }
     looks = parts.map(next, end, part => first_look(part, is_narrow, budget))
     for (finding, plain) in take looks {
       if take plain is some(failed) { findings.push(failed) }

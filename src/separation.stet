@@ -18,10 +18,20 @@ const max_chunk = (1 << 16) - 1
 
 // A run of calls, as offsets from its first that are sorted by key. The nth key's offsets end at
 // `ends[n]`.
-data Chunk { first: Position, keys: List<Key>, ends: List<u16>, offsets: List<u16> }
+data Chunk {
+  first: Position,
+  keys: List<Key>,
+  ends: List<u16>,
+  weights: List<u32>,
+  offsets: List<u16>,
+}
 
 // Where some of a key's calls are.
-data Share { chunk: u32, from: u16, to: u16 }
+data Share { chunk: u32, from: u16, to: u16, weight: u32 }
+
+// A call's *weight* is the number of lines that it's open for, up to this. The time that a quick
+// search can take grows with those.
+const max_weight = 1000
 
 // A history's keys, numbered in the order that they're first called. There are no chunks if it has
 // just one.
@@ -47,23 +57,29 @@ pub fn Parts.start(self, number: Size) -> Time {
   @calls.at(chunk.first + chunk.offsets[share.from]).start
 }
 
-// Each batch of keys has up to this many times as many calls as those before it, or as its own
-// first key. So there are few batches, and no small key shares one with far more work than went
-// before.
+// A batch of keys weighs up to this many times as much as those before it, or as its own first key.
+// So there are few batches, and none has far more work after a fault than there was before it.
 const batch_growth = 8
-const first_batch_calls = 1 << 15
+const first_batch_weight = 1 << 19
 
 // Returns the number after the last key of the batch that begins at `from`.
 pub fn Parts.batch_end(self, from: Size) -> Size {
-  before = @shares[..from].sum(own => size_of(own))
-  var left = max(batch_growth * max(before, size_of(@shares[from])), first_batch_calls)
+  before = @shares[..from].sum(own => weight_of(own))
+  var left = max(batch_growth * max(before, weight_of(@shares[from])), first_batch_weight)
   for number in from..@count() {
-    left -= size_of(@shares[number])
+    left -= weight_of(@shares[number])
     if left < 0 { return number }
   }
 
   @count()
 }
+
+// Whether one of these keys has about a hundred calls open at once, or more.
+pub fn Parts.has_crowd(self, from: Size, to: Size) -> Bool {
+  @shares[from..to].any(own => weight_of(own) > 200 * size_of(own))
+}
+
+fn weight_of(shares: [Share]) -> Size { shares.sum(share => Int(share.weight)) }
 
 // Returns `handle`'s result for each key whose number is in `from..to`.
 pub fn Parts.map<R: Owned>(self, from: Size, to: Size, handle: pure fn(Part) -> R) -> List<R> {
@@ -132,7 +148,13 @@ fn shares_by_key(chunks: [Chunk]) -> List<List<Share>> {
     for local, key in chunk.keys {
       number = numbers.position_or_insert(key, ())
       if number == shares.size { shares.push([]) }
-      shares[number].push(Share { chunk: u32(at), from, to: chunk.ends[local] })
+      shares[number].push(Share {
+        chunk: u32(at),
+        from,
+        to: chunk.ends[local],
+        weight: chunk.weights[local],
+      })
+
       from = chunk.ends[local]
     }
   }
@@ -149,7 +171,7 @@ const set_masks: List<Int> = rows.Op.all.map(op => -Int(op.verb.kind is :set))
 
 fn Chunk.of(calls: Rows, first: Size, end: Size) -> Chunk {
   var keys = Map<Key, ()>(), recents = List.filled(1 << recent_bits, Recent {})
-  var numbers = List.filled(end - first, u16(0)), ends = List<u16>()
+  var numbers = List.filled(end - first, u16(0)), ends = List<u16>(), weights = List<u32>()
   for offset, edit number in numbers {
     row = calls.at(first + offset)
     element = row.first & set_masks[Int(row.op)]
@@ -159,10 +181,12 @@ fn Chunk.of(calls: Rows, first: Size, end: Size) -> Chunk {
       found = u16(keys.position_or_insert(key_of(row), ()))
       recent = Recent { element, object: row.object, number: found }
       ends.grow_to(keys.size, 0)
+      weights.grow_to(keys.size, 0)
     }
 
     number = recent.number
     ends[number] += 1
+    weights[number] += u32(min(row.end, row.start + max_weight) - row.start)
   }
 
   starts_from_counts(edit ends, 0)
@@ -172,7 +196,7 @@ fn Chunk.of(calls: Rows, first: Size, end: Size) -> Chunk {
     ends[number] += 1
   }
 
-  Chunk { first: Position(first), keys: keys.keys(), ends, offsets }
+  Chunk { first: Position(first), keys: keys.keys(), ends, weights, offsets }
 }
 
 // Replaces each count with the sum of those before it.

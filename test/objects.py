@@ -58,13 +58,14 @@ def blamed(log):
     return "element 1 of x" if log.endswith("true\n") else "x"
 
 
-hard, easy, crowded = rings("hard", 1000, 64, 32), rings("easy", 200, 4, 4), crowds(100)
+hard, easy, crowded = rings("hard", 1000, 64, 32), rings("easy", 300, 4, 4), crowds(300)
 for fault in FAULTS:
     for options in [[], ["--budget", "99999999"], ["--budget", str(10**15)]]:
         expect_line(fault, hard, options)
     expect_line(fault, hard, cores=1)
     expect_line(easy + fault, hard)
     expect_line(fault, crowded)
+    expect_line(easy + fault, crowded)
 
     # The faulty object is called again at the very end.
     expect_line(fault, hard + fault.splitlines()[-2] + "\n")
