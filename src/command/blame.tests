@@ -46,6 +46,32 @@ test "a stale read is drawn without the crowd before it" with scenarios {
   })
 }
 
+test "a stale read that a cas could have explained is blamed where that cas fails" with scenarios {
+  with_tool(() => {
+    input = """
+      ann call flag write 2
+      ann return ok
+      cy call flag cas 2 0
+      bo call flag read
+      bo return 0
+      cy return false
+
+      """
+    stdout = """
+      No order explains lines 1 to 6. No shorter prefix fails.
+      They have 3 calls on flag, and the fault shows in 2:
+
+        lines  thread  call              time →
+        1-2    ann     write 2 -> ok     ├─┤
+        3-6    cy      cas 2 0 -> false      ╞═╡ impossible
+
+      not linearizable: flag misbehaved at line 6
+
+      """
+    expect run_command("check", input: input) == CommandResult { exit_code: 1, stdout }
+  })
+}
+
 test "a full that never had a full moment is blamed, among other queues" with scenarios {
   with_tool(() => {
     input = """
@@ -182,6 +208,31 @@ test "a prefix that may not be the shortest says so" with scenarios {
     ).stdout
     expect stdout.contains("The budget ran out on whether a shorter prefix fails.")
     expect stdout.ends_with("not linearizable: r misbehaved at line 8 or earlier\n")
+  })
+}
+
+test "an undecided object gives no verdict by itself, and casts doubt on a later fault"
+    with scenarios {
+  with_tool(() => {
+    write = "ann call flag write 1\nann return ok\n"
+    expect run_command("check --budget 0", input: "{write}bo call seen add 5\nbo return true\n")
+      == CommandResult {
+        exit_code: 3,
+        stdout: "undecided: the search ran out of budget on flag and 1 more\n",
+      }
+
+    stdout = """
+      No order explains lines 1 to 4. The budget ran out on whether a shorter prefix fails.
+      They have 1 call on count:
+
+        lines  thread  call       time →
+        3-4    bo      read -> 7  ├─┤
+
+      not linearizable: count misbehaved at line 4 or earlier
+
+      """
+    expect run_command("check --budget 0", input: "{write}bo call count read\nbo return 7\n")
+      == CommandResult { exit_code: 1, stdout }
   })
 }
 

@@ -42,6 +42,15 @@ test "a file that's emptied while it's read gets no verdict" with scenarios {
   })
 }
 
+test "a register's operation on a queue is a bad line" with scenarios {
+  with_tool(() => {
+    expect run_command("check", input: "{one_call}bo call jobs read\n") == CommandResult {
+      exit_code: 2,
+      stderr: "behave: line 3: an earlier line uses this object as another kind of structure\n",
+    }
+  })
+}
+
 test "a capacity that's missing or late is a bad line" with scenarios {
   with_tool(() => {
     advice = "so add a line OBJECT capacity N before its first call"

@@ -128,3 +128,31 @@ test "a call may take effect after its timeout, and after its thread's next call
       and lines.contains("dequeue (never returned)\n")
   })
 }
+
+test "a file may have a byte-order mark, CR LF, tabs and the widest numbers" with scenarios {
+  with_tool(() => {
+    log = """
+      \u{feff}# from another machine
+      ann\tcall flag cas 0 -9223372036854775808
+      ann return true
+
+      bo call jobs enqueue 9223372036854775807
+      bo return ok
+      ann call flag read
+      ann return -9223372036854775808
+      bo call jobs dequeue
+      bo return 9223372036854775807
+
+      """
+    stdout = """
+      line 2: ann flag cas 0 -9223372036854775808 -> true
+      line 5: bo jobs enqueue 9223372036854775807 -> ok
+      line 7: ann flag read -> -9223372036854775808
+      line 9: bo jobs dequeue -> 9223372036854775807
+      linearizable: 4 calls
+
+      """
+    write_file("night.log", log.replace("\n", "\r\n"))
+    expect run_command("check night.log") == CommandResult { stdout }
+  })
+}

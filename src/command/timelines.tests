@@ -37,6 +37,57 @@ test "a failing prefix is drawn as a timeline" with scenarios {
   })
 }
 
+test "a set's timeline has only the calls on the element that failed" with scenarios {
+  with_tool(() => {
+    input = """
+      ann call seen add 7
+      bo call seen add 8
+      cy call seen add 7
+      bo return true
+      ann return true
+      cy return true
+
+      """
+    stdout = """
+      No order explains lines 1 to 6. No shorter prefix fails.
+      They have 2 calls on element 7 of seen:
+
+        lines  thread  call           time →
+        1-5    ann     add 7 -> true  ├───┤
+        3-6    cy      add 7 -> true    ╞═══╡ impossible
+
+      not linearizable: element 7 of seen misbehaved at line 6
+
+      """
+    expect run_command("check", input: input) == CommandResult { exit_code: 1, stdout }
+  })
+}
+
+test "a fault after 1,000 good calls is drawn without them" with scenarios {
+  with_tool(() => {
+    rounds = List.filled_by(500, at => {
+      "a call q enqueue {at + 1}\na return ok\na call q dequeue\na return {at + 1}\n"
+    })
+
+    input = rounds.join("")
+      + "a call q enqueue 501\na return ok\na call q enqueue 502\na return ok\n"
+      + "b call q dequeue\nb return 502\n"
+    stdout = """
+      No order explains lines 1 to 2006. No shorter prefix fails.
+      They have 1,003 calls on q, and the fault shows in 3:
+
+        lines      thread  call               time →
+        2001-2002  a       enqueue 501 -> ok  ├─┤
+        2003-2004  a       enqueue 502 -> ok      ├─┤
+        2005-2006  b       dequeue -> 502             ╞═╡ impossible
+
+      not linearizable: q misbehaved at line 2006
+
+      """
+    expect run_command("check", input: input) == CommandResult { exit_code: 1, stdout }
+  })
+}
+
 test "a long excerpt says that it's cut, and keeps the call that went wrong" with scenarios {
   toggles = "a call s add 1\na return true\na call s remove 1\na return true\n".repeat(10)
   with_tool(() => {
