@@ -23,16 +23,28 @@ fn is_true(violation: Violation, calls: [Call]) -> Bool {
     and (not violation.is_shortest or plain.is_linearizable_at(calls, violation.end - 1))
 }
 
+// Whether trying every order bears out all that the verdict says.
+fn is_right(verdict: Verdict, calls: [Call]) -> Bool {
+  match verdict {
+    :linearizable(_) => plain.is_linearizable(calls)
+    :not_linearizable(violation) => is_true(violation, calls)
+    :undecided(_) => true
+  }
+}
+
+// Whether it says neither "undecided" nor "or earlier".
+fn is_exact(verdict: Verdict) -> Bool {
+  verdict is :linearizable(_) or (verdict is :not_linearizable(violation) and violation.is_shortest)
+}
+
+fn is_decided_rightly(calls: [Call], budget: Budget = none) -> Bool {
+  verdict = check(Rows.of(calls), budget)
+  is_exact(verdict) and is_right(verdict, calls)
+}
+
 test "it agrees with trying every order, on several objects" (seed: u64, kinds: [Kind; 2]) {
   var rng = random.new(seed)
-  for _ in 0..30 {
-    calls = small_history(edit rng, kinds)
-    expect match check(Rows.of(calls)) {
-      :linearizable(_) => plain.is_linearizable(calls)
-      :not_linearizable(violation) => violation.is_shortest and is_true(violation, calls)
-      :undecided(_) => false
-    }
-  }
+  for _ in 0..30 { expect is_decided_rightly(small_history(edit rng, kinds)) }
 }
 
 test "it agrees with trying every order, on a queue with a capacity" (seed: u64) {
@@ -40,12 +52,8 @@ test "it agrees with trying every order, on a queue with a capacity" (seed: u64)
   for _ in 0..50 {
     calls = small_ring_history(edit rng)
     budget: Budget = if rng.chance(0.7) { none } else { rng.below(100) }
-    expect match check(Rows.of(calls), budget) {
-      :linearizable(_) => plain.is_linearizable(calls)
-      :not_linearizable(violation) =>
-        (violation.is_shortest or budget is not none) and is_true(violation, calls)
-      :undecided(_) => budget is not none
-    }
+    verdict = check(Rows.of(calls), budget)
+    expect is_right(verdict, calls) and (is_exact(verdict) or budget is not none)
   }
 }
 
@@ -62,12 +70,7 @@ test "it does so beside other objects too" (seed: u64, other: Kind) {
       capacity: 1 + rng.below(2),
     }
 
-    calls = simulated_history(edit rng, shape)
-    expect match check(Rows.of(calls)) {
-      :linearizable(_) => plain.is_linearizable(calls)
-      :not_linearizable(violation) => violation.is_shortest and is_true(violation, calls)
-      :undecided(_) => false
-    }
+    expect is_decided_rightly(simulated_history(edit rng, shape))
   }
 }
 
@@ -84,11 +87,7 @@ test "it agrees with trying every order, when calls time out" (seed: u64, kind: 
 
     // The smaller budget leaves only the general search.
     budget: Budget = if rng.chance(0.3) { none } else { 1_000_000 }
-    expect match check(Rows.of(calls), budget) {
-      :linearizable(_) => plain.is_linearizable(calls)
-      :not_linearizable(violation) => violation.is_shortest and is_true(violation, calls)
-      :undecided(_) => false
-    }
+    expect is_decided_rightly(calls, budget)
   }
 }
 

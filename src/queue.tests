@@ -1,21 +1,8 @@
 import random
+import ./general { finds_order, passes }
 import ./history { Kind }
-import ./ordering
 import ./plain
-import ./rows { Rows }
 import ./samples { Shape, calls_of, simulated_history, small_history }
-
-fn finds_order(calls: [Call], budget: Int = 1_000_000) -> Bool {
-  var left = budget
-  match search(calls, edit left) {
-    :found(order) =>
-      ordering.is_valid(Rows.of(calls), order.map(at => u32(at))) or panic("the order is invalid")
-    :impossible(_) => false
-    :out_of_budget => panic("out of budget")
-  }
-}
-
-fn passes(events: Str) -> Bool { finds_order(calls_of(events)) }
 
 fn enqueued(value: Int) -> Text { "e call q enqueue {value}; e return ok" }
 

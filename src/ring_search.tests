@@ -1,4 +1,5 @@
 import random { Rng }
+import ./general { finds_order }
 import ./history { Request }
 import ./ordering
 import ./plain
@@ -6,16 +7,6 @@ import ./prefix
 import ./rows { Rows }
 import ./searching
 import ./samples { Shape, calls_of, simulated_history, small_ring_history }
-
-fn finds_order(calls: [Call], budget: Int = 1_000_000) -> Bool {
-  var left = budget
-  match search(calls, calls[0].capacity else panic("it's a ring"), edit left) {
-    :found(order) =>
-      ordering.is_valid(Rows.of(calls), order.map(at => u32(at))) or panic("the order is invalid")
-    :impossible(_) => false
-    :out_of_budget => panic("out of budget")
-  }
-}
 
 test "it agrees with trying every order" (seed: u64) {
   var rng = random.new(seed)
