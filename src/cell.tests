@@ -32,7 +32,10 @@ test "two threads can't both add an element" {
   expect passes("a call s add 7; b call s add 7; c call s remove 7; a return true; b return true")
 }
 
-test "it agrees with trying every order" (seed: u64, is_set: Bool) {
+test "the search of a register or set element agrees with trying every order" (
+  seed: u64,
+  is_set: Bool,
+) {
   var rng = random.new(seed)
   for _ in 0..50 {
     calls = if is_set {
@@ -45,7 +48,10 @@ test "it agrees with trying every order" (seed: u64, is_set: Bool) {
   }
 }
 
-test "it finds an order for a long run of a correct register" (seed: u64, has_repeats: Bool) {
+test "the search finds an order for a long run of a correct register" (
+  seed: u64,
+  has_repeats: Bool,
+) {
   var rng = random.new(seed)
   values: Size? = if has_repeats { 5 } else { none }
   shape = Shape { kinds: [Kind.register], calls: 300, threads: 8, values, crash_chance: 0.01 }

@@ -1,7 +1,7 @@
 import random { Rng }
 import ./history { Call, Kind, Reply }
-import ./original
 import ./plain
+import ./reference
 import ./rows { Row }
 import ./samples {
   Shape, history_of, simulated_history, small_history, small_ring_history, with_timeouts,
@@ -42,12 +42,12 @@ fn is_decided_rightly(calls: [Call], budget: Budget = none) -> Bool {
   is_exact(verdict) and is_right(verdict, calls)
 }
 
-test "it agrees with trying every order, on several objects" (seed: u64, kinds: [Kind; 2]) {
+test "the verdict on several objects agrees with trying every order" (seed: u64, kinds: [Kind; 2]) {
   var rng = random.new(seed)
   for _ in 0..30 { expect is_decided_rightly(small_history(edit rng, kinds)) }
 }
 
-test "it agrees with trying every order, on a queue with a capacity" (seed: u64) {
+test "the verdict on a ring agrees with trying every order" (seed: u64) {
   var rng = random.new(seed)
   for _ in 0..50 {
     calls = small_ring_history(edit rng)
@@ -57,7 +57,10 @@ test "it agrees with trying every order, on a queue with a capacity" (seed: u64)
   }
 }
 
-test "it does so beside other objects too" (seed: u64, other: Kind) {
+test "the verdict on a ring and another object agrees with trying every order" (
+  seed: u64,
+  other: Kind,
+) {
   var rng = random.new(seed)
   for _ in 0..30 {
     shape = Shape {
@@ -74,7 +77,7 @@ test "it does so beside other objects too" (seed: u64, other: Kind) {
   }
 }
 
-test "it agrees with trying every order, when calls time out" (seed: u64, kind: Kind) {
+test "the verdict on calls that time out agrees with trying every order" (seed: u64, kind: Kind) {
   var rng = random.new(seed)
   for _ in 0..30 {
     run = if rng.chance(0.4) {
@@ -116,7 +119,7 @@ test "calls that timed out are judged as if they had never returned" (seed: u64,
     run = simulated_history(edit rng, Shape { ..medium_shape(edit rng, kind), lie_chance: 0.1 })
     calls = with_timeouts(edit rng, run, 0.3)
     renamed = calls.map(call => Call { ..call, thread: u32(call.start) })
-    expect original.check(calls) == original.check(renamed)
+    expect reference.check(calls) == reference.check(renamed)
   }
 }
 
@@ -169,7 +172,7 @@ fn without_fault(take verdict: Verdict) -> Verdict {
   verdict
 }
 
-test "it gives the verdict and the order that it did before tuning" (seed: u64, kinds: [Kind; 3]) {
+test "the verdict and the order are those of the reference checker" (seed: u64, kinds: [Kind; 3]) {
   var rng = random.new(seed)
   for _ in 0..5 {
     shape = Shape {
@@ -182,7 +185,7 @@ test "it gives the verdict and the order that it did before tuning" (seed: u64, 
     }
 
     calls = simulated_history(edit rng, shape)
-    expect without_fault(check(Rows.of(calls))) == original.check(calls)
+    expect without_fault(check(Rows.of(calls))) == reference.check(calls)
   }
 }
 
@@ -267,7 +270,7 @@ test "times and values that don't fit in 32 bits change nothing" (seed: u64, kin
     }.call()
   })
 
-  expect without_fault(check(Rows.of(calls))) == original.check(calls)
+  expect without_fault(check(Rows.of(calls))) == reference.check(calls)
 }
 
 // The quick searches skip a history with a call as late as this last one, so every key is left
@@ -277,7 +280,7 @@ test "the first fault is found among stale reads and other keys" (seed: u64, oth
   for _ in 0..30 {
     calls = small_history(edit rng, [:register, :register, other])
       + [Call { thread: 99, object: 0, request: :read, start: 1 << 40 }]
-    expect without_fault(check(Rows.of(calls))) == original.check(calls)
+    expect without_fault(check(Rows.of(calls))) == reference.check(calls)
   }
 }
 

@@ -53,7 +53,7 @@ test "of all the samples of an innocent prefix, none that's fair fails" (seed: u
   expect_fair_samples_to_pass(small_history(edit rng, [kind]).first_items(7))
 }
 
-test "nor does one of a queue with a capacity" (seed: u64) {
+test "no fair sample of an innocent prefix fails, on a queue with a capacity" (seed: u64) {
   var rng = random.new(seed)
   expect_fair_samples_to_pass(small_ring_history(edit rng).first_items(7))
 }

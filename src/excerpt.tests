@@ -1,9 +1,9 @@
 import random
 import ./checker
 import ./history { Kind }
-import ./original
 import ./plain
 import ./prefix
+import ./reference
 import ./rows { Rows }
 import ./samples { Shape, calls_of, simulated_history, small_history, small_ring_history }
 
@@ -74,7 +74,7 @@ test "an excerpt still fails, and has the call that went wrong" (seed: u64, kind
     calls = small_history(edit rng, [kind])
     :not_linearizable(violation) = checker.check(Rows.of(calls)) else continue
     failing =
-      prefix.up_to(calls.filter(call => original.key_of(call) == violation.key), violation.end)
+      prefix.up_to(calls.filter(call => reference.key_of(call) == violation.key), violation.end)
     kept = of(failing, violation.end, none)
     expect not plain.is_linearizable(kept)
     expect kept.all(call => failing.has(call)) and kept.any(call => call.end() == violation.end)

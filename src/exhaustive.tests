@@ -4,7 +4,7 @@ import ./plain
 import ./samples { small_history, small_ring_history }
 
 // Its answers are proved to be the definition's, so this also tests the definition.
-test "it refutes just what the tests' plain search does" (seed: u64, kinds: [Kind; 2]) {
+test "the proved search refutes just what the plain one does" (seed: u64, kinds: [Kind; 2]) {
   var rng = random.new(seed)
   for _ in 0..10 {
     calls = copy small_history(edit rng, kinds[..1 + rng.below(2)]).first_items(max_calls)
@@ -12,7 +12,7 @@ test "it refutes just what the tests' plain search does" (seed: u64, kinds: [Kin
   }
 }
 
-test "it does so for a queue with a capacity too" (seed: u64) {
+test "the proved search refutes just what the plain one does, on a ring" (seed: u64) {
   var rng = random.new(seed)
   for _ in 0..10 {
     calls = copy small_ring_history(edit rng).first_items(max_calls)

@@ -39,7 +39,13 @@ test "any call is listed in the plain words" (
   expect is_listed_plainly(history_with(op, line, first, second, "n".repeat(name)), [0, 0, 0])
 }
 
-test "so is one that timed out" (verb: rows.Verb, line: u32, first: Int, second: i32, name: u8) {
+test "a call that timed out is listed in the plain words" (
+  verb: rows.Verb,
+  line: u32,
+  first: Int,
+  second: i32,
+  name: u8,
+) {
   op = Op.of(verb, :pending) else panic("any call can be pending")
   var history = history_with(op, line, first, second, "n".repeat(name))
   history.timed_out.add(line)

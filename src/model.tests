@@ -39,7 +39,7 @@ fn replays_plainly(calls: [Call]) -> Bool {
   })
 }
 
-test "it accepts just what the plain objects do" (seed: u64, objects: [Kind; 3]) {
+test "the model accepts just what the plain objects do" (seed: u64, objects: [Kind; 3]) {
   var rng = random.new(seed)
   for _ in 0..10 {
     shape = Shape {
@@ -56,7 +56,7 @@ test "it accepts just what the plain objects do" (seed: u64, objects: [Kind; 3])
   }
 }
 
-test "it accepts just what a plain queue with a capacity does" (seed: u64, other: Kind) {
+test "the model accepts just what a plain queue with a capacity does" (seed: u64, other: Kind) {
   var rng = random.new(seed)
   for _ in 0..10 {
     shape = Shape {

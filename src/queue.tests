@@ -57,7 +57,7 @@ test "a value that comes out more often than it went in needs no search" {
   expect not finds_order(calls_of("{enqueued(1)}; {dequeued("1")}; {dequeued("1")}"), budget: 0)
 }
 
-test "it agrees with trying every order" (seed: u64) {
+test "the search of a queue agrees with trying every order" (seed: u64) {
   var rng = random.new(seed)
   for _ in 0..50 {
     calls = small_history(edit rng, [:queue])
@@ -65,7 +65,7 @@ test "it agrees with trying every order" (seed: u64) {
   }
 }
 
-test "it finds an order for a long run of a correct queue" (seed: u64, has_repeats: Bool) {
+test "the search finds an order for a long run of a correct queue" (seed: u64, has_repeats: Bool) {
   var rng = random.new(seed)
   values: Size? = if has_repeats { 5 } else { none }
   shape = Shape { kinds: [Kind.queue], calls: 300, threads: 8, values, crash_chance: 0.01 }

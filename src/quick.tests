@@ -1,8 +1,8 @@
 import random { Rng }
 import ./history { Call, Kind }
 import ./ordering
-import ./original
 import ./prefix
+import ./reference
 import ./rows { Rows }
 import ./samples { Shape, simulated_history }
 
@@ -21,19 +21,22 @@ fn sample(edit rng: Rng, kind: Kind, calls: Size) -> List<Call> {
 
 fn is_shortest_fault(fault: Fault, calls: [Call]) -> Bool {
   failing = prefix.up_to(calls, fault.end)
-  original.order_of(failing) is none
-    and original.order_of(prefix.up_to(calls, fault.end - 1)) is not none
+  reference.order_of(failing) is none
+    and reference.order_of(prefix.up_to(calls, fault.end - 1)) is not none
     and fault.calls == failing.size
     and fault.tail.all(sampled => failing[sampled.index] == sampled.call)
 }
 
-test "whatever it finds is so, however short the legs are" (seed: u64, is_queue: Bool) {
+test "a quick search's orders and faults are right, however short the legs are" (
+  seed: u64,
+  is_queue: Bool,
+) {
   var rng = random.new(seed)
   for _ in 0..3 {
     calls = sample(edit rng, if is_queue { :queue } else { :register }, 1 + rng.below(250))
     course = Course { stretch: 1 + rng.below(30), margin: 1 + rng.below(20), lanes: 3 }
     expect match search(Part.whole(Rows.of(calls)), course) {
-      :order(order) => original.is_valid(calls, order)
+      :order(order) => reference.is_valid(calls, order)
       :fault(fault, order) =>
         is_shortest_fault(fault, calls) and ordering.is_valid(Rows.of(calls), order, fault.end - 1)
       :nothing => true
@@ -63,7 +66,7 @@ test "a fault's order explains the prefix before it, even with many calls runnin
   }
 }
 
-test "it finds most faults" {
+test "a quick search finds most faults" {
   kind = each(Kind.queue, Kind.register)
   var rng = random.new(1), faults = 0, missed = 0
   for _ in 0..40 {

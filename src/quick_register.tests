@@ -1,5 +1,5 @@
 import random { Rng }
-import ./original
+import ./reference
 import ./rows { Rows }
 import ./samples { Shape, calls_of, simulated_history }
 
@@ -21,15 +21,17 @@ fn sample(edit rng: Rng, calls: Size, lie_chance: F64) -> List<Call> {
   simulated_history(edit rng, shape)
 }
 
-test "in one stretch, it finds the general search's order exactly when that has one" (seed: u64) {
+test "in one stretch, a register gets the general search's order exactly when that has one" (
+  seed: u64,
+) {
   var rng = random.new(seed)
   for _ in 0..20 {
     calls = sample(edit rng, 1 + rng.below(50), 0.03)
-    expect order_on(Course {}, calls) == original.order_of(calls)
+    expect order_on(Course {}, calls) == reference.order_of(calls)
   }
 }
 
-test "a relay finds the general search's order" (seed: u64) {
+test "a relay finds the general search's order for a register" (seed: u64) {
   var rng = random.new(seed)
   calls = sample(edit rng, 400, 0.0)
   course = Course { stretch: 10 + rng.below(60), margin: 80, lanes: 1 + rng.below(4) }
@@ -38,15 +40,17 @@ test "a relay finds the general search's order" (seed: u64) {
   // If a value is stored again just beyond the margin, a call may be given the wrong source.
   stored = calls.filter_map(call => stored_by(Row.of(call)))
   if order is none and Set.of(stored).size < stored.size { return }
-  expect order == original.order_of(calls)
+  expect order == reference.order_of(calls)
 }
 
-test "with too short a margin it may get stuck, but any order that it finds is valid" (seed: u64) {
+test "any order that a relay finds for a register is valid, even with too short a margin" (
+  seed: u64,
+) {
   var rng = random.new(seed)
   for _ in 0..5 {
     calls = sample(edit rng, 1 + rng.below(80), 0.01)
     course = Course { stretch: 1 + rng.below(20), margin: 1 + rng.below(9), lanes: 3 }
-    expect order_on(course, calls).map(order => original.is_valid(calls, order)) != false
+    expect order_on(course, calls).map(order => reference.is_valid(calls, order)) != false
   }
 }
 

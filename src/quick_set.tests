@@ -1,9 +1,9 @@
 import random
-import ./original
+import ./reference
 import ./rows { Rows }
 import ./samples { Shape, calls_of, simulated_history }
 
-test "it finds the general search's order, exactly when that has one" (seed: u64) {
+test "a set element gets the general search's order exactly when that has one" (seed: u64) {
   var rng = random.new(seed)
   for _ in 0..20 {
     shape = Shape {
@@ -16,11 +16,11 @@ test "it finds the general search's order, exactly when that has one" (seed: u64
     }
 
     calls = simulated_history(edit rng, shape)
-    expect search(Part.whole(Rows.of(calls)), 10_000) == original.order_of(calls)
+    expect search(Part.whole(Rows.of(calls)), 10_000) == reference.order_of(calls)
   }
 }
 
-test "it stops when its steps run out" {
+test "the quick search of a set element stops when its steps run out" {
   calls = Rows.of(calls_of("a call s add 1; b call s remove 1; a return true; b return true"))
   expect search(Part.whole(calls), 3) == [0, 1] and search(Part.whole(calls), 1) is none
 }

@@ -24,7 +24,7 @@ pub inline fn Ranks.before(self, number: Size) -> Size {
   word.earlier + (word.bits & ((u64(1) << (number % 64)) - 1)).count_ones()
 }
 
-test "it counts the members below each number" (numbers: List<u8>) {
+test "a number's rank is the count of the members below it" (numbers: List<u8>) {
   var ranks = Ranks.new(255)
   for number in numbers { ranks.add(number) }
   ranks.total_up()

@@ -116,7 +116,7 @@ test "pieces of any size give what lines do, mistakes included" (seed: u64, kind
   }
 }
 
-test "so do pieces with capacities, wherever those are and whatever they're for" (
+test "pieces give what lines do, wherever capacities are and whatever they're for" (
   seed: u64,
   other: Kind,
 ) {
@@ -150,7 +150,7 @@ fn lines_with_timeouts(edit rng: Rng, shape: Shape) -> List<Text> {
   })
 }
 
-test "so do pieces with timeouts, even where there's no call to time out" (
+test "pieces give what lines do with timeouts, even where there's no call to time out" (
   seed: u64,
   kinds: [Kind; 2],
 ) {
@@ -178,7 +178,7 @@ test "a correct log that's cut at any byte is never blamed" (seed: u64, kinds: [
   })
 }
 
-test "nor is that of a queue with a capacity" (seed: u64) {
+test "a correct ring's log that's cut at any byte is never blamed" (seed: u64) {
   var rng = random.new(seed)
   expect_no_cut_blamed(edit rng, Shape {
     kinds: [:queue],
@@ -190,7 +190,10 @@ test "nor is that of a queue with a capacity" (seed: u64) {
   })
 }
 
-test "nor is one with timeouts" (seed: u64, kinds: [Kind; 2]) {
+test "a correct log with timeouts that's cut at any byte is never blamed" (
+  seed: u64,
+  kinds: [Kind; 2],
+) {
   var rng = random.new(seed)
   shape = Shape { kinds, calls: 8, threads: 3, values: 1000, capacity: 1 }
   expect_no_cut_of_log_blamed(edit rng, lines_with_timeouts(edit rng, shape).join(""))

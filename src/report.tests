@@ -23,7 +23,7 @@ test "every fault's excerpt passes its checks, whatever the budget" (seed: u64, 
   }
 }
 
-test "so does the excerpt of a queue with a capacity" (seed: u64) {
+test "the excerpt of a queue with a capacity passes its checks, whatever the budget" (seed: u64) {
   var rng = random.new(seed)
   for _ in 0..5 {
     shape = Shape {

@@ -8,7 +8,7 @@ import ./rows { Rows }
 import ./searching
 import ./samples { Shape, calls_of, simulated_history, small_ring_history }
 
-test "it agrees with trying every order" (seed: u64) {
+test "the search of a ring agrees with trying every order" (seed: u64) {
   var rng = random.new(seed)
   for _ in 0..100 {
     calls = small_ring_history(edit rng)
@@ -44,7 +44,9 @@ fn doubtful_history(edit rng: Rng) -> List<Call> {
   prefix.up_to(calls, if rng.chance(0.5) { end_of_time } else { 1 + rng.below(2 * calls.size) })
 }
 
-test "it agrees with a plain search of longer histories, however soon it looks around" (seed: u64) {
+test "a longer ring gets the plain search's verdict, however soon the search looks around" (
+  seed: u64,
+) {
   var rng = random.new(seed)
   for _ in 0..100 {
     calls = doubtful_history(edit rng)
@@ -59,7 +61,7 @@ test "it agrees with a plain search of longer histories, however soon it looks a
   }
 }
 
-test "it finds an order for a long run of a correct ring" (seed: u64, has_repeats: Bool) {
+test "the search finds an order for a long run of a correct ring" (seed: u64, has_repeats: Bool) {
   var rng = random.new(seed)
   shape = Shape {
     kinds: [:queue],

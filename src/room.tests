@@ -23,7 +23,7 @@ test "a dequeue only counts if it returned a value before the enqueue began" {
   expect blamed_in("{taking}; z call q enqueue 0; a return 1; z return full") is none
 }
 
-test "it finds just the first full that's plainly wrong, and that prefix really fails" (seed: u64) {
+test "the scan finds just the first plainly wrong full, and that prefix really fails" (seed: u64) {
   var rng = random.new(seed)
   for _ in 0..100 {
     calls = with_timeouts(edit rng, small_ring_history(edit rng), 0.1)

@@ -1,6 +1,6 @@
 import random
 import ./history { Call, Kind }
-import ./original
+import ./reference
 import ./samples { Shape, simulated_history }
 
 fn sample(seed: u64, kinds: [Kind]) -> List<Call> {
@@ -15,7 +15,7 @@ test "chunks of any size give each key its calls" (seed: u64, kinds: [Kind; 3], 
   found = parts.map(0, parts.count(), part => part.list())
   expect List.filled_by(parts.count(), number => parts.start(number))
     == found.map(own => own[0].start)
-  expect found == original.separate(calls).map((_, positions) => positions.map(at => calls[at]))
+  expect found == reference.separate(calls).map((_, positions) => positions.map(at => calls[at]))
 }
 
 test "keys that share a place among the recent ones are told apart" {
@@ -26,15 +26,15 @@ test "keys that share a place among the recent ones are told apart" {
   rows = Rows.of(calls)
   parts = Parts.of(rows)
   expect parts.map(0, parts.count(), part => part.size)
-    == original.separate(calls).map((_, positions) => positions.size)
+    == reference.separate(calls).map((_, positions) => positions.size)
 }
 
 test "blocks of any size merge as a sort does" (seed: u64, kinds: [Kind; 3], share: u8) {
   calls = sample(seed, kinds)
-  orders = original.separate(calls).map((_, positions) => {
-    order = original.order_of(positions.map(at => calls[at])) else panic("nobody lied")
+  orders = reference.separate(calls).map((_, positions) => {
+    order = reference.order_of(positions.map(at => calls[at])) else panic("nobody lied")
     order.map(at => positions[at])
   })
 
-  expect merge(orders, calls.size, 1 + Int(share % 8)) == original.merge(calls, orders)
+  expect merge(orders, calls.size, 1 + Int(share % 8)) == reference.merge(calls, orders)
 }

@@ -60,7 +60,7 @@ fn hash_of(key: [u32]) -> u64 {
   splitmix.mix(hash)
 }
 
-test "it holds the same keys as the built-in Set" (keys: List<List<u32>>) {
+test "a StateSet holds the same keys as the built-in Set" (keys: List<List<u32>>) {
   var states = StateSet.new(), expected = Set<List<u32>>()
   for key in keys + keys {
     expect states.has(key) == expected.has(key)

@@ -1,5 +1,5 @@
 import random
-import ./original
+import ./reference
 import ./rows { Rows }
 import ./samples { Shape, history_of, simulated_history }
 
@@ -17,7 +17,7 @@ test "no tail of a linearizable history fails" (seed: u64, is_queue: Bool) {
   for _ in 0..10 {
     part = Part.whole(rows).up_to(rng.below(120))
     tail = closed_tail(part, rng.below(part.size + 1), [rng.below(30)]) else continue
-    expect original.order_of(tail.map(sampled => sampled.call)) is not none
+    expect reference.order_of(tail.map(sampled => sampled.call)) is not none
   }
 }
 

@@ -280,7 +280,7 @@ test "an object that's first called after a fault leaves its line in no doubt" w
   })
 }
 
-test "but a bad line after it still means no verdict" with scenarios {
+test "a bad line means no verdict, even after a fault and a hard object" with scenarios {
   with_tool(() => {
     input = "{lost_value}{hard_ring.utf8_lossy()}ann return ok\n"
     expect run_command("check -q", input: input) == CommandResult {

@@ -109,7 +109,7 @@ test "a bad line is reported before a later one that's cut off" with scenarios {
   })
 }
 
-test "any other last line needs no newline" with scenarios {
+test "a last line needs no newline unless it ends in a returned number's digit" with scenarios {
   with_tool(() => {
     ordering = "line 1: a q enqueue 12 -> ok\nline 3: b q dequeue -> 12\nlinearizable: 2 calls\n"
     for ending in [" # try 3", "#3", " ", "\t", "\r", "\n# b return 1"] {

@@ -190,7 +190,7 @@ test "a queue with a capacity has more than 12 calls drawn" with scenarios {
   })
 }
 
-test "it has up to 24 drawn, even with no full" with scenarios {
+test "a queue with a capacity has up to 24 calls drawn, even with no full" with scenarios {
   (count, remark) = each((24, ""), (25, ", of which 24 are drawn"))
   with_tool(() => {
     input = "jobs capacity {count - 1}\n{enqueues_up_to(count)}"
@@ -201,7 +201,8 @@ test "it has up to 24 drawn, even with no full" with scenarios {
   })
 }
 
-test "a queue without a capacity keeps to 12, even beside one that has" with scenarios {
+test "a queue without a capacity has up to 12 calls drawn, even beside one that has"
+    with scenarios {
   with_tool(() => {
     twice = "ann call jobs enqueue 1\nann return ok\nann call jobs dequeue\nann return 1\n"
     input =

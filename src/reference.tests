@@ -1,5 +1,6 @@
-// The checker as it was before it was tuned, to compare the tuned one with. It has only the general
-// search, and separates, merges and sorts in the plainest way.
+// A simple checker, to compare the real one with. It has no quick searches, scans or scheduling,
+// and separates, merges and sorts in the plainest way. But it calls the program's own general
+// search, prefix search and check of an ordering, so it can't judge those. plain.tests is for that.
 import ./checker { Verdict, Violation }
 import ./history { Call, Time }
 import ./ordering
