@@ -2,32 +2,21 @@
 import parallel
 import ./definition { is_linearizable, is_ordering }
 import ./evidence
+import ./fault { Fault, is_refuted }
 import ./history { Call, Time, end_of_time }
 import ./ordering
 import ./part { Index, Part }
 import ./prefix
-import ./quick { Fault }
+import ./quick
 import ./room
 import ./rows { Position, Rows }
 import ./searching { Budget }
 import ./separation { Key, Parts }
 import ./stale
-import ./tail
 import ./turns
 
-// How calls are known to have no order. Only the first takes a search.
-pub type Ground = search | stale_read | wrong_full
-
-// The calls on `key` can't be ordered in the prefix that ends with the return at `end`, since those
-// in the `evidence` can't. There's a `fault` if it's a long history's tail.
-pub data Violation {
-  key: Key,
-  end: Time,
-  is_shortest: Bool,
-  evidence: Rows = Rows.new(),
-  fault: Fault? = none,
-  ground: Ground = :search,
-}
+// Unless it `is_shortest`, a prefix that's shorter than the fault's may fail too.
+pub data Violation { fault: Frozen<Fault>, is_shortest: Bool }
 
 pub type Verdict =
   | linearizable(order: List<Position>)  // positions in the history's calls
@@ -35,14 +24,13 @@ pub type Verdict =
   | undecided(keys: List<Key>)
 
 // What the search of one key came to.
-type Finding = passed(List<Position>) | failed(Frozen<Failure>) | undecided(Open)
+type Finding = passed(List<Position>) | failed(Failure) | undecided(Open)
 
 // Where a key's calls are, for another search to try.
 type Open = List<Position>
 
 // If the violation is the shortest, `order` is for the prefix that ends just before it.
 type Failure { violation: Violation, order: List<Position> }
-  claim is_refuted(@violation)
 
 // The calls have to be those of a well-formed history, as the parser and the recorder make.
 pub fn check(calls: Rows, budget: Budget = none) -> Verdict {
@@ -127,23 +115,14 @@ fn begun_before(time: Time, calls: Rows, open: [Open]) -> [Open] {
 pub spec fn is_justified(verdict: Verdict, calls: [Call]) -> Bool {
   match verdict {
     :linearizable(order) => is_ordering(calls, order, end_of_time)
-    :not_linearizable(violation) => {
-      sample = violation.evidence.all()
-      is_refuted(violation)
-        and (every call in sample { is_on(violation.key, call) })
-        and evidence.stands_for(sample, calls, violation.end)
-        and (not violation.is_shortest or passes_before(calls, violation.end))
+    :not_linearizable(Violation { fault, is_shortest }) => {
+      sample = fault.ground.calls()
+      is_refuted(fault.ground)
+        and (every call in sample { is_on(fault.key, call) })
+        and evidence.stands_for(sample, calls, fault.end)
+        and (not is_shortest or passes_before(calls, fault.end))
     }
     :undecided(_) => true
-  }
-}
-
-spec fn is_refuted(violation: Violation) -> Bool {
-  sample = violation.evidence.all()
-  if violation.ground is :search {
-    searching.refutes(sample)
-  } else {
-    not is_linearizable(sample, end_of_time)
   }
 }
 
@@ -180,11 +159,10 @@ fn search_quickly(part: Part, is_narrow: Bool) -> Finding? {
   if not is_narrow { return none }
   match quick.search(part) {
     :order(order) => :passed(part.to_positions(order))
-    :fault(fault, order) => {
-      key = separation.key_of(part.at(0))
-      refuted = Rows.of(tail.calls_in(fault.tail))
-      violation = Violation { key, end: fault.end, is_shortest: true, evidence: refuted, fault }
-      :failed(Frozen.of(Failure { violation, order: part.to_positions(order) }))
+    :fault(found, order) => {
+      fault = Fault.of(part, found.end, :tail(found.tail, found.calls))
+      violation = Violation { fault, is_shortest: true }
+      :failed(Failure { violation, order: part.to_positions(order) })
     }
     :nothing => none
   }
@@ -193,16 +171,15 @@ fn search_quickly(part: Part, is_narrow: Bool) -> Finding? {
 // Finds a fault that takes no search. It's only the shortest if the key passes until then, which is
 // for `search_before` to find out.
 fn find_plain(part: Part) -> Finding? {
-  (end, refuted, ground) = if stale.first(part) is some(read) {
-    (read.end, Rows.of(read.calls), Ground.stale_read)
+  fault = if stale.first(part) is some(read) {
+    rows = Rows.of(read.calls)
+    Fault.of(part, read.end, if read.is_late { :late_stale_read(rows) } else { :stale_read(rows) })
   } else {
     full = try room.first_wrong_full(part)
-    (full.end, take full.calls, Ground.wrong_full)
+    Fault.of(part, full.end, :wrong_full(take full.calls))
   }
 
-  key = separation.key_of(part.at(0))
-  violation = Violation { key, end, is_shortest: true, evidence: refuted, ground }
-  :failed(Frozen.of(Failure { violation, order: [] }))
+  :failed(Failure { violation: Violation { fault, is_shortest: true }, order: [] })
 }
 
 fn search_generally(part: Part, budget: Budget) -> Finding {
@@ -212,15 +189,10 @@ fn search_generally(part: Part, budget: Budget) -> Finding {
     :found(order) => :passed(order.map(index => part.position(index)))
     :impossible(suspect) => {
       failing = prefix.shortest_failing(calls, suspect, budget)
-      violation = Violation {
-        key: separation.key_of(part.at(0)),
-        end: failing.end,
-        is_shortest: failing.is_shortest(),
-        evidence: failing.refuted,
-      }
-
+      is_shortest = failing.is_shortest()
+      fault = Fault.of(part, failing.end, :search(take failing.refuted))
       order = (failing.cleared else []).map(index => part.position(index))
-      :failed(Frozen.of(Failure { violation, order }))
+      :failed(Failure { violation: Violation { fault, is_shortest }, order })
     }
     :out_of_budget => :undecided(part.all_positions())
   }
@@ -231,7 +203,7 @@ fn first_fault(findings: [Finding]) -> Time {
 }
 
 fn Finding.fault(self) -> Time {
-  if self is :failed(failure) { failure.violation.end } else { end_of_time }
+  if self is :failed(failure) { failure.violation.fault.end } else { end_of_time }
 }
 
 fn Finding.is_exact(self) -> Bool {
@@ -283,8 +255,6 @@ fn combine(calls: Rows, take findings: List<Finding>) -> Verdict {
 
   var orders = List<List<Position>>(), violations = List<Violation>(), undecided = List<Key>()
   for finding in take findings {
-    invariant every violation in violations { is_refuted(violation) }
-
     match take finding {
       :passed(order) => orders.push(order)
       :failed(Failure { violation, order }) => {
@@ -295,16 +265,17 @@ fn combine(calls: Rows, take findings: List<Finding>) -> Verdict {
     }
   }
 
-  if violations.min_by(violation => violation.end) is some(first) {
+  if violations.min_by(violation => violation.fault.end)?.fault is some(first) {
     is_shortest = undecided.is_empty() and violations.all(violation => violation.is_shortest)
     order = merge_before(first.end, calls, orders)
+    sample = first.ground.rows()
     (is_fair, is_cleared) = ordering.both(
       calls.count(),
-      () => evidence.is_fair(first.evidence, calls, first.end),
+      () => evidence.is_fair(sample, calls, first.end),
       () => not is_shortest or clears_before(first.end, calls, order),
     )
 
-    if not first.has_one_key() { panic("the search was given calls on another key") }
+    if not is_all_on(first.key, sample) { panic("the search was given calls on another key") }
     if not is_fair {
       panic("the search left out a call that could explain the fault")
     }
@@ -313,7 +284,7 @@ fn combine(calls: Rows, take findings: List<Finding>) -> Verdict {
       panic("the search's ordering of the shorter prefix isn't valid")
     }
 
-    return :not_linearizable(Violation { ..first, is_shortest })
+    return :not_linearizable(Violation { fault: first, is_shortest })
   }
 
   if not undecided.is_empty() { return :undecided(undecided) }
@@ -322,13 +293,13 @@ fn combine(calls: Rows, take findings: List<Finding>) -> Verdict {
   :linearizable(order)
 }
 
-fn Violation.has_one_key(self) -> Bool {
+fn is_all_on(key: Key, sample: Rows) -> Bool {
   claim if result {
-    every call in @evidence.all() { is_on(@key, call) }
+    every call in sample.all() { is_on(key, call) }
   }
 
-  for at in 0..@evidence.count() {
-    if separation.key_of(@evidence.at(at)) != @key { return false }
+  for at in 0..sample.count() {
+    if separation.key_of(sample.at(at)) != key { return false }
   }
 
   true

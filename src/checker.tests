@@ -1,7 +1,7 @@
 import random { Rng }
 import ./history { Call, Kind, Reply }
 import ./plain
-import ./reference
+import ./reference { Blame, conclusion_of }
 import ./rows { Row }
 import ./samples {
   Shape, history_of, simulated_history, small_history, small_ring_history, with_timeouts,
@@ -19,8 +19,8 @@ test "the orders of several keys are merged" {
 }
 
 fn is_true(violation: Violation, calls: [Call]) -> Bool {
-  not plain.is_linearizable_at(calls, violation.end)
-    and (not violation.is_shortest or plain.is_linearizable_at(calls, violation.end - 1))
+  not plain.is_linearizable_at(calls, violation.fault.end)
+    and (not violation.is_shortest or plain.is_linearizable_at(calls, violation.fault.end - 1))
 }
 
 // Whether trying every order bears out all that the verdict says.
@@ -157,19 +157,9 @@ test "a plainly wrong full is blamed, however the calls around it overlap, repea
     if not plain.is_plainly_wrong(full, calls) { continue }
     is_clear = check(Rows.of(prefix.up_to(calls, full.end() - 1))) is :linearizable(_)
     expect check(Rows.of(calls)) is :not_linearizable(violation)
-      and violation.end == full.end()
+      and violation.fault.end == full.end()
       and violation.is_shortest == is_clear
   }
-}
-
-fn without_fault(take verdict: Verdict) -> Verdict {
-  if edit verdict is :not_linearizable(violation) {
-    violation.fault = none
-    violation.ground = :search
-    violation.evidence = Rows.new()
-  }
-
-  verdict
 }
 
 test "the verdict and the order are those of the reference checker" (seed: u64, kinds: [Kind; 3]) {
@@ -185,7 +175,7 @@ test "the verdict and the order are those of the reference checker" (seed: u64, 
     }
 
     calls = simulated_history(edit rng, shape)
-    expect without_fault(check(Rows.of(calls))) == reference.check(calls)
+    expect conclusion_of(check(Rows.of(calls))) == reference.check(calls)
   }
 }
 
@@ -204,8 +194,8 @@ test "a capacity that's never reached changes no verdict or order, with any budg
     calls = simulated_history(edit rng, shape)
     roomy = calls.map(call => Call { ..call, capacity: 1024 })
     budget: Budget = if rng.chance(0.5) { none } else { rng.below(1000) }
-    expect without_fault(check(Rows.of(roomy), budget))
-      == without_fault(check(Rows.of(calls), budget))
+    expect conclusion_of(check(Rows.of(roomy), budget))
+      == conclusion_of(check(Rows.of(calls), budget))
   }
 }
 
@@ -220,7 +210,7 @@ test "a small budget gives the right answer or none" (seed: u64, kind: Kind) {
   }
 }
 
-// A violation says which search found it, so this also compares that.
+// A fault says which search found it, so this also compares that.
 test "a budget of 100 million or more changes nothing for an easy history" (
   seed: u64,
   kinds: [Kind; 2],
@@ -240,12 +230,8 @@ const busy_register =
 
 test "running out of budget is undecided, unless another key fails" {
   expect verdict_on(busy_register, 3) == :undecided([Key { object: 0, element: none }])
-  expect without_fault(verdict_on("{busy_register}; a call s remove 1; a return true", 3))
-    == :not_linearizable(Violation {
-      key: Key { object: 1, element: 1 },
-      end: 8,
-      is_shortest: false,
-    })
+  expect conclusion_of(verdict_on("{busy_register}; a call s remove 1; a return true", 3))
+    == :not_linearizable(Blame { key: Key { object: 1, element: 1 }, end: 8, is_shortest: false })
 }
 
 test "a set's elements are searched separately, so many threads cost little" {
@@ -270,7 +256,7 @@ test "times and values that don't fit in 32 bits change nothing" (seed: u64, kin
     }.call()
   })
 
-  expect without_fault(check(Rows.of(calls))) == reference.check(calls)
+  expect conclusion_of(check(Rows.of(calls))) == reference.check(calls)
 }
 
 // The quick searches skip a history with a call as late as this last one, so every key is left
@@ -280,7 +266,7 @@ test "the first fault is found among stale reads and other keys" (seed: u64, oth
   for _ in 0..30 {
     calls = small_history(edit rng, [:register, :register, other])
       + [Call { thread: 99, object: 0, request: :read, start: 1 << 40 }]
-    expect without_fault(check(Rows.of(calls))) == reference.check(calls)
+    expect conclusion_of(check(Rows.of(calls))) == reference.check(calls)
   }
 }
 
@@ -313,9 +299,9 @@ test "objects that are first called after the line that's blamed change no verdi
     :not_linearizable(violation) = verdict else continue
 
     shape = Shape { ..medium_shape(edit rng, later_kind), lie_chance: 0.1 * F64(rng.below(2)) }
-    later = moved(simulated_history(edit rng, shape), 2, violation.end - 1)
+    later = moved(simulated_history(edit rng, shape), 2, violation.fault.end - 1)
     all = (calls + later).sorted_by(call => call.start)
-    expect without_fault(check(Rows.of(all), budget)) == without_fault(verdict)
+    expect conclusion_of(check(Rows.of(all), budget)) == conclusion_of(verdict)
     expect check_in_loop(Rows.of(all), budget) == check(Rows.of(all), budget)
   }
 }

@@ -73,11 +73,14 @@ test "an excerpt still fails, and has the call that went wrong" (seed: u64, kind
   for _ in 0..20 {
     calls = small_history(edit rng, [kind])
     :not_linearizable(violation) = checker.check(Rows.of(calls)) else continue
-    failing =
-      prefix.up_to(calls.filter(call => reference.key_of(call) == violation.key), violation.end)
-    kept = of(failing, violation.end, none)
+    failing = prefix.up_to(
+      calls.filter(call => reference.key_of(call) == violation.fault.key),
+      violation.fault.end,
+    )
+    kept = of(failing, violation.fault.end, none)
     expect not plain.is_linearizable(kept)
-    expect kept.all(call => failing.has(call)) and kept.any(call => call.end() == violation.end)
+    expect kept.all(call => failing.has(call))
+      and kept.any(call => call.end() == violation.fault.end)
   }
 }
 
@@ -88,9 +91,9 @@ test "a bounded queue's excerpt fails too, and has each value that a full could 
   for _ in 0..20 {
     calls = small_ring_history(edit rng)
     :not_linearizable(violation) = checker.check(Rows.of(calls)) else continue
-    failing = prefix.up_to(calls, violation.end)
-    kept = of(failing, violation.end, none)
-    expect not plain.is_linearizable(kept) and kept.any(call => call.end() == violation.end)
+    failing = prefix.up_to(calls, violation.fault.end)
+    kept = of(failing, violation.fault.end, none)
+    expect not plain.is_linearizable(kept) and kept.any(call => call.end() == violation.fault.end)
     for full in kept.filter(call => call.is_refused()) {
       for call in failing {
         :enqueue(value) = call.request else continue
@@ -111,10 +114,11 @@ test "a long history's tail gives the excerpt that the whole does" {
   for shape in [short] + List.filled(20, Shape { ..short, calls: 3000, lie_chance: 0.001 }) {
     calls = simulated_history(edit rng, shape)
     :not_linearizable(violation) = checker.check(Rows.of(calls)) else continue
-    fault = violation.fault else continue
-    whole = prefix.up_to(calls, fault.end)
-    expect of_tail(fault.tail, fault.end, none) == of(whole, fault.end, none)
-    if 2 * fault.tail.size < whole.size { return }
+    :tail(sample, _) = violation.fault.ground else continue
+    end = violation.fault.end
+    whole = prefix.up_to(calls, end)
+    expect of_tail(sample, end, none) == of(whole, end, none)
+    if 2 * sample.size < whole.size { return }
   }
 
   panic("no history had a quick fault whose tail left out most of its calls")

@@ -15,10 +15,10 @@ import ./searching
 import ./tail { Sampled }
 
 // The shortest prefix that fails ends at `end`. It has `calls` calls, and the tail fails too.
-pub data Fault { end: Time, calls: Size, tail: List<Sampled> }
+pub data TailFault { end: Time, calls: Size, tail: List<Sampled> }
 
 // A fault comes with an order for the prefix that ends just before it.
-pub type Finding = order(List<Index>) | fault(Fault, List<Index>) | nothing
+pub type Finding = order(List<Index>) | fault(TailFault, List<Index>) | nothing
 
 // The part's times have to be narrow.
 pub fn search(part: Part, course: Course = Course {}) -> Finding {
@@ -86,7 +86,7 @@ fn search_register(part: Part, course: Course) -> Finding {
 }
 
 // The order is made once the pairing has been dropped, so that the two aren't in memory together.
-type QueueFinding = handovers(List<Handover>) | fault(Fault, List<Handover>) | nothing
+type QueueFinding = handovers(List<Handover>) | fault(TailFault, List<Handover>) | nothing
 
 fn search_queue(part: Part, course: Course) -> QueueFinding {
   pairing = Pairing.of(part) else return :nothing
@@ -126,7 +126,7 @@ fn first_stuck(start: Time, can_reach: fn(Time) -> Bool) -> Time? {
   low + 1
 }
 
-fn fault_at(part: Part, end: Time, suspects: [Int], course: Course) -> Fault? {
+fn fault_at(part: Part, end: Time, suspects: [Int], course: Course) -> TailFault? {
   prefix = part.up_to(end)
-  Fault { end, calls: prefix.size, tail: try tail.failing(prefix, suspects, course.margin) }
+  TailFault { end, calls: prefix.size, tail: try tail.failing(prefix, suspects, course.margin) }
 }

@@ -19,7 +19,7 @@ fn sample(edit rng: Rng, kind: Kind, calls: Size) -> List<Call> {
   simulated_history(edit rng, shape)
 }
 
-fn is_shortest_fault(fault: Fault, calls: [Call]) -> Bool {
+fn is_shortest_fault(fault: TailFault, calls: [Call]) -> Bool {
   failing = prefix.up_to(calls, fault.end)
   reference.order_of(failing) is none
     and reference.order_of(prefix.up_to(calls, fault.end - 1)) is not none

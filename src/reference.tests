@@ -9,6 +9,23 @@ import ./rows { Position, Rows }
 import ./searching
 import ./separation { Key }
 
+// What a verdict tells a user, whichever search it came from.
+pub type Conclusion =
+  | linearizable(order: List<Position>)
+  | not_linearizable(Blame)
+  | undecided(keys: List<Key>)
+
+pub data Blame { key: Key, end: Time, is_shortest: Bool }
+
+pub fn conclusion_of(verdict: Verdict) -> Conclusion {
+  match verdict {
+    :linearizable(order) => :linearizable(order)
+    :not_linearizable(Violation { fault, is_shortest }) =>
+      :not_linearizable(Blame { key: fault.key, end: fault.end, is_shortest })
+    :undecided(keys) => :undecided(keys)
+  }
+}
+
 pub fn key_of(call: Call) -> Key {
   element: Int? = if call.request is :add(n) | :remove(n) | :contains(n) { n } else { none }
   Key { object: call.object, element }
@@ -45,21 +62,19 @@ pub fn merge(calls: [Call], orders: [List<Position>]) -> List<Position> {
   instants.sorted_by(((instant, _)) => instant).map(((_, position)) => position)
 }
 
-pub fn check(calls: [Call]) -> Verdict {
-  var orders = List<List<Position>>(), violations = List<Violation>()
+pub fn check(calls: [Call]) -> Conclusion {
+  var orders = List<List<Position>>(), blames = List<Blame>()
   for key, positions in separate(calls) {
     own = positions.map(position => calls[position])
     if order_of(own) is some(order) {
       orders.push(order.map(at => positions[at]))
     } else {
       failing = prefix.shortest_failing(own, 0, none)
-      violations.push(Violation { key, end: failing.end, is_shortest: failing.is_shortest() })
+      blames.push(Blame { key, end: failing.end, is_shortest: failing.is_shortest() })
     }
   }
 
-  if violations.min_by(violation => violation.end) is some(first) {
-    return :not_linearizable(first)
-  }
+  if blames.min_by(blame => blame.end) is some(first) { return :not_linearizable(first) }
 
   :linearizable(merge(calls, orders))
 }

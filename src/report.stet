@@ -5,6 +5,7 @@ import ./definition
 import ./evidence
 import ./excerpt
 import ./exhaustive
+import ./fault { Fault }
 import ./history { Call }
 import ./listing
 import ./searching { Budget }
@@ -32,9 +33,9 @@ pub fn print_evidence(history: History, verdict: Verdict, budget: Budget) {
 pub fn conclusion(history: History, verdict: Verdict) -> Text {
   match verdict {
     :linearizable(_) => "linearizable: {census(history)}"
-    :not_linearizable(violation) => {
-      doubt = if violation.is_shortest { "" } else { " or earlier" }
-      "not linearizable: {key_name(history, violation.key)} misbehaved at line {violation.end}{doubt}"
+    :not_linearizable(Violation { fault, is_shortest }) => {
+      doubt = if is_shortest { "" } else { " or earlier" }
+      "not linearizable: {key_name(history, fault.key)} misbehaved at line {fault.end}{doubt}"
     }
     :undecided(keys) => {
       others = if keys.size > 1 { " and {(keys.size - 1).with_commas()} more" } else { "" }
@@ -72,45 +73,41 @@ fn key_name(history: History, key: Key) -> Text {
 // A prefix of up to this many calls is cut down from the whole, which is quick enough.
 const few_calls = 1000
 
-// Returns how many calls the failing prefix has on the key, and those that show the fault.
-fn excerpt_for(history: History, violation: Violation, budget: Budget) -> (Size, List<Call>) {
-  end = violation.end
+// Returns how many calls the failing prefix has on the key, and those that show the fault. These
+// have to include the call that returns at its end.
+fn excerpt_for(history: History, fault: Fault, budget: Budget) -> (Size, List<Call>) {
+  end = fault.end
 
   // A fault that took no budget to find isn't held up by a huge one.
-  was_quick = violation.fault is not none or violation.ground is not :search
-  limit: Budget = if was_quick and budget is some(steps) {
-    min(steps, searching.base_steps)
-  } else {
-    budget
+  capped: Budget = budget.map(steps => min(steps, searching.base_steps))
+  match fault.ground {
+    :search(_) => excerpt_of_prefix(history, fault, budget)
+    :tail(sample, size) if size > few_calls and sample.any(sampled => sampled.call.end() == end) =>
+      (size, excerpt.of_tail(sample, end, capped))
+    :stale_read(rows) => (prefix_size(history, fault), rows.list())
+    :tail(_, _) | :late_stale_read(_) | :wrong_full(_) => excerpt_of_prefix(history, fault, capped)
   }
-
-  if violation.fault is some(fault)
-      and fault.calls > few_calls
-      and fault.tail.any(sampled => sampled.call.end() == end) {
-    return (fault.calls, excerpt.of_tail(fault.tail, end, limit))
-  }
-
-  positions = separation.positions_of(history.calls, violation.key)
-  failing = Part.of(history.calls, positions).up_to(end)
-
-  // A stale read needs no search. But if a cas might have explained it, the prefix ends where that
-  // failed, and the timeline has to show it.
-  if violation.ground is :stale_read {
-    shown = violation.evidence.list()
-    if shown.any(call => call.end() == end) { return (failing.size, shown) }
-  }
-
-  (failing.size, excerpt.of(failing.list(), end, limit))
 }
 
-fn checked_excerpt(history: History, violation: Violation, budget: Budget) -> (Size, List<Call>) {
-  claim evidence.stands_for(result.1, history.calls.all(), violation.end)
+fn excerpt_of_prefix(history: History, fault: Fault, budget: Budget) -> (Size, List<Call>) {
+  positions = separation.positions_of(history.calls, fault.key)
+  failing = Part.of(history.calls, positions).up_to(fault.end)
+  (failing.size, excerpt.of(failing.list(), fault.end, budget))
+}
+
+fn prefix_size(history: History, fault: Fault) -> Size {
+  positions = separation.positions_of(history.calls, fault.key)
+  Part.of(history.calls, positions).up_to(fault.end).size
+}
+
+fn checked_excerpt(history: History, fault: Fault, budget: Budget) -> (Size, List<Call>) {
+  claim evidence.stands_for(result.1, history.calls.all(), fault.end)
 
   // A fault that shows in a few calls is real, whether or not the general search is right.
-  claim result.1.size > 8 or not definition.is_linearizable(history.calls.all(), violation.end)
+  claim result.1.size > 8 or not definition.is_linearizable(history.calls.all(), fault.end)
 
-  (count, kept) = excerpt_for(history, violation, budget)
-  if not evidence.is_fair(Rows.of(kept), history.calls, violation.end) {
+  (count, kept) = excerpt_for(history, fault, budget)
+  if not evidence.is_fair(Rows.of(kept), history.calls, fault.end) {
     panic("the excerpt leaves out a call that could explain the fault")
   }
 
@@ -122,20 +119,21 @@ fn checked_excerpt(history: History, violation: Violation, budget: Budget) -> (S
 }
 
 fn describe(history: History, violation: Violation, budget: Budget) -> Text {
-  end = violation.end
-  (count, kept) = checked_excerpt(history, violation, budget)
+  Violation { fault, is_shortest } = violation
+  end = fault.end
+  (count, kept) = checked_excerpt(history, fault, budget)
   drawn = latest(kept)
 
   var text = "No order explains lines 1 to {end}. "
   text.add(
-    if violation.is_shortest {
+    if is_shortest {
       "No shorter prefix fails.\n"
     } else {
       "The budget ran out on whether a shorter prefix fails.\n"
     }
   )
 
-  text.add("They have {count.with_noun("call", "calls")} on {key_name(history, violation.key)}")
+  text.add("They have {count.with_noun("call", "calls")} on {key_name(history, fault.key)}")
   if kept[0].capacity is some(capacity) { text.add(" (capacity {capacity})") }
   if kept.size < count {
     text.add(", and the fault shows in {kept.size.with_commas()}")
@@ -144,7 +142,7 @@ fn describe(history: History, violation: Violation, budget: Budget) -> Text {
   if drawn.size < kept.size { text.add(", of which {drawn.size} are drawn") }
 
   // If a shorter prefix might fail, there may be nothing wrong with the call that ends this one.
-  blamed = if violation.is_shortest { some(end) } else { none }
+  blamed = if is_shortest { some(end) } else { none }
   text + ":\n\n{timeline.draw(drawn, history.threads, history.timed_out, blamed)}\n"
 }
 

@@ -18,8 +18,8 @@ test "every fault's excerpt passes its checks, whatever the budget" (seed: u64, 
     history = History { calls: Rows.of(simulated_history(edit rng, shape)) }
     budget: Budget = if rng.chance(0.5) { none } else { rng.below(1000) }
     :not_linearizable(violation) = checker.check(history.calls, budget) else continue
-    (count, kept) = checked_excerpt(history, violation, budget)
-    expect kept.size <= count and latest(kept).any(call => call.end() == violation.end)
+    (count, kept) = checked_excerpt(history, violation.fault, budget)
+    expect kept.size <= count and latest(kept).any(call => call.end() == violation.fault.end)
   }
 }
 
@@ -39,8 +39,8 @@ test "the excerpt of a queue with a capacity passes its checks, whatever the bud
     history = History { calls: Rows.of(simulated_history(edit rng, shape)) }
     budget: Budget = if rng.chance(0.7) { none } else { rng.below(5000) }
     :not_linearizable(violation) = checker.check(history.calls, budget) else continue
-    (count, kept) = checked_excerpt(history, violation, budget)
-    expect kept.size <= count and latest(kept).any(call => call.end() == violation.end)
+    (count, kept) = checked_excerpt(history, violation.fault, budget)
+    expect kept.size <= count and latest(kept).any(call => call.end() == violation.fault.end)
   }
 }
 
@@ -80,7 +80,7 @@ test "dequeues with no result only get spare rows, and the earliest get those" (
     calls = with_timeouts(edit rng, simulated_history(edit rng, shape), 0.5)
     history = History { calls: Rows.of(calls) }
     :not_linearizable(violation) = checker.check(history.calls, 100_000) else continue
-    (_, kept) = checked_excerpt(history, violation, 100_000)
+    (_, kept) = checked_excerpt(history, violation.fault, 100_000)
     drawn = latest(kept)
     rows = if shape.capacity is none { 12 } else { 24 }
     others = kept.filter(call => not is_idle_dequeue(call))

@@ -10,8 +10,9 @@ import ./history { Call, Time, end_of_time }
 import ./part { Index, Part }
 import ./rows { Row }
 
-// The prefix that ends with the return at `end` fails, because these of its calls do.
-pub data Stale { end: Time, calls: List<Call> }
+// The prefix that ends with the return at `end` fails, because these of its calls do. That's the
+// read's return, unless it `is_late`. Then it's the failure of a cas that might have explained it.
+pub data Stale { end: Time, calls: List<Call>, is_late: Bool }
 
 // Takes one key's calls, and returns the first prefix in which a read is known to be stale.
 pub fn first(part: Part) -> Stale? {
@@ -26,7 +27,8 @@ pub fn first(part: Part) -> Stale? {
   read = Index(indexes.partition_point(index => index < sighting.read))
   overwrite = Index(indexes.partition_point(index => index < sighting.overwrite))
   if not is_stale(calls, read, overwrite, sighting.gone) { panic("the read isn't stale") }
-  Stale { end: sighting.end, calls }
+  is_late = calls[read].end() < sighting.end
+  Stale { end: sighting.end, calls, is_late }
 }
 
 // `end` is when the read returned, unless a cas that might have explained it only failed later.

@@ -36,6 +36,13 @@ test "a cas could explain a read until it has failed" {
   expect sighting_in("{writes}; b call r read; b return 0; c call r cas 2 0")?.0 == 6
 }
 
+test "a stale read is late only if the cas fails after the read has returned" {
+  (ending, is_late) =
+    each(("b return 0; c return false", true), ("c return false; b return 0", false))
+  calls = history_of("{writes}; c call r cas 2 0; b call r read; {ending}").calls
+  expect first(Part.whole(calls))?.is_late == is_late
+}
+
 test "a cas is no excuse if the value that it expects is gone, or was never there" {
   events = "c call r cas {each(0, 1, 7)} 0; {writes}; b call r read; b return 0"
   expect sighting_in(events + each("", "; c return false"))?.0 == 7
