@@ -23,24 +23,58 @@ pub type Verdict =
   | not_linearizable(Violation)
   | undecided(keys: List<Key>)
 
-// What the search of one key came to.
-type Finding = passed(List<Position>) | failed(Failure) | undecided(Open)
+// What the search of one key came to. `cleared` is an order for the prefix that ends just before
+// the fault, unless the budget ran out on that.
+type Finding =
+  | passed(order: List<Position>)
+  | failed(fault: Frozen<Fault>, cleared: List<Position>?)
+  | out_of_budget(Key)
 
-// Where a key's calls are, for another search to try.
+// A key that's left `open` has yet to have its general search. If a scan found a fault in it, that
+// search says whether a shorter prefix fails.
+type Look = settled(Finding) | open(Open, scanned: Frozen<Fault>?)
+
+// Where a key's calls are, for a later search to try.
 type Open = List<Position>
 
-// If the violation is the shortest, `order` is for the prefix that ends just before it.
-type Failure { violation: Violation, order: List<Position> }
+// What the searches of a history's keys have come to.
+data Findings {
+  first_fault: Frozen<Fault>? = none,
+  // Each is for a key's calls up to the first fault, or further.
+  orders: List<List<Position>> = [],
+  undecided: List<Key> = [],
+  // Whether a key failed, and the budget ran out on whether it fails sooner.
+  may_fail_sooner: Bool = false,
+}
+
+fn Findings.add(edit self, take finding: Finding) {
+  match take finding {
+    :passed(order) => @orders.push(order)
+    :failed(fault, cleared) => {
+      @add_fault(fault)
+      if take cleared is some(order) { @orders.push(order) } else { @may_fail_sooner = true }
+    }
+    :out_of_budget(key) => @undecided.push(key)
+  }
+}
+
+// If a scan and a search blame the same line, the scan's fault comes first, and is kept.
+fn Findings.add_fault(edit self, take fault: Frozen<Fault>) {
+  if fault.end < @horizon() { @first_fault = fault }
+}
+
+// The *horizon* is where the first fault so far ends. Nothing after it can change the verdict.
+fn Findings.horizon(self) -> Time { @first_fault?.end else end_of_time }
 
 // The calls have to be those of a well-formed history, as the parser and the recorder make.
 pub fn check(calls: Rows, budget: Budget = none) -> Verdict {
   claim is_justified(result, calls.all())
 
-  combine(calls, search_keys(calls, budget, (open, fault) => {
+  combine(calls, search_keys(calls, budget, (open, horizon) => {
     turns.map_until_fault(
       open.map(positions => calls.at(positions[0]).start),
-      number => search_before(Part.of(calls, open[number]), fault, budget),
-      finding => finding.fault(),
+      number => search_before(Part.of(calls, open[number]), horizon, budget),
+      finding => finding.fails_at(),
     )
   }))
 }
@@ -49,21 +83,21 @@ pub fn check(calls: Rows, budget: Budget = none) -> Verdict {
 pub fn check_in_loop(calls: Rows, budget: Budget) -> Verdict {
   claim is_justified(result, calls.all())
 
-  combine(calls, search_keys(calls, budget, (open, fault) => {
-    parallel.map(open, positions => some(search_before(Part.of(calls, positions), fault, budget)))
+  combine(calls, search_keys(calls, budget, (open, horizon) => {
+    parallel.map(open, positions => some(search_before(Part.of(calls, positions), horizon, budget)))
   }))
 }
 
 // Takes the keys in the order that they're first called, until that's after a fault. `search` gets
-// those that are open, with the first fault so far, and may skip any that begin after a sooner one.
+// those that are open, with the horizon, and may skip any that begin after a sooner fault.
 fn search_keys(
   calls: Rows,
   budget: Budget,
   search: fn([Open], Time) -> List<Finding?>,
-) -> List<Finding> {
+) -> Findings {
   parts = Parts.of(calls)
   is_narrow = calls.has_narrow_times()
-  var findings = List<Finding>(), open = List<Open>(), next = 0
+  var findings = Findings {}, open = List<Open>(), next = 0
   while next < parts.count() {
     (start, end) = (parts.start(next), parts.batch_end(next))
 
@@ -75,13 +109,15 @@ fn search_keys(
       open.remove_range(0, over)
     }
 
-    if first_fault(findings) < start { break }
+    if findings.horizon() < start { break }
     looks = parts.map(next, end, part => first_look(part, is_narrow, budget))
-    for (finding, plain) in take looks {
-      if take plain is some(failed) { findings.push(failed) }
-      match take finding {
-        :undecided(positions) => open.push(positions)
-        settled => findings.push(settled)
+    for look in take looks {
+      match take look {
+        :settled(finding) => findings.add(finding)
+        :open(positions, scanned) => {
+          open.push(positions)
+          if take scanned is some(fault) { findings.add_fault(fault) }
+        }
       }
     }
 
@@ -97,14 +133,14 @@ fn search_keys(
 fn settle(
   calls: Rows,
   open: [Open],
-  edit findings: List<Finding>,
+  edit findings: Findings,
   search: fn([Open], Time) -> List<Finding?>,
 ) {
-  known = first_fault(findings)
+  known = findings.horizon()
   var found = search(begun_before(known, calls, open), known)
-  fault = min(known, found.filter_map(finding => finding?.fault()).min() else known)
-  for edit finding in found[..begun_before(fault, calls, open).size] {
-    findings.push(finding.take() else panic("a key that begins before every fault is searched"))
+  horizon = min(known, found.filter_map(finding => finding?.fails_at()).min() else known)
+  for edit finding in found[..begun_before(horizon, calls, open).size] {
+    findings.add(finding.take() else panic("a key that begins before every fault is searched"))
   }
 }
 
@@ -140,46 +176,40 @@ pub spec fn passes_before(calls: [Call], end: Time) -> Bool {
 // A search of this many calls is over too soon to be worth dropping.
 const few_calls = 8
 
-// Does what's quick. If that leaves the key open, there may also be a fault that takes no search.
-fn first_look(part: Part, is_narrow: Bool, budget: Budget) -> (Finding, Finding?) {
+// Does what's quick.
+fn first_look(part: Part, is_narrow: Bool, budget: Budget) -> Look {
   if searching.allows_quick(budget) {
-    if search_quickly(part, is_narrow) is some(finding) { return (finding, none) }
-    if find_plain(part) is some(plain) { return (:undecided(part.all_positions()), plain) }
+    if search_quickly(part, is_narrow) is some(finding) { return :settled(finding) }
+    if scan(part) is some(fault) { return :open(part.all_positions(), fault) }
   }
 
   if part.size <= few_calls {
     finding = search_generally(part, budget)
-    if finding.is_exact() { return (finding, none) }
+    if finding.is_exact() { return :settled(finding) }
   }
 
-  (:undecided(part.all_positions()), none)
+  :open(part.all_positions(), none)
 }
 
 fn search_quickly(part: Part, is_narrow: Bool) -> Finding? {
   if not is_narrow { return none }
   match quick.search(part) {
     :order(order) => :passed(part.to_positions(order))
-    :fault(found, order) => {
-      fault = Fault.of(part, found.end, :tail(found.tail, found.calls))
-      violation = Violation { fault, is_shortest: true }
-      :failed(Failure { violation, order: part.to_positions(order) })
-    }
+    :fault(found, order) =>
+      :failed(Fault.of(part, found.end, :tail(found.tail, found.calls)), part.to_positions(order))
     :nothing => none
   }
 }
 
-// Finds a fault that takes no search. It's only the shortest if the key passes until then, which is
-// for `search_before` to find out.
-fn find_plain(part: Part) -> Finding? {
-  fault = if stale.first(part) is some(read) {
+// Finds a fault that takes no search.
+fn scan(part: Part) -> Frozen<Fault>? {
+  if stale.first(part) is some(read) {
     rows = Rows.of(read.calls)
     Fault.of(part, read.end, if read.is_late { :late_stale_read(rows) } else { :stale_read(rows) })
   } else {
     full = try room.first_wrong_full(part)
     Fault.of(part, full.end, :wrong_full(take full.calls))
   }
-
-  :failed(Failure { violation: Violation { fault, is_shortest: true }, order: [] })
 }
 
 fn search_generally(part: Part, budget: Budget) -> Finding {
@@ -189,47 +219,40 @@ fn search_generally(part: Part, budget: Budget) -> Finding {
     :found(order) => :passed(order.map(index => part.position(index)))
     :impossible(suspect) => {
       failing = prefix.shortest_failing(calls, suspect, budget)
-      is_shortest = failing.is_shortest()
-      fault = Fault.of(part, failing.end, :search(take failing.refuted))
-      order = (failing.cleared else []).map(index => part.position(index))
-      :failed(Failure { violation: Violation { fault, is_shortest }, order })
+      cleared = failing.cleared.map(order => order.map(index => part.position(index)))
+      :failed(Fault.of(part, failing.end, :search(take failing.refuted)), cleared)
     }
-    :out_of_budget => :undecided(part.all_positions())
+    :out_of_budget => :out_of_budget(separation.key_of(part.at(0)))
   }
 }
 
-fn first_fault(findings: [Finding]) -> Time {
-  findings.map(finding => finding.fault()).min() else end_of_time
+fn Finding.fails_at(self) -> Time {
+  if self is :failed(fault, _) { fault.end } else { end_of_time }
 }
 
-fn Finding.fault(self) -> Time {
-  if self is :failed(failure) { failure.violation.fault.end } else { end_of_time }
-}
+// Whether the key is decided, and any fault is known to be its first.
+fn Finding.is_exact(self) -> Bool { self is :passed(_) | :failed(_, some(_)) }
 
-fn Finding.is_exact(self) -> Bool {
-  self is :passed(_) or (self is :failed(failure) and failure.violation.is_shortest)
-}
-
-// A key only matters up to a known fault, and may be far easier to order that far. But the whole of
+// A key only matters up to the horizon, and may be far easier to order that far. But the whole of
 // its calls can be far easier to decide than a prefix too, so each gets a brief try first.
-fn search_before(part: Part, fault: Time, budget: Budget) -> Finding {
-  if part.is_over_by(fault) or not searching.allows_quick(budget) {
+fn search_before(part: Part, horizon: Time, budget: Budget) -> Finding {
+  if part.is_over_by(horizon) or not searching.allows_quick(budget) {
     return search_generally(part, budget)
   }
 
-  before = part.up_to(fault - 1)
+  before = part.up_to(horizon - 1)
   if quick_order(before) is some(order) { return :passed(order) }
 
   brief = min(
     brief_steps + searching.steps_per_call * before.size,
     searching.steps_for(before.size, budget),
   )
-  var best = Finding.undecided(part.all_positions())
+  var best = Finding.out_of_budget(separation.key_of(part.at(0)))
   for limit in [some(brief), budget] {
     for calls in [before, part] {
       finding = search_generally(calls, limit)
       if finding.is_exact() { return finding }
-      if finding.fault() < best.fault() { best = finding }
+      if finding.fails_at() < best.fails_at() { best = finding }
     }
   }
 
@@ -250,23 +273,12 @@ fn quick_order(part: Part) -> List<Position>? {
 
 // One part that fails settles the matter, even if others are undecided. Each finding is checked
 // here.
-fn combine(calls: Rows, take findings: List<Finding>) -> Verdict {
+fn combine(calls: Rows, take findings: Findings) -> Verdict {
   claim is_justified(result, calls.all())
 
-  var orders = List<List<Position>>(), violations = List<Violation>(), undecided = List<Key>()
-  for finding in take findings {
-    match take finding {
-      :passed(order) => orders.push(order)
-      :failed(Failure { violation, order }) => {
-        violations.push(violation)
-        orders.push(order)
-      }
-      :undecided(positions) => undecided.push(separation.key_of(calls.at(positions[0])))
-    }
-  }
-
-  if violations.min_by(violation => violation.fault.end)?.fault is some(first) {
-    is_shortest = undecided.is_empty() and violations.all(violation => violation.is_shortest)
+  Findings { first_fault, orders, undecided, may_fail_sooner } = take findings
+  if first_fault is some(first) {
+    is_shortest = undecided.is_empty() and not may_fail_sooner
     order = merge_before(first.end, calls, orders)
     sample = first.ground.rows()
     (is_fair, is_cleared) = ordering.both(

@@ -7,8 +7,6 @@ import ./searching { Budget }
 // `cleared` is an order for the one that ends just before, unless the budget ran out on that.
 pub data Failing { end: Time, refuted: Rows, cleared: List<Size>? }
 
-pub fn Failing.is_shortest(self) -> Bool { @cleared is not none }
-
 // The history as it stood just after an event. Calls that were still running are pending.
 pub fn up_to(calls: [Call], end: Time) -> List<Call> {
   started = calls[..calls.partition_point(call => call.start <= end)]

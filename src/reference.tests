@@ -70,7 +70,7 @@ pub fn check(calls: [Call]) -> Conclusion {
       orders.push(order.map(at => positions[at]))
     } else {
       failing = prefix.shortest_failing(own, 0, none)
-      blames.push(Blame { key, end: failing.end, is_shortest: failing.is_shortest() })
+      blames.push(Blame { key, end: failing.end, is_shortest: failing.cleared is not none })
     }
   }
 

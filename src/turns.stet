@@ -4,12 +4,12 @@ import cores
 import tasks
 import ./history { Time, end_of_time }
 
-// `starts` has the time of each key's first call, in order. `fault_in` says where a result fails,
+// `starts` has the time of each key's first call, in order. `fails_at` says where a result fails,
 // or else gives the end of time. A result can only be none if its key starts after another's fault.
 pub fn map_until_fault<R: Copy + Owned>(
   starts: [Time],
   search: pure fn(Size) -> R,
-  fault_in: pure fn(R) -> Time,
+  fails_at: pure fn(R) -> Time,
 ) -> List<R?> {
   // A search can only use several cores itself if it needn't be dropped.
   if starts.size <= 1 {
@@ -26,7 +26,7 @@ pub fn map_until_fault<R: Copy + Owned>(
         },
       )
 
-      if result is some(found) { Faults.add(fault_in(found)) }
+      if result is some(found) { Faults.add(fails_at(found)) }
       result
     })
   }
@@ -36,9 +36,9 @@ locked port Faults = Earliest { add, is_before, notify }
 
 type Earliest { time: Time = end_of_time, lowered: tasks.Notify }
 
-fn Earliest.add(edit self, fault: Time) {
-  if fault >= @time { return }
-  @time = fault
+fn Earliest.add(edit self, end: Time) {
+  if end >= @time { return }
+  @time = end
   @lowered.wake_all()
 }
 
