@@ -6,6 +6,7 @@ import ./rows { Row }
 import ./samples {
   Shape, history_of, simulated_history, small_history, small_ring_history, with_timeouts,
 }
+import ./prefix
 
 fn verdict_on(events: Str, budget: Budget = none) -> Verdict {
   check(history_of(events).calls, budget)
