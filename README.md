@@ -197,7 +197,7 @@ Failing that, a register is scanned for a stale read (src/stale.stet), and a que
 wrong `full` (src/room.stet). Neither takes a search.
 
 Objects are taken in the order that they're first called. One that's first called after a fault can't
-have failed sooner, so its search is skipped, or dropped if it has begun (src/turns.stet). So a fault
+have failed sooner, so its search is skipped, or dropped if it has begun (src/schedule.stet). So a fault
 in a night's first round is reported at its line in about the time that it takes to read the log.
 Reading and printing use all cores too, and `stress` records many rounds at once.
 

@@ -1,16 +1,16 @@
-// Decides whether a history is linearizable.
-import parallel
+// Decides whether a history is linearizable. The searches aren't proved, so what they find has to
+// pass the checks here, which are, before it becomes a verdict.
 import ./definition { is_linearizable, is_ordering }
 import ./evidence
 import ./fault { Fault, is_refuted }
-import ./finding { Finding, Open, first_look, search_before }
+import ./finding { Finding }
 import ./history { Call, Time, end_of_time }
 import ./ordering
 import ./part { Part }
 import ./rows { Position, Rows }
+import ./schedule { Findings, Searches }
 import ./searching { Budget }
-import ./separation { Key, Parts }
-import ./turns
+import ./separation { Key }
 
 // Unless it `is_shortest`, a prefix that's shorter than the fault's may fail too.
 pub data Violation { fault: Frozen<Fault>, is_shortest: Bool }
@@ -20,115 +20,16 @@ pub type Verdict =
   | not_linearizable(Violation)
   | undecided(keys: List<Key>)
 
-// What the searches of a history's keys have come to.
-data Findings {
-  first_fault: Frozen<Fault>? = none,
-  // Each is for a key's calls up to the first fault, or further.
-  orders: List<List<Position>> = [],
-  undecided: List<Key> = [],
-  // Whether a key failed, and the budget ran out on whether it fails sooner.
-  may_fail_sooner: Bool = false,
-}
-
-fn Findings.add(edit self, take finding: Finding) {
-  match take finding {
-    :passed(order) => @orders.push(order)
-    :failed(fault, cleared) => {
-      @add_fault(fault)
-      if take cleared is some(order) { @orders.push(order) } else { @may_fail_sooner = true }
-    }
-    :out_of_budget(key) => @undecided.push(key)
-  }
-}
-
-// If a scan and a search blame the same line, the scan's fault comes first, and is kept.
-fn Findings.add_fault(edit self, take fault: Frozen<Fault>) {
-  if fault.end < @horizon() { @first_fault = fault }
-}
-
-// The *horizon* is where the first fault so far ends. Nothing after it can change the verdict.
-fn Findings.horizon(self) -> Time { @first_fault?.end else end_of_time }
-
-// The calls have to be those of a well-formed history, as the parser and the recorder make.
-pub fn check(calls: Rows, budget: Budget = none) -> Verdict {
+// The calls have to be those of a well-formed history, as the parser and the recorder make. Inside
+// a parallel loop, `run` has to be `schedule.run_all`, which gives the same verdict.
+pub fn check(
+  calls: Rows,
+  budget: Budget = none,
+  run: fn(Searches) -> List<Finding?> = schedule.run_until_fault,
+) -> Verdict {
   claim is_justified(result, calls.all())
 
-  combine(calls, search_keys(calls, budget, (open, horizon) => {
-    turns.map_until_fault(
-      open.map(positions => calls.at(positions[0]).start),
-      number => search_before(Part.of(calls, open[number]), horizon, budget),
-      finding => finding.fails_at(),
-    )
-  }))
-}
-
-// Gives the same verdict inside a parallel loop, where a search can't be dropped once it has begun.
-pub fn check_in_loop(calls: Rows, budget: Budget) -> Verdict {
-  claim is_justified(result, calls.all())
-
-  combine(calls, search_keys(calls, budget, (open, horizon) => {
-    parallel.map(open, positions => some(search_before(Part.of(calls, positions), horizon, budget)))
-  }))
-}
-
-// Takes the keys in the order that they're first called, until that's after a fault. `search` gets
-// those that are open, with the horizon, and may skip any that begin after a sooner fault.
-fn search_keys(
-  calls: Rows,
-  budget: Budget,
-  search: fn([Open], Time) -> List<Finding?>,
-) -> Findings {
-  parts = Parts.of(calls)
-  is_narrow = calls.has_narrow_times()
-  var findings = Findings {}, open = List<Open>(), next = 0
-  while next < parts.count() {
-    (start, end) = (parts.start(next), parts.batch_end(next))
-
-    // Even a quick search of a crowd is slow, so it waits for the keys that were over before it.
-    if parts.has_crowd(next, end) {
-      over =
-        open.find_where(positions => not Part.of(calls, positions).is_over_by(start)) else open.size
-      settle(calls, open[..over], edit findings, search)
-      open.remove_range(0, over)
-    }
-
-    if findings.horizon() < start { break }
-    looks = parts.map(next, end, part => first_look(part, is_narrow, budget))
-    for look in take looks {
-      match take look {
-        :settled(finding) => findings.add(finding)
-        :open(positions, scanned) => {
-          open.push(positions)
-          if take scanned is some(fault) { findings.add_fault(fault) }
-        }
-      }
-    }
-
-    next = end
-  }
-
-  settle(calls, open, edit findings, search)
-  findings
-}
-
-// Adds a finding for each of the keys that's first called before every fault. No other could fail
-// sooner, so it doesn't matter if they're undecided.
-fn settle(
-  calls: Rows,
-  open: [Open],
-  edit findings: Findings,
-  search: fn([Open], Time) -> List<Finding?>,
-) {
-  known = findings.horizon()
-  var found = search(begun_before(known, calls, open), known)
-  horizon = min(known, found.filter_map(finding => finding?.fails_at()).min() else known)
-  for edit finding in found[..begun_before(horizon, calls, open).size] {
-    findings.add(finding.take() else panic("a key that begins before every fault is searched"))
-  }
-}
-
-fn begun_before(time: Time, calls: Rows, open: [Open]) -> [Open] {
-  open[..open.partition_point(positions => calls.at(positions[0]).start < time)]
+  combine(calls, schedule.search_keys(calls, budget, run))
 }
 
 pub spec fn is_justified(verdict: Verdict, calls: [Call]) -> Bool {

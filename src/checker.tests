@@ -303,7 +303,7 @@ test "objects that are first called after the line that's blamed change no verdi
     later = moved(simulated_history(edit rng, shape), 2, violation.fault.end - 1)
     all = (calls + later).sorted_by(call => call.start)
     expect conclusion_of(check(Rows.of(all), budget)) == conclusion_of(verdict)
-    expect check_in_loop(Rows.of(all), budget) == check(Rows.of(all), budget)
+    expect check(Rows.of(all), budget, schedule.run_all) == check(Rows.of(all), budget)
   }
 }
 

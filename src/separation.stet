@@ -57,29 +57,10 @@ pub fn Parts.start(self, number: Size) -> Time {
   @calls.at(chunk.first + chunk.offsets[share.from]).start
 }
 
-// A batch of keys weighs up to this many times as much as those before it, or as its own first key.
-// So there are few batches, and none has far more work after a fault than there was before it.
-const batch_growth = 8
-const first_batch_weight = 1 << 19
+// How many calls a key has, and their total weight. Both are given as 0 if there's just one key.
+pub fn Parts.size(self, number: Size) -> Size { size_of(@shares[number]) }
 
-// Returns the number after the last key of the batch that begins at `from`.
-pub fn Parts.batch_end(self, from: Size) -> Size {
-  before = @shares[..from].sum(own => weight_of(own))
-  var left = max(batch_growth * max(before, weight_of(@shares[from])), first_batch_weight)
-  for number in from..@count() {
-    left -= weight_of(@shares[number])
-    if left < 0 { return number }
-  }
-
-  @count()
-}
-
-// Whether one of these keys has about a hundred calls open at once, or more.
-pub fn Parts.has_crowd(self, from: Size, to: Size) -> Bool {
-  @shares[from..to].any(own => weight_of(own) > 200 * size_of(own))
-}
-
-fn weight_of(shares: [Share]) -> Size { shares.sum(share => Int(share.weight)) }
+pub fn Parts.weight(self, number: Size) -> Size { @shares[number].sum(share => Int(share.weight)) }
 
 // Returns `handle`'s result for each key whose number is in `from..to`.
 pub fn Parts.map<R: Owned>(self, from: Size, to: Size, handle: pure fn(Part) -> R) -> List<R> {

@@ -2,6 +2,7 @@
 import parallel
 import ./checker { Verdict }
 import ./history { Time }
+import ./schedule
 import ./searching { Budget }
 import ./recorder { Workload }
 import ./rows { History, Rows }
@@ -69,7 +70,7 @@ fn summarize<R: Owned>(
 }
 
 fn check_round(take history: History, number: Size, last: Size, budget: Budget) -> Checked {
-  verdict = checker.check_in_loop(history.calls, budget)
+  verdict = checker.check(history.calls, budget, schedule.run_all)
   is_kept = number == last or verdict is not :linearizable(_)
   Checked {
     calls: history.calls.count(),
