@@ -63,7 +63,7 @@ fn culprit_of(calls: [Call], end: Time) -> Size {
 fn of_all(calls: [Call], end: Time, budget: Budget) -> List<Call> {
   var changers = 0
   all = List.filled_by(calls.size, at => {
-    before = replace(edit changers, changers + Int(not is_observer(calls[at])))
+    before = replace(edit changers, changers + Int(not calls[at].is_observer()))
     Sampled { call: calls[at], index: u32(at), changers: before }
   })
 
@@ -81,7 +81,7 @@ pub fn of_tail(tail: [Sampled], end: Time, budget: Budget) -> List<Call> {
   var observers = 0
   numbers = fewer.map(call => {
     sampled = tail[tail.partition_point(other => other.call.start < call.start)]
-    Size(sampled.changers + replace(edit observers, observers + Int(is_observer(call))))
+    Size(sampled.changers + replace(edit observers, observers + Int(call.is_observer())))
   })
 
   drop_groups(fewer, value_groups(fewer), numbers, end, edit steps)
@@ -119,11 +119,7 @@ fn batch_of(group: Size?, level: Int) -> Int? { (try group) >> level }
 
 // Each call that changed nothing is a group by itself.
 fn observer_groups(calls: [Call]) -> Groups {
-  List.filled_by(calls.size, at => if is_observer(calls[at]) { Size(at) } else { none })
-}
-
-fn is_observer(call: Call) -> Bool {
-  call.request is :read | :contains(_) or call.reply?.answer is some(:full | :empty | :flag(false))
+  List.filled_by(calls.size, at => if calls[at].is_observer() { Size(at) } else { none })
 }
 
 // The calls that handled one value are a group. A cas joins its two values' groups.
@@ -131,7 +127,7 @@ fn value_groups(calls: [Call]) -> Groups {
   var groups = Groups.filled(calls.size, none)
 
   // A cas that failed may depend on any write at all.
-  if calls.any(call => call.request is :cas(_, _) and is_observer(call)) { return groups }
+  if calls.any(call => call.request is :cas(_, _) and call.is_observer()) { return groups }
 
   var first_calls = Map<Int, Size>(), joined = UnionFind.new()
   for at, call in calls {

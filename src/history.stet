@@ -45,6 +45,11 @@ pub fn Call.is_pending(self) -> Bool { @reply is none }
 
 pub fn Call.is_refused(self) -> Bool { @reply?.answer is some(:full) }
 
+// Whether the call is known to have changed nothing.
+pub fn Call.is_observer(self) -> Bool {
+  @request is :read | :contains(_) or @reply?.answer is some(:full | :empty | :flag(false))
+}
+
 // The call as it stood just after an event.
 pub fn Call.as_of(self, time: Time) -> Call {
   if @reply is some(reply) and reply.time > time { Call { ..self, reply: none } } else { self }

@@ -56,11 +56,12 @@ const endings: List<[Op?; 8]> = Op.all.map(op => {
 
 pub inline fn Op.with_ending(self, ending: Ending) -> Op? { endings[Int(self)][Int(ending)] }
 
-// Whether the call is known to have changed nothing.
+// Looks up what `Call.is_observer` says, which doesn't depend on a call's numbers.
 pub inline fn Op.is_observer(self) -> Bool { observers[Int(self)] }
 
-const observers: List<Bool> =
-  Op.all.map(op => op.verb is :read | :contains or op.ending is :full | :empty | :no)
+const observers: List<Bool> = Op.all.map(op => {
+  Row { start: 0, end: 1, first: 0, second: 0, thread: 0, object: 0, op }.call().is_observer()
+})
 
 // A Call laid flat, so that a loop over millions of them needn't branch to read one. `first` is the
 // first argument, or the value that came back from a call that takes none. On a queue,
