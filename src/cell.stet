@@ -2,12 +2,8 @@
 // Each move places one open call next in the order.
 import ./backtrack { Outcome, Puzzle }
 import ./history { Call, Time, end_of_time }
+import ./numbering { Numbering, Value, unread }
 import ./window { Id, Window, has_timeouts }
-
-// Values are numbered densely. All those that no call tests for are alike, and share one number.
-type Value = u32
-
-const untested: Value = 0
 
 // What the cell has to hold for a call to get its answer, and what the call then stores.
 type Test<V> = anything | equal_to(V) | other_than(V)
@@ -72,22 +68,22 @@ fn swaps(from: Int, to: Int) -> Effect<Int> {
 }
 
 fn Cell.new(take window: Window, effects: [Effect<Int>]) -> Cell {
-  var numbers = Map<Int, Value>()
+  var numbers = Numbering.new()
   needs: List<Test<Value>> = effects.map(effect => match effect.needs {
     :anything => :anything
-    :equal_to(value) => :equal_to(numbers.get_or_insert(value, Value(numbers.size + 1)))
-    :other_than(value) => :other_than(numbers.get_or_insert(value, Value(numbers.size + 1)))
+    :equal_to(value) => :equal_to(numbers.add(value))
+    :other_than(value) => :other_than(numbers.add(value))
   })
 
   var cell = Cell {
-    value: numbers.get(0) else untested,
+    value: numbers.number_of(0),
     window,
     effects: List.filled_by(effects.size, at => Effect {
       needs: needs[at],
-      stores: effects[at].stores.map(value => numbers.get(value) else untested),
+      stores: effects[at].stores.map(value => numbers.number_of(value)),
     }),
-    demand: List.filled(numbers.size + 1, Demand {}),
-    interest: List.filled(numbers.size + 1, Interest {}),
+    demand: List.filled(numbers.count(), Demand {}),
+    interest: List.filled(numbers.count(), Interest {}),
   }
 
   for id in 0..effects.size { cell.count_demand(Id(id), 1) }

@@ -7,12 +7,8 @@
 // contents then aren't part of the state, which is just the set of calls that have been placed.
 import ./backtrack { Outcome, Puzzle }
 import ./history { Call, Time }
+import ./numbering { Numbering, Value, unread }
 import ./window { Id, Window, has_timeouts }
-
-// Values are numbered densely. All those that no dequeue returned are alike, and share one number.
-type Value = u32
-
-const never_returned: Value = 0
 
 // What a dequeue took. One that's pending could have taken anything.
 type Taken = nothing | value(Value) | anything
@@ -43,13 +39,13 @@ type Queue {
 pub fn search(calls: [Call], edit budget: Int) -> Outcome<Size> {
   claim if result is :impossible(_) { budget >= min(old budget, 0) }
 
-  var numbers = Map<Int, Value>(), dequeues = List<Size>(), taken = List<Taken>()
+  var numbers = Numbering.new(), dequeues = List<Size>(), taken = List<Taken>()
   for position, call in calls {
     if call.request is not :dequeue { continue }
     dequeues.push(position)
     taken.push(match call.reply?.answer {
       none => :anything
-      some(:value(value)) => :value(numbers.get_or_insert(value, Value(numbers.size + 1)))
+      some(:value(value)) => :value(numbers.add(value))
       some(_) => :nothing
     })
   }
@@ -58,13 +54,13 @@ pub fn search(calls: [Call], edit budget: Int) -> Outcome<Size> {
   for position, call in calls {
     :enqueue(value) = call.request else continue
     if call.is_refused() { continue }
-    number = numbers.get(value) else never_returned
-    if call.is_pending() and number == never_returned { continue }  // It can't explain anything.
+    number = numbers.number_of(value)
+    if call.is_pending() and number == unread { continue }  // It can't explain anything.
     enqueues.push(position)
     given.push(number)
   }
 
-  var stock = List.filled(numbers.size + 1, Stock {})
+  var stock = List.filled(numbers.count(), Stock {})
   for value in given { stock[value].enqueues += 1 }
   for id, each in taken {
     :value(value) = each else continue
@@ -82,7 +78,7 @@ pub fn search(calls: [Call], edit budget: Int) -> Outcome<Size> {
     given,
     taken,
     stock,
-    offers: List<Offer?>.filled(numbers.size + 1, none),
+    offers: List<Offer?>.filled(numbers.count(), none),
   }
 
   if has_timeouts(calls) { queue.dequeues.line_up(id => queue.taken[id]) }

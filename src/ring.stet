@@ -5,12 +5,8 @@
 // that values went in, which leaves few enqueues to choose from.
 import ./backtrack { Puzzle }
 import ./history { Call, Capacity, Time, end_of_time }
+import ./numbering { Numbering, Value, unread }
 import ./window { Id, Window, has_timeouts }
-
-// Values are numbered densely. All those that no dequeue returned are alike, and share one number.
-type Value = u32
-
-const never_returned: Value = 0
 
 // A dequeue that's pending could have taken anything.
 type Role = gives(Value) | takes(Value) | takes_anything | finds_full | finds_empty
@@ -51,15 +47,13 @@ pub type Ring {
 
 // A move is the position of a call.
 pub fn Ring.of(calls: [Call], capacity: Capacity, spares_from: Time) -> Ring {
-  var numbers = Map<Int, Value>()
+  var numbers = Numbering.new()
   for call in calls {
-    if call.reply?.answer is some(:value(value)) {
-      _ = numbers.get_or_insert(value, Value(numbers.size + 1))
-    }
+    if call.reply?.answer is some(:value(value)) { _ = numbers.add(value) }
   }
 
   roles = calls.map(call => role_of(call, numbers))
-  var stock = List.filled(numbers.size + 1, Stock {})
+  var stock = List.filled(numbers.count(), Stock {})
   for role in roles {
     if role is :gives(value) { stock[value].enqueues += 1 }
     if role is :takes(value) { stock[value].dequeues += 1 }
@@ -91,12 +85,12 @@ pub fn Ring.of(calls: [Call], capacity: Capacity, spares_from: Time) -> Ring {
   }
 }
 
-fn role_of(call: Call, numbers: Map<Int, Value>) -> Role {
+fn role_of(call: Call, numbers: Numbering) -> Role {
   match (call.request, call.reply?.answer) {
     (_, some(:full)) => :finds_full
     (_, some(:empty)) => :finds_empty
-    (:enqueue(value), _) => :gives(numbers.get(value) else never_returned)
-    (_, some(:value(value))) => :takes(numbers.get(value) else panic("it was numbered"))
+    (:enqueue(value), _) => :gives(numbers.number_of(value))
+    (_, some(:value(value))) => :takes(numbers.number_of(value))
     else => :takes_anything
   }
 }
@@ -107,7 +101,7 @@ fn Ring.seen(self) -> [Value] { @slots[@head..min(@unseen, @slots.size)] }
 
 // A value that no dequeue is still to return is like one that none ever did.
 fn Ring.as_of_now(self, value: Value) -> Value {
-  if @stock[value].taken == @stock[value].dequeues { never_returned } else { value }
+  if @stock[value].taken == @stock[value].dequeues { unread } else { value }
 }
 
 pub Ring is Puzzle {
@@ -129,9 +123,8 @@ pub Ring is Puzzle {
     key.push(u32(@strays))
     @window.write_backlogs(edit key)
     for id in @window.open {
-      is_alike = @window.is_pending(id)
-        and @roles[id] is :gives(value)
-        and @as_of_now(value) == never_returned
+      is_alike =
+        @window.is_pending(id) and @roles[id] is :gives(value) and @as_of_now(value) == unread
       if not is_alike { key.push(id) }
     }
 
@@ -163,7 +156,7 @@ pub Ring is Puzzle {
       :gives(value) => {
         @slots.push(value)
         if @stock[value].exit is some(exit) { @exits.place(exit) }
-        if @as_of_now(value) == never_returned { @strays += 1 }
+        if @as_of_now(value) == unread { @strays += 1 }
       }
       :takes(value) => {
         @head += 1
@@ -180,7 +173,7 @@ pub Ring is Puzzle {
       :gives(value) => {
         @slots.pop()
         if @stock[value].exit is some(exit) { @exits.unplace(exit) }
-        if @as_of_now(value) == never_returned { @strays -= 1 }
+        if @as_of_now(value) == unread { @strays -= 1 }
       }
       :takes(value) => {
         @head -= 1
@@ -242,7 +235,7 @@ fn Ring.offer_for(self, id: Id) -> Offer? {
   var offer = Offer { sort: value, ready: 0, end: @window.end(id), due: end_of_time, id }
   if @stock[value].exit is some(exit) {
     offer = Offer { ..offer, sort: none, ready: @ready[exit], due: @exits.end(exit) }
-  } else if value == never_returned {
+  } else if value == unread {
     offer.ready = @pending_starts.get(@strays) else end_of_time
   }
 
