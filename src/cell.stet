@@ -3,7 +3,7 @@
 import ./backtrack { Outcome, Puzzle }
 import ./history { Call, Time, end_of_time }
 import ./numbering { Numbering, Value, unread }
-import ./window { Id, Window, has_timeouts }
+import ./window { Id, Window, has_call_after_pending }
 
 // What the cell has to hold for a call to get its answer, and what the call then stores.
 type Test<V> = anything | equal_to(V) | other_than(V)
@@ -39,7 +39,7 @@ pub fn search(calls: [Call], edit budget: Int) -> Outcome<Size> {
 
   var cell = Cell.new(Window.of(calls, positions), effects)
   if cell.reader_of_nothing() is some(id) { return :impossible(cell.window.end(id)) }
-  if has_timeouts(calls) { cell.window.line_up(id => cell.effects[id]) }
+  if has_call_after_pending(calls) { cell.window.line_up(id => cell.effects[id]) }
   backtrack.solve(edit cell, edit budget).map(moves => moves.map(move => positions[move.id]))
 }
 

@@ -8,7 +8,7 @@
 import ./backtrack { Outcome, Puzzle }
 import ./history { Call, Time }
 import ./numbering { Numbering, Value, unread }
-import ./window { Id, Window, has_timeouts }
+import ./window { Id, Window, has_call_after_pending }
 
 // What a dequeue took. One that's pending could have taken anything.
 type Taken = nothing | value(Value) | anything
@@ -81,7 +81,7 @@ pub fn search(calls: [Call], edit budget: Int) -> Outcome<Size> {
     offers: List<Offer?>.filled(numbers.count(), none),
   }
 
-  if has_timeouts(calls) { queue.dequeues.line_up(id => queue.taken[id]) }
+  if has_call_after_pending(calls) { queue.dequeues.line_up(id => queue.taken[id]) }
   backtrack.solve(edit queue, edit budget)
     .map(moves => interleave(calls, enqueues, dequeues, moves))
 }

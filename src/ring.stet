@@ -6,7 +6,7 @@
 import ./backtrack { Puzzle }
 import ./history { Call, Capacity, Time, end_of_time }
 import ./numbering { Numbering, Value, unread }
-import ./window { Id, Window, has_timeouts }
+import ./window { Id, Window, has_call_after_pending }
 
 // A dequeue that's pending could have taken anything.
 type Role = gives(Value) | takes(Value) | takes_anything | finds_full | finds_empty
@@ -72,7 +72,7 @@ pub fn Ring.of(calls: [Call], capacity: Capacity, spares_from: Time) -> Ring {
   ends.sort_by_int(end => end)
   ready = exits.map(exit => ends[ends.partition_point(end => end < calls[exit].start) - 1] + 1)
   var window = Window.of(calls, List.filled_by(calls.size, at => Size(at)))
-  if has_timeouts(calls) { window.line_up(id => roles[id]) }
+  if has_call_after_pending(calls) { window.line_up(id => roles[id]) }
   Ring {
     capacity,
     spares_from,

@@ -44,9 +44,11 @@ fn Window.new(count: Size, span: fn(Int) -> (Time, Time)) -> Window {
   Window { nodes }
 }
 
-// Whether a thread went on from a pending call, as it only can after a timeout. Then even a few
-// threads can leave so many of those that a search couldn't look at them all for each move.
-pub fn has_timeouts(calls: [Call]) -> Bool {
+// Whether a thread made another call after one that's pending, as it only can after a timeout. Then
+// even a few threads can leave so many of those that a search couldn't look at them all for each
+// move. It's false for timeouts after which the thread takes a new name, since those look just like
+// calls that never returned.
+pub fn has_call_after_pending(calls: [Call]) -> Bool {
   var stuck = Set<u32>()
   for call in calls {
     if not stuck.is_empty() and stuck.has(call.thread) { return true }
@@ -169,8 +171,8 @@ test "only the first of the pending calls that are alike is open" {
   expect window.open == [0, 1, 3]
 }
 
-test "a call that never returned isn't taken for a timeout" {
+test "only the same thread's call counts as coming after a pending one" {
   pending = Call { thread: 0, object: 0, request: :read, start: 1 }
-  expect not has_timeouts([pending, Call { ..pending, thread: 1, start: 2 }])
-  expect has_timeouts([pending, Call { ..pending, start: 2 }])
+  expect not has_call_after_pending([pending, Call { ..pending, thread: 1, start: 2 }])
+  expect has_call_after_pending([pending, Call { ..pending, start: 2 }])
 }
