@@ -299,6 +299,9 @@ pub inline fn Rows.put(edit self, position: Size, row: Row) {
 
 // Adds rows that count their times from `delay`, and whose threads and objects are positions in the
 // two lists. They don't have their objects' `capacities` yet.
+//
+// A capacity goes in `second`, which a cas also uses. A row of a queue has 0 there so far, and any
+// other object has a capacity of 0 here. So `|` keeps whichever there is, without a branch.
 pub fn Rows.append(
   edit self,
   more: [NarrowRow],
@@ -307,11 +310,11 @@ pub fn Rows.append(
   objects: [u32],
   capacities: [Capacity?],
 ) {
-  seconds: List<Int> = capacities.map(capacity => capacity else 0)
+  capacity_of: List<Int> = capacities.map(capacity => capacity else 0)
   for object in objects { @object_count = max(@object_count, Int(object) + 1) }
   for row in more {
     if @wide.is_empty()
-        and row.moved(delay, threads, objects, seconds[row.object]) is some(narrow)
+        and row.moved(delay, threads, objects, capacity_of[row.object]) is some(narrow)
         and narrow.widened().is_sound() {
       @narrow.push(narrow)
     } else {
@@ -320,7 +323,7 @@ pub fn Rows.append(
         ..wide,
         start: wide.start + delay,
         end: if wide.is_pending() { end_of_time } else { wide.end + delay },
-        second: wide.second | seconds[row.object],
+        second: wide.second | capacity_of[row.object],
         thread: threads[row.thread],
         object: objects[row.object],
       })
@@ -333,7 +336,7 @@ inline fn NarrowRow.moved(
   delay: Time,
   threads: [u32],
   objects: [u32],
-  second: Int,
+  capacity: Int,
 ) -> NarrowRow? {
   is_pending = @end == narrow_end_of_time
   if (if is_pending { @start } else { @end }) + delay >= narrow_end_of_time { return none }
@@ -341,7 +344,7 @@ inline fn NarrowRow.moved(
     ..self,
     start: u32(@start + delay),
     end: if is_pending { @end } else { u32(@end + delay) },
-    second: @second | (try i32.of(second)),
+    second: @second | (try i32.of(capacity)),
     thread: try u16.of(threads[@thread]),
     object: try u8.of(objects[@object]),
   }
