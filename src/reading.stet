@@ -9,14 +9,14 @@ import ./piece { Piece, Shapes, Unusual }
 import ./rows { History }
 
 // A piece has to learn its lines' shapes, so it's large. It's read in blocks that fit in a cache.
-data Sizes { piece: Size where it > 0 = 1 << 20, block: Size where it > 0 = 1 << 17 }
+data Chunking { piece: Size where it > 0 = 1 << 20, block: Size where it > 0 = 1 << 17 }
 
 const byte_order_mark = "\u{feff}"
 
 // Reads standard input if there's no path.
-pub fn read(path: Path?, sizes: Sizes = Sizes {}) -> History {
-  if path is some(named) and is_plain_file(named) { return read_file(io.open(named), sizes) }
-  read_stream(io.reader_or_stdin(path), sizes)
+pub fn read(path: Path?, chunking: Chunking = Chunking {}) -> History {
+  if path is some(named) and is_plain_file(named) { return read_file(io.open(named), chunking) }
+  read_stream(io.reader_or_stdin(path), chunking)
 }
 
 // Any trouble with the file is left for opening it to report. One that says it's empty may not be.
@@ -25,58 +25,66 @@ fn is_plain_file(path: Path) -> Bool {
   stat.kind is :file and stat.size > 0
 }
 
+// A file that another program may change while it's read. It had `first_size` bytes at first.
+type Source { file: read io.File, first_size: Size, chunking: Chunking }
+
 // Fails with `:changed` if the file turns out shorter than it was at first.
-fn read_file(file: io.File, sizes: Sizes) -> History {
-  size = file.size()
-  history = read_pieces(file, size, sizes) catch BadLine(bad) {
-    require_size(file, size)
+fn read_file(file: io.File, chunking: Chunking) -> History {
+  source = Source { file, first_size: file.size(), chunking }
+  history = source.read_pieces() catch BadLine(bad) {
+    source.require_first_size()
     fail bad
   }
 
-  require_size(file, size)
+  source.require_first_size()
   history
 }
 
-fn require_size(file: io.File, size: Size) {
-  if file.size() < size { fail file.error(:changed) }
+fn Source.require_first_size(self) {
+  if @file.size() < @first_size { fail @file.error(:changed) }
 }
+
+// The parser has had every line before `offset`, and no other.
+data Progress { parser: Parser, offset: Size }
+
+// A try at the piece whose lines begin before the offset `end`. It has no scan if it was unusual.
+data Attempt { end: Size, scanned: Scanned? }
 
 // The lines from offset `from` up to `to`.
 data Scanned { piece: Piece, from: Size, to: Size }
 
-// Pieces are read at different moments, and the file may change between them. So one only counts if
-// it begins where the lines so far have ended, and is otherwise read again from there.
-fn read_pieces(file: io.File, size: Size, sizes: Sizes) -> History {
-  starts = List.filled_by(size.ceil_div(sizes.piece), number => number * sizes.piece)
-  (parser, _) = cores.fold(
+fn Source.read_pieces(self) -> History {
+  piece_size = @chunking.piece
+  starts = List.filled_by(@first_size.ceil_div(piece_size), number => number * piece_size)
+  parser = Parser.new(piece.likely_calls(@first_size))
+  finished = cores.fold(
     starts,
     :in_order,
-    (Parser.new(piece.likely_calls(size)), mark_size(file)),
-    start => (start + sizes.piece, scan_part(file, size, start, sizes)),
-    (edit done, take part) => {
-      if part.1 is some(scanned) and scanned.from == done.1 and done.0.add_piece(scanned.piece) {
-        done.1 = scanned.to
-      } else {
-        done.1 = each_block(file, size, done.1, part.0, sizes, text => add_lines(edit done.0, text))
-      }
-    },
+    Progress { parser, offset: mark_size(@file) },
+    start => Attempt { end: start + piece_size, scanned: @scan_piece(start) },
+    (edit progress, take attempt) => progress.add(attempt, self),
   )
 
-  parser.finish()
+  (take finished.parser).finish()
 }
 
-fn scan_part(file: io.File, size: Size, start: Size, sizes: Sizes) -> Scanned? {
-  end = start + sizes.piece
-  from = if start == 0 { mark_size(file) } else { next_line(file, start - 1, end) }
-  var piece = Piece.new(sizes.piece), shapes = Shapes.new()
-  to = each_block(
-    file,
-    size,
-    from,
-    end,
-    sizes,
-    text => piece.scan(text, edit shapes),
-  ) catch Unusual {} {
+// Pieces are read at different moments, and the file may change between them. So one only counts if
+// it begins where the lines so far have ended, and is otherwise read again from there.
+fn Progress.add(edit self, attempt: Attempt, source: Source) {
+  if attempt.scanned is some(scanned)
+      and scanned.from == @offset
+      and @parser.add_piece(scanned.piece) {
+    @offset = scanned.to
+  } else {
+    @offset = source.each_block(@offset, attempt.end, text => add_lines(edit @parser, text))
+  }
+}
+
+fn Source.scan_piece(self, start: Size) -> Scanned? {
+  end = start + @chunking.piece
+  from = if start == 0 { mark_size(@file) } else { next_line(@file, start - 1, end) }
+  var piece = Piece.new(@chunking.piece), shapes = Shapes.new()
+  to = @each_block(from, end, text => piece.scan(text, edit shapes)) catch Unusual {} {
     return none
   }
 
@@ -87,19 +95,12 @@ fn scan_part(file: io.File, size: Size, start: Size, sizes: Sizes) -> Scanned? {
 const past_every_line = Size.largest()
 
 // Passes on the lines that begin from `from` up to `end`, whole and several at a time, and returns
-// where the next begins. The file had `size` bytes at first.
-fn each_block<E>(
-  file: io.File,
-  size: Size,
-  from: Size,
-  end: Size,
-  sizes: Sizes,
-  handle: fn([u8]) fails E,
-) -> Size {
-  var buffer = List.filled(sizes.block, u8(0)), at = from
+// where the next begins.
+fn Source.each_block<E>(self, from: Size, end: Size, handle: fn([u8]) fails E) -> Size {
+  var buffer = List.filled(@chunking.block, u8(0)), at = from
   while at < end {
-    text = buffer[..file.read_at(at, edit buffer)]
-    if text.size < min(buffer.size, size - at) { fail file.error(:changed) }
+    text = buffer[..@file.read_at(at, edit buffer)]
+    if text.size < min(buffer.size, @first_size - at) { fail @file.error(:changed) }
     last = min(end - at, text.size) - 1
     if last < 0 { break }
 
@@ -151,17 +152,18 @@ fn Stream.next(edit self) -> List<u8>? {
   }
 }
 
-fn read_stream(take input: io.Reader, sizes: Sizes) -> History {
+fn read_stream(take input: io.Reader, chunking: Chunking) -> History {
   expected_calls = piece.likely_calls(input.size() else 0)
   (parser, _) = cores.fold_stream(
-    Stream { input, lines: streams.LineReader.new_batching(system.no_limit, sizes.piece) },
+    Stream { input, lines: streams.LineReader.new_batching(system.no_limit, chunking.piece) },
     Stream.next,
     :in_order,
     Parser.new(expected_calls),
     text => (scan_text(text), text),
-    (edit parser, take scanned) => {
-      if scanned.0 is some(piece) and parser.add_piece(piece) { return }
-      add_lines(edit parser, scanned.1)
+    (edit parser, take attempt) => {
+      (scanned, text) = attempt
+      if scanned is some(piece) and parser.add_piece(piece) { return }
+      add_lines(edit parser, text)
     },
   )
 

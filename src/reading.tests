@@ -39,11 +39,11 @@ fn disk_with(text: [u8]) -> FakeDisk {
   disk
 }
 
-fn reads_as_by_lines(text: [u8], sizes: Sizes) -> Bool {
+fn reads_as_by_lines(text: [u8], chunking: Chunking) -> Bool {
   with Fs, Disk, FileInfo, FileControl = disk_with(text) {
     expected = reading_of(() => read_by_lines("history"))
-    reading_of(() => read_file(io.open("history"), sizes)) == expected
-      and reading_of(() => read_stream(io.reader("history"), sizes)) == expected
+    reading_of(() => read_file(io.open("history"), chunking)) == expected
+      and reading_of(() => read_stream(io.reader("history"), chunking)) == expected
   }
 }
 
@@ -108,11 +108,15 @@ fn respelled_history(edit rng: Rng, kinds: [Kind]) -> List<u8> {
   copy text.bytes[..max(text.size - rng.below(2), 0)]
 }
 
+fn random_chunking(edit rng: Rng) -> Chunking {
+  Chunking { piece: [7, 300, 5000][rng.below(3)] + rng.below(9), block: 1 + rng.below(900) }
+}
+
 test "pieces of any size give what lines do, mistakes included" (seed: u64, kinds: [Kind; 2]) {
   var rng = random.new(seed)
   for _ in 0..4 {
-    sizes = Sizes { piece: [7, 300, 5000][rng.below(3)] + rng.below(9), block: 1 + rng.below(900) }
-    expect reads_as_by_lines(respelled_history(edit rng, kinds), sizes)
+    chunking = random_chunking(edit rng)
+    expect reads_as_by_lines(respelled_history(edit rng, kinds), chunking)
   }
 }
 
@@ -138,8 +142,8 @@ test "pieces give what lines do, wherever capacities are and whatever they're fo
       lines.insert(place, "o{rng.below(3)} capacity {capacity}\n")
     }
 
-    sizes = Sizes { piece: [7, 300, 5000][rng.below(3)] + rng.below(9), block: 1 + rng.below(900) }
-    expect reads_as_by_lines(lines.join(""), sizes)
+    chunking = random_chunking(edit rng)
+    expect reads_as_by_lines(lines.join(""), chunking)
   }
 }
 
@@ -162,8 +166,8 @@ test "pieces give what lines do with timeouts, even where there's no call to tim
       lines.insert(rng.below(lines.size + 1), "t{rng.below(4)} return timeout\n")
     }
 
-    sizes = Sizes { piece: [7, 300, 5000][rng.below(3)] + rng.below(9), block: 1 + rng.below(900) }
-    expect reads_as_by_lines(lines.join(""), sizes)
+    chunking = random_chunking(edit rng)
+    expect reads_as_by_lines(lines.join(""), chunking)
   }
 }
 
@@ -205,12 +209,12 @@ fn expect_no_cut_blamed(edit rng: Rng, shape: Shape) {
 
 fn expect_no_cut_of_log_blamed(edit rng: Rng, whole: Str) {
   log = whole.replace("\n", ["\n", "\r\n", " # 34\n"][rng.below(3)])
-  sizes = Sizes { piece: [100, 5000][rng.below(2)], block: 1 + rng.below(900) }
+  chunking = Chunking { piece: [100, 5000][rng.below(2)], block: 1 + rng.below(900) }
   for size in 0..=log.size {
     with Fs, Disk, FileInfo, FileControl = disk_with(log.bytes[..size]) {
       for reading in [
-        reading_of(() => read_file(io.open("history"), sizes)),
-        reading_of(() => read_stream(io.reader("history"), sizes)),
+        reading_of(() => read_file(io.open("history"), chunking)),
+        reading_of(() => read_stream(io.reader("history"), chunking)),
       ] {
         expect match reading {
           :history(history) => checker.check(history.calls) is :linearizable(_)
@@ -278,12 +282,14 @@ test "a log that changes is read with no gap, at least as far as it went, or els
   })
 
   for _ in 0..10 {
-    sizes = Sizes { piece: 5 + rng.below(100), block: 1 + rng.below(100) }
+    chunking = Chunking { piece: 5 + rng.below(100), block: 1 + rng.below(100) }
     with Fs, Disk, FileInfo, FileControl = disk_with(log) {
       file = io.open("history")
       harness = Harness { rng: random.new(rng.below(1 << 30)), change, first_size, most: log.size }
       with Writer = take harness, Disk = Unsteady {} {
-        reading = reading_of(() => read_file(file, sizes)) catch io.Error { reason: :changed, .. } {
+        reading = reading_of(
+          () => read_file(file, chunking)
+        ) catch io.Error { reason: :changed, .. } {
           expect change is not :grows
           continue
         }
@@ -299,14 +305,14 @@ test "each spelling is read as it is by lines" {
   lines = "t1 call o1 cas 1 2\nt1 return false\nt0 call o0 enqueue 4\nt0 return ok\n"
     + "t1 call o1 read\nt1 return 3\nt1 call o1 cas 5 6\nt1 return true\n"
     + "t1 call o1 write 7\nt1 return ok\n"
-  expect reads_as_by_lines(lines.replace(from, to).repeat(4), Sizes { piece: each(150, 9000) })
+  expect reads_as_by_lines(lines.replace(from, to).repeat(4), Chunking { piece: each(150, 9000) })
 }
 
 test "numbers at the edge of a narrow row are exact" {
   number = each("2147483647", "2147483648", "-2147483648", "-2147483649", "9999999999", "-0")
   usual = "a call r cas 1000000000 -1000000000\na return true\n".repeat(3)
   odd = each("cas {number} -1000000000", "cas 1000000000 {number}")
-  expect reads_as_by_lines("{usual}a call r {odd}\na return true\n{usual}", Sizes {})
+  expect reads_as_by_lines("{usual}a call r {odd}\na return true\n{usual}", Chunking {})
 }
 
 test "a history can have more names and shapes than a piece or a narrow row can" {
@@ -315,7 +321,7 @@ test "a history can have more names and shapes than a piece or a narrow row can"
     text.add("t{number} call o{number / 8} read\nt{number} return 0\n")
   }
 
-  expect reads_as_by_lines(text, Sizes { piece: each(5000, 70_000, 200_000) })
+  expect reads_as_by_lines(text, Chunking { piece: each(5000, 70_000, 200_000) })
 }
 
 test "an ordinary piece needn't be read by lines" {
