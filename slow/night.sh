@@ -5,7 +5,7 @@
 #
 # The histories take about 750 MB in FOLDER, and are kept there for the next run.
 set -eu
-simulate="env PYTHONUNBUFFERED= python3 $(dirname "$0")/../test/simulate.py"
+simulate="python3 $(dirname "$0")/../test/simulate.py"
 folder=${1:-tmp/night}
 mkdir -p "$folder"
 

@@ -2,7 +2,7 @@
 # Checks that the quick searches print what the general one does, with the built program, $PROGRAM.
 # A budget that's below 100 million leaves only the general search.
 set -eu
-simulate="env PYTHONUNBUFFERED= python3 $(dirname "$0")/simulate.py"
+simulate="python3 $(dirname "$0")/simulate.py"
 
 compare() {
   verdict=$1

@@ -2,7 +2,7 @@
 # Holds what the built program, $PROGRAM, prints against the text that it read. The proofs stop short
 # of reading in pieces and writing in pages, so these histories take many of both.
 set -eu
-simulate="env PYTHONUNBUFFERED= python3 $(dirname "$0")/simulate.py"
+simulate="python3 $(dirname "$0")/simulate.py"
 audit="python3 $(dirname "$0")/audit.py"
 
 check() {

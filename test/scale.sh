@@ -1,7 +1,7 @@
 #!/bin/sh
 # Checks long and wide histories with the built program, $PROGRAM, within its default budget.
 set -eu
-simulate="env PYTHONUNBUFFERED= python3 $(dirname "$0")/simulate.py"
+simulate="python3 $(dirname "$0")/simulate.py"
 
 expect_verdict() {
   verdict=$("$PROGRAM" check history | tail -n 1)

@@ -2,10 +2,11 @@
 
 usage: stale.py PROGRAM
 """
-import os
 import random
 import subprocess
 import sys
+
+import simulate
 
 SECONDS = 60
 HUGE_BUDGET = ["--budget", str(10**15)]
@@ -28,12 +29,6 @@ def expect_found(name, lines, line, register="r"):
         verdict = check(lines, options)
         if verdict != (exact if passes else f"{exact} or earlier"):
             sys.exit(f"{name}, stale at line {line}: {verdict}")
-
-
-def simulate(*arguments):
-    script = os.path.join(os.path.dirname(__file__), "simulate.py")
-    command = [sys.executable, script, *map(str, arguments)]
-    return subprocess.check_output(command, text=True).splitlines()
 
 
 def spoil(lines, register):
@@ -65,7 +60,7 @@ for kinds, register, calls, threads, crash_chance, tries in [
     ("register", "register", 300_000, 64, 0, 1),
     ("queue,register,set,register", "register3", 20_000, 200, 0.001, 3),
 ]:
-    correct = simulate(kinds, calls, threads, 0, crash_chance)
+    correct = list(simulate.make(kinds.split(","), calls, threads, 0, crash_chance))
     for _ in range(tries):
         lines = list(correct)
         expect_found(f"{kinds} with {threads} threads", lines, spoil(lines, register), register)
