@@ -8,57 +8,52 @@ calls without counting that against its limit. Then it takes minutes.
 import subprocess
 import sys
 
+from harness import PASSED, UNDECIDED, check, in_turn, repeat
+
 SECONDS = 25
-PASSED, UNDECIDED = 0, 3
 
 
-def call(request, result):
-    return f"b call x {request}\nb return {result}\n"
+def by_worker(*calls):
+    return in_turn("x", *calls, thread="b")
 
 
-def repeat(lines, numbers):
-    return "".join(lines.replace("N", str(n)) for n in numbers)
-
-
-def check(name, history, codes):
+def expect_exit(name, lines, codes):
     try:
-        run = subprocess.run(
-            [sys.argv[1], "check", "-q"], input=history.encode(), capture_output=True, timeout=SECONDS
-        )
+        run = check(lines, ["-q"], seconds=SECONDS)
     except subprocess.TimeoutExpired:
         sys.exit(f"{name}: no verdict in {SECONDS} s")
-    if run.returncode not in codes:
-        sys.exit(f"{name}: {(run.stdout + run.stderr).decode()}")
+    if run.code not in codes:
+        sys.exit(f"{name}: {run.output}")
 
 
 # For each kind: a round of work, the ways to poll, and each crowd's call and how that ends.
 QUEUE = (
-    call("enqueue -N", "ok") + call("dequeue", "-N"),
-    [call("dequeue", "empty")],
+    by_worker(("enqueue -N", "ok"), ("dequeue", "-N")),
+    [by_worker(("dequeue", "empty"))],
     [
-        ("dequeue", call("enqueue N", "ok") + "aN return N\n"),
-        ("dequeue", "aN return empty\n"),
-        ("dequeue", ""),
-        ("enqueue N", "aN return ok\n" + call("dequeue", "N")),
-        ("enqueue N", ""),
+        ("dequeue", by_worker(("enqueue N", "ok")) + ["aN return N"]),
+        ("dequeue", ["aN return empty"]),
+        ("dequeue", []),
+        ("enqueue N", ["aN return ok"] + by_worker(("dequeue", "N"))),
+        ("enqueue N", []),
     ],
 )
 REGISTER = (
-    call("write -N", "ok") + call("read", "-N"),
-    [call("read", -1), call("cas -2 -3", "false")],
+    by_worker(("write -N", "ok"), ("read", "-N")),
+    [by_worker(("read", -1)), by_worker(("cas -2 -3", "false"))],
     [
-        ("read", call("write N", "ok") + "aN return N\n"),
-        ("write N", "aN return ok\n" + call("read", "N")),
-        ("write N", ""),
-        ("cas 0 N", ""),
+        ("read", by_worker(("write N", "ok")) + ["aN return N"]),
+        ("write N", ["aN return ok"] + by_worker(("read", "N"))),
+        ("write N", []),
+        ("cas 0 N", []),
     ],
 )
 SET = (
-    "",
-    [call("contains 1", "false")],
+    [],
+    [by_worker(("contains 1", "false"))],
     [
-        ("contains 1", call("add 1", "true") + "aN return true\n" + call("remove 1", "true")),
-        ("add 1", ""),
+        ("contains 1", by_worker(("add 1", "true")) + ["aN return true"] + by_worker(("remove 1", "true"))),
+        ("add 1", []),
     ],
 )
 
@@ -66,15 +61,15 @@ SET = (
 crowd = range(1, 200_001)
 for work, polls, crowds in [QUEUE, REGISTER, SET]:
     for request, ending in crowds:
-        before = repeat(f"aN call x {request}\n", crowd) + repeat(work, [1])
+        before = repeat([f"aN call x {request}"], crowd) + repeat(work, [1])
         for poll in polls:
             history = before + poll * 1_000_000 + repeat(ending, crowd)
-            check(f"a huge crowd that calls {request}", history, [PASSED, UNDECIDED])
+            expect_exit(f"a huge crowd that calls {request}", history, [PASSED, UNDECIDED])
 
 # A smaller one gathers while the thread works. No value is stored twice, so it has to be decided.
 for (work, _, crowds), size, rounds in [(QUEUE, 1800, 100_000), (REGISTER, 6000, 30_000)]:
     crowd, later = range(1, size + 1), range(size + 1, rounds + 1)
     for request, ending in crowds:
-        gathering = repeat(f"aN call x {request}\n" + work, crowd)
+        gathering = repeat([f"aN call x {request}"] + work, crowd)
         history = gathering + repeat(work, later) + repeat(ending, crowd)
-        check(f"a crowd that calls {request}", history, [PASSED])
+        expect_exit(f"a crowd that calls {request}", history, [PASSED])

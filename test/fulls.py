@@ -4,34 +4,27 @@ usage: fulls.py PROGRAM
 
 Each takes a few seconds at most, but the limit leaves room for a slow machine.
 """
+import functools
 import re
-import subprocess
-import sys
 
+import harness
 import ring_history
 import timeout_history
+from harness import HUGE_BUDGET
 
-SECONDS = 60
-HUGE_BUDGET = ["--budget", str(10**15)]
-
-
-def check(lines, options=()):
-    text = "".join(f"{line}\n" for line in lines)
-    command = [sys.argv[1], "check", *options]
-    run = subprocess.run(command, input=text, text=True, capture_output=True, timeout=SECONDS)
-    return (run.stdout + run.stderr).splitlines()
+check = functools.partial(harness.check, seconds=60)
 
 
 def expect_found(name, before, after, is_clear=True):
     """`is_clear` says whether the log passes until the `full` returns."""
     before = before + ["z call q enqueue 0"]
-    assert check(before, ["-q"])[-1].startswith("linearizable" if is_clear else "undecided"), name
+    assert check(before, ["-q"]).verdict.startswith("linearizable" if is_clear else "undecided"), name
 
     exact = f"not linearizable: q misbehaved at line {len(before) + 1}"
     for options in [[], HUGE_BUDGET] if is_clear else [[]]:
-        output = check(before + ["z return full"] + after, options)
-        assert output[-1] == (exact if is_clear else f"{exact} or earlier"), (name, output[-1])
-        [row] = [row for row in output if " z " in row]
+        run = check(before + ["z return full"] + after, options)
+        assert run.verdict == (exact if is_clear else f"{exact} or earlier"), (name, run.verdict)
+        [row] = [row for row in run.output.splitlines() if " z " in row]
         assert "enqueue 0 -> full" in row and row.endswith("impossible") == is_clear, (name, row)
 
 

@@ -5,28 +5,21 @@ usage: rings.py PROGRAM
 Each takes under a second, but the limit leaves room for a slow machine.
 """
 import itertools
-import os
-import subprocess
-import sys
 
+from harness import FAILED, PASSED, audit, check
 from ring_history import FAULTS, PACES, ROLES, make
 
 SECONDS = 20
-AUDIT = os.path.join(os.path.dirname(__file__), "audit.py")
 
 
 def blamed_line(name, lines):
     """Returns None for a history that passes, once its ordering has been audited."""
-    with open("history", "w") as history:
-        history.write("\n".join(lines) + "\n")
-    with open("out", "w") as out:
-        code = subprocess.run([sys.argv[1], "check", "history"], stdout=out, timeout=SECONDS).returncode
-    if code == 0:
-        subprocess.run([sys.executable, AUDIT, "history", "out"], check=True)
+    run = check(lines, seconds=SECONDS, use_files=True)
+    if run.code == PASSED:
+        audit()
         return None
-    verdict = open("out").read().splitlines()[-1]
-    assert code == 1 and "or earlier" not in verdict, f"{name}: {verdict}"
-    return int(verdict.split()[-1])
+    assert run.code == FAILED and "or earlier" not in run.verdict, f"{name}: {run.verdict}"
+    return int(run.verdict.split()[-1])
 
 
 def is_caught(*settings):

@@ -2,31 +2,24 @@
 
 usage: stale.py PROGRAM
 """
+import functools
 import random
-import subprocess
 import sys
 
+import harness
 import simulate
+from harness import HUGE_BUDGET, in_step, in_turn
 
-SECONDS = 60
-HUGE_BUDGET = ["--budget", str(10**15)]
+check = functools.partial(harness.check, seconds=60)
 rng = random.Random(1)
-
-
-def check(lines, options=()):
-    text = "".join(f"{line}\n" for line in lines)
-    run = subprocess.run(
-        [sys.argv[1], "check", *options], input=text, text=True, capture_output=True, timeout=SECONDS
-    )
-    return (run.stdout + run.stderr).splitlines()[-1]
 
 
 def expect_found(name, lines, line, register="r"):
     """The stale read returns at this line, and nothing before that is wrong."""
     exact = f"not linearizable: {register} misbehaved at line {line}"
-    passes = check(lines[: line - 1], ["-q"]).startswith("linearizable")
+    passes = check(lines[: line - 1], ["-q"]).verdict.startswith("linearizable")
     for options in [[], HUGE_BUDGET] if passes else [[]]:
-        verdict = check(lines, options)
+        verdict = check(lines, options).verdict
         if verdict != (exact if passes else f"{exact} or earlier"):
             sys.exit(f"{name}, stale at line {line}: {verdict}")
 
@@ -66,64 +59,59 @@ for kinds, register, calls, threads, crash_chance, tries in [
         expect_found(f"{kinds} with {threads} threads", lines, spoil(lines, register), register)
 
 
-def calls(register, *pairs):
-    return [line for asked, got in pairs for line in [f"a call {register} {asked}", f"a return {got}"]]
-
-
 def crowd(register):
     """Calls that are correct, but have too many orders to try."""
-    lines = ["wN call R write 9N", "rN call R read", "wN return ok", "rN return 9N"]
-    return [line.replace("N", str(n)).replace("R", register) for line in lines for n in range(30)]
+    lines = [f"wN call {register} write 9N", f"rN call {register} read", "wN return ok", "rN return 9N"]
+    return in_step(lines, range(30))
 
 
 def stale_read(register):
-    return calls(register, ("write 1", "ok"), ("write 2", "ok"), ("read", 1))
+    return in_turn(register, ("write 1", "ok"), ("write 2", "ok"), ("read", 1))
 
 
 # The stale value came down a long chain of swaps, which overlap, or never return.
 links = range(1, 20_001)
 for returns in [[f"c{n} return true" for n in links], []]:
-    lines = crowd("r") + calls("r", ("write -1", "ok"))
+    lines = crowd("r") + in_turn("r", ("write -1", "ok"))
     lines += [f"c{n} call r cas {-n} {-n - 1}" for n in links] + returns
-    lines += calls("r", ("cas -20001 1", "true"), ("cas 1 2", "true"), ("read", 1))
+    lines += in_turn("r", ("cas -20001 1", "true"), ("cas 1 2", "true"), ("read", 1))
     expect_found("a chain of swaps", lines, len(lines))
 
 
-
 def expect_verdict(lines, ending, options=()):
-    verdict = check(lines, options)
+    verdict = check(lines, options).verdict
     if verdict != f"not linearizable: {ending}":
         sys.exit(f"expected '{ending}', but got '{verdict}'")
 
 
 # A quick search finds this one, but cutting its short prefix down for a timeline is too hard.
 swaps = ["wN call r write 9N", "cN call r cas 9N 8N", "wN return ok", "cN return true"]
-lines = calls("r", ("read", 0)) + [line.replace("N", str(n)) for line in swaps for n in range(30)]
-lines += calls("r", *[(f"write {-n}", "ok") for n in range(1, 400)]) + stale_read("r")
+lines = in_turn("r", ("read", 0)) + in_step(swaps, range(30))
+lines += in_turn("r", *[(f"write {-n}", "ok") for n in range(1, 400)]) + stale_read("r")
 expect_found("a crowd of swaps", lines, len(lines))
 
 # Another key is too hard to decide, but only after the read.
-too_hard = crowd("x") + calls("x", ("write 1", "ok"), ("cas 1 2", "false"))
+too_hard = crowd("x") + in_turn("x", ("write 1", "ok"), ("cas 1 2", "false"))
 for before in [stale_read("r"), crowd("r") + stale_read("r")]:
     expect_found("a hard key later", before + too_hard, len(before))
 
 # Another key fails sooner.
-lines = calls("s", ("remove 1", "true")) + crowd("r") + stale_read("r")
+lines = in_turn("s", ("remove 1", "true")) + crowd("r") + stale_read("r")
 expect_verdict(lines, "element 1 of s misbehaved at line 2", HUGE_BUDGET)
 
 # An earlier fault is too hard to find. An object that's only called after the read changes nothing.
 lines = too_hard + stale_read("x")
-for later in [[], calls("s", ("remove 1", "true"))]:
+for later in [[], in_turn("s", ("remove 1", "true"))]:
     expect_verdict(lines + later, f"x misbehaved at line {len(lines)} or earlier")
 
 # A cas that's still running could have stored the 0, so the prefix only fails once that has.
-lines = crowd("r") + calls("r", ("write 2", "ok")) + ["c call r cas 2 0"] + calls("r", ("read", 0))
-assert check(lines).startswith("linearizable")
+lines = crowd("r") + in_turn("r", ("write 2", "ok")) + ["c call r cas 2 0"] + in_turn("r", ("read", 0))
+assert check(lines).verdict.startswith("linearizable")
 expect_verdict(lines + ["c return false"], f"r misbehaved at line {len(lines) + 1}", HUGE_BUDGET)
 
 # But it's no excuse if the value that it expects was never stored, or is surely gone too.
 for expected in [1, 7]:
     lines = crowd("r") + [f"c call r cas {expected} 0"]
-    lines += calls("r", ("write 1", "ok"), ("write 2", "ok"), ("read", 0))
+    lines += in_turn("r", ("write 1", "ok"), ("write 2", "ok"), ("read", 0))
     for rest in [[], ["c return false"]]:
         expect_found("a hopeless cas", lines + rest, len(lines))

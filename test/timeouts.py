@@ -4,35 +4,26 @@ usage: timeouts.py PROGRAM
 
 Each takes a second or two at most, but the limit leaves room for a slow machine.
 """
-import os
-import subprocess
-import sys
+import functools
 
+import harness
+from harness import audit, in_turn
 from timeout_history import EFFECTS, FAULTS, make
 
-SECONDS = 40
-AUDIT = os.path.join(os.path.dirname(__file__), "audit.py")
-
-
-def verdict_on(lines):
-    with open("history", "w") as history:
-        history.write("\n".join(lines) + "\n")
-    with open("out", "w") as out:
-        subprocess.run([sys.argv[1], "check", "history"], stdout=out, timeout=SECONDS)
-    return open("out").read().splitlines()[-1]
+check = functools.partial(harness.check, seconds=40, use_files=True)
 
 
 def expect_pass(kind, calls, chance, effects):
     lines, _ = make(kind, calls, 8, chance, effects)
     timeouts = sum(line.endswith("timeout") for line in lines)
-    verdict = verdict_on(lines)
+    verdict = check(lines).verdict
     assert verdict == f"linearizable: {calls:,} calls, of which {timeouts:,} timed out", (kind, verdict)
-    subprocess.run([sys.executable, AUDIT, "history", "out"], check=True)
+    audit()
 
 
 def expect_blame(kind, calls, chance, fault):
     lines, wrong_line = make(kind, calls, 8, chance, EFFECTS, fault, calls * 9 // 10)
-    verdict = verdict_on(lines)
+    verdict = check(lines).verdict
     assert verdict == f"not linearizable: x misbehaved at line {wrong_line}", (kind, fault, verdict)
 
 
@@ -48,6 +39,6 @@ expect_blame("ring", 200_000, 0.05, "repeat")
 
 # A fault in another object has nothing to do with them either.
 lines, _ = make("ring", 200_000, 8, 0.05)
-lines += ["t0 call s add 1", "t0 return true", "t0 call s contains 1", "t0 return false"]
-verdict = verdict_on(lines)
+lines += in_turn("s", ("add 1", "true"), ("contains 1", "false"), thread="t0")
+verdict = check(lines).verdict
 assert verdict == f"not linearizable: element 1 of s misbehaved at line {len(lines)}", verdict
