@@ -29,8 +29,6 @@
 
 ### Reading a history
 
-- A thread makes one call at a time. To carry on after a call that never returned, log a timeout for
-  it, or use a new name.
 - An object's capacity or first operation fixes its kind, and a result of the wrong sort, such as
   `true` from a dequeue, is bad input and not a fault. One bad line means no verdict.
 - A last line that may have been cut off in its number is reported as that, whatever else is wrong
@@ -51,9 +49,8 @@
   of 100,000,000 or more runs them however long the history is. The checks of a verdict run whatever
   the budget.
 - A key that fails makes the history fail, even if others are undecided. If one of those was called
-  before that line, the verdict says "or earlier", as it does if the budget runs out while the prefix
-  is being shortened. Then the timeline marks no call as impossible, and the fault may lie before the
-  calls that it draws.
+  before that line, the verdict says "or earlier". With any such verdict, the timeline marks no call
+  as impossible, and the fault may lie before the calls that it draws.
 - Once a quick search or a scan has found a fault, the keys that are still in doubt are searched up
   to that line. If that leaves "or earlier", they're searched whole as well, which can double the
   time. The earliest line that anything blames is the one that's reported.
